@@ -1,0 +1,50 @@
+// Reads a time in any of the ways that an operator might type it.
+import ./timecode { Rate, Rounding, Timecode }
+
+// Timecode has two digits for its hours.
+const longest_ms = 100 * 60 * 60 * 1000
+
+// Reads seconds ("45.5"), a clock ("1:30" or "00:01:30,250"), a timecode ("00:01:30:06") or a
+// count of frames ("1125f"), and returns a number of frames.
+pub fn read(typed: Str, rate: Rate, rounding: Rounding) -> Int? {
+  text = typed.trim().replace(";", ":")
+  frames = if text.strip_suffix("f") is some(count) {
+    try whole_number(count.trim())
+  } else if text.split(':').list() is [hours, minutes, seconds, frame] {
+    try rate.frame_at(Timecode {
+      hours: try whole_number(hours),
+      minutes: try whole_number(minutes),
+      seconds: try whole_number(seconds),
+      frames: try whole_number(frame),
+    })
+  } else {
+    rate.frames_in(try read_ms(text), rounding)
+  }
+
+  if frames < rate.frames_in(longest_ms, :down) { frames } else { none }
+}
+
+// Reads seconds or a clock, and returns milliseconds.
+pub fn read_ms(text: Str) -> Int? {
+  plain = (text.strip_suffix("s") else text).trim().replace(",", ".")
+  (clock, fraction) = plain.cut('.')
+  parts = clock.split(':').list()
+  if parts.size > 3 { return none }
+
+  var seconds = 0
+  for i, part in parts {
+    number = if clock.is_empty() and fraction is not none { 0 } else { try whole_number(part) }
+    if i > 0 and number >= 60 { return none }
+    seconds = seconds * 60 + number
+  }
+
+  // Nothing after the point is fine, since that's how "4.5" looks while it's being typed.
+  digits = fraction else ""
+  if digits.size > 3 or plain == "." { return none }
+  seconds * 1000 + (try whole_number(digits.pad_end(3, fill: '0')))
+}
+
+fn whole_number(text: Str) -> Int? {
+  if text.size > 9 { return none }
+  Int(try text.parse_digits(10))
+}
