@@ -1,0 +1,41 @@
+// The styles of text in the credits, and how much room each takes. Widths come from a table and
+// not from the browser, so that a project fits in the same way on every machine.
+import unicode
+
+// `size` is the font's size, `height` the height of a line, and `tracking` the space that's added
+// after each letter.
+pub table Style | size: Int | height: Int | tracking: Int {
+  heading       | 36        | 76          | 6
+  role          | 38        | 64          | 0
+  name          | 46        | 64          | 0
+  solo_heading  | 44        | 90          | 8
+  solo_name     | 96        | 130         | 0
+}
+
+// The widths of the printable ASCII characters in Arial, Helvetica and Liberation Sans, in
+// hundredths of the font's size, rounded up.
+const ascii_widths: List<Int> = [
+  28, 28, 36, 56, 56, 89, 67, 20, 34, 34, 39, 59, 28, 34, 28, 28, 56, 56, 56, 56, 56, 56, 56, 56,
+  56, 56, 28, 28, 59, 59, 59, 56, 102, 67, 67, 73, 73, 67, 62, 78, 73, 28, 50, 67, 56, 84, 73, 78,
+  67, 78, 73, 67, 62, 73, 67, 95, 67, 67, 62, 28, 28, 28, 47, 56, 34, 56, 56, 50, 56, 56, 28, 56,
+  56, 23, 23, 50, 23, 84, 56, 56, 56, 56, 34, 50, 28, 56, 50, 73, 50, 50, 50, 34, 26, 34, 59,
+]
+
+// A letter that isn't in the table is taken to be square, which errs on the wide side.
+const other_width = 100
+
+pub fn Style.width_of(self, text: Str) -> Int {
+  var hundredths = 0
+  for c in unicode.nfd(text).chars {
+    if unicode.mark_category(c) is none {
+      hundredths += (ascii_widths.get(Int(c) - 32) else other_width) * @size + @tracking * 100
+    }
+  }
+
+  hundredths.ceil_div(100)
+}
+
+expect Style.name.width_of("Ann") == 83  // That's 0.67 + 0.56 + 0.56, times 46.
+expect Style.name.width_of("Zoë") == Style.name.width_of("Zoe")
+expect Style.heading.width_of("AA") == 61
+expect Style.name.width_of("王") == 46

@@ -1,0 +1,33 @@
+// Credits that have been set in type, for one card or one roll.
+import ./lettering { Style }
+import ./screen { Band }
+
+// Which part of a text is at its `x`.
+pub type Anchor = start | middle | end
+
+// One piece of text. On a sheet, `top` is measured from the top of the sheet.
+pub data Label { text: Text, style: Style, x: Int, anchor: Anchor, top: Int }
+
+pub fn Label.band(self) -> Band { Band { top: @top, bottom: @top + @style.height } }
+
+// People read across a row, and then down.
+pub fn Label.is_read_before(self, other: Label) -> Bool {
+  @top < other.top or (@top == other.top and @x < other.x)
+}
+
+// `names` are the job's credits from the position `first` on. `notes` are their headings and roles.
+pub data Sheet {
+  first: Size,
+  names: List<Label> = [],
+  notes: List<Label> = [],
+  height: Int = 0,
+  columns: Int = 1,
+}
+
+// The position of the first credit after this sheet.
+pub fn Sheet.end(self) -> Int { @first + @names.size }
+
+// The reading load is the number of characters.
+pub fn Sheet.load(self) -> Int {
+  @names.sum(label => label.text.char_count()) + @notes.sum(label => label.text.char_count())
+}
