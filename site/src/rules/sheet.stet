@@ -12,7 +12,7 @@ pub fn Label.band(self) -> Band { Band { top: @top, bottom: @top + @style.height
 
 // People read across a row, and then down.
 pub fn Label.is_read_before(self, other: Label) -> Bool {
-  @top < other.top or (@top == other.top and @x < other.x)
+  (@band().bottom, @x) < (other.band().bottom, other.x)
 }
 
 // `names` are the job's credits from the position `first` on. `notes` are their headings and roles.

@@ -1,0 +1,197 @@
+// A finished fit. The preview and the cue sheet are both made from a Plan, and the only way to get
+// one is `approve`, so neither can show a fit that breaks a rule.
+import ./cue { Cue, Span, lower_text_is_later }
+import ./job { Job }
+import ./screen
+import ./sheet { Label }
+
+pub type Plan { pub readonly job: Job, pub readonly cues: List<Cue> }
+  // The durations add up to the slot exactly, and each cue starts as the one before it ends.
+  claim @cues.sum(cue => cue.frames) == @job.slot
+  claim fills_slot(@job, @cues)
+  // The cues have all the names, once each, in their given order.
+  claim covers_credits(@job, @cues)
+  claim every cue in @cues { keeps_rules(@job, cue) }
+
+// Returns none if the cues break a rule.
+pub fn approve(job: Job, cues: [Cue]) -> Plan? {
+  claim if result is some(plan) { plan.job == job and plan.cues == cues }
+
+  if not fills_slot(job, cues) or not covers_credits(job, cues) { return none }
+  if not cues.all(cue => keeps_rules(job, cue)) { return none }
+  prove every n in 1..=cues.size { cues[..n].sum(cue => cue.frames) == cues[n - 1].end() }
+  Plan { job, cues }
+}
+
+fn fills_slot(job: Job, cues: [Cue]) -> Bool {
+  not cues.is_empty()
+    and cues[0].start == 0
+    and cues[cues.size - 1].end() == job.slot
+    and every i in 1..cues.size { cues[i].start == cues[i - 1].end() }
+}
+
+fn covers_credits(job: Job, cues: [Cue]) -> Bool {
+  not cues.is_empty()
+    and cues[0].sheet.first == 0
+    and cues[cues.size - 1].sheet.end() == job.credits.size
+    and every i in 1..cues.size { cues[i].sheet.first == cues[i - 1].sheet.end() }
+}
+
+fn keeps_rules(job: Job, cue: Cue) -> Bool {
+  has_its_names(job, cue)
+    and is_laid_out(cue)
+    and keeps_promises(job, cue)
+    and gives_time_to_read(job, cue)
+    and is_clear_of_captions(job, cue)
+}
+
+fn has_its_names(job: Job, cue: Cue) -> Bool {
+  cue.sheet.end() <= job.credits.size
+    and every i, name in cue.sheet.names { name.text == job.credits[cue.sheet.first + i].name }
+}
+
+fn is_laid_out(cue: Cue) -> Bool {
+  names = cue.sheet.names
+  cue.window().height() > 0
+    and screen.safe_band.holds(cue.window())
+    and (names.all(name => name.top >= 0 and name.band().bottom <= cue.sheet.height))
+    and every i in 1..names.size { names[i - 1].is_read_before(names[i]) }
+}
+
+// Someone who was promised a card has a still one, with no other name on it.
+fn keeps_promises(job: Job, cue: Cue) -> Bool {
+  every i in cue.sheet.first..cue.sheet.end() {
+    job.credits[i].kind != :solo or (cue.motion is :card(_) and cue.sheet.names.size == 1)
+  }
+}
+
+fn gives_time_to_read(job: Job, cue: Cue) -> Bool {
+  cue.frames >= job.frames_to_read(cue.sheet.load())
+    and cue.sheet.names.all(name => cue.bright_span(name).frames() >= job.minimum)
+}
+
+fn is_clear_of_captions(job: Job, cue: Cue) -> Bool {
+  job.captions.all(caption => {
+    not caption.overlaps(cue.start, cue.end()) or cue.window().misses(job.area_of(caption))
+  })
+}
+
+// The position of the cue that's on air at this frame.
+pub fn Plan.cue_at(self, frame: Int) -> Size {
+  require 0 <= frame < @job.slot
+  claim result < @cues.size and @cues[result].start <= frame < @cues[result].end()
+
+  for i, cue in @cues {
+    invariant i < @cues.size and @cues[i].start <= frame
+
+    if frame < cue.end() { return i }
+  }
+
+  panic("the cues fill the slot")
+}
+
+// All the text that's on screen at this frame, at its place in the picture.
+pub fn Plan.picture(self, frame: Int) -> List<Label> {
+  require 0 <= frame < @job.slot
+
+  // No text is ever in the area of a caption that's up, or above or below the safe area.
+  claim every label in result {
+    screen.safe_band.holds(label.band()) and every caption in @job.captions {
+      if caption.is_up_at(frame) { label.band().misses(@job.area_of(caption)) }
+    }
+  }
+
+  // No name is missing while it's meant to be read.
+  spec on_air = @cues[@cue_at(frame)]
+  claim every name in on_air.sheet.names {
+    if on_air.bright_span(name).start <= frame < on_air.bright_span(name).end {
+      any label in result { label.text == name.text }
+    }
+  }
+
+  cue = @cues[@cue_at(frame)]
+  (cue.sheet.names + cue.sheet.notes)
+    .map(label => cue.placed(label, frame))
+    .filter(label => cue.window().holds(label.band()))
+}
+
+// The cue that has a credit, and when its name can be read there.
+pub data Showing { cue: Size, span: Span }
+
+pub fn Plan.showing(self, credit: Size) -> Showing {
+  require credit < @job.credits.size
+
+  // Every name gets its minimum reading time, within the slot.
+  claim result.span.frames() >= @job.minimum
+  claim 0 <= result.span.start and result.span.end <= @job.slot
+
+  at = @cue_of(credit)
+  cue = @cues[at]
+  Showing { cue: at, span: cue.bright_span(cue.sheet.names[credit - cue.sheet.first]) }
+}
+
+fn Plan.cue_of(self, credit: Size) -> Size {
+  require credit < @job.credits.size
+  claim result < @cues.size and @cues[result].sheet.first <= credit < @cues[result].sheet.end()
+
+  for i, cue in @cues {
+    invariant i < @cues.size and @cues[i].sheet.first <= credit
+
+    if credit < cue.sheet.end() { return i }
+  }
+
+  panic("the cues have every credit")
+}
+
+// The rest of this file states the rules from the side of the people who are credited, in terms of
+// what's in the picture.
+
+proof fn cues_are_in_order(plan: Plan, earlier: Size, later: Size) {
+  require earlier < later < plan.cues.size
+  claim plan.cues[earlier].end() <= plan.cues[later].start
+  claim plan.cues[earlier].sheet.end() <= plan.cues[later].sheet.first
+
+  if earlier + 1 < later { cues_are_in_order(plan, earlier + 1, later) }
+}
+
+// Nobody is left out or cut short: each name is in the picture for all of its showing.
+pub proof fn every_name_is_seen(plan: Plan, credit: Size, frame: Int) {
+  require credit < plan.job.credits.size
+  require plan.showing(credit).span.start <= frame < plan.showing(credit).span.end
+
+  claim any label in plan.picture(frame) { label.text == plan.job.credits[credit].name }
+
+  spec (at, on_air) = (plan.cue_of(credit), plan.cue_at(frame))
+  if at < on_air { cues_are_in_order(plan, at, on_air) }
+  if on_air < at { cues_are_in_order(plan, on_air, at) }
+  prove at == on_air
+  spec cue = plan.cues[at]
+  spec name = cue.sheet.names[credit - cue.sheet.first]
+  prove any label in plan.picture(frame) { label.text == name.text }
+}
+
+// Nobody's name comes up before that of someone who's listed ahead of them.
+pub proof fn names_come_in_order(plan: Plan, ahead: Size, behind: Size) {
+  require behind == ahead + 1 and behind < plan.job.credits.size
+
+  claim plan.showing(ahead).span.start <= plan.showing(behind).span.start
+
+  spec (first, second) = (plan.cue_of(ahead), plan.cue_of(behind))
+  if first < second { cues_are_in_order(plan, first, second) }
+  if second < first { cues_are_in_order(plan, second, first) }
+  if first == second {
+    spec cue = plan.cues[first]
+    spec at = behind - cue.sheet.first
+    prove cue.sheet.names[at - 1].is_read_before(cue.sheet.names[at])
+    lower_text_is_later(cue, cue.sheet.names[at - 1], cue.sheet.names[at])
+  }
+}
+
+// No other name can be read while a promised card is up.
+pub proof fn promised_cards_are_not_shared(plan: Plan, promised: Size, other: Size) {
+  require promised < plan.job.credits.size and other < plan.job.credits.size and other != promised
+  require plan.job.credits[promised].kind == :solo
+
+  spec (theirs, others) = (plan.showing(promised).span, plan.showing(other).span)
+  claim others.end <= theirs.start or theirs.end <= others.start
+}
