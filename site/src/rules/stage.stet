@@ -1,0 +1,48 @@
+// The parts of the picture that credits can use, and when captions leave each of them clear.
+import ./cue { Span }
+import ./job { Caption, Job }
+import ./screen { Band }
+
+// This stands for the end of a span that has none. It's later than any time that can be typed, and
+// than any time that a browser's worth of names could need.
+pub const forever = 1 << 48
+
+// `clear` has the spans in which no caption covers the band. They're in order, and don't touch.
+pub data Stage { band: Band, clear: List<Span> }
+
+// The stages that are worth trying, from the smallest, which is always clear, to the whole safe
+// area.
+pub fn stages(job: Job) -> List<Stage> {
+  captions = job.captions.filter(caption => caption.end > 0).sorted_by(caption => caption.start)
+  var tops: List<Int> = [screen.safe_top], bottoms: List<Int> = [screen.safe_bottom]
+  if captions.any(caption => caption.edge is :top) {
+    tops.insert(0, screen.caption_area(:top, job.caption_lines).bottom)
+  }
+
+  if captions.any(caption => caption.edge is :bottom) {
+    bottoms.insert(0, screen.caption_area(:bottom, job.caption_lines).top)
+  }
+
+  var found = List<Stage>()
+  for top in tops {
+    for bottom in bottoms {
+      band = Band { top, bottom }
+      in_the_way = captions.filter(caption => not band.misses(job.area_of(caption)))
+      found.push(Stage { band, clear: gaps_between(in_the_way) })
+    }
+  }
+
+  found
+}
+
+// The captions are in order of their starts, and may overlap.
+fn gaps_between(captions: [Caption]) -> List<Span> {
+  var gaps = List<Span>(), start = 0
+  for caption in captions {
+    if caption.start > start { gaps.push(Span { start, end: caption.start }) }
+    start = max(start, caption.end)
+  }
+
+  gaps.push(Span { start, end: forever })
+  gaps
+}
