@@ -1,6 +1,6 @@
 // Lists the cards and rolls that a fit could be made from.
 import json { Json }
-import ./cue { Motion }
+import ./cue
 import ./job { Job }
 import ./screen { Band }
 import ./sheet { Sheet }
@@ -16,7 +16,7 @@ pub Format is Json
 
 // A cue that hasn't been given its time yet. It has to last at least `need` frames, all of them
 // while its stage is clear. `stage` is a position in the list of stages.
-pub data Piece { sheet: Sheet, motion: Motion, stage: Size, need: Int }
+pub data Piece { sheet: Sheet, format: Format, stage: Size, need: Int }
 
 // The pieces are in order of their first credit. Only those that can follow another, or come first,
 // are listed.
@@ -47,7 +47,7 @@ fn rolls_from(job: Job, stages: [Stage], grids: [Grid]) -> List<Piece> {
   var rolls = List<Piece>()
   for at, stage in stages {
     need = max(frames_to_roll(sheet, stage.band, job.minimum), job.frames_to_read(sheet.load()))
-    rolls.push(Piece { sheet, motion: :roll(stage.band), stage: at, need })
+    rolls.push(Piece { sheet, format: :roll, stage: at, need })
   }
 
   rolls
@@ -67,7 +67,7 @@ fn cards_from(job: Job, stages: [Stage], grids: [Grid], first: Size) -> List<Pie
       // The first stage is always clear, so a card that fits there needs no other.
       if cards.any(card => card.stage == 0 and card.sheet.end() == sheet.end()) { continue }
       need = max(job.minimum, job.frames_to_read(sheet.load()))
-      cards.push(Piece { sheet, motion: :card(top_for(sheet, stage.band)), stage: at, need })
+      cards.push(Piece { sheet, format: :cards, stage: at, need })
     }
   }
 
@@ -96,9 +96,4 @@ fn sheets_from(job: Job, grids: [Grid], first: Size, height: Int) -> List<Sheet>
 
 fn may_share(job: Job, grid: Grid) -> Bool {
   job.departments_share and job.credits[grid.first].kind is :department
-}
-
-// A card is in the middle of the picture, or as near to that as its stage allows.
-fn top_for(sheet: Sheet, band: Band) -> Int {
-  ((screen.height - sheet.height) / 2).clamp(band.top, band.bottom - sheet.height)
 }

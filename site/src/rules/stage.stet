@@ -10,6 +10,11 @@ pub const forever = 1 << 48
 // `clear` has the spans in which no caption covers the band. They're in order, and don't touch.
 pub data Stage { band: Band, clear: List<Span> }
 
+// The clear span that has all of this one, if any does.
+pub fn Stage.clear_around(self, span: Span) -> Span? {
+  @clear.first_where(clear => clear.start <= span.start and span.end <= clear.end)
+}
+
 // The stages that are worth trying, from the smallest, which is always clear, to the whole safe
 // area.
 pub fn stages(job: Job) -> List<Stage> {

@@ -1,0 +1,83 @@
+// Tries each arrangement of the credits, and builds a plan from one that fits.
+import ./cue { Cue, Motion, Span }
+import ./job { Job }
+import ./pieces { Format, Piece }
+import ./plan { Plan }
+import ./route { Search }
+import ./screen
+import ./stage { Stage }
+import ./timing
+import ./typeset { Columns }
+
+// `columns` is the most that any block may have.
+pub data Arrangement { format: Format, columns: Columns }
+
+// `shortest` is the shortest slot that the arrangement can fill. `extra` is the least that has to
+// be added to the job's own slot, so it's 0 if that fits. It can be more than the difference, if
+// the last card would have to run into a caption.
+pub data Trial { arrangement: Arrangement, shortest: Int, extra: Int }
+
+fn search_for(job: Job, arrangement: Arrangement) -> Search {
+  stages = stage.stages(job)
+  grids = typeset.grids(job.credits, arrangement.columns)
+  found = pieces.pieces(job, stages, grids, arrangement.format)
+  Search { pieces: found, stages, count: job.credits.size }
+}
+
+pub fn trial(job: Job, arrangement: Arrangement) -> Trial {
+  require not job.credits.is_empty()
+
+  slots = search_for(job, arrangement).fillable_slots()
+  next = slots.first_from(job.slot) else panic("one stage is always clear")
+  Trial { arrangement, shortest: slots.first_from(0) else next, extra: next - job.slot }
+}
+
+pub fn trials(job: Job) -> List<Trial> {
+  var tried = List<Trial>()
+  for format in Format.all {
+    for columns in 1..=3 { tried.push(trial(job, Arrangement { format, columns })) }
+  }
+
+  tried
+}
+
+// The trial with the fewest columns that fits, or else the one that comes closest. If the operator
+// has asked for a number of columns, only that is considered.
+pub fn choose(tried: [Trial], format: Format, columns: Columns?) -> Trial? {
+  tried
+    .filter(it => it.arrangement.format == format)
+    .filter(it => columns is none or columns == it.arrangement.columns)
+    .min_by(it => (it.extra, it.arrangement.columns))
+}
+
+// Returns none if the arrangement can't fill the slot.
+pub fn build(job: Job, arrangement: Arrangement) -> Plan? {
+  claim if succeeds and result is some(built) { built.job == job }
+
+  search = search_for(job, arrangement)
+  steps = try search.best_route(job.slot)
+  var cues = List<Cue>()
+  for i, turn in timing.even_out(steps.map(step => step.turn), job.slot) {
+    piece = steps[i].piece
+    motion = motion_for(piece, turn.span, search.stages)
+    cues.push(Cue {
+      start: turn.span.start,
+      frames: turn.span.frames(),
+      sheet: piece.sheet,
+      motion,
+    })
+  }
+
+  plan.approve(job, cues)
+}
+
+// Now that its time is known, a piece can have the largest stage that's clear for all of it. A card
+// goes in the middle of the picture, or as near to that as the stage allows.
+fn motion_for(piece: Piece, span: Span, stages: [Stage]) -> Motion {
+  roomiest = stages.last_where(it => it.clear_around(span) is not none) else stages[0]
+  (band, height) = (roomiest.band, piece.sheet.height)
+  match piece.format {
+    :roll => :roll(band)
+    :cards => :card(((screen.height - height) / 2).clamp(band.top, band.bottom - height))
+  }
+}

@@ -1,0 +1,134 @@
+import ./helpers { job_of }
+import ./job { Caption, Kind }
+import ./screen { CaptionLines, Edge }
+import ./timecode { Rate }
+
+const one_column = Arrangement { format: :cards, columns: 1 }
+
+// Gives each cue's number of names and of frames.
+fn fitted(job: Job, arrangement: Arrangement) -> List<(Int, Int)>? {
+  (try build(job, arrangement)).cues.map(cue => (Int(cue.sheet.names.size), cue.frames))
+}
+
+fn with_caption(job: Job, start: Int, end: Int) -> Job {
+  Job { ..job, captions: [Caption { start, end, edge: :bottom }] }
+}
+
+test "cards share the slot by their reading loads" {
+  job = job_of([(:solo, 1), (:cast, 10), (:department, 15)], 600)
+  expect fitted(job, one_column) == [(1, 100), (10, 200), (15, 300)]
+}
+
+test "a slot that's one frame short is refused, and says so" {
+  job = job_of([(:solo, 1), (:cast, 10)], 149)
+  expect fitted(job, one_column) is none
+  expect trial(job, one_column) == Trial { arrangement: one_column, shortest: 150, extra: 1 }
+}
+
+test "a tall card is split while a caption is up, and not otherwise" {
+  job = job_of([(:cast, 14)], 140)
+  expect fitted(with_caption(job, 139, 200), one_column) == [(7, 70), (7, 70)]
+  expect fitted(with_caption(job, 140, 200), one_column) == [(14, 140)]
+}
+
+test "a card is held until a caption goes, if that lets the next one fit" {
+  // Whole, the cast takes 100 frames, and in halves it would take 200.
+  job = Job { ..job_of([(:solo, 1), (:cast, 14)], 230), minimum: 100, speed: 50 }
+  expect fitted(with_caption(job, 0, 130), one_column) == [(1, 130), (14, 100)]
+  expect trial(with_caption(job, 0, 145), one_column).extra == 15
+}
+
+test "the extra time allows for a caption that the longer slot would take in" {
+  job = Job { ..job_of([(:cast, 14)], 90), minimum: 100, speed: 50 }
+  expect trial(job, one_column).extra == 10
+  expect trial(with_caption(job, 95, 400), one_column).extra == 110
+}
+
+test "a roll's window gives way only to captions that are up during the roll" {
+  job = job_of([(:solo, 1), (:cast, 20)], 500)
+  roll = Arrangement { format: :roll, columns: 1 }
+  expect build(with_caption(job, 0, 40), roll)?.cues.last()?.motion == :roll(screen.safe_band)
+  expect build(with_caption(job, 300, 310), roll).map(it => it.cues[1].window().bottom) == 858
+}
+
+test "the fewest columns that fit are chosen, or else the closest" {
+  // The names need two cards in one column, and one card in two or three.
+  columns_for = [(200, 1), (199, 2), (99, 2)]
+  for (slot, columns) in columns_for {
+    tried = trials(Job { ..job_of([(:cast, 20)], slot), minimum: 100, speed: 99 })
+    expect choose(tried, :cards, none)?.arrangement.columns == columns
+    expect choose(tried, :cards, 3)?.arrangement.columns == 3
+  }
+}
+
+type Count = Int where 1 <= it <= 40
+type Time = Int where 1 <= it <= 400
+
+data Sketch {
+  first: (Kind, Count),
+  blocks: List<(Kind, Count)>,
+  captions: List<(Time, Count, Edge)>,
+  lines: CaptionLines,
+  rate: Rate,
+  slot: Time,
+  minimum: Count,
+  speed: Count,
+  departments_share: Bool,
+}
+
+// Every other block has a heading.
+fn Sketch.job(self, most_blocks: Int) -> Job {
+  blocks = [@first] + @blocks[..min(@blocks.size, most_blocks - 1)]
+  var job = job_of(blocks.map(((kind, n)) => (kind, if kind is :solo { 1 } else { n })), @slot)
+  for edit credit in job.credits {
+    if credit.block % 2 == 0 { credit.heading = "HEADING" }
+  }
+
+  Job {
+    ..job,
+    captions: @captions.map(((at, n, edge)) => Caption { start: at - 9, end: at - 9 + n, edge }),
+    caption_lines: @lines,
+    rate: @rate,
+    minimum: @minimum,
+    speed: @speed * 10,
+    departments_share: @departments_share,
+  }
+}
+
+test "the time that's asked for always gives an approved plan" (
+  sketch: Sketch,
+  arrangement: Arrangement,
+) {
+  job = sketch.job(6)
+  extra = trial(job, arrangement).extra
+  expect (build(job, arrangement) is none) == (extra > 0)
+  expect build(Job { ..job, slot: job.slot + extra }, arrangement) is not none
+}
+
+// Tries every piece at every frame, and looks at the captions themselves.
+fn slowly_find_slots(job: Job, search: Search, last: Int) -> List<Bool> {
+  var can_finish = List.filled(job.credits.size + 1, List.filled(last + 1, false))
+  can_finish[0][0] = true
+  for piece in search.pieces {
+    band = search.stages[piece.stage].band
+    in_the_way = job.captions.filter(caption => not band.misses(job.area_of(caption)))
+    var earliest_start: Int? = none
+    for frame in 0..last {
+      if earliest_start is none and can_finish[piece.sheet.first][frame] { earliest_start = frame }
+      if in_the_way.any(caption => caption.is_up_at(frame)) { earliest_start = none }
+      if earliest_start is some(start) and frame + 1 - start >= piece.need {
+        can_finish[piece.sheet.end()][frame + 1] = true
+      }
+    }
+  }
+
+  can_finish[job.credits.size]
+}
+
+test "no less extra time would do" (sketch: Sketch, arrangement: Arrangement) {
+  job = sketch.job(3)
+  found = trial(job, arrangement)
+  slots = slowly_find_slots(job, search_for(job, arrangement), job.slot + found.extra)
+  expect slots[job.slot..].find(true) == found.extra
+  expect slots.find(true) == found.shortest
+}

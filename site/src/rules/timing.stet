@@ -1,0 +1,87 @@
+// Divides the slot's frames among a sequence of cues, in proportion to the time that each needs, as
+// far as the captions allow.
+import ./cue { Span }
+
+// A cue's turn lasts at least `need` frames, all of them within `clear`.
+pub data Turn { need: Int, clear: Span, span: Span }
+
+pub fn is_schedule(turns: [Turn], slot: Int) -> Bool {
+  not turns.is_empty()
+    and turns[0].span.start == 0
+    and turns[turns.size - 1].span.end == slot
+    and turns.all(is_honored)
+    and every i in 1..turns.size { turns[i].span.start == turns[i - 1].span.end }
+}
+
+fn is_honored(turn: Turn) -> Bool {
+  0 <= turn.span.start <= turn.span.end
+    and 1 <= turn.need <= turn.span.frames()
+    and turn.clear.start <= turn.span.start
+    and turn.span.end <= turn.clear.end
+}
+
+// Takes any schedule that works, and moves its cuts to share out the spare frames.
+pub fn even_out(turns: [Turn], slot: Int) -> List<Turn> {
+  require is_schedule(turns, slot)
+
+  // No frame is lost or gained, no cue is cut short, and none runs into a caption.
+  claim is_schedule(result, slot)
+  claim result.size == turns.size
+  claim every i, turn in result { turn.need == turns[i].need and turn.clear == turns[i].clear }
+
+  latest = latest_ends(turns, slot)
+  var evened = List<Turn>(), start = 0
+  for i, turn in turns {
+    invariant evened.size == i and evened.all(is_honored)
+    invariant if i == 0 { start == 0 } else { start == evened[i - 1].span.end }
+    invariant if i > 0 {
+      evened[0].span.start == 0 and earliest_end(turns, i - 1) <= start <= latest[i - 1]
+    }
+
+    invariant every j in 1..i { evened[j].span.start == evened[j - 1].span.end }
+
+    earliest = max(start + turn.need, earliest_end(turns, i))
+    fair = F64(start) + F64(turn.need) * fair_pace(turns, latest, i, start)
+    end = fair.round().to_int_clamped(earliest, latest[i])
+    evened.push(Turn { ..turn, span: Span { start, end } })
+    start = end
+  }
+
+  evened
+}
+
+// A turn can't end before the next one's stage is clear, and the last has to reach the slot's end.
+fn earliest_end(turns: [Turn], i: Size) -> Int {
+  if i + 1 < turns.size { turns[i + 1].clear.start } else { turns[i].span.end }
+}
+
+// The latest that each turn can end, and leave enough time for those after it.
+fn latest_ends(turns: [Turn], slot: Int) -> List<Int> {
+  require is_schedule(turns, slot)
+  claim result.size == turns.size and result[turns.size - 1] == slot
+  claim every i, turn in turns { turn.span.end <= result[i] <= turn.clear.end }
+  claim every i in 1..turns.size { result[i - 1] + turns[i].need <= result[i] }
+
+  var latest = List.filled(turns.size, slot)
+  for i in reverse 0..turns.size - 1 {
+    latest[i] = min(turns[i].clear.end, latest[i + 1] - turns[i + 1].need)
+  }
+
+  latest
+}
+
+// How many times its need the turn `next` should get. Each cut ahead allows a range of paces. One
+// pace is kept for as many cuts as it can meet, and bends toward the first that it can't.
+fn fair_pace(turns: [Turn], latest: [Int], next: Size, start: Int) -> F64 {
+  var least = 0.0, most = F64(latest[next] - start), need = 0
+  for i in next..turns.size {
+    need += turns[i].need
+    low = F64(earliest_end(turns, i) - start) / F64(need)
+    high = F64(latest[i] - start) / F64(need)
+    if low > most { return most }
+    if high < least { return least }
+    (least, most) = (max(least, low), min(most, high))
+  }
+
+  least
+}

@@ -1,0 +1,31 @@
+const always = Span { start: 0, end: 1_000_000 }
+
+// Each row is a turn's need, when it's clear, and how long it lasts to begin with.
+fn evened(rows: [(Int, Span, Int)]) -> List<Int> {
+  var turns = List<Turn>(), start = 0
+  for (need, clear, frames) in rows {
+    turns.push(Turn { need, clear, span: Span { start, end: start + frames } })
+    start += frames
+  }
+
+  even_out(turns, start).map(turn => turn.span.frames())
+}
+
+test "frames are divided in proportion to need" {
+  expect evened([(10, always, 130), (20, always, 20), (30, always, 30)]) == [30, 60, 90]
+}
+
+test "frames that don't divide evenly are spread, and none is lost" {
+  expect evened([(10, always, 80), (10, always, 10), (10, always, 10)]) == [33, 34, 33]
+}
+
+test "the turns before a caption share what's there, and those after it get the rest" {
+  until_40 = Span { start: 0, end: 40 }
+  expect evened([(10, always, 10), (10, until_40, 10), (10, always, 10), (10, always, 130)])
+    == [20, 20, 60, 60]
+}
+
+test "the turns that wait for a caption to go share the wait" {
+  from_90 = Span { start: 90, end: 1000 }
+  expect evened([(10, always, 80), (20, always, 20), (10, from_90, 10)]) == [30, 60, 20]
+}
