@@ -30,6 +30,8 @@ pub type Speed = Int where it >= 1
 pub data Job {
   credits: List<Credit>,
   rate: Rate,
+  // The frame of the programme at which the credits start.
+  origin: Int = 0,
   slot: Frames,
   // The least time for which any name is on screen.
   minimum: Frames,
@@ -39,6 +41,8 @@ pub data Job {
   caption_lines: CaptionLines = 2,
   departments_share: Bool = true,
 }
+
+pub fn Job.timecode(self, frame: Int) -> Text { @rate.timecode_text(@origin + frame) }
 
 pub fn Job.area_of(self, caption: Caption) -> Band {
   screen.caption_area(caption.edge, @caption_lines)

@@ -1,0 +1,78 @@
+import ./job { Caption }
+import ./project { Block, TypedCaption }
+import ./reading { Place }
+
+fn with_names(names: Str) -> Project {
+  Project { blocks: [Block { id: 7, kind: :cast, heading: " The  cast", names }] }
+}
+
+fn with_caption(start: Str, end: Str, text: Str = "") -> Project {
+  Project { ..with_names("Ann"), captions: [TypedCaption { id: 8, start, end, text }] }
+}
+
+fn job_from(project: Project) -> Job { of(project).attempt()?.job else panic("it can be read") }
+
+fn mistake_in(project: Project) -> Place? {
+  if of(project) is :mistaken(mistake) { mistake.place } else { none }
+}
+
+test "a line has a name, or a role and a name" {
+  project = with_names("Nurse |  Ann   Lee\r\n\n Bo \nCook\tCy\t\nDi\t\nGuard |\n | Ed")
+  credits = job_from(project).credits
+  expect credits.map(credit => "{credit.role}/{credit.name}")
+    == ["Nurse/Ann Lee", "/Bo", "Cook/Cy", "/Di", "/Ed"]
+  expect credits[0].heading == "THE CAST"
+  expect project.blocks[0].unfilled_roles() == ["Guard"]
+}
+
+test "there's nothing to fit without a name" { expect of(with_names(" \nGuard |")) == :no_names }
+
+test "times between frames are rounded to the safe side" {
+  job = job_from(Project {
+    ..with_caption("10.05", "11.05"),
+    start: "10",
+    slot: "9.99",
+    minimum: "2.01",
+  })
+
+  expect (job.origin, job.slot, job.minimum) == (250, 249, 51)
+  expect job.captions == [Caption { start: 1, end: 27, edge: :bottom }]
+}
+
+test "the caption area grows for a tall caption, unless that's over before the credits" {
+  tall = with_caption("1", "2", text: "One\nTwo\nThree")
+  expect job_from(tall).caption_lines == 3
+  expect job_from(Project { ..tall, start: "2" }).caption_lines == 2
+  expect job_from(with_caption("1", "2", text: "word ".repeat(20))).caption_lines == 3
+}
+
+test "a mistake is traced to its place" {
+  good = with_names("Ann")
+  expect mistake_in(good) is none
+  expect mistake_in(Project { ..good, slot: "" }) == :slot
+  expect mistake_in(Project { ..good, slot: "0.01" }) == :slot
+  expect mistake_in(Project { ..good, start: "noon" }) == :start
+  expect mistake_in(Project { ..good, minimum: "0" }) == :minimum
+  expect mistake_in(Project { ..good, speed: "0" }) == :speed
+  expect mistake_in(with_caption("3", "3")) == :caption(8)
+  expect mistake_in(with_caption("3", "")) == :caption(8)
+  expect mistake_in(with_caption("3", "4", text: "1\n2\n3\n4\n5")) == :caption(8)
+  expect mistake_in(with_names("W".repeat(50))) == :block(7)
+}
+
+test "whatever is typed, a fit is never rejected by its own check" (
+  blocks: List<Block>,
+  like: Project,
+) {
+  project = Project {
+    ..like,
+    blocks,
+    captions: [],
+    start: "0",
+    slot: "20",
+    minimum: "1",
+    speed: "60",
+  }
+
+  expect of(project) != :rejected and of(like) != :rejected
+}

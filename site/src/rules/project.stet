@@ -1,0 +1,79 @@
+// A project holds just what the operator typed, mistakes included. So nothing that's half entered
+// is ever lost, and a fit is never made from an old value that the screen no longer shows.
+import json { Json }
+import unicode
+import ./job { Credit, Kind }
+import ./pieces { Format }
+import ./screen { CaptionLines, Edge }
+import ./timecode { Rate }
+import ./typeset { Columns }
+
+// `names` has a line for each person, who may have a role before a bar or a tab.
+pub data Block is Json { key id: Int, kind: Kind, heading: Text = "", names: Text = "" }
+
+// The times are the programme's, on the same clock as the project's `start`.
+pub data TypedCaption is Json {
+  key id: Int,
+  start: Text,
+  end: Text,
+  text: Text = "",
+  edge: Edge = :bottom,
+}
+
+// `blocks` has no default, so that some other JSON file can't be mistaken for an empty project.
+pub data Project is Json {
+  title: Text = "",
+  blocks: List<Block>,
+  captions: List<TypedCaption> = [],
+  rate: Rate = :fps_25,
+  start: Text = "00:00:00:00",
+  slot: Text = "30",
+  minimum: Text = "3",
+  speed: Text = "60",
+  format: Format = :cards,
+  // With none, the builder chooses.
+  columns: Columns? = none,
+  caption_lines: CaptionLines = 2,
+  departments_share: Bool = true,
+}
+
+pub fn Project.unused_id(self) -> Int {
+  ((@blocks.map(block => block.id) + @captions.map(caption => caption.id)).max() else 0) + 1
+}
+
+pub fn Project.credits(self) -> List<Credit> {
+  var credits = List<Credit>()
+  for at, block in @blocks {
+    heading = unicode.upper(tidy(block.heading))
+    for (role, name) in block.people() {
+      credits.push(Credit { block: at, kind: block.kind, heading, role, name })
+    }
+  }
+
+  credits
+}
+
+// Each person's role and name.
+pub fn Block.people(self) -> List<(Text, Text)> { @entries().filter(it => not it.1.is_empty()) }
+
+// The roles that are left out, because they have no name yet.
+pub fn Block.unfilled_roles(self) -> List<Text> {
+  @entries().filter(it => it.1.is_empty() and not it.0.is_empty()).map(it => it.0)
+}
+
+fn Block.entries(self) -> List<(Text, Text)> {
+  @names.lines().map(line => if @kind is :solo { ("", tidy(line)) } else { role_and_name(line) })
+}
+
+// A row from a spreadsheet may have empty cells after its name, and a name alone in its first.
+fn role_and_name(line: Str) -> (Text, Text) {
+  (before, after) = if line.has('|') { line.cut('|') } else { line.trim().cut('\t') }
+  if after is some(name) { (tidy(before), tidy(name)) } else { ("", tidy(before)) }
+}
+
+fn tidy(text: Str) -> Text { unicode.words(unicode.trim(text)).list().join(" ") }
+
+// What to call a block in a list.
+pub fn Block.title(self) -> Text {
+  if @heading.is_blank() { @kind.label } else { tidy(@heading) }
+}

@@ -1,0 +1,87 @@
+// Reads a project's typed values, and makes a job of them or says what's wrong.
+import unicode/wrapping
+import ./job { Caption, Frames, Job, Speed }
+import ./project { Project, TypedCaption }
+import ./screen { CaptionLines }
+import ./timecode { Rate }
+import ./typed_time
+
+const caption_line_length = 42.0
+
+// A block or a caption is known by its id.
+pub type Place = slot | start | minimum | speed | block(Int) | caption(Int)
+
+pub data Mistake { place: Place, message: Text }
+
+pub fn job_of(project: Project) -> Job {
+  origin = origin_of(project)
+  captions = project.captions
+    .map(typed => caption_of(typed, project.rate, origin))
+    .filter(caption => caption.end > 0)
+  tallest = captions.map(caption => caption.lines.size).max() else 0
+  Job {
+    credits: project.credits(),
+    rate: project.rate,
+    origin,
+    slot: slot_of(project),
+    minimum: minimum_of(project),
+    speed: speed_of(project),
+    captions,
+    caption_lines: CaptionLines.of(max(project.caption_lines, tallest))
+      else panic("a caption with too many lines is a mistake"),
+    departments_share: project.departments_share,
+  }
+}
+
+pub fn origin_of(project: Project) -> Int {
+  typed_time.read(project.start, project.rate, :down)
+    else fail Mistake { place: :start, message: not_a_time("The start", project.rate) }
+}
+
+// A slot is rounded down, so that the credits never overrun it.
+pub fn slot_of(project: Project) -> Frames {
+  frames = typed_time.read(project.slot, project.rate, :down)
+    else fail Mistake { place: :slot, message: not_a_time("The slot", project.rate) }
+  Frames.of(frames)
+    else fail Mistake { place: :slot, message: "The slot needs at least one frame." }
+}
+
+// A minimum is rounded up, so that nobody gets less than it.
+pub fn minimum_of(project: Project) -> Frames {
+  frames = typed_time.read(project.minimum, project.rate, :up)
+    else fail Mistake { place: :minimum, message: not_a_time("The minimum", project.rate) }
+  Frames.of(frames) else fail Mistake { place: :minimum, message: "The minimum can't be zero." }
+}
+
+pub fn speed_of(project: Project) -> Speed {
+  speed = project.speed.trim().to_int() else 0
+  if 1 <= speed <= 9999 { return speed }
+  fail Mistake { place: :speed, message: "The reading speed is a whole number from 1 to 9999." }
+}
+
+// A caption is rounded outward, so that it has every frame that it touches.
+pub fn caption_of(typed: TypedCaption, rate: Rate, origin: Int) -> Caption {
+  place = Place.caption(typed.id)
+  start = typed_time.read(typed.start, rate, :down)
+    else fail Mistake { place, message: not_a_time("A caption's in time", rate) }
+  end = typed_time.read(typed.end, rate, :up)
+    else fail Mistake { place, message: not_a_time("A caption's out time", rate) }
+  if end <= start {
+    fail Mistake { place, message: "A caption has to go out after it comes in." }
+  }
+
+  lines = typed.text.lines()
+    .filter(line => not line.is_blank())
+    .flat_map(
+      line => wrapping.at_spaces(line.trim(), caption_line_length, word => F64(word.char_count()))
+    )
+  if lines.size > screen.most_caption_lines and end > origin {
+    fail Mistake { place, message: "A caption can have {screen.most_caption_lines} lines at most." }
+  }
+
+  Caption { start: start - origin, end: end - origin, edge: typed.edge, lines }
+}
+
+fn not_a_time(what: Str, rate: Rate) -> Text {
+  "{what} isn't a time at {rate.label} fps. Try 12.5, 1:30, {rate.timecode_text(312)} or 312f."
+}
