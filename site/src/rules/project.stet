@@ -29,7 +29,7 @@ pub data Project is Json {
   start: Text = "00:00:00:00",
   slot: Text = "30",
   minimum: Text = "3",
-  speed: Text = "60",
+  speed: Text = "50",
   format: Format = :cards,
   // With none, the builder chooses.
   columns: Columns? = none,

@@ -1,0 +1,39 @@
+// Shared by the page tests.
+import json
+import test_tabs { BrowserTab, css, open_blank_tab }
+import ./rules/project { Block, Project, TypedCaption }
+
+// At 25 characters a second, a character takes a frame to read. So the three cards need 50 frames
+// (the minimum), 75 frames and 50 frames, and the slot of 350 frames gives each twice its need.
+pub fn small_project() -> Project {
+  crew = "Annabel Anderson\nBartholomew Brown\nCordelia Chambers\nDemetrius Dunwoody-Oz"
+  Project {
+    title: "Pilot",
+    blocks: [
+      Block { id: 1, kind: :solo, heading: "Written by", names: "Wyn West" },
+      Block { id: 2, kind: :department, heading: "Crew", names: crew },
+      Block { id: 3, kind: :cast, heading: "Cast", names: "Nurse | Eve Eng\nCook | Fay Fox" },
+    ],
+    captions: [
+      TypedCaption { id: 4, start: "10:00:01:00", end: "10:00:03:00", text: "Goodnight." },
+    ],
+    start: "10:00:00:00",
+    slot: "14",
+    minimum: "2",
+    speed: "25",
+  }
+}
+
+pub fn open_with(project: Project) -> BrowserTab {
+  tab = open_blank_tab()
+  tab.visit("/")
+  tab.store(:local, "project", json.encode(project))
+  tab.reload()
+  tab
+}
+
+pub fn names_on_screen(tab: BrowserTab) -> List<Text> {
+  tab.texts(css(".picture .style-name, .picture .style-solo_name"))
+}
+
+pub fn clock(tab: BrowserTab) -> Text { tab.texts(css(".clock")).join("") }

@@ -1,0 +1,88 @@
+// Draws one frame of the credits, as it would go out.
+import ../rules/cue { Cue }
+import ../rules/job { Caption, Job }
+import ../rules/lettering { Style }
+import ../rules/plan { Plan }
+import ../rules/screen { Band, Edge }
+import ../rules/sheet { Label }
+
+pub view Monitor(plan: Plan, frame: Int, shows_guides: Bool) {
+  live shown = frame.clamp(0, plan.job.slot - 1)
+  live on_air = plan.cues[plan.cue_at(@shown)]
+  live captions = plan.job.captions.filter(caption => caption.is_up_at(@shown))
+
+  <svg class="picture" viewBox="0 0 {screen.width} {screen.height}" role="img" aria-label="Preview">
+    if shows_guides { <Guides job={plan.job} captions={@captions}/> }
+    for i, label in plan.picture(@shown) key i {
+      <Lettering label={label} strength={strength(@on_air, label)}/>
+    }
+    for edge in Edge.all {
+      <CaptionText lines={lines_at(@captions, edge, plan.job)} edge={edge}/>
+    }
+  </svg>
+}
+
+view Lettering(label: Label, strength: F64) {
+  <text
+    class="credit style-{label.style.name}"
+    x={label.x}
+    y={label.top + label.style.height / 2 + label.style.size / 3}
+    font-size={label.style.size}
+    style.letter-spacing="{label.style.tracking}px"
+    text-anchor={label.anchor.name}
+    opacity={strength}
+  >
+    {label.text}
+  </text>
+}
+
+// Rolling text fades as it nears either end of its window.
+fn strength(on_air: Cue, label: Label) -> F64 {
+  if on_air.bright_band().holds(label.band()) { return 1.0 }
+  window = on_air.window()
+  F64(min(label.top - window.top, window.bottom - label.band().bottom)) / F64(cue.fade)
+}
+
+// If captions overlap in time, the later lines push the earlier ones out of the area.
+fn lines_at(captions: [Caption], edge: Edge, job: Job) -> List<Text> {
+  lines = captions
+    .filter(caption => caption.edge == edge)
+    .flat_map(caption => if caption.lines.is_empty() { ["[caption]"] } else { caption.lines })
+  lines[max(lines.size - job.caption_lines, 0)..]
+}
+
+view CaptionText(lines: [Text], edge: Edge) {
+  live top = match edge {
+    :top => screen.safe_top
+    :bottom => screen.safe_bottom - lines.size * screen.caption_line_height
+  }
+
+  for i, line in lines key i {
+    y = @top + i * screen.caption_line_height
+    width = Style.name.width_of(line) + 40
+    <rect x={screen.center - width / 2} y={y} width={width} height={screen.caption_line_height}/>
+    <text
+      class="caption"
+      x={screen.center}
+      y={y + 47}
+      font-size={Style.name.size}
+      text-anchor="middle"
+    >
+      {line}
+    </text>
+  }
+}
+
+// The safe area is always outlined, and a caption area is tinted while it's in use.
+view Guides(job: Job, captions: [Caption]) {
+  <Strip class="safe" band={screen.safe_band}/>
+  for edge in Edge.all {
+    if captions.any(caption => caption.edge == edge) {
+      <Strip class="reserved" band={screen.caption_area(edge, job.caption_lines)}/>
+    }
+  }
+}
+
+view Strip(band: Band, ...rect) {
+  <rect x={screen.safe_left} y={band.top} width={screen.safe_width} height={band.height()} .../>
+}
