@@ -6,12 +6,18 @@
   --font-size: 14px;
   --spacing: 3.5px;
   --font-timecode: ui-monospace, "SF Mono", Menlo, Consolas, "Liberation Mono", monospace;
+  --overrun: #ff8f80;
 }
 
 .screen {
-  overflow: hidden;
+  overflow: clip;
   aspect-ratio: 16 / 9;
   border-radius: var(--radius);
   outline: 1px solid var(--border);
   background: #05070a;
 }
+
+.timecode { font-family: var(--font-timecode); }
+
+.suite { display: grid; align-content: start; gap: 0.75rem; padding: 1rem; }
+.preview { display: grid; gap: 0.5rem; }

@@ -2,11 +2,14 @@ import widgets/tooltips
 import ./desk
 import ./player
 import ./views/monitor { Monitor }
+import ./views/refusal { Refusal }
+import ./views/slot_bar { SlotBar }
 import ./views/transport { Transport }
 
 view Page() {
   <div class="app dark">
     <main class="suite">
+      <SlotBar/>
       <Preview/>
     </main>
     <tooltips.Tooltips/>
@@ -20,6 +23,8 @@ view Preview() {
     <div class="screen">
       if desk.plan is some(plan) {
         <Monitor plan={plan} frame={player.frame} shows_guides={@shows_guides}/>
+      } else {
+        <Refusal/>
       }
     </div>
     <Transport shows_guides={edit @shows_guides}/>

@@ -81,3 +81,8 @@ fn motion_for(piece: Piece, span: Span, stages: [Stage]) -> Motion {
     :cards => :card(((screen.height - height) / 2).clamp(band.top, band.bottom - height))
   }
 }
+
+// Such as "cards in 2 columns".
+pub fn Arrangement.description(self) -> Text {
+  "{if @format is :roll { "a roll" } else { "cards" }} in {@columns.with_noun("column", "columns")}"
+}
