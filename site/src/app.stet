@@ -4,6 +4,7 @@ import ./player
 import ./views/monitor { Monitor }
 import ./views/refusal { Refusal }
 import ./views/slot_bar { SlotBar }
+import ./views/timeline { Timeline }
 import ./views/transport { Transport }
 
 view Page() {
@@ -28,5 +29,8 @@ view Preview() {
       }
     </div>
     <Transport shows_guides={edit @shows_guides}/>
+    if desk.fit.attempt() is some(attempt) {
+      <Timeline job={attempt.job} extra={attempt.chosen.extra}/>
+    }
   </section>
 }

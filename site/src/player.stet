@@ -8,6 +8,9 @@ pub var is_playing = false
 // The slot may have been shortened since the playhead was put where it is.
 pub live frame = @position.clamp(0, @last_frame)
 
+// The position of the cue that's at the playhead.
+pub live on_air = if desk.plan is some(plan) { some(plan.cue_at(@frame)) } else { none }
+
 live last_frame = (desk.plan?.job.slot else 1) - 1
 
 pub fn seek(to: Int) {

@@ -1,7 +1,7 @@
 // A finished fit. The preview and the cue sheet are both made from a Plan, and the only way to get
 // one is `approve`, so neither can show a fit that breaks a rule.
 import ./cue { Cue, Span, lower_text_is_later }
-import ./job { Job }
+import ./job { Credit, Job }
 import ./screen
 import ./sheet { Label }
 
@@ -74,6 +74,16 @@ fn is_clear_of_captions(job: Job, cue: Cue) -> Bool {
   job.captions.all(caption => {
     not caption.overlaps(cue.start, cue.end()) or cue.window().misses(job.area_of(caption))
   })
+}
+
+pub fn Plan.credits_in(self, cue: Cue) -> [Credit] {
+  @job.credits[cue.sheet.first..cue.sheet.end()]
+}
+
+// A cue is called by its headings, or by its first name if it has none.
+pub fn Plan.title_of(self, cue: Cue) -> Text {
+  headings = cue.sheet.notes.filter(note => note.style != :role).map(note => note.text)
+  if headings.is_empty() { cue.sheet.names.first()?.text else "" } else { headings.join(" · ") }
 }
 
 // The position of the cue that's on air at this frame.

@@ -30,9 +30,7 @@ pub view Transport(edit shows_guides: Bool) {
     </button>
     if desk.plan is some(plan) {
       <span class="clock">{plan.job.timecode(player.frame)}</span>
-      <span class="on-air muted">
-        "Cue {plan.cue_at(min(player.frame, plan.job.slot - 1)) + 1} of {plan.cues.size}"
-      </span>
+      <span class="on-air muted">"Cue {(player.on_air else 0) + 1} of {plan.cues.size}"</span>
     } else {
       <span class="clock muted">"--:--:--:--"</span>
     }

@@ -1,0 +1,93 @@
+// The cues and the captions, laid along the slot.
+import ../desk
+import ../player
+import ../rules/job { Job }
+import ../rules/plan { Plan }
+import ../rules/ruler
+
+// `extra` is the time that's lacking, which is drawn beyond the end of the slot.
+pub view Timeline(job: Job, extra: Int) {
+  live length = job.slot + extra
+
+  <div class="timeline">
+    <div class="scrub">
+      <div class="ruler" aria-hidden="true">
+        for tick in ruler.ticks(@length, job.rate) {
+          <span style.left="{percent(tick.frame, @length)}%">{tick.text}</span>
+        }
+      </div>
+      if desk.plan is some(plan) {
+        <Cues plan={plan}/>
+        <Playhead job={job}/>
+      } else {
+        <div class="lane cues">
+          <Bar class="allowed" start={0} end={job.slot} length={@length}>"Slot"</Bar>
+          <Bar class="overrun" start={job.slot} end={@length} length={@length}>
+            "+{job.rate.length_text(extra)}"
+          </Bar>
+        </div>
+      }
+    </div>
+    <Captions job={job} length={@length}/>
+  </div>
+}
+
+view Cues(plan: Plan) {
+  <div class="lane cues">
+    for i, cue in plan.cues key i {
+      <Bar
+        class="cue kind-{plan.credits_in(cue)[0].kind.name}"
+        class.rolling={cue.motion is :roll(_)}
+        class.on-air={player.on_air == i}
+        start={cue.start}
+        end={cue.end()}
+        length={plan.job.slot}
+      >
+        <b>{plan.title_of(cue)}</b>
+        <span>{plan.job.rate.length_text(cue.frames)}</span>
+      </Bar>
+    }
+  </div>
+}
+
+// The slider can't be seen. It lies over the lanes, to give them a slider's dragging and keys.
+view Playhead(job: Job) {
+  <input
+    type="range"
+    aria-label="Playhead"
+    aria-valuetext={job.timecode(player.frame)}
+    min="0"
+    max={job.slot - 1}
+    value={player.frame}
+    on.input={player.seek(value)}
+  />
+  <div class="playhead" style.left="{percent(player.frame, job.slot)}%"></div>
+}
+
+view Captions(job: Job, length: Int) {
+  <div class="lane captions">
+    for i, caption in job.captions.filter(it => it.overlaps(0, length)) key i {
+      <Bar
+        class="caption"
+        start={max(caption.start, 0)}
+        end={min(caption.end, length)}
+        length={length}
+      >
+        {caption.lines.join(" ")}
+      </Bar>
+    }
+    if not job.captions.any(it => it.overlaps(0, length)) {
+      <p>"No captions during the credits"</p>
+    }
+  </div>
+}
+
+view Bar(start: Int, end: Int, length: Int, children: view(), ...div) {
+  <div style.left="{percent(start, length)}%" style.width="{percent(end - start, length)}%" ...>
+    children()
+  </div>
+}
+
+fn percent(frames: Int, length: Int) -> F64 {
+  (F64(frames) * 100_000.0 / F64(length)).round() / 1000.0
+}

@@ -1,0 +1,37 @@
+import test_tabs { BrowserTab, css }
+import ../page_helpers { clock, names_on_screen, open_with, small_project }
+
+with test_tabs
+
+fn style_of(tab: BrowserTab, selector: Str) -> Text {
+  (tab.attribute(css(selector), "style") else "").replace(" ", "")
+}
+
+test "each cue and caption is drawn at its time" {
+  tab = open_with(small_project())
+  expect tab.texts(css(".cue b")) == ["WRITTEN BY", "CREW", "CAST"]
+  expect tab.texts(css(".cue span")) == ["4.00 s", "6.00 s", "4.00 s"]
+  expect style_of(tab, ".cue.kind-department") == "left:28.571%;width:42.857%;"
+  expect style_of(tab, ".lane .caption") == "left:7.143%;width:14.286%;"
+}
+
+test "the playhead can be put on either side of a cut" {
+  tab = open_with(small_project())
+  tab.type("Playhead", "99")
+  expect clock(tab) == "10:00:03:24" and names_on_screen(tab) == ["Wyn West"]
+  tab.type("Playhead", "100")
+  expect tab.texts(css(".cue.on-air b")) == ["CREW"] and names_on_screen(tab).size == 4
+}
+
+test "the time that's lacking is drawn past the end of the slot" {
+  tab = open_with(small_project())
+  tab.type("Slot", "3.52")
+  expect tab.texts(css(".overrun")) == ["+3.48 s"]
+  expect style_of(tab, ".overrun") == "left:50.286%;width:49.714%;"
+}
+
+test "a roll leaves a promised card as a card" {
+  tab = open_with(small_project())
+  tab.click("Roll")
+  expect tab.texts(css(".cue b")) == ["WRITTEN BY", "CREW · CAST"]
+}
