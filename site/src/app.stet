@@ -1,6 +1,8 @@
 import widgets/tooltips
 import ./desk
 import ./player
+import ./views/blocks { Blocks }
+import ./views/top_bar { TopBar }
 import ./views/monitor { Monitor }
 import ./views/refusal { Refusal }
 import ./views/slot_bar { SlotBar }
@@ -9,6 +11,8 @@ import ./views/transport { Transport }
 
 view Page() {
   <div class="app dark">
+    <TopBar/>
+    <aside class="editor" aria-label="Project"><Blocks/></aside>
     <main class="suite">
       <SlotBar/>
       <Preview/>

@@ -1,18 +1,67 @@
 // The project that's open, which is saved in the browser at every change.
 import storage
+import extra/undo
 import ./rules/outcome
 import ./rules/project { Project }
 import ./rules/reading { Place }
 import ./rules/sample { sample }
 
-live saved = storage.slot("project", sample())
+const typing_pause = 2s
+
+var history = undo.History<Project>.new(max_steps: 200)
+
+// The field that the latest change was typed in, and when.
+var last_typed: (Text, Moment)? = none
+
+// Undo mustn't erase what was done in another tab.
+live saved = storage.slot("project", sample(), on.outside_change: forget_history())
 
 pub live project: Project = @saved.value
 pub live fit = outcome.of(@project)
 pub live plan = @fit.plan()
+pub live can_undo = @history.can_undo()
+pub live can_redo = @history.can_redo()
 
 pub fn problem_at(place: Place) -> Text? {
   if @fit is :mistaken(mistake) and mistake.place == place { mistake.message } else { none }
 }
 
-pub fn change(make_change: pure fn(edit Project)) { @saved.change(make_change) }
+// Makes a change, as one step for Undo.
+pub fn change(make_change: pure fn(edit Project)) {
+  @last_typed = none
+  before = copy @project
+  @saved.change(make_change)
+  if @project != before { @history.record(before) }
+}
+
+// A run of typing in one field is undone all at once.
+pub fn type_in(field: Str, make_change: pure fn(edit Project)) {
+  now = Clock.now()
+  if @last_typed is some((last_field, at)) and last_field == field and now - at < typing_pause {
+    @saved.change(make_change)
+  } else {
+    change(make_change)
+  }
+
+  @last_typed = (field, now)
+}
+
+pub fn undo_change() {
+  var earlier = copy @project
+  if @history.undo(edit earlier) { restore(earlier) }
+}
+
+pub fn redo_change() {
+  var later = copy @project
+  if @history.redo(edit later) { restore(later) }
+}
+
+fn restore(version: Project) {
+  @last_typed = none
+  @saved.set(version)
+}
+
+fn forget_history() {
+  @last_typed = none
+  @history.clear()
+}

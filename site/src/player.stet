@@ -35,6 +35,20 @@ pub fn next_cue() {
   seek(plan.cues.first_where(cue => cue.start > @frame)?.start else @last_frame)
 }
 
+// Goes to where a name is easiest to see: the start of its card, or halfway up its roll.
+pub fn show_credit(credit: Size) {
+  plan = desk.plan else return
+  if credit >= plan.job.credits.size { return }
+  showing = plan.showing(credit)
+  is_rolling = plan.cues[showing.cue].motion is :roll(_)
+  seek(showing.span.start + if is_rolling { showing.span.frames() / 2 } else { 0 })
+}
+
+pub fn show_block(id: Int) {
+  block = desk.project.blocks.find_where(it => it.id == id) else return
+  show_credit(desk.plan?.job.credits.find_where(credit => credit.block == block) else return)
+}
+
 // The frame is worked out from the time since playing began, so that no error builds up.
 task play {
   run while @is_playing

@@ -41,6 +41,15 @@ pub fn Project.unused_id(self) -> Int {
   ((@blocks.map(block => block.id) + @captions.map(caption => caption.id)).max() else 0) + 1
 }
 
+pub fn Project.add_block(edit self, kind: Kind) {
+  @blocks.push(Block { id: @unused_id(), kind, heading: if kind is :cast { "Cast" } else { "" } })
+}
+
+// Another tab may have removed the block, and then nothing happens.
+pub fn Project.change_block(edit self, id: Int, make_change: fn(edit Block)) {
+  if edit @blocks.first_where(block => block.id == id) is some(block) { make_change(edit block) }
+}
+
 pub fn Project.credits(self) -> List<Credit> {
   var credits = List<Credit>()
   for at, block in @blocks {

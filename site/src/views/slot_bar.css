@@ -2,8 +2,8 @@
 
 .slot, .choices { border: 1px solid var(--border); border-radius: var(--radius); background: var(--card); }
 .slot { padding: 0.35rem 0.6rem; }
-.slot :global(label) { grid-template-columns: auto 8.5rem; align-items: center; gap: 0.1rem 0.6rem; }
-.slot :global(small) { grid-column: 2; white-space: nowrap; }
+.slot :global(label) { display: grid; grid-template-columns: auto 9.5rem; align-items: center; gap: 0.1rem 0.6rem; }
+.slot :global(input), .slot :global(small) { grid-column: 2; white-space: nowrap; }
 
 .choices { display: flex; gap: 2px; padding: 3px; }
 .arrangements { flex: 1 1 22rem; }

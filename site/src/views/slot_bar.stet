@@ -17,7 +17,7 @@ pub view SlotBar() {
         label="Slot"
         typed={desk.project.slot}
         place={:slot}
-        on.type={desk.change(it => it.slot = copy value)}
+        on.type={desk.type_in("slot", it => it.slot = copy value)}
       >
         if @frames > 0 {
           "{@frames.with_noun("frame", "frames")} at {desk.project.rate.label} fps"

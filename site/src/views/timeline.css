@@ -28,7 +28,8 @@
 
 .cue.on-air { background-color: color-mix(in srgb, var(--kind) 40%, var(--background)); }
 .cue.rolling { background-image: repeating-linear-gradient(0deg, #fff1 0 1px, transparent 1px 6px); }
-.cue b { overflow: hidden; font-size: 0.68rem; font-weight: 600; text-overflow: ellipsis; }
+.lane b, .lane span { overflow: hidden; text-overflow: ellipsis; }
+.cue b { font-size: 0.68rem; font-weight: 600; }
 .cue span { opacity: 0.8; }
 
 .allowed { background: var(--muted); }

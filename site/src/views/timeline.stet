@@ -73,7 +73,7 @@ view Captions(job: Job, length: Int) {
         end={min(caption.end, length)}
         length={length}
       >
-        {caption.lines.join(" ")}
+        <span>{caption.lines.join(" ")}</span>
       </Bar>
     }
     if not job.captions.any(it => it.overlaps(0, length)) {

@@ -1,0 +1,149 @@
+// The stack of blocks, one of which can be open for editing.
+import icons { Icon }
+import extra/sortable { Sortable }
+import ../desk
+import ../player
+import ../rules/job { Kind }
+import ../rules/project { Block }
+
+var open_id: Int? = none
+
+table heading_hint(kind: Kind) -> Str {
+  :cast       => "Cast"
+  :department => "Camera"
+  :solo       => "Directed by"
+}
+
+fn add_block(kind: Kind) {
+  desk.change(it => it.add_block(kind))
+  id = desk.project.blocks.last()?.id else return
+  @open_id = id
+  Window.focus(if kind is :cast { "names-{id}" } else { "heading-{id}" })
+}
+
+fn toggle(id: Int) {
+  @open_id = if @open_id == id { none } else { id }
+  if @open_id == id { player.show_block(id) }
+}
+
+pub view Blocks() {
+  <div class="stack">
+    if desk.project.blocks.is_empty() {
+      <p class="empty">"The credits run from top to bottom. Add the first block below."</p>
+    }
+    <Sortable
+      class="blocks"
+      items={desk.project.blocks}
+      id={block => block.id}
+      name={block => block.title()}
+      label="Blocks"
+      by_handle_only
+      on.move={desk.change(it => value.apply(edit it.blocks, block => block.id))}
+    >
+      view row(block) { <BlockRow block={block}/> }
+    </Sortable>
+    <div class="adders">
+      for kind in Kind.all {
+        <button class="kind-{kind.name}" aria-label="Add {kind.label}" on.click={add_block(kind)}>
+          <Icon name={icons.plus}/>
+          {kind.label}
+        </button>
+      }
+    </div>
+  </div>
+}
+
+view BlockRow(block: Block) {
+  live is_open = @open_id == block.id
+  live problem = desk.problem_at(:block(block.id))
+
+  <div class="block kind-{block.kind.name}">
+    <button
+      class="plain summary"
+      aria-label="Edit {block.title()}"
+      aria-expanded={@is_open}
+      on.click={toggle(block.id)}
+    >
+      <b>{block.title()}</b>
+      <small>{summary(block)}</small>
+    </button>
+    <button
+      class="icon ghost small"
+      aria-label="Remove {block.title()}"
+      data-tip="Remove"
+      on.click={remove(block.id)}
+    >
+      <Icon name={icons.trash_2}/>
+    </button>
+    if @is_open { <BlockFields block={block}/> }
+    if @problem is some(message) { <p class="note danger">{message}</p> }
+    for i, role in block.unfilled_roles() key i {
+      <p class="note warning">"“{role}” has no name yet, so it's left out."</p>
+    }
+  </div>
+}
+
+fn remove(id: Int) { desk.change(it => it.blocks.retain(block => block.id != id)) }
+
+fn summary(block: Block) -> Text {
+  people = block.people()
+  if people.is_empty() { return "No names yet, so it's left out" }
+  if block.kind is :solo {
+    return "{block.kind.label} · {people.map(it => it.1).join(", ")}"
+  }
+
+  "{block.kind.label} · {people.size.with_noun("name", "names")}"
+}
+
+view BlockFields(block: Block) {
+  fn set_heading(text: Text) {
+    id = block.id
+    desk.type_in(
+      "heading-{id}",
+      it => it.change_block(id, (edit found) => found.heading = copy text),
+    )
+  }
+
+  fn set_names(text: Text) {
+    id = block.id
+    desk.type_in("names-{id}", it => it.change_block(id, (edit found) => found.names = copy text))
+  }
+
+  <div class="fields">
+    <label>
+      "Heading"
+      <input
+        id="heading-{block.id}"
+        placeholder={heading_hint(block.kind)}
+        value={block.heading}
+        on.input={set_heading(value)}
+      />
+    </label>
+    if block.kind is :solo {
+      <label>
+        "Name"
+        <input
+          id="names-{block.id}"
+          aria-label="Name"
+          value={block.names}
+          on.input={set_names(value)}
+        />
+        <small>"This person has a card to themselves, even in a roll."</small>
+      </label>
+    } else {
+      <label>
+        "Names"
+        <textarea
+          id="names-{block.id}"
+          aria-label="Names"
+          spellcheck="false"
+          value={block.names}
+          on.input={set_names(value)}
+        ></textarea>
+        <small>
+          "One to a line, as Name or Role | Name. You can paste two columns from a spreadsheet."
+        </small>
+      </label>
+    }
+  </div>
+}

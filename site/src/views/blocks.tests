@@ -1,0 +1,80 @@
+import test_tabs { BrowserTab, css, open_tab, wait }
+import ../page_helpers { clock, names_on_screen, open_with, small_project }
+import ../rules/project { Project }
+
+with test_tabs
+
+fn titles(tab: BrowserTab) -> List<Text> { tab.texts(css(".summary b")) }
+
+test "credits can be built from nothing" {
+  tab = open_with(Project { blocks: [] })
+  expect tab.is_visible("Nobody to credit yet")
+  tab.click("Add Cast list")
+  expect tab.is_focused("Names") and tab.is_visible("No names yet, so it's left out")
+  tab.type("Names", "Nurse | Ann Lee\nCook\tBo Day")
+  tab.click("Add Single card")
+  tab.type("Heading", "Directed by")
+  tab.type("Name", "Cy Roe")
+  tab.reload()
+  expect tab.texts(css(".summary small")) == ["Cast list · 2 names", "Single card · Cy Roe"]
+  expect tab.texts(css(".picture .credit")) == ["Ann Lee", "Bo Day", "CAST", "Nurse", "Cook"]
+  expect tab.texts(css(".cue span")) == ["15.00 s", "15.00 s"]
+}
+
+test "opening a block shows it in the preview" {
+  tab = open_with(small_project())
+  tab.click("Edit Cast")
+  expect clock(tab) == "10:00:10:00"
+  tab.click("Roll")
+  tab.click("Edit Crew")
+  expect names_on_screen(tab).has("Annabel Anderson")
+}
+
+test "moving a block changes the order of the credits" {
+  tab = open_with(small_project())
+  tab.focus(css("li:has(.kind-solo) > button"))
+  for key in ["space", "down", "down", "space"] { tab.press(key) }
+  expect titles(tab) == ["Crew", "Cast", "Written by"]
+  expect tab.texts(css(".cue b")) == ["CREW", "CAST", "WRITTEN BY"]
+}
+
+test "a role with no name is pointed out, and a name that's too wide stops the fit" {
+  tab = open_with(small_project())
+  tab.click("Edit Cast")
+  tab.type("Names", "Nurse |\nCook | Fay Fox")
+  expect tab.is_visible("“Nurse” has no name yet, so it's left out.")
+  tab.type("Names", "W".repeat(40))
+  expect tab.has_text(css(".block.kind-cast"), "too wide") and tab.is_disabled("Play")
+}
+
+test "a removal can be undone and redone" {
+  tab = open_with(small_project())
+  expect tab.is_disabled("Undo")
+  tab.click("Remove Crew")
+  expect titles(tab) == ["Written by", "Cast"]
+  tab.click("Undo")
+  expect titles(tab) == ["Written by", "Crew", "Cast"] and tab.is_disabled("Undo")
+  tab.click("Redo")
+  expect titles(tab) == ["Written by", "Cast"]
+}
+
+test "a run of typing is one step, until there's a pause" {
+  tab = open_with(small_project())
+  tab.type("Slot", "2")
+  tab.type("Slot", "20")
+  wait(3s)
+  tab.type("Slot", "200")
+  tab.click("Undo")
+  expect tab.value("Slot") == "20"
+  tab.click("Undo")
+  expect tab.value("Slot") == "14"
+}
+
+test "two tabs keep each other's changes, and Undo doesn't erase them" {
+  first = open_with(small_project())
+  second = open_tab("/")
+  first.click("Remove Crew")
+  second.type("Slot", "20")
+  expect titles(second) == ["Written by", "Cast"]
+  expect first.value("Slot") == "20" and first.is_disabled("Undo")
+}
