@@ -21,7 +21,7 @@
 .timecode { font-family: var(--font-timecode); }
 
 .app { display: grid; grid-template: "bar" auto "suite" auto "editor" auto / minmax(0, 1fr); }
-.editor { grid-area: editor; padding: 1rem; }
+.editor { grid-area: editor; display: grid; grid-template-columns: minmax(0, 1fr); align-content: start; gap: 0.75rem; padding: 0.5rem 1rem 1rem; }
 .suite { grid-area: suite; display: grid; grid-template-columns: minmax(0, 1fr); align-content: start; gap: 0.75rem; padding: 1rem; }
 
 /* On a wide screen, the editor and the preview sit side by side and scroll separately. */

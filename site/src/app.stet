@@ -1,7 +1,7 @@
 import widgets/tooltips
 import ./desk
 import ./player
-import ./views/blocks { Blocks }
+import ./views/editor { Editor }
 import ./views/top_bar { TopBar }
 import ./views/monitor { Monitor }
 import ./views/refusal { Refusal }
@@ -12,7 +12,7 @@ import ./views/transport { Transport }
 view Page() {
   <div class="app dark">
     <TopBar/>
-    <aside class="editor" aria-label="Project"><Blocks/></aside>
+    <Editor/>
     <main class="suite">
       <SlotBar/>
       <Preview/>

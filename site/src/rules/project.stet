@@ -6,6 +6,7 @@ import ./job { Credit, Kind }
 import ./pieces { Format }
 import ./screen { CaptionLines, Edge }
 import ./timecode { Rate }
+import ./typed_time
 import ./typeset { Columns }
 
 // `names` has a line for each person, who may have a role before a bar or a tab.
@@ -48,6 +49,22 @@ pub fn Project.add_block(edit self, kind: Kind) {
 // Another tab may have removed the block, and then nothing happens.
 pub fn Project.change_block(edit self, id: Int, make_change: fn(edit Block)) {
   if edit @blocks.first_where(block => block.id == id) is some(block) { make_change(edit block) }
+}
+
+// The times are frames of the programme. The caption goes before the first that starts later.
+pub fn Project.add_caption(edit self, start: Int, end: Int) {
+  at = @captions.find_where(it => (typed_time.read(it.start, @rate, :down) else 0) > start)
+  caption = TypedCaption {
+    id: @unused_id(),
+    start: @rate.timecode_text(start),
+    end: @rate.timecode_text(end),
+  }
+
+  @captions.insert(at else @captions.size, caption)
+}
+
+pub fn Project.change_caption(edit self, id: Int, make_change: fn(edit TypedCaption)) {
+  if edit @captions.first_where(it => it.id == id) is some(caption) { make_change(edit caption) }
 }
 
 pub fn Project.credits(self) -> List<Credit> {

@@ -82,6 +82,12 @@ pub fn caption_of(typed: TypedCaption, rate: Rate, origin: Int) -> Caption {
   Caption { start: start - origin, end: end - origin, edge: typed.edge, lines }
 }
 
+// A caption that's over before the credits start has no bearing on them.
+pub fn is_over(typed: TypedCaption, rate: Rate, origin: Int) -> Bool {
+  caption = caption_of(typed, rate, origin) catch _ { return false }
+  caption.end <= 0
+}
+
 fn not_a_time(what: Str, rate: Rate) -> Text {
   "{what} isn't a time at {rate.label} fps. Try 12.5, 1:30, {rate.timecode_text(312)} or 312f."
 }

@@ -16,9 +16,14 @@ table heading_hint(kind: Kind) -> Str {
 
 fn add_block(kind: Kind) {
   desk.change(it => it.add_block(kind))
-  id = desk.project.blocks.last()?.id else return
+  open(desk.project.blocks.last()?.id else return)
+}
+
+// The focus goes to the heading only if that has still to be typed.
+pub fn open(id: Int) {
   @open_id = id
-  Window.focus(if kind is :cast { "names-{id}" } else { "heading-{id}" })
+  is_new = desk.project.blocks.any(it => it.id == id and it.heading == "" and it.names == "")
+  Window.focus(if is_new { "heading-{id}" } else { "names-{id}" })
 }
 
 fn toggle(id: Int) {

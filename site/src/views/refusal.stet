@@ -2,6 +2,7 @@
 import ../desk
 import ../rules/fit { Arrangement }
 import ../rules/outcome { Attempt }
+import ./editor
 
 pub view Refusal() {
   <div class="refusal" role="status">
@@ -14,6 +15,9 @@ pub view Refusal() {
       :mistaken(mistake) => {
         <h2>"Something needs mending"</h2>
         <p>{mistake.message}</p>
+        if mistake.place != :slot {
+          <button on.click={editor.reveal_place(mistake.place)}>"Show me"</button>
+        }
       }
       :rejected => {
         <h2>"This fit failed its final check"</h2>

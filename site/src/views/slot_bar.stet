@@ -14,6 +14,7 @@ pub view SlotBar() {
   <section class="slot-bar" aria-label="Slot and arrangement">
     <div class="slot">
       <TypedField
+        id="slot"
         label="Slot"
         typed={desk.project.slot}
         place={:slot}

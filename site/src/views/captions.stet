@@ -1,0 +1,123 @@
+// The list of captions that play over the credits.
+import icons { Icon }
+import ../desk
+import ../player
+import ../rules/project { TypedCaption }
+import ../rules/reading
+import ../rules/screen { Edge }
+
+const new_caption_ms = 2000
+
+// If the start can't be read, there's no fit anyway, and that mistake is shown elsewhere.
+live origin = reading.origin_of(desk.project) catch _ { 0 }
+
+pub fn reveal_caption(id: Int) {
+  Window.reveal_row("captions", "{id}")
+  Window.focus("caption-{id}")
+}
+
+fn add_caption() {
+  (id, start) = (desk.project.unused_id(), @origin + player.frame)
+  desk.change(it => it.add_caption(start, start + it.rate.frames_in(new_caption_ms, :up)))
+  reveal_caption(id)
+}
+
+fn remove_earlier() {
+  start = @origin
+  desk.change(it => {
+    rate = it.rate
+    it.captions.retain(caption => not reading.is_over(caption, rate, start))
+  })
+}
+
+pub view Captions() {
+  live earlier = desk.project.captions.count(it => reading.is_over(it, desk.project.rate, @origin))
+
+  <div class="stack">
+    <div class="row">
+      <button on.click={add_caption()}><Icon name={icons.plus}/>"Add at playhead"</button>
+    </div>
+    if @earlier > 0 {
+      <button class="link" on.click={remove_earlier()}>
+        "Remove {@earlier.with_noun("caption", "captions")} from before the credits"
+      </button>
+    }
+    if desk.project.captions.is_empty() {
+      <p class="empty">"With no captions, the credits can use the whole picture."</p>
+    }
+    <ol id="captions" tabindex="-1" aria-label="Caption list">
+      for i, caption in desk.project.captions row_height 110 {
+        <CaptionRow caption={caption} number={i + 1}/>
+      }
+    </ol>
+  </div>
+}
+
+view CaptionRow(caption: TypedCaption, number: Int) {
+  fn type_in(field: Str, make_change: pure fn(edit TypedCaption)) {
+    id = caption.id
+    desk.type_in("{field}-{id}", it => it.change_caption(id, make_change))
+  }
+
+  fn remove() {
+    id = caption.id
+    desk.change(it => it.captions.retain(other => other.id != id))
+  }
+
+  <li class="caption-row">
+    <input
+      id="caption-{caption.id}"
+      class="timecode"
+      aria-label="Caption {number} in"
+      placeholder="In"
+      value={caption.start}
+      on.input={type_in("in", it => it.start = copy value)}
+    />
+    <Icon name={icons.arrow_right}/>
+    <input
+      class="timecode"
+      aria-label="Caption {number} out"
+      placeholder="Out"
+      value={caption.end}
+      on.input={type_in("out", it => it.end = copy value)}
+    />
+    <button
+      class="icon ghost small"
+      aria-label="Remove caption {number}"
+      data-tip="Remove"
+      on.click={remove()}
+    >
+      <Icon name={icons.trash_2}/>
+    </button>
+    <div class="words">
+      <textarea
+        rows="1"
+        aria-label="Caption {number} text"
+        placeholder="Its words, for the preview"
+        value={caption.text}
+        on.input={type_in("text", it => it.text = copy value)}
+      ></textarea>
+      <select
+        aria-label="Caption {number} position"
+        value={caption.edge}
+        on.change={type_in("edge", it => it.edge = value)}
+      >
+        for edge in Edge.all { <option value={edge.name}>{edge.label}</option> }
+      </select>
+    </div>
+    if remark_on(caption) is some((text, is_mistake)) {
+      <small class="remark" class.danger={is_mistake}>{text}</small>
+    }
+  </li>
+}
+
+// Says why a caption can't be used, or won't be seen, and whether that's a mistake.
+fn remark_on(typed: TypedCaption) -> (Text, Bool)? {
+  caption = reading.caption_of(typed, desk.project.rate, @origin) catch mistake {
+    return (mistake.message, true)
+  }
+
+  if caption.end <= 0 { return ("This is over before the credits start.", false) }
+  slot = reading.slot_of(desk.project) catch _ { return none }
+  if caption.start >= slot { ("This comes after the slot ends.", false) } else { none }
+}

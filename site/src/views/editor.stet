@@ -1,0 +1,61 @@
+// The side of the page where the project is typed in.
+import widgets/tabs
+import ../desk
+import ../rules/reading { Place }
+import ./blocks { Blocks }
+import ./captions { Captions }
+import ./settings { Settings }
+
+type Section = credits | captions | settings
+
+var section = Section.credits
+
+// Brings a mistake into view, and puts the focus there.
+pub fn reveal_place(place: Place) {
+  match place {
+    :block(id) => {
+      @section = :credits
+      blocks.open(id)
+    }
+    :caption(id) => {
+      @section = :captions
+      captions.reveal_caption(id)
+    }
+    :slot => Window.focus("slot")
+    :start => reveal_setting("start")
+    :minimum => reveal_setting("minimum")
+    :speed => reveal_setting("speed")
+  }
+}
+
+fn reveal_setting(id: Str) {
+  @section = :settings
+  Window.focus(id)
+}
+
+pub view Editor() {
+  <aside class="editor" aria-label="Project">
+    <tabs.Tabs
+      id="editor"
+      aria-label="Parts of the project"
+      items={Section.all}
+      selected={@section}
+      on.select={@section = value}
+    >
+      view label(tab) {
+        match tab {
+          :credits => "Credits"
+          :captions => "Captions"
+          :settings => "Settings"
+        }
+      }
+    </tabs.Tabs>
+    <tabs.Panel id="editor">
+      match @section {
+        :credits => <Blocks/>
+        :captions => <Captions/>
+        :settings => <Settings/>
+      }
+    </tabs.Panel>
+  </aside>
+}

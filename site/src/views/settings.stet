@@ -1,0 +1,90 @@
+import ../desk
+import ../rules/reading
+import ../rules/screen { CaptionLines }
+import ../rules/timecode { Rate }
+import ./fields { TypedField }
+
+pub view Settings() {
+  <div class="stack">
+    <ReadingTime/>
+    <Programme/>
+    <Picture/>
+  </div>
+}
+
+view ReadingTime() {
+  live frames = reading.minimum_of(desk.project) catch _ { 0 }
+
+  <h2>"Reading time"</h2>
+  <TypedField
+    id="minimum"
+    label="Minimum for each name"
+    typed={desk.project.minimum}
+    place={:minimum}
+    on.type={desk.type_in("minimum", it => it.minimum = copy value)}
+  >
+    if @frames > 0 {
+      "Every name can be read for at least {desk.project.rate.length_text(@frames)}, or {@frames.with_noun("frame", "frames")}."
+    } else {
+      "In seconds, or as a timecode."
+    }
+  </TypedField>
+  <TypedField
+    id="speed"
+    label="Fastest reading speed"
+    typed={desk.project.speed}
+    place={:speed}
+    on.type={desk.type_in("speed", it => it.speed = copy value)}
+  >
+    "In characters a second, counting headings and roles. Crowded cards stay up for longer."
+  </TypedField>
+}
+
+view Programme() {
+  <h2>"Programme"</h2>
+  <label>
+    "Frame rate"
+    <select value={desk.project.rate} on.change={desk.change(it => it.rate = value)}>
+      for rate in Rate.all { <option value={rate.name}>"{rate.label} fps"</option> }
+    </select>
+  </label>
+  <TypedField
+    id="start"
+    label="Credits start at"
+    typed={desk.project.start}
+    place={:start}
+    on.type={desk.type_in("start", it => it.start = copy value)}
+  >
+    "Caption times and the cue sheet go by the same clock."
+  </TypedField>
+}
+
+view Picture() {
+  live in_use = desk.fit.attempt()?.job.caption_lines else desk.project.caption_lines
+
+  <h2>"Picture"</h2>
+  <label>
+    "Caption area"
+    <select
+      aria-label="Caption area"
+      value={desk.project.caption_lines}
+      on.change={desk.change(it => it.caption_lines = value)}
+    >
+      for lines in 1..=screen.most_caption_lines {
+        <option value="{lines}">{lines.with_noun("line", "lines")}</option>
+      }
+    </select>
+    if @in_use > desk.project.caption_lines {
+      <small>"One caption has {@in_use} lines, so that many are kept clear."</small>
+    }
+  </label>
+  <label>
+    <input
+      type="checkbox"
+      role="switch"
+      checked={desk.project.departments_share}
+      on.change={desk.change(it => it.departments_share = checked)}
+    />
+    "Small departments may share a card"
+  </label>
+}
