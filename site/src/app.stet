@@ -5,6 +5,7 @@ import ./views/editor { Editor }
 import ./views/top_bar { TopBar }
 import ./views/monitor { Monitor }
 import ./views/refusal { Refusal }
+import ./views/reports { Reports }
 import ./views/slot_bar { SlotBar }
 import ./views/timeline { Timeline }
 import ./views/transport { Transport }
@@ -16,6 +17,7 @@ view Page() {
     <main class="suite">
       <SlotBar/>
       <Preview/>
+      if desk.plan is some(plan) { <Reports plan={plan}/> }
     </main>
     <tooltips.Tooltips/>
   </div>
@@ -25,7 +27,7 @@ view Preview() {
   var shows_guides = true
 
   <section class="preview" aria-label="Preview and timeline">
-    <div class="screen">
+    <div id="screen" class="screen">
       if desk.plan is some(plan) {
         <Monitor plan={plan} frame={player.frame} shows_guides={@shows_guides}/>
       } else {

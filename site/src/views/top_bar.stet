@@ -1,5 +1,6 @@
 import icons { Icon }
 import ../desk
+import ../files
 
 pub view TopBar() {
   <header>
@@ -27,6 +28,10 @@ pub view TopBar() {
       on.click={desk.redo_change()}
     >
       <Icon name={icons.redo_2}/>
+    </button>
+    <button class="primary" disabled={desk.plan is none} on.click={files.export_cue_sheet()}>
+      <Icon name={icons.download}/>
+      <span>"Export cue sheet"</span>
     </button>
   </header>
 }

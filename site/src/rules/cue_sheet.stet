@@ -1,0 +1,111 @@
+// A plan as rows, for the page's tables and for export.
+import csv
+import fields { Fields }
+import ./cue { Cue }
+import ./job { Credit }
+import ./plan { Plan }
+
+// As in an edit list, `out_time` is the first frame after the cue.
+pub data CueRow {
+  number: Int,
+  in_time: Text,
+  out_time: Text,
+  frames: Int,
+  layout: Text,
+  title: Text,
+  names: Int,
+  captions: Int,
+}
+
+pub CueRow is Fields
+
+pub fn cue_rows(plan: Plan) -> List<CueRow> {
+  List.filled_by(plan.cues.size, i => cue_row(plan, i))
+}
+
+fn cue_row(plan: Plan, i: Size) -> CueRow {
+  cue = plan.cues[i]
+  columns = cue.sheet.columns
+  CueRow {
+    number: i + 1,
+    in_time: plan.job.timecode(cue.start),
+    out_time: plan.job.timecode(cue.end()),
+    frames: cue.frames,
+    layout: if columns > 1 {
+      "{type_of(plan, cue)}, {columns} columns"
+    } else {
+      type_of(plan, cue)
+    },
+    title: plan.title_of(cue),
+    names: cue.sheet.names.size,
+    captions: plan.job.captions.count(caption => caption.overlaps(cue.start, cue.end())),
+  }
+}
+
+fn type_of(plan: Plan, cue: Cue) -> Text {
+  if cue.motion is :roll(_) { return "Roll" }
+  if plan.credits_in(cue).any(credit => credit.kind is :solo) { "Single card" } else { "Card" }
+}
+
+// When one person's name can be read.
+pub data NameRow { number: Int, name: Text, credit: Text, cue: Int, in_time: Text, frames: Int }
+
+pub NameRow is Fields
+
+pub fn name_rows(plan: Plan) -> List<NameRow> {
+  List.filled_by(plan.job.credits.size, i => {
+    (credit, showing) = (plan.job.credits[i], plan.showing(i))
+    NameRow {
+      number: i + 1,
+      name: credit.name,
+      credit: [credit.heading, credit.role].filter(it => not it.is_empty()).join(" · "),
+      cue: showing.cue + 1,
+      in_time: plan.job.timecode(showing.span.start),
+      frames: showing.span.frames(),
+    }
+  })
+}
+
+const header: List<Text> = [
+  "Cue", "In", "Out", "Frames", "Frame rate", "Type", "Columns", "Top (px)", "Bottom (px)",
+  "Speed (px/frame)", "Captions", "Text",
+]
+
+// The cue sheet as a spreadsheet. Pixels are those of a picture that's 1,080 high.
+pub fn to_csv(plan: Plan) -> Text {
+  var out = csv.Writer.for_people(',')
+  out.write_row(header)
+  for i, row in cue_rows(plan) {
+    cue = plan.cues[i]
+    speed = F64(cue.travel()) / F64(cue.frames)
+    out.write_row([
+      "{row.number}",
+      row.in_time,
+      row.out_time,
+      "{row.frames}",
+      plan.job.rate.label,
+      type_of(plan, cue),
+      "{cue.sheet.columns}",
+      "{cue.window().top}",
+      "{cue.window().bottom}",
+      if cue.motion is :roll(_) { speed.to_fixed(3) } else { "" },
+      "{row.captions}",
+      text_of(plan.credits_in(cue)),
+    ])
+  }
+
+  // Excel needs this mark to read accents.
+  "\u{feff}{out.take_text()}"
+}
+
+fn text_of(credits: [Credit]) -> Text {
+  var lines = List<Text>()
+  for i, credit in credits {
+    starts_block = credits.get(i - 1)?.block != credit.block
+    if starts_block and i > 0 { lines.push("") }
+    if starts_block and not credit.heading.is_empty() { lines.push(credit.heading) }
+    lines.push(if credit.role.is_empty() { credit.name } else { "{credit.role} | {credit.name}" })
+  }
+
+  lines.join("\n")
+}

@@ -1,0 +1,64 @@
+import csv
+import test_tabs { BrowserTab, css }
+import ../page_helpers { clock, open_with, small_project }
+import ../rules/project { Block, Project }
+
+with test_tabs
+
+fn rows(tab: BrowserTab, columns: Size) -> List<Text> {
+  tab.texts(css(".reports tbody td:not(:empty)")).chunks(columns).map(cells => cells.join("|"))
+}
+
+fn exported(tab: BrowserTab) -> List<Text> {
+  tab.click("Export cue sheet")
+  file = tab.downloads().last() else panic("it was downloaded")
+  csv.rows(file.body.utf8_lossy(), ',').map(cells => cells.join(","))
+}
+
+test "the cue sheet has each cue's times, and they add up to the slot" {
+  tab = open_with(small_project())
+  expect rows(tab, 8) == [
+    "1|WRITTEN BY|10:00:00:00|10:00:04:00|100|Single card|1|1",
+    "2|CREW|10:00:04:00|10:00:10:00|150|Card|4|0",
+    "3|CAST|10:00:10:00|10:00:14:00|100|Card|2|0",
+  ]
+
+  expect tab.is_visible("3 cues, 7 names, 350 frames in all")
+  tab.click("Show cue 2")
+  expect clock(tab) == "10:00:04:00"
+}
+
+test "each name in a roll has its own time, and can be found" {
+  // The roll moves 128 + 972 pixels in 110 frames, and a name is bright for 828 of those pixels.
+  blocks = [Block { id: 1, kind: :cast, names: "Nurse | Ann\nCook | Bo" }]
+  tab = open_with(Project { blocks, format: :roll, slot: "110f" })
+  tab.click("Time per name")
+  expect rows(tab, 5) == ["Ann|Nurse|1|00:00:00:11|3.32 s", "Bo|Cook|1|00:00:00:17|3.32 s"]
+  expect tab.is_visible("The shortest is 3.32 s, and the minimum is 3.00 s.")
+  tab.type(css(".reports input"), "cook")
+  expect rows(tab, 5).size == 1
+  tab.click("Bo")
+  expect clock(tab) == "00:00:02:08"
+}
+
+test "the export has the times, the places and the text of every cue" {
+  tab = open_with(small_project())
+  expect exported(tab)[1..] == [
+    "1,10:00:00:00,10:00:04:00,100,25,Single card,1,430,650,,1,WRITTEN BY\nWyn West",
+    "2,10:00:04:00,10:00:10:00,150,25,Card,1,374,706,,0,CREW\nAnnabel Anderson\nBartholomew Brown\nCordelia Chambers\nDemetrius Dunwoody-Oz",
+    "3,10:00:10:00,10:00:14:00,100,25,Card,1,438,642,,0,CAST\nNurse | Eve Eng\nCook | Fay Fox",
+  ]
+
+  expect tab.downloads()[0].name == "Pilot cue sheet.csv"
+}
+
+test "a roll is exported with its window and its speed, and no text is run as a formula" {
+  blocks = [Block { id: 1, kind: :cast, names: "=Ann\nBo" }]
+  tab = open_with(Project { blocks, format: :roll, slot: "110f" })
+  expect exported(tab)[1] == "1,00:00:00:00,00:00:04:10,110,25,Roll,1,54,1026,10.000,0,'=Ann\nBo"
+}
+
+test "a refused fit has no cue sheet" {
+  tab = open_with(Project { ..small_project(), slot: "1" })
+  expect tab.is_disabled("Export cue sheet") and tab.count(css(".reports")) == 0
+}
