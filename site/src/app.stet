@@ -1,5 +1,7 @@
+import widgets/toasts
 import widgets/tooltips
 import ./desk
+import ./files
 import ./player
 import ./views/editor { Editor }
 import ./views/top_bar { TopBar }
@@ -11,7 +13,7 @@ import ./views/timeline { Timeline }
 import ./views/transport { Transport }
 
 view Page() {
-  <div class="app dark">
+  <div class="app dark" on.drop={for file in event.files { files.open(file) }}>
     <TopBar/>
     <Editor/>
     <main class="suite">
@@ -19,6 +21,7 @@ view Page() {
       <Preview/>
       if desk.plan is some(plan) { <Reports plan={plan}/> }
     </main>
+    <toasts.ToastList/>
     <tooltips.Tooltips/>
   </div>
 }

@@ -1,6 +1,64 @@
 // What the page reads from files, and writes to them.
+import json
+import widgets/toasts
 import ./desk
+import ./player
 import ./rules/cue_sheet
+import ./rules/project { Project }
+import ./rules/subtitles
+
+// A project or a caption file is far smaller than this, so a larger one was chosen by mistake.
+const largest_file = 2_000_000
+
+// A file's contents say whether it's a project or captions.
+pub action open(file: File) {
+  queue if running
+
+  name = Files.name(file)
+  if Files.size(file) > largest_file {
+    return refuse("{name} is too large to be captions or a project.")
+  }
+
+  bytes = await Files.read_bytes(file) else return refuse("{name} couldn't be read.")
+
+  // An old caption file may not be UTF-8, but its times can still be read.
+  text = bytes.utf8_lossy().replace("\u{feff}", "")
+  if json.try_decode<Project>(text) is some(project) {
+    replace_project(project.renumbered(), "Opened {name}.")
+  } else if text.trim().starts_with("\{") {
+    refuse("{name} isn't a project that this page can read.")
+  } else {
+    import_captions(text, name)
+  }
+}
+
+fn import_captions(text: Str, name: Str) {
+  captions = subtitles.read(text, desk.project.unused_id()) catch bad {
+    return refuse(
+      "Line {bad.line} of {name} has a time that can't be read, so nothing was imported."
+    )
+  }
+
+  if captions.is_empty() { return refuse("{name} has no SRT or WebVTT captions in it.") }
+  replaced = if desk.project.captions.is_empty() { "" } else { ", in place of the old ones" }
+  desk.change(it => it.captions = copy captions)
+  toasts.show(
+    "Imported {captions.size.with_noun("caption", "captions")}{replaced}.",
+    kind: :success,
+  )
+}
+
+fn refuse(why: Str) { toasts.show(why, kind: :error, duration: 10s) }
+
+pub fn replace_project(project: Project, news: Str) {
+  desk.change(it => it = copy project)
+  player.seek(0)
+  toasts.show("{news} Undo brings back what was here.")
+}
+
+pub fn save_project() {
+  download("project.json", "application/json", json.pretty(json.encode(desk.project)))
+}
 
 pub fn export_cue_sheet() {
   plan = desk.plan else return

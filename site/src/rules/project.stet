@@ -42,6 +42,13 @@ pub fn Project.unused_id(self) -> Int {
   ((@blocks.map(block => block.id) + @captions.map(caption => caption.id)).max() else 0) + 1
 }
 
+// A file may have been edited by hand, and its ids repeated.
+pub fn Project.renumbered(take self) -> Project {
+  for i, edit block in @blocks { block.id = i }
+  for i, edit caption in @captions { caption.id = @blocks.size + i }
+  self
+}
+
 pub fn Project.add_block(edit self, kind: Kind) {
   @blocks.push(Block { id: @unused_id(), kind, heading: if kind is :cast { "Cast" } else { "" } })
 }

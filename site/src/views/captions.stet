@@ -1,6 +1,8 @@
 // The list of captions that play over the credits.
 import icons { Icon }
+import uploads
 import ../desk
+import ../files
 import ../player
 import ../rules/project { TypedCaption }
 import ../rules/reading
@@ -36,6 +38,15 @@ pub view Captions() {
   <div class="stack">
     <div class="row">
       <button on.click={add_caption()}><Icon name={icons.plus}/>"Add at playhead"</button>
+      <uploads.FileButton
+        class="import"
+        accept=".srt,.vtt"
+        multiple={false}
+        on.files={for file in value { files.open(file) }}
+      >
+        <Icon name={icons.file_up}/>
+        "Import SRT or VTT"
+      </uploads.FileButton>
     </div>
     if @earlier > 0 {
       <button class="link" on.click={remove_earlier()}>

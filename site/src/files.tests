@@ -1,0 +1,76 @@
+import test_tabs { BrowserTab, css }
+import ./page_helpers { names_on_screen, open_with, small_project }
+
+with test_tabs
+
+fn drop(tab: BrowserTab, name: Str, bytes: [u8]) {
+  tab.add_file(name, "text/plain", bytes)
+  tab.drop_files(css(".app"), [name])
+}
+
+fn choose(tab: BrowserTab, item: Str) {
+  tab.click("More")
+  tab.click(item)
+}
+
+fn captions_shown(tab: BrowserTab) -> List<Text> { tab.texts(css(".lane .caption")) }
+
+const two_captions =
+  "1\n09:59:00,000 --> 09:59:02,000\nEarlier\n\n2\n10:00:05,000 --> 10:00:06,000\nLater"
+
+test "imported captions replace the old ones, until that's undone" {
+  tab = open_with(small_project())
+  drop(tab, "pilot.srt", two_captions)
+  expect tab.is_visible("Imported 2 captions, in place of the old ones.")
+  expect captions_shown(tab) == ["Later"]
+  tab.click("Undo")
+  expect captions_shown(tab) == ["Goodnight."]
+}
+
+test "a caption file that isn't UTF-8 still gives its times" {
+  tab = open_with(small_project())
+  drop(tab, "old.srt", concat(["10:00:05,000 --> 10:00:06,000\nCaf", [0xe9]]))
+  expect captions_shown(tab) == ["Caf\u{fffd}"]
+}
+
+test "a file that can't be used changes nothing, and says why" {
+  tab = open_with(small_project())
+  for (name, text, message) in [
+    (
+      "a.srt",
+      "1 --> soon",
+      "Line 1 of a.srt has a time that can't be read, so nothing was imported.",
+    ),
+    ("b.txt", "Dear all", "b.txt has no SRT or WebVTT captions in it."),
+    ("c.json", `{"name": "c"}`, "c.json isn't a project that this page can read."),
+  ] {
+    drop(tab, name, text)
+    expect tab.is_visible(message) and tab.is_disabled("Undo")
+  }
+}
+
+test "a project that's saved to a file opens as it was" {
+  tab = open_with(small_project())
+  before = tab.texts(css(".reports td"))
+  choose(tab, "Save the project to a file")
+  choose(tab, "Start a new project")
+  expect tab.is_visible("Nobody to credit yet") and tab.value("Programme") == ""
+  drop(tab, "pilot.json", tab.downloads()[0].body)
+  expect tab.value("Programme") == "Pilot" and tab.texts(css(".reports td")) == before
+}
+
+test "blocks that were given the same id by hand stay separate" {
+  tab = open_with(small_project())
+  block = `{"id": 1, "kind": "solo", "heading": "?", "names": "Ann"}`
+  drop(tab, "twins.json", "\{\"blocks\": [{block.replace("?", "A")}, {block.replace("?", "B")}]}")
+  tab.click("Remove A")
+  expect tab.texts(css(".summary b")) == ["B"]
+}
+
+test "opening the sample can be undone" {
+  tab = open_with(small_project())
+  choose(tab, "Open the sample")
+  expect names_on_screen(tab) == ["Ines Calloway"]
+  tab.click("Undo")
+  expect names_on_screen(tab) == ["Wyn West"]
+}

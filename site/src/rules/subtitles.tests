@@ -1,0 +1,33 @@
+fn summary(file: Str) -> List<Text> {
+  read(file, 5).map(it => "{it.id} {it.start} {it.end} {it.edge.name} {it.text}")
+}
+
+test "a SubRip file is read, with its tags taken out" {
+  file = "1\r\n00:00:01,000 --> 00:00:02,500\r\n<i>Hello</i>\r\nthere\r\n\r\n"
+    + "2\r\n00:00:03,000 --> 00:00:04,000\r\n"
+    + `{\an8}1 < 2`
+  expect summary(file)
+    == ["5 00:00:01,000 00:00:02,500 bottom Hello\nthere", "6 00:00:03,000 00:00:04,000 top 1 < 2"]
+}
+
+test "a WebVTT file is read, with its notes skipped" {
+  file =
+    "WEBVTT\n\nNOTE a remark\n\nintro\n00:01.000 --> 00:02.000 align:start\n<v Ann>Salt &amp; sea\n"
+  expect summary(file) == ["5 00:01.000 00:02.000 bottom Salt & sea"]
+}
+
+test "a WebVTT caption goes to the edge that it's nearer" {
+  for setting in ["line:0", "line:10%", "line:2,start"] { expect edge_of([setting], "") == :top }
+  for setting in ["line:-1", "line:85%", "line:14", "size:10%"] {
+    expect edge_of([setting], "") == :bottom
+  }
+}
+
+test "a timing that can't be read refuses the file" {
+  expect read("1\n00:00:01,000 --> soon\nHello", 1) fails BadTiming { line: 2 }
+  expect read("00:00:01,000 -->", 1) fails BadTiming { line: 1 }
+}
+
+test "any text under a timing can be read" (text: Text) {
+  expect read("1 --> 2\n{text.replace("-", "")}", 1).size == 1
+}
