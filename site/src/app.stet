@@ -1,10 +1,12 @@
 import widgets/toasts
 import widgets/tooltips
+import ./commands
 import ./desk
 import ./files
 import ./player
 import ./views/editor { Editor }
 import ./views/top_bar { TopBar }
+import ./views/help { Help }
 import ./views/monitor { Monitor }
 import ./views/refusal { Refusal }
 import ./views/reports { Reports }
@@ -13,7 +15,11 @@ import ./views/timeline { Timeline }
 import ./views/transport { Transport }
 
 view Page() {
-  <div class="app dark" on.drop={for file in event.files { files.open(file) }}>
+  <div
+    class="app dark"
+    on.keydown={commands.press(event)}
+    on.drop={for file in event.files { files.open(file) }}
+  >
     <TopBar/>
     <Editor/>
     <main class="suite">
@@ -21,6 +27,7 @@ view Page() {
       <Preview/>
       if desk.plan is some(plan) { <Reports plan={plan}/> }
     </main>
+    if commands.shows_help { <Help/> }
     <toasts.ToastList/>
     <tooltips.Tooltips/>
   </div>

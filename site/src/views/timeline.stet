@@ -60,6 +60,7 @@ view Playhead(job: Job) {
     max={job.slot - 1}
     value={player.frame}
     on.input={player.seek(value)}
+    on.keydown.space.prevent={player.toggle()}
   />
   <div class="playhead" style.left="{percent(player.frame, job.slot)}%"></div>
 }

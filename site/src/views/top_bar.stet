@@ -1,6 +1,7 @@
 import icons { Icon }
 import uploads
 import widgets/menus
+import ../commands
 import ../desk
 import ../files
 import ../rules/project { Project }
@@ -63,5 +64,6 @@ view ProjectMenu() {
     <menus.MenuItem on.click={files.replace_project(sample(), "Opened the sample.")}>
       "Open the sample"
     </menus.MenuItem>
+    <menus.MenuItem on.click={commands.run(:help)}>"Help and keys"</menus.MenuItem>
   </menus.Menu>
 }
