@@ -20,20 +20,28 @@
 
 .timecode { font-family: var(--font-timecode); }
 
-.app { display: grid; grid-template: "bar" auto "suite" auto "editor" auto / minmax(0, 1fr); }
-.editor { grid-area: editor; display: grid; grid-template-columns: minmax(0, 1fr); align-content: start; gap: 0.75rem; padding: 0.5rem 1rem 1rem; }
-.suite { grid-area: suite; display: grid; grid-template-columns: minmax(0, 1fr); align-content: start; gap: 0.75rem; padding: 1rem; }
+.app { display: grid; grid-template-columns: minmax(0, 1fr); }
+.editor { display: grid; grid-template-columns: minmax(0, 1fr); align-content: start; gap: 0.75rem; padding: 0.5rem 1rem 1rem; }
+.suite { display: grid; grid-template-columns: minmax(0, 1fr); align-content: start; gap: 0.75rem; padding: 1rem; }
+
+/* On a narrow screen, the editor goes between the preview and the reports. */
+@media (width < 60rem) {
+  .suite { display: contents; }
+  .suite > * { margin: 0.5rem 1rem; }
+  .editor { order: 1; }
+  .reports { order: 2; }
+}
 
 /* On a wide screen, the editor and the preview sit side by side and scroll separately. */
-@media screen and (width >= 60rem) {
-  .app { height: 100dvh; grid-template: "bar bar" auto "editor suite" minmax(0, 1fr) / clamp(22rem, 30vw, 30rem) minmax(0, 1fr); }
+@media (width >= 60rem) {
+  .app { height: 100dvh; grid-template: auto minmax(0, 1fr) / clamp(22rem, 30vw, 30rem) minmax(0, 1fr); }
   .editor, .suite { position: relative; overflow-y: auto; }
   /* The picture shrinks to keep the timeline in view. */
   .screen { justify-self: center; width: min(100%, max(32rem, (100dvh - 23rem) * 16 / 9)); }
   .editor { border-right: 1px solid var(--border); }
 }
 
-.preview { display: grid; gap: 0.5rem; }
+.preview { display: grid; grid-template-columns: minmax(0, 1fr); gap: 0.5rem; }
 
 /* Each kind of block has its own color, in the list and on the timeline. */
 .kind-solo { --kind: #e9b44c; }

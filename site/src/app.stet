@@ -45,7 +45,7 @@ view Preview() {
       }
     </div>
     <Transport shows_guides={edit @shows_guides}/>
-    if desk.fit.attempt() is some(attempt) {
+    if desk.attempt is some(attempt) {
       <Timeline job={attempt.job} extra={attempt.chosen.extra}/>
     }
   </section>

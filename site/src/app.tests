@@ -1,6 +1,8 @@
 import test_tabs { css, open_tab, wait }
 import ./page_helpers { clock, names_on_screen, open_with, small_project }
 
+import ./rules/project { Block, Project, TypedCaption }
+
 with test_tabs
 
 test "a first visit shows the sample, already fitted" {
@@ -75,4 +77,40 @@ test "the help opens and closes" {
   expect tab.is_visible("How it works")
   tab.click("Close")
   expect not tab.is_visible("How it works")
+}
+
+test "nothing spills over the side of a phone's screen" {
+  tab = open_tab("/")
+  tab.resize(360, 740)
+  for step in ["Edit Cast", "Captions", "Settings", "Time per name", "1 column"] {
+    tab.click(step)
+    expect not tab.overflows_horizontally(css("html"))
+  }
+}
+
+// There are 60 departments of 25 names, and a caption for four of every five seconds in an hour.
+fn feature_film() -> Project {
+  blocks = List.filled_by(60, id => Block {
+    id,
+    kind: :department,
+    heading: "Unit {id}",
+    names: List.filled_by(25, i => "Firstname Lastname {id}-{i}").join("\n"),
+  })
+
+  captions = List.filled_by(720, i => TypedCaption {
+    id: 100 + i,
+    start: "{i * 5}",
+    end: "{i * 5 + 4}",
+    text: "Line {i}",
+  })
+
+  Project { blocks, captions, slot: "15:00" }
+}
+
+test "a feature film's credits fit, as cards and as a roll" {
+  set_time_limit(120s)
+  tab = open_with(feature_film())
+  expect tab.texts(css(".total"))[0].ends_with("1,500 names, 22,500 frames in all")
+  tab.click("Roll")
+  expect tab.texts(css(".total")) == ["1 cue, 1,500 names, 22,500 frames in all"]
 }

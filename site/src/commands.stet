@@ -4,7 +4,16 @@ import ./desk
 import ./files
 import ./player
 
-pub type Action = play | previous_cue | next_cue | step_back | step_forward | undo | redo | export | help
+pub type Action =
+  | play
+  | previous_cue
+  | next_cue
+  | step_back
+  | step_forward
+  | undo
+  | redo
+  | export
+  | help
 
 pub const all: List<Command<Action>> = [
   Command { id: :play, label: "Play or pause", keys: "k" },

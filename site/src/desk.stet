@@ -18,6 +18,7 @@ live saved = storage.slot("project", sample(), on.outside_change: forget_history
 
 pub live project: Project = @saved.value
 pub live fit = outcome.of(@project)
+pub live attempt = @fit.attempt()
 pub live plan = @fit.plan()
 pub live can_undo = @history.can_undo()
 pub live can_redo = @history.can_redo()

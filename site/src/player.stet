@@ -11,6 +11,13 @@ pub live frame = @position.clamp(0, @last_frame)
 // The position of the cue that's at the playhead.
 pub live on_air = if desk.plan is some(plan) { some(plan.cue_at(@frame)) } else { none }
 
+// The ids of the blocks that have a name in that cue.
+pub live blocks_on_air: Set<Int> = if desk.plan is some(plan) and @on_air is some(at) {
+  Set.of(plan.credits_in(plan.cues[at]).map(credit => desk.project.blocks[credit.block].id))
+} else {
+  Set()
+}
+
 live last_frame = (desk.plan?.job.slot else 1) - 1
 
 pub fn seek(to: Int) {

@@ -46,6 +46,17 @@ test "the caption area grows for a tall caption, unless that's over before the c
   expect job_from(with_caption("1", "2", text: "word ".repeat(20))).caption_lines == 3
 }
 
+test "captions that are up together are stacked, but not those that only meet" {
+  first = TypedCaption { id: 1, start: "1", end: "2.5", text: "One\nTwo" }
+  second = TypedCaption { id: 2, start: "2.5", end: "4", text: "Three\nFour" }
+  early = TypedCaption { ..second, start: "2" }
+  for (next, lines) in [(second, 2), (early, 4), (TypedCaption { ..early, edge: :top }, 2)] {
+    expect job_from(Project { ..with_names("Ann"), captions: [next, first] }).caption_lines == lines
+  }
+
+  expect mistake_in(Project { ..with_names("Ann"), captions: [first, early, early] }) == :caption(2)
+}
+
 test "a mistake is traced to its place" {
   good = with_names("Ann")
   expect mistake_in(good) is none

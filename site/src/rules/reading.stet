@@ -15,10 +15,7 @@ pub data Mistake { place: Place, message: Text }
 
 pub fn job_of(project: Project) -> Job {
   origin = origin_of(project)
-  captions = project.captions
-    .map(typed => caption_of(typed, project.rate, origin))
-    .filter(caption => caption.end > 0)
-  tallest = captions.map(caption => caption.lines.size).max() else 0
+  captions = project.captions.map(typed => caption_of(typed, project.rate, origin))
   Job {
     credits: project.credits(),
     rate: project.rate,
@@ -26,9 +23,8 @@ pub fn job_of(project: Project) -> Job {
     slot: slot_of(project),
     minimum: minimum_of(project),
     speed: speed_of(project),
-    captions,
-    caption_lines: CaptionLines.of(max(project.caption_lines, tallest))
-      else panic("a caption with too many lines is a mistake"),
+    captions: captions.filter(caption => caption.end > 0),
+    caption_lines: lines_to_reserve(project, captions),
     departments_share: project.departments_share,
   }
 }
@@ -75,11 +71,29 @@ pub fn caption_of(typed: TypedCaption, rate: Rate, origin: Int) -> Caption {
     .flat_map(
       line => wrapping.at_spaces(line.trim(), caption_line_length, word => F64(word.char_count()))
     )
-  if lines.size > screen.most_caption_lines and end > origin {
-    fail Mistake { place, message: "A caption can have {screen.most_caption_lines} lines at most." }
+  Caption { start: start - origin, end: end - origin, edge: typed.edge, lines }
+}
+
+// The caption area is as deep as the operator asked, or as the captions need. Those that are up
+// together are stacked. One frame's overlap doesn't count, since rounding gives that to captions
+// that only meet.
+fn lines_to_reserve(project: Project, captions: [Caption]) -> CaptionLines {
+  var most = project.caption_lines
+  for i, caption in captions {
+    if caption.end <= 0 { continue }
+    var lines = max(caption.lines.size, 1)
+    for j, other in captions {
+      is_up = other.start <= caption.start and other.end > max(caption.start + 1, 0)
+      if is_up and j != i and other.edge == caption.edge { lines += max(other.lines.size, 1) }
+    }
+
+    most = CaptionLines.of(max(most, lines)) else fail Mistake {
+      place: :caption(project.captions[i].id),
+      message: "At most {screen.most_caption_lines} lines of captions can be up at once.",
+    }
   }
 
-  Caption { start: start - origin, end: end - origin, edge: typed.edge, lines }
+  most
 }
 
 // A caption that's over before the credits start has no bearing on them.

@@ -4,7 +4,8 @@ import ./project { Block, Project, TypedCaption }
 pub fn sample() -> Project {
   Project {
     title: "The Salt Road, episode 4",
-    slot: "00:00:30:00",
+    slot: "00:00:25:00",
+    minimum: "2.5",
     blocks: blocks(),
     captions: captions(),
   }
@@ -18,7 +19,12 @@ fn blocks() -> List<Block> {
     Block { id: 4, kind: :department, heading: "Sound", names: sound },
     Block { id: 5, kind: :department, heading: "Art department", names: art },
     Block { id: 6, kind: :department, heading: "Editing", names: editing },
-    Block { id: 7, kind: :department, heading: "Captions", names: "Wren Halloran\nDev Malhotra" },
+    Block {
+      id: 7,
+      kind: :department,
+      heading: "Access services",
+      names: "Wren Halloran\nDev Malhotra",
+    },
     Block { id: 8, kind: :solo, heading: "Produced by", names: "Tobias Nakamura" },
     Block { id: 9, kind: :solo, heading: "Directed by", names: "Amara Lindqvist" },
   ]
@@ -41,8 +47,8 @@ fn captions() -> List<TypedCaption> {
     TypedCaption { id: 12, start: "00:00:08:10", end: "00:00:11:00", text: "[ship's bell tolls]" },
     TypedCaption {
       id: 13,
-      start: "00:00:23:00",
-      end: "00:00:27:12",
+      start: "00:00:19:20",
+      end: "00:00:24:05",
       text: "ANNOUNCER: The Salt Road concludes\nnext Sunday at nine.",
     },
   ]

@@ -9,6 +9,8 @@
   background: var(--card);
 }
 
+.blocks :global(li:has(.on-air)) { background: var(--muted); }
+
 .block { display: grid; flex: 1; grid-template-columns: minmax(0, 1fr) auto; align-items: center; min-width: 0; }
 .summary { display: grid; grid-template-columns: minmax(0, 1fr); gap: 0; padding: 0.1rem 0.6rem; border-left: 3px solid var(--kind); border-radius: 0; text-align: start; }
 .summary > * { overflow: hidden; text-overflow: ellipsis; white-space: nowrap; }

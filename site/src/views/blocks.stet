@@ -62,7 +62,7 @@ view BlockRow(block: Block) {
   live is_open = @open_id == block.id
   live problem = desk.problem_at(:block(block.id))
 
-  <div class="block kind-{block.kind.name}">
+  <div class="block kind-{block.kind.name}" class.on-air={player.blocks_on_air.has(block.id)}>
     <button
       class="plain summary"
       aria-label="Edit {block.title()}"

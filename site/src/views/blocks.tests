@@ -24,7 +24,7 @@ test "credits can be built from nothing" {
 test "opening a block shows it in the preview" {
   tab = open_with(small_project())
   tab.click("Edit Cast")
-  expect clock(tab) == "10:00:10:00"
+  expect clock(tab) == "10:00:10:00" and tab.texts(css(".block.on-air b")) == ["Cast"]
   tab.click("Roll")
   tab.click("Edit Crew")
   expect names_on_screen(tab).has("Annabel Anderson")

@@ -124,6 +124,7 @@ view CaptionRow(caption: TypedCaption, number: Int) {
 
 // Says why a caption can't be used, or won't be seen, and whether that's a mistake.
 fn remark_on(typed: TypedCaption) -> (Text, Bool)? {
+  if desk.problem_at(:caption(typed.id)) is some(message) { return (message, true) }
   caption = reading.caption_of(typed, desk.project.rate, @origin) catch mistake {
     return (mistake.message, true)
   }

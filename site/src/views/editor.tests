@@ -93,4 +93,9 @@ test "the caption area can be made deeper" {
   tab.click("Settings")
   tab.type("Caption area", "3 lines")
   expect tab.attribute(css(".reserved"), "y") == "794"
+  tab.click("Captions")
+  tab.type("Caption 1 text", "One\nTwo\nThree\nFour")
+  expect tab.attribute(css(".reserved"), "y") == "730"
+  tab.click("Settings")
+  expect tab.is_visible("The captions need 4 lines, so that many are kept clear.")
 }

@@ -43,7 +43,7 @@ fn strength(on_air: Cue, label: Label) -> F64 {
   F64(min(label.top - window.top, window.bottom - label.band().bottom)) / F64(cue.fade)
 }
 
-// If captions overlap in time, the later lines push the earlier ones out of the area.
+// Two captions that meet can share a frame, and then the later one pushes the earlier one out.
 fn lines_at(captions: [Caption], edge: Edge, job: Job) -> List<Text> {
   lines = captions
     .filter(caption => caption.edge == edge)

@@ -60,7 +60,7 @@ view Programme() {
 }
 
 view Picture() {
-  live in_use = desk.fit.attempt()?.job.caption_lines else desk.project.caption_lines
+  live in_use = desk.attempt?.job.caption_lines else desk.project.caption_lines
 
   <h2>"Picture"</h2>
   <label>
@@ -75,7 +75,7 @@ view Picture() {
       }
     </select>
     if @in_use > desk.project.caption_lines {
-      <small>"One caption has {@in_use} lines, so that many are kept clear."</small>
+      <small>"The captions need {@in_use} lines, so that many are kept clear."</small>
     }
   </label>
   <label>

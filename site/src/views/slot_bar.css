@@ -30,4 +30,7 @@
 @media (width < 30rem) {
   .slot-bar { gap: 0.5rem; }
   .slot { flex: 1; }
+  .slot :global(label) { grid-template-columns: auto minmax(0, 1fr); }
+  .arrangements { min-width: 0; font-size: 0.85rem; }
+  .choices small { font-size: 0.75rem; white-space: normal; }
 }

@@ -57,13 +57,12 @@ pub view SlotBar() {
 }
 
 view ColumnChoice(columns: Columns) {
-  live attempt = desk.fit.attempt()
-  live trial = fit.choose(@attempt?.trials else [], desk.project.format, columns)
+  live trial = fit.choose(desk.attempt?.trials else [], desk.project.format, columns)
   live label = columns.with_noun("column", "columns")
 
   <button
     class="plain"
-    class.in-use={desk.plan is not none and @attempt?.chosen == @trial}
+    class.in-use={desk.plan is not none and desk.attempt?.chosen == @trial}
     aria-label={@label}
     aria-describedby="trial-{columns}"
     aria-pressed={desk.project.columns == columns}
@@ -75,7 +74,7 @@ view ColumnChoice(columns: Columns) {
       class.success={@trial?.extra == 0}
       class.danger={(@trial?.extra else 0) > 0}
     >
-      if @trial is some(trial) and @attempt is some(attempt) {
+      if @trial is some(trial) and desk.attempt is some(attempt) {
         {margin(trial, attempt.job)}
       } else {
         "–"

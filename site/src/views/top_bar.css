@@ -1,5 +1,5 @@
 header {
-  grid-area: bar;
+  grid-column: 1 / -1;
   display: flex;
   align-items: center;
   gap: 0.35rem;

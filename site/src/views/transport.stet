@@ -8,7 +8,8 @@ pub view Transport(edit shows_guides: Bool) {
     <button
       class="icon ghost"
       aria-label="Previous cue"
-      data-tip="Previous cue" data-tip-keys="J"
+      data-tip="Previous cue"
+      data-tip-keys="J"
       on.click={player.previous_cue()}
     >
       <Icon name={icons.skip_back}/>
@@ -23,7 +24,8 @@ pub view Transport(edit shows_guides: Bool) {
     <button
       class="icon ghost"
       aria-label="Next cue"
-      data-tip="Next cue" data-tip-keys="L"
+      data-tip="Next cue"
+      data-tip-keys="L"
       on.click={player.next_cue()}
     >
       <Icon name={icons.skip_forward}/>
