@@ -12,6 +12,7 @@
 
 .screen {
   overflow: clip;
+  scroll-margin-top: 12rem;
   aspect-ratio: 16 / 9;
   border-radius: var(--radius);
   outline: 1px solid var(--border);

@@ -114,3 +114,40 @@ test "a feature film's credits fit, as cards and as a roll" {
   tab.click("Roll")
   expect tab.texts(css(".total")) == ["1 cue, 1,500 names, 22,500 frames in all"]
 }
+
+test "a roll is drawn where it should be, and fades out above a caption's area" {
+  // The window is 804 high and the sheet 128, so at 233 frames it moves 4 pixels a frame.
+  blocks = [Block { id: 1, kind: :department, names: "Ann\nBo" }]
+  captions = [TypedCaption { id: 2, start: "0", end: "5" }]
+  tab = open_with(Project { blocks, captions, format: :roll, slot: "233f" })
+  tab.type("Playhead", "15")
+  expect names_on_screen(tab).is_empty()
+  tab.type("Playhead", "21")
+  expect names_on_screen(tab) == ["Ann"] and tab.attribute(css(".credit"), "opacity") == "0.5"
+  tab.type("Playhead", "31")
+  expect tab.attribute(css(".credit"), "opacity") == "1"
+  expect tab.attribute(css(".credit"), "y") == "{858 - 124 + 47}"
+}
+
+test "the preview keeps to real time at another frame rate" {
+  tab = open_with(Project { ..small_project(), rate: :fps_50 })
+  tab.click("Play")
+  wait(2s)
+  expect clock(tab) == "10:00:02:00"
+}
+
+test "a saved project that can't be read gives way to the sample, and is kept" {
+  tab = open_tab("/")
+  tab.store(:local, "project", "broken")
+  tab.reload()
+  tab.type("Slot", "40")
+  expect names_on_screen(tab) == ["Ines Calloway"]
+  expect tab.stored(:local, "project.unread") == "broken"
+}
+
+test "clicking and typing at random breaks nothing" {
+  set_time_limit(120s)
+  tab = open_with(small_project())
+  tab.set_frame_rate(4)
+  tab.run_random_steps(150)
+}

@@ -33,9 +33,22 @@ pub const safe_band = Band { top: safe_top, bottom: safe_bottom }
 
 pub fn Band.height(self) -> Int { @bottom - @top }
 
-pub fn Band.holds(self, inner: Band) -> Bool { @top <= inner.top and inner.bottom <= @bottom }
+pub fn Band.holds(self, inner: Band) -> Bool {
+  claim if result {
+    every row in inner.top..inner.bottom { @top <= row < @bottom }
+  }
 
-pub fn Band.misses(self, other: Band) -> Bool { @bottom <= other.top or other.bottom <= @top }
+  @top <= inner.top and inner.bottom <= @bottom
+}
+
+pub fn Band.misses(self, other: Band) -> Bool {
+  // Bands that miss have no row of pixels in common.
+  claim if result {
+    every row in @top..@bottom { not (other.top <= row < other.bottom) }
+  }
+
+  @bottom <= other.top or other.bottom <= @top
+}
 
 pub fn caption_area(edge: Edge, lines: CaptionLines) -> Band {
   depth = lines * caption_line_height + caption_margin

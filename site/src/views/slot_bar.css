@@ -19,6 +19,7 @@
   padding: 0.4rem 0.3rem;
   border-radius: calc(var(--radius) - 3px);
   font-weight: 500;
+  text-align: center;
   white-space: nowrap;
 }
 
