@@ -92,8 +92,6 @@ pub fn Plan.cue_at(self, frame: Int) -> Size {
   claim result < @cues.size and @cues[result].start <= frame < @cues[result].end()
 
   for i, cue in @cues {
-    invariant i < @cues.size and @cues[i].start <= frame
-
     if frame < cue.end() { return i }
   }
 
@@ -145,8 +143,6 @@ fn Plan.cue_of(self, credit: Size) -> Size {
   claim result < @cues.size and @cues[result].sheet.first <= credit < @cues[result].sheet.end()
 
   for i, cue in @cues {
-    invariant i < @cues.size and @cues[i].sheet.first <= credit
-
     if credit < cue.sheet.end() { return i }
   }
 
@@ -172,6 +168,8 @@ pub proof fn every_name_is_seen(plan: Plan, credit: Size, frame: Int) {
   claim any label in plan.picture(frame) { label.text == plan.job.credits[credit].name }
 
   spec (at, on_air) = (plan.cue_of(credit), plan.cue_at(frame))
+
+  // Cues don't overlap, so the one that's on air is the one that has this name.
   if at < on_air { cues_are_in_order(plan, at, on_air) }
   if on_air < at { cues_are_in_order(plan, on_air, at) }
   prove at == on_air
@@ -188,11 +186,9 @@ pub proof fn names_come_in_order(plan: Plan, ahead: Size, behind: Size) {
 
   spec (first, second) = (plan.cue_of(ahead), plan.cue_of(behind))
   if first < second { cues_are_in_order(plan, first, second) }
-  if second < first { cues_are_in_order(plan, second, first) }
   if first == second {
     spec cue = plan.cues[first]
     spec at = behind - cue.sheet.first
-    prove cue.sheet.names[at - 1].is_read_before(cue.sheet.names[at])
     lower_text_is_later(cue, cue.sheet.names[at - 1], cue.sheet.names[at])
   }
 }

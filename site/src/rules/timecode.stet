@@ -81,7 +81,7 @@ pub fn Rate.timecode(self, frame: Int) -> Timecode {
 pub proof fn timecode_names_its_frame(rate: Rate, frame: Int) {
   require 0 <= frame <= 1 << 48
 
-  claim rate.frame_at(rate.timecode(frame)) == some(frame) by { cases rate }
+  claim rate.frame_at(rate.timecode(frame)) == some(frame)
 }
 
 // A frame's timecode as it's written, with a semicolon if it's drop-frame.
