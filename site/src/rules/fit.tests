@@ -38,6 +38,11 @@ test "a card is held until a caption goes, if that lets the next one fit" {
   expect trial(with_caption(job, 0, 145), one_column).extra == 15
 }
 
+test "a tall card isn't rushed into a gap, if splitting it gives everyone more time" {
+  job = job_of([(:solo, 1), (:cast, 14)], 950)
+  expect fitted(with_caption(job, 0, 800), one_column) == [(1, 250), (7, 350), (7, 350)]
+}
+
 test "the extra time allows for a caption that the longer slot would take in" {
   job = Job { ..job_of([(:cast, 14)], 90), minimum: 100, speed: 50 }
   expect trial(job, one_column).extra == 10

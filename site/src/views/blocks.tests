@@ -18,6 +18,8 @@ test "credits can be built from nothing" {
   tab.reload()
   expect tab.texts(css(".summary small")) == ["Cast list · 2 names", "Single card · Cy Roe"]
   expect tab.texts(css(".picture .credit")) == ["Ann Lee", "Bo Day", "CAST", "Nurse", "Cook"]
+  expect tab.attribute(css(".credit", text: "Nurse"), "x") == "942"
+  expect tab.attribute(css(".credit", text: "Ann Lee"), "x") == "978"
   expect tab.texts(css(".cue span")) == ["15.00 s", "15.00 s"]
 }
 

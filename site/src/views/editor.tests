@@ -25,6 +25,18 @@ test "a caption that's added splits a card that would cover it" {
   expect lengths(tab) == ["10.00 s"]
 }
 
+test "a new caption takes its place in time among the others" {
+  tab = open_with(small_project())
+  tab.click("Captions")
+  for frame in ["200", "0"] {
+    tab.type("Playhead", frame)
+    tab.click("Add at playhead")
+  }
+
+  expect [1, 2, 3].map(n => tab.value("Caption {n} in"))
+    == ["10:00:00:00", "10:00:01:00", "10:00:08:00"]
+}
+
 test "a caption can be reworded and moved to the top" {
   tab = open_with(small_project())
   tab.type("Playhead", "30")
@@ -33,6 +45,7 @@ test "a caption can be reworded and moved to the top" {
   tab.type("Caption 1 position", "Top")
   expect tab.texts(css(".picture .caption")) == ["Good", "morning."]
   expect tab.attribute(css(".reserved"), "y") == "54"
+  expect tab.attribute(css(".picture .caption", text: "Good"), "y") == "{54 + 47}"
 }
 
 test "a caption whose times can't be read stops the fit, and can be found" {

@@ -26,6 +26,10 @@ test "the cue sheet has each cue's times, and they add up to the slot" {
   expect tab.is_visible("3 cues, 7 names, 350 frames in all")
   tab.click("Show cue 2")
   expect clock(tab) == "10:00:04:00"
+  tab.click("2 columns")
+  expect rows(tab, 8)[1] == "2|CREW|10:00:04:00|10:00:10:00|150|Card, 2 columns|4|0"
+  tab.click("Time per name")
+  expect tab.is_visible("The shortest is 4.00 s, and the minimum is 2.00 s.")
 }
 
 test "each name in a roll has its own time, and can be found" {

@@ -1,5 +1,6 @@
 import test_tabs { BrowserTab, css }
 import ../page_helpers { clock, names_on_screen, open_with, small_project }
+import ../rules/project { Project }
 
 with test_tabs
 
@@ -15,12 +16,18 @@ test "each cue and caption is drawn at its time" {
   expect style_of(tab, ".lane .caption") == "left:7.143%;width:14.286%;"
 }
 
+test "a caption that's already up is drawn from the start of the slot" {
+  tab = open_with(Project { ..small_project(), start: "10:00:02:00" })
+  expect style_of(tab, ".lane .caption") == "left:0%;width:7.143%;"
+}
+
 test "the playhead can be put on either side of a cut" {
   tab = open_with(small_project())
   tab.type("Playhead", "99")
   expect clock(tab) == "10:00:03:24" and names_on_screen(tab) == ["Wyn West"]
   tab.type("Playhead", "100")
   expect tab.texts(css(".cue.on-air b")) == ["CREW"] and names_on_screen(tab).size == 4
+  expect style_of(tab, ".playhead") == "left:28.571%;"
 }
 
 test "the time that's lacking is drawn past the end of the slot" {
