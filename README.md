@@ -16,7 +16,7 @@ It opens with a sample, and refits at every key.
 3. Under **Captions**, enter their times, or import an SRT or WebVTT file. They go by the programme's clock, so set **Credits start at** under **Settings**, which also has the reading time and the frame rate.
 4. Play or scrub the preview, and **export the cue sheet** as CSV. If the credits don't fit, the page says how many more frames they need, and offers that slot, or another arrangement that fits.
 
-The project is saved in the browser, and can be saved to a file. Every change to it can be undone. Press `?` for the keys.
+The project is saved in the browser, and can be saved to a file. The last 200 changes can be undone, until the page is reloaded. Press `?` for the keys.
 
 ## The rules that it keeps
 
