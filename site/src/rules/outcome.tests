@@ -1,3 +1,4 @@
+import ./drafts { Draft, MeantCaption }
 import ./job { Caption }
 import ./project { Block, TypedCaption }
 import ./reading { Place }
@@ -86,4 +87,38 @@ test "whatever is typed, a fit is never rejected by its own check" (
   }
 
   expect of(project) != :rejected and of(like) != :rejected
+}
+
+test "the job has every name, caption and setting that was typed" (draft: Draft) {
+  outcome = of(draft.project())
+  if outcome is :mistaken(mistake) {
+    expect mistake.message == "At most 4 lines of captions can be up at once."
+    return
+  }
+
+  expect (outcome is :no_names) == draft.credits().is_empty()
+  job = outcome.attempt()?.job else return
+  expect job.credits == draft.credits()
+  expect (job.origin, job.slot) == (draft.origin(), draft.slot_frames())
+  expect (job.minimum, job.speed) == (draft.minimum_frames(), draft.speed)
+  expect (job.rate, job.departments_share) == (draft.rate, draft.departments_share)
+  expect draft.meant_captions() == job.captions.map(it => MeantCaption {
+    start: it.start,
+    end: it.end,
+    edge: it.edge,
+    lines: it.lines.size,
+  })
+}
+
+test "a project is fitted, or is told of a slot that fits where a frame less doesn't" (
+  draft: Draft,
+) {
+  project = draft.project()
+  outcome = of(project)
+  expect outcome != :rejected
+  if outcome is :fitted(attempt, plan) { expect plan.job == attempt.job }
+  :too_short(attempt) = outcome else return
+  offered = attempt.job.slot + attempt.chosen.extra
+  expect of(Project { ..project, slot: "{offered}f" }).plan()?.job.slot == offered
+  expect of(Project { ..project, slot: "{offered - 1}f" }) is :too_short(_)
 }

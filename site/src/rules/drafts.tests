@@ -1,0 +1,204 @@
+// Projects for generated tests. A draft is what an operator means, and `project` is how they type
+// it. What a draft should come to is worked out here, with none of the code that reads a project.
+import ./job { Credit, Kind }
+import ./pieces { Format }
+import ./project { Block, Project, TypedCaption }
+import ./screen { CaptionLines, Edge }
+import ./timecode { Rate }
+import ./typeset { Columns }
+
+// There are few of these, so two people often have the same name.
+table Name | text: Str {
+  plain    | "Ann Lee"
+  accented | "Zoë Núñez"
+  quoted   | `Al "Sparks" Roe, Jr`
+  formula  | "=Bo"
+  square   | "王芳"
+  long     | "Anastasia Featherstonehaugh-Cholmondeley"
+}
+
+table Heading | typed: Str        | shown: Str {
+  blank       | " "               | ""
+  plain       | "Crew"            | "CREW"
+  untidy      | " Café,  canteen" | "CAFÉ, CANTEEN"
+}
+
+// The ways to type a line of a block. The last two have nobody on them.
+type Line = alone(Name) | padded(Name) | barred(Name) | tabbed(Name) | blank | unfilled
+
+type Crowd = Int where 0 <= it <= 34
+type Lines = List<Line> where it.size <= 6
+
+// A crowd of numbered names follows the lines, to make some blocks too tall for a card.
+data DraftBlock { kind: Kind, heading: Heading, lines: Lines, crowd: Crowd }
+
+// Each line as it's typed, with the role and the name that it stands for.
+fn DraftBlock.rows(self) -> List<(Text, Text, Text)> {
+  var rows = List<(Text, Text, Text)>()
+  for i, line in @lines {
+    role = "Role {i}"
+    rows.push(match line {
+      :padded(name) => (" {name.text.replace(" ", "  ")}\t", "", name.text)
+      :barred(name) if @kind != :solo => ("{role} | {name.text}", role, name.text)
+      :tabbed(name) if @kind != :solo => ("{role}\t{name.text}\t", role, name.text)
+      :alone(name) | :barred(name) | :tabbed(name) => (name.text, "", name.text)
+      :unfilled if @kind != :solo => ("{role} |", role, "")
+      :blank | :unfilled => (" ", "", "")
+    })
+  }
+
+  for i in 0..if @kind is :solo { @crowd % 2 } else { @crowd } {
+    rows.push(("Extra {i}", "", "Extra {i}"))
+  }
+
+  rows
+}
+
+type Notation = seconds | clock | timecode | frames
+
+// Frames a second, as a fraction.
+table exact_rate(rate: Rate) -> (Int, Int) {
+  :fps_23_976 => (24_000, 1001)
+  :fps_24     => (24, 1)
+  :fps_25     => (25, 1)
+  :fps_29_97  => (30_000, 1001)
+  :fps_30     => (30, 1)
+  :fps_50     => (50, 1)
+  :fps_59_94  => (60_000, 1001)
+}
+
+// A time as it's typed, and the frames on each side of it, which are equal if it's on a frame.
+data Time { typed: Text, down: Int, up: Int }
+
+fn time_of(ms: Int, notation: Notation, rate: Rate) -> Time {
+  (frames, seconds) = exact_rate(rate)
+  (down, up) = (ms * frames / (seconds * 1000), (ms * frames).ceil_div(seconds * 1000))
+  clock = "{ms / 3_600_000}:{(ms / 60_000 % 60).zero_pad(2)}:{(ms / 1000 % 60).zero_pad(2)}"
+  match notation {
+    :seconds => Time { typed: "{ms / 1000}.{(ms % 1000).zero_pad(3)}", down, up }
+    :clock => Time { typed: "{clock},{(ms % 1000).zero_pad(3)}", down, up }
+    :timecode => Time { typed: rate.timecode_text(down), down, up: down }
+    :frames => Time { typed: "{down}f", down, up: down }
+  }
+}
+
+// These are in twentieths of a second, which is over a frame at any rate.
+type Gap = Int where -4 <= it <= 60
+type Length = Int where 1 <= it <= 80
+type Slot = Int where 1 <= it <= 1200
+
+type LineCount = Int where 0 <= it <= 3
+
+// A caption comes in `gap` after the one before it goes out, so many meet, and some overlap.
+data DraftCaption { gap: Gap, length: Length, notation: Notation, edge: Edge, lines: LineCount }
+
+// The second is just before a minute at which drop-frame timecode skips some numbers.
+table Start    | ms: Int {
+  zero         | 0
+  near_minute  | 58_310
+  ten_hours    | 36_000_000
+}
+
+type Blocks = List<DraftBlock> where 1 <= it.size <= 5
+type Captions = List<DraftCaption> where it.size <= 6
+type Speed = Int where 10 <= it <= 200
+
+pub data Draft {
+  blocks: Blocks,
+  captions: Captions,
+  lists_captions_backward: Bool,
+  rate: Rate,
+  start: (Start, Notation),
+  slot: (Slot, Notation),
+  minimum: (Length, Notation),
+  speed: Speed,
+  format: Format,
+  columns: Columns?,
+  caption_lines: CaptionLines,
+  departments_share: Bool,
+}
+
+fn Draft.start_time(self) -> Time { time_of(@start.0.ms, @start.1, @rate) }
+
+fn Draft.slot_time(self) -> Time { time_of(@slot.0 * 50, @slot.1, @rate) }
+
+fn Draft.minimum_time(self) -> Time { time_of(@minimum.0 * 50, @minimum.1, @rate) }
+
+// Each caption with its in and out times. The first may come in up to a second before the credits.
+fn Draft.timed_captions(self) -> List<(DraftCaption, Time, Time)> {
+  var timed = List<(DraftCaption, Time, Time)>(), ms = @start.0.ms - 1000
+  for caption in @captions {
+    start = max(ms + caption.gap * 50, 0)
+    ms = start + caption.length * 50
+    notation = caption.notation
+    timed.push((caption, time_of(start, notation, @rate), time_of(ms, notation, @rate)))
+  }
+
+  if @lists_captions_backward { timed.reversed() } else { timed }
+}
+
+pub fn Draft.project(self) -> Project {
+  var blocks = List<Block>(), captions = List<TypedCaption>()
+  for id, block in @blocks {
+    names = block.rows().map(row => row.0).join("\n")
+    blocks.push(Block { id, kind: block.kind, heading: block.heading.typed, names })
+  }
+
+  for i, (caption, start, end) in @timed_captions() {
+    captions.push(TypedCaption {
+      id: 100 + i,
+      start: start.typed,
+      end: end.typed,
+      text: "Some words\n".repeat(caption.lines),
+      edge: caption.edge,
+    })
+  }
+
+  Project {
+    blocks,
+    captions,
+    rate: @rate,
+    start: @start_time().typed,
+    slot: @slot_time().typed,
+    minimum: @minimum_time().typed,
+    speed: "{@speed}",
+    format: @format,
+    columns: @columns,
+    caption_lines: @caption_lines,
+    departments_share: @departments_share,
+  }
+}
+
+pub fn Draft.credits(self) -> List<Credit> {
+  var credits = List<Credit>()
+  for at, block in @blocks {
+    for (_, role, name) in block.rows() {
+      if name.is_empty() { continue }
+      credits.push(Credit { block: at, kind: block.kind, heading: block.heading.shown, role, name })
+    }
+  }
+
+  credits
+}
+
+pub fn Draft.origin(self) -> Int { @start_time().down }
+
+pub fn Draft.slot_frames(self) -> Int { @slot_time().down }
+
+pub fn Draft.minimum_frames(self) -> Int { @minimum_time().up }
+
+// A caption touches the frames from `start` up to `end`, counted from the start of the credits.
+pub data MeantCaption { start: Int, end: Int, edge: Edge, lines: Int }
+
+// The captions that reach the credits.
+pub fn Draft.meant_captions(self) -> List<MeantCaption> {
+  origin = @origin()
+  @timed_captions()
+    .map(((caption, start, end)) => MeantCaption {
+      start: start.down - origin,
+      end: end.up - origin,
+      edge: caption.edge,
+      lines: caption.lines,
+    })
+    .filter(caption => caption.end > 0)
+}
