@@ -69,6 +69,11 @@ pub fn Cue.bright_span(self, label: Label) -> Span {
     @bright_band().holds(@placed(label, frame).band())
   }
 
+  // No frame in which it can be read goes uncounted, so nobody is refused for want of one.
+  claim every frame in @start..@end() {
+    if @bright_band().holds(@placed(label, frame).band()) { result.start <= frame < result.end }
+  }
+
   :roll(window) = @motion else return Span { start: @start, end: @end() }
 
   // The text is bright from when the sheet has moved `enters` pixels until it has moved `leaves`.

@@ -1,9 +1,6 @@
 // The export is what goes to air, so these tests read it back, and hold it against what was typed.
 import ./drafts { Draft }
 import ./outcome
-import ./project { Project }
-import ./screen { Edge }
-import ./timecode { Rate }
 
 // One row of the export. Its times are frames of the programme, and `text` has a list of lines for
 // each block.

@@ -93,10 +93,10 @@ type LineCount = Int where 0 <= it <= 3
 data DraftCaption { gap: Gap, length: Length, notation: Notation, edge: Edge, lines: LineCount }
 
 // The second is just before a minute at which drop-frame timecode skips some numbers.
-table Start    | ms: Int {
-  zero         | 0
-  near_minute  | 58_310
-  ten_hours    | 36_000_000
+table Start   | ms: Int {
+  zero        | 0
+  near_minute | 58_310
+  ten_hours   | 36_000_000
 }
 
 type Blocks = List<DraftBlock> where 1 <= it.size <= 5

@@ -1,6 +1,7 @@
 import ./helpers { job_of }
 import ./job { Caption, Kind }
 import ./screen { CaptionLines, Edge }
+import ./slow_fit
 import ./timecode { Rate }
 
 const one_column = Arrangement { format: :cards, columns: 1 }
@@ -81,12 +82,13 @@ data Sketch {
   departments_share: Bool,
 }
 
-// Every other block has a heading.
+// Every other block has a heading, and some names have a role.
 fn Sketch.job(self, most_blocks: Int) -> Job {
   blocks = [@first] + @blocks[..min(@blocks.size, most_blocks - 1)]
   var job = job_of(blocks.map(((kind, n)) => (kind, if kind is :solo { 1 } else { n })), @slot)
-  for edit credit in job.credits {
+  for i, edit credit in job.credits {
     if credit.block % 2 == 0 { credit.heading = "HEADING" }
+    if credit.kind is :cast and i % 3 == 0 { credit.role = "Rôle" }
   }
 
   Job {
@@ -110,30 +112,11 @@ test "the time that's asked for always gives an approved plan" (
   expect build(Job { ..job, slot: job.slot + extra }, arrangement) is not none
 }
 
-// Tries every piece at every frame, and looks at the captions themselves.
-fn slowly_find_slots(job: Job, search: Search, last: Int) -> List<Bool> {
-  var can_finish = List.filled(job.credits.size + 1, List.filled(last + 1, false))
-  can_finish[0][0] = true
-  for piece in search.pieces {
-    band = search.stages[piece.stage].band
-    in_the_way = job.captions.filter(caption => not band.misses(job.area_of(caption)))
-    var earliest_start: Int? = none
-    for frame in 0..last {
-      if earliest_start is none and can_finish[piece.sheet.first][frame] { earliest_start = frame }
-      if in_the_way.any(caption => caption.is_up_at(frame)) { earliest_start = none }
-      if earliest_start is some(start) and frame + 1 - start >= piece.need {
-        can_finish[piece.sheet.end()][frame + 1] = true
-      }
-    }
-  }
-
-  can_finish[job.credits.size]
-}
-
 test "no less extra time would do" (sketch: Sketch, arrangement: Arrangement) {
   job = sketch.job(3)
   found = trial(job, arrangement)
-  slots = slowly_find_slots(job, search_for(job, arrangement), job.slot + found.extra)
+  is_roll = arrangement.format is :roll
+  slots = slow_fit.fillable_slots(job, is_roll, arrangement.columns, job.slot + found.extra)
   expect slots[job.slot..].find(true) == found.extra
   expect slots.find(true) == found.shortest
 }

@@ -50,8 +50,9 @@ pub fn Job.area_of(self, caption: Caption) -> Band {
 
 // How long it takes to read this many characters.
 pub fn Job.frames_to_read(self, characters: Int) -> Int {
-  // Nobody has to read faster than the speed that was set.
+  // Nobody has to read faster than the speed that was set, and with a frame less they would.
   claim characters * 1000 * @rate.nominal <= result * @rate.second_ms() * @speed
+  claim characters * 1000 * @rate.nominal > (result - 1) * @rate.second_ms() * @speed
 
   (characters * 1000 * @rate.nominal).ceil_div(@rate.second_ms() * @speed)
 }

@@ -1,8 +1,7 @@
 // Lists the cards and rolls that a fit could be made from.
 import json { Json }
-import ./cue
 import ./job { Job }
-import ./screen { Band }
+import ./roll
 import ./sheet { Sheet }
 import ./stage { Stage }
 import ./typeset { Grid }
@@ -46,18 +45,12 @@ fn rolls_from(job: Job, stages: [Stage], grids: [Grid]) -> List<Piece> {
   sheet = typeset.sheet_of(job.credits, grids, grids[0].first, grids[count - 1].end)
   var rolls = List<Piece>()
   for at, stage in stages {
-    need = max(frames_to_roll(sheet, stage.band, job.minimum), job.frames_to_read(sheet.load()))
+    to_pass = roll.frames_needed(sheet, stage.band, job.minimum)
+    need = max(to_pass, job.frames_to_read(sheet.load()))
     rolls.push(Piece { sheet, format: :roll, stage: at, need })
   }
 
   rolls
-}
-
-// How long a roll has to take, for each name to spend `minimum` frames in the bright part of the
-// window.
-fn frames_to_roll(sheet: Sheet, window: Band, minimum: Int) -> Int {
-  bright_distance = window.height() - 2 * cue.fade - sheet.names[0].style.height
-  (minimum * (sheet.height + window.height())).ceil_div(bright_distance)
 }
 
 fn cards_from(job: Job, stages: [Stage], grids: [Grid], first: Size) -> List<Piece> {
