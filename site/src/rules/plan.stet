@@ -2,6 +2,7 @@
 // one is `approve`, so neither can show a fit that breaks a rule.
 import ./cue { Cue, Span, lower_text_is_later }
 import ./job { Credit, Job }
+import ./notes
 import ./screen
 import ./sheet { Label }
 
@@ -39,6 +40,7 @@ fn covers_credits(job: Job, cues: [Cue]) -> Bool {
 
 fn keeps_rules(job: Job, cue: Cue) -> Bool {
   has_its_names(job, cue)
+    and notes.are_right(job.credits[cue.sheet.first..cue.sheet.end()], cue.sheet)
     and is_laid_out(cue)
     and keeps_promises(job, cue)
     and gives_time_to_read(job, cue)
@@ -55,6 +57,7 @@ fn is_laid_out(cue: Cue) -> Bool {
   cue.window().height() > 0
     and screen.safe_band.holds(cue.window())
     and (names.all(name => name.top >= 0 and name.band().bottom <= cue.sheet.height))
+    and (cue.sheet.notes.all(note => note.top >= 0 and note.band().bottom <= cue.sheet.height))
     and every i in 1..names.size { names[i - 1].is_read_before(names[i]) }
 }
 
@@ -117,10 +120,32 @@ pub fn Plan.picture(self, frame: Int) -> List<Label> {
     }
   }
 
+  // Nor is anything that's on the same row as such a name.
+  claim every name in on_air.sheet.names {
+    if on_air.bright_span(name).start <= frame < on_air.bright_span(name).end {
+      every note in on_air.sheet.notes {
+        if note.top == name.top and note.style.height == name.style.height {
+          are_on_one_row(name.text, note.text, result)
+        }
+      }
+    }
+  }
+
+  // It has no text but that of the cue that's on air.
+  claim every label in result {
+    any set in on_air.sheet.names + on_air.sheet.notes { label.text == set.text }
+  }
+
   cue = @cues[@cue_at(frame)]
   (cue.sheet.names + cue.sheet.notes)
     .map(label => cue.placed(label, frame))
     .filter(label => cue.window().holds(label.band()))
+}
+
+spec fn are_on_one_row(one: Str, other: Str, picture: [Label]) -> Bool {
+  any label in picture {
+    label.text == one and any beside in picture { beside.text == other and beside.top == label.top }
+  }
 }
 
 // The cue that has a credit, and when its name can be read there.
@@ -160,6 +185,17 @@ proof fn cues_are_in_order(plan: Plan, earlier: Size, later: Size) {
   if earlier + 1 < later { cues_are_in_order(plan, earlier + 1, later) }
 }
 
+// Cues don't overlap, so the one that's on air during a name's showing is the one that has it.
+proof fn is_on_air(plan: Plan, credit: Size, frame: Int) {
+  require credit < plan.job.credits.size
+  require plan.showing(credit).span.start <= frame < plan.showing(credit).span.end
+  claim plan.cue_of(credit) == plan.cue_at(frame)
+
+  spec (at, on_air) = (plan.cue_of(credit), plan.cue_at(frame))
+  if at < on_air { cues_are_in_order(plan, at, on_air) }
+  if on_air < at { cues_are_in_order(plan, on_air, at) }
+}
+
 // Nobody is left out or cut short: each name is in the picture for all of its showing.
 pub proof fn every_name_is_seen(plan: Plan, credit: Size, frame: Int) {
   require credit < plan.job.credits.size
@@ -167,13 +203,8 @@ pub proof fn every_name_is_seen(plan: Plan, credit: Size, frame: Int) {
 
   claim any label in plan.picture(frame) { label.text == plan.job.credits[credit].name }
 
-  spec (at, on_air) = (plan.cue_of(credit), plan.cue_at(frame))
-
-  // Cues don't overlap, so the one that's on air is the one that has this name.
-  if at < on_air { cues_are_in_order(plan, at, on_air) }
-  if on_air < at { cues_are_in_order(plan, on_air, at) }
-  prove at == on_air
-  spec cue = plan.cues[at]
+  is_on_air(plan, credit, frame)
+  spec cue = plan.cues[plan.cue_of(credit)]
   spec name = cue.sheet.names[credit - cue.sheet.first]
   prove any label in plan.picture(frame) { label.text == name.text }
 }
@@ -200,4 +231,36 @@ pub proof fn promised_cards_are_not_shared(plan: Plan, promised: Size, other: Si
 
   spec (theirs, others) = (plan.showing(promised).span, plan.showing(other).span)
   claim others.end <= theirs.start or theirs.end <= others.start
+}
+
+// A promised card is up for just its person's showing, and all that while the picture has nothing
+// of anybody else's: no name, no role and no heading.
+pub proof fn promised_cards_show_nobody_else(plan: Plan, promised: Size, frame: Int) {
+  require promised < plan.job.credits.size and plan.job.credits[promised].kind == :solo
+  require plan.showing(promised).span.start <= frame < plan.showing(promised).span.end
+
+  spec (theirs, card) = (plan.job.credits[promised], plan.cues[plan.showing(promised).cue])
+  claim card.motion is :card(_)
+  claim plan.showing(promised).span == Span { start: card.start, end: card.end() }
+  claim every label in plan.picture(frame) {
+    label.text == theirs.name or label.text == theirs.heading or label.text == theirs.role
+  }
+
+  is_on_air(plan, promised, frame)
+}
+
+// Whenever a name can be read, its role is in the picture too, on the same row.
+pub proof fn roles_are_beside_their_names(plan: Plan, credit: Size, frame: Int) {
+  require credit < plan.job.credits.size and not plan.job.credits[credit].role.is_empty()
+  require plan.showing(credit).span.start <= frame < plan.showing(credit).span.end
+
+  spec theirs = plan.job.credits[credit]
+  claim are_on_one_row(theirs.name, theirs.role, plan.picture(frame))
+
+  is_on_air(plan, credit, frame)
+  spec cue = plan.cues[plan.cue_of(credit)]
+  spec name = cue.sheet.names[credit - cue.sheet.first]
+  prove name.text == theirs.name
+  prove notes.has_role(theirs, name, cue.sheet.notes)
+  prove are_on_one_row(name.text, theirs.role, plan.picture(frame))
 }

@@ -1,6 +1,7 @@
 import ./cue { Motion }
 import ./helpers { job_of }
 import ./job { Caption }
+import ./sheet { Sheet }
 import ./typeset
 
 fn cue_of(job: Job, first: Size, end: Size, start: Int, frames: Int, motion: Motion) -> Cue {
@@ -10,6 +11,10 @@ fn cue_of(job: Job, first: Size, end: Size, start: Int, frames: Int, motion: Mot
 
 fn card(job: Job, first: Size, end: Size, start: Int, frames: Int) -> Cue {
   cue_of(job, first, end, start, frames, :card(400))
+}
+
+fn with_notes(cue: Cue, notes: [Label]) -> Cue {
+  Cue { ..cue, sheet: Sheet { ..cue.sheet, notes } }
 }
 
 fn is_approved(job: Job, cues: [Cue]) -> Bool { approve(job, cues) is not none }
@@ -50,6 +55,48 @@ test "a promised card isn't shared or rolled" {
   expect is_approved(job, [card(job, 0, 1, 0, 200), rest])
   expect not is_approved(job, [card(job, 0, 2, 0, 400)])
   expect not is_approved(job, [cue_of(job, 0, 1, 0, 200, :roll(screen.safe_band)), rest])
+}
+
+// Ann has a card to herself. Bo and Cy are in the cast, and Di is in a department.
+fn job_with_notes(first: Size, end: Size) -> Job {
+  credits = [
+    Credit { block: 0, kind: :solo, heading: "WRITER", role: "", name: "Ann" },
+    Credit { block: 1, kind: :cast, heading: "CAST", role: "Nurse", name: "Bo" },
+    Credit { block: 1, kind: :cast, heading: "CAST", role: "Cook", name: "Cy" },
+    Credit { block: 2, kind: :department, heading: "CREW", role: "", name: "Di" },
+  ]
+
+  Job { ..job_of([], 200), credits: credits[first..end] }
+}
+
+test "a promised card can't have anybody else's role or heading, or lose its own" {
+  job = job_with_notes(0, 1)
+  sound = card(job, 0, 1, 0, 200)
+  heading = sound.sheet.notes[0]
+  (cast, nurse) =
+    (Label { ..heading, text: "CAST" }, Label { ..heading, text: "Nurse", style: :role })
+  expect is_approved(job, [sound])
+  wrong: List<List<Label>> = [[], [cast], [heading, cast], [heading, nurse], [heading, heading]]
+  for notes in wrong { expect not is_approved(job, [with_notes(sound, notes)]) }
+}
+
+test "a role or a heading can't be dropped, reworded or put by another name" {
+  job = job_with_notes(1, 4)
+  sound = card(job, 0, 3, 0, 200)
+  [cast, nurse, cook, crew] = sound.sheet.notes else panic("it has four")
+  expect is_approved(job, [sound])
+  wrong: List<List<Label>> = [
+    [cast, nurse, crew],
+    [cast, nurse, cook],
+    [cast, nurse, Label { ..cook, text: "Nurse" }, crew],
+    [cast, Label { ..nurse, top: cook.top }, Label { ..cook, top: nurse.top }, crew],
+    [cast, Label { ..nurse, x: 1500 }, cook, crew],
+    [cast, nurse, cook, Label { ..crew, top: cast.top }],
+    [Label { ..cast, top: crew.top }, nurse, cook, crew],
+    [Label { ..cast, top: -1 }, nurse, cook, crew],
+  ]
+
+  for notes in wrong { expect not is_approved(job, [with_notes(sound, notes)]) }
 }
 
 test "text may be in the caption area only while no caption is up" {
