@@ -58,6 +58,12 @@ test "captions that are up together are stacked, but not those that only meet" {
   expect mistake_in(Project { ..with_names("Ann"), captions: [first, early, early] }) == :caption(2)
 }
 
+test "a caption with no spaces in it still has 42 characters to a line" {
+  job = job_from(with_caption("1", "2", text: "語".repeat(85)))
+  expect job.captions[0].lines.map(line => line.char_count()) == [42, 42, 1]
+  expect job.caption_lines == 3
+}
+
 test "a mistake is traced to its place" {
   good = with_names("Ann")
   expect mistake_in(good) is none

@@ -6,7 +6,7 @@ import ./screen { CaptionLines }
 import ./timecode { Rate }
 import ./typed_time
 
-const caption_line_length = 42.0
+const caption_line_length = 42
 
 // A block or a caption is known by its id.
 pub type Place = slot | start | minimum | speed | block(Int) | caption(Int)
@@ -66,12 +66,38 @@ pub fn caption_of(typed: TypedCaption, rate: Rate, origin: Int) -> Caption {
     fail Mistake { place, message: "A caption has to go out after it comes in." }
   }
 
-  lines = typed.text.lines()
+  Caption {
+    start: start - origin,
+    end: end - origin,
+    edge: typed.edge,
+    lines: lines_of(typed.text),
+  }
+}
+
+// Breaks a caption's text into the lines that it has on screen.
+fn lines_of(text: Str) -> List<Text> {
+  text.lines()
     .filter(line => not line.is_blank())
     .flat_map(
-      line => wrapping.at_spaces(line.trim(), caption_line_length, word => F64(word.char_count()))
+      line => wrapping.at_spaces(
+        line.trim(),
+        F64(caption_line_length),
+        word => F64(word.char_count()),
+      )
     )
-  Caption { start: start - origin, end: end - origin, edge: typed.edge, lines }
+    .flat_map(cut_to_length)
+}
+
+// Some languages have no spaces to break at.
+fn cut_to_length(line: Str) -> List<Text> {
+  var parts = List<Text>(), count = 0
+  for c in line.chars {
+    if count % caption_line_length == 0 { parts.push("") }
+    parts[parts.size - 1].push_char(c)
+    count += 1
+  }
+
+  parts
 }
 
 // The caption area is as deep as the operator asked, or as the captions need. Those that are up

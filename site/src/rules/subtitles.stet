@@ -20,15 +20,13 @@ pub fn read(file: Str, first_id: Int) -> List<TypedCaption> {
     }
 
     after = lines[i + 1..]
-    text = after[
-      ..after.find_where(it => it.is_blank() or it.contains("-->")) else after.size
-    ].join("\n")
+    text = after[..after.find_where(it => it.is_blank() or it.contains("-->")) else after.size]
     captions.push(TypedCaption {
       id: first_id + captions.size,
       start: start.trim(),
       end,
-      text: without_markup(text),
-      edge: edge_of(words[1..], text),
+      text: text.map(without_markup).join("\n"),
+      edge: edge_of(words[1..], text.join("\n")),
     })
   }
 
@@ -53,8 +51,9 @@ fn edge_of(settings: [Str], text: Str) -> Edge {
   :bottom
 }
 
-fn without_markup(text: Str) -> Text {
-  without_tags(without_tags(text, "<", ">"), `{\`, "}")
+// This takes one line, since a tag that ran on to the next would take a line out of the caption.
+fn without_markup(line: Str) -> Text {
+  without_tags(without_tags(line, "<", ">"), `{\`, "}")
     .replace("&lt;", "<")
     .replace("&gt;", ">")
     .replace("&nbsp;", " ")

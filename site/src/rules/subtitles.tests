@@ -16,6 +16,10 @@ test "a WebVTT file is read, with its notes skipped" {
   expect summary(file) == ["5 00:01.000 00:02.000 bottom Salt & sea"]
 }
 
+test "signs on two lines aren't taken for a tag, which would lose a line" {
+  expect summary("1 --> 2\nI <3 you.\n>> I know.") == ["5 1 2 bottom I <3 you.\n>> I know."]
+}
+
 test "a WebVTT caption goes to the edge that it's nearer" {
   for setting in ["line:0", "line:10%", "line:2,start"] { expect edge_of([setting], "") == :top }
   for setting in ["line:-1", "line:85%", "line:14", "size:10%"] {
