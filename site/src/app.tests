@@ -52,6 +52,19 @@ test "a caption and its area show only while it's up" {
   expect tab.count(css(".picture .caption")) == 0
 }
 
+test "captions that share one frame are both drawn in it, inside their area" {
+  captions = [
+    TypedCaption { id: 8, start: "10:00:02:00", end: "10:00:03:00", text: "C\nD" },
+    TypedCaption { id: 9, start: "10:00:01:00", end: "10:00:02:01", text: "A\nB" },
+  ]
+
+  tab = open_with(Project { ..small_project(), captions })
+  tab.type("Playhead", "50")
+  expect tab.texts(css(".picture .caption")) == ["C", "D", "A", "B"]
+  expect tab.attribute(css(".reserved"), "y") == "730"
+  expect tab.attribute(css(".picture .caption", text: "C"), "y") == "{770 + 47}"
+}
+
 test "the keys step, jump, play and undo" {
   tab = open_with(small_project())
   for key in ["l", "l", "j", ",", ",", "."] { tab.press(key) }

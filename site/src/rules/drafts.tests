@@ -188,7 +188,7 @@ pub fn Draft.slot_frames(self) -> Int { @slot_time().down }
 pub fn Draft.minimum_frames(self) -> Int { @minimum_time().up }
 
 // A caption touches the frames from `start` up to `end`, counted from the start of the credits.
-pub data MeantCaption { start: Int, end: Int, edge: Edge, lines: Int }
+pub data MeantCaption { start: Int, first_shown: Int, end: Int, edge: Edge, lines: Int }
 
 // The captions that reach the credits.
 pub fn Draft.meant_captions(self) -> List<MeantCaption> {
@@ -196,9 +196,28 @@ pub fn Draft.meant_captions(self) -> List<MeantCaption> {
   @timed_captions()
     .map(((caption, start, end)) => MeantCaption {
       start: start.down - origin,
+      first_shown: start.up - origin,
       end: end.up - origin,
       edge: caption.edge,
       lines: caption.lines,
     })
     .filter(caption => caption.end > 0)
+}
+
+// How many lines the captions have at this edge, as this frame begins.
+pub fn lines_shown(captions: [MeantCaption], edge: Edge, frame: Int) -> Int {
+  captions
+    .filter(caption => caption.edge == edge and caption.first_shown <= frame < caption.end)
+    .sum(caption => max(caption.lines, 1))
+}
+
+// The caption area's depth, found by looking at every frame.
+pub fn Draft.lines_needed(self) -> Int {
+  captions = @meant_captions()
+  var most: Int = @caption_lines
+  for frame in 0..(captions.map(caption => caption.end).max() else 0) {
+    for edge in Edge.all { most = max(most, lines_shown(captions, edge, frame)) }
+  }
+
+  most
 }

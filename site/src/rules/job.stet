@@ -15,12 +15,51 @@ pub Kind is Json
 // the heading may be empty.
 pub data Credit { block: Size, kind: Kind, heading: Text, role: Text, name: Text }
 
-// A caption is up from the frame `start`, and has gone by the frame `end`.
-pub data Caption { start: Int, end: Int, edge: Edge, lines: List<Text> = [] }
+// A caption is up from the frame `start`, and has gone by the frame `end`. If it comes in partway
+// through a frame, its area is kept clear for that frame, but its words wait for the next. So a
+// caption that only meets another is never shown with it.
+pub data Caption {
+  start: Int,
+  end: Int,
+  edge: Edge,
+  lines: List<Text> = [],
+  waits_a_frame: Bool = false,
+}
 
 pub fn Caption.is_up_at(self, frame: Int) -> Bool { @start <= frame < @end }
 
 pub fn Caption.overlaps(self, start: Int, end: Int) -> Bool { @start < end and start < @end }
+
+pub fn Caption.first_shown(self) -> Int {
+  if @waits_a_frame { @start + 1 } else { @start }
+}
+
+// How many lines it shows at this edge and frame. One with no words yet has a line all the same.
+pub fn Caption.depth_at(self, edge: Edge, frame: Int) -> Size {
+  claim result == shown_lines(self, edge, frame)
+
+  if @edge == edge and @first_shown() <= frame < @end { max(@lines.size, 1) } else { 0 }
+}
+
+pub spec fn shown_lines(caption: Caption, edge: Edge, frame: Int) -> Int {
+  claim result >= 0
+
+  has_come = caption.start < frame or (caption.start == frame and not caption.waits_a_frame)
+  if caption.edge != edge or not has_come or caption.end <= frame { return 0 }
+  if caption.lines.is_empty() { 1 } else { caption.lines.size }
+}
+
+// Captions that are shown together at one edge are stacked.
+pub spec fn stacked_lines(captions: [Caption], edge: Edge, frame: Int) -> Int {
+  captions.sum(caption => shown_lines(caption, edge, frame))
+}
+
+// Whether this many lines are enough for the captions at every frame.
+pub spec fn is_deep_enough(lines: Int, captions: [Caption]) -> Bool {
+  every frame: Size {
+    every edge: Edge { stacked_lines(captions, edge, frame) <= lines }
+  }
+}
 
 pub type Frames = Int where it >= 1
 

@@ -37,7 +37,7 @@ test "times between frames are rounded to the safe side" {
   })
 
   expect (job.origin, job.slot, job.minimum) == (250, 249, 51)
-  expect job.captions == [Caption { start: 1, end: 27, edge: :bottom }]
+  expect job.captions == [Caption { start: 1, end: 27, edge: :bottom, waits_a_frame: true }]
 }
 
 test "the caption area grows for a tall caption, unless that's over before the credits" {
@@ -56,6 +56,17 @@ test "captions that are up together are stacked, but not those that only meet" {
   }
 
   expect mistake_in(Project { ..with_names("Ann"), captions: [first, early, early] }) == :caption(2)
+}
+
+test "captions that really share one frame are stacked" {
+  first = TypedCaption { id: 1, start: "25f", end: "51f", text: "One\nTwo" }
+  for (start, end) in [("50f", "100f"), ("2", "4"), ("30f", "31f"), ("1.21", "1.22")] {
+    second = TypedCaption { id: 2, start, end, text: "Three\nFour" }
+    expect job_from(Project { ..with_names("Ann"), captions: [first, second] }).caption_lines == 4
+  }
+
+  flash = TypedCaption { ..first, end: "26f" }
+  expect job_from(Project { ..with_names("Ann"), captions: [flash, flash] }).caption_lines == 4
 }
 
 test "a caption with no spaces in it still has 42 characters to a line" {
@@ -97,19 +108,18 @@ test "whatever is typed, a fit is never rejected by its own check" (
 
 test "the job has every name, caption and setting that was typed" (draft: Draft) {
   outcome = of(draft.project())
-  if outcome is :mistaken(mistake) {
-    expect mistake.message == "At most 4 lines of captions can be up at once."
-    return
-  }
-
-  expect (outcome is :no_names) == draft.credits().is_empty()
+  lines = draft.lines_needed()
+  expect (outcome is :mistaken(_)) == (lines > 4)
+  expect (outcome is :no_names) == (lines <= 4 and draft.credits().is_empty())
   job = outcome.attempt()?.job else return
   expect job.credits == draft.credits()
   expect (job.origin, job.slot) == (draft.origin(), draft.slot_frames())
+  expect job.caption_lines == lines
   expect (job.minimum, job.speed) == (draft.minimum_frames(), draft.speed)
   expect (job.rate, job.departments_share) == (draft.rate, draft.departments_share)
   expect draft.meant_captions() == job.captions.map(it => MeantCaption {
     start: it.start,
+    first_shown: it.first_shown(),
     end: it.end,
     edge: it.edge,
     lines: it.lines.size,

@@ -1,8 +1,8 @@
 // Reads a project's typed values, and makes a job of them or says what's wrong.
 import unicode/wrapping
-import ./job { Caption, Frames, Job, Speed }
+import ./job { Caption, Frames, Job, Speed, is_deep_enough, shown_lines, stacked_lines }
 import ./project { Project, TypedCaption }
-import ./screen { CaptionLines }
+import ./screen { CaptionLines, Edge }
 import ./timecode { Rate }
 import ./typed_time
 
@@ -14,6 +14,8 @@ pub type Place = slot | start | minimum | speed | block(Int) | caption(Int)
 pub data Mistake { place: Place, message: Text }
 
 pub fn job_of(project: Project) -> Job {
+  claim if succeeds { is_deep_enough(result.caption_lines, result.captions) }
+
   origin = origin_of(project)
   captions = project.captions.map(typed => caption_of(typed, project.rate, origin))
   Job {
@@ -66,11 +68,14 @@ pub fn caption_of(typed: TypedCaption, rate: Rate, origin: Int) -> Caption {
     fail Mistake { place, message: "A caption has to go out after it comes in." }
   }
 
+  // One that's shorter than a frame doesn't wait, or it would never be seen.
+  waits_a_frame = start + 1 < end and typed_time.read(typed.start, rate, :up) != start
   Caption {
     start: start - origin,
     end: end - origin,
     edge: typed.edge,
     lines: lines_of(typed.text),
+    waits_a_frame,
   }
 }
 
@@ -100,17 +105,24 @@ fn cut_to_length(line: Str) -> List<Text> {
   parts
 }
 
-// The caption area is as deep as the operator asked, or as the captions need. Those that are up
-// together are stacked. One frame's overlap doesn't count, since rounding gives that to captions
-// that only meet.
+// The caption area is as deep as the operator asked, or as the captions need. A stack only grows
+// when a caption comes in, so those are the frames to look at.
 fn lines_to_reserve(project: Project, captions: [Caption]) -> CaptionLines {
+  claim if succeeds {
+    result >= project.caption_lines and is_deep_enough(result, captions)
+  }
+
   var most = project.caption_lines
   for i, caption in captions {
+    invariant most >= project.caption_lines and fits_on_arrival(most, captions, i)
+
     if caption.end <= 0 { continue }
-    var lines = max(caption.lines.size, 1)
+    frame = max(caption.first_shown(), 0)
+    var lines = 0
     for j, other in captions {
-      is_up = other.start <= caption.start and other.end > max(caption.start + 1, 0)
-      if is_up and j != i and other.edge == caption.edge { lines += max(other.lines.size, 1) }
+      invariant lines == stacked_lines(captions[..j], caption.edge, frame)
+
+      lines += other.depth_at(caption.edge, frame)
     }
 
     most = CaptionLines.of(max(most, lines)) else fail Mistake {
@@ -119,7 +131,47 @@ fn lines_to_reserve(project: Project, captions: [Caption]) -> CaptionLines {
     }
   }
 
+  prove every frame: Size {
+    every edge: Edge { stacked_lines(captions, edge, frame) <= most }
+  } by {
+    arrivals_suffice(most, captions, :top, frame)
+    arrivals_suffice(most, captions, :bottom, frame)
+  }
+
   most
+}
+
+spec fn arrival(caption: Caption) -> Int {
+  max(caption.start + if caption.waits_a_frame { 1 } else { 0 }, 0)
+}
+
+// Whether the stack fits in `lines` as each of the first `count` captions comes in.
+spec fn fits_on_arrival(lines: Int, captions: [Caption], count: Int) -> Bool {
+  every i, caption in captions {
+    i >= count
+      or caption.end <= 0
+      or stacked_lines(captions, caption.edge, arrival(caption)) <= lines
+  }
+}
+
+proof fn arrivals_suffice(lines: CaptionLines, captions: [Caption], edge: Edge, frame: Size) {
+  require fits_on_arrival(lines, captions, captions.size)
+  claim stacked_lines(captions, edge, frame) <= lines
+
+  if any caption in captions {
+    caption.edge == edge and caption.end > 0 and arrival(caption) == frame
+  } {
+    return
+  }
+
+  if frame == 0 {
+    prove every caption in captions { shown_lines(caption, edge, frame) == 0 }
+  } else {
+    arrivals_suffice(lines, captions, edge, frame - 1)
+    prove every caption in captions {
+      shown_lines(caption, edge, frame) <= shown_lines(caption, edge, frame - 1)
+    }
+  }
 }
 
 // A caption that's over before the credits start has no bearing on them.

@@ -1,4 +1,5 @@
 // Draws one frame of the credits, as it would go out.
+import ../rules/caption_text { CaptionLine }
 import ../rules/cue { Cue }
 import ../rules/job { Caption, Job }
 import ../rules/lettering { Style }
@@ -17,7 +18,9 @@ pub view Monitor(plan: Plan, frame: Int, shows_guides: Bool) {
       <Lettering label={label} strength={strength(@on_air, label)}/>
     }
     for edge in Edge.all {
-      <CaptionText lines={lines_at(@captions, edge, plan.job)} edge={edge}/>
+      for i, line in caption_text.lines_at(plan.job, edge, @shown) key i {
+        <CaptionText line={line}/>
+      }
     }
   </svg>
 }
@@ -43,34 +46,24 @@ fn strength(on_air: Cue, label: Label) -> F64 {
   F64(min(label.top - window.top, window.bottom - label.band().bottom)) / F64(cue.fade)
 }
 
-// Two captions that meet can share a frame, and then the later one pushes the earlier one out.
-fn lines_at(captions: [Caption], edge: Edge, job: Job) -> List<Text> {
-  lines = captions
-    .filter(caption => caption.edge == edge)
-    .flat_map(caption => if caption.lines.is_empty() { ["[caption]"] } else { caption.lines })
-  lines[max(lines.size - job.caption_lines, 0)..]
-}
+view CaptionText(line: CaptionLine) {
+  live width = Style.name.width_of(line.text) + 40
 
-view CaptionText(lines: [Text], edge: Edge) {
-  live top = match edge {
-    :top => screen.safe_top
-    :bottom => screen.safe_bottom - lines.size * screen.caption_line_height
-  }
-
-  for i, line in lines key i {
-    y = @top + i * screen.caption_line_height
-    width = Style.name.width_of(line) + 40
-    <rect x={screen.center - width / 2} y={y} width={width} height={screen.caption_line_height}/>
-    <text
-      class="caption"
-      x={screen.center}
-      y={y + 47}
-      font-size={Style.name.size}
-      text-anchor="middle"
-    >
-      {line}
-    </text>
-  }
+  <rect
+    x={screen.center - @width / 2}
+    y={line.top}
+    width={@width}
+    height={screen.caption_line_height}
+  />
+  <text
+    class="caption"
+    x={screen.center}
+    y={line.top + 47}
+    font-size={Style.name.size}
+    text-anchor="middle"
+  >
+    {line.text}
+  </text>
 }
 
 // The safe area is always outlined, and a caption area is tinted while it's in use.
