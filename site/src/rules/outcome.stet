@@ -1,8 +1,8 @@
 // What comes of trying to fit a project.
 import ./fit { Trial }
-import ./job { Job }
+import ./job { Job, is_deep_enough }
 import ./plan { Plan }
-import ./project { Project }
+import ./project { Project, typed_credits }
 import ./reading { Mistake }
 import ./typeset { TooWide }
 
@@ -18,9 +18,21 @@ pub type Outcome =
   | rejected
 
 pub fn of(project: Project) -> Outcome {
+  // The plan's rules are about its job, and that job is the one that was typed.
+  claim if result.plan() is some(plan) { is_for(plan.job, project) }
+
+  // So is the job that a refusal is about, and that the timeline shows.
+  claim if result.attempt() is some(attempt) { is_for(attempt.job, project) }
+  claim if result is :fitted(attempt, plan) { plan.job == attempt.job }
+  claim if result is :no_names { typed_credits(project.blocks).is_empty() }
+
   job = reading.job_of(project) catch mistake { return :mistaken(mistake) }
   if job.credits.is_empty() { return :no_names }
   attempt_fit(project, job) catch too_wide { :mistaken(explain(too_wide, project, job)) }
+}
+
+spec fn is_for(job: Job, project: Project) -> Bool {
+  reading.is_as_typed(job, project) and is_deep_enough(job.caption_lines, job.captions)
 }
 
 fn attempt_fit(project: Project, job: Job) -> Outcome {

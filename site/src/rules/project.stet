@@ -75,15 +75,38 @@ pub fn Project.change_caption(edit self, id: Int, make_change: fn(edit TypedCapt
 }
 
 pub fn Project.credits(self) -> List<Credit> {
+  claim result == typed_credits(@blocks)
+
   var credits = List<Credit>()
   for at, block in @blocks {
-    heading = unicode.upper(tidy(block.heading))
-    for (role, name) in block.people() {
-      credits.push(Credit { block: at, kind: block.kind, heading, role, name })
-    }
+    invariant credits == typed_credits(@blocks[..at])
+
+    credits.append(block.credits(at))
   }
 
   credits
+}
+
+fn Block.credits(self, at: Size) -> List<Credit> {
+  claim result == typed_in(self, at)
+
+  heading = shown_heading(@heading)
+  @people()
+    .map(person => Credit { block: at, kind: @kind, heading, role: person.0, name: person.1 })
+}
+
+// There's a credit for each line that has a name, block by block and line by line.
+pub spec fn typed_credits(blocks: [Block]) -> [Credit] {
+  last = blocks.last() else return []
+  typed_credits(blocks[..blocks.size - 1]) + typed_in(last, blocks.size - 1)
+}
+
+spec fn typed_in(block: Block, at: Size) -> [Credit] {
+  heading = shown_heading(block.heading)
+  block.names.lines()
+    .map(line => entry_on(line, block.kind))
+    .filter(entry => not entry.1.is_empty())
+    .map(entry => Credit { block: at, kind: block.kind, heading, role: entry.0, name: entry.1 })
 }
 
 // Each person's role and name.
@@ -94,8 +117,10 @@ pub fn Block.unfilled_roles(self) -> List<Text> {
   @entries().filter(it => it.1.is_empty() and not it.0.is_empty()).map(it => it.0)
 }
 
-fn Block.entries(self) -> List<(Text, Text)> {
-  @names.lines().map(line => if @kind is :solo { ("", tidy(line)) } else { role_and_name(line) })
+fn Block.entries(self) -> List<(Text, Text)> { @names.lines().map(line => entry_on(line, @kind)) }
+
+fn entry_on(line: Str, kind: Kind) -> (Text, Text) {
+  if kind is :solo { ("", tidy(line)) } else { role_and_name(line) }
 }
 
 // A row from a spreadsheet may have empty cells after its name, and a name alone in its first.
@@ -103,6 +128,8 @@ fn role_and_name(line: Str) -> (Text, Text) {
   (before, after) = if line.has('|') { line.cut('|') } else { line.trim().cut('\t') }
   if after is some(name) { (tidy(before), tidy(name)) } else { ("", tidy(before)) }
 }
+
+fn shown_heading(typed: Str) -> Text { unicode.upper(tidy(typed)) }
 
 fn tidy(text: Str) -> Text { unicode.words(unicode.trim(text)).list().join(" ") }
 

@@ -1,7 +1,7 @@
 // Reads a project's typed values, and makes a job of them or says what's wrong.
 import unicode/wrapping
 import ./job { Caption, Frames, Job, Speed, is_deep_enough, shown_lines, stacked_lines }
-import ./project { Project, TypedCaption }
+import ./project { Project, TypedCaption, typed_credits }
 import ./screen { CaptionLines, Edge }
 import ./timecode { Rate }
 import ./typed_time
@@ -14,10 +14,11 @@ pub type Place = slot | start | minimum | speed | block(Int) | caption(Int)
 pub data Mistake { place: Place, message: Text }
 
 pub fn job_of(project: Project) -> Job {
+  claim if succeeds { is_as_typed(result, project) }
   claim if succeeds { is_deep_enough(result.caption_lines, result.captions) }
 
   origin = origin_of(project)
-  captions = project.captions.map(typed => caption_of(typed, project.rate, origin))
+  captions = captions_of(project, origin)
   Job {
     credits: project.credits(),
     rate: project.rate,
@@ -28,6 +29,38 @@ pub fn job_of(project: Project) -> Job {
     captions: captions.filter(caption => caption.end > 0),
     caption_lines: lines_to_reserve(project, captions),
     departments_share: project.departments_share,
+  }
+}
+
+// The job has every name that was typed, in order, every caption that isn't over before the credits
+// start, and the typed settings, with each time rounded the safe way.
+pub spec fn is_as_typed(job: Job, project: Project) -> Bool {
+  rate = project.rate
+  job.credits == typed_credits(project.blocks)
+    and job.captions == typed_captions(project, job.origin).filter(caption => caption.end > 0)
+    and job.rate == rate
+    and typed_time.read(project.start, rate, :down) == job.origin
+    and typed_time.read(project.slot, rate, :down) == job.slot
+    and typed_time.read(project.minimum, rate, :up) == job.minimum
+    and project.speed.trim().to_int() == job.speed
+    and job.caption_lines >= project.caption_lines
+    and job.departments_share == project.departments_share
+}
+
+spec fn typed_captions(project: Project, origin: Int) -> [Caption] {
+  project.captions.map(typed => typed_caption(typed, project.rate, origin))
+}
+
+spec fn typed_caption(typed: TypedCaption, rate: Rate, origin: Int) -> Caption {
+  first = typed_time.read(typed.start, rate, :down) else 0
+  first_whole = typed_time.read(typed.start, rate, :up)
+  end = typed_time.read(typed.end, rate, :up) else 0
+  Caption {
+    start: Int.of(first - origin) else 0,
+    end: Int.of(end - origin) else 0,
+    edge: typed.edge,
+    lines: lines_of(typed.text),
+    waits_a_frame: first_whole != first and end - first > 1,
   }
 }
 
@@ -57,8 +90,16 @@ pub fn speed_of(project: Project) -> Speed {
   fail Mistake { place: :speed, message: "The reading speed is a whole number from 1 to 9999." }
 }
 
+fn captions_of(project: Project, origin: Int) -> List<Caption> {
+  claim if succeeds { result == typed_captions(project, origin) }
+
+  project.captions.map(typed => caption_of(typed, project.rate, origin))
+}
+
 // A caption is rounded outward, so that it has every frame that it touches.
 pub fn caption_of(typed: TypedCaption, rate: Rate, origin: Int) -> Caption {
+  claim if succeeds { result == typed_caption(typed, rate, origin) }
+
   place = Place.caption(typed.id)
   start = typed_time.read(typed.start, rate, :down)
     else fail Mistake { place, message: not_a_time("A caption's in time", rate) }
