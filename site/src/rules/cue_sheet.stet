@@ -20,10 +20,28 @@ pub data CueRow {
 pub CueRow is Fields
 
 pub fn cue_rows(plan: Plan) -> List<CueRow> {
-  List.filled_by(plan.cues.size, i => cue_row(plan, i))
+  // The rows run from the start of the slot to its end with no gap, and their frames make the slot.
+  claim result.size == plan.cues.size and result.sum(row => row.frames) == plan.job.slot
+  claim result[0].in_time == plan.job.timecode(0)
+  claim every i in 1..result.size { result[i].in_time == result[i - 1].out_time }
+  claim result[result.size - 1].out_time == plan.job.timecode(plan.job.slot)
+
+  rows = List.filled_by(plan.cues.size, i => cue_row(plan, i))
+  prove every i in 1..rows.size { rows[i].in_time == rows[i - 1].out_time } by {
+    spec cut = plan.cues[i].start
+    prove cut == plan.cues[i - 1].start + plan.cues[i - 1].frames
+    prove rows[i].in_time == plan.job.timecode(cut)
+    prove rows[i - 1].out_time == plan.job.timecode(cut)
+  }
+
+  rows
 }
 
 fn cue_row(plan: Plan, i: Size) -> CueRow {
+  claim result.in_time == plan.job.timecode(plan.cues[i].start)
+  claim result.out_time == plan.job.timecode(plan.cues[i].end())
+  claim result.frames == plan.cues[i].frames
+
   cue = plan.cues[i]
   columns = cue.sheet.columns
   CueRow {
@@ -53,6 +71,11 @@ pub data NameRow { number: Int, name: Text, credit: Text, cue: Int, in_time: Tex
 pub NameRow is Fields
 
 pub fn name_rows(plan: Plan) -> List<NameRow> {
+  claim result.size == plan.job.credits.size
+  claim every i, row in result {
+    row.name == plan.job.credits[i].name and row.frames >= plan.job.minimum
+  }
+
   List.filled_by(plan.job.credits.size, i => {
     (credit, showing) = (plan.job.credits[i], plan.showing(i))
     NameRow {
