@@ -1,6 +1,7 @@
 // The export is what goes to air, so these tests read it back, and hold it against what was typed.
 import ./drafts { Draft }
 import ./outcome
+import ./screen { Band }
 
 // One row of the export. Its times are frames of the programme, and `text` has a list of lines for
 // each block.
@@ -141,6 +142,27 @@ test "each exported cue leaves room for the captions that play over it" (draft: 
     for caption in playing {
       room = if caption.edge is :top { row.top - 54 } else { 1026 - row.bottom }
       expect room >= max(caption.lines, draft.caption_lines) * 64 + 40
+    }
+  }
+}
+
+test "the exported places, columns and speeds are those of the preview" (draft: Draft) {
+  Export { plan, rows, .. } = export_of(draft) else return
+  for i, row in rows {
+    sheet = plan.cues[i].sheet
+    expect sheet.names.map(name => Int(sheet.names.count(it => it.top == name.top))).max()
+      == row.columns
+    if row.kind == "Roll" {
+      expect plan.cues[i].motion == :roll(Band { top: row.top, bottom: row.bottom })
+
+      // The speed has three decimals, and takes the whole sheet through the window.
+      speed = row.speed.to_float() else panic("it's a number")
+      expect (speed - F64(sheet.height + row.bottom - row.top) / F64(row.frames)).abs() < 0.00051
+    } else {
+      picture = plan.picture(row.start - draft.origin())
+      expect picture.size == row.text.sum(lines => lines.size + lines.count(line => line.has('|')))
+      expect picture.map(label => label.top).min() == row.top
+      expect picture.map(label => label.band().bottom).max() == row.bottom
     }
   }
 }

@@ -89,6 +89,7 @@ fn Sketch.job(self, most_blocks: Int) -> Job {
   for i, edit credit in job.credits {
     if credit.block % 2 == 0 { credit.heading = "HEADING" }
     if credit.kind is :cast and i % 3 == 0 { credit.role = "Rôle" }
+    if i % 5 == 0 { credit.name = "Zoë Núñez" }
   }
 
   Job {
@@ -119,4 +120,40 @@ test "no less extra time would do" (sketch: Sketch, arrangement: Arrangement) {
   slots = slow_fit.fillable_slots(job, is_roll, arrangement.columns, job.slot + found.extra)
   expect slots[job.slot..].find(true) == found.extra
   expect slots.find(true) == found.shortest
+}
+
+type Spare = Int where 0 <= it <= 2000
+
+// Builds cards in a slot that has at least `spare` frames more than they need.
+fn with_spare(job: Job, columns: Columns, spare: Int) -> Plan {
+  cards = Arrangement { format: :cards, columns }
+  var longer = Job { ..job, slot: trial(job, cards).shortest + spare }
+  longer.slot += trial(longer, cards).extra
+  build(longer, cards) else panic("the time that's asked for is enough")
+}
+
+fn need_of(card: Cue, job: Job) -> Int { max(job.minimum, job.frames_to_read(card.sheet.load())) }
+
+test "with no captions, each card has its share of the slot, to within a frame" (
+  sketch: Sketch,
+  columns: Columns,
+  spare: Spare,
+) {
+  plan = with_spare(Job { ..sketch.job(6), captions: [] }, columns, spare)
+  total = plan.cues.sum(card => need_of(card, plan.job))
+  for card in plan.cues {
+    share = need_of(card, plan.job) * plan.job.slot
+    expect (card.frames * total - share).abs() <= total
+  }
+}
+
+test "no other cards would give the most hurried one more time, but for rounding" (
+  sketch: Sketch,
+  columns: Columns,
+  spare: Spare,
+) {
+  plan = with_spare(sketch.job(3), columns, spare)
+  slot = plan.job.slot
+  percent = plan.cues.map(card => (card.frames + 1) * 100 / need_of(card, plan.job)).min() else 0
+  expect not slow_fit.fillable_slots(plan.job, false, columns, slot, percent: percent + 1)[slot]
 }

@@ -117,7 +117,14 @@ fn cards_from(job: Job, first: Int, window: Window, most: Int) -> List<Choice> {
 }
 
 // Says whether each slot from 0 to `last` can be filled, by trying every choice at every frame.
-pub fn fillable_slots(job: Job, is_roll: Bool, most_columns: Int, last: Int) -> List<Bool> {
+// Each cue has to have `percent` of what it needs.
+pub fn fillable_slots(
+  job: Job,
+  is_roll: Bool,
+  most_columns: Int,
+  last: Int,
+  percent: Int = 100,
+) -> List<Bool> {
   var can_finish = List.filled(job.credits.size + 1, List.filled(last + 1, false))
   can_finish[0][0] = true
   for first, credit in job.credits {
@@ -137,7 +144,9 @@ pub fn fillable_slots(job: Job, is_roll: Bool, most_columns: Int, last: Int) -> 
         if in_the_way.any(it => it.start <= frame < it.end) { earliest_start = none }
         start = earliest_start else continue
         for choice in choices {
-          if frame + 1 - start >= choice.need { can_finish[choice.end][frame + 1] = true }
+          if (frame + 1 - start) * 100 >= choice.need * percent {
+            can_finish[choice.end][frame + 1] = true
+          }
         }
       }
     }

@@ -27,6 +27,19 @@ test "a WebVTT caption goes to the edge that it's nearer" {
   }
 }
 
+test "a SubRip caption is at the top if it's placed anywhere along it" {
+  for place in 1..=9 {
+    expect (edge_of([], "\{\\an{place}}Hello") == :top) == (place >= 7)
+  }
+}
+
+test "no caption or line is lost, however the file's lines end" {
+  lines = ["1", "1 --> 2", "One", "Two", "", "2", "3 --> 4", "Three"]
+  for ending in ["\n", "\r\n", "\r"] {
+    expect summary(lines.join(ending)) == ["5 1 2 bottom One\nTwo", "6 3 4 bottom Three"]
+  }
+}
+
 test "a timing that can't be read refuses the file" {
   expect read("1\n00:00:01,000 --> soon\nHello", 1) fails BadTiming { line: 2 }
   expect read("00:00:01,000 -->", 1) fails BadTiming { line: 1 }

@@ -30,7 +30,9 @@ pub fn even_out(turns: [Turn], slot: Int) -> List<Turn> {
   claim every i, turn in result { turn.need == turns[i].need and turn.clear == turns[i].clear }
 
   latest = latest_ends(turns, slot)
-  var evened = List<Turn>(), start = 0
+
+  // `fair` is the latest cut before it was rounded, so that rounding doesn't build up.
+  var evened = List<Turn>(), start = 0, fair = 0.0
   for i, turn in turns {
     invariant evened.size == i and evened.all(is_honored)
     invariant if i == 0 { start == 0 } else { start == evened[i - 1].span.end }
@@ -41,7 +43,7 @@ pub fn even_out(turns: [Turn], slot: Int) -> List<Turn> {
     invariant every j in 1..i { evened[j].span.start == evened[j - 1].span.end }
 
     earliest = max(start + turn.need, earliest_end(turns, i))
-    fair = F64(start) + F64(turn.need) * fair_pace(turns, latest, i, start)
+    fair += F64(turn.need) * fair_pace(turns, latest, i, fair)
     end = fair.round().to_int_clamped(earliest, latest[i])
     evened.push(Turn { ..turn, span: Span { start, end } })
     start = end
@@ -72,12 +74,12 @@ fn latest_ends(turns: [Turn], slot: Int) -> List<Int> {
 
 // How many times its need the turn `next` should get. Each cut ahead allows a range of paces. One
 // pace is kept for as many cuts as it can meet, and bends toward the first that it can't.
-fn fair_pace(turns: [Turn], latest: [Int], next: Size, start: Int) -> F64 {
-  var least = 0.0, most = F64(latest[next] - start), need = 0
+fn fair_pace(turns: [Turn], latest: [Int], next: Size, start: F64) -> F64 {
+  var least = 0.0, most = F64(latest[next]) - start, need = 0
   for i in next..turns.size {
     need += turns[i].need
-    low = F64(earliest_end(turns, i) - start) / F64(need)
-    high = F64(latest[i] - start) / F64(need)
+    low = (F64(earliest_end(turns, i)) - start) / F64(need)
+    high = (F64(latest[i]) - start) / F64(need)
     if low > most { return most }
     if high < least { return least }
     (least, most) = (max(least, low), min(most, high))

@@ -19,6 +19,12 @@ test "frames that don't divide evenly are spread, and none is lost" {
   expect evened([(10, always, 80), (10, always, 10), (10, always, 10)]) == [33, 34, 33]
 }
 
+test "what's rounded off doesn't pile up on the last turn" {
+  // The exact shares are 10.23 frames for each short turn, and 26.85 for the long one.
+  short = (8, always, 8)
+  expect evened([short, short, short, short, short, (21, always, 38)]) == [10, 10, 11, 10, 10, 27]
+}
+
 test "the turns before a caption share what's there, and those after it get the rest" {
   until_40 = Span { start: 0, end: 40 }
   expect evened([(10, always, 10), (10, until_40, 10), (10, always, 10), (10, always, 130)])

@@ -44,6 +44,12 @@ test "a name or a heading that's wider than the picture is refused" {
   expect grids([Credit { ..cast("", "Ann"), heading: long + "WWWW" }], 1) fails TooWide { .. }
 }
 
+test "a single card's heading is measured in its own, larger, letters" {
+  credit = Credit { ..cast("", "Ann"), heading: "W".repeat(35) }
+  expect grids([credit], 1) succeeds
+  expect grids([Credit { ..credit, kind: :solo }], 1) fails TooWide { .. }
+}
+
 fn sides(label: Label) -> (Int, Int) {
   width = label.style.width_of(label.text)
   left = match label.anchor {
