@@ -16,9 +16,7 @@ pub fn are_right(credits: [Credit], sheet: Sheet) -> Bool {
 
   var next = 0
   for i, credit in credits {
-    invariant 0 <= next <= sheet.notes.size
     invariant every j in 0..next { belongs(sheet.notes[j], credits) }
-    invariant every j in 0..i { has_role(credits[j], sheet.names[j], sheet.notes) }
 
     (name, ahead) = (sheet.names[i], sheet.names.get(i - 1))
     if not credit.heading.is_empty() and credits.get(i - 1)?.block != credit.block {

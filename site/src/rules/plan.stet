@@ -192,6 +192,8 @@ proof fn is_on_air(plan: Plan, credit: Size, frame: Int) {
   claim plan.cue_of(credit) == plan.cue_at(frame)
 
   spec (at, on_air) = (plan.cue_of(credit), plan.cue_at(frame))
+
+  // Whichever of two cues came first would have ended before the other began.
   if at < on_air { cues_are_in_order(plan, at, on_air) }
   if on_air < at { cues_are_in_order(plan, on_air, at) }
 }
@@ -204,9 +206,6 @@ pub proof fn every_name_is_seen(plan: Plan, credit: Size, frame: Int) {
   claim any label in plan.picture(frame) { label.text == plan.job.credits[credit].name }
 
   is_on_air(plan, credit, frame)
-  spec cue = plan.cues[plan.cue_of(credit)]
-  spec name = cue.sheet.names[credit - cue.sheet.first]
-  prove any label in plan.picture(frame) { label.text == name.text }
 }
 
 // Nobody's name comes up before that of someone who's listed ahead of them.

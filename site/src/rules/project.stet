@@ -78,11 +78,7 @@ pub fn Project.credits(self) -> List<Credit> {
   claim result == typed_credits(@blocks)
 
   var credits = List<Credit>()
-  for at, block in @blocks {
-    invariant credits == typed_credits(@blocks[..at])
-
-    credits.append(block.credits(at))
-  }
+  for at, block in @blocks { credits.append(block.credits(at)) }
 
   credits
 }

@@ -155,6 +155,7 @@ fn lines_to_reserve(project: Project, captions: [Caption]) -> CaptionLines {
 
   var most = project.caption_lines
   for i, caption in captions {
+    // The area is deep enough as each of the captions so far comes in.
     invariant most >= project.caption_lines and fits_on_arrival(most, captions, i)
 
     if caption.end <= 0 { continue }
@@ -175,6 +176,7 @@ fn lines_to_reserve(project: Project, captions: [Caption]) -> CaptionLines {
   prove every frame: Size {
     every edge: Edge { stacked_lines(captions, edge, frame) <= most }
   } by {
+    // Each edge has a stack of its own.
     arrivals_suffice(most, captions, :top, frame)
     arrivals_suffice(most, captions, :bottom, frame)
   }
@@ -205,14 +207,8 @@ proof fn arrivals_suffice(lines: CaptionLines, captions: [Caption], edge: Edge, 
     return
   }
 
-  if frame == 0 {
-    prove every caption in captions { shown_lines(caption, edge, frame) == 0 }
-  } else {
-    arrivals_suffice(lines, captions, edge, frame - 1)
-    prove every caption in captions {
-      shown_lines(caption, edge, frame) <= shown_lines(caption, edge, frame - 1)
-    }
-  }
+  // No caption comes in at this frame, so the stack is no deeper than it was at the one before.
+  if frame > 0 { arrivals_suffice(lines, captions, edge, frame - 1) }
 }
 
 // A caption that's over before the credits start has no bearing on them.

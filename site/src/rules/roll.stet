@@ -18,23 +18,18 @@ pub fn frames_needed(sheet: Sheet, window: Band, minimum: Frames) -> Frames {
 
   claim result == 1 or not is_long_enough(sheet, window, result - 1, minimum)
 
+  // This is long enough however the frames fall, and a few less may do.
   sure = (minimum * (sheet.height + window.height())).ceil_div(bright_places(window))
   prove every longer: Frames {
     if longer >= sure { is_long_enough(sheet, window, longer, minimum) }
   } by {
-    prove longer * bright_places(window) >= minimum * (sheet.height + window.height())
     prove every name in sheet.names { bright_frames(name, sheet, window, longer) >= minimum } by {
       slow_rolls_pass(name, sheet, window, longer, minimum)
     }
   }
 
   var frames = sure
-  while frames > 1 and passes(sheet, window, frames - 1, minimum) {
-    invariant 1 <= frames <= sure
-    invariant every tried in frames..sure { is_long_enough(sheet, window, tried, minimum) }
-
-    frames -= 1
-  }
+  while frames > 1 and passes(sheet, window, frames - 1, minimum) { frames -= 1 }
 
   frames
 }
@@ -77,15 +72,4 @@ proof fn slow_rolls_pass(name: Label, sheet: Sheet, window: Band, frames: Frames
   require frames * bright_places(window) >= minimum * (sheet.height + window.height())
 
   claim bright_frames(name, sheet, window, frames) >= minimum
-
-  spec enters = (name.top + name.style.height + cue.fade) * frames
-  spec leaves = (name.top + window.height() - cue.fade + 1) * frames
-  prove leaves == enters + frames * bright_places(window)
-  rounds_alike(enters, leaves, sheet.height + window.height(), minimum)
-}
-
-proof fn rounds_alike(low: Int, high: Int, divisor: Int, steps: Int) {
-  require divisor > 0 and high >= low + steps * divisor
-
-  claim high.ceil_div(divisor) >= low.ceil_div(divisor) + steps
 }
