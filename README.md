@@ -23,48 +23,63 @@ The project is saved in the browser, and can be saved to a file. The last 200 ch
 1. The durations add up to the slot exactly, in whole frames.
 2. Every name appears, in its given order, for at least the minimum reading time, or the fit is refused.
 3. A card that's promised to one person is never shared. It stays a still card even in a roll.
-4. No text is in a caption's area while that caption is up.
+4. No text is in a caption's area while that caption is up, and the area is deep enough for all the lines that are shown in it.
 
 ### What's proved
 
-The search for a fit isn't proved. Its answer is **checked against these rules on every call**, by `approve` in [plan.stet](site/src/rules/plan.stet), and the preview and the cue sheet can only be made from a plan that passed. It's proved that in any such plan:
+**From what's typed to what's fitted.** Any plan that the page gets, and any refusal for want of time, is for the project as it was typed:
 
-- The cues follow one another with no gap, and their frames add up to the slot.
-- Every name is in the picture, whole, for a run of frames that's at least the minimum.
+- It has a credit for each line that has a name, in the typed order, with that line's role and its block's heading and kind.
+- It has every caption that isn't over before the credits start, at its typed times and edge, and no other.
+- It has the typed slot, minimum, start, frame rate and reading speed.
+- At every frame, the caption area is deep enough for all the lines that are shown there, and it's never shallower than was asked.
+
+These stop at a single line or field. Splitting a line into a role and a name, reading a time, and breaking a caption into lines are only tested.
+
+**Of every plan.** The search for a fit isn't proved. Its answer is **checked against the rules on every call**, by `approve` in [plan.stet](site/src/rules/plan.stet), and the preview and the cue sheet can only be made from a plan that passed. It's proved that in any such plan:
+
+- The cues follow one another with no gap, and their frames add up to the slot. The cue sheet's rows do the same.
+- Every name is in the picture, whole, for a run of frames that's at least the minimum. If it has a role, that's on the same row all the while.
 - Nobody's reading time begins before that of the person who's listed just ahead of them.
-- A promised card is still and has one name, and nobody else's reading time overlaps it.
-- At every frame, each line of text is outside the area of every caption that's up, and between the top and the bottom of the safe area.
+- A promised card is still and has one name. For as long as it's up, the picture has no text but that person's own, so nobody else's name, role or heading.
+- At every frame, each line of text is outside the area of every caption that's up, and between the top and the bottom of the safe area. It's also at least 40 pixels from every line of the captions, as the preview places them.
 
-These are proved of the code itself, with no check behind them:
+The check also sees that each block has its heading, that each role comes just before its own name, and that each cue has time for its reading load. Nothing further is proved from those.
 
+**Of the code itself,** with no check behind them:
+
+- A name's reading time in a cue counts every frame in which it's whole and unfaded, and no other.
+- The length that a roll is said to need for the minimum gives every name that minimum, as does any longer one, and a frame less doesn't. The time for a reading load is also the least that's enough.
 - Sharing out the spare frames loses none, cuts no cue short, and moves none out of the time that was found to be clear for it.
 - A roll's move from one frame to the next is always within a pixel of its average speed.
 - Each frame's timecode, drop-frame included, is a real one that names that frame.
 
-The proofs cover calls that return. A number too large for 64 bits would panic.
+The proofs cover calls that return. A number too large for 64 bits would panic. None of them says that a project is ever fitted.
 
 ### What's only tested
 
-- That the search's answers pass the check, and that the extra time it asks for is the least that would do. That's compared with a slow model on generated projects. It's the least among the layouts that are described below, and not among all that a person might devise.
-- That frames are shared in proportion to reading load, and the counting of that load.
-- Reading what's typed and imported: names, times, captions and the depth of their area.
-- That text stays inside the picture's sides and doesn't touch other text, and that each name has its own role and heading.
-- Everything that's drawn or exported, and saving and undo.
+- That a sound project is fitted, or is offered a slot that fits, in the format and columns that were asked for.
+- That the extra time it asks for is the least that would do. That's compared, on generated projects, with [a slow model](site/src/rules/slow_fit.tests) that works out its own layouts and counts a roll's frames one by one. It's the least among the layouts that are described below, and not among all that a person might devise.
+- That frames are shared in proportion to reading load, that the most hurried card gets the most time it can, and the counting of that load.
+- Reading a typed line, time or caption, and importing a caption file.
+- Writing the CSV. It's [read back](site/src/rules/cue_sheet.tests) on generated projects, and its times, names, roles, headings and room for captions are compared with what was typed.
+- That text stays inside the picture's sides and doesn't touch other text.
+- That the page draws what the plan says, and saving and undo.
 
 ## What the brief left open
 
 - **Reading load** is the number of characters, with headings and roles. A cue needs the minimum time, or its load at the fastest reading speed, whichever is longer. Spare frames are shared in proportion to that need, as far as the captions allow.
 - **Columns.** It tries one, two and three, and Auto takes the fewest that fit. A block with long names gets fewer. Names run across and then down, so that they come into a roll in order.
-- **Cards** cut from one to the next, with no blank between. A block that's too tall is cut into even parts, each with the heading. Whole departments may share a card, unless that's turned off, and a cast list never does. Of the ways to do this, it picks the one that gives the most hurried card the most time, to the nearest 1%.
-- **A roll** begins and ends empty, and keeps one window and one speed throughout. A single card divides it into two rolls, whose speeds may differ. Time spent fading at the window's ends doesn't count as reading time.
-- **The caption area** is a strip along the bottom or the top. It's two lines deep unless that's changed, and grows to four if the captions need it, at 42 characters to a line. A caption that's imported from mid-screen goes to the nearer edge.
+- **Cards** cut from one to the next, with no blank between. A block that's too tall is cut into even parts, each with the heading, to suit the whole safe area or what the captions leave of it. Whole departments may share a card, unless that's turned off, and a cast list never does. Of the ways to do this, it picks the one that gives the most hurried card the most time, to the nearest 1%.
+- **A roll** begins and ends empty, and keeps one window and one speed throughout. A single card divides it into two rolls, whose speeds may differ. Time spent fading at the window's ends doesn't count as reading time. A roll needs the least length from which every longer one also gives each name its minimum. A slightly shorter one may pass by the luck of how its frames fall, and isn't looked for.
+- **The caption area** is a strip along the bottom or the top. It's two lines deep unless that's changed, and grows to four if the captions need it, at 42 characters to a line, with a longer word cut to that. Captions that are shown at one edge in the same frame are stacked, even for one frame. One that comes in partway through a frame has its area from that frame and its words from the next, unless it's gone by then. So two that only meet aren't stacked. A caption that's imported from mid-screen goes to the nearer edge.
 - **Rounding** goes the safe way: the slot down, the minimum up, and a caption outward. A cue's Out is the first frame after it. Timecode doesn't wrap at midnight.
 - **A mistake stops the fit,** such as a time that can't be read or a name that's wider than the picture. A block or a role that has no name yet is left out, and says so.
 - **The picture** is 1920 by 1080, set in Arial or a font with the same widths. A character outside ASCII and its accented letters is taken to be square.
 
 ## The code
 
-site/src/rules has the rules, with no page in them. A typed `project` is read into a `job`, `typeset` and `pieces` list the possible cards and rolls, `route` finds a way through them, `timing` divides the frames, and `plan` checks the result. `desk`, `player`, `files` and `commands` hold the page's state, and site/src/views draws it.
+site/src/rules has the rules, with no page in them. A typed `project` is read into a `job`, `typeset`, `roll` and `pieces` list the possible cards and rolls, `route` finds a way through them, `timing` divides the frames, and `plan` checks the result, with `notes` for its roles and headings. `desk`, `player`, `files` and `commands` hold the page's state, and site/src/views draws it.
 
 It uses Stet's look, sortable list, data table, undo, tabs, menus, dialog, toasts, tooltips, shortcuts, file button and icons. It leaves these:
 
