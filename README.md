@@ -30,7 +30,7 @@ The project is saved in the browser, and can be saved to a file. The last 200 ch
 **From what's typed to what's fitted.** Any plan that the page gets, and any refusal for want of time, is for the project as it was typed:
 
 - It has a credit for each line that has a name, in the typed order, with that line's role and its block's heading and kind.
-- It has every caption that isn't over before the credits start, at its typed times and edge, and no other.
+- It has every caption that isn't over before the credits start, at its typed times and edge, and no other. There's no plan while any caption's times can't be read.
 - It has the typed slot, minimum, start, frame rate and reading speed.
 - At every frame, the caption area is deep enough for all the lines that are shown there, and it's never shallower than was asked.
 

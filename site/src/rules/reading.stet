@@ -37,6 +37,7 @@ pub fn job_of(project: Project) -> Job {
 pub spec fn is_as_typed(job: Job, project: Project) -> Bool {
   rate = project.rate
   job.credits == typed_credits(project.blocks)
+    and (every typed in project.captions { has_times(typed, rate) })
     and job.captions == typed_captions(project, job.origin).filter(caption => caption.end > 0)
     and job.rate == rate
     and typed_time.read(project.start, rate, :down) == job.origin
@@ -45,6 +46,13 @@ pub spec fn is_as_typed(job: Job, project: Project) -> Bool {
     and project.speed.trim().to_int() == job.speed
     and job.caption_lines >= project.caption_lines
     and job.departments_share == project.departments_share
+}
+
+// A caption whose times can't be read is never just left out.
+spec fn has_times(typed: TypedCaption, rate: Rate) -> Bool {
+  start = typed_time.read(typed.start, rate, :down) else return false
+  end = typed_time.read(typed.end, rate, :up) else return false
+  start < end
 }
 
 spec fn typed_captions(project: Project, origin: Int) -> [Caption] {
@@ -92,13 +100,18 @@ pub fn speed_of(project: Project) -> Speed {
 
 fn captions_of(project: Project, origin: Int) -> List<Caption> {
   claim if succeeds { result == typed_captions(project, origin) }
+  claim if succeeds {
+    every typed in project.captions { has_times(typed, project.rate) }
+  }
 
   project.captions.map(typed => caption_of(typed, project.rate, origin))
 }
 
 // A caption is rounded outward, so that it has every frame that it touches.
 pub fn caption_of(typed: TypedCaption, rate: Rate, origin: Int) -> Caption {
-  claim if succeeds { result == typed_caption(typed, rate, origin) }
+  claim if succeeds {
+    has_times(typed, rate) and result == typed_caption(typed, rate, origin)
+  }
 
   place = Place.caption(typed.id)
   start = typed_time.read(typed.start, rate, :down)
