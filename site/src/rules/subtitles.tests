@@ -48,3 +48,8 @@ test "a timing that can't be read refuses the file" {
 test "any text under a timing can be read" (text: Text) {
   expect read("1 --> 2\n{text.replace("-", "")}", 1).size == 1
 }
+
+test "a timing whose arrow is damaged refuses the file" {
+  file = "1\n00:00:01,000 --> 00:00:02,000\nOne\n\n2\n00:00:03,000 -> 00:00:04,000\nTwo"
+  expect read(file, 1) fails BadTiming { line: 6 }
+}
