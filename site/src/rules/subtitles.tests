@@ -53,3 +53,70 @@ test "a timing whose arrow is damaged refuses the file" {
   file = "1\n00:00:01,000 --> 00:00:02,000\nOne\n\n2\n00:00:03,000 -> 00:00:04,000\nTwo"
   expect read(file, 1) fails BadTiming { line: 6 }
 }
+
+// The rest of these tests write a file from drawn captions, and see what's read from it.
+
+table Words | written: Str             | shown: Str {
+  plain     | "Goodnight."             | "Goodnight."
+  italic    | "<i>Hello</i> there"     | "Hello there"
+  number    | "1984"                   | "1984"
+  hours     | "10:30 - 11:00"          | "10:30 - 11:00"
+  lap_times | "1:23.456, not 1:22.900" | "1:23.456, not 1:22.900"
+}
+
+type Lines = List<Words> where 1 <= it.size <= 4
+type Captions = List<Lines> where 1 <= it.size <= 5
+
+data Script { is_vtt: Bool, captions: Captions }
+
+fn Script.time(self, second: Int) -> Text {
+  if @is_vtt { "00:{second.zero_pad(2)}.500" } else { "00:00:{second.zero_pad(2)},500" }
+}
+
+fn Script.timing(self, i: Int) -> Text { "{@time(2 * i)} --> {@time(2 * i + 1)}" }
+
+fn Script.file(self) -> Text {
+  var lines: List<Text> = if @is_vtt { ["WEBVTT", ""] } else { [] }
+  for i, words in @captions {
+    lines.extend(["{i + 1}", @timing(i)])
+    lines.append(words.map(it => Text(it.written)))
+    lines.push("")
+  }
+
+  lines.join("\n")
+}
+
+test "a file that's sound has all of its captions read" (script: Script) {
+  captions = read(script.file(), 0)
+  expect captions.size == script.captions.size
+  for i, caption in captions {
+    expect "{caption.start} --> {caption.end}" == script.timing(i)
+    expect caption.text == script.captions[i].map(it => it.shown).join("\n")
+  }
+}
+
+table Slip | typed: Str {
+  nothing  | ""
+  space    | " "
+  hyphen   | "-"
+  dash     | "–"
+  arrow    | "→"
+  digit    | "7"
+  letter   | "O"
+}
+
+type Length = Int where 0 <= it <= 3
+
+test "no slip in a timing loses a caption without refusing the file" (
+  script: Script,
+  which: u8,
+  place: u8,
+  length: Length,
+  slip: Slip,
+) {
+  timing = script.timing(Int(which) % script.captions.size)
+  from = Int(place) % timing.size
+  damaged = "{timing[..from]}{slip.typed}{timing[min(from + length, timing.size)..]}"
+  captions = read(script.file().replace(timing, damaged), 0) catch _ { return }
+  expect captions.size == script.captions.size
+}
