@@ -1,4 +1,5 @@
 // Reads the captions in a SubRip (.srt) or WebVTT (.vtt) file.
+import unicode
 import ./project { TypedCaption }
 import ./screen { Edge }
 import ./typed_time
@@ -12,7 +13,8 @@ pub fn read(file: Str, first_id: Int) -> List<TypedCaption> {
   lines = file.replace("\r\n", "\n").replace("\r", "\n").lines()
   var captions = List<TypedCaption>()
   for i, line in lines {
-    (start, some(rest)) = line.cut_text("-->") else continue
+    if not is_timing(line) { continue }
+    (start, some(rest)) = line.cut_text("-->") else fail BadTiming { line: i + 1 }
     words = rest.words().list()
     end = words.first() else ""
     if typed_time.read_ms(start) is none or typed_time.read_ms(end) is none {
@@ -20,7 +22,7 @@ pub fn read(file: Str, first_id: Int) -> List<TypedCaption> {
     }
 
     after = lines[i + 1..]
-    text = after[..after.find_where(it => it.is_blank() or it.contains("-->")) else after.size]
+    text = after[..after.find_where(it => it.is_blank() or is_timing(it)) else after.size]
     captions.push(TypedCaption {
       id: first_id + captions.size,
       start: start.trim(),
@@ -31,6 +33,20 @@ pub fn read(file: Str, first_id: Int) -> List<TypedCaption> {
   }
 
   captions
+}
+
+// A line that opens as a timing does, with two digits and a colon, and has two exact times is one,
+// even if its arrow is damaged.
+fn is_timing(line: Str) -> Bool {
+  if line.contains("-->") { return true }
+  times = unicode.split_where(line, c => c is not '0'..='9' | ':' | ',' | '.').filter(is_exact_time)
+  times.size >= 2 and line.trim().starts_with(times[0]) and times[0].find(':') == 2
+}
+
+// Such as "00:01.500" or "00:00:01,500".
+fn is_exact_time(text: Str) -> Bool {
+  (clock, fraction) = if text.has(',') { text.cut(',') } else { text.cut('.') }
+  clock.has(':') and not (fraction else "").is_empty()
 }
 
 // SubRip puts a caption at the top with a tag. WebVTT counts lines down from the top or, if
