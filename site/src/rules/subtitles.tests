@@ -54,6 +54,28 @@ test "a timing whose arrow is damaged refuses the file" {
   expect read(file, 1) fails BadTiming { line: 6 }
 }
 
+fn words_in(file: Str) -> List<Text> { read(file, 1).map(it => it.text) }
+
+test "a blank line doesn't cost a SubRip caption the rest of its words" {
+  expect words_in("1\r\r\n1 --> 2\r\r\nOne\r\r\nTwo\r\r\nThree\r\r\n") == ["One\nTwo\nThree"]
+}
+
+test "a line of spaces doesn't end a WebVTT caption" {
+  expect words_in("WEBVTT\n\n1 --> 2\n \nOne\nTwo\n\nNOTE the end") == ["One\nTwo"]
+}
+
+test "a line break that's written as markup is kept" {
+  expect words_in(`1 --> 2` + "\n" + `One<br>Two\NThree`) == ["One\nTwo\nThree"]
+}
+
+test "the next caption's number isn't taken for a line" {
+  expect words_in("1\n1 --> 2\nOne\n2\n3 --> 4\nTwo") == ["One", "Two"]
+}
+
+test "signs on one line aren't taken for a tag either" {
+  expect words_in("1 --> 2\nI <3 you. >> I know.") == ["I <3 you. >> I know."]
+}
+
 // The rest of these tests write a file from drawn captions, and see what's read from it.
 
 table Words | written: Str             | shown: Str {
