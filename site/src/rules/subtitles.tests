@@ -78,37 +78,56 @@ test "signs on one line aren't taken for a tag either" {
 
 // The rest of these tests write a file from drawn captions, and see what's read from it.
 
-table Words | written: Str             | shown: Str {
-  plain     | "Goodnight."             | "Goodnight."
-  italic    | "<i>Hello</i> there"     | "Hello there"
-  number    | "1984"                   | "1984"
-  hours     | "10:30 - 11:00"          | "10:30 - 11:00"
-  lap_times | "1:23.456, not 1:22.900" | "1:23.456, not 1:22.900"
+table Words | written: Str                           | shown: Str {
+  plain     | "Goodnight."                           | "Goodnight."
+  italic    | "<i>Hello</i> there"                   | "Hello there"
+  number    | "1984"                                 | "1984"
+  hours     | "10:30 - 11:00"                        | "10:30 - 11:00"
+  lap_times | "1:23.456, not 1:22.900"               | "1:23.456, not 1:22.900"
+  signs     | "I <3 you. >> I know."                 | "I <3 you. >> I know."
+  timed     | "So<00:00.600><c> long</c><00:00.700>" | "So long"
+  broken    | "Up<br/>and<BR>down"                   | "Up\nand\ndown"
+  escaped   | `Up\Nand down`                         | "Up\nand down"
+  after_gap | " \nAt last"                           | "At last"
 }
+
+table Ending      | text: Str {
+  unix            | "\n"
+  windows         | "\r\n"
+  old_mac         | "\r"
+  converted_twice | "\r\r\n"
+}
+
+// SubRip has no standard, and its files are spaced in all these ways.
+type Layout = vtt | vtt_with_notes | srt | srt_unnumbered | srt_packed | srt_double_spaced
 
 type Lines = List<Words> where 1 <= it.size <= 4
 type Captions = List<Lines> where 1 <= it.size <= 5
 
-data Script { is_vtt: Bool, captions: Captions }
+data Script { layout: Layout, ending: Ending, captions: Captions }
+
+fn Script.is_vtt(self) -> Bool { @layout is :vtt | :vtt_with_notes }
 
 fn Script.time(self, second: Int) -> Text {
-  if @is_vtt { "00:{second.zero_pad(2)}.500" } else { "00:00:{second.zero_pad(2)},500" }
+  if @is_vtt() { "00:{second.zero_pad(2)}.500" } else { "00:00:{second.zero_pad(2)},500" }
 }
 
 fn Script.timing(self, i: Int) -> Text { "{@time(2 * i)} --> {@time(2 * i + 1)}" }
 
 fn Script.file(self) -> Text {
-  var lines: List<Text> = if @is_vtt { ["WEBVTT", ""] } else { [] }
+  var lines: List<Text> = if @is_vtt() { ["WEBVTT", ""] } else { [] }
   for i, words in @captions {
-    lines.extend(["{i + 1}", @timing(i)])
+    if @layout is :vtt_with_notes { lines.extend(["NOTE a remark", "", "cue-{i}"]) }
+    if @layout is :srt | :srt_packed | :srt_double_spaced { lines.push("{i + 1}") }
+    lines.push(@timing(i))
     lines.append(words.map(it => Text(it.written)))
-    lines.push("")
+    if @layout != :srt_packed { lines.push("") }
   }
 
-  lines.join("\n")
+  lines.join(if @layout is :srt_double_spaced { "\n\n" } else { "\n" }).replace("\n", @ending.text)
 }
 
-test "a file that's sound has all of its captions read" (script: Script) {
+test "a file that's sound has all of its captions read, line for line" (script: Script) {
   captions = read(script.file(), 0)
   expect captions.size == script.captions.size
   for i, caption in captions {
