@@ -10,7 +10,8 @@ pub data BadTiming { line: Int }
 // The captions' ids count up from `first_id`. Times are kept as they're written, so that they're
 // only rounded once, to whatever frame rate the project has.
 pub fn read(file: Str, first_id: Int) -> List<TypedCaption> {
-  lines = file.replace("\r\n", "\n").replace("\r", "\n").lines()
+  lines = file.replace("\r\r\n", "\n").replace("\r\n", "\n").replace("\r", "\n").lines()
+  first_line = lines.first_where(line => not line.is_blank()) else ""
   var captions = List<TypedCaption>()
   for i, line in lines {
     if not is_timing(line) { continue }
@@ -21,8 +22,7 @@ pub fn read(file: Str, first_id: Int) -> List<TypedCaption> {
       fail BadTiming { line: i + 1 }
     }
 
-    after = lines[i + 1..]
-    text = after[..after.find_where(it => it.is_blank() or is_timing(it)) else after.size]
+    text = words_under(lines[i + 1..], first_line)
     captions.push(TypedCaption {
       id: first_id + captions.size,
       start: start.trim(),
@@ -34,6 +34,22 @@ pub fn read(file: Str, first_id: Int) -> List<TypedCaption> {
 
   captions
 }
+
+// The lines of the caption whose timing comes just before these. In WebVTT, an empty line ends
+// them. In SubRip it may not, so they run on to the next caption, which has a number if the first
+// does.
+fn words_under(lines: [Str], first_line: Str) -> List<Str> {
+  is_vtt = first_line.starts_with("WEBVTT")
+  end = lines.find_where(line => is_timing(line) or (is_vtt and line.is_empty()))
+  var words = lines[..end else lines.size].filter(line => not line.is_blank())
+  if end is not none and is_number(first_line) and is_number(words.last() else "") {
+    _ = words.pop()
+  }
+
+  words
+}
+
+fn is_number(line: Str) -> Bool { line.trim().parse_digits(10) is not none }
 
 // A line that opens as a timing does, with two digits and a colon, and has two exact times is one,
 // even if its arrow is damaged.
@@ -69,18 +85,39 @@ fn edge_of(settings: [Str], text: Str) -> Edge {
 
 // This takes one line, since a tag that ran on to the next would take a line out of the caption.
 fn without_markup(line: Str) -> Text {
-  without_tags(without_tags(line, "<", ">"), `{\`, "}")
+  without_styles(without_tags(line))
+    .replace(`\N`, "\n")
     .replace("&lt;", "<")
     .replace("&gt;", ">")
     .replace("&nbsp;", " ")
     .replace("&amp;", "&")
 }
 
-fn without_tags(text: Str, opening: Str, closing: Str) -> Text {
-  var plain = "", rest = text
+fn without_tags(line: Str) -> Text {
+  parts = line.split('<').list()
+  var plain = Text(parts[0])
+  for part in parts[1..] {
+    plain.add(match part.cut('>') {
+      (tag, some(after)) if tag.lower_ascii() is "br" | "br/" | "br /" => "\n{after}"
+      (tag, some(after)) if is_tag(tag) => after
+      else => "<{part}"
+    })
+  }
+
+  plain
+}
+
+// Whether this, between "<" and ">", is a tag's name or a time, and not some of the words.
+fn is_tag(inside: Str) -> Bool {
+  inside.bytes.first() is some('/' | 'a'..='z' | 'A'..='Z') or is_exact_time(inside)
+}
+
+// SubRip borrows styles such as {\i1} from SubStation.
+fn without_styles(line: Str) -> Text {
+  var plain = "", rest = line
   loop {
-    (before, some(tag)) = rest.cut_text(opening) else break
-    (_, some(after)) = tag.cut_text(closing) else break
+    (before, some(style)) = rest.cut_text(`{\`) else break
+    (_, some(after)) = style.cut('}') else break
     plain.add(before)
     rest = after
   }
