@@ -76,6 +76,12 @@ test "signs on one line aren't taken for a tag either" {
   expect words_in("1 --> 2\nI <3 you. >> I know.") == ["I <3 you. >> I know."]
 }
 
+test "a caption at the top isn't put at the bottom" {
+  for file in ["WEBVTT\n\n1 --> 2 line:-15\nHello", "1 --> 2\n\{\\an8\\i1}Hello"] {
+    expect read(file, 1)[0].edge == :top
+  }
+}
+
 // The rest of these tests write a file from drawn captions, and see what's read from it.
 
 table Words | written: Str                           | shown: Str {
