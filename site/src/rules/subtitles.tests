@@ -167,3 +167,47 @@ test "no slip in a timing loses a caption without refusing the file" (
   captions = read(script.file().replace(timing, damaged), 0) catch _ { return }
   expect captions.size == script.captions.size
 }
+
+test "a WebVTT caption goes to the nearer edge, however its row is written" (row: u8) {
+  // The picture has sixteen rows.
+  from_top = Int(row) % 16
+  for place in ["{from_top}", "{from_top - 16}", "{F64(from_top) * 6.25}%"] {
+    for settings in ["line:{place}", "align:start line:{place},center size:50%"] {
+      caption = read("WEBVTT\n\n1 --> 2 {settings}\nHello", 1)[0]
+      expect (caption.edge == :top) == (from_top < 8)
+    }
+  }
+}
+
+table Style | code: Str {
+  italic    | `\i1`
+  font      | `\fnArial`
+  alpha     | `\alpha&H80&`
+  size      | `\fs8`
+}
+
+// The places are numbered as on a keypad, and in an older way too.
+table Place     | code: Str | is_top: Bool {
+  bottom        | `\an2`    | false
+  middle        | `\an5`    | false
+  top_left      | `\an7`    | true
+  top           | `\an8`    | true
+  top_right     | `\an9`    | true
+  old_bottom    | `\a2`     | false
+  old_middle    | `\a10`    | false
+  old_top_left  | `\a5`     | true
+  old_top       | `\a6`     | true
+  old_top_right | `\a7`     | true
+}
+
+test "a SubRip caption goes where it's placed, whatever styles it has" (
+  before: List<Style>,
+  place: Place,
+  after: List<Style>,
+) {
+  codes = before.map(it => it.code) + [place.code] + after.map(it => it.code)
+  for between in ["", "}\{"] {
+    caption = read("1 --> 2\n\{{codes.join(between)}}Hello", 1)[0]
+    expect (caption.edge == :top) == place.is_top and caption.text == "Hello"
+  }
+}
