@@ -4,6 +4,8 @@ import ./project { TypedCaption }
 import ./screen { Edge }
 import ./typed_time
 
+const rows_in_picture = 16.0
+
 // One bad timing refuses the whole file, since credits might cover a caption that was skipped.
 pub data BadTiming { line: Int }
 
@@ -65,19 +67,21 @@ fn is_exact_time(text: Str) -> Bool {
   clock.has(':') and not (fraction else "").is_empty()
 }
 
-// SubRip puts a caption at the top with a tag. WebVTT counts lines down from the top or, if
-// they're negative, up from the bottom, or else gives a percentage.
+// SubRip puts a caption at the top with a code, which may share its braces with others. WebVTT
+// counts rows down from the top or, if they're negative, up from the bottom, or gives a percentage.
 fn edge_of(settings: [Str], text: Str) -> Edge {
-  if [`{\an7}`, `{\an8}`, `{\an9}`].any(tag => text.contains(tag)) { return :top }
+  codes = text.split('{').list()[1..].flat_map(style => style.cut('}').0.split('\\').list())
+  if codes.any(code => code is "an7" | "an8" | "an9" | "a5" | "a6" | "a7") { return :top }
   for setting in settings {
     place = (setting.strip_prefix("line:") else continue).cut(',').0
-    (number, middle) = if place.strip_suffix("%") is some(percent) {
-      (percent, 50.0)
+    (number, height) = if place.strip_suffix("%") is some(percent) {
+      (percent, 100.0)
     } else {
-      (place, 8.0)
+      (place, rows_in_picture)
     }
 
-    if number.to_float() is some(down) and 0.0 <= down < middle { return :top }
+    down = number.to_float() else continue
+    if (if down < 0.0 { height + down } else { down }) < height / 2.0 { return :top }
   }
 
   :bottom
