@@ -1,3 +1,4 @@
+import json
 import test_tabs { BrowserTab, css, open_tab, wait }
 import ../page_helpers { clock, names_on_screen, open_with, small_project }
 import ../rules/project { Project }
@@ -79,4 +80,24 @@ test "two tabs keep each other's changes, and Undo doesn't erase them" {
   second.type("Slot", "20")
   expect titles(second) == ["Written by", "Cast"]
   expect first.value("Slot") == "20" and first.is_disabled("Undo")
+}
+
+test "typing can be undone even if its first key changed nothing" {
+  tab = open_with(Project { ..small_project(), slot: "9" })
+  tab.type("Slot", "90")
+  tab.click("Undo")
+  expect tab.value("Slot") == "9"
+}
+
+test "Undo doesn't erase another tab's change that this one hasn't heard of" {
+  tab = open_with(small_project())
+  tab.click("Remove Crew")
+  tab.store(
+    :local,
+    "project",
+    json.encode(Project { ..small_project(), title: "Finale" }),
+    is_heard: false,
+  )
+  tab.click("Undo")
+  expect tab.value("Programme") == "Finale"
 }
