@@ -101,3 +101,35 @@ test "Undo doesn't erase another tab's change that this one hasn't heard of" {
   tab.click("Undo")
   expect tab.value("Programme") == "Finale"
 }
+
+type Digits = Int where 1 <= it <= 2
+
+type Step = slot(Digits) | title(Digits) | add | undo | redo | pause | other_tab(is_heard: Bool)
+type Steps = List<Step> where it.size <= 8
+
+fn saved_project(tab: BrowserTab) -> Project {
+  json.decode<Project>(tab.stored(:local, "project") else "")
+}
+
+test "Undo goes all the way back to another tab's last change, and no further" (steps: Steps) {
+  set_time_limit(120s)
+  var earliest = Project { blocks: [], title: "1", slot: "1" }
+  tab = open_with(earliest)
+  for i, step in steps {
+    match step {
+      :slot(digits) => tab.type("Slot", "1".repeat(digits))
+      :title(digits) => tab.type("Programme", "1".repeat(digits))
+      :add => tab.click("Add Department")
+      :undo => if tab.is_enabled("Undo") { tab.click("Undo") }
+      :redo => if tab.is_enabled("Redo") { tab.click("Redo") }
+      :pause => wait(3s)
+      :other_tab(is_heard) => {
+        earliest = Project { ..saved_project(tab), minimum: "{i + 10}" }
+        tab.store(:local, "project", json.encode(earliest), is_heard: is_heard)
+      }
+    }
+  }
+
+  while tab.is_enabled("Undo") { tab.click("Undo") }
+  expect saved_project(tab) == earliest
+}
