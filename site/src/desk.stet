@@ -28,34 +28,47 @@ pub fn problem_at(place: Place) -> Text? {
 }
 
 // Makes a change, as one step for Undo.
-pub fn change(make_change: pure fn(edit Project)) {
-  @last_typed = none
-  before = copy @project
-  @saved.change(make_change)
-  if @project != before { @history.record(before) }
-}
+pub fn change(make_change: pure fn(edit Project)) { _ = take_step(make_change) }
 
-// A run of typing in one field is undone all at once.
+// A run of typing in one field is undone all at once. It begins with the first key that changes
+// something, since only that makes a step.
 pub fn type_in(field: Str, make_change: pure fn(edit Project)) {
+  catch_up()
   now = Clock.now()
   if @last_typed is some((last_field, at)) and last_field == field and now - at < typing_pause {
     @saved.change(make_change)
-  } else {
-    change(make_change)
+  } else if not take_step(make_change) {
+    return
   }
 
   @last_typed = (field, now)
 }
 
+// Returns false if nothing changed.
+fn take_step(make_change: pure fn(edit Project)) -> Bool {
+  catch_up()
+  @last_typed = none
+  before = copy @project
+  @saved.change(make_change)
+  if @project == before { return false }
+  @history.record(before)
+  true
+}
+
 pub fn undo_change() {
+  catch_up()
   var earlier = copy @project
   if @history.undo(edit earlier) { restore(earlier) }
 }
 
 pub fn redo_change() {
+  catch_up()
   var later = copy @project
   if @history.redo(edit later) { restore(later) }
 }
+
+// A tab that was frozen doesn't hear what the others saved meanwhile.
+fn catch_up() { @saved.read_again() }
 
 fn restore(version: Project) {
   @last_typed = none

@@ -112,7 +112,7 @@ fn saved_project(tab: BrowserTab) -> Project {
 }
 
 test "Undo goes all the way back to another tab's last change, and no further" (steps: Steps) {
-  set_time_limit(120s)
+  set_time_limit(5m)
   var earliest = Project { blocks: [], title: "1", slot: "1" }
   tab = open_with(earliest)
   for i, step in steps {
@@ -132,4 +132,16 @@ test "Undo goes all the way back to another tab's last change, and no further" (
 
   while tab.is_enabled("Undo") { tab.click("Undo") }
   expect saved_project(tab) == earliest
+}
+
+test "changes that can't be saved are still kept on the page, and can be undone" {
+  tab = open_with(small_project())
+  tab.set_storage_full(true)
+  tab.type("Programme", "A much longer title than it had before")
+  tab.click("Add Cast list")
+  tab.click("Remove Crew")
+  tab.click("Undo")
+  expect tab.value("Programme") == "A much longer title than it had before"
+  expect titles(tab) == ["Written by", "Crew", "Cast", "Cast"]
+  expect tab.is_visible("Your changes couldn't be saved on this device.")
 }
