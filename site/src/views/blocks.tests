@@ -145,3 +145,12 @@ test "changes that can't be saved are still kept on the page, and can be undone"
   expect titles(tab) == ["Written by", "Crew", "Cast", "Cast"]
   expect tab.is_visible("Your changes couldn't be saved on this device.")
 }
+
+test "two people who are pasted into a single card don't share it" {
+  tab = open_with(Project { blocks: [] })
+  tab.click("Add Single card")
+  tab.paste(css("[id^=names]"), "Ann Lee\nBo Day")
+  expect names_on_screen(tab) == ["Ann Lee"]
+  tab.click("Next cue")
+  expect names_on_screen(tab) == ["Bo Day"]
+}
