@@ -1,7 +1,8 @@
 import json
 import test_tabs { BrowserTab, css, open_tab, wait }
 import ../page_helpers { clock, names_on_screen, open_with, small_project }
-import ../rules/project { Project }
+import ../rules/job { Kind }
+import ../rules/project { Block, Project }
 
 with test_tabs
 
@@ -153,4 +154,14 @@ test "two people who are pasted into a single card don't share it" {
   expect names_on_screen(tab) == ["Ann Lee"]
   tab.click("Next cue")
   expect names_on_screen(tab) == ["Bo Day"]
+}
+
+// Slides and word processors have line breaks of their own, which come along with a paste.
+test "each pasted line is one person's, in any kind of block" (kind: Kind) {
+  line_break = each("\n", "\r\n", "\r", "\u{b}", "\u{2028}", "\u{2029}")
+  tab = open_with(Project { blocks: [Block { id: 1, kind, heading: "Stars" }] })
+  tab.click("Edit Stars")
+  tab.paste(css("#names-1"), ["Ann Lee", "Bo Day", "Cy Roe"].join(line_break))
+  tab.click("Time per name")
+  expect tab.texts(css(".reports td .link")) == ["Ann Lee", "Bo Day", "Cy Roe"]
 }
