@@ -99,7 +99,7 @@ pub spec fn typed_credits(blocks: [Block]) -> [Credit] {
 
 spec fn typed_in(block: Block, at: Size) -> [Credit] {
   heading = shown_heading(block.heading)
-  block.names.lines()
+  lines_in(block.names)
     .map(line => entry_on(line, block.kind))
     .filter(entry => not entry.1.is_empty())
     .map(entry => Credit { block: at, kind: block.kind, heading, role: entry.0, name: entry.1 })
@@ -113,7 +113,14 @@ pub fn Block.unfilled_roles(self) -> List<Text> {
   @entries().filter(it => it.1.is_empty() and not it.0.is_empty()).map(it => it.0)
 }
 
-fn Block.entries(self) -> List<(Text, Text)> { @names.lines().map(line => entry_on(line, @kind)) }
+fn Block.entries(self) -> List<(Text, Text)> { lines_in(@names).map(line => entry_on(line, @kind)) }
+
+// Text that's pasted from a slide or a word processor has line breaks of its own.
+pub fn lines_in(text: Str) -> List<Str> {
+  text.lines().flat_map(line => unicode.split_where(line, is_line_break))
+}
+
+fn is_line_break(c: Char) -> Bool { c is '\n'..='\r' | '\u{85}' | '\u{2028}' | '\u{2029}' }
 
 fn entry_on(line: Str, kind: Kind) -> (Text, Text) {
   if kind is :solo { ("", tidy(line)) } else { role_and_name(line) }

@@ -1,7 +1,7 @@
 // Reads a project's typed values, and makes a job of them or says what's wrong.
 import unicode/wrapping
 import ./job { Caption, Frames, Job, Speed, is_deep_enough, shown_lines, stacked_lines }
-import ./project { Project, TypedCaption, typed_credits }
+import ./project { Project, TypedCaption, lines_in, typed_credits }
 import ./screen { CaptionLines, Edge }
 import ./timecode { Rate }
 import ./typed_time
@@ -135,7 +135,7 @@ pub fn caption_of(typed: TypedCaption, rate: Rate, origin: Int) -> Caption {
 
 // Breaks a caption's text into the lines that it has on screen.
 fn lines_of(text: Str) -> List<Text> {
-  text.lines()
+  lines_in(text)
     .filter(line => not line.is_blank())
     .flat_map(
       line => wrapping.at_spaces(

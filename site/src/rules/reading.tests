@@ -9,3 +9,5 @@ test "a caption's lines have all of its letters, and at most 42 characters each"
   expect lines.join("").replace(" ", "") == "é".repeat(typed.sum(words => words.sum()))
   expect lines.size >= typed.count(words => not words.is_empty())
 }
+
+expect lines_of("One\u{2028}Two\u{b}Three") == ["One", "Two", "Three"]

@@ -20,6 +20,7 @@
 
 .fields { display: grid; grid-column: 1 / -1; gap: 0.6rem; padding: 0.75rem 0.3rem 0.4rem 0; }
 textarea { min-height: 6rem; max-height: 22rem; }
+.kind-solo textarea { min-height: 0; }
 .note { grid-column: 1 / -1; margin: 0.3rem 0; font-size: 0.85em; overflow-wrap: anywhere; }
 
 .adders { display: flex; gap: 0.35rem; }

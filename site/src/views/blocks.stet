@@ -101,6 +101,8 @@ fn summary(block: Block) -> Text {
 }
 
 view BlockFields(block: Block) {
+  live names_label = if block.kind is :solo { "Name" } else { "Names" }
+
   fn set_heading(text: Text) {
     id = block.id
     desk.type_in(
@@ -124,31 +126,23 @@ view BlockFields(block: Block) {
         on.input={set_heading(value)}
       />
     </label>
-    if block.kind is :solo {
-      <label>
-        "Name"
-        <input
-          id="names-{block.id}"
-          aria-label="Name"
-          value={block.names}
-          on.input={set_names(value)}
-        />
-        <small>"This person has a card to themselves, even in a roll."</small>
-      </label>
-    } else {
-      <label>
-        "Names"
-        <textarea
-          id="names-{block.id}"
-          aria-label="Names"
-          spellcheck="false"
-          value={block.names}
-          on.input={set_names(value)}
-        ></textarea>
-        <small>
+    // A field of one line would run two pasted names together, and put them on one card.
+    <label>
+      {@names_label}
+      <textarea
+        id="names-{block.id}"
+        aria-label={@names_label}
+        spellcheck="false"
+        value={block.names}
+        on.input={set_names(value)}
+      ></textarea>
+      <small>
+        if block.kind is :solo {
+          "This person has a card to themselves, even in a roll. So does anyone on another line."
+        } else {
           "One to a line, as Name or Role | Name. You can paste two columns from a spreadsheet."
-        </small>
-      </label>
-    }
+        }
+      </small>
+    </label>
   </div>
 }

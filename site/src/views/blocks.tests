@@ -157,7 +157,8 @@ test "two people who are pasted into a single card don't share it" {
 }
 
 // Slides and word processors have line breaks of their own, which come along with a paste.
-test "each pasted line is one person's, in any kind of block" (kind: Kind) {
+test "each pasted line is one person's, in any kind of block" {
+  kind = each(Kind.cast, Kind.department, Kind.solo)
   line_break = each("\n", "\r\n", "\r", "\u{b}", "\u{2028}", "\u{2029}")
   tab = open_with(Project { blocks: [Block { id: 1, kind, heading: "Stars" }] })
   tab.click("Edit Stars")
