@@ -138,3 +138,20 @@ test "a project is fitted, or is told of a slot that fits where a frame less doe
   expect of(Project { ..project, slot: "{offered}f" }).plan()?.job.slot == offered
   expect of(Project { ..project, slot: "{offered - 1}f" }) is :too_short(_)
 }
+
+// Twelve rows fit over two lines of captions, but not over four.
+fn twelve_names(slot: Str, tall_caption_at: Int) -> Project {
+  Project {
+    blocks: [Block { id: 1, kind: :cast, names: "Ann\n".repeat(12) }],
+    captions: [
+      TypedCaption { id: 2, start: "0", end: "1", text: "Goodnight." },
+      TypedCaption { id: 3, start: "{tall_caption_at}f", end: "10:00", text: "1\n2\n3\n4" },
+    ],
+    columns: 1,
+    slot,
+  }
+}
+
+test "a tall caption that comes after the slot doesn't cost the credits any time" {
+  expect of(twelve_names("75f", 75)) is :fitted(_, _)
+}
