@@ -17,6 +17,13 @@ pub fn job_of(project: Project) -> Job {
   claim if succeeds { is_as_typed(result, project) }
   claim if succeeds { is_deep_enough(result.caption_lines, result.captions) }
 
+  // The area is only deeper than was asked if it's full at some time before the credits have gone.
+  claim if succeeds and result.caption_lines > project.caption_lines {
+    any frame in 0..=result.slot {
+      any edge: Edge { stacked_lines(result.captions, edge, frame) == result.caption_lines }
+    }
+  }
+
   origin = origin_of(project)
   captions = captions_of(project, origin)
   Job {
