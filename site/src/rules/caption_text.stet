@@ -35,7 +35,8 @@ pub fn lines_at(job: Job, edge: Edge, frame: Int) -> List<CaptionLine> {
 // The rule from a viewer's side, with no mention of an area: no text of the credits comes within 40
 // pixels of a line of the captions.
 pub proof fn credits_never_touch_captions(plan: Plan, edge: Edge, frame: Size) {
-  require frame < plan.job.slot and is_deep_enough(plan.job.caption_lines, plan.job.captions)
+  require frame < plan.job.slot
+    and is_deep_enough(plan.job.caption_lines, plan.job.captions, plan.job.slot)
 
   claim every label in plan.picture(frame) {
     every line in lines_at(plan.job, edge, frame) {

@@ -54,9 +54,30 @@ pub spec fn stacked_lines(captions: [Caption], edge: Edge, frame: Int) -> Int {
   captions.sum(caption => shown_lines(caption, edge, frame))
 }
 
-// Whether this many lines are enough for the captions at every frame.
-pub spec fn is_deep_enough(lines: Int, captions: [Caption]) -> Bool {
-  every frame: Size {
+// The first frame of the credits that could show a caption's words.
+pub spec fn arrival(caption: Caption) -> Int {
+  max(caption.start + if caption.waits_a_frame { 1 } else { 0 }, 0)
+}
+
+// How many lines are stacked at a caption's edge as it comes in. A stack only grows then, so those
+// are the frames to look at.
+pub fn depth_on_arrival(captions: [Caption], caption: Caption) -> Int {
+  claim result == stacked_lines(captions, caption.edge, arrival(caption))
+
+  frame = max(caption.first_shown(), 0)
+  var lines = 0
+  for i, other in captions {
+    invariant lines == stacked_lines(captions[..i], caption.edge, frame)
+
+    lines += other.depth_at(caption.edge, frame)
+  }
+
+  lines
+}
+
+// Whether this many lines are enough for the captions at every frame of the slot.
+pub spec fn is_deep_enough(lines: Int, captions: [Caption], slot: Int) -> Bool {
+  every frame in 0..slot {
     every edge: Edge { stacked_lines(captions, edge, frame) <= lines }
   }
 }
@@ -85,6 +106,17 @@ pub fn Job.timecode(self, frame: Int) -> Text { @rate.timecode_text(@origin + fr
 
 pub fn Job.area_of(self, caption: Caption) -> Band {
   screen.caption_area(caption.edge, @caption_lines)
+}
+
+// The job with the shortest slot, up to `longest`, that takes in a caption too deep for its area.
+pub fn Job.deepened(self, longest: Int) -> Job? {
+  later = @captions.filter(caption => @slot <= caption.start < longest)
+  first = try later
+    .filter(caption => depth_on_arrival(@captions, caption) > @caption_lines)
+    .map(caption => caption.start)
+    .min()
+  depths = later.filter(it => it.start == first).map(it => depth_on_arrival(@captions, it))
+  Job { ..self, slot: first + 1, caption_lines: depths.max() else panic("one starts then") }
 }
 
 // How long it takes to read this many characters.

@@ -32,15 +32,22 @@ pub fn of(project: Project) -> Outcome {
 }
 
 spec fn is_for(job: Job, project: Project) -> Bool {
-  reading.is_as_typed(job, project) and is_deep_enough(job.caption_lines, job.captions)
+  reading.is_as_typed(job, project) and is_deep_enough(job.caption_lines, job.captions, job.slot)
 }
 
 fn attempt_fit(project: Project, job: Job) -> Outcome {
-  trials = fit.trials(job)
+  trials = fit.trials(job).map(trial => with_later_captions(trial, job))
   chosen = fit.choose(trials, project.format, project.columns) else panic("all are tried")
   attempt = Attempt { job, trials, chosen }
   if chosen.extra > 0 { return :too_short(attempt) }
   :fitted(attempt, fit.build(job, chosen.arrangement) else return :rejected)
+}
+
+// The extra time may take in a caption that deepens the area, and then it has to be found again.
+fn with_later_captions(trial: Trial, job: Job) -> Trial {
+  longer = job.deepened(job.slot + trial.extra) else return trial
+  again = with_later_captions(fit.trial(longer, trial.arrangement), longer)
+  Trial { ..trial, extra: longer.slot + again.extra - job.slot }
 }
 
 fn explain(too_wide: TooWide, project: Project, job: Job) -> Mistake {

@@ -115,7 +115,7 @@ test "the job has every name, caption and setting that was typed" (draft: Draft)
   job = outcome.attempt()?.job else return
   expect job.credits == draft.credits()
   expect (job.origin, job.slot) == (draft.origin(), draft.slot_frames())
-  expect job.caption_lines == lines
+  expect job.caption_lines == draft.lines_needed(slot: job.slot)
   expect (job.minimum, job.speed) == (draft.minimum_frames(), draft.speed)
   expect (job.rate, job.departments_share) == (draft.rate, draft.departments_share)
   expect draft.meant_captions() == job.captions.map(it => MeantCaption {
@@ -155,6 +155,20 @@ fn twelve_names(slot: Str, tall_caption_at: Int) -> Project {
 
 test "a tall caption that comes after the slot doesn't cost the credits any time" {
   expect of(twelve_names("75f", 75)) is :fitted(_, _)
+}
+
+test "the extra time allows for a tall caption, if it would take that in" {
+  expect of(twelve_names("60f", 75)).attempt()?.chosen.extra == 15
+  expect of(twelve_names("60f", 74)).attempt()?.chosen.extra == 90
+  expect of(twelve_names("150f", 74)) is :fitted(_, _)
+}
+
+test "no slot fits that's shorter than the one that's offered" (at: u8, slot: u8) {
+  (tall_at, typed) = (Int(at) + 25, Int(slot) % 150 + 1)
+  offered = typed + (of(twelve_names("{typed}f", tall_at)).attempt()?.chosen.extra else 0)
+  for frames in typed..=offered {
+    expect (of(twelve_names("{frames}f", tall_at)) is :fitted(_, _)) == (frames == offered)
+  }
 }
 
 test "captions that come after the slot don't deepen the area, or spoil a fit" (draft: Draft) {

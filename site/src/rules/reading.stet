@@ -1,6 +1,8 @@
 // Reads a project's typed values, and makes a job of them or says what's wrong.
 import unicode/wrapping
-import ./job { Caption, Frames, Job, Speed, is_deep_enough, shown_lines, stacked_lines }
+import ./job {
+  Caption, Frames, Job, Speed, arrival, depth_on_arrival, is_deep_enough, stacked_lines,
+}
 import ./project { Project, TypedCaption, lines_in, typed_credits }
 import ./screen { CaptionLines, Edge }
 import ./timecode { Rate }
@@ -15,26 +17,27 @@ pub data Mistake { place: Place, message: Text }
 
 pub fn job_of(project: Project) -> Job {
   claim if succeeds { is_as_typed(result, project) }
-  claim if succeeds { is_deep_enough(result.caption_lines, result.captions) }
+  claim if succeeds {
+    is_deep_enough(result.caption_lines, result.captions, result.slot)
+  }
 
   // The area is only deeper than was asked if it's full at some time before the credits have gone.
   claim if succeeds and result.caption_lines > project.caption_lines {
-    any frame in 0..=result.slot {
-      any edge: Edge { stacked_lines(result.captions, edge, frame) == result.caption_lines }
-    }
+    is_ever_full(result.caption_lines, result.captions, result.slot)
   }
 
   origin = origin_of(project)
   captions = captions_of(project, origin)
+  slot = slot_of(project)
   Job {
     credits: project.credits(),
     rate: project.rate,
     origin,
-    slot: slot_of(project),
+    slot,
     minimum: minimum_of(project),
     speed: speed_of(project),
     captions: captions.filter(caption => caption.end > 0),
-    caption_lines: lines_to_reserve(project, captions),
+    caption_lines: lines_to_reserve(project, captions, slot),
     departments_share: project.departments_share,
   }
 }
@@ -166,59 +169,67 @@ fn cut_to_length(line: Str) -> List<Text> {
   parts
 }
 
-// The caption area is as deep as the operator asked, or as the captions need. A stack only grows
-// when a caption comes in, so those are the frames to look at.
-fn lines_to_reserve(project: Project, captions: [Caption]) -> CaptionLines {
+// The caption area is as deep as the operator asked, or as the captions in the slot need. A later
+// stack that no area could hold is a mistake all the same, so that a longer slot can be offered.
+fn lines_to_reserve(project: Project, captions: [Caption], slot: Frames) -> CaptionLines {
   claim if succeeds {
-    result >= project.caption_lines and is_deep_enough(result, captions)
+    result >= project.caption_lines and is_deep_enough(result, captions, slot)
   }
+
+  claim if succeeds and result > project.caption_lines { is_ever_full(result, captions, slot) }
 
   var most = project.caption_lines
   for i, caption in captions {
     // The area is deep enough as each of the captions so far comes in.
-    invariant most >= project.caption_lines and fits_on_arrival(most, captions, i)
+    invariant most >= project.caption_lines and fits_on_arrival(most, captions, slot, i)
+    invariant most == project.caption_lines or is_ever_full(most, captions, slot)
 
     if caption.end <= 0 { continue }
-    frame = max(caption.first_shown(), 0)
-    var lines = 0
-    for j, other in captions {
-      invariant lines == stacked_lines(captions[..j], caption.edge, frame)
-
-      lines += other.depth_at(caption.edge, frame)
-    }
-
-    most = CaptionLines.of(max(most, lines)) else fail Mistake {
+    lines = CaptionLines.of(max(most, depth_on_arrival(captions, caption))) else fail Mistake {
       place: :caption(project.captions[i].id),
       message: "At most {screen.most_caption_lines} lines of captions can be up at once.",
     }
+
+    if caption.start < slot { most = lines }
   }
 
-  prove every frame: Size {
+  prove every frame in 0..slot {
     every edge: Edge { stacked_lines(captions, edge, frame) <= most }
   } by {
     // Each edge has a stack of its own.
-    arrivals_suffice(most, captions, :top, frame)
-    arrivals_suffice(most, captions, :bottom, frame)
+    arrivals_suffice(most, captions, slot, :top, frame)
+    arrivals_suffice(most, captions, slot, :bottom, frame)
   }
 
   most
 }
 
-spec fn arrival(caption: Caption) -> Int {
-  max(caption.start + if caption.waits_a_frame { 1 } else { 0 }, 0)
+// A caption that touches the slot's last frame may not show its words until the next.
+spec fn is_ever_full(lines: Int, captions: [Caption], slot: Int) -> Bool {
+  any frame in 0..=slot {
+    any edge: Edge { stacked_lines(captions, edge, frame) == lines }
+  }
 }
 
-// Whether the stack fits in `lines` as each of the first `count` captions comes in.
-spec fn fits_on_arrival(lines: Int, captions: [Caption], count: Int) -> Bool {
+// Whether the stack fits in `lines` as each of the first `count` captions comes in, if it touches
+// the slot.
+spec fn fits_on_arrival(lines: Int, captions: [Caption], slot: Int, count: Int) -> Bool {
   every i, caption in captions {
     i >= count
       or caption.end <= 0
+      or caption.start >= slot
       or stacked_lines(captions, caption.edge, arrival(caption)) <= lines
   }
 }
 
-proof fn arrivals_suffice(lines: CaptionLines, captions: [Caption], edge: Edge, frame: Size) {
-  require fits_on_arrival(lines, captions, captions.size)
+proof fn arrivals_suffice(
+  lines: CaptionLines,
+  captions: [Caption],
+  slot: Int,
+  edge: Edge,
+  frame: Int,
+) {
+  require 0 <= frame < slot and fits_on_arrival(lines, captions, slot, captions.size)
   claim stacked_lines(captions, edge, frame) <= lines
 
   if any caption in captions {
@@ -228,7 +239,7 @@ proof fn arrivals_suffice(lines: CaptionLines, captions: [Caption], edge: Edge, 
   }
 
   // No caption comes in at this frame, so the stack is no deeper than it was at the one before.
-  if frame > 0 { arrivals_suffice(lines, captions, edge, frame - 1) }
+  if frame > 0 { arrivals_suffice(lines, captions, slot, edge, frame - 1) }
 }
 
 // A caption that's over before the credits start has no bearing on them.
