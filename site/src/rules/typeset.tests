@@ -84,3 +84,12 @@ test "no text leaves the safe area or touches other text" (
     }
   }
 }
+
+test "a Korean credit that fits the picture isn't refused" {
+  expect grids([cast("촬영 감독 겸 조명 감독", "김영훈 박정훈")], 1) succeeds
+}
+
+test "a name that its accents make too wide is refused" {
+  // In Arial, this is 1,761 pixels wide, and the safe area is 1,728.
+  expect grids([cast("", "Víť".repeat(29))], 1) fails TooWide { .. }
+}
