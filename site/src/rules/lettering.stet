@@ -39,3 +39,8 @@ expect Style.name.width_of("Ann") == 83  // That's 0.67 + 0.56 + 0.56, times 46.
 expect Style.name.width_of("Zoë") == Style.name.width_of("Zoe")
 expect Style.heading.width_of("AA") == 61
 expect Style.name.width_of("王") == 46
+
+test "no letter, in any script, is given more than a square" (code: u16) {
+  letter = Char.of(Int(code)) else return
+  expect not unicode.is_letter(letter) or Style.name.width_of("{letter}") <= Style.name.size
+}
