@@ -26,13 +26,24 @@ const other_width = 100
 
 pub fn Style.width_of(self, text: Str) -> Int {
   var hundredths = 0
-  for c in unicode.nfd(text).chars {
-    if unicode.mark_category(c) is none {
-      hundredths += (ascii_widths.get(Int(c) - 32) else other_width) * @size + @tracking * 100
-    }
+  for c in unicode.nfc(text).chars {
+    if unicode.mark_category(c) is none { hundredths += letter_width(c) * @size + @tracking * 100 }
   }
 
   hundredths.ceil_div(100)
+}
+
+fn letter_width(letter: Char) -> Int {
+  if ascii_widths.get(Int(letter) - 32) is some(width) { return width }
+  parts = unicode.nfd("{letter}")
+  base = parts[0]
+  plain = ascii_widths.get(Int(base) - 32) else return other_width
+
+  // Most accents sit over or under their letter. But a horn is beside it, as is the caron of a tall
+  // one, and an i is too narrow for any.
+  has_horn = parts.contains("\u{31b}")
+  has_side_caron = parts.contains("\u{30c}") and base is 'd' | 'l' | 't'
+  plain + if has_horn { 13 } else if has_side_caron { 10 } else if base == 'i' { 5 } else { 0 }
 }
 
 expect Style.name.width_of("Ann") == 83  // That's 0.67 + 0.56 + 0.56, times 46.
