@@ -181,3 +181,14 @@ test "captions that come after the slot don't deepen the area, or spoil a fit" (
   expect attempt.job.caption_lines == without.job.caption_lines
   for i, trial in without.trials { expect trial.extra > 0 or attempt.trials[i].extra == 0 }
 }
+
+fn message_for(project: Project) -> Text? {
+  if of(project) is :mistaken(mistake) { mistake.message } else { none }
+}
+
+test "a line that fits isn't called too wide because of another" {
+  role = "The second assistant to the lighthouse keeper's elder daughter"
+  name = "Anastasia Featherstonehaugh-Cholmondeley"
+  expect message_for(with_names("{role} | Al\nCook | {name}"))
+    == "“{role}” and “{name}” are too wide to line up in one block. Shorten one, or split the block."
+}
