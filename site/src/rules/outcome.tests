@@ -192,3 +192,17 @@ test "a line that fits isn't called too wide because of another" {
   expect message_for(with_names("{role} | Al\nCook | {name}"))
     == "“{role}” and “{name}” are too wide to line up in one block. Shorten one, or split the block."
 }
+
+type Letters = Int where 0 <= it <= 42
+
+test "what's quoted as too wide is too wide with no other line" (sizes: List<(Letters, Letters)>) {
+  lines = sizes.map(((role, name)) => ("M".repeat(role), "W".repeat(name + 1)))
+  message = message_for(with_names(lines.map(it => "{it.0} | {it.1}").join("\n"))) else return
+
+  // Roles are all M and names all W, so the message shows which of each it blames.
+  role = "M".repeat(message.bytes.count(c => c == 'M'))
+  name = "W".repeat(message.bytes.count(c => c == 'W'))
+  expect message_for(with_names("{role} | {name}")) is not none
+  expect message.contains("too wide for the picture")
+    == lines.any(it => it.0 == role and it.1 == name)
+}
