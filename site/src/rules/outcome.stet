@@ -53,7 +53,11 @@ fn with_later_captions(trial: Trial, job: Job) -> Trial {
 fn explain(too_wide: TooWide, project: Project, job: Job) -> Mistake {
   Mistake {
     place: :block(project.blocks[job.credits[too_wide.credit].block].id),
-    message: "“{too_wide.text}” is too wide for the picture. Shorten it.",
+    message: if too_wide.beside is some(name) {
+      "“{too_wide.text}” and “{name}” are too wide to line up in one block. Shorten one, or split the block."
+    } else {
+      "“{too_wide.text}” is too wide for the picture. Shorten it."
+    },
   }
 }
 

@@ -14,8 +14,9 @@ pub type Columns = Int where 1 <= it <= 3
 // How one block is set. Its credits are those from `first` up to `end`.
 pub data Grid { first: Size, end: Size, columns: Int, role_width: Int, name_width: Int }
 
-// This credit, or its heading, doesn't fit across the picture even in one column.
-pub data TooWide { credit: Size, text: Text }
+// This credit, or its heading, doesn't fit across the picture even in one column. With `beside`,
+// each line of its block would fit, but the role `text` can't line up with that other line's name.
+pub data TooWide { credit: Size, text: Text, beside: Text? = none }
 
 // Gives each block as many columns as its longest names leave room for, up to `most`.
 pub fn grids(credits: [Credit], most: Columns) -> List<Grid> {
@@ -32,11 +33,7 @@ pub fn grids(credits: [Credit], most: Columns) -> List<Grid> {
 
 fn grid_for(credits: [Credit], first: Size, end: Size, most: Columns) -> Grid {
   block = credits[first..end]
-  role_width = block.map(credit => Style.role.width_of(credit.role)).max() else 0
-  name_width = block.map(credit => Style.name.width_of(credit.name)).max() else 0
-
-  // An even width has a middle to center the names on.
-  grid = Grid { first, end, columns: 1, role_width, name_width: name_width.round_up(2) }
+  grid = one_column(credits, first, end)
   if grid.cell_width() > screen.safe_width { fail widest_of(credits, first, end) }
   if heading_style(block[0]).width_of(block[0].heading) > screen.safe_width {
     fail TooWide { credit: first, text: block[0].heading }
@@ -48,11 +45,26 @@ fn grid_for(credits: [Credit], first: Size, end: Size, most: Columns) -> Grid {
   Grid { ..grid, columns: block.size.ceil_div(rows) }
 }
 
+fn one_column(credits: [Credit], first: Size, end: Size) -> Grid {
+  block = credits[first..end]
+  role_width = block.map(credit => Style.role.width_of(credit.role)).max() else 0
+  name_width = block.map(credit => Style.name.width_of(credit.name)).max() else 0
+
+  // An even width has a middle to center the names on.
+  Grid { first, end, columns: 1, role_width, name_width: name_width.round_up(2) }
+}
+
 fn widest_of(credits: [Credit], first: Size, end: Size) -> TooWide {
-  widths =
-    credits[first..end].map(it => Style.role.width_of(it.role) + Style.name.width_of(it.name))
-  credit = first + (widths.find(widths.max() else 0) else 0)
-  TooWide { credit, text: "{credits[credit].role} {credits[credit].name}".trim() }
+  for credit in first..end {
+    if one_column(credits, credit, credit + 1).cell_width() > screen.safe_width {
+      return TooWide { credit, text: "{credits[credit].role} {credits[credit].name}".trim() }
+    }
+  }
+
+  block = credits[first..end]
+  role = block.max_by(it => Style.role.width_of(it.role))?.role else panic("it has a credit")
+  name = block.max_by(it => Style.name.width_of(it.name))?.name else panic("it has a credit")
+  TooWide { credit: first, text: role, beside: name }
 }
 
 fn Grid.cell_width(self) -> Int {
