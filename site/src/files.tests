@@ -1,5 +1,6 @@
 import test_tabs { BrowserTab, css }
 import ./page_helpers { names_on_screen, open_with, small_project }
+import ./rules/project { Project, TypedCaption }
 
 with test_tabs
 
@@ -73,4 +74,20 @@ test "opening the sample can be undone" {
   expect names_on_screen(tab) == ["Ines Calloway"]
   tab.click("Undo")
   expect names_on_screen(tab) == ["Wyn West"]
+}
+
+test "a project that's saved to a file opens again, however many captions it has" {
+  set_time_limit(120s)
+  captions = List.filled_by(11_000, i => TypedCaption {
+    id: 100 + i,
+    start: "{i}",
+    end: "{i + 1}",
+    text: "A live programme has a caption for nearly\nevery second, and all of them are imported.",
+  })
+
+  tab = open_with(Project { ..small_project(), captions })
+  choose(tab, "Save the project to a file")
+  choose(tab, "Start a new project")
+  drop(tab, "live.json", tab.downloads()[0].body)
+  expect tab.value("Programme") == "Pilot"
 }
