@@ -91,3 +91,18 @@ test "a project that's saved to a file opens again, however many captions it has
   drop(tab, "live.json", tab.downloads()[0].body)
   expect tab.value("Programme") == "Pilot"
 }
+
+test "the largest caption file is imported, and its project is saved and opened" {
+  set_time_limit(120s)
+  caption = "1\n00:00:01,000 --> 00:00:02,000\nYes.\n\n"
+  file = caption.repeat(largest_file / caption.size).pad_end(largest_file, fill: '\n')
+  tab = open_with(small_project())
+  drop(tab, "over.srt", file + "\n")
+  expect tab.is_visible("over.srt is too large to be captions or a project.")
+  drop(tab, "largest.srt", file)
+  expect captions_shown(tab).is_empty()
+  choose(tab, "Save the project to a file")
+  choose(tab, "Start a new project")
+  drop(tab, tab.downloads()[0].name, tab.downloads()[0].body)
+  expect tab.value("Programme") == "Pilot"
+}
