@@ -7,7 +7,8 @@ import ./rules/cue_sheet
 import ./rules/project { Project }
 import ./rules/subtitles
 
-// A project or a caption file is far smaller than this, so a larger one was chosen by mistake.
+// A caption file is far smaller than this, so a larger one was chosen by mistake. A saved project
+// has no limit, since whatever the page has saved it has to open.
 const largest_file = 2_000_000
 
 // A file's contents say whether it's a project or captions.
@@ -15,8 +16,8 @@ pub action open(file: File) {
   queue if running
 
   name = Files.name(file)
-  if Files.size(file) > largest_file {
-    return refuse("{name} is too large to be captions or a project.")
+  if Files.size(file) > largest_file and not name.ends_with(".json") {
+    return refuse("{name} is too large to be captions.")
   }
 
   bytes = await Files.read_bytes(file) else return refuse("{name} couldn't be read.")

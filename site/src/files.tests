@@ -98,7 +98,7 @@ test "the largest caption file is imported, and its project is saved and opened"
   file = caption.repeat(largest_file / caption.size).pad_end(largest_file, fill: '\n')
   tab = open_with(small_project())
   drop(tab, "over.srt", file + "\n")
-  expect tab.is_visible("over.srt is too large to be captions or a project.")
+  expect tab.is_visible("over.srt is too large to be captions.")
   drop(tab, "largest.srt", file)
   expect captions_shown(tab).is_empty()
   choose(tab, "Save the project to a file")
