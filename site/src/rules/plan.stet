@@ -58,6 +58,8 @@ fn is_laid_out(cue: Cue) -> Bool {
     and screen.safe_band.holds(cue.window())
     and (names.all(name => name.top >= 0 and name.band().bottom <= cue.sheet.height))
     and (cue.sheet.notes.all(note => note.top >= 0 and note.band().bottom <= cue.sheet.height))
+    and names.all(name => name.fits_across())
+    and cue.sheet.notes.all(note => note.fits_across())
     and every i in 1..names.size { names[i - 1].is_read_before(names[i]) }
 }
 
@@ -111,6 +113,9 @@ pub fn Plan.picture(self, frame: Int) -> List<Label> {
       if caption.is_up_at(frame) { label.band().misses(@job.area_of(caption)) }
     }
   }
+
+  // Nor does any run off its sides.
+  claim every label in result { label.fits_across() }
 
   // No name is missing while it's meant to be read.
   spec on_air = @cues[@cue_at(frame)]

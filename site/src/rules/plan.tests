@@ -119,3 +119,17 @@ test "a rolling name counts as shown only while all of it is bright" {
   expect plan.picture(0).is_empty()
   expect plan.picture(11).map(label => (label.text, label.top)) == [("Person 000", 916)]
 }
+
+test "a name or a heading can't be off the side of the safe area" {
+  // "Bo" is 57 pixels wide, and starts at its x. The safe area runs from 96 to 1,824.
+  job = job_with_notes(1, 2)
+  var cue = card(job, 0, 1, 0, 200)
+  cue.sheet.names[0].x = 1824 - 57
+  expect is_approved(job, [cue])
+  cue.sheet.names[0].x += 1
+  expect not is_approved(job, [cue])
+
+  cue = card(job, 0, 1, 0, 200)
+  cue.sheet.notes[0].x = 96
+  expect not is_approved(job, [cue])
+}

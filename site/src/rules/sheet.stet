@@ -10,6 +10,18 @@ pub data Label { text: Text, style: Style, x: Int, anchor: Anchor, top: Int }
 
 pub fn Label.band(self) -> Band { Band { top: @top, bottom: @top + @style.height } }
 
+// Whether all of it is between the sides of the safe area.
+pub fn Label.fits_across(self) -> Bool {
+  width = @style.width_of(@text)
+  left = match @anchor {
+    :start => @x
+    :middle => @x - width / 2
+    :end => @x - width
+  }
+
+  screen.safe_left <= left and left + width <= screen.safe_left + screen.safe_width
+}
+
 // People read across a row, and then down.
 pub fn Label.is_read_before(self, other: Label) -> Bool {
   (@band().bottom, @x) < (other.band().bottom, other.x)
