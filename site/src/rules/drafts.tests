@@ -214,14 +214,10 @@ pub fn lines_shown(captions: [MeantCaption], edge: Edge, frame: Int) -> Int {
 // The depth of area that the captions need if they touch a slot, found by looking at every frame.
 // With no slot, that's all of them.
 pub fn Draft.lines_needed(self, slot: Int? = none) -> Int {
-  captions = @meant_captions()
-  end = slot else captions.map(caption => caption.end).max() else 0
+  captions = @meant_captions().filter(caption => caption.start < (slot else caption.end))
   var most: Int = @caption_lines
-  for edge in Edge.all {
-    is_late = captions.any(it => it.edge == edge and it.start < end <= it.first_shown)
-    for frame in 0..end + if is_late { 1 } else { 0 } {
-      most = max(most, lines_shown(captions, edge, frame))
-    }
+  for frame in 0..(captions.map(caption => caption.end).max() else 0) {
+    for edge in Edge.all { most = max(most, lines_shown(captions, edge, frame)) }
   }
 
   most

@@ -60,19 +60,25 @@ pub spec fn arrival(caption: Caption) -> Int {
 }
 
 // How many lines are stacked at a caption's edge as it comes in. A stack only grows then, so those
-// are the frames to look at.
+// are the frames to look at. Captions that start later are left to answer for themselves.
 pub fn depth_on_arrival(captions: [Caption], caption: Caption) -> Int {
-  claim result == stacked_lines(captions, caption.edge, arrival(caption))
+  claim result == captions.sum(other => lines_met(caption, other))
+  claim result <= stacked_lines(captions, caption.edge, arrival(caption))
 
   frame = max(caption.first_shown(), 0)
   var lines = 0
   for i, other in captions {
-    invariant lines == stacked_lines(captions[..i], caption.edge, frame)
+    invariant lines == captions[..i].sum(it => lines_met(caption, it))
 
-    lines += other.depth_at(caption.edge, frame)
+    if other.start <= max(caption.start, 0) { lines += other.depth_at(caption.edge, frame) }
   }
 
   lines
+}
+
+pub spec fn lines_met(caption: Caption, other: Caption) -> Int {
+  if other.start > max(caption.start, 0) { return 0 }
+  shown_lines(other, caption.edge, arrival(caption))
 }
 
 // Whether this many lines are enough for the captions at every frame of the slot.

@@ -163,6 +163,14 @@ test "the extra time allows for a tall caption, if it would take that in" {
   expect of(twelve_names("150f", 74)) is :fitted(_, _)
 }
 
+test "a caption that starts as the slot ends isn't stacked on one from its last frame" {
+  late = TypedCaption { id: 1, start: "9.98", end: "12", text: "One\nTwo" }
+  after = TypedCaption { id: 2, start: "10", end: "12", text: "Three\nFour" }
+  project = Project { ..with_names("Ann"), captions: [late, after], caption_lines: 1 }
+  expect job_from(Project { ..project, slot: "250f" }).caption_lines == 2
+  expect job_from(Project { ..project, slot: "251f" }).caption_lines == 4
+}
+
 test "no slot fits that's shorter than the one that's offered" (at: u8, slot: u8) {
   (tall_at, typed) = (Int(at) + 25, Int(slot) % 150 + 1)
   offered = typed + (of(twelve_names("{typed}f", tall_at)).attempt()?.chosen.extra else 0)

@@ -1,7 +1,8 @@
 // Reads a project's typed values, and makes a job of them or says what's wrong.
 import unicode/wrapping
 import ./job {
-  Caption, Frames, Job, Speed, arrival, depth_on_arrival, is_deep_enough, stacked_lines,
+  Caption, Frames, Job, Speed, arrival, depth_on_arrival, is_deep_enough, lines_met, shown_lines,
+  stacked_lines,
 }
 import ./project { Project, TypedCaption, lines_in, typed_credits }
 import ./screen { CaptionLines, Edge }
@@ -207,7 +208,7 @@ fn lines_to_reserve(project: Project, captions: [Caption], slot: Frames) -> Capt
 // A caption that touches the slot's last frame may not show its words until the next.
 spec fn is_ever_full(lines: Int, captions: [Caption], slot: Int) -> Bool {
   any frame in 0..=slot {
-    any edge: Edge { stacked_lines(captions, edge, frame) == lines }
+    any edge: Edge { stacked_lines(captions, edge, frame) >= lines }
   }
 }
 
@@ -218,7 +219,7 @@ spec fn fits_on_arrival(lines: Int, captions: [Caption], slot: Int, count: Int) 
     i >= count
       or caption.end <= 0
       or caption.start >= slot
-      or stacked_lines(captions, caption.edge, arrival(caption)) <= lines
+      or captions.sum(other => lines_met(caption, other)) <= lines
   }
 }
 
@@ -232,9 +233,10 @@ proof fn arrivals_suffice(
   require 0 <= frame < slot and fits_on_arrival(lines, captions, slot, captions.size)
   claim stacked_lines(captions, edge, frame) <= lines
 
-  if any caption in captions {
-    caption.edge == edge and caption.end > 0 and arrival(caption) == frame
-  } {
+  // The last caption to start, of those that come in at this frame, has met the whole stack.
+  spec arriving = captions.filter(it => it.edge == edge and it.end > 0 and arrival(it) == frame)
+  if arriving.max_by(caption => caption.start) is some(last) {
+    prove every other in captions { shown_lines(other, edge, frame) == lines_met(last, other) }
     return
   }
 
