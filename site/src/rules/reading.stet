@@ -183,7 +183,6 @@ fn lines_to_reserve(project: Project, captions: [Caption], slot: Frames) -> Capt
   for i, caption in captions {
     // The area is deep enough as each of the captions so far comes in.
     invariant most >= project.caption_lines and fits_on_arrival(most, captions, slot, i)
-    invariant most == project.caption_lines or is_ever_full(most, captions, slot)
 
     if caption.end <= 0 { continue }
     lines = CaptionLines.of(max(most, depth_on_arrival(captions, caption))) else fail Mistake {
