@@ -13,7 +13,7 @@ pub data BadTiming { line: Int }
 // only rounded once, to whatever frame rate the project has.
 pub fn read(file: Str, first_id: Int) -> List<TypedCaption> {
   lines = file.replace("\r\r\n", "\n").replace("\r\n", "\n").replace("\r", "\n").lines()
-  first_line = lines.first_where(line => not line.is_blank()) else ""
+  dialect = dialect_of(lines)
   var captions = List<TypedCaption>()
   for i, line in lines {
     if not is_timing(line) { continue }
@@ -24,7 +24,7 @@ pub fn read(file: Str, first_id: Int) -> List<TypedCaption> {
       fail BadTiming { line: i + 1 }
     }
 
-    text = words_under(lines[i + 1..], first_line)
+    text = words_under(lines[i + 1..], dialect)
     captions.push(TypedCaption {
       id: first_id + captions.size,
       start: start.trim(),
@@ -37,24 +37,28 @@ pub fn read(file: Str, first_id: Int) -> List<TypedCaption> {
   captions
 }
 
-// The lines of the caption whose timing comes just before these. In WebVTT, an empty line ends
-// them. In SubRip it may not, so they run on to the next caption, which has a number if the first
-// does.
-fn words_under(lines: [Str], first_line: Str) -> List<Str> {
-  is_vtt = first_line.starts_with("WEBVTT")
-  end = lines.find_where(line => is_timing(line) or (is_vtt and line.is_empty()))
-  var words = lines[..end else lines.size].filter(line => not line.is_blank())
-  if end is not none and is_number(first_line) and is_number(words.last() else "") {
-    _ = words.pop()
-  }
+type Dialect = vtt | numbered_srt | plain_srt
 
+fn dialect_of(lines: [Str]) -> Dialect {
+  opening = lines[..lines.find_where(is_timing) else 0].filter(line => not line.is_blank())
+  if opening.any(line => line.starts_with("WEBVTT")) { return :vtt }
+  if ends_with_number(opening) { :numbered_srt } else { :plain_srt }
+}
+
+// The lines of the caption whose timing comes just before these. In WebVTT, an empty line ends
+// them. In SubRip it may not, so they run on to the next caption.
+fn words_under(lines: [Str], dialect: Dialect) -> List<Str> {
+  end = lines.find_where(line => is_timing(line) or (dialect is :vtt and line.is_empty()))
+  var words = lines[..end else lines.size].filter(line => not line.is_blank())
+  if end is not none and dialect is :numbered_srt and ends_with_number(words) { _ = words.pop() }
   words
 }
 
-fn is_number(line: Str) -> Bool { line.trim().parse_digits(10) is not none }
+fn ends_with_number(lines: [Str]) -> Bool {
+  (lines.last() else "").trim().parse_digits(10) is not none
+}
 
-// A line that opens as a timing does, with two digits and a colon, and has two exact times is one,
-// even if its arrow is damaged.
+// A timing whose arrow is damaged still has two exact times, and opens with two digits and a colon.
 fn is_timing(line: Str) -> Bool {
   if line.contains("-->") { return true }
   times = unicode.split_where(line, c => c is not '0'..='9' | ':' | ',' | '.').filter(is_exact_time)

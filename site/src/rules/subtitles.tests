@@ -105,7 +105,14 @@ table Ending      | text: Str {
 }
 
 // SubRip has no standard, and its files are spaced in all these ways.
-type Layout = vtt | vtt_with_notes | srt | srt_unnumbered | srt_packed | srt_double_spaced
+type Layout =
+  | vtt
+  | vtt_with_notes
+  | srt
+  | srt_titled
+  | srt_unnumbered
+  | srt_packed
+  | srt_double_spaced
 
 type Lines = List<Words> where 1 <= it.size <= 4
 type Captions = List<Lines> where 1 <= it.size <= 5
@@ -122,9 +129,10 @@ fn Script.timing(self, i: Int) -> Text { "{@time(2 * i)} --> {@time(2 * i + 1)}"
 
 fn Script.file(self) -> Text {
   var lines: List<Text> = if @is_vtt() { ["WEBVTT", ""] } else { [] }
+  if @layout is :srt_titled { lines.extend(["Episode 4", ""]) }
   for i, words in @captions {
     if @layout is :vtt_with_notes { lines.extend(["NOTE a remark", "", "cue-{i}"]) }
-    if @layout is :srt | :srt_packed | :srt_double_spaced { lines.push("{i + 1}") }
+    if @layout is :srt | :srt_titled | :srt_packed | :srt_double_spaced { lines.push("{i + 1}") }
     lines.push(@timing(i))
     lines.append(words.map(it => Text(it.written)))
     if @layout != :srt_packed { lines.push("") }
