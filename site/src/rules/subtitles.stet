@@ -42,7 +42,7 @@ type Dialect = vtt | numbered_srt | plain_srt
 fn dialect_of(lines: [Str]) -> Dialect {
   opening = lines[..lines.find_where(is_timing) else 0].filter(line => not line.is_blank())
   if opening.any(line => line.starts_with("WEBVTT")) { return :vtt }
-  if ends_with_number(opening) { :numbered_srt } else { :plain_srt }
+  if is_number(opening.last() else "") { :numbered_srt } else { :plain_srt }
 }
 
 // The lines of the caption whose timing comes just before these. In WebVTT, an empty line ends
@@ -50,12 +50,11 @@ fn dialect_of(lines: [Str]) -> Dialect {
 fn words_under(lines: [Str], dialect: Dialect) -> List<Str> {
   end = lines.find_where(line => is_timing(line) or (dialect is :vtt and line.is_empty()))
   var words = lines[..end else lines.size].filter(line => not line.is_blank())
-  if end is not none and dialect is :numbered_srt and ends_with_number(words) { _ = words.pop() }
-  words
-}
+  if end is not none and dialect is :numbered_srt and is_number(words.last() else "") {
+    _ = words.pop()
+  }
 
-fn ends_with_number(lines: [Str]) -> Bool {
-  (lines.last() else "").trim().parse_digits(10) is not none
+  words
 }
 
 // A timing whose arrow is damaged still has two exact times, and opens with two digits and a colon.
@@ -68,8 +67,10 @@ fn is_timing(line: Str) -> Bool {
 // Such as "00:01.500" or "00:00:01,500".
 fn is_exact_time(text: Str) -> Bool {
   (clock, fraction) = if text.has(',') { text.cut(',') } else { text.cut('.') }
-  clock.has(':') and not (fraction else "").is_empty()
+  clock.has(':') and clock.split(':').list().all(is_number) and is_number(fraction else "")
 }
+
+fn is_number(text: Str) -> Bool { text.trim().parse_digits(10) is not none }
 
 // SubRip puts a caption at the top with a code, which may share its braces with others. WebVTT
 // counts rows down from the top or, if they're negative, up from the bottom, or gives a percentage.

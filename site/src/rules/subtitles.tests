@@ -56,6 +56,10 @@ test "a timing whose arrow is damaged refuses the file" {
 
 fn words_in(file: Str) -> List<Text> { read(file, 1).map(it => it.text) }
 
+test "words that only have a timing's punctuation aren't taken for one" {
+  expect words_in("1 --> 2\n..:,0a:,.") == ["..:,0a:,."]
+}
+
 test "a blank line doesn't cost a SubRip caption the rest of its words" {
   expect words_in("1\r\r\n1 --> 2\r\r\nOne\r\r\nTwo\r\r\nThree\r\r\n") == ["One\nTwo\nThree"]
 }
