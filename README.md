@@ -7,13 +7,26 @@ A web page that fits closing credits into a fixed running time, as cards or a st
     stet prove
     stet release        # writes the site to site/dist
 
+## Open questions for the owner
+
+The brief doesn't settle these. In the first four, credits could cover a caption or a promised card could be shared, with every proof still true, so they need an answer before a release.
+
+1. **Should timecode wrap at midnight?** It doesn't. With credits at 23:59:50:00, a caption at 00:00:05:00 counts as over, and gets no room, and the cue sheet goes on to 24:00:05:00. The other way is to take a caption that's over twelve hours early as the next day's.
+2. **At 23.976 fps, is `01:00:05,000` real time or timecode?** It's read as real time, as SRT means it. With credits at 01:00:00:00, that caption comes 1.4 seconds in, and not 5, and from 10:00:00:00 the gap is 36 seconds. The other way is to read a caption's clock as timecode. There's no 29.97 non-drop either.
+3. **What about a caption that isn't at an edge?** One from mid-screen gets the nearer edge's area, and one that's placed by a WebVTT region or by coordinates gets the bottom's. So credits may be where it really plays. The other ways are to refuse such a file, or to keep its own rows clear.
+4. **What's a pasted row that isn't a role and a name?** `Guard` with an empty second cell is credited as a person. A third cell is joined to the name, and so is a second on a single card, so two people in one row become one name. The other way is to stop the fit, and ask.
+5. **Should rolls on each side of a single card have one speed?** Each is steady, but they can differ by half, as 7.4 and 4.8 pixels a frame. One speed would need more time.
+6. **Should it try uneven cards before it refuses?** It doesn't. Eight long names and eight short ones, in one column, are asked for 154 frames as two cards of eight, where four and twelve would take 120.
+7. **How wide is a line of captions in Chinese or Japanese?** It's 42 characters, as in English, which is wider than the picture. A house limit such as 16 would keep more lines clear.
+8. **Is one project in the browser enough?** One that's been replaced is gone after a reload, or a change in another tab, unless it was saved to a file. One that can't be read gives way to the sample without a word, though its text is kept in the browser's storage as `project.unread`. A browser that's killed can lose its last minute.
+
 ## Using it
 
 It opens with a sample, and refits at every key.
 
-1. Under **Credits**, stack cast lists, departments and single cards, and drag them into order. Each line is `Name` or `Role | Name`, and two columns can be pasted from a spreadsheet.
+1. Under **Credits**, stack cast lists, departments and single cards, and drag them into order. In a list, each line is `Name` or `Role | Name`, and two columns can be pasted from a spreadsheet. In a single card, each line is a name, and gets a card of its own.
 2. Type the **Slot**, and choose **Cards** or **Roll**. Any time can be written as `12.5`, `1:30`, `00:00:12:12` or `312f`.
-3. Under **Captions**, enter their times, or import an SRT or WebVTT file. They go by the programme's clock, so set **Credits start at** under **Settings**, which also has the reading time and the frame rate.
+3. Under **Captions**, enter their times, or import an SRT or WebVTT file of up to 2 MB. A timing that can't be read refuses the whole file. They go by the programme's clock, so set **Credits start at** under **Settings**, which also has the reading time and the frame rate.
 4. Play or scrub the preview, and **export the cue sheet** as CSV. If the credits don't fit, the page says how many more frames they need, and offers that slot, or another arrangement that fits.
 
 The project is saved in the browser, and can be saved to a file. The last 200 changes can be undone, until the page is reloaded. Press `?` for the keys.
@@ -32,9 +45,9 @@ The project is saved in the browser, and can be saved to a file. The last 200 ch
 - It has a credit for each line that has a name, in the typed order, with that line's role and its block's heading and kind.
 - It has every caption that isn't over before the credits start, at its typed times and edge, and no other. There's no plan while any caption's times can't be read.
 - It has the typed slot, minimum, start, frame rate and reading speed.
-- At every frame, the caption area is deep enough for all the lines that are shown there, and it's never shallower than was asked.
+- At every frame of the slot, the caption area is deep enough for all the lines that are shown there. It's never shallower than was asked, and it's only deeper if that many lines are shown together, in the slot or the frame after it.
 
-These stop at a single line or field. Splitting a line into a role and a name, reading a time, and breaking a caption into lines are only tested.
+These stop at a single line or field. Splitting a block into lines and a line into a role and a name, reading a time, and breaking a caption into lines are only tested.
 
 **Of every plan.** The search for a fit isn't proved. Its answer is **checked against the rules on every call**, by `approve` in [plan.stet](site/src/rules/plan.stet), and the preview and the cue sheet can only be made from a plan that passed. It's proved that in any such plan:
 
@@ -42,7 +55,7 @@ These stop at a single line or field. Splitting a line into a role and a name, r
 - Every name is in the picture, whole, for a run of frames that's at least the minimum. If it has a role, that's on the same row all the while.
 - Nobody's reading time begins before that of the person who's listed just ahead of them.
 - A promised card is still and has one name. For as long as it's up, the picture has no text but that person's own, so nobody else's name, role or heading.
-- At every frame, each line of text is outside the area of every caption that's up, and between the top and the bottom of the safe area. It's also at least 40 pixels from every line of the captions, as the preview places them.
+- At every frame, each line of text is outside the area of every caption that's up, and inside the safe area, going by the builder's table of letters' widths. It's also at least 40 pixels from every line of the captions, as the preview places them.
 
 The check also sees that each block has its heading, that each role comes just before its own name, and that each cue has time for its reading load. Nothing further is proved from those.
 
@@ -59,11 +72,11 @@ The proofs cover calls that return. A number too large for 64 bits would panic. 
 ### What's only tested
 
 - That a sound project is fitted, or is offered a slot that fits, in the format and columns that were asked for.
-- That the extra time it asks for is the least that would do. That's compared, on generated projects, with [a slow model](site/src/rules/slow_fit.tests) that works out its own layouts and counts a roll's frames one by one. It's the least among the layouts that are described below, and not among all that a person might devise.
+- That the extra time it asks for is the least that would do. That's compared, on generated projects, with [a slow model](site/src/rules/slow_fit.tests) that works out its own layouts and counts a roll's frames one by one. Allowing for a taller caption that the extra time takes in is tested apart from that. That time is the least among the layouts that are described below, and not among all that a person might devise.
 - That frames are shared in proportion to reading load, that the most hurried card gets the most time it can, and the counting of that load.
-- Reading a typed line, time or caption, and importing a caption file.
+- Reading a typed line, time or caption, and importing a caption file, which is tried on generated files in several layouts, and with damaged timings.
 - Writing the CSV. It's [read back](site/src/rules/cue_sheet.tests) on generated projects, and its times, names, roles, headings and room for captions are compared with what was typed.
-- That text stays inside the picture's sides and doesn't touch other text.
+- That text doesn't touch other text, and the table of widths, which is compared with what Chromium draws for the European Latin letters.
 - That the page draws what the plan says, and saving and undo.
 
 ## What the brief left open
@@ -72,9 +85,9 @@ The proofs cover calls that return. A number too large for 64 bits would panic. 
 - **Columns.** It tries one, two and three, and Auto takes the fewest that fit. A block with long names gets fewer. Names run across and then down, so that they come into a roll in order.
 - **Cards** cut from one to the next, with no blank between. A block that's too tall is cut into even parts, each with the heading, to suit the whole safe area or what the captions leave of it. Whole departments may share a card, unless that's turned off, and a cast list never does. Of the ways to do this, it picks the one that gives the most hurried card the most time, to the nearest 1%.
 - **A roll** begins and ends empty, and keeps one window and one speed throughout. A single card divides it into two rolls, whose speeds may differ. Time spent fading at the window's ends doesn't count as reading time. A roll needs the least length from which every longer one also gives each name its minimum. A slightly shorter one may pass by the luck of how its frames fall, and isn't looked for.
-- **The caption area** is a strip along the bottom or the top. It's two lines deep unless that's changed, and grows to four if the captions need it, at 42 characters to a line, with a longer word cut to that. Captions that are shown at one edge in the same frame are stacked, even for one frame. One that comes in partway through a frame has its area from that frame and its words from the next, unless it's gone by then. So two that only meet aren't stacked. A caption that's imported from mid-screen goes to the nearer edge.
+- **The caption area** is a strip along the bottom or the top. It's two lines deep unless that's changed, and grows to four if a caption in the slot needs it, at 42 characters to a line, with a longer word cut to that. That one depth holds for both edges and the whole slot. Captions that are shown at one edge in the same frame are stacked, even for one frame. One that comes in partway through a frame has its area from that frame and its words from the next, unless it's gone by then. So two that only meet aren't stacked. A caption that's imported from mid-screen goes to the nearer edge.
 - **Rounding** goes the safe way: the slot down, the minimum up, and a caption outward. A cue's Out is the first frame after it. Timecode doesn't wrap at midnight.
-- **A mistake stops the fit,** such as a time that can't be read or a name that's wider than the picture. A block or a role that has no name yet is left out, and says so.
+- **A mistake stops the fit,** such as a time that can't be read, more than four lines of captions at once (even after the slot), or a name that's wider than the picture. So does a block whose longest role and longest name can't go side by side. No time can reach 100 hours, even a slot that's offered. A block or a role that has no name yet is left out, and says so.
 - **The picture** is 1920 by 1080, set in Arial or a font with the same widths. A character outside ASCII and its accented letters is taken to be square.
 
 ## The code
