@@ -1,18 +1,8 @@
 import test_tabs { BrowserTab, css }
-import ./page_helpers { names_on_screen, open_with, small_project }
+import ./page_helpers { choose, drop, names_on_screen, open_with, small_project }
 import ./rules/project { Project, TypedCaption }
 
 with test_tabs
-
-fn drop(tab: BrowserTab, name: Str, bytes: [u8]) {
-  tab.add_file(name, "text/plain", bytes)
-  tab.drop_files(css(".app"), [name])
-}
-
-fn choose(tab: BrowserTab, item: Str) {
-  tab.click("More")
-  tab.click(item)
-}
 
 fn captions_shown(tab: BrowserTab) -> List<Text> { tab.texts(css(".lane .caption")) }
 

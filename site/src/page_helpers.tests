@@ -37,3 +37,19 @@ pub fn names_on_screen(tab: BrowserTab) -> List<Text> {
 }
 
 pub fn clock(tab: BrowserTab) -> Text { tab.texts(css(".clock")).join("") }
+
+// Its one card fills the picture, unless a caption makes it give way.
+pub fn fourteen_roles() -> Project {
+  names = List.filled_by(14, i => "Role {i + 1} | Name {i + 1}").join("\n")
+  Project { blocks: [Block { id: 1, kind: :cast, names }], slot: "20", minimum: "2", columns: 1 }
+}
+
+pub fn drop(tab: BrowserTab, name: Str, bytes: [u8]) {
+  tab.add_file(name, "text/plain", bytes)
+  tab.drop_files(css(".app"), [name])
+}
+
+pub fn choose(tab: BrowserTab, item: Str) {
+  tab.click("More")
+  tab.click(item)
+}

@@ -1,0 +1,98 @@
+import test_tabs { BrowserTab, css }
+import ../page_helpers { choose, drop, fourteen_roles, open_with }
+import ../rules/project { Project, TypedCaption }
+
+with test_tabs
+
+// Whether the preview keeps the bottom clear at this frame. A name's last row of pixels is 17 below
+// its baseline.
+fn is_reserved_at(tab: BrowserTab, frame: Int) -> Bool {
+  tab.type("Playhead", "{frame}")
+  if tab.count(css(".reserved")) == 0 { return false }
+  lowest = tab.attribute(css(".picture .style-name:not(:has(~ .style-name))"), "y")?.to_int()
+  tab.attribute(css(".reserved"), "y") == "858" and (lowest else 1080) + 17 <= 858
+}
+
+fn has_frames(tab: BrowserTab, first: Int, last: Int) -> Bool {
+  (first == 0 or not is_reserved_at(tab, first - 1))
+    and is_reserved_at(tab, first)
+    and is_reserved_at(tab, last)
+    and not is_reserved_at(tab, last + 1)
+}
+
+fn import_one(tab: BrowserTab, timing: Str) { drop(tab, "one.srt", "1\n{timing}\nGoodnight.\n") }
+
+fn set_clock(tab: BrowserTab, time: Str, timecode: Str) {
+  tab.click("Captions")
+  tab.type("Caption time", time)
+  tab.type("is timecode", timecode)
+}
+
+fn late_credits() -> Project { Project { ..fourteen_roles(), start: "10:28:30:00" } }
+
+test "a file that counts from the programme's first frame can be put on its clock" {
+  tab = open_with(late_credits())
+  import_one(tab, "00:28:31,000 --> 00:28:34,000")
+  expect tab.is_visible("No captions during the credits")
+  set_clock(tab, "0", "10:00:00:00")
+  expect has_frames(tab, 25, 99)
+  expect (tab.value("Caption 1 in"), tab.value("Caption 1 out")) == ("00:28:31,000", "00:28:34,000")
+}
+
+test "a caption that's typed as timecode isn't moved with the clock" {
+  captions = [TypedCaption { id: 2, start: "10:28:40:00", end: "10:28:41:00" }]
+  tab = open_with(Project { ..late_credits(), captions })
+  expect has_frames(tab, 250, 274)
+  set_clock(tab, "0", "10:00:00:00")
+  expect has_frames(tab, 250, 274)
+}
+
+test "at 23.976 fps, a caption's clock is real time from the moment that's set" {
+  tab = open_with(Project { ..fourteen_roles(), rate: :fps_23_976, start: "01:00:00:00" })
+  import_one(tab, "01:00:05,000 --> 01:00:07,000")
+  expect has_frames(tab, 33, 81)
+  set_clock(tab, "01:00:00,000", "01:00:00:00")
+  expect has_frames(tab, 119, 167)
+}
+
+test "at 23.976 fps, a caption's clock drifts from timecode through the programme" {
+  tab = open_with(Project { ..fourteen_roles(), rate: :fps_23_976, start: "01:28:30:00" })
+  set_clock(tab, "0", "01:00:00:00")
+  import_one(tab, "00:28:33,000 --> 00:28:35,000")
+  expect has_frames(tab, 30, 78)
+}
+
+test "the captions' clock is undone and saved like any setting, and outlasts an import" {
+  tab = open_with(late_credits())
+  tab.click("Captions")
+  tab.type("is timecode", "10:00:00:00")
+  tab.click("Undo")
+  expect (tab.value("Caption time"), tab.value("is timecode")) == ("00:00:00,000", "00:00:00:00")
+  set_clock(tab, "1:00", "10:01:00:00")
+  import_one(tab, "00:28:31,000 --> 00:28:34,000")
+  tab.reload()
+  expect has_frames(tab, 25, 99)
+  choose(tab, "Save the project to a file")
+  choose(tab, "Start a new project")
+  drop(tab, "saved.json", tab.downloads()[0].body)
+  tab.click("Captions")
+  expect (tab.value("Caption time"), tab.value("is timecode")) == ("1:00", "10:01:00:00")
+  expect has_frames(tab, 25, 99)
+}
+
+test "a clock that can't be read stops the fit, and can be found" {
+  (field, other) = each(("Caption time", "is timecode"), ("is timecode", "Caption time"))
+  tab = open_with(late_credits())
+  import_one(tab, "00:28:31,000 --> 00:28:34,000")
+  tab.click("Captions")
+  tab.type(field, "ten")
+  expect tab.count(css(".picture")) == 0 and tab.is_disabled("Export cue sheet")
+  expect tab.attribute(field, "aria-invalid") == "true"
+  expect tab.attribute(other, "aria-invalid") != "true"
+
+  // Until it can be read, nobody knows which captions are over.
+  expect not tab.is_visible("Remove 1 caption from before the credits")
+  tab.click("Credits")
+  tab.click("Show me")
+  expect tab.is_focused(field)
+}
