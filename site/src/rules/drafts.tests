@@ -99,6 +99,15 @@ table Start   | ms: Int {
   ten_hours   | 36_000_000
 }
 
+// The moment at which the captions' clock is set, and what that clock reads then.
+type Mark = zero | earlier | later
+
+table Reading | ms: Int {
+  zero        | 0
+  off_frame   | 17
+  one_hour    | 3_600_000
+}
+
 type Blocks = List<DraftBlock> where 1 <= it.size <= 5
 type Captions = List<DraftCaption> where it.size <= 6
 type Speed = Int where 10 <= it <= 200
@@ -109,6 +118,7 @@ pub data Draft {
   lists_captions_backward: Bool,
   rate: Rate,
   start: (Start, Notation),
+  clock: (Mark, Reading),
   slot: (Slot, Notation),
   minimum: (Length, Notation),
   speed: Speed,
@@ -124,6 +134,31 @@ fn Draft.slot_time(self) -> Time { time_of(@slot.0 * 50, @slot.1, @rate) }
 
 fn Draft.minimum_time(self) -> Time { time_of(@minimum.0 * 50, @minimum.1, @rate) }
 
+fn Draft.mark_ms(self) -> Int {
+  match @clock.0 {
+    :zero => 0
+    :earlier => max(@start.0.ms - 1_710_000, 0)
+    :later => @start.0.ms + 5000
+  }
+}
+
+// A clock that's set after the first captions has to have begun before them.
+fn Draft.reading_ms(self) -> Int {
+  @clock.1.ms + if @clock.0 is :later { 10_000 } else { 0 }
+}
+
+// A time in seconds or as a clock is real time since the mark, on the captions' own clock.
+fn Draft.caption_time(self, ms: Int, notation: Notation) -> Time {
+  if notation is :timecode | :frames { return time_of(ms, notation, @rate) }
+  (frames, seconds) = exact_rate(@rate)
+  (mark, since) = (time_of(@mark_ms(), :timecode, @rate).down, ms - @mark_ms())
+  Time {
+    typed: time_of(@reading_ms() + since, notation, @rate).typed,
+    down: mark + (since * frames).floor_div(seconds * 1000),
+    up: mark + (since * frames).ceil_div(seconds * 1000),
+  }
+}
+
 // Each caption with its in and out times. The first may come in up to a second before the credits.
 fn Draft.timed_captions(self) -> List<(DraftCaption, Time, Time)> {
   var timed = List<(DraftCaption, Time, Time)>(), ms = @start.0.ms - 1000
@@ -131,7 +166,7 @@ fn Draft.timed_captions(self) -> List<(DraftCaption, Time, Time)> {
     start = max(ms + caption.gap * 50, 0)
     ms = start + caption.length * 50
     notation = caption.notation
-    timed.push((caption, time_of(start, notation, @rate), time_of(ms, notation, @rate)))
+    timed.push((caption, @caption_time(start, notation), @caption_time(ms, notation)))
   }
 
   if @lists_captions_backward { timed.reversed() } else { timed }
@@ -157,6 +192,8 @@ pub fn Draft.project(self) -> Project {
   Project {
     blocks,
     captions,
+    caption_time: time_of(@reading_ms(), :clock, @rate).typed,
+    caption_timecode: time_of(@mark_ms(), :timecode, @rate).typed,
     rate: @rate,
     start: @start_time().typed,
     slot: @slot_time().typed,
@@ -167,6 +204,16 @@ pub fn Draft.project(self) -> Project {
     caption_lines: @caption_lines,
     departments_share: @departments_share,
   }
+}
+
+// The project without the captions that come after its slot.
+pub fn Draft.project_to_end_of_slot(self) -> Project {
+  var project = @project()
+  for i, (_, start, _) in reverse @timed_captions() {
+    if start.down >= @origin() + @slot_frames() { project.captions.remove(i) }
+  }
+
+  project
 }
 
 pub fn Draft.credits(self) -> List<Credit> {

@@ -2,7 +2,6 @@ import ./drafts { Draft, MeantCaption }
 import ./job { Caption }
 import ./project { Block, TypedCaption }
 import ./reading { Place }
-import ./typed_time
 
 fn with_names(names: Str) -> Project {
   Project { blocks: [Block { id: 7, kind: :cast, heading: " The  cast", names }] }
@@ -180,12 +179,8 @@ test "no slot fits that's shorter than the one that's offered" (at: u8, slot: u8
 }
 
 test "captions that come after the slot don't deepen the area, or spoil a fit" (draft: Draft) {
-  project = draft.project()
-  attempt = of(project).attempt() else return
-  end = draft.origin() + draft.slot_frames()
-  playing =
-    project.captions.filter(it => (typed_time.read(it.start, draft.rate, :down) else 0) < end)
-  without = of(Project { ..project, captions: playing }).attempt() else panic("it has no mistake")
+  attempt = of(draft.project()).attempt() else return
+  without = of(draft.project_to_end_of_slot()).attempt() else panic("it has no mistake")
   expect attempt.job.caption_lines == without.job.caption_lines
   for i, trial in without.trials { expect trial.extra > 0 or attempt.trials[i].extra == 0 }
 }

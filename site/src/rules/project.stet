@@ -26,6 +26,9 @@ pub data Project is Json {
   title: Text = "",
   blocks: List<Block>,
   captions: List<TypedCaption> = [],
+  // The captions' clock reads `caption_time` at the programme's `caption_timecode`.
+  caption_time: Text = "00:00:00,000",
+  caption_timecode: Text = "00:00:00:00",
   rate: Rate = :fps_25,
   start: Text = "00:00:00:00",
   slot: Text = "30",
