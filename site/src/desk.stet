@@ -1,6 +1,7 @@
 // The project that's open, which is saved in the browser at every change.
 import storage
 import extra/undo
+import ./rules/caption_clock { CaptionClock }
 import ./rules/outcome
 import ./rules/project { Project }
 import ./rules/reading { Place }
@@ -17,6 +18,8 @@ var last_typed: (Text, Moment)? = none
 live saved = storage.slot("project", sample(), on.outside_change: forget_history())
 
 pub live project: Project = @saved.value
+// This is none while a value that it's made from can't be read.
+pub live clock: CaptionClock? = some(reading.clock_of(@project)) catch _ { none }
 pub live fit = outcome.of(@project)
 pub live attempt = @fit.attempt()
 pub live plan = @fit.plan()

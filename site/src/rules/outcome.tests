@@ -40,6 +40,18 @@ test "times between frames are rounded to the safe side" {
   expect job.captions == [Caption { start: 1, end: 27, edge: :bottom, waits_a_frame: true }]
 }
 
+test "a caption is rounded once, after its clock is allowed for" {
+  project = Project { ..with_caption("1.03", "2.03"), caption_time: "0.03" }
+  expect job_from(project).captions == [Caption { start: 25, end: 50, edge: :bottom }]
+}
+
+test "real time and timecode aren't taken for each other in setting the captions' clock" {
+  film = Project { ..with_names("Ann"), rate: :fps_23_976 }
+  expect mistake_in(Project { ..film, caption_time: "01:00:00:00" }) == :caption_time
+  expect mistake_in(Project { ..film, caption_timecode: "01:00:00" }) == :caption_timecode
+  expect mistake_in(Project { ..film, caption_time: "0", caption_timecode: "0" }) is none
+}
+
 test "the caption area grows for a tall caption, unless that's over before the credits" {
   tall = with_caption("1", "2", text: "One\nTwo\nThree")
   expect job_from(tall).caption_lines == 3
@@ -83,6 +95,8 @@ test "a mistake is traced to its place" {
   expect mistake_in(Project { ..good, start: "noon" }) == :start
   expect mistake_in(Project { ..good, minimum: "0" }) == :minimum
   expect mistake_in(Project { ..good, speed: "0" }) == :speed
+  expect mistake_in(Project { ..good, caption_time: "" }) == :caption_time
+  expect mistake_in(Project { ..good, caption_timecode: "ten" }) == :caption_timecode
   expect mistake_in(with_caption("3", "3")) == :caption(8)
   expect mistake_in(with_caption("3", "")) == :caption(8)
   expect mistake_in(with_caption("3", "4", text: "1\n2\n3\n4\n5")) == :caption(8)

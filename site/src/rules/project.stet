@@ -2,6 +2,7 @@
 // is ever lost, and a fit is never made from an old value that the screen no longer shows.
 import json { Json }
 import unicode
+import ./caption_clock { CaptionClock }
 import ./job { Credit, Kind }
 import ./pieces { Format }
 import ./screen { CaptionLines, Edge }
@@ -12,7 +13,8 @@ import ./typeset { Columns }
 // `names` has a line for each person, who may have a role before a bar or a tab.
 pub data Block is Json { key id: Int, kind: Kind, heading: Text = "", names: Text = "" }
 
-// The times are the programme's, on the same clock as the project's `start`.
+// A timecode or a count of frames is the programme's, as the project's `start` is. Seconds or a
+// clock are on the captions' own clock.
 pub data TypedCaption is Json {
   key id: Int,
   start: Text,
@@ -61,9 +63,10 @@ pub fn Project.change_block(edit self, id: Int, make_change: fn(edit Block)) {
   if edit @blocks.first_where(block => block.id == id) is some(block) { make_change(edit block) }
 }
 
-// The times are frames of the programme. The caption goes before the first that starts later.
-pub fn Project.add_caption(edit self, start: Int, end: Int) {
-  at = @captions.find_where(it => (typed_time.read(it.start, @rate, :down) else 0) > start)
+// The times are frames of the programme. The caption goes before the first that starts later, or
+// last if there's no clock to go by.
+pub fn Project.add_caption(edit self, start: Int, end: Int, clock: CaptionClock?) {
+  at = @captions.find_where(it => clock is some(known) and it.starts_after(start, known))
   caption = TypedCaption {
     id: @unused_id(),
     start: @rate.timecode_text(start),
@@ -71,6 +74,11 @@ pub fn Project.add_caption(edit self, start: Int, end: Int) {
   }
 
   @captions.insert(at else @captions.size, caption)
+}
+
+fn TypedCaption.starts_after(self, frame: Int, clock: CaptionClock) -> Bool {
+  start = typed_time.parse(@start, clock.rate) else return false
+  clock.origin + clock.frame_of(start, :down) > frame
 }
 
 pub fn Project.change_caption(edit self, id: Int, make_change: fn(edit TypedCaption)) {

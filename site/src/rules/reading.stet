@@ -1,5 +1,6 @@
 // Reads a project's typed values, and makes a job of them or says what's wrong.
 import unicode/wrapping
+import ./caption_clock { CaptionClock, Timing }
 import ./job {
   Caption, Frames, Job, Speed, arrival, depth_on_arrival, is_deep_enough, lines_met, shown_lines,
   stacked_lines,
@@ -12,7 +13,7 @@ import ./typed_time
 const caption_line_length = 42
 
 // A block or a caption is known by its id.
-pub type Place = slot | start | minimum | speed | block(Int) | caption(Int)
+pub type Place = slot | start | minimum | speed | caption_time | caption_timecode | block(Int) | caption(Int)
 
 pub data Mistake { place: Place, message: Text }
 
@@ -27,13 +28,13 @@ pub fn job_of(project: Project) -> Job {
     is_ever_full(result.caption_lines, result.captions, result.slot)
   }
 
-  origin = origin_of(project)
-  captions = captions_of(project, origin)
+  clock = clock_of(project)
+  captions = captions_of(project, clock)
   slot = slot_of(project)
   Job {
     credits: project.credits(),
     rate: project.rate,
-    origin,
+    origin: clock.origin,
     slot,
     minimum: minimum_of(project),
     speed: speed_of(project),
@@ -44,12 +45,13 @@ pub fn job_of(project: Project) -> Job {
 }
 
 // The job has every name that was typed, in order, every caption that isn't over before the credits
-// start, and the typed settings, with each time rounded the safe way.
+// start by the typed clock, and the typed settings, with each time rounded the safe way.
 pub spec fn is_as_typed(job: Job, project: Project) -> Bool {
   rate = project.rate
+  clock = typed_clock(project) else return false
   job.credits == typed_credits(project.blocks)
-    and (every typed in project.captions { has_times(typed, rate) })
-    and job.captions == typed_captions(project, job.origin).filter(caption => caption.end > 0)
+    and (every typed in project.captions { typed_timing(typed, clock) is not none })
+    and job.captions == typed_captions(project, clock).filter(caption => caption.end > 0)
     and job.rate == rate
     and typed_time.read(project.start, rate, :down) == job.origin
     and typed_time.read(project.slot, rate, :down) == job.slot
@@ -59,33 +61,54 @@ pub spec fn is_as_typed(job: Job, project: Project) -> Bool {
     and job.departments_share == project.departments_share
 }
 
-// A caption whose times can't be read is never just left out.
-spec fn has_times(typed: TypedCaption, rate: Rate) -> Bool {
-  start = typed_time.read(typed.start, rate, :down) else return false
-  end = typed_time.read(typed.end, rate, :up) else return false
-  start < end
+spec fn typed_clock(project: Project) -> CaptionClock? {
+  rate = project.rate
+  some(:ms(mark_ms)) = typed_time.parse(project.caption_time, rate) else return none
+  mark_frame = try typed_time.read_whole_frames(project.caption_timecode, rate)
+  CaptionClock { rate, origin: try typed_time.read(project.start, rate, :down), mark_ms, mark_frame }
 }
 
-spec fn typed_captions(project: Project, origin: Int) -> [Caption] {
-  project.captions.map(typed => typed_caption(typed, project.rate, origin))
+spec fn typed_timing(typed: TypedCaption, clock: CaptionClock) -> Timing? {
+  start = try typed_time.parse(typed.start, clock.rate)
+  clock.timing(start, try typed_time.parse(typed.end, clock.rate))
 }
 
-spec fn typed_caption(typed: TypedCaption, rate: Rate, origin: Int) -> Caption {
-  first = typed_time.read(typed.start, rate, :down) else 0
-  first_whole = typed_time.read(typed.start, rate, :up)
-  end = typed_time.read(typed.end, rate, :up) else 0
+spec fn typed_captions(project: Project, clock: CaptionClock) -> [Caption] {
+  project.captions.map(typed => typed_caption(typed, clock))
+}
+
+spec fn typed_caption(typed: TypedCaption, clock: CaptionClock) -> Caption {
+  timing = typed_timing(typed, clock) else Timing { start: 0, end: 0, waits_a_frame: false }
   Caption {
-    start: Int.of(first - origin) else 0,
-    end: Int.of(end - origin) else 0,
+    start: timing.start,
+    end: timing.end,
     edge: typed.edge,
     lines: lines_of(typed.text),
-    waits_a_frame: first_whole != first and end - first > 1,
+    waits_a_frame: timing.waits_a_frame,
   }
 }
 
 pub fn origin_of(project: Project) -> Int {
   typed_time.read(project.start, project.rate, :down)
     else fail Mistake { place: :start, message: not_a_time("The start", project.rate) }
+}
+
+// Neither of the two values is rounded, so that a caption's times are rounded only once.
+pub fn clock_of(project: Project) -> CaptionClock {
+  claim if succeeds { typed_clock(project) == result } else { typed_clock(project) is none }
+
+  (rate, origin) = (project.rate, origin_of(project))
+  some(:ms(mark_ms)) = typed_time.parse(project.caption_time, rate) else fail Mistake {
+    place: :caption_time,
+    message: "“Caption time” takes seconds or a clock. Try 0, 1:30 or 01:00:00,000.",
+  }
+
+  mark_frame = typed_time.read_whole_frames(project.caption_timecode, rate) else fail Mistake {
+    place: :caption_timecode,
+    message: "The captions' timecode isn't a frame at {rate.label} fps. Try 10:00:00:00.",
+  }
+
+  CaptionClock { rate, origin, mark_ms, mark_frame }
 }
 
 // A slot is rounded down, so that the credits never overrun it.
@@ -109,39 +132,34 @@ pub fn speed_of(project: Project) -> Speed {
   fail Mistake { place: :speed, message: "The reading speed is a whole number from 1 to 9999." }
 }
 
-fn captions_of(project: Project, origin: Int) -> List<Caption> {
-  claim if succeeds { result == typed_captions(project, origin) }
+fn captions_of(project: Project, clock: CaptionClock) -> List<Caption> {
+  claim if succeeds { result == typed_captions(project, clock) }
   claim if succeeds {
-    every typed in project.captions { has_times(typed, project.rate) }
+    every typed in project.captions { typed_timing(typed, clock) is not none }
   }
 
-  project.captions.map(typed => caption_of(typed, project.rate, origin))
+  project.captions.map(typed => caption_of(typed, clock))
 }
 
-// A caption is rounded outward, so that it has every frame that it touches.
-pub fn caption_of(typed: TypedCaption, rate: Rate, origin: Int) -> Caption {
+pub fn caption_of(typed: TypedCaption, clock: CaptionClock) -> Caption {
   claim if succeeds {
-    has_times(typed, rate) and result == typed_caption(typed, rate, origin)
+    typed_timing(typed, clock) is not none and result == typed_caption(typed, clock)
   }
 
-  place = Place.caption(typed.id)
-  start = typed_time.read(typed.start, rate, :down)
+  Timing { start, end, waits_a_frame } = timing_of(typed, clock)
+  Caption { start, end, edge: typed.edge, lines: lines_of(typed.text), waits_a_frame }
+}
+
+fn timing_of(typed: TypedCaption, clock: CaptionClock) -> Timing {
+  claim if succeeds { typed_timing(typed, clock) == result }
+
+  (place, rate) = (Place.caption(typed.id), clock.rate)
+  start = typed_time.parse(typed.start, rate)
     else fail Mistake { place, message: not_a_time("A caption's in time", rate) }
-  end = typed_time.read(typed.end, rate, :up)
+  end = typed_time.parse(typed.end, rate)
     else fail Mistake { place, message: not_a_time("A caption's out time", rate) }
-  if end <= start {
-    fail Mistake { place, message: "A caption has to go out after it comes in." }
-  }
-
-  // One that's shorter than a frame doesn't wait, or it would never be seen.
-  waits_a_frame = start + 1 < end and typed_time.read(typed.start, rate, :up) != start
-  Caption {
-    start: start - origin,
-    end: end - origin,
-    edge: typed.edge,
-    lines: lines_of(typed.text),
-    waits_a_frame,
-  }
+  clock.timing(start, end)
+    else fail Mistake { place, message: "A caption has to go out after it comes in." }
 }
 
 // Breaks a caption's text into the lines that it has on screen.
@@ -244,9 +262,9 @@ proof fn arrivals_suffice(
 }
 
 // A caption that's over before the credits start has no bearing on them.
-pub fn is_over(typed: TypedCaption, rate: Rate, origin: Int) -> Bool {
-  caption = caption_of(typed, rate, origin) catch _ { return false }
-  caption.end <= 0
+pub fn is_over(typed: TypedCaption, clock: CaptionClock) -> Bool {
+  timing = timing_of(typed, clock) catch _ { return false }
+  timing.end <= 0
 }
 
 fn not_a_time(what: Str, rate: Rate) -> Text {

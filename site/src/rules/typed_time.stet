@@ -4,24 +4,45 @@ import ./timecode { Rate, Rounding, Timecode }
 // Timecode has two digits for its hours.
 const longest_ms = 100 * 60 * 60 * 1000
 
-// Reads seconds ("45.5"), a clock ("1:30" or "00:01:30,250"), a timecode ("00:01:30:06") or a
-// count of frames ("1125f"), and returns a number of frames.
+// Timecode counts frames, while seconds and a clock are real time.
+pub type Written = frames(Int) | ms(Int)
+
+pub fn Written.in_frames(self, rate: Rate, rounding: Rounding) -> Int {
+  match self {
+    :frames(count) => count
+    :ms(ms) => rate.frames_in(ms, rounding)
+  }
+}
+
+// Reads a time, and returns a number of frames.
 pub fn read(typed: Str, rate: Rate, rounding: Rounding) -> Int? {
+  (try parse(typed, rate)).in_frames(rate, rounding)
+}
+
+// This is none for a time that falls between two frames.
+pub fn read_whole_frames(typed: Str, rate: Rate) -> Int? {
+  frames = try read(typed, rate, :down)
+  if read(typed, rate, :up) == frames { frames } else { none }
+}
+
+// Reads seconds ("45.5"), a clock ("1:30" or "00:01:30,250"), a timecode ("00:01:30:06") or a
+// count of frames ("1125f").
+pub fn parse(typed: Str, rate: Rate) -> Written? {
   text = typed.trim().replace(";", ":")
-  frames = if text.strip_suffix("f") is some(count) {
-    try whole_number(count.trim())
+  time: Written = if text.strip_suffix("f") is some(count) {
+    :frames(try whole_number(count.trim()))
   } else if text.split(':').list() is [hours, minutes, seconds, frame] {
-    try rate.frame_at(Timecode {
+    :frames(try rate.frame_at(Timecode {
       hours: try whole_number(hours),
       minutes: try whole_number(minutes),
       seconds: try whole_number(seconds),
       frames: try whole_number(frame),
-    })
+    }))
   } else {
-    rate.frames_in(try read_ms(text), rounding)
+    :ms(try read_ms(text))
   }
 
-  if frames < rate.frames_in(longest_ms, :down) { frames } else { none }
+  if time.in_frames(rate, :down) < rate.frames_in(longest_ms, :down) { time } else { none }
 }
 
 // Reads seconds or a clock, and returns milliseconds.

@@ -1,5 +1,6 @@
 ol { margin: 0; padding: 0; outline: 0; list-style: none; }
 .row button { flex: 1; }
+.clock-setting { display: grid; grid-template-columns: repeat(2, minmax(0, 1fr)); align-items: start; gap: 0.5rem; }
 
 .caption-row {
   display: grid;

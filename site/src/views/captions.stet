@@ -7,11 +7,9 @@ import ../player
 import ../rules/project { TypedCaption }
 import ../rules/reading
 import ../rules/screen { Edge }
+import ./fields { TypedField }
 
 const new_caption_ms = 2000
-
-// If the start can't be read, there's no fit anyway, and that mistake is shown elsewhere.
-live origin = reading.origin_of(desk.project) catch _ { 0 }
 
 pub fn reveal_caption(id: Int) {
   Window.reveal_row("captions", "{id}")
@@ -19,21 +17,21 @@ pub fn reveal_caption(id: Int) {
 }
 
 fn add_caption() {
-  (id, start) = (desk.project.unused_id(), @origin + player.frame)
-  desk.change(it => it.add_caption(start, start + it.rate.frames_in(new_caption_ms, :up)))
+  // If the start can't be read, there's no fit anyway, and that mistake is shown elsewhere.
+  origin = reading.origin_of(desk.project) catch _ { 0 }
+  (id, start, clock) = (desk.project.unused_id(), origin + player.frame, desk.clock)
+  desk.change(it => it.add_caption(start, start + it.rate.frames_in(new_caption_ms, :up), clock))
   reveal_caption(id)
 }
 
 fn remove_earlier() {
-  start = @origin
-  desk.change(it => {
-    rate = it.rate
-    it.captions.retain(caption => not reading.is_over(caption, rate, start))
-  })
+  clock = desk.clock else return
+  desk.change(it => it.captions.retain(caption => not reading.is_over(caption, clock)))
 }
 
 pub view Captions() {
-  live earlier = desk.project.captions.count(it => reading.is_over(it, desk.project.rate, @origin))
+  live earlier =
+    desk.project.captions.count(it => { desk.clock is some(clock) and reading.is_over(it, clock) })
 
   <div class="stack">
     <div class="row">
@@ -48,6 +46,7 @@ pub view Captions() {
         "Import SRT or VTT"
       </uploads.FileButton>
     </div>
+    <ClockSetting/>
     if @earlier > 0 {
       <button class="link" on.click={remove_earlier()}>
         "Remove {@earlier.with_noun("caption", "captions")} from before the credits"
@@ -61,6 +60,29 @@ pub view Captions() {
         <CaptionRow caption={caption} number={i + 1}/>
       }
     </ol>
+  </div>
+}
+
+view ClockSetting() {
+  <div class="clock-setting" role="group" aria-label="The captions' clock">
+    <TypedField
+      id="caption-time"
+      label="Caption time"
+      typed={desk.project.caption_time}
+      place={:caption_time}
+      on.type={desk.type_in("caption-time", it => it.caption_time = copy value)}
+    >
+      "In real time, as in their file."
+    </TypedField>
+    <TypedField
+      id="caption-timecode"
+      label="is timecode"
+      typed={desk.project.caption_timecode}
+      place={:caption_timecode}
+      on.type={desk.type_in("caption-timecode", it => it.caption_timecode = copy value)}
+    >
+      "It moves no caption that's typed as timecode or frames."
+    </TypedField>
   </div>
 }
 
@@ -125,7 +147,7 @@ view CaptionRow(caption: TypedCaption, number: Int) {
 // Says why a caption can't be used, or won't be seen, and whether that's a mistake.
 fn remark_on(typed: TypedCaption) -> (Text, Bool)? {
   if desk.problem_at(:caption(typed.id)) is some(message) { return (message, true) }
-  caption = reading.caption_of(typed, desk.project.rate, @origin) catch mistake {
+  caption = reading.caption_of(typed, try desk.clock) catch mistake {
     return (mistake.message, true)
   }
 

@@ -96,3 +96,20 @@ test "a clock that can't be read stops the fit, and can be found" {
   tab.click("Show me")
   expect tab.is_focused(field)
 }
+
+test "a new caption takes its place by the clock that's set" {
+  tab = open_with(Project { ..late_credits(), caption_timecode: "10:00:00:00" })
+  import_one(tab, "00:28:31,000 --> 00:28:34,000")
+  tab.click("Captions")
+  tab.click("Add at playhead")
+  expect [1, 2].map(n => tab.value("Caption {n} in")) == ["10:28:30:00", "00:28:31,000"]
+}
+
+test "a project that was saved with no clock for its captions has one at zero" {
+  tab = open_with(late_credits())
+  caption = `{"id": 2, "start": "1", "end": "2", "edge": "bottom"}`
+  block = `{"id": 1, "kind": "cast", "names": "Ann"}`
+  tab.store(:local, "project", "\{\"blocks\": [{block}], \"captions\": [{caption}]}")
+  tab.reload()
+  expect has_frames(tab, 25, 49)
+}

@@ -22,14 +22,16 @@ pub fn reveal_place(place: Place) {
       captions.reveal_caption(id)
     }
     :slot => Window.focus("slot")
-    :start => reveal_setting("start")
-    :minimum => reveal_setting("minimum")
-    :speed => reveal_setting("speed")
+    :start => reveal_field(:settings, "start")
+    :minimum => reveal_field(:settings, "minimum")
+    :speed => reveal_field(:settings, "speed")
+    :caption_time => reveal_field(:captions, "caption-time")
+    :caption_timecode => reveal_field(:captions, "caption-timecode")
   }
 }
 
-fn reveal_setting(id: Str) {
-  @section = :settings
+fn reveal_field(part: Section, id: Str) {
+  @section = part
   Window.focus(id)
 }
 

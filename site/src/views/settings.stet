@@ -55,7 +55,7 @@ view Programme() {
     place={:start}
     on.type={desk.type_in("start", it => it.start = copy value)}
   >
-    "Caption times and the cue sheet go by the same clock."
+    "The cue sheet goes by this timecode. Line up a caption file's clock with it under Captions."
   </TypedField>
 }
 
