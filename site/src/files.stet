@@ -5,6 +5,7 @@ import ./desk
 import ./player
 import ./rules/cue_sheet
 import ./rules/project { Project }
+import ./rules/reading
 import ./rules/subtitles
 
 // A caption file is far smaller than this, so a larger one was chosen by mistake. A saved project
@@ -43,11 +44,21 @@ fn import_captions(text: Str, name: Str) {
   if captions.is_empty() { return refuse("{name} has no SRT or WebVTT captions in it.") }
   replaced = if desk.project.captions.is_empty() { "" } else { ", in place of the old ones" }
   desk.change(it => it.captions = copy captions)
-  toasts.show(
-    "Imported {captions.size.with_noun("caption", "captions")}{replaced}.",
-    kind: :success,
-  )
+  news = "Imported {captions.size.with_noun("caption", "captions")}{replaced}."
+  playing = reading.count_playing(desk.project) catch mistake {
+    return warn("{news} It isn't known yet which play during the credits. {mistake.message}")
+  }
+
+  if playing == 0 {
+    return warn(
+      "{news} No caption plays during the credits. If one should, set “Caption time … is timecode …” under Captions."
+    )
+  }
+
+  toasts.show("{news} {playing.with_noun("plays", "play")} during the credits.", kind: :success)
 }
+
+fn warn(news: Str) { toasts.show(news, kind: :warning, duration: 15s) }
 
 fn refuse(why: Str) { toasts.show(why, kind: :error, duration: 10s) }
 

@@ -12,10 +12,34 @@ const two_captions =
 test "imported captions replace the old ones, until that's undone" {
   tab = open_with(small_project())
   drop(tab, "pilot.srt", two_captions)
-  expect tab.is_visible("Imported 2 captions, in place of the old ones.")
+  expect tab.is_visible(
+    "Imported 2 captions, in place of the old ones. 1 plays during the credits."
+  )
   expect captions_shown(tab) == ["Later"]
   tab.click("Undo")
   expect captions_shown(tab) == ["Goodnight."]
+}
+
+test "an import counts the captions that touch the slot, and no others" {
+  tab = open_with(Project { ..small_project(), captions: [], start: "10" })
+  drop(tab, "edges.srt", "9 --> 10\n9 --> 10.01\n23.99 --> 25\n24 --> 25\n15 --> 12")
+  expect tab.is_visible("Imported 5 captions. 2 play during the credits.")
+}
+
+test "an import with nothing during the credits points to the captions' clock" {
+  tab = open_with(Project { ..small_project(), captions: [], start: "10:28:30:00" })
+  drop(tab, "pilot.srt", "00:28:31,000 --> 00:28:34,000")
+  expect tab.is_visible(
+    "Imported 1 caption. No caption plays during the credits. If one should, set “Caption time … is timecode …” under Captions."
+  )
+}
+
+test "an import doesn't count by a setting that can't be read" {
+  tab = open_with(Project { ..small_project(), captions: [], slot: "0" })
+  drop(tab, "pilot.srt", two_captions)
+  expect tab.is_visible(
+    "Imported 2 captions. It isn't known yet which play during the credits. The slot needs at least one frame."
+  )
 }
 
 test "a caption file that isn't UTF-8 still gives its times" {

@@ -267,6 +267,15 @@ pub fn is_over(typed: TypedCaption, clock: CaptionClock) -> Bool {
   timing.end <= 0
 }
 
+// How many captions are up at some time in the slot. One whose times are mistaken isn't counted.
+pub fn count_playing(project: Project) -> Int {
+  (clock, slot) = (clock_of(project), slot_of(project))
+  project.captions.count(typed => {
+    timing = timing_of(typed, clock) catch _ { return false }
+    timing.start < slot and timing.end > 0
+  })
+}
+
 fn not_a_time(what: Str, rate: Rate) -> Text {
   "{what} isn't a time at {rate.label} fps. Try 12.5, 1:30, {rate.timecode_text(312)} or 312f."
 }
