@@ -113,3 +113,35 @@ test "a project that was saved with no clock for its captions has one at zero" {
   tab.reload()
   expect has_frames(tab, 25, 49)
 }
+
+fn with_caption(credits: Str, start: Str, end: Str) -> Project {
+  Project { ..fourteen_roles(), start: credits, captions: [TypedCaption { id: 2, start, end }] }
+}
+
+test "a caption has its room on either side of midnight" {
+  (credits, start, end, first, last) = each(
+    ("23:59:50:00", "00:00:05:00", "00:00:08:00", 375, 449),
+    ("23:59:50:00", "24:00:05:00", "24:00:08:00", 375, 449),
+    ("23:59:50:00", "23:59:58:00", "00:00:02:00", 200, 299),
+    ("00:00:01:00", "23:59:58:00", "00:00:02:00", 0, 24),
+  )
+
+  expect has_frames(open_with(with_caption(credits, start, end)), first, last)
+}
+
+test "a caption that goes out just before it comes in is still a mistake" {
+  tab = open_with(with_caption("23:59:50:00", "00:00:08:00", "00:00:05:00"))
+  expect tab.is_visible("A caption has to go out after it comes in.")
+}
+
+test "a caption that's added after midnight has that day's timecode, and comes last" {
+  tab = open_with(with_caption("23:59:50:00", "23:59:52:00", "23:59:53:00"))
+  tab.click("Captions")
+  for frame in ["375", "225"] {
+    tab.type("Playhead", frame)
+    tab.click("Add at playhead")
+  }
+
+  expect [1, 2, 3].map(n => "{tab.value("Caption {n} in")} {tab.value("Caption {n} out")}")
+    == ["23:59:52:00 23:59:53:00", "23:59:59:00 00:00:01:00", "00:00:05:00 00:00:07:00"]
+}

@@ -66,3 +66,22 @@ test "a refused fit has no cue sheet" {
   tab = open_with(Project { ..small_project(), slot: "1" })
   expect tab.is_disabled("Export cue sheet") and tab.count(css(".reports")) == 0
 }
+
+test "timecode wraps at midnight, on the page and in the export" {
+  tab = open_with(Project { ..small_project(), start: "23:59:56:00", captions: [] })
+  times = ["23:59:56:00,00:00:00:00", "00:00:00:00,00:00:06:00", "00:00:06:00,00:00:10:00"]
+  expect exported(tab)[1..].map(row => Text(row[2..25])).join(" ") == times.join(" ")
+  expect tab.texts(css("td.timecode")).join(",") == times.join(",")
+  tab.click("Show cue 3")
+  expect clock(tab) == "00:00:06:00"
+  expect tab.attribute("Playhead", "aria-valuetext") == "00:00:06:00"
+}
+
+test "names that are sorted by when they can be read stay in order across midnight" {
+  tab = open_with(Project { ..small_project(), start: "23:59:56:00", captions: [] })
+  tab.click("Time per name")
+  tab.click(css("th button", text: "Readable from"))
+  expect tab.texts(css("td.timecode"))[..2] == ["23:59:56:00", "00:00:00:00"]
+  tab.type(css(".reports input"), "00:00:06")
+  expect tab.texts(css(".reports td .link")) == ["Eve Eng", "Fay Fox"]
+}
