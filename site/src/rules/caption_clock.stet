@@ -51,3 +51,22 @@ spec fn exactly(clock: CaptionClock, time: Written) -> Int {
     :ms(ms) => (clock.mark_frame - clock.origin) * frame + (ms - clock.mark_ms) * millisecond
   }
 }
+
+// The rule from a viewer's side, with no mention of which day is chosen: whatever day a caption's
+// times were written for, it has each frame of the credits in which it's up. That's so long as
+// neither it nor the credits go on for over twelve hours.
+pub proof fn has_its_frames_on_any_day(
+  clock: CaptionClock,
+  start: Written,
+  end: Written,
+  days: Int,
+  frame: Int,
+) {
+  spec day = clock.rate.day()
+  spec comes = clock.frame_of(start, :down)
+  spec length = (clock.frame_of(end, :up) - comes).floor_mod(day)
+  require -day < clock.frame_of(end, :up) - comes < day and length < day / 2
+  require 0 <= frame < day / 2 and comes + days * day <= frame < comes + days * day + length
+
+  claim clock.timing(start, end) is some(timing) and timing.start <= frame < timing.end
+}

@@ -1,10 +1,10 @@
 // The export is what goes to air, so these tests read it back, and hold it against what was typed.
-import ./drafts { Draft }
+import ./drafts { Draft, frames_in_day }
 import ./outcome
 import ./screen { Band }
 
-// One row of the export. Its times are frames of the programme, and `text` has a list of lines for
-// each block.
+// One row of the export. Its times are frames of the programme, counted on past midnight, and
+// `text` has a list of lines for each block.
 data Row {
   number: Int,
   start: Int,
@@ -23,23 +23,27 @@ data Row {
 fn number_in(text: Str) -> Int { text.to_int() else panic("it's a number") }
 
 // Drop-frame timecode skips 2 numbers in 30 at each minute but the tenth.
-fn frame_of(code: Str, rate: Str) -> Int {
+fn frame_of(code: Str, draft: Draft) -> Int {
   parts = code.replace(";", ":").split(':').list().map(number_in)
   [hours, minutes, seconds, frames] = parts else panic("it's a timecode")
-  per_second = (rate.cut(' ').0.to_float() else panic("it's a rate")).round().to_int_clamped(1, 60)
+  if hours >= 24 { panic("timecode wraps at 24 hours") }
+  rate = draft.rate.label.cut(' ').0.to_float() else panic("it's a rate")
+  per_second = rate.round().to_int_clamped(1, 60)
   skipped = if code.has(';') { per_second / 15 } else { 0 }
   all_minutes = hours * 60 + minutes
-  (all_minutes * 60 + seconds) * per_second + frames - skipped * (all_minutes - all_minutes / 10)
+  frame =
+    (all_minutes * 60 + seconds) * per_second + frames - skipped * (all_minutes - all_minutes / 10)
+  draft.origin() + (frame - draft.origin()).floor_mod(frames_in_day(draft.rate))
 }
 
-fn read_back(file: Str) -> List<Row> {
+fn read_back(file: Str, draft: Draft) -> List<Row> {
   var rows = List<Row>(), reader = csv.named_reader(file, ',')
   while reader.next() {
     cells = Map.of(reader.names, name => (name, Text(reader.get(name) else "")))
     rows.push(Row {
       number: number_in(cells["Cue"]),
-      start: frame_of(cells["In"], cells["Frame rate"]),
-      end: frame_of(cells["Out"], cells["Frame rate"]),
+      start: frame_of(cells["In"], draft),
+      end: frame_of(cells["Out"], draft),
       frames: number_in(cells["Frames"]),
       rate: cells["Frame rate"],
       kind: cells["Type"],
@@ -67,7 +71,7 @@ fn export_of(draft: Draft) -> Export? {
   slot = draft.slot_frames() + (try outcome.of(project).attempt()).chosen.extra
   if slot > draft.slot_frames() { project.slot = "{slot}f" }
   plan = outcome.of(project).plan() else panic("the slot that's offered fits")
-  Export { plan, slot, rows: read_back(to_csv(plan)) }
+  Export { plan, slot, rows: read_back(to_csv(plan), draft) }
 }
 
 // The credits that each row should have, going by how many lines it has that aren't headings.
@@ -169,16 +173,15 @@ test "the exported places, columns and speeds are those of the preview" (draft: 
 
 test "the page's tables agree with the export" (draft: Draft) {
   Export { plan, rows, .. } = export_of(draft) else return
-  rate = draft.rate.label
   by_row = credits_by_row(rows, draft.credits())
-  expect cue_rows(plan).map(it => (frame_of(it.in_time, rate), frame_of(it.out_time, rate)))
+  expect cue_rows(plan).map(it => (frame_of(it.in_time, draft), frame_of(it.out_time, draft)))
     == rows.map(row => (row.start, row.end))
   expect cue_rows(plan).map(it => it.names) == by_row.map(credits => Int(credits.size))
 
   names = name_rows(plan)
   expect names.map(it => it.name) == draft.credits().map(credit => credit.name)
   for name in names {
-    (row, start) = (rows[name.cue - 1], frame_of(name.in_time, rate))
+    (row, start) = (rows[name.cue - 1], frame_of(name.in_time, draft))
     expect by_row[name.cue - 1].any(credit => credit.name == name.name)
     expect row.start <= start and start + name.frames <= row.end
     expect name.frames >= draft.minimum_frames()

@@ -92,11 +92,25 @@ type LineCount = Int where 0 <= it <= 3
 // A caption comes in `gap` after the one before it goes out, so many meet, and some overlap.
 data DraftCaption { gap: Gap, length: Length, notation: Notation, edge: Edge, lines: LineCount }
 
-// The second is just before a minute at which drop-frame timecode skips some numbers.
-table Start   | ms: Int {
-  zero        | 0
-  near_minute | 58_310
-  ten_hours   | 36_000_000
+// `near_minute` is just before a minute at which drop-frame timecode skips some numbers.
+table Start       | days: Int | ms: Int {
+  zero            | 0         | 0
+  near_minute     | 0         | 58_310
+  ten_hours       | 0         | 36_000_000
+  before_midnight | 1         | -1690
+  after_midnight  | 1         | 310
+}
+
+const day_ms = 86_400_000
+
+// The frames from one midnight's timecode to the next.
+pub table frames_in_day(rate: Rate) -> Int {
+  :fps_23_976 or :fps_24 => 2_073_600
+  :fps_25                => 2_160_000
+  :fps_29_97             => 2_589_408
+  :fps_30                => 2_592_000
+  :fps_50                => 4_320_000
+  :fps_59_94             => 5_178_816
 }
 
 // The moment at which the captions' clock is set, and what that clock reads then.
@@ -106,6 +120,7 @@ table Reading | ms: Int {
   zero        | 0
   off_frame   | 17
   one_hour    | 3_600_000
+  end_of_day  | 86_398_500
 }
 
 type Blocks = List<DraftBlock> where 1 <= it.size <= 5
@@ -119,6 +134,9 @@ pub data Draft {
   rate: Rate,
   start: (Start, Notation),
   clock: (Mark, Reading),
+  // Whether these begin again at midnight, or go on to hours of 24 and more.
+  wraps_start: Bool,
+  wraps_captions: Bool,
   slot: (Slot, Notation),
   minimum: (Length, Notation),
   speed: Speed,
@@ -128,7 +146,19 @@ pub data Draft {
   departments_share: Bool,
 }
 
-fn Draft.start_time(self) -> Time { time_of(@start.0.ms, @start.1, @rate) }
+// A draft's own times run straight on through midnight.
+fn Draft.start_ms(self) -> Int {
+  (frames, seconds) = exact_rate(@rate)
+  @start.0.days * frames_in_day(@rate) * seconds * 1000 / frames + @start.0.ms
+}
+
+fn Draft.start_time(self) -> Time { time_of(@start_ms(), @start.1, @rate) }
+
+// A time as it's typed by someone whose timecode begins again at midnight.
+fn Draft.wrapped(self, time: Time) -> Text {
+  day = frames_in_day(@rate)
+  if time.down < day { time.typed } else { @rate.timecode_text(time.down - day) }
+}
 
 fn Draft.slot_time(self) -> Time { time_of(@slot.0 * 50, @slot.1, @rate) }
 
@@ -137,23 +167,31 @@ fn Draft.minimum_time(self) -> Time { time_of(@minimum.0 * 50, @minimum.1, @rate
 fn Draft.mark_ms(self) -> Int {
   match @clock.0 {
     :zero => 0
-    :earlier => max(@start.0.ms - 1_710_000, 0)
-    :later => @start.0.ms + 5000
+    :earlier => max(@start_ms() - 1_710_000, 0)
+    :later => @start_ms() + 5000
   }
 }
 
-// A clock that's set after the first captions has to have begun before them.
+// A clock that's set after the first captions has to have begun before them, and on their day.
 fn Draft.reading_ms(self) -> Int {
-  @clock.1.ms + if @clock.0 is :later { 10_000 } else { 0 }
+  if @clock.0 is :later { @clock.1.ms.clamp(10_000, day_ms - 1) } else { @clock.1.ms }
 }
 
 // A time in seconds or as a clock is real time since the mark, on the captions' own clock.
 fn Draft.caption_time(self, ms: Int, notation: Notation) -> Time {
-  if notation is :timecode | :frames { return time_of(ms, notation, @rate) }
+  if notation is :timecode | :frames {
+    time = time_of(ms, notation, @rate)
+    return if @wraps_captions { Time { ..time, typed: @wrapped(time) } } else { time }
+  }
+
   (frames, seconds) = exact_rate(@rate)
   (mark, since) = (time_of(@mark_ms(), :timecode, @rate).down, ms - @mark_ms())
+  var reading = @reading_ms() + since
+
+  // At an NTSC rate the two clocks' days differ, and only a mark that's near says which has ended.
+  if @wraps_captions and (seconds == 1 or since < day_ms / 2) { reading %= day_ms }
   Time {
-    typed: time_of(@reading_ms() + since, notation, @rate).typed,
+    typed: time_of(reading, notation, @rate).typed,
     down: mark + (since * frames).floor_div(seconds * 1000),
     up: mark + (since * frames).ceil_div(seconds * 1000),
   }
@@ -161,7 +199,7 @@ fn Draft.caption_time(self, ms: Int, notation: Notation) -> Time {
 
 // Each caption with its in and out times. The first may come in up to a second before the credits.
 fn Draft.timed_captions(self) -> List<(DraftCaption, Time, Time)> {
-  var timed = List<(DraftCaption, Time, Time)>(), ms = @start.0.ms - 1000
+  var timed = List<(DraftCaption, Time, Time)>(), ms = @start_ms() - 1000
   for caption in @captions {
     start = max(ms + caption.gap * 50, 0)
     ms = start + caption.length * 50
@@ -193,9 +231,9 @@ pub fn Draft.project(self) -> Project {
     blocks,
     captions,
     caption_time: time_of(@reading_ms(), :clock, @rate).typed,
-    caption_timecode: time_of(@mark_ms(), :timecode, @rate).typed,
+    caption_timecode: @wrapped(time_of(@mark_ms(), :timecode, @rate)),
     rate: @rate,
-    start: @start_time().typed,
+    start: if @wraps_start { @wrapped(@start_time()) } else { @start_time().typed },
     slot: @slot_time().typed,
     minimum: @minimum_time().typed,
     speed: "{@speed}",
@@ -210,7 +248,7 @@ pub fn Draft.project(self) -> Project {
 pub fn Draft.project_to_end_of_slot(self) -> Project {
   var project = @project()
   for i, (_, start, _) in reverse @timed_captions() {
-    if start.down >= @origin() + @slot_frames() { project.captions.remove(i) }
+    if start.down >= @start_time().down + @slot_frames() { project.captions.remove(i) }
   }
 
   project
@@ -228,7 +266,10 @@ pub fn Draft.credits(self) -> List<Credit> {
   credits
 }
 
-pub fn Draft.origin(self) -> Int { @start_time().down }
+// The frame that's typed as the start.
+pub fn Draft.origin(self) -> Int {
+  if @wraps_start { @start_time().down % frames_in_day(@rate) } else { @start_time().down }
+}
 
 pub fn Draft.slot_frames(self) -> Int { @slot_time().down }
 
@@ -239,7 +280,7 @@ pub data MeantCaption { start: Int, first_shown: Int, end: Int, edge: Edge, line
 
 // The captions that reach the credits.
 pub fn Draft.meant_captions(self) -> List<MeantCaption> {
-  origin = @origin()
+  origin = @start_time().down
   @timed_captions()
     .map(((caption, start, end)) => MeantCaption {
       start: start.down - origin,

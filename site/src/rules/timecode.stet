@@ -43,6 +43,13 @@ pub fn Rate.seconds(self, frames: Int) -> F64 {
 // A length for people to read, such as "3.48 s".
 pub fn Rate.length_text(self, frames: Int) -> Text { "{@seconds(frames).to_fixed(2)} s" }
 
+// The frames in 24 hours of timecode. 1,296 of a day's minutes aren't a tenth.
+pub fn Rate.day(self) -> Int {
+  claim @frame_at(Timecode { hours: 24, minutes: 0, seconds: 0, frames: 0 }) == result
+
+  86_400 * @nominal - 1296 * @dropped
+}
+
 pub data Timecode { hours: Int, minutes: Int, seconds: Int, frames: Int }
 
 // Whether any frame has this timecode.
