@@ -18,6 +18,7 @@ var last_typed: (Text, Moment)? = none
 live saved = storage.slot("project", sample(), on.outside_change: forget_history())
 
 pub live project: Project = @saved.value
+
 // This is none while a value that it's made from can't be read.
 pub live clock: CaptionClock? = some(reading.clock_of(@project)) catch _ { none }
 pub live fit = outcome.of(@project)

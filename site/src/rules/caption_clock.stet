@@ -2,6 +2,8 @@
 import ./timecode { Rate, Rounding }
 import ./typed_time { Written }
 
+const day_ms = 24 * 60 * 60 * 1000
+
 // The captions' clock runs in real time, and reads `mark_ms` at the programme's frame `mark_frame`.
 // The credits start at its frame `origin`.
 pub data CaptionClock { rate: Rate, origin: Int, mark_ms: Int, mark_frame: Int }
@@ -9,37 +11,67 @@ pub data CaptionClock { rate: Rate, origin: Int, mark_ms: Int, mark_frame: Int }
 // As in a Caption, these are frames from the start of the credits.
 pub data Timing { start: Int, end: Int, waits_a_frame: Bool }
 
-// A caption is rounded outward. This is none if it doesn't go out after it comes in.
+// A caption is rounded outward, and moved by whole days to be near the credits. This is none if it
+// doesn't go out after it comes in.
 pub fn CaptionClock.timing(self, start: Written, end: Written) -> Timing? {
-  spec comes = exactly(self, start)
-  spec goes = exactly(self, end)
-  spec frame = @rate.second_ms()
+  spec comes = @frame_of(start, :down)
+  spec goes = @frame_of(end, :up)
+  spec length = if comes - goes > @rate.day() / 2 {
+    goes + @rate.day() - comes
+  } else {
+    goes - comes
+  }
 
-  // It has every frame that it touches, and no other.
+  claim (result is none) == (length <= 0)
   claim if result is some(timing) {
-    0 <= comes - timing.start * frame < frame and 0 <= timing.end * frame - goes < frame
+    timing.end - timing.start == length
+      and timing.waits_a_frame == (length > 1 and @frame_of(start, :up) != comes)
   }
 
   claim if result is some(timing) {
-    timing.start < timing.end
-      and timing.waits_a_frame == (comes != timing.start * frame and timing.end - timing.start > 1)
+    timing.start == if comes <= 0 < goes { comes } else { @on_nearest_day(comes) }
   }
 
-  claim if comes < goes { result is not none }
+  first = @frame_of(start, :down)
+  var frames = @frame_of(end, :up) - first
+  if frames < -@rate.day() / 2 { frames += @rate.day() }
+  if frames <= 0 { return none }
 
-  (first, last) = (@frame_of(start, :down), @frame_of(end, :up))
-  if last <= first { return none }
+  // One that's been up for twelve hours when the credits start is nearer to them the next day, but
+  // it's still in their way on this one.
+  at = if first <= 0 < first + frames { first } else { @on_nearest_day(first) }
 
   // One that's shorter than a frame doesn't wait, or it would never be seen.
-  waits_a_frame = first + 1 < last and @frame_of(start, :up) != first
-  Timing { start: first, end: last, waits_a_frame }
+  waits_a_frame = frames > 1 and @frame_of(start, :up) != first
+  Timing { start: at, end: at + frames, waits_a_frame }
 }
 
+// The frame with the same timecode that's nearest the start of the credits, or the later on a tie.
+pub fn CaptionClock.on_nearest_day(self, frame: Int) -> Int {
+  claim (result - frame) % @rate.day() == 0
+  claim -@rate.day() < 2 * result <= @rate.day()
+
+  half = @rate.day() / 2
+  half - (half - frame).floor_mod(@rate.day())
+}
+
+// How many frames after the start of the credits a time is, on the day that it's written for.
 pub fn CaptionClock.frame_of(self, time: Written, rounding: Rounding) -> Int {
+  // It's rounded just once, so it's less than a frame from the time itself.
+  spec late_by = result * @rate.second_ms() - exactly(self, time)
+  claim if rounding is :up { late_by >= 0 } else { late_by <= 0 }
+  claim late_by.abs() < @rate.second_ms()
+
   match time {
     :frames(frame) => frame - @origin
-    :ms(ms) => @mark_frame - @origin + @rate.frames_in(ms - @mark_ms, rounding)
+    :ms(ms) => @mark_frame - @origin + @rate.frames_in(@since_mark(ms), rounding)
   }
+}
+
+// The captions' clock may pass a midnight of its own. Its day is real time too, and so at 23.976
+// fps it's 86 seconds shorter than a day of timecode.
+fn CaptionClock.since_mark(self, ms: Int) -> Int {
+  ms - @mark_ms + if @mark_ms - ms > day_ms / 2 { day_ms } else { 0 }
 }
 
 // How long after the start of the credits a time is, with no rounding. The unit is so small that a
@@ -48,7 +80,10 @@ spec fn exactly(clock: CaptionClock, time: Written) -> Int {
   (frame, millisecond) = (clock.rate.second_ms(), clock.rate.nominal)
   match time {
     :frames(count) => (count - clock.origin) * frame
-    :ms(ms) => (clock.mark_frame - clock.origin) * frame + (ms - clock.mark_ms) * millisecond
+    :ms(ms) => {
+      reading = if ms < clock.mark_ms - 43_200_000 { ms + 86_400_000 } else { ms }
+      (clock.mark_frame - clock.origin) * frame + (reading - clock.mark_ms) * millisecond
+    }
   }
 }
 
@@ -65,6 +100,7 @@ pub proof fn has_its_frames_on_any_day(
   spec day = clock.rate.day()
   spec comes = clock.frame_of(start, :down)
   spec length = (clock.frame_of(end, :up) - comes).floor_mod(day)
+
   require -day < clock.frame_of(end, :up) - comes < day and length < day / 2
   require 0 <= frame < day / 2 and comes + days * day <= frame < comes + days * day + length
 

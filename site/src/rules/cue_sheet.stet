@@ -66,7 +66,15 @@ fn type_of(plan: Plan, cue: Cue) -> Text {
 }
 
 // When one person's name can be read.
-pub data NameRow { number: Int, name: Text, credit: Text, cue: Int, in_time: Text, frames: Int }
+pub data NameRow {
+  number: Int,
+  name: Text,
+  credit: Text,
+  cue: Int,
+  start: Int,
+  in_time: Text,
+  frames: Int,
+}
 
 pub NameRow is Fields
 
@@ -83,6 +91,7 @@ pub fn name_rows(plan: Plan) -> List<NameRow> {
       name: credit.name,
       credit: [credit.heading, credit.role].filter(it => not it.is_empty()).join(" · "),
       cue: showing.cue + 1,
+      start: showing.span.start,
       in_time: plan.job.timecode(showing.span.start),
       frames: showing.span.frames(),
     }

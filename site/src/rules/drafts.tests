@@ -77,7 +77,7 @@ fn time_of(ms: Int, notation: Notation, rate: Rate) -> Time {
   match notation {
     :seconds => Time { typed: "{ms / 1000}.{(ms % 1000).zero_pad(3)}", down, up }
     :clock => Time { typed: "{clock},{(ms % 1000).zero_pad(3)}", down, up }
-    :timecode => Time { typed: rate.timecode_text(down), down, up: down }
+    :timecode => Time { typed: rate.length_timecode(down), down, up: down }
     :frames => Time { typed: "{down}f", down, up: down }
   }
 }
@@ -157,7 +157,7 @@ fn Draft.start_time(self) -> Time { time_of(@start_ms(), @start.1, @rate) }
 // A time as it's typed by someone whose timecode begins again at midnight.
 fn Draft.wrapped(self, time: Time) -> Text {
   day = frames_in_day(@rate)
-  if time.down < day { time.typed } else { @rate.timecode_text(time.down - day) }
+  if time.down < day { time.typed } else { @rate.length_timecode(time.down - day) }
 }
 
 fn Draft.slot_time(self) -> Time { time_of(@slot.0 * 50, @slot.1, @rate) }

@@ -78,7 +78,7 @@ pub fn Project.add_caption(edit self, start: Int, end: Int, clock: CaptionClock?
 
 fn TypedCaption.starts_after(self, frame: Int, clock: CaptionClock) -> Bool {
   start = typed_time.parse(@start, clock.rate) else return false
-  clock.origin + clock.frame_of(start, :down) > frame
+  clock.origin + clock.on_nearest_day(clock.frame_of(start, :down)) > frame
 }
 
 pub fn Project.change_caption(edit self, id: Int, make_change: fn(edit TypedCaption)) {

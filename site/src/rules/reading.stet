@@ -13,7 +13,15 @@ import ./typed_time
 const caption_line_length = 42
 
 // A block or a caption is known by its id.
-pub type Place = slot | start | minimum | speed | caption_time | caption_timecode | block(Int) | caption(Int)
+pub type Place =
+  | slot
+  | start
+  | minimum
+  | speed
+  | caption_time
+  | caption_timecode
+  | block(Int)
+  | caption(Int)
 
 pub data Mistake { place: Place, message: Text }
 
@@ -65,7 +73,12 @@ spec fn typed_clock(project: Project) -> CaptionClock? {
   rate = project.rate
   some(:ms(mark_ms)) = typed_time.parse(project.caption_time, rate) else return none
   mark_frame = try typed_time.read_whole_frames(project.caption_timecode, rate)
-  CaptionClock { rate, origin: try typed_time.read(project.start, rate, :down), mark_ms, mark_frame }
+  CaptionClock {
+    rate,
+    origin: try typed_time.read(project.start, rate, :down),
+    mark_ms,
+    mark_frame,
+  }
 }
 
 spec fn typed_timing(typed: TypedCaption, clock: CaptionClock) -> Timing? {

@@ -91,9 +91,20 @@ pub proof fn timecode_names_its_frame(rate: Rate, frame: Int) {
   claim rate.frame_at(rate.timecode(frame)) == some(frame)
 }
 
-// A frame's timecode as it's written, with a semicolon if it's drop-frame.
-pub fn Rate.timecode_text(self, frame: Int) -> Text {
-  code = @timecode(frame)
+// The timecode of a frame of the programme, which begins again at midnight.
+pub fn Rate.time_of_day(self, frame: Int) -> Timecode {
+  claim result.hours < 24 and @frame_at(result) == some(frame.floor_mod(@day()))
+
+  @timecode(frame.floor_mod(@day()))
+}
+
+pub fn Rate.timecode_text(self, frame: Int) -> Text { @written(@time_of_day(frame)) }
+
+// A length isn't a time of day, so its hours go on past 24.
+pub fn Rate.length_timecode(self, frames: Int) -> Text { @written(@timecode(frames)) }
+
+// It has a semicolon if it's drop-frame.
+fn Rate.written(self, code: Timecode) -> Text {
   clock = "{code.hours.zero_pad(2)}:{code.minutes.zero_pad(2)}:{code.seconds.zero_pad(2)}"
   "{clock}{if @dropped > 0 { ";" } else { ":" }}{code.frames.zero_pad(2)}"
 }

@@ -11,6 +11,12 @@ test "drop-frame timecode skips two numbers each minute, but not each tenth minu
   expect Rate.fps_59_94.timecode_text(3600) == "00:01:00;04"
 }
 
+test "timecode begins again at midnight, but a length doesn't" {
+  expect Rate.fps_29_97.timecode_text(2_589_407) == "23:59:59;29"
+  expect Rate.fps_29_97.timecode_text(2_589_408) == "00:00:00;00"
+  expect Rate.fps_25.length_timecode(2_250_000) == "25:00:00:00"
+}
+
 test "an NTSC second is a little less than its nominal frames" {
   expect Rate.fps_29_97.frames_in(45_000, :down) == 1348
   expect Rate.fps_29_97.frames_in(45_000, :up) == 1349

@@ -28,7 +28,8 @@ test "a timecode that no frame has is refused" {
 
 test "a written timecode reads back" (rate: Rate, count: u32) {
   frame = Int(count) % 8_000_000
-  expect read(rate.timecode_text(frame), rate, :up) == frame
+  expect read(rate.length_timecode(frame), rate, :up) == frame
+  expect read(rate.timecode_text(frame), rate, :up) == frame % rate.day()
 }
 
 test "no text makes it panic" (text: Text, rate: Rate) {

@@ -31,7 +31,7 @@ pub view Refusal() {
 view TooShort(attempt: Attempt) {
   live job = attempt.job
   live extra = attempt.chosen.extra
-  live longer_slot = @job.rate.timecode_text(@job.slot + @extra)
+  live longer_slot = @job.rate.length_timecode(@job.slot + @extra)
 
   fn lengthen() {
     slot = @longer_slot

@@ -81,7 +81,8 @@ view NameTable(plan: Plan) {
     column("name", "Name"),
     column("credit", "Credit", cell_class: "wrap"),
     column("cue", "Cue"),
-    column("in_time", "Readable from", cell_class: "timecode"),
+    // The timecodes wouldn't sort in order across midnight.
+    column("start", "Readable from", cell_class: "timecode", also_shows: ["in_time"]),
     column("frames", "For"),
   ]
   live table = data_table.table(@rows, row => "{row.number}", @columns)
@@ -97,6 +98,7 @@ view NameTable(plan: Plan) {
     view cell(row, field) {
       match field {
         "name" => <button class="link" on.click={show_credit(row.number - 1)}>{row.name}</button>
+        "start" => "{row.in_time}"
         "frames" => "{plan.job.rate.length_text(row.frames)}"
         else => "{@table.cell_text(row, field)}"
       }

@@ -68,3 +68,9 @@ test "the playhead stays in a slot that's shortened, and stops if the fit is los
   test_tabs.wait(100ms)
   expect tab.is_disabled("Play")
 }
+
+test "a slot of over a day is offered whole, and isn't wrapped as a time of day is" {
+  tab = open_with(Project { ..twenty_names("3"), minimum: "25:00:00", columns: 2 })
+  tab.click("Make the slot 25:00:00:00")
+  expect names_on_screen(tab).size == 20
+}
