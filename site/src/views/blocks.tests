@@ -166,3 +166,52 @@ test "each pasted line is one person's, in any kind of block" {
   tab.click("Time per name")
   expect tab.texts(css(".reports td .link")) == ["Ann Lee", "Bo Day", "Cy Roe"]
 }
+
+fn open_block(kind: Kind, names: Str) -> BrowserTab {
+  open_with(Project { blocks: [Block { id: 1, kind, heading: "Stars", names }] })
+}
+
+fn credited(tab: BrowserTab) -> List<Text> {
+  tab.click("Time per name")
+  tab.texts(css(".reports td .link"))
+}
+
+// Whether the fit is stopped with a message that has these words, and leads to the block.
+fn is_stopped_by(tab: BrowserTab, words: [Str]) -> Bool {
+  if tab.count(css(".picture, .reports")) > 0 or tab.is_enabled("Export cue sheet") { return false }
+  tab.click("Settings")
+  tab.click("Show me")
+  tab.is_focused(css("#names-1")) and words.all(it => tab.has_text(css(".refusal"), it))
+}
+
+test "two cells on a single card's line stop the fit, until each has a line" {
+  (line, quoted) =
+    each(("Ann Lee\tBo Wu", "“Ann Lee Bo Wu”"), ("Ann Lee | Bo Wu", "“Ann Lee | Bo Wu”"))
+  tab = open_block(:solo, line)
+  expect is_stopped_by(tab, [quoted, "Put each name on a line of its own"])
+  tab.type("Name", "Ann Lee\nBo Wu")
+  expect credited(tab) == ["Ann Lee", "Bo Wu"] and tab.count(css(".cue")) == 2
+}
+
+test "an empty cell after a single card's name is no doubt" {
+  expect credited(open_block(:solo, "Ann Lee\t")) == ["Ann Lee"]
+}
+
+const pasted_rows = "Nurse\tAnn Lee\n\tDi Ng\nCook\tEd Poe\t"
+
+test "a list's rows may have empty cells" {
+  expect credited(open_block(:cast, pasted_rows)) == ["Ann Lee", "Di Ng", "Ed Poe"]
+  expect credited(open_block(:cast, "Ann Lee\t\nBo Wu\t")) == ["Ann Lee", "Bo Wu"]
+}
+
+test "a third cell in a list stops the fit" {
+  tab = open_block(:cast, "{pasted_rows}\nTwins\tBo Wu\tCy Wu")
+  expect is_stopped_by(tab, ["“Twins Bo Wu Cy Wu”", "Put each person on a line of their own"])
+}
+
+test "a role with an empty cell after it stops the fit, and isn't credited as a person" {
+  tab = open_block(:cast, "{pasted_rows}\nGuard\t")
+  expect is_stopped_by(tab, ["“Guard ”", "take the tab out"])
+  tab.type("Names", "{pasted_rows}\nGuard |")
+  expect credited(tab).size == 3 and tab.is_visible("“Guard” has no name yet, so it's left out.")
+}
