@@ -1,5 +1,5 @@
 import ./drafts { Draft, MeantCaption }
-import ./job { Caption }
+import ./job { Caption, Kind }
 import ./project { Block, TypedCaption }
 import ./reading { Place }
 
@@ -222,4 +222,64 @@ test "what's quoted as too wide is too wide with no other line" (sizes: List<(Le
   expect message_for(with_names("{role} | {name}")) is not none
   expect message.contains("too wide for the picture")
     == lines.any(it => it.0 == role and it.1 == name)
+}
+
+table Cell | text: Str {
+  empty    | ""
+  space    | " "
+  word     | "Ann"
+  padded   | " Bo Wu "
+}
+
+table Divider | text: Str {
+  tab         | "\t"
+  bar         | "|"
+}
+
+type MoreCells = List<(Divider, Cell)> where it.size <= 3
+
+data Row { first: Cell, more: MoreCells }
+
+type Rows = List<Row> where it.size <= 3
+
+fn Row.line(self) -> Text {
+  @first.text + @more.map(it => it.0.text + it.1.text).join("")
+}
+
+// The positions of the cells that are filled.
+fn Row.filled(self) -> List<Int> {
+  var found = List<Int>()
+  for i, cell in [@first] + @more.map(it => it.1) {
+    if cell is :word | :padded { found.push(i) }
+  }
+
+  found
+}
+
+// If there's a bar, the role is before it and the name after it.
+fn Row.has_both(self) -> Bool {
+  bar = @more.find_where(it => it.0 is :bar) else return @filled().size >= 2
+  @filled().any(at => at <= bar) and @filled().any(at => at > bar)
+}
+
+test "a block stops the fit just when a line is in doubt, and quotes it" (kind: Kind, rows: Rows) {
+  doubtful = rows.filter(row => {
+    may_be_role = row.filled() == [0] and row.more.first()?.0 == :tab
+    match kind {
+      :solo => row.filled().size > 1
+      else => row.filled().size > 2 or (may_be_role and rows.any(it => it.has_both()))
+    }
+  })
+
+  // Another block's roles have no bearing on this one.
+  other = Block { id: 1, kind: :cast, names: "Nurse\tDi Ng" }
+  block = Block { id: 2, kind, names: rows.map(row => row.line()).join("\n") }
+  outcome = of(Project { blocks: [other, block] })
+  if doubtful.first() is some(row) {
+    expect outcome is :mistaken(mistake)
+      and mistake.place == :block(2)
+      and mistake.message.contains("“{row.line()}”")
+  } else {
+    expect outcome is :fitted(_, _)
+  }
 }

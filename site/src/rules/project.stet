@@ -126,6 +126,33 @@ pub fn Block.unfilled_roles(self) -> List<Text> {
 
 fn Block.entries(self) -> List<(Text, Text)> { lines_in(@names).map(line => entry_on(line, @kind)) }
 
+// Whether each line can be read without a guess at who it stands for.
+pub spec fn is_beyond_doubt(block: Block) -> Bool {
+  lines = lines_in(block.names)
+  every line in lines {
+    if block.kind is :solo {
+      filled_cells(line) <= 1
+    } else {
+      filled_cells(line) <= 2 and not (ends_at_first_tab(line) and lines.any(has_role_and_name))
+    }
+  }
+}
+
+fn filled_cells(line: Str) -> Int {
+  unicode.split_where(line, c => c is '\t' | '|').count(cell => not cell.is_blank())
+}
+
+// Whether only the first cell is filled, and a tab follows it.
+fn ends_at_first_tab(line: Str) -> Bool {
+  (first, some(rest)) = line.cut('\t') else return false
+  not first.is_blank() and not first.has('|') and filled_cells(rest) == 0
+}
+
+fn has_role_and_name(line: Str) -> Bool {
+  (role, name) = role_and_name(line)
+  filled_cells(role) > 0 and filled_cells(name) > 0
+}
+
 // Text that's pasted from a slide or a word processor has line breaks of its own.
 pub fn lines_in(text: Str) -> List<Str> {
   text.lines().flat_map(line => unicode.split_where(line, is_line_break))

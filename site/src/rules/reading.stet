@@ -5,7 +5,7 @@ import ./job {
   Caption, Frames, Job, Speed, arrival, depth_on_arrival, is_deep_enough, lines_met, shown_lines,
   stacked_lines,
 }
-import ./project { Project, TypedCaption, lines_in, typed_credits }
+import ./project { Project, TypedCaption, is_beyond_doubt, lines_in, typed_credits }
 import ./screen { CaptionLines, Edge }
 import ./timecode { Rate }
 import ./typed_time
@@ -52,12 +52,14 @@ pub fn job_of(project: Project) -> Job {
   }
 }
 
-// The job has every name that was typed, in order, every caption that isn't over before the credits
-// start by the typed clock, and the typed settings, with each time rounded the safe way.
+// The job has every name that was typed, in order and with no guess, every caption that isn't over
+// before the credits start by the typed clock, and the typed settings, with each time rounded the
+// safe way.
 pub spec fn is_as_typed(job: Job, project: Project) -> Bool {
   rate = project.rate
   clock = typed_clock(project) else return false
   job.credits == typed_credits(project.blocks)
+    and (every block in project.blocks { is_beyond_doubt(block) })
     and (every typed in project.captions { typed_timing(typed, clock) is not none })
     and job.captions == typed_captions(project, clock).filter(caption => caption.end > 0)
     and job.rate == rate
