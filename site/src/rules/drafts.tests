@@ -35,10 +35,14 @@ data DraftBlock { kind: Kind, heading: Heading, lines: Lines, crowd: Crowd }
 // Each line as it's typed, with the role and the name that it stands for.
 fn DraftBlock.rows(self) -> List<(Text, Text, Text)> {
   var rows = List<(Text, Text, Text)>()
+
+  // Among roles, a name with a tab after it could be a role, and would stop the fit.
+  has_roles = @kind != :solo and @lines.any(line => line is :barred(_) | :tabbed(_))
+  padding = if has_roles { " " } else { "\t" }
   for i, line in @lines {
     role = "Role {i}"
     rows.push(match line {
-      :padded(name) => (" {name.text.replace(" ", "  ")}\t", "", name.text)
+      :padded(name) => (" {name.text.replace(" ", "  ")}{padding}", "", name.text)
       :barred(name) if @kind != :solo => ("{role} | {name.text}", role, name.text)
       :tabbed(name) if @kind != :solo => ("{role}\t{name.text}\t", role, name.text)
       :alone(name) | :barred(name) | :tabbed(name) => (name.text, "", name.text)

@@ -18,7 +18,7 @@ fn mistake_in(project: Project) -> Place? {
 }
 
 test "a line has a name, or a role and a name" {
-  project = with_names("Nurse |  Ann   Lee\r\n\n Bo \nCook\tCy\t\nDi\t\nGuard |\n | Ed")
+  project = with_names("Nurse |  Ann   Lee\r\n\n Bo \nCook\tCy\t\n\tDi\t\nGuard |\n | Ed")
   credits = job_from(project).credits
   expect credits.map(credit => "{credit.role}/{credit.name}")
     == ["Nurse/Ann Lee", "/Bo", "Cook/Cy", "/Di", "/Ed"]

@@ -126,6 +126,33 @@ pub fn Block.unfilled_roles(self) -> List<Text> {
 
 fn Block.entries(self) -> List<(Text, Text)> { lines_in(@names).map(line => entry_on(line, @kind)) }
 
+// Why it would take a guess to read a line, and how to mend it.
+pub table Doubt | advice: Str {
+  second_name   | "has more than one cell, and a single card is one person's. Put each name on a line of its own, and a role in the heading."
+  third_cell    | "has more than a role and a name. Put each person on a line of their own, as Role | Name."
+  role_or_name  | "could be a role or a name. If it's a role, type its name after the tab, or put | for the tab to leave it out. If it's a name, take the tab out."
+}
+
+// The first line that's in doubt.
+pub fn Block.doubt(self) -> (Text, Doubt)? {
+  claim (result is none) == is_beyond_doubt(self)
+
+  lines = lines_in(@names)
+  has_roles = lines.any(has_role_and_name)
+  for line in lines {
+    cells = filled_cells(line)
+    if @kind is :solo {
+      if cells > 1 { return (line, :second_name) }
+    } else if cells > 2 {
+      return (line, :third_cell)
+    } else if has_roles and ends_at_first_tab(line) {
+      return (line, :role_or_name)
+    }
+  }
+
+  none
+}
+
 // Whether each line can be read without a guess at who it stands for.
 pub spec fn is_beyond_doubt(block: Block) -> Bool {
   lines = lines_in(block.names)

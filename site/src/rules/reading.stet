@@ -2,8 +2,8 @@
 import unicode/wrapping
 import ./caption_clock { CaptionClock, Timing }
 import ./job {
-  Caption, Frames, Job, Speed, arrival, depth_on_arrival, is_deep_enough, lines_met, shown_lines,
-  stacked_lines,
+  Caption, Credit, Frames, Job, Speed, arrival, depth_on_arrival, is_deep_enough, lines_met,
+  shown_lines, stacked_lines,
 }
 import ./project { Project, TypedCaption, is_beyond_doubt, lines_in, typed_credits }
 import ./screen { CaptionLines, Edge }
@@ -40,7 +40,7 @@ pub fn job_of(project: Project) -> Job {
   captions = captions_of(project, clock)
   slot = slot_of(project)
   Job {
-    credits: project.credits(),
+    credits: credits_of(project),
     rate: project.rate,
     origin: clock.origin,
     slot,
@@ -101,6 +101,18 @@ spec fn typed_caption(typed: TypedCaption, clock: CaptionClock) -> Caption {
     lines: lines_of(typed.text),
     waits_a_frame: timing.waits_a_frame,
   }
+}
+
+fn credits_of(project: Project) -> List<Credit> {
+  claim if succeeds { result == typed_credits(project.blocks) }
+  claim succeeds == every block in project.blocks { is_beyond_doubt(block) }
+
+  for block in project.blocks {
+    (line, doubt) = block.doubt() else continue
+    fail Mistake { place: :block(block.id), message: "“{line}” {doubt.advice}" }
+  }
+
+  project.credits()
 }
 
 pub fn origin_of(project: Project) -> Int {
