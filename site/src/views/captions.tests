@@ -145,3 +145,77 @@ test "a caption that's added after midnight has that day's timecode, and comes l
   expect [1, 2, 3].map(n => "{tab.value("Caption {n} in")} {tab.value("Caption {n} out")}")
     == ["23:59:52:00 23:59:53:00", "23:59:59:00 00:00:01:00", "00:00:05:00 00:00:07:00"]
 }
+
+const must_choose = "The caption at 00:01.000 isn't placed at an edge. Move it to one in its file, and choose Top or Bottom for it here."
+
+fn import_placed(tab: BrowserTab, setting: Str, code: Str = "") {
+  is_vtt = setting.starts_with("line:") or setting.starts_with("region:")
+  opening = if is_vtt { "WEBVTT\n" } else { "1" }
+  drop(tab, "placed.txt", "{opening}\n00:01.000 --> 00:04.000 {setting}\n{code}Goodnight.\n")
+}
+
+fn asks_for_edge(tab: BrowserTab) -> Bool {
+  tab.count(css(".picture, .reports")) == 0
+    and tab.is_disabled("Export cue sheet")
+    and tab.is_visible(must_choose)
+}
+
+test "a caption from mid-screen stops the fit until it's given an edge" {
+  tab = open_with(fourteen_roles())
+  import_placed(tab, "line:45%")
+  expect asks_for_edge(tab) and tab.is_visible("Imported 1 caption. 1 plays during the credits.")
+  tab.reload()
+  expect asks_for_edge(tab)
+  choose(tab, "Save the project to a file")
+  choose(tab, "Start a new project")
+  drop(tab, "saved.json", tab.downloads()[0].body)
+  expect asks_for_edge(tab)
+  tab.click("Show me")
+  expect tab.is_focused("Caption 1 in") and tab.value("Caption 1 position") == ""
+  tab.type("Caption 1 position", "Top")
+  for frame in ["25", "99"] {
+    tab.type("Playhead", frame)
+    expect tab.attribute(css(".reserved"), "y") == "54"
+
+    // The first name is the highest text, and its top is 47 pixels above its baseline.
+    expect (tab.attribute(css(".picture .style-name:not(.style-name ~ *)"), "y")?.to_int() else 0)
+        - 47
+      >= 222
+  }
+
+  tab.click("Undo")
+  expect asks_for_edge(tab) and tab.value("Caption 1 position") == ""
+  tab.type("Caption 1 position", "Bottom")
+  expect has_frames(tab, 25, 99)
+}
+
+test "a caption from mid-screen needs no edge if it's over before the credits" {
+  tab = open_with(Project { ..fourteen_roles(), start: "00:01:00:00" })
+  import_placed(tab, "line:45%")
+  expect tab.is_enabled("Export cue sheet")
+  tab.click("Captions")
+  expect tab.texts(css(".remark")) == ["This is over before the credits start."]
+  tab.type("is timecode", "00:01:00:00")
+  expect asks_for_edge(tab)
+}
+
+test "a caption that's placed by a region, coordinates or a code for mid-screen stops the fit" {
+  (setting, code) = each(
+    ("region:up", ""),
+    ("X1:100 X2:600 Y1:50 Y2:100", ""),
+    ("", `{\an5}`),
+    ("", `{\pos(960,540)}`),
+  )
+
+  tab = open_with(fourteen_roles())
+  import_placed(tab, setting, code: code)
+  expect asks_for_edge(tab)
+}
+
+test "a caption that's within a quarter of an edge is at that edge" {
+  (setting, top) = each(("line:25%", "54"), ("line:75%", "858"), ("line:-1", "858"))
+  tab = open_with(fourteen_roles())
+  import_placed(tab, setting)
+  tab.type("Playhead", "25")
+  expect tab.attribute(css(".reserved"), "y") == top
+}
