@@ -227,7 +227,7 @@ pub fn Draft.project(self) -> Project {
       start: start.typed,
       end: end.typed,
       text: "Some words\n".repeat(caption.lines),
-      edge: caption.edge,
+      position: if caption.edge is :top { :top } else { :bottom },
     })
   }
 
@@ -281,6 +281,10 @@ pub fn Draft.minimum_frames(self) -> Int { @minimum_time().up }
 
 // A caption touches the frames from `start` up to `end`, counted from the start of the credits.
 pub data MeantCaption { start: Int, first_shown: Int, end: Int, edge: Edge, lines: Int }
+
+pub fn Draft.is_over(self, caption: Size) -> Bool {
+  @timed_captions()[caption].2.up <= @start_time().down
+}
 
 // The captions that reach the credits.
 pub fn Draft.meant_captions(self) -> List<MeantCaption> {

@@ -63,7 +63,7 @@ test "captions that are up together are stacked, but not those that only meet" {
   first = TypedCaption { id: 1, start: "1", end: "2.5", text: "One\nTwo" }
   second = TypedCaption { id: 2, start: "2.5", end: "4", text: "Three\nFour" }
   early = TypedCaption { ..second, start: "2" }
-  for (next, lines) in [(second, 2), (early, 4), (TypedCaption { ..early, edge: :top }, 2)] {
+  for (next, lines) in [(second, 2), (early, 4), (TypedCaption { ..early, position: :top }, 2)] {
     expect job_from(Project { ..with_names("Ann"), captions: [next, first] }).caption_lines == lines
   }
 
@@ -138,6 +138,25 @@ test "the job has every name, caption and setting that was typed" (draft: Draft)
     edge: it.edge,
     lines: it.lines.size,
   })
+}
+
+test "a caption with no edge stops the fit, unless it's over" (draft: Draft, which: u8) {
+  var project = draft.project()
+  if project.captions.is_empty() { return }
+  (at, before) = (Int(which) % project.captions.size, of(project))
+  project.captions[at].position = :elsewhere
+  if draft.is_over(at) {
+    expect of(project) == before
+  } else {
+    expect mistake_in(project) == :caption(project.captions[at].id)
+  }
+}
+
+test "too many lines are blamed on their own caption, whatever is over before it" {
+  over = TypedCaption { id: 1, start: "0", end: "1" }
+  tall = TypedCaption { id: 2, start: "3", end: "4", text: "1\n2\n3\n4\n5" }
+  expect mistake_in(Project { ..with_names("Ann"), start: "2", captions: [over, tall] })
+    == :caption(2)
 }
 
 test "a project is fitted, or is told of a slot that fits where a frame less doesn't" (

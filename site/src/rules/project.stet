@@ -13,15 +13,26 @@ import ./typeset { Columns }
 // `names` has a line for each person, who may have a role before a bar or a tab.
 pub data Block is Json { key id: Int, kind: Kind, heading: Text = "", names: Text = "" }
 
+// A caption is `elsewhere` if its file didn't place it at an edge, until one is chosen.
+pub table Position | label: Str | edge: Edge? {
+  elsewhere        | "Choose…"  | none
+  bottom           | "Bottom"   | :bottom
+  top              | "Top"      | :top
+}
+
+pub Position is Json
+
 // A timecode or a count of frames is the programme's, as the project's `start` is. Seconds or a
 // clock are on the captions' own clock.
-pub data TypedCaption is Json {
+pub data TypedCaption {
   key id: Int,
   start: Text,
   end: Text,
   text: Text = "",
-  edge: Edge = :bottom,
+  position: Position = :bottom,
 }
+
+pub TypedCaption is Json { position as "edge" }
 
 // `blocks` has no default, so that some other JSON file can't be mistaken for an empty project.
 pub data Project is Json {

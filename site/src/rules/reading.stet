@@ -46,8 +46,8 @@ pub fn job_of(project: Project) -> Job {
     slot,
     minimum: minimum_of(project),
     speed: speed_of(project),
-    captions: captions.filter(caption => caption.end > 0),
-    caption_lines: lines_to_reserve(project, captions, slot),
+    captions,
+    caption_lines: lines_to_reserve(project, clock, captions, slot),
     departments_share: project.departments_share,
   }
 }
@@ -60,8 +60,8 @@ pub spec fn is_as_typed(job: Job, project: Project) -> Bool {
   clock = typed_clock(project) else return false
   job.credits == typed_credits(project.blocks)
     and (every block in project.blocks { is_beyond_doubt(block) })
-    and (every typed in project.captions { typed_timing(typed, clock) is not none })
-    and job.captions == typed_captions(project, clock).filter(caption => caption.end > 0)
+    and (every typed in project.captions { is_placed(typed, clock) })
+    and job.captions == typed_captions(project.captions, clock)
     and job.rate == rate
     and typed_time.read(project.start, rate, :down) == job.origin
     and typed_time.read(project.slot, rate, :down) == job.slot
@@ -88,19 +88,22 @@ spec fn typed_timing(typed: TypedCaption, clock: CaptionClock) -> Timing? {
   clock.timing(start, try typed_time.parse(typed.end, clock.rate))
 }
 
-spec fn typed_captions(project: Project, clock: CaptionClock) -> [Caption] {
-  project.captions.map(typed => typed_caption(typed, clock))
+// A caption is never just left out because its times can't be read, or because it has no edge.
+spec fn is_placed(typed: TypedCaption, clock: CaptionClock) -> Bool {
+  timing = typed_timing(typed, clock) else return false
+  timing.end <= 0 or typed.position != :elsewhere
 }
 
-spec fn typed_caption(typed: TypedCaption, clock: CaptionClock) -> Caption {
-  timing = typed_timing(typed, clock) else Timing { start: 0, end: 0, waits_a_frame: false }
-  Caption {
-    start: timing.start,
-    end: timing.end,
-    edge: typed.edge,
-    lines: lines_of(typed.text),
-    waits_a_frame: timing.waits_a_frame,
-  }
+spec fn typed_captions(all: [TypedCaption], clock: CaptionClock) -> [Caption] {
+  last = all.last() else return []
+  earlier = typed_captions(all[..all.size - 1], clock)
+  if typed_caption(last, clock) is some(caption) { earlier + [caption] } else { earlier }
+}
+
+spec fn typed_caption(typed: TypedCaption, clock: CaptionClock) -> Caption? {
+  Timing { start, end, waits_a_frame } = try typed_timing(typed, clock)
+  if end <= 0 { return none }
+  Caption { start, end, edge: try typed.position.edge, lines: lines_of(typed.text), waits_a_frame }
 }
 
 fn credits_of(project: Project) -> List<Credit> {
@@ -160,25 +163,42 @@ pub fn speed_of(project: Project) -> Speed {
 }
 
 fn captions_of(project: Project, clock: CaptionClock) -> List<Caption> {
-  claim if succeeds { result == typed_captions(project, clock) }
+  claim if succeeds { result == typed_captions(project.captions, clock) }
   claim if succeeds {
-    every typed in project.captions { typed_timing(typed, clock) is not none }
+    every typed in project.captions { is_placed(typed, clock) }
   }
 
-  project.captions.map(typed => caption_of(typed, clock))
+  var captions = List<Caption>()
+  for i, typed in project.captions {
+    invariant captions == typed_captions(project.captions[..i], clock)
+
+    if caption_of(typed, clock) is some(caption) { captions.push(caption) }
+  }
+
+  captions
 }
 
-pub fn caption_of(typed: TypedCaption, clock: CaptionClock) -> Caption {
-  claim if succeeds {
-    typed_timing(typed, clock) is not none and result == typed_caption(typed, clock)
-  }
+// This is none for a caption that's over before the credits start, which needs no edge.
+pub fn caption_of(typed: TypedCaption, clock: CaptionClock) -> Caption? {
+  claim succeeds == is_placed(typed, clock)
+  claim if succeeds { result == typed_caption(typed, clock) }
 
   Timing { start, end, waits_a_frame } = timing_of(typed, clock)
-  Caption { start, end, edge: typed.edge, lines: lines_of(typed.text), waits_a_frame }
+  if end <= 0 { return none }
+  edge = typed.position.edge else fail Mistake {
+    place: :caption(typed.id),
+    message: "The caption at {typed.start} isn't placed at an edge. Move it to one in its file, and choose Top or Bottom for it here.",
+  }
+
+  Caption { start, end, edge, lines: lines_of(typed.text), waits_a_frame }
 }
 
 fn timing_of(typed: TypedCaption, clock: CaptionClock) -> Timing {
-  claim if succeeds { typed_timing(typed, clock) == result }
+  claim if succeeds {
+    typed_timing(typed, clock) == result
+  } else {
+    typed_timing(typed, clock) is none
+  }
 
   (place, rate) = (Place.caption(typed.id), clock.rate)
   start = typed_time.parse(typed.start, rate)
@@ -217,7 +237,12 @@ fn cut_to_length(line: Str) -> List<Text> {
 
 // The caption area is as deep as the operator asked, or as the captions in the slot need. A later
 // stack that no area could hold is a mistake all the same, so that a longer slot can be offered.
-fn lines_to_reserve(project: Project, captions: [Caption], slot: Frames) -> CaptionLines {
+fn lines_to_reserve(
+  project: Project,
+  clock: CaptionClock,
+  captions: [Caption],
+  slot: Frames,
+) -> CaptionLines {
   claim if succeeds {
     result >= project.caption_lines and is_deep_enough(result, captions, slot)
   }
@@ -229,9 +254,8 @@ fn lines_to_reserve(project: Project, captions: [Caption], slot: Frames) -> Capt
     // The area is deep enough as each of the captions so far comes in.
     invariant most >= project.caption_lines and fits_on_arrival(most, captions, slot, i)
 
-    if caption.end <= 0 { continue }
     lines = CaptionLines.of(max(most, depth_on_arrival(captions, caption))) else fail Mistake {
-      place: :caption(project.captions[i].id),
+      place: :caption(project.captions.filter(it => not is_over(it, clock))[i].id),
       message: "At most {screen.most_caption_lines} lines of captions can be up at once.",
     }
 
@@ -260,10 +284,7 @@ spec fn is_ever_full(lines: Int, captions: [Caption], slot: Int) -> Bool {
 // the slot.
 spec fn fits_on_arrival(lines: Int, captions: [Caption], slot: Int, count: Int) -> Bool {
   every i, caption in captions {
-    i >= count
-      or caption.end <= 0
-      or caption.start >= slot
-      or captions.sum(other => lines_met(caption, other)) <= lines
+    i >= count or caption.start >= slot or captions.sum(other => lines_met(caption, other)) <= lines
   }
 }
 
@@ -278,7 +299,7 @@ proof fn arrivals_suffice(
   claim stacked_lines(captions, edge, frame) <= lines
 
   // The last caption to start, of those that come in at this frame, has met the whole stack.
-  spec arriving = captions.filter(it => it.edge == edge and it.end > 0 and arrival(it) == frame)
+  spec arriving = captions.filter(it => it.edge == edge and arrival(it) == frame)
   if arriving.max_by(caption => caption.start) is some(last) {
     prove every other in captions { shown_lines(other, edge, frame) == lines_met(last, other) }
     return

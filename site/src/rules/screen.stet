@@ -1,6 +1,4 @@
 // The picture's geometry, in pixels of a 1920 by 1080 frame.
-import json { Json }
-
 pub const width = 1920
 pub const height = 1080
 pub const center = width / 2
@@ -19,12 +17,7 @@ const caption_margin = 40
 
 pub type CaptionLines = Int where 1 <= it <= most_caption_lines
 
-pub table Edge | label: Str {
-  bottom       | "Bottom"
-  top          | "Top"
-}
-
-pub Edge is Json
+pub type Edge = bottom | top
 
 // A strip across the picture. It includes the row `top`, and ends just above the row `bottom`.
 pub data Band { top: Int, bottom: Int }

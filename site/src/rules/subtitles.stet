@@ -1,7 +1,6 @@
 // Reads the captions in a SubRip (.srt) or WebVTT (.vtt) file.
 import unicode
-import ./project { TypedCaption }
-import ./screen { Edge }
+import ./project { Position, TypedCaption }
 import ./typed_time
 
 const rows_in_picture = 16.0
@@ -30,7 +29,7 @@ pub fn read(file: Str, first_id: Int) -> List<TypedCaption> {
       start: start.trim(),
       end,
       text: text.map(without_markup).join("\n"),
-      edge: edge_of(words[1..], text.join("\n")),
+      position: position_of(words[1..], text.join("\n")),
     })
   }
 
@@ -74,7 +73,7 @@ fn is_number(text: Str) -> Bool { text.trim().parse_digits(10) is not none }
 
 // SubRip puts a caption at the top with a code, which may share its braces with others. WebVTT
 // counts rows down from the top or, if they're negative, up from the bottom, or gives a percentage.
-fn edge_of(settings: [Str], text: Str) -> Edge {
+fn position_of(settings: [Str], text: Str) -> Position {
   codes = text.split('{').list()[1..].flat_map(style => style.cut('}').0.split('\\').list())
   if codes.any(code => code is "an7" | "an8" | "an9" | "a5" | "a6" | "a7") { return :top }
   for setting in settings {

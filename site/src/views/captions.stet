@@ -4,9 +4,8 @@ import uploads
 import ../desk
 import ../files
 import ../player
-import ../rules/project { TypedCaption }
+import ../rules/project { Position, TypedCaption }
 import ../rules/reading
-import ../rules/screen { Edge }
 import ./fields { TypedField }
 
 const new_caption_ms = 2000
@@ -132,10 +131,14 @@ view CaptionRow(caption: TypedCaption, number: Int) {
       ></textarea>
       <select
         aria-label="Caption {number} position"
-        value={caption.edge}
-        on.change={type_in("edge", it => it.edge = value)}
+        value={caption.position}
+        on.change={type_in("position", it => it.position = value)}
       >
-        for edge in Edge.all { <option value={edge.name}>{edge.label}</option> }
+        for position in Position.all {
+          if position != :elsewhere or caption.position is :elsewhere {
+            <option value={position.name}>{position.label}</option>
+          }
+        }
       </select>
     </div>
     if remark_on(caption) is some((text, is_mistake)) {
@@ -147,11 +150,9 @@ view CaptionRow(caption: TypedCaption, number: Int) {
 // Says why a caption can't be used, or won't be seen, and whether that's a mistake.
 fn remark_on(typed: TypedCaption) -> (Text, Bool)? {
   if desk.problem_at(:caption(typed.id)) is some(message) { return (message, true) }
-  caption = reading.caption_of(typed, try desk.clock) catch mistake {
-    return (mistake.message, true)
-  }
+  found = reading.caption_of(typed, try desk.clock) catch mistake { return (mistake.message, true) }
 
-  if caption.end <= 0 { return ("This is over before the credits start.", false) }
+  caption = found else return ("This is over before the credits start.", false)
   slot = reading.slot_of(desk.project) catch _ { return none }
   if caption.start >= slot { ("This comes after the slot ends.", false) } else { none }
 }

@@ -171,7 +171,7 @@ test "a caption from mid-screen stops the fit until it's given an edge" {
   drop(tab, "saved.json", tab.downloads()[0].body)
   expect asks_for_edge(tab)
   tab.click("Show me")
-  expect tab.is_focused("Caption 1 in") and tab.value("Caption 1 position") == ""
+  expect tab.is_focused("Caption 1 in") and tab.value("Caption 1 position") == "elsewhere"
   tab.type("Caption 1 position", "Top")
   for frame in ["25", "99"] {
     tab.type("Playhead", frame)
@@ -184,7 +184,7 @@ test "a caption from mid-screen stops the fit until it's given an edge" {
   }
 
   tab.click("Undo")
-  expect asks_for_edge(tab) and tab.value("Caption 1 position") == ""
+  expect asks_for_edge(tab) and tab.value("Caption 1 position") == "elsewhere"
   tab.type("Caption 1 position", "Bottom")
   expect has_frames(tab, 25, 99)
 }
