@@ -71,24 +71,38 @@ fn is_exact_time(text: Str) -> Bool {
 
 fn is_number(text: Str) -> Bool { text.trim().parse_digits(10) is not none }
 
-// SubRip puts a caption at the top with a code, which may share its braces with others. WebVTT
-// counts rows down from the top or, if they're negative, up from the bottom, or gives a percentage.
+// SubRip places a caption with codes, which may share their braces with others, and WebVTT with its
+// settings. It's only at an edge if nothing puts it elsewhere.
 fn position_of(settings: [Str], text: Str) -> Position {
   codes = text.split('{').list()[1..].flat_map(style => style.cut('}').0.split('\\').list())
-  if codes.any(code => code is "an7" | "an8" | "an9" | "a5" | "a6" | "a7") { return :top }
-  for setting in settings {
-    place = (setting.strip_prefix("line:") else continue).cut(',').0
-    (number, height) = if place.strip_suffix("%") is some(percent) {
-      (percent, 100.0)
-    } else {
-      (place, rows_in_picture)
-    }
+  found = codes.filter_map(position_by_code) + settings.filter_map(position_by_setting)
+  if found.has(:elsewhere) { :elsewhere } else if found.has(:top) { :top } else { :bottom }
+}
 
-    down = number.to_float() else continue
-    if (if down < 0.0 { height + down } else { down }) < height / 2.0 { return :top }
+fn position_by_code(code: Str) -> Position? {
+  if code is "an7" | "an8" | "an9" | "a5" | "a6" | "a7" { return :top }
+  (name, numbers) = code.cut('(')
+  match name.trim() {
+    "an4" | "an5" | "an6" | "a9" | "a10" | "a11" => :elsewhere
+    "pos" | "move" if numbers is not none => :elsewhere
+    else => none
+  }
+}
+
+// A line counts rows down from the top or, if it's negative, up from the bottom, or is a
+// percentage.
+fn position_by_setting(setting: Str) -> Position? {
+  if setting.cut(':').0.lower_ascii() is "region" | "x1" | "x2" | "y1" | "y2" { return :elsewhere }
+  place = (try setting.strip_prefix("line:")).cut(',').0
+  (number, height) = if place.strip_suffix("%") is some(percent) {
+    (percent, 100.0)
+  } else {
+    (place, rows_in_picture)
   }
 
-  :bottom
+  line = try number.to_float()
+  down = if line < 0.0 { height + line } else { line }
+  if down <= height * 0.25 { :top } else if down < height * 0.75 { :elsewhere } else { :bottom }
 }
 
 // This takes one line, since a tag that ran on to the next would take a line out of the caption.

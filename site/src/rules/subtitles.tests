@@ -20,7 +20,7 @@ test "signs on two lines aren't taken for a tag, which would lose a line" {
   expect summary("1 --> 2\nI <3 you.\n>> I know.") == ["5 1 2 bottom I <3 you.\n>> I know."]
 }
 
-test "a WebVTT caption goes to the edge that it's nearer" {
+test "a WebVTT caption goes to the edge that it's near" {
   for setting in ["line:0", "line:10%", "line:2,start"] {
     expect position_of([setting], "") == :top
   }
