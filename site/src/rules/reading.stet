@@ -37,7 +37,8 @@ pub fn job_of(project: Project) -> Job {
   }
 
   clock = clock_of(project)
-  captions = captions_of(project, clock)
+  to_come = project.captions.filter(typed => not is_over(typed, clock))
+  captions = to_come.map(typed => caption_of(typed, clock))
   slot = slot_of(project)
   Job {
     credits: credits_of(project),
@@ -47,7 +48,7 @@ pub fn job_of(project: Project) -> Job {
     minimum: minimum_of(project),
     speed: speed_of(project),
     captions,
-    caption_lines: lines_to_reserve(project, clock, captions, slot),
+    caption_lines: lines_to_reserve(project.caption_lines, to_come, captions, slot),
     departments_share: project.departments_share,
   }
 }
@@ -58,10 +59,11 @@ pub fn job_of(project: Project) -> Job {
 pub spec fn is_as_typed(job: Job, project: Project) -> Bool {
   rate = project.rate
   clock = typed_clock(project) else return false
+  to_come = project.captions.filter(typed => not is_over(typed, clock))
   job.credits == typed_credits(project.blocks)
     and (every block in project.blocks { is_beyond_doubt(block) })
-    and (every typed in project.captions { is_placed(typed, clock) })
-    and job.captions == typed_captions(project.captions, clock)
+    and job.captions.size == to_come.size
+    and (every i, caption in job.captions { is_caption_as_typed(caption, to_come[i], clock) })
     and job.rate == rate
     and typed_time.read(project.start, rate, :down) == job.origin
     and typed_time.read(project.slot, rate, :down) == job.slot
@@ -88,22 +90,11 @@ spec fn typed_timing(typed: TypedCaption, clock: CaptionClock) -> Timing? {
   clock.timing(start, try typed_time.parse(typed.end, clock.rate))
 }
 
-// A caption is never just left out because its times can't be read, or because it has no edge.
-spec fn is_placed(typed: TypedCaption, clock: CaptionClock) -> Bool {
-  timing = typed_timing(typed, clock) else return false
-  timing.end <= 0 or typed.position != :elsewhere
-}
-
-spec fn typed_captions(all: [TypedCaption], clock: CaptionClock) -> [Caption] {
-  last = all.last() else return []
-  earlier = typed_captions(all[..all.size - 1], clock)
-  if typed_caption(last, clock) is some(caption) { earlier + [caption] } else { earlier }
-}
-
-spec fn typed_caption(typed: TypedCaption, clock: CaptionClock) -> Caption? {
-  Timing { start, end, waits_a_frame } = try typed_timing(typed, clock)
-  if end <= 0 { return none }
-  Caption { start, end, edge: try typed.position.edge, lines: lines_of(typed.text), waits_a_frame }
+spec fn is_caption_as_typed(caption: Caption, typed: TypedCaption, clock: CaptionClock) -> Bool {
+  Caption { start, end, waits_a_frame, .. } = caption
+  typed_timing(typed, clock) == Timing { start, end, waits_a_frame }
+    and typed.position.edge == caption.edge
+    and caption.lines == lines_of(typed.text)
 }
 
 fn credits_of(project: Project) -> List<Credit> {
@@ -162,29 +153,10 @@ pub fn speed_of(project: Project) -> Speed {
   fail Mistake { place: :speed, message: "The reading speed is a whole number from 1 to 9999." }
 }
 
-fn captions_of(project: Project, clock: CaptionClock) -> List<Caption> {
-  claim if succeeds { result == typed_captions(project.captions, clock) }
-  claim if succeeds {
-    every typed in project.captions { is_placed(typed, clock) }
-  }
-
-  var captions = List<Caption>()
-  for i, typed in project.captions {
-    invariant captions == typed_captions(project.captions[..i], clock)
-
-    if caption_of(typed, clock) is some(caption) { captions.push(caption) }
-  }
-
-  captions
-}
-
-// This is none for a caption that's over before the credits start, which needs no edge.
-pub fn caption_of(typed: TypedCaption, clock: CaptionClock) -> Caption? {
-  claim succeeds == is_placed(typed, clock)
-  claim if succeeds { result == typed_caption(typed, clock) }
+pub fn caption_of(typed: TypedCaption, clock: CaptionClock) -> Caption {
+  claim if succeeds { is_caption_as_typed(result, typed, clock) }
 
   Timing { start, end, waits_a_frame } = timing_of(typed, clock)
-  if end <= 0 { return none }
   edge = typed.position.edge else fail Mistake {
     place: :caption(typed.id),
     message: "The caption at {typed.start} isn't placed at an edge. Move it to one in its file, and choose Top or Bottom for it here.",
@@ -238,24 +210,22 @@ fn cut_to_length(line: Str) -> List<Text> {
 // The caption area is as deep as the operator asked, or as the captions in the slot need. A later
 // stack that no area could hold is a mistake all the same, so that a longer slot can be offered.
 fn lines_to_reserve(
-  project: Project,
-  clock: CaptionClock,
+  asked: CaptionLines,
+  typed: [TypedCaption],
   captions: [Caption],
   slot: Frames,
 ) -> CaptionLines {
-  claim if succeeds {
-    result >= project.caption_lines and is_deep_enough(result, captions, slot)
-  }
+  claim if succeeds { result >= asked and is_deep_enough(result, captions, slot) }
 
-  claim if succeeds and result > project.caption_lines { is_ever_full(result, captions, slot) }
+  claim if succeeds and result > asked { is_ever_full(result, captions, slot) }
 
-  var most = project.caption_lines
+  var most = asked
   for i, caption in captions {
     // The area is deep enough as each of the captions so far comes in.
-    invariant most >= project.caption_lines and fits_on_arrival(most, captions, slot, i)
+    invariant most >= asked and fits_on_arrival(most, captions, slot, i)
 
     lines = CaptionLines.of(max(most, depth_on_arrival(captions, caption))) else fail Mistake {
-      place: :caption(project.captions.filter(it => not is_over(it, clock))[i].id),
+      place: :caption(typed[i].id),
       message: "At most {screen.most_caption_lines} lines of captions can be up at once.",
     }
 
@@ -309,8 +279,11 @@ proof fn arrivals_suffice(
   if frame > 0 { arrivals_suffice(lines, captions, slot, edge, frame - 1) }
 }
 
-// A caption that's over before the credits start has no bearing on them.
+// A caption that's over before the credits start has no bearing on them, and needs no edge.
 pub fn is_over(typed: TypedCaption, clock: CaptionClock) -> Bool {
+  // One whose times can't be read is never just left out.
+  claim result == (typed_timing(typed, clock) is some(found) and found.end <= 0)
+
   timing = timing_of(typed, clock) catch _ { return false }
   timing.end <= 0
 }

@@ -150,9 +150,9 @@ view CaptionRow(caption: TypedCaption, number: Int) {
 // Says why a caption can't be used, or won't be seen, and whether that's a mistake.
 fn remark_on(typed: TypedCaption) -> (Text, Bool)? {
   if desk.problem_at(:caption(typed.id)) is some(message) { return (message, true) }
-  found = reading.caption_of(typed, try desk.clock) catch mistake { return (mistake.message, true) }
-
-  caption = found else return ("This is over before the credits start.", false)
+  clock = try desk.clock
+  if reading.is_over(typed, clock) { return ("This is over before the credits start.", false) }
+  caption = reading.caption_of(typed, clock) catch mistake { return (mistake.message, true) }
   slot = reading.slot_of(desk.project) catch _ { return none }
   if caption.start >= slot { ("This comes after the slot ends.", false) } else { none }
 }
