@@ -297,7 +297,7 @@ test "a block stops the fit just when a line is in doubt, and quotes it" (kind: 
   if doubtful.first() is some(row) {
     expect outcome is :mistaken(mistake)
       and mistake.place == :block(2)
-      and mistake.message.contains("“{row.line()}”")
+      and mistake.message.contains("“{row.line().replace("\t", "<tab>")}”")
   } else {
     expect outcome is :fitted(_, _)
   }

@@ -103,7 +103,10 @@ fn credits_of(project: Project) -> List<Credit> {
 
   for block in project.blocks {
     (line, doubt) = block.doubt() else continue
-    fail Mistake { place: :block(block.id), message: "“{line}” {doubt.advice}" }
+
+    // On the page, a tab would pass for a space.
+    quoted = line.replace("\t", "<tab>")
+    fail Mistake { place: :block(block.id), message: "“{quoted}” {doubt.advice}" }
   }
 
   project.credits()

@@ -21,7 +21,7 @@
 .fields { display: grid; grid-column: 1 / -1; gap: 0.6rem; padding: 0.75rem 0.3rem 0.4rem 0; }
 textarea { min-height: 6rem; max-height: 22rem; }
 .kind-solo textarea { min-height: 0; }
-.note { grid-column: 1 / -1; margin: 0.3rem 0; font-size: 0.85em; overflow-wrap: anywhere; white-space: pre-wrap; }
+.note { grid-column: 1 / -1; margin: 0.3rem 0; font-size: 0.85em; overflow-wrap: anywhere; }
 
 .adders { display: flex; gap: 0.35rem; }
 .adders button { flex: 1; gap: 0.25rem; padding-inline: 0.4rem; border-style: dashed; white-space: nowrap; }

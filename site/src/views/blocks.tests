@@ -187,7 +187,10 @@ fn is_stopped_by(tab: BrowserTab, words: [Str]) -> Bool {
 test "two cells on a single card's line stop the fit, until each has a line" {
   line = each("Ann Lee\tBo Wu", "Ann Lee | Bo Wu")
   tab = open_block(:solo, line)
-  expect is_stopped_by(tab, ["“{line}”", "Put each name on a line of its own"])
+  expect is_stopped_by(tab, [
+    "“{line.replace("\t", "<tab>")}”",
+    "Put each name on a line of its own",
+  ])
   tab.type("Name", "Ann Lee\nBo Wu")
   expect credited(tab) == ["Ann Lee", "Bo Wu"] and tab.count(css(".cue")) == 2
 }
@@ -205,12 +208,15 @@ test "a list's rows may have empty cells" {
 
 test "a third cell in a list stops the fit" {
   tab = open_block(:cast, "{pasted_rows}\nTwins\tBo Wu\tCy Wu")
-  expect is_stopped_by(tab, ["“Twins\tBo Wu\tCy Wu”", "Put each person on a line of their own"])
+  expect is_stopped_by(tab, [
+    "“Twins<tab>Bo Wu<tab>Cy Wu”",
+    "Put each person on a line of their own",
+  ])
 }
 
 test "a role with an empty cell after it stops the fit, and isn't credited as a person" {
   tab = open_block(:cast, "{pasted_rows}\nGuard\t")
-  expect is_stopped_by(tab, ["“Guard\t”", "take the tab out"])
+  expect is_stopped_by(tab, ["“Guard<tab>”", "take the tab out"])
   tab.type("Names", "{pasted_rows}\nGuard |")
   expect credited(tab).size == 3 and tab.is_visible("“Guard” has no name yet, so it's left out.")
 }

@@ -10,6 +10,6 @@
 }
 
 h2 { margin: 0; font-size: clamp(1.25rem, 3vw, 2.25rem); }
-p { max-width: 32rem; margin: 0; color: var(--muted-foreground); overflow-wrap: anywhere; white-space: pre-wrap; }
+p { max-width: 32rem; margin: 0; color: var(--muted-foreground); overflow-wrap: anywhere; }
 .shortfall { color: var(--overrun); }
 .row { justify-content: center; }
