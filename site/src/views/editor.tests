@@ -112,3 +112,11 @@ test "the caption area can be made deeper" {
   tab.click("Settings")
   expect tab.is_visible("The captions need 4 lines, so that many are kept clear.")
 }
+
+test "the captions can be reached from a list of blocks that's taller than the window" {
+  blocks = List.filled_by(30, id => Block { id, kind: :department, names: "Ann" })
+  tab = open_with(Project { blocks })
+  tab.resize(1400, 900)
+  tab.click("Captions")
+  expect tab.is_visible("Caption time")
+}
