@@ -1,4 +1,4 @@
-import test_tabs { BrowserTab, css }
+import test_tabs { BrowserTab, css, open_tab }
 import ../page_helpers { names_on_screen, open_with, small_project }
 import ../rules/project { Block, Project }
 
@@ -119,4 +119,18 @@ test "the captions can be reached from a list of blocks that's taller than the w
   tab.resize(1400, 900)
   tab.click("Captions")
   expect tab.is_visible("Caption time")
+}
+
+test "no row of tabs is squeezed, in any part of the editor or any window" {
+  (width, height) = each((1400, 900), (1000, 400), (360, 500))
+  tab = open_tab("/")
+  tab.resize(1400, 3000)
+  rows = [css(".editor [role=tablist]"), css(".reports [role=tablist]")]
+  roomy = rows.map(row => tab.bounding_box(row).height)
+  for part in ["Credits", "Captions", "Settings"] {
+    tab.resize(1400, 3000)
+    tab.click(part)
+    tab.resize(width, height)
+    for i, row in rows { expect tab.bounding_box(row).height >= roomy[i] }
+  }
 }
