@@ -22,7 +22,7 @@
 .timecode { font-family: var(--font-timecode); }
 
 .app { display: grid; grid-template-columns: minmax(0, 1fr); }
-.editor { display: grid; grid-template-columns: minmax(0, 1fr); align-content: start; gap: 0.75rem; padding: 0.5rem 1rem 1rem; }
+.editor { display: grid; grid-template-columns: minmax(0, 1fr); grid-auto-rows: max-content; align-content: start; gap: 0.75rem; padding: 0.5rem 1rem 1rem; }
 .suite { display: grid; grid-template-columns: minmax(0, 1fr); align-content: start; gap: 0.75rem; padding: 1rem; }
 
 /* On a narrow screen, the editor goes between the preview and the reports. */
