@@ -9,24 +9,16 @@ A web page that fits closing credits into a fixed running time, as cards or a st
 
 ## Open questions for the owner
 
-The brief doesn't settle these. In the first four, credits could cover a caption or a promised card could be shared, with every proof still true, so they need an answer before a release.
-
-1. **Should timecode wrap at midnight?** It doesn't. With credits at 23:59:50:00, a caption at 00:00:05:00 counts as over, and gets no room, and the cue sheet goes on to 24:00:05:00. The other way is to take a caption that's over twelve hours early as the next day's.
-2. **At 23.976 fps, is `01:00:05,000` real time or timecode?** It's read as real time, as SRT means it. With credits at 01:00:00:00, that caption comes 1.4 seconds in, and not 5, and from 10:00:00:00 the gap is 36 seconds. The other way is to read a caption's clock as timecode. There's no 29.97 non-drop either.
-3. **What about a caption that isn't at an edge?** One from mid-screen gets the nearer edge's area, and one that's placed by a WebVTT region or by coordinates gets the bottom's. So credits may be where it really plays. The other ways are to refuse such a file, or to keep its own rows clear.
-4. **What's a pasted row that isn't a role and a name?** `Guard` with an empty second cell is credited as a person. A third cell is joined to the name, and so is a second on a single card, so two people in one row become one name. The other way is to stop the fit, and ask.
-5. **Should rolls on each side of a single card have one speed?** Each is steady, but they can differ by half, as 7.4 and 4.8 pixels a frame. One speed would need more time.
-6. **Should it try uneven cards before it refuses?** It doesn't. Eight long names and eight short ones, in one column, are asked for 154 frames as two cards of eight, where four and twelve would take 120.
-7. **How wide is a line of captions in Chinese or Japanese?** It's 42 characters, as in English, which is wider than the picture. A house limit such as 16 would keep more lines clear.
-8. **Is one project in the browser enough?** One that's been replaced is gone after a reload, or a change in another tab, unless it was saved to a file. One that can't be read gives way to the sample without a word, though its text is kept in the browser's storage as `project.unread`. A browser that's killed can lose its last minute.
+1. **Should a caption that's been up for twelve hours when the credits start keep its room?** It does. With credits at 20:00:00:00, one from 00:00:00:00 to 23:00:00:00 has its in time nearest on the next day, but there the credits would cover it, so it stays as it's written.
+2. **Should a list's line with two filled cells on one side of its bar stop the fit?** It doesn't, since it has only two. `| Ann Lee<tab>Bo Wu` is credited as one name, and `Nurse<tab>Ann Lee |` is left out with a warning. A single card refuses both.
 
 ## Using it
 
 It opens with a sample, and refits at every key.
 
 1. Under **Credits**, stack cast lists, departments and single cards, and drag them into order. In a list, each line is `Name` or `Role | Name`, and two columns can be pasted from a spreadsheet. In a single card, each line is a name, and gets a card of its own.
-2. Type the **Slot**, and choose **Cards** or **Roll**. Any time can be written as `12.5`, `1:30`, `00:00:12:12` or `312f`.
-3. Under **Captions**, enter their times, or import an SRT or WebVTT file of up to 2 MB. A timing that can't be read refuses the whole file. They go by the programme's clock, so set **Credits start at** under **Settings**, which also has the reading time and the frame rate.
+2. Type the **Slot**, and choose **Cards** or **Roll**. A time can be written as `12.5`, `1:30`, `00:00:12:12` or `312f`.
+3. Under **Captions**, enter their times, or import an SRT or WebVTT file of up to 2 MB. A timing that can't be read refuses the whole file. Set **Credits start at** under **Settings**, which also has the reading time and the frame rate. If the file has a clock of its own, line it up beside the captions, as in **Caption time** `0` **is timecode** `10:00:00:00`.
 4. Play or scrub the preview, and **export the cue sheet** as CSV. If the credits don't fit, the page says how many more frames they need, and offers that slot, or another arrangement that fits.
 
 The project is saved in the browser, and can be saved to a file. The last 200 changes can be undone, until the page is reloaded. Press `?` for the keys.
@@ -36,18 +28,19 @@ The project is saved in the browser, and can be saved to a file. The last 200 ch
 1. The durations add up to the slot exactly, in whole frames.
 2. Every name appears, in its given order, for at least the minimum reading time, or the fit is refused.
 3. A card that's promised to one person is never shared. It stays a still card even in a roll.
-4. No text is in a caption's area while that caption is up, and the area is deep enough for all the lines that are shown in it.
+4. No text is in a caption's area while that caption is up, by the clock that's set and on either side of midnight. The area is deep enough for all the lines that are shown in it.
+5. There's no preview or cue sheet while a line is in doubt, or a caption that isn't over has no edge.
 
 ### What's proved
 
 **From what's typed to what's fitted.** Any plan that the page gets, and any refusal for want of time, is for the project as it was typed:
 
-- It has a credit for each line that has a name, in the typed order, with that line's role and its block's heading and kind.
-- It has every caption that isn't over before the credits start, at its typed times and edge, and no other. There's no plan while any caption's times can't be read.
+- It has a credit for each line that has a name, in the typed order, with that line's role and its block's heading and kind. There's no plan while any line is in doubt.
+- It has every caption that isn't over before the credits start, at its typed times by the typed clock, at its edge, and no other. There's no plan while that clock or any caption's times can't be read, or while one of those captions has no edge.
 - It has the typed slot, minimum, start, frame rate and reading speed.
 - At every frame of the slot, the caption area is deep enough for all the lines that are shown there. It's never shallower than was asked, and it's only deeper if that many lines are shown together, in the slot or the frame after it.
 
-These stop at a single line or field. Splitting a block into lines and a line into a role and a name, reading a time, and breaking a caption into lines are only tested.
+These stop at a single line or field. Splitting a block into lines and a line into cells or a role and a name, reading a time, and breaking a caption into lines are only tested.
 
 **Of every plan.** The search for a fit isn't proved. Its answer is **checked against the rules on every call**, by `approve` in [plan.stet](site/src/rules/plan.stet), and the preview and the cue sheet can only be made from a plan that passed. It's proved that in any such plan:
 
@@ -65,7 +58,9 @@ The check also sees that each block has its heading, that each role comes just b
 - The length that a roll is said to need for the minimum gives every name that minimum, as does any longer one, and a frame less doesn't. The time for a reading load is also the least that's enough.
 - Sharing out the spare frames loses none, cuts no cue short, and moves none out of the time that was found to be clear for it.
 - A roll's move from one frame to the next is always within a pixel of its average speed.
-- Each frame's timecode, drop-frame included, is a real one that names that frame.
+- A caption's time is rounded outward just once, by less than a frame from where its clock puts it.
+- Whatever day of timecode a caption's times are written for, it has each frame of the credits in which it's up. That's for the first twelve hours of the credits, and a caption that's shorter than twelve hours.
+- Each frame's timecode, drop-frame included, is a real one under 24 hours that names that frame of the day. Writing it as text is only tested.
 
 The proofs cover calls that return. A number too large for 64 bits would panic. None of them says that a project is ever fitted.
 
@@ -74,25 +69,53 @@ The proofs cover calls that return. A number too large for 64 bits would panic. 
 - That a sound project is fitted, or is offered a slot that fits, in the format and columns that were asked for.
 - That the extra time it asks for is the least that would do. That's compared, on generated projects, with [a slow model](site/src/rules/slow_fit.tests) that works out its own layouts and counts a roll's frames one by one. Allowing for a taller caption that the extra time takes in is tested apart from that. That time is the least among the layouts that are described below, and not among all that a person might devise.
 - That frames are shared in proportion to reading load, that the most hurried card gets the most time it can, and the counting of that load.
-- Reading a typed line, time or caption, and importing a caption file, which is tried on generated files in several layouts, and with damaged timings.
+- Reading a typed line, time or caption, and importing a caption file, which is tried on generated files in several layouts, and with damaged timings. That includes finding which captions aren't at an edge, and counting those that play during the credits.
 - Writing the CSV. It's [read back](site/src/rules/cue_sheet.tests) on generated projects, and its times, names, roles, headings and room for captions are compared with what was typed.
 - That text doesn't touch other text, and the table of widths, which is compared with what Chromium draws for the European Latin letters.
 - That the page draws what the plan says, and saving and undo.
+
+## Clocks, cells and edges
+
+**The captions' clock** is real time. "Caption time ___ is timecode ___" says what it reads at one frame of the programme, and both begin at zero.
+
+- It moves every caption time that's written as a clock or in seconds, and never one in timecode or frames. The times stay as they were written.
+- The caption time has to be a clock or seconds, and the timecode has to come to a whole frame. Anything else stops the fit.
+- An import leaves it alone, and says how many of its captions play during the credits. If none does, it points to this setting.
+- Limit: the page can't tell that the setting is wrong. At 23.976 fps, real time and timecode drift apart by 3.6 seconds an hour from the moment that's set. There's no 29.97 non-drop.
+
+**Timecode wraps at 24 hours,** wherever it's shown or exported. Hours of 24 and more can still be typed, and an offered slot is a length, so it doesn't wrap.
+
+- A caption is taken on the day that puts its in time's frame nearest the credits' start, or the later day on a tie, apart from question 1. An out time that's over twelve hours before its in time is the next day's.
+- A day is 24 hours of timecode. But a caption time that's over twelve hours before the one that's set is a real day later, since its own clock has passed midnight.
+- Limit: credits that run for over twelve hours leave no room for captions after that. At 23.976, 29.97 and 59.94 fps the two kinds of day differ, by up to 86 seconds. So if a file's own clock starts again at midnight, set a caption time from shortly before then.
+
+**Tabs and bars divide a line into cells.** A line is in doubt, and stops the fit, if:
+
+- it's in a single card, and has more than one filled cell;
+- it's in a list, and has more than two;
+- it's in a list, with only its first cell filled and a tab after that, and another line of that list has both a role and a name.
+
+Limit: two names in one cell are one name, and two cells in a list are never two people. A list of only roles, each with a tab after it, credits them as people.
+
+**A caption is imported with no edge** if its file places it by a region, by coordinates (`X1:`, `\pos`, `\move`), by a code for mid-screen, or on a line that's more than 25% and less than 75% of the way down. Unless it's over before the credits start, it stops the fit until Top or Bottom is chosen, even if it comes after the slot.
+
+Limit: the choice doesn't change the file, so the caption has to be moved there too. One that's within a quarter of an edge gets that edge's area, though it may play further in. A WebVTT line number is taken as one of 16 rows, and vertical text is treated like any other. A project that was saved with a guessed edge keeps it, until its captions are imported again.
 
 ## What the brief left open
 
 - **Reading load** is the number of characters, with headings and roles. A cue needs the minimum time, or its load at the fastest reading speed, whichever is longer. Spare frames are shared in proportion to that need, as far as the captions allow.
 - **Columns.** It tries one, two and three, and Auto takes the fewest that fit. A block with long names gets fewer. Names run across and then down, so that they come into a roll in order.
-- **Cards** cut from one to the next, with no blank between. A block that's too tall is cut into even parts, each with the heading, to suit the whole safe area or what the captions leave of it. Whole departments may share a card, unless that's turned off, and a cast list never does. Of the ways to do this, it picks the one that gives the most hurried card the most time, to the nearest 1%.
-- **A roll** begins and ends empty, and keeps one window and one speed throughout. A single card divides it into two rolls, whose speeds may differ. Time spent fading at the window's ends doesn't count as reading time. A roll needs the least length from which every longer one also gives each name its minimum. A slightly shorter one may pass by the luck of how its frames fall, and isn't looked for.
-- **The caption area** is a strip along the bottom or the top. It's two lines deep unless that's changed, and grows to four if a caption in the slot needs it, at 42 characters to a line, with a longer word cut to that. That one depth holds for both edges and the whole slot. Captions that are shown at one edge in the same frame are stacked, even for one frame. One that comes in partway through a frame has its area from that frame and its words from the next, unless it's gone by then. So two that only meet aren't stacked. A caption that's imported from mid-screen goes to the nearer edge.
-- **Rounding** goes the safe way: the slot down, the minimum up, and a caption outward. A cue's Out is the first frame after it. Timecode doesn't wrap at midnight.
+- **Cards** cut from one to the next, with no blank between. A block that's too tall is cut into even parts, each with the heading, to suit the whole safe area or what the captions leave of it. Whole departments may share a card, unless that's turned off, and a cast list never does. Of the ways to do this, it picks the one that gives the most hurried card the most time, to the nearest 1%. Uneven parts aren't tried, so eight long names and eight short ones, in one column, are asked for 154 frames where cards of four and twelve would take 120.
+- **A roll** begins and ends empty, and keeps one window and one speed throughout. A single card divides it into two rolls, whose speeds may differ by half, as 7.4 and 4.8 pixels a frame. Time spent fading at the window's ends doesn't count as reading time. A roll needs the least length from which every longer one also gives each name its minimum. A slightly shorter one may pass by the luck of how its frames fall, and isn't looked for.
+- **The caption area** is a strip along the bottom or the top. It's two lines deep unless that's changed, and grows to four if a caption in the slot needs it, at 42 characters to a line, with a longer word cut to that. It's 42 in Chinese or Japanese too, though such a line is wider than the picture. That one depth holds for both edges and the whole slot. Captions that are shown at one edge in the same frame are stacked, even for one frame. One that comes in partway through a frame has its area from that frame and its words from the next, unless it's gone by then. So two that only meet aren't stacked.
+- **Rounding** goes the safe way: the slot down, the minimum up, and a caption outward. A cue's Out is the first frame after it.
 - **A mistake stops the fit,** such as a time that can't be read, more than four lines of captions at once (even after the slot), or a name that's wider than the picture. So does a block whose longest role and longest name can't go side by side. No time can reach 100 hours, even a slot that's offered. A block or a role that has no name yet is left out, and says so.
+- **The browser keeps one project.** One that's been replaced is gone after a reload, or a change in another tab, unless it was saved to a file. One that can't be read gives way to the sample without a word, though its text is kept in the browser's storage as `project.unread`. A browser that's killed can lose its last minute.
 - **The picture** is 1920 by 1080, set in Arial or a font with the same widths. A character outside ASCII and its accented letters is taken to be square.
 
 ## The code
 
-site/src/rules has the rules, with no page in them. A typed `project` is read into a `job`, `typeset`, `roll` and `pieces` list the possible cards and rolls, `route` finds a way through them, `timing` divides the frames, and `plan` checks the result, with `notes` for its roles and headings. `desk`, `player`, `files` and `commands` hold the page's state, and site/src/views draws it.
+site/src/rules has the rules, with no page in them. A typed `project` is read into a `job`, with `caption_clock` to place its captions. `typeset`, `roll` and `pieces` list the possible cards and rolls, `route` finds a way through them, `timing` divides the frames, and `plan` checks the result, with `notes` for its roles and headings. `desk`, `player`, `files` and `commands` hold the page's state, and site/src/views draws it.
 
 It uses Stet's look, sortable list, data table, undo, tabs, menus, dialog, toasts, tooltips, shortcuts, file button and icons. It leaves these:
 
