@@ -9,8 +9,8 @@ A web page that fits closing credits into a fixed running time, as cards or a st
 
 ## Open questions for the owner
 
-1. **Should a caption that's been up for twelve hours when the credits start keep its room?** It does. With credits at 20:00:00:00, one from 00:00:00:00 to 23:00:00:00 has its in time nearest on the next day, but there the credits would cover it, so it stays as it's written.
-2. **Should a list's line with two filled cells on one side of its bar stop the fit?** It doesn't, since it has only two. `| Ann Lee<tab>Bo Wu` is credited as one name, and `Nurse<tab>Ann Lee |` is left out with a warning. A single card refuses both.
+1. **What's the share of equal cards that a start or a caption puts at different paces?** The smallest of their shares, so that no other card is hurried for them. If one would get 75 frames before a start and another 175 after it, both get 75.
+2. **Which block is named when a later equal card makes an earlier one too long for a start between them?** The one with the start, and by how many frames, since each equal card counts as needing the most that any of them needs.
 
 ## Using it
 
@@ -30,6 +30,8 @@ The project is saved in the browser, and can be saved to a file. The last 200 ch
 3. A card that's promised to one person is never shared. It stays a still card even in a roll.
 4. No text is in a caption's area while that caption is up, by the clock that's set and on either side of midnight. The area is deep enough for all the lines that are shown in it.
 5. There's no preview or cue sheet while a line is in doubt, or a caption that isn't over has no edge.
+6. Every preview and cue sheet keeps every term, to the frame.
+7. A slot or an arrangement that's offered fits, and no slot is refused that the builder's layouts could fill.
 
 ### What's proved
 
@@ -74,6 +76,22 @@ The proofs cover calls that return. A number too large for 64 bits would panic. 
 - That text doesn't touch other text, and the table of widths, which is compared with what Chromium draws for the European Latin letters.
 - That the page draws what the plan says, and saving and undo.
 
+## Terms
+
+A block can have any of these together. No term gives a card less than the minimum or its reading load, or lets it cover a caption. A block with no names is left out with its terms, even mistaken ones.
+
+- **A hold** is **At least** or **Exactly** a time, which is written like the minimum and rounded up. With no time, there's no hold. On a single card it applies to each name's card. A list with a hold is one still card of its own, even in a roll, and is never cut. "At least" raises the card's need, also for sharing spare frames, and "Exactly" takes none of them.
+- **Equal time** gives all the single cards that have it the same number of frames. Each counts as needing the most that any of them needs. They get their share rounded down, as far as captions and terms allow, and an exact hold on one sets them all.
+- **Starts at** is the In of the block's first cue, on the day nearest the credits' start. So the block begins a new card or roll, which later blocks may join. It's a timecode, or a count of the programme's frames such as `900150f`, and never seconds or a clock.
+
+**These mistakes stop the fit:** a term that can't be read, a hold of zero, a start before the credits', an exact hold that's less than its card or an equal one needs, and equal cards with different exact holds.
+
+**If the terms don't fit the slot,** the page gives the first of these answers that applies, and offers another arrangement if one fits. If none does, Auto prefers the earliest answer, and then the fewest frames off.
+
+1. A longer slot would keep them, and it asks for the least extra time.
+2. A shorter one would, and it offers the longest.
+3. No slot would help, and it names the first block whose terms can't be kept with those before it. It says how many frames too early that block starts if those before it can't be over by then, and it could start as soon as they are.
+
 ## Clocks, cells and edges
 
 **The captions' clock** is real time. "Caption time ___ is timecode ___" says what it reads at one frame of the programme, and both begin at zero.
@@ -85,14 +103,14 @@ The proofs cover calls that return. A number too large for 64 bits would panic. 
 
 **Timecode wraps at 24 hours,** wherever it's shown or exported. Hours of 24 and more can still be typed, and an offered slot is a length, so it doesn't wrap.
 
-- A caption is taken on the day that puts its in time's frame nearest the credits' start, or the later day on a tie, apart from question 1. An out time that's over twelve hours before its in time is the next day's.
+- A caption is taken on the day that puts its in time's frame nearest the credits' start, or the later day on a tie. But one that's up when the credits start keeps its room, even if it's been up for twelve hours. An out time that's over twelve hours before its in time is the next day's.
 - A day is 24 hours of timecode. But a caption time that's over twelve hours before the one that's set is a real day later, since its own clock has passed midnight.
 - Limit: credits that run for over twelve hours leave no room for captions after that. At 23.976, 29.97 and 59.94 fps the two kinds of day differ, by up to 86 seconds. So if a file's own clock starts again at midnight, set a caption time from shortly before then.
 
 **Tabs and bars divide a line into cells.** A line is in doubt, and stops the fit, if:
 
 - it's in a single card, and has more than one filled cell;
-- it's in a list, and has more than two;
+- it's in a list, and has more than two, or two on one side of its first bar;
 - it's in a list, with only its first cell filled and a tab after that, and another line of that list has both a role and a name.
 
 Limit: two names in one cell are one name, and two cells in a list are never two people. A list of only roles, each with a tab after it, credits them as people.
