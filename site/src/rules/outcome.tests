@@ -284,9 +284,11 @@ fn Row.has_both(self) -> Bool {
 test "a block stops the fit just when a line is in doubt, and quotes it" (kind: Kind, rows: Rows) {
   doubtful = rows.filter(row => {
     may_be_role = row.filled() == [0] and row.more.first()?.0 == :tab
+    is_one_sided = row.filled().size == 2 and not row.has_both()
     match kind {
       :solo => row.filled().size > 1
-      else => row.filled().size > 2 or (may_be_role and rows.any(it => it.has_both()))
+      else =>
+        row.filled().size > 2 or is_one_sided or (may_be_role and rows.any(it => it.has_both()))
     }
   })
 

@@ -141,6 +141,7 @@ fn Block.entries(self) -> List<(Text, Text)> { lines_in(@names).map(line => entr
 pub table Doubt | advice: Str {
   second_name   | "has more than one cell, and a single card is one person's. Put each name on a line of its own, and a role in the heading."
   third_cell    | "has more than a role and a name. Put each person on a line of their own, as Role | Name."
+  one_sided     | "has two cells on one side of its bar. Put each person on a line of their own, as Role | Name."
   role_or_name  | "could be a role or a name. If it's a role, type its name after the tab, or put | for the tab to leave it out. If it's a name, take the tab out."
 }
 
@@ -156,6 +157,8 @@ pub fn Block.doubt(self) -> (Text, Doubt)? {
       if cells > 1 { return (line, :second_name) }
     } else if cells > 2 {
       return (line, :third_cell)
+    } else if has_two_on_one_side(line) {
+      return (line, :one_sided)
     } else if has_roles and ends_at_first_tab(line) {
       return (line, :role_or_name)
     }
@@ -171,13 +174,20 @@ pub spec fn is_beyond_doubt(block: Block) -> Bool {
     if block.kind is :solo {
       filled_cells(line) <= 1
     } else {
-      filled_cells(line) <= 2 and not (ends_at_first_tab(line) and lines.any(has_role_and_name))
+      filled_cells(line) <= 2
+        and not has_two_on_one_side(line)
+        and not (ends_at_first_tab(line) and lines.any(has_role_and_name))
     }
   }
 }
 
 fn filled_cells(line: Str) -> Int {
   unicode.split_where(line, c => c is '\t' | '|').count(cell => not cell.is_blank())
+}
+
+fn has_two_on_one_side(line: Str) -> Bool {
+  (before, some(after)) = line.cut('|') else return false
+  filled_cells(before) > 1 or filled_cells(after) > 1
 }
 
 // Whether only the first cell is filled, and a tab follows it.

@@ -220,3 +220,12 @@ test "a role with an empty cell after it stops the fit, and isn't credited as a 
   tab.type("Names", "{pasted_rows}\nGuard |")
   expect credited(tab).size == 3 and tab.is_visible("“Guard” has no name yet, so it's left out.")
 }
+
+test "two cells on one side of a list's bar stop the fit" {
+  line = each("| Ann Lee\tBo Wu", "Nurse\tAnn Lee |")
+  tab = open_block(:cast, line)
+  expect is_stopped_by(tab, ["“{line.replace("\t", "<tab>")}”", "two cells on one side of its bar"])
+  tab.type("Names", "Nurse | Ann Lee\nCook |")
+  expect credited(tab) == ["Ann Lee"]
+    and tab.is_visible("“Cook” has no name yet, so it's left out.")
+}
