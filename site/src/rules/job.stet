@@ -93,8 +93,21 @@ pub type Frames = Int where it >= 1
 // In characters a second.
 pub type Speed = Int where it >= 1
 
+pub type Hold = at_least(Frames) | exactly(Frames)
+
+pub fn Hold.frames(self) -> Frames {
+  match self {
+    :at_least(frames) | :exactly(frames) => frames
+  }
+}
+
+// What a contract promises a block.
+pub data Terms { hold: Hold? = none, has_equal_time: Bool = false, starts_at: Int? = none }
+
 pub data Job {
   credits: List<Credit>,
+  // These go by a block's position. A block that's past the end of the list has none.
+  terms: List<Terms> = [],
   rate: Rate,
   // The frame of the programme at which the credits start.
   origin: Int = 0,
@@ -109,6 +122,17 @@ pub data Job {
 }
 
 pub fn Job.timecode(self, frame: Int) -> Text { @rate.timecode_text(@origin + frame) }
+
+// Whether a block begins at this credit, or all of them have ended.
+pub fn Job.is_between_blocks(self, credit: Int) -> Bool {
+  credit == 0 or credit == @credits.size or @credits[credit - 1].block != @credits[credit].block
+}
+
+// A credit has its block's terms, but only the block's first has its start.
+pub fn Job.terms_of(self, credit: Int) -> Terms {
+  terms = @terms.get(@credits[credit].block) else return Terms {}
+  Terms { ..terms, starts_at: if @is_between_blocks(credit) { terms.starts_at } else { none } }
+}
 
 pub fn Job.area_of(self, caption: Caption) -> Band {
   screen.caption_area(caption.edge, @caption_lines)

@@ -5,6 +5,7 @@ import ./job { Credit, Job }
 import ./notes
 import ./screen
 import ./sheet { Label }
+import ./terms
 
 pub type Plan { pub readonly job: Job, pub readonly cues: List<Cue> }
   // The durations add up to the slot exactly, and each cue starts as the one before it ends.
@@ -13,6 +14,8 @@ pub type Plan { pub readonly job: Job, pub readonly cues: List<Cue> }
   // The cues have all the names, once each, in their given order.
   claim covers_credits(@job, @cues)
   claim every cue in @cues { keeps_rules(@job, cue) }
+  claim every cue in @cues { terms.are_kept(@job, cue) }
+  claim terms.have_equal_time(@job, @cues)
 
 // Returns none if the cues break a rule.
 pub fn approve(job: Job, cues: [Cue]) -> Plan? {
@@ -20,6 +23,8 @@ pub fn approve(job: Job, cues: [Cue]) -> Plan? {
 
   if not fills_slot(job, cues) or not covers_credits(job, cues) { return none }
   if not cues.all(cue => keeps_rules(job, cue)) { return none }
+  if not cues.all(cue => terms.are_kept(job, cue)) { return none }
+  if not terms.have_equal_time(job, cues) { return none }
   prove every n in 1..=cues.size { cues[..n].sum(cue => cue.frames) == cues[n - 1].end() }
   Plan { job, cues }
 }
@@ -267,4 +272,49 @@ pub proof fn roles_are_beside_their_names(plan: Plan, credit: Size, frame: Int) 
   prove name.text == theirs.name
   prove notes.has_role(theirs, name, cue.sheet.notes)
   prove are_on_one_row(name.text, theirs.role, plan.picture(frame))
+}
+
+// Someone with a hold can be read for that time, on a still card.
+pub proof fn holds_are_kept(plan: Plan, credit: Size) {
+  require credit < plan.job.credits.size
+
+  spec hold = plan.job.terms.get(plan.job.credits[credit].block)?.hold
+  spec showing = plan.showing(credit)
+  claim if hold is some(:at_least(frames)) { showing.span.frames() >= frames }
+  claim if hold is some(:exactly(frames)) { showing.span.frames() == frames }
+  claim if hold is not none { plan.cues[showing.cue].motion is :card(_) }
+}
+
+// Nobody who was promised equal time on a single card can be read for less than another who was.
+pub proof fn equal_time_is_kept(plan: Plan, one: Size, other: Size) {
+  require one < plan.job.credits.size and other < plan.job.credits.size
+  require has_equal_time(plan.job, one) and has_equal_time(plan.job, other)
+
+  claim plan.showing(one).span.frames() == plan.showing(other).span.frames()
+}
+
+spec fn has_equal_time(job: Job, credit: Size) -> Bool {
+  job.credits[credit].kind == :solo
+    and job.terms.get(job.credits[credit].block)?.has_equal_time == true
+}
+
+// A block's first name begins a cue, which comes in on just the frame that was promised.
+pub proof fn starts_are_kept(plan: Plan, first: Size, frame: Int) {
+  require first < plan.job.credits.size
+  require first == 0 or plan.job.credits[first - 1].block != plan.job.credits[first].block
+  require plan.job.terms.get(plan.job.credits[first].block)?.starts_at == frame
+
+  spec cue = plan.cues[plan.showing(first).cue]
+  claim cue.start == frame and cue.sheet.first == first
+}
+
+// A held list's card has nobody from another block, and the list doesn't go on before or after it.
+pub proof fn held_lists_have_one_card(plan: Plan, held: Size) {
+  require held < plan.job.credits.size and plan.job.credits[held].kind != :solo
+  require plan.job.terms.get(plan.job.credits[held].block)?.hold is not none
+
+  spec (credits, sheet) = (plan.job.credits, plan.cues[plan.showing(held).cue].sheet)
+  claim every other in sheet.first..sheet.end() { credits[other].block == credits[held].block }
+  claim sheet.first == 0 or credits[sheet.first - 1].block != credits[held].block
+  claim sheet.end() == credits.size or credits[sheet.end()].block != credits[held].block
 }

@@ -1,6 +1,6 @@
 import ./cue { Motion }
 import ./helpers { job_of }
-import ./job { Caption }
+import ./job { Caption, Terms }
 import ./sheet { Sheet }
 import ./typeset
 
@@ -132,4 +132,38 @@ test "a name or a heading can't be off the side of the safe area" {
   cue = card(job, 0, 1, 0, 200)
   cue.sheet.notes[0].x = 96
   expect not is_approved(job, [cue])
+}
+
+test "a hold, a start or equal time can't be off by a frame" {
+  job = job_of([(:solo, 1), (:solo, 1)], 200)
+  equal = Terms { has_equal_time: true }
+  cut = each(99, 100, 101)
+  cues = [card(job, 0, 1, 0, cut), card(job, 1, 2, cut, 200 - cut)]
+  expect is_approved(Job { ..job, terms: [Terms { hold: :at_least(100) }] }, cues) == (cut >= 100)
+  expect is_approved(Job { ..job, terms: [Terms { hold: :exactly(100) }] }, cues) == (cut == 100)
+  expect is_approved(Job { ..job, terms: [equal, equal] }, cues) == (cut == 100)
+  expect is_approved(Job { ..job, terms: [equal, Terms { starts_at: 100 }] }, cues) == (cut == 100)
+}
+
+test "a held list isn't cut, shared or rolled" {
+  plain = job_of([(:department, 2), (:department, 1)], 400)
+  held = Job { ..plain, terms: [Terms { hold: :at_least(50) }] }
+  rest = card(plain, 2, 3, 200, 200)
+  expect is_approved(held, [card(plain, 0, 2, 0, 200), rest])
+  wrong: List<List<Cue>> = [
+    [card(plain, 0, 1, 0, 100), card(plain, 1, 2, 100, 100), rest],
+    [card(plain, 0, 3, 0, 400)],
+    [cue_of(plain, 0, 2, 0, 200, :roll(screen.safe_band)), rest],
+  ]
+
+  for cues in wrong {
+    expect is_approved(plain, cues) and not is_approved(held, cues)
+  }
+}
+
+test "a block with a start begins its cue, and later blocks may join it" {
+  job = job_of([(:department, 1), (:department, 1)], 100)
+  (both, start) = (card(job, 0, 2, 0, 100), Terms { starts_at: 0 })
+  expect is_approved(Job { ..job, terms: [start] }, [both])
+  expect not is_approved(Job { ..job, terms: [Terms {}, start] }, [both])
 }
