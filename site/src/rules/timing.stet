@@ -2,8 +2,9 @@
 // far as the captions allow.
 import ./cue { Span }
 
-// A cue's turn lasts at least `need` frames, all of them within `clear`.
-pub data Turn { need: Int, clear: Span, span: Span }
+// A cue's turn lasts at least `need` frames, all of them within `clear`. One that's exact takes no
+// spare frames.
+pub data Turn { need: Int, is_exact: Bool = false, clear: Span, span: Span }
 
 pub fn is_schedule(turns: [Turn], slot: Int) -> Bool {
   not turns.is_empty()
@@ -16,6 +17,7 @@ pub fn is_schedule(turns: [Turn], slot: Int) -> Bool {
 fn is_honored(turn: Turn) -> Bool {
   0 <= turn.span.start <= turn.span.end
     and 1 <= turn.need <= turn.span.frames()
+    and (not turn.is_exact or turn.span.frames() == turn.need)
     and turn.clear.start <= turn.span.start
     and turn.span.end <= turn.clear.end
 }
@@ -24,11 +26,17 @@ fn is_honored(turn: Turn) -> Bool {
 pub fn even_out(turns: [Turn], slot: Int) -> List<Turn> {
   require is_schedule(turns, slot)
 
-  // No frame is lost or gained, no cue is cut short, and none runs into a caption.
+  // No frame is lost or gained, no cue is cut short, no exact one is stretched, and none runs into
+  // a caption.
   claim is_schedule(result, slot)
   claim result.size == turns.size
-  claim every i, turn in result { turn.need == turns[i].need and turn.clear == turns[i].clear }
+  claim every i, turn in result {
+    turn.need == turns[i].need
+      and turn.is_exact == turns[i].is_exact
+      and turn.clear == turns[i].clear
+  }
 
+  earliest = earliest_ends(turns, slot)
   latest = latest_ends(turns, slot)
 
   // `fair` is the latest cut before it was rounded, so that rounding doesn't build up.
@@ -37,14 +45,18 @@ pub fn even_out(turns: [Turn], slot: Int) -> List<Turn> {
     invariant evened.size == i and evened.all(is_honored)
     invariant if i == 0 { start == 0 } else { start == evened[i - 1].span.end }
     invariant if i > 0 {
-      evened[0].span.start == 0 and earliest_end(turns, i - 1) <= start <= latest[i - 1]
+      evened[0].span.start == 0 and earliest[i - 1] <= start <= latest[i - 1]
     }
 
     invariant every j in 1..i { evened[j].span.start == evened[j - 1].span.end }
 
-    earliest = max(start + turn.need, earliest_end(turns, i))
-    fair += F64(turn.need) * fair_pace(turns, latest, i, fair)
-    end = fair.round().to_int_clamped(earliest, latest[i])
+    fair += F64(turn.need) * fair_pace(turns, earliest, latest, i, fair)
+    end = if turn.is_exact {
+      start + turn.need
+    } else {
+      fair.round().to_int_clamped(max(start + turn.need, earliest[i]), latest[i])
+    }
+
     evened.push(Turn { ..turn, span: Span { start, end } })
     start = end
   }
@@ -53,8 +65,30 @@ pub fn even_out(turns: [Turn], slot: Int) -> List<Turn> {
 }
 
 // A turn can't end before the next one's stage is clear, and the last has to reach the slot's end.
-fn earliest_end(turns: [Turn], i: Size) -> Int {
-  if i + 1 < turns.size { turns[i + 1].clear.start } else { turns[i].span.end }
+// An exact turn can't wait, so the one before it has to.
+fn earliest_ends(turns: [Turn], slot: Int) -> List<Int> {
+  require not turns.is_empty()
+  claim result.size == turns.size and result[turns.size - 1] == slot
+  claim if is_schedule(turns, slot) {
+    every i, turn in turns { result[i] <= turn.span.end }
+  }
+
+  claim every i in 1..turns.size {
+    turns[i].clear.start <= result[i - 1]
+      and (not turns[i].is_exact or result[i] <= result[i - 1] + turns[i].need)
+  }
+
+  var earliest = List.filled(turns.size, slot)
+  for i in reverse 0..turns.size - 1 {
+    next = turns[i + 1]
+    earliest[i] = if next.is_exact {
+      max(next.clear.start, earliest[i + 1] - next.need)
+    } else {
+      next.clear.start
+    }
+  }
+
+  earliest
 }
 
 // The latest that each turn can end, and leave enough time for those after it.
@@ -74,12 +108,18 @@ fn latest_ends(turns: [Turn], slot: Int) -> List<Int> {
 
 // How many times its need the turn `next` should get. Each cut ahead allows a range of paces. One
 // pace is kept for as many cuts as it can meet, and bends toward the first that it can't.
-fn fair_pace(turns: [Turn], latest: [Int], next: Size, start: F64) -> F64 {
-  var least = 0.0, most = F64(latest[next]) - start, need = 0
+fn fair_pace(turns: [Turn], earliest: [Int], latest: [Int], next: Size, start: F64) -> F64 {
+  if turns[next].is_exact { return 1.0 }
+  var least = 0.0, most = F64(latest[next]) - start, need = 0, exact = 0
   for i in next..turns.size {
+    if turns[i].is_exact {
+      exact += turns[i].need
+      continue
+    }
+
     need += turns[i].need
-    low = (F64(earliest_end(turns, i)) - start) / F64(need)
-    high = (F64(latest[i]) - start) / F64(need)
+    low = (F64(earliest[i] - exact) - start) / F64(need)
+    high = (F64(latest[i] - exact) - start) / F64(need)
     if low > most { return most }
     if high < least { return least }
     (least, most) = (max(least, low), min(most, high))

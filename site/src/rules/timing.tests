@@ -1,10 +1,17 @@
 const always = Span { start: 0, end: 1_000_000 }
 
-// Each row is a turn's need, when it's clear, and how long it lasts to begin with.
-fn evened(rows: [(Int, Span, Int)]) -> List<Int> {
+// Each row is a turn's need, when it's clear, and how long it lasts to begin with. `exact` is the
+// position of the one that's exact.
+fn evened(rows: [(Int, Span, Int)], exact: Int? = none) -> List<Int> {
   var turns = List<Turn>(), start = 0
-  for (need, clear, frames) in rows {
-    turns.push(Turn { need, clear, span: Span { start, end: start + frames } })
+  for i, (need, clear, frames) in rows {
+    turns.push(Turn {
+      need,
+      is_exact: exact == i,
+      clear,
+      span: Span { start, end: start + frames },
+    })
+
     start += frames
   }
 
@@ -34,4 +41,13 @@ test "the turns before a caption share what's there, and those after it get the 
 test "the turns that wait for a caption to go share the wait" {
   from_90 = Span { start: 90, end: 1000 }
   expect evened([(10, always, 80), (20, always, 20), (10, from_90, 10)]) == [30, 60, 20]
+}
+
+test "an exact turn takes no spare frames, and those on each side of it share them" {
+  expect evened([(10, always, 10), (40, always, 40), (20, always, 80)], exact: 1) == [30, 40, 60]
+}
+
+test "an exact turn doesn't wait for a caption to go, so the turn before it does" {
+  from_90 = Span { start: 90, end: 1000 }
+  expect evened([(10, always, 80), (20, always, 20), (10, from_90, 10)], exact: 1) == [70, 20, 20]
 }
