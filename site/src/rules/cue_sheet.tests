@@ -68,7 +68,7 @@ data Export { plan: Plan, slot: Int, rows: List<Row> }
 
 fn export_of(draft: Draft) -> Export? {
   var project = draft.project()
-  slot = draft.slot_frames() + (try outcome.of(project).attempt()).chosen.extra
+  slot = draft.slot_frames() + (try outcome.of(project).attempt()).chosen.extra()
   if slot > draft.slot_frames() { project.slot = "{slot}f" }
   plan = outcome.of(project).plan() else panic("the slot that's offered fits")
   Export { plan, slot, rows: read_back(to_csv(plan), draft) }

@@ -1,5 +1,6 @@
 // Tries each arrangement of the credits, and builds a plan from one that fits.
 import ./cue { Cue, Motion, Span }
+import ./depth { Depth }
 import ./job { Job }
 import ./pieces { Format, Piece }
 import ./plan { Plan }
@@ -12,30 +13,49 @@ import ./typeset { Columns }
 // `columns` is the most that any block may have.
 pub data Arrangement { format: Format, columns: Columns }
 
-// `shortest` is the shortest slot that the arrangement can fill. `extra` is the least that has to
-// be added to the job's own slot, so it's 0 if that fits. It can be more than the difference, if
-// the last card would have to run into a caption.
-pub data Trial { arrangement: Arrangement, shortest: Int, extra: Int }
+// `spare` is how much longer the slot is than the shortest that could be filled. `extra` is the
+// least that has to be added to it.
+pub type Verdict = fits(spare: Int) | too_short(extra: Int)
 
-fn search_for(job: Job, arrangement: Arrangement) -> Search {
-  stages = stage.stages(job)
+pub data Trial { arrangement: Arrangement, verdict: Verdict }
+
+pub fn Trial.fits(self) -> Bool { @verdict is :fits(_) }
+
+// The frames that it asks to have added to the slot.
+pub fn Trial.extra(self) -> Int {
+  if @verdict is :too_short(extra) { extra } else { 0 }
+}
+
+fn search_for(job: Job, arrangement: Arrangement, depth: Depth) -> Search {
+  stages = stage.stages(job.captions, depth.lines)
   grids = typeset.grids(job.credits, arrangement.columns)
   found = pieces.pieces(job, stages, grids, arrangement.format)
-  Search { pieces: found, stages, count: job.credits.size }
+  Search { pieces: found, stages, count: job.credits.size, longest: depth.longest }
 }
 
-pub fn trial(job: Job, arrangement: Arrangement) -> Trial {
+pub fn trial(job: Job, arrangement: Arrangement, depths: [Depth]) -> Trial {
   require not job.credits.is_empty()
 
-  slots = search_for(job, arrangement).fillable_slots()
-  next = slots.first_from(job.slot) else panic("one stage is always clear")
-  Trial { arrangement, shortest: slots.first_from(0) else next, extra: next - job.slot }
+  Trial { arrangement, verdict: verdict_on(job, arrangement, depths) }
 }
 
-pub fn trials(job: Job) -> List<Trial> {
+fn verdict_on(job: Job, arrangement: Arrangement, depths: [Depth]) -> Verdict {
+  for depth in depths.filter(it => it.longest >= job.slot) {
+    search = search_for(job, arrangement, depth)
+    next = search.first_slot_from(max(job.slot, depth.shortest)) else continue
+    if next > job.slot { return :too_short(next - job.slot) }
+    return :fits(job.slot - (search.first_slot_from(0) else panic("this slot is one")))
+  }
+
+  panic("one stage is always clear")
+}
+
+pub fn trials(job: Job, depths: [Depth]) -> List<Trial> {
   var tried = List<Trial>()
   for format in Format.all {
-    for columns in 1..=3 { tried.push(trial(job, Arrangement { format, columns })) }
+    for columns in 1..=3 {
+      tried.push(trial(job, Arrangement { format, columns }, depths))
+    }
   }
 
   tried
@@ -47,14 +67,14 @@ pub fn choose(tried: [Trial], format: Format, columns: Columns?) -> Trial? {
   tried
     .filter(it => it.arrangement.format == format)
     .filter(it => columns is none or columns == it.arrangement.columns)
-    .min_by(it => (it.extra, it.arrangement.columns))
+    .min_by(it => (it.extra(), it.arrangement.columns))
 }
 
 // Returns none if the arrangement can't fill the slot.
 pub fn build(job: Job, arrangement: Arrangement) -> Plan? {
   claim if succeeds and result is some(built) { built.job == job }
 
-  search = search_for(job, arrangement)
+  search = search_for(job, arrangement, Depth { lines: job.caption_lines, longest: job.slot })
   steps = try search.best_route(job.slot)
   var cues = List<Cue>()
   for i, turn in timing.even_out(steps.map(step => step.turn), job.slot) {

@@ -11,6 +11,15 @@ fn fitted(job: Job, arrangement: Arrangement) -> List<(Int, Int)>? {
   (try build(job, arrangement)).cues.map(cue => (Int(cue.sheet.names.size), cue.frames))
 }
 
+// These jobs have the same caption area in any slot.
+fn trial_of(job: Job, arrangement: Arrangement) -> Trial {
+  trial(job, arrangement, [Depth { lines: job.caption_lines }])
+}
+
+fn shortest_slot(job: Job, arrangement: Arrangement) -> Int {
+  1 + trial_of(Job { ..job, slot: 1 }, arrangement).extra()
+}
+
 fn with_caption(job: Job, start: Int, end: Int) -> Job {
   Job { ..job, captions: [Caption { start, end, edge: :bottom }] }
 }
@@ -23,7 +32,8 @@ test "cards share the slot by their reading loads" {
 test "a slot that's one frame short is refused, and says so" {
   job = job_of([(:solo, 1), (:cast, 10)], 149)
   expect fitted(job, one_column) is none
-  expect trial(job, one_column) == Trial { arrangement: one_column, shortest: 150, extra: 1 }
+  expect trial_of(job, one_column).verdict == :too_short(1)
+    and shortest_slot(job, one_column) == 150
 }
 
 test "a tall card is split while a caption is up, and not otherwise" {
@@ -36,7 +46,7 @@ test "a card is held until a caption goes, if that lets the next one fit" {
   // Whole, the cast takes 100 frames, and in halves it would take 200.
   job = Job { ..job_of([(:solo, 1), (:cast, 14)], 230), minimum: 100, speed: 50 }
   expect fitted(with_caption(job, 0, 130), one_column) == [(1, 130), (14, 100)]
-  expect trial(with_caption(job, 0, 145), one_column).extra == 15
+  expect trial_of(with_caption(job, 0, 145), one_column).extra() == 15
 }
 
 test "a tall card isn't rushed into a gap, if splitting it gives everyone more time" {
@@ -46,8 +56,8 @@ test "a tall card isn't rushed into a gap, if splitting it gives everyone more t
 
 test "the extra time allows for a caption that the longer slot would take in" {
   job = Job { ..job_of([(:cast, 14)], 90), minimum: 100, speed: 50 }
-  expect trial(job, one_column).extra == 10
-  expect trial(with_caption(job, 95, 400), one_column).extra == 110
+  expect trial_of(job, one_column).extra() == 10
+  expect trial_of(with_caption(job, 95, 400), one_column).extra() == 110
 }
 
 test "a roll's window gives way only to captions that are up during the roll" {
@@ -61,7 +71,8 @@ test "the fewest columns that fit are chosen, or else the closest" {
   // The names need two cards in one column, and one card in two or three.
   columns_for = [(200, 1), (199, 2), (99, 2)]
   for (slot, columns) in columns_for {
-    tried = trials(Job { ..job_of([(:cast, 20)], slot), minimum: 100, speed: 99 })
+    job = Job { ..job_of([(:cast, 20)], slot), minimum: 100, speed: 99 }
+    tried = trials(job, [Depth { lines: 2 }])
     expect choose(tried, :cards, none)?.arrangement.columns == columns
     expect choose(tried, :cards, 3)?.arrangement.columns == 3
   }
@@ -108,18 +119,19 @@ test "the time that's asked for always gives an approved plan" (
   arrangement: Arrangement,
 ) {
   job = sketch.job(6)
-  extra = trial(job, arrangement).extra
+  extra = trial_of(job, arrangement).extra()
   expect (build(job, arrangement) is none) == (extra > 0)
   expect build(Job { ..job, slot: job.slot + extra }, arrangement) is not none
 }
 
 test "no less extra time would do" (sketch: Sketch, arrangement: Arrangement) {
   job = sketch.job(3)
-  found = trial(job, arrangement)
+  found = trial_of(job, arrangement)
   is_roll = arrangement.format is :roll
-  slots = slow_fit.fillable_slots(job, is_roll, arrangement.columns, job.slot + found.extra)
-  expect slots[job.slot..].find(true) == found.extra
-  expect slots.find(true) == found.shortest
+  slots = slow_fit.fillable_slots(job, is_roll, arrangement.columns, job.slot + found.extra())
+  expect slots[job.slot..].find(true) == found.extra()
+  expect slots.find(true) == shortest_slot(job, arrangement)
+  if found.verdict is :fits(spare) { expect slots.find(true) == job.slot - spare }
 }
 
 type Spare = Int where 0 <= it <= 2000
@@ -127,8 +139,8 @@ type Spare = Int where 0 <= it <= 2000
 // Builds cards in a slot that has at least `spare` frames more than they need.
 fn with_spare(job: Job, columns: Columns, spare: Int) -> Plan {
   cards = Arrangement { format: :cards, columns }
-  var longer = Job { ..job, slot: trial(job, cards).shortest + spare }
-  longer.slot += trial(longer, cards).extra
+  var longer = Job { ..job, slot: shortest_slot(job, cards) + spare }
+  longer.slot += trial_of(longer, cards).extra()
   build(longer, cards) else panic("the time that's asked for is enough")
 }
 

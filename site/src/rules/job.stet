@@ -138,17 +138,6 @@ pub fn Job.area_of(self, caption: Caption) -> Band {
   screen.caption_area(caption.edge, @caption_lines)
 }
 
-// The job with the shortest slot, up to `longest`, that takes in a caption too deep for its area.
-pub fn Job.deepened(self, longest: Int) -> Job? {
-  later = @captions.filter(caption => @slot <= caption.start < longest)
-  first = try later
-    .filter(caption => depth_on_arrival(@captions, caption) > @caption_lines)
-    .map(caption => caption.start)
-    .min()
-  depths = later.filter(it => it.start == first).map(it => depth_on_arrival(@captions, it))
-  Job { ..self, slot: first + 1, caption_lines: depths.max() else panic("one starts then") }
-}
-
 // How long it takes to read this many characters.
 pub fn Job.frames_to_read(self, characters: Int) -> Int {
   // Nobody has to read faster than the speed that was set, and with a frame less they would.

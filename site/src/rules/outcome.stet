@@ -1,4 +1,5 @@
 // What comes of trying to fit a project.
+import ./depth
 import ./fit { Trial }
 import ./job { Job, is_deep_enough }
 import ./plan { Plan }
@@ -13,7 +14,7 @@ pub data Attempt { job: Job, trials: List<Trial>, chosen: Trial }
 pub type Outcome =
   | no_names
   | mistaken(Mistake)
-  | too_short(Attempt)
+  | refused(Attempt)
   | fitted(Attempt, Plan)
   | rejected
 
@@ -36,18 +37,11 @@ spec fn is_for(job: Job, project: Project) -> Bool {
 }
 
 fn attempt_fit(project: Project, job: Job) -> Outcome {
-  trials = fit.trials(job).map(trial => with_later_captions(trial, job))
+  trials = fit.trials(job, depth.depths(job.captions, project.caption_lines))
   chosen = fit.choose(trials, project.format, project.columns) else panic("all are tried")
   attempt = Attempt { job, trials, chosen }
-  if chosen.extra > 0 { return :too_short(attempt) }
+  if not chosen.fits() { return :refused(attempt) }
   :fitted(attempt, fit.build(job, chosen.arrangement) else return :rejected)
-}
-
-// The extra time may take in a caption that deepens the area, and then it has to be found again.
-fn with_later_captions(trial: Trial, job: Job) -> Trial {
-  longer = job.deepened(job.slot + trial.extra) else return trial
-  again = with_later_captions(fit.trial(longer, trial.arrangement), longer)
-  Trial { ..trial, extra: longer.slot + again.extra - job.slot }
 }
 
 fn explain(too_wide: TooWide, project: Project, job: Job) -> Mistake {
@@ -63,7 +57,7 @@ fn explain(too_wide: TooWide, project: Project, job: Job) -> Mistake {
 
 pub fn Outcome.attempt(self) -> Attempt? {
   match self {
-    :too_short(attempt) | :fitted(attempt, _) => attempt
+    :refused(attempt) | :fitted(attempt, _) => attempt
     else => none
   }
 }
@@ -75,6 +69,6 @@ pub fn Outcome.plan(self) -> Plan? {
 // Another arrangement that fits the slot as it is. One in the same format is preferred.
 pub fn Attempt.alternative(self) -> Trial? {
   @trials
-    .filter(trial => trial.extra == 0)
+    .filter(trial => trial.fits())
     .min_by(trial => trial.arrangement.format != @chosen.arrangement.format)
 }

@@ -166,10 +166,10 @@ test "a project is fitted, or is told of a slot that fits where a frame less doe
   outcome = of(project)
   expect outcome != :rejected
   if outcome is :fitted(attempt, plan) { expect plan.job == attempt.job }
-  :too_short(attempt) = outcome else return
-  offered = attempt.job.slot + attempt.chosen.extra
+  :refused(attempt) = outcome else return
+  offered = attempt.job.slot + attempt.chosen.extra()
   expect of(Project { ..project, slot: "{offered}f" }).plan()?.job.slot == offered
-  expect of(Project { ..project, slot: "{offered - 1}f" }) is :too_short(_)
+  expect of(Project { ..project, slot: "{offered - 1}f" }) is :refused(_)
 }
 
 // Twelve rows fit over two lines of captions, but not over four.
@@ -190,8 +190,8 @@ test "a tall caption that comes after the slot doesn't cost the credits any time
 }
 
 test "the extra time allows for a tall caption, if it would take that in" {
-  expect of(twelve_names("60f", 75)).attempt()?.chosen.extra == 15
-  expect of(twelve_names("60f", 74)).attempt()?.chosen.extra == 90
+  expect of(twelve_names("60f", 75)).attempt()?.chosen.extra() == 15
+  expect of(twelve_names("60f", 74)).attempt()?.chosen.extra() == 90
   expect of(twelve_names("150f", 74)) is :fitted(_, _)
 }
 
@@ -205,7 +205,7 @@ test "a caption that starts as the slot ends isn't stacked on one from its last 
 
 test "no slot fits that's shorter than the one that's offered" (at: u8, slot: u8) {
   (tall_at, typed) = (Int(at) + 25, Int(slot) % 150 + 1)
-  offered = typed + (of(twelve_names("{typed}f", tall_at)).attempt()?.chosen.extra else 0)
+  offered = typed + (of(twelve_names("{typed}f", tall_at)).attempt()?.chosen.extra() else 0)
   for frames in typed..=offered {
     expect (of(twelve_names("{frames}f", tall_at)) is :fitted(_, _)) == (frames == offered)
   }
@@ -215,7 +215,7 @@ test "captions that come after the slot don't deepen the area, or spoil a fit" (
   attempt = of(draft.project()).attempt() else return
   without = of(draft.project_to_end_of_slot()).attempt() else panic("it has no mistake")
   expect attempt.job.caption_lines == without.job.caption_lines
-  for i, trial in without.trials { expect trial.extra > 0 or attempt.trials[i].extra == 0 }
+  for i, trial in without.trials { expect not trial.fits() or attempt.trials[i].fits() }
 }
 
 fn message_for(project: Project) -> Text? {

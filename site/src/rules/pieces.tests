@@ -3,7 +3,7 @@ import ./job { Caption }
 
 // Gives each piece's first credit, end, stage and need.
 fn listed(job: Job, format: Format) -> List<(Int, Int, Int, Int)> {
-  pieces(job, stage.stages(job), typeset.grids(job.credits, 1), format)
+  pieces(job, stage.stages(job.captions, job.caption_lines), typeset.grids(job.credits, 1), format)
     .map(piece => (Int(piece.sheet.first), piece.sheet.end(), Int(piece.stage), piece.need))
 }
 

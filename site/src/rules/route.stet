@@ -6,11 +6,11 @@
 import ./cue { Span }
 import ./moments { Moments }
 import ./pieces { Piece }
-import ./stage { Stage, forever }
+import ./stage { Stage }
 import ./timing { Turn }
 
-// `count` is the number of credits.
-pub data Search { pieces: List<Piece>, stages: List<Stage>, count: Size }
+// `count` is the number of credits, and no slot that's over `longest` is looked for.
+pub data Search { pieces: List<Piece>, stages: List<Stage>, count: Size, longest: Int }
 
 pub data Step { piece: Piece, turn: Turn }
 
@@ -19,7 +19,9 @@ const bare_pace = 100
 
 fn frames_at(piece: Piece, pace: Int) -> Int { (piece.need * pace).ceil_div(100) }
 
-pub fn Search.fillable_slots(self) -> Moments { @finishes(bare_pace)[@count] }
+pub fn Search.first_slot_from(self, slot: Int) -> Int? {
+  @finishes(bare_pace)[@count].first_from(slot)
+}
 
 fn Search.finishes(self, pace: Int) -> List<Moments> {
   var finishes = List.filled(@count + 1, Moments())
@@ -30,8 +32,8 @@ fn Search.finishes(self, pace: Int) -> List<Moments> {
       end = start + frames_at(piece, pace)
 
       // A piece can be held for as long as its stage stays clear.
-      if end <= clear.end {
-        finishes[piece.sheet.end()].add(Span { start: end, end: min(clear.end + 1, forever) })
+      if end <= min(clear.end, @longest) {
+        finishes[piece.sheet.end()].add(Span { start: end, end: min(clear.end, @longest) + 1 })
       }
     }
   }
@@ -41,7 +43,7 @@ fn Search.finishes(self, pace: Int) -> List<Moments> {
 
 // The route that gives its most hurried piece the most time. It's none if the slot can't be filled.
 pub fn Search.best_route(self, slot: Int) -> List<Step>? {
-  if not @fillable_slots().has(slot) { return none }
+  if @first_slot_from(slot) != slot { return none }
   var pace = bare_pace, too_slow = slot * 100 / (try @pieces.map(piece => piece.need).min()) + 1
   while too_slow - pace > 1 {
     middle = (pace + too_slow) / 2

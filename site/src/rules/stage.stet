@@ -1,7 +1,7 @@
 // The parts of the picture that credits can use, and when captions leave each of them clear.
 import ./cue { Span }
-import ./job { Caption, Job }
-import ./screen { Band }
+import ./job { Caption }
+import ./screen { Band, CaptionLines }
 
 // This stands for the end of a span that has none. It's later than any time that can be typed, and
 // than any time that a browser's worth of names could need.
@@ -17,22 +17,22 @@ pub fn Stage.clear_around(self, span: Span) -> Span? {
 
 // The stages that are worth trying, from the smallest, which is always clear, to the whole safe
 // area.
-pub fn stages(job: Job) -> List<Stage> {
-  captions = job.captions.filter(caption => caption.end > 0).sorted_by(caption => caption.start)
+pub fn stages(all_captions: [Caption], lines: CaptionLines) -> List<Stage> {
+  captions = all_captions.filter(caption => caption.end > 0).sorted_by(caption => caption.start)
   var tops: List<Int> = [screen.safe_top], bottoms: List<Int> = [screen.safe_bottom]
   if captions.any(caption => caption.edge is :top) {
-    tops.insert(0, screen.caption_area(:top, job.caption_lines).bottom)
+    tops.insert(0, screen.caption_area(:top, lines).bottom)
   }
 
   if captions.any(caption => caption.edge is :bottom) {
-    bottoms.insert(0, screen.caption_area(:bottom, job.caption_lines).top)
+    bottoms.insert(0, screen.caption_area(:bottom, lines).top)
   }
 
   var found = List<Stage>()
   for top in tops {
     for bottom in bottoms {
       band = Band { top, bottom }
-      in_the_way = captions.filter(caption => not band.misses(job.area_of(caption)))
+      in_the_way = captions.filter(it => not band.misses(screen.caption_area(it.edge, lines)))
       found.push(Stage { band, clear: gaps_between(in_the_way) })
     }
   }

@@ -1,6 +1,4 @@
-import ./helpers { job_of }
-
-fn stages_with(captions: [Caption]) -> List<Stage> { stages(Job { ..job_of([], 100), captions }) }
+fn stages_with(captions: [Caption]) -> List<Stage> { stages(captions, 2) }
 
 const always = Span { start: 0, end: forever }
 

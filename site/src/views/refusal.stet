@@ -7,7 +7,7 @@ import ./editor
 pub view Refusal() {
   <div class="refusal" role="status">
     match desk.fit {
-      :too_short(attempt) => <TooShort attempt={attempt}/>
+      :refused(attempt) => <TooShort attempt={attempt}/>
       :no_names => {
         <h2>"Nobody to credit yet"</h2>
         <p>"Add a cast list, a department or a single card, and type or paste its names."</p>
@@ -30,7 +30,7 @@ pub view Refusal() {
 
 view TooShort(attempt: Attempt) {
   live job = attempt.job
-  live extra = attempt.chosen.extra
+  live extra = attempt.chosen.extra()
   live longer_slot = @job.rate.length_timecode(@job.slot + @extra)
 
   fn lengthen() {

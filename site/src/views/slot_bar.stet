@@ -71,8 +71,8 @@ view ColumnChoice(columns: Columns) {
     {@label}
     <small
       id="trial-{columns}"
-      class.success={@trial?.extra == 0}
-      class.danger={(@trial?.extra else 0) > 0}
+      class.success={@trial?.fits() == true}
+      class.danger={@trial?.fits() == false}
     >
       if @trial is some(trial) and desk.attempt is some(attempt) {
         {margin(trial, attempt.job)}
@@ -84,6 +84,8 @@ view ColumnChoice(columns: Columns) {
 }
 
 fn margin(trial: Trial, job: Job) -> Text {
-  if trial.extra > 0 { return "{job.rate.length_text(trial.extra)} short" }
-  "{job.rate.length_text(job.slot - trial.shortest)} spare"
+  match trial.verdict {
+    :fits(spare) => "{job.rate.length_text(spare)} spare"
+    :too_short(extra) => "{job.rate.length_text(extra)} short"
+  }
 }
