@@ -30,7 +30,7 @@ fn search_for(job: Job, arrangement: Arrangement, depth: Depth) -> Search {
   stages = stage.stages(job.captions, depth.lines)
   grids = typeset.grids(job.credits, arrangement.columns)
   found = pieces.pieces(job, stages, grids, arrangement.format)
-  Search { pieces: found, stages, count: job.credits.size, longest: depth.longest }
+  Search { pieces: found, stages: Frozen.of(stages), end: job.credits.size, latest: depth.longest }
 }
 
 pub fn trial(job: Job, arrangement: Arrangement, depths: [Depth]) -> Trial {
@@ -75,7 +75,7 @@ pub fn build(job: Job, arrangement: Arrangement) -> Plan? {
   claim if succeeds and result is some(built) { built.job == job }
 
   search = search_for(job, arrangement, Depth { lines: job.caption_lines, longest: job.slot })
-  steps = try search.best_route(job.slot)
+  steps = try search.best_route()
   var cues = List<Cue>()
   for i, turn in timing.even_out(steps.map(step => step.turn), job.slot) {
     piece = steps[i].piece

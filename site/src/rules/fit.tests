@@ -1,5 +1,5 @@
 import ./helpers { job_of }
-import ./job { Caption, Kind }
+import ./job { Caption, Kind, Terms }
 import ./screen { CaptionLines, Edge }
 import ./slow_fit
 import ./timecode { Rate }
@@ -76,6 +76,50 @@ test "the fewest columns that fit are chosen, or else the closest" {
     expect choose(tried, :cards, none)?.arrangement.columns == columns
     expect choose(tried, :cards, 3)?.arrangement.columns == 3
   }
+}
+
+// Each card needs 50 frames.
+fn four_cards(slot: Int, terms: [Terms]) -> Job {
+  Job { ..job_of([(:solo, 1), (:cast, 4), (:solo, 1), (:solo, 1)], slot), terms }
+}
+
+fn frames_of(job: Job) -> List<Int>? { (try build(job, one_column)).cues.map(cue => cue.frames) }
+
+const free = Terms {}
+
+fn at_least(frames: Int) -> Terms { Terms { hold: :at_least(frames) } }
+
+fn exactly(frames: Int) -> Terms { Terms { hold: :exactly(frames) } }
+
+fn starting(frame: Int) -> Terms { Terms { starts_at: frame } }
+
+test "a hold raises a card's share, or takes it out of the sharing" {
+  expect frames_of(four_cards(500, [free, free, free, at_least(100)])) == [100, 100, 100, 200]
+  expect frames_of(four_cards(500, [free, free, free, at_least(10)])) == [125, 125, 125, 125]
+  expect frames_of(four_cards(500, [free, free, free, exactly(80)])) == [140, 140, 140, 80]
+}
+
+test "the cards on each side of a start share what's there" {
+  expect frames_of(four_cards(500, [starting(0), free, starting(150)])) == [75, 75, 175, 175]
+}
+
+test "each name in a single card has its hold, and only the first has its start" {
+  terms = [free, Terms { hold: :exactly(80), starts_at: 100 }]
+  expect frames_of(Job { ..job_of([(:cast, 1), (:solo, 2), (:cast, 1)], 500), terms })
+    == [100, 80, 80, 240]
+}
+
+test "a held list has a card of its own, and a start begins a cue that others may join" {
+  blocks = List.filled(5, (Kind.department, 1))
+  job = Job { ..job_of(blocks, 500), terms: [free, starting(100), free, exactly(60)] }
+  for format in Format.all {
+    expect fitted(job, Arrangement { format, columns: 1 })?.map(it => it.0) == [1, 2, 1, 1]
+  }
+}
+
+test "a card that's hurried by a start doesn't rush a tall card after it into a gap" {
+  job = Job { ..job_of([(:solo, 1), (:solo, 1), (:cast, 14)], 1000), terms: [free, starting(50)] }
+  expect frames_of(with_caption(job, 0, 850)) == [50, 250, 350, 350]
 }
 
 type Count = Int where 1 <= it <= 40

@@ -2,9 +2,11 @@
 import ./cue { Span }
 
 // The spans are in order, and don't touch.
-pub type Moments { spans: List<Span> = [] }
+pub type Moments { pub readonly spans: List<Span> = [] }
 
 pub fn Moments.new() -> Moments { Moments {} }
+
+pub fn Moments.only(time: Int) -> Moments { Moments { spans: [Span { start: time, end: time + 1 }] } }
 
 pub fn Moments.add(edit self, span: Span) {
   from = @spans.partition_point(other => other.end < span.start)

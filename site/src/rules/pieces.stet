@@ -13,9 +13,19 @@ pub table Format | label: Str {
 
 pub Format is Json
 
+// Whether a piece takes a share of the spare frames, or lasts for just its need.
+pub type Length = flexible | exact
+
 // A cue that hasn't been given its time yet. It has to last at least `need` frames, all of them
 // while its stage is clear. `stage` is a position in the list of stages.
-pub data Piece { sheet: Sheet, format: Format, stage: Size, need: Int }
+pub data Piece {
+  sheet: Sheet,
+  format: Format,
+  stage: Size,
+  need: Int,
+  length: Length,
+  starts_at: Int?,
+}
 
 // The pieces are in order of their first credit. Only those that can follow another, or come first,
 // are listed.
@@ -24,7 +34,7 @@ pub fn pieces(job: Job, stages: [Stage], grids: [Grid], format: Format) -> List<
   for at, grid in grids {
     for first in grid.first..grid.end {
       if not breaks.has(first) { continue }
-      is_roll = format is :roll and job.credits[first].kind != :solo
+      is_roll = format is :roll and not is_still(job, first)
       starting_here = if is_roll {
         rolls_from(job, stages, grids[at..])
       } else {
@@ -39,38 +49,65 @@ pub fn pieces(job: Job, stages: [Stage], grids: [Grid], format: Format) -> List<
   found
 }
 
-// A roll runs up to the next promised card, through the window of any one stage.
+// Whether a credit is on a card even in a roll.
+fn is_still(job: Job, credit: Size) -> Bool {
+  job.credits[credit].kind is :solo or job.terms_of(credit).hold is not none
+}
+
+// Whether a credit can't join the cue before it.
+fn begins_cue(job: Job, credit: Size) -> Bool {
+  is_still(job, credit) or job.terms_of(credit).starts_at is not none
+}
+
+// A roll runs up to the next still card or start, through the window of any one stage.
 fn rolls_from(job: Job, stages: [Stage], grids: [Grid]) -> List<Piece> {
-  count = grids.find_where(grid => job.credits[grid.first].kind is :solo) else grids.size
-  sheet = typeset.sheet_of(job.credits, grids, grids[0].first, grids[count - 1].end)
+  last = grids[1..].find_where(grid => begins_cue(job, grid.first)) else (grids.size - 1)
+  sheet = typeset.sheet_of(job.credits, grids, grids[0].first, grids[last].end)
+  starts_at = job.terms_of(sheet.first).starts_at
   var rolls = List<Piece>()
   for at, stage in stages {
     to_pass = roll.frames_needed(sheet, stage.band, job.minimum)
     need = max(to_pass, job.frames_to_read(sheet.load()))
-    rolls.push(Piece { sheet, format: :roll, stage: at, need })
+    rolls.push(Piece { sheet, format: :roll, stage: at, need, length: :flexible, starts_at })
   }
 
   rolls
 }
 
 fn cards_from(job: Job, stages: [Stage], grids: [Grid], first: Size) -> List<Piece> {
+  starts_at = job.terms_of(first).starts_at
   var cards = List<Piece>()
   for at, stage in stages {
     for sheet in sheets_from(job, grids, first, stage.band.height()) {
       // The first stage is always clear, so a card that fits there needs no other.
       if cards.any(card => card.stage == 0 and card.sheet.end() == sheet.end()) { continue }
-      need = max(job.minimum, job.frames_to_read(sheet.load()))
-      cards.push(Piece { sheet, format: :cards, stage: at, need })
+      (need, length) = time_for_card(job, sheet)
+      cards.push(Piece { sheet, format: :cards, stage: at, need, length, starts_at })
     }
   }
 
   cards
 }
 
+fn time_for_card(job: Job, sheet: Sheet) -> (Int, Length) {
+  to_read: Int = max(job.minimum, job.frames_to_read(sheet.load()))
+  match job.terms_of(sheet.first).hold {
+    none => (to_read, :flexible)
+    some(:at_least(frames)) => (max(to_read, frames), :flexible)
+    some(:exactly(frames)) => (frames, :exact)
+  }
+}
+
 // A card has the next part of one block, or else several whole departments. A block that's too
-// tall is cut into even parts, so that its last card isn't left with a straggler.
+// tall is cut into even parts, so that its last card isn't left with a straggler. But one with a
+// hold isn't cut, and then has no card.
 fn sheets_from(job: Job, grids: [Grid], first: Size, height: Int) -> List<Sheet> {
   grid = grids[0]
+  if job.terms_of(first).hold is not none {
+    whole = typeset.sheet_of(job.credits, grids, first, grid.end)
+    return if whole.height <= height { [whole] } else { [] }
+  }
+
   rows = (grid.end - first).ceil_div(grid.columns)
   parts = rows.ceil_div(typeset.rows_in(height, job.credits[first]))
   end = min(first + rows.ceil_div(parts) * grid.columns, grid.end)
@@ -78,7 +115,7 @@ fn sheets_from(job: Job, grids: [Grid], first: Size, height: Int) -> List<Sheet>
   if first != grid.first or not may_share(job, grid) { return sheets }
 
   for next in grids[1..] {
-    if not may_share(job, next) { break }
+    if not may_share(job, next) or begins_cue(job, next.first) { break }
     sheet = typeset.sheet_of(job.credits, grids, first, next.end)
     if sheet.height > height { break }
     sheets.push(sheet)

@@ -1,4 +1,5 @@
-// Finds a sequence of pieces that has every credit, fills the slot, and steps around the captions.
+// Finds a sequence of pieces that has every credit, fills the slot, keeps the terms, and steps
+// around the captions.
 //
 // For each break between two credits, it works out every time at which the credits before that
 // break could have finished. The times for the last break are then all the slots that can be
@@ -6,59 +7,115 @@
 import ./cue { Span }
 import ./moments { Moments }
 import ./pieces { Piece }
-import ./stage { Stage }
+import ./stage { Stage, forever }
 import ./timing { Turn }
 
-// `count` is the number of credits, and no slot that's over `longest` is looked for.
-pub data Search { pieces: List<Piece>, stages: List<Stage>, count: Size, longest: Int }
+// The pieces are for the credits from `first` up to `end`. They begin at the frame `start`, and
+// have to be over by the frame `latest`.
+pub data Search {
+  pieces: List<Piece>,
+  stages: Frozen<List<Stage>>,
+  first: Size = 0,
+  end: Size,
+  start: Int = 0,
+  latest: Int,
+}
 
 pub data Step { piece: Piece, turn: Turn }
 
-// A pace is the percentage of its need that every piece is given.
+// The times for each break that has any, by the position of the credit after it.
+type Finishes = Map<Int, Moments>
+
+// A pace is the percentage of its need that every piece is given, unless it's exact.
 const bare_pace = 100
 
-fn frames_at(piece: Piece, pace: Int) -> Int { (piece.need * pace).ceil_div(100) }
+// The fewest and the most frames that something can last.
+data Lengths { least: Int, most: Int }
 
-pub fn Search.first_slot_from(self, slot: Int) -> Int? {
-  @finishes(bare_pace)[@count].first_from(slot)
+fn lengths_of(piece: Piece, pace: Int) -> Lengths {
+  match piece.length {
+    :flexible => Lengths { least: (piece.need * pace).ceil_div(100), most: forever }
+    :exact => Lengths { least: piece.need, most: piece.need }
+  }
 }
 
-fn Search.finishes(self, pace: Int) -> List<Moments> {
-  var finishes = List.filled(@count + 1, Moments())
-  finishes[0].add(Span { start: 0, end: 1 })
-  for piece in @pieces {
-    for clear in @stages[piece.stage].clear {
-      start = finishes[piece.sheet.first].first_from(clear.start) else break
-      end = start + frames_at(piece, pace)
+pub fn Search.first_slot_from(self, slot: Int) -> Int? {
+  @finishes(bare_pace).get(@end)?.first_from(slot)
+}
 
-      // A piece can be held for as long as its stage stays clear.
-      if end <= min(clear.end, @longest) {
-        finishes[piece.sheet.end()].add(Span { start: end, end: min(clear.end, @longest) + 1 })
-      }
+fn Search.finishes(self, pace: Int) -> Finishes {
+  var finishes: Finishes = Map()
+  finishes[@first] = Moments.only(@start)
+  for piece in @pieces {
+    starts = finishes.get(piece.sheet.first) else continue
+    ends = match piece.starts_at {
+      none => @ends_of(piece, starts, lengths_of(piece, pace))
+      some(start) if starts.has(start) => @ends_of(piece, Moments.only(start), lengths_of(piece, pace))
+      some(_) => continue
     }
+
+    for span in ends { finishes.get_or_insert(piece.sheet.end(), Moments()).add(span) }
   }
 
   finishes
 }
 
-// The route that gives its most hurried piece the most time. It's none if the slot can't be filled.
-pub fn Search.best_route(self, slot: Int) -> List<Step>? {
-  if @first_slot_from(slot) != slot { return none }
-  var pace = bare_pace, too_slow = slot * 100 / (try @pieces.map(piece => piece.need).min()) + 1
-  while too_slow - pace > 1 {
-    middle = (pace + too_slow) / 2
-    if @finishes(middle)[@count].has(slot) { pace = middle } else { too_slow = middle }
+// A piece can only be up while its stage stays clear.
+fn Search.ends_of(self, piece: Piece, starts: Moments, lengths: Lengths) -> List<Span> {
+  gaps = @stages[piece.stage].clear
+  var ends = List<Span>()
+  for span in starts.spans {
+    for clear in gaps[gaps.partition_point(it => it.end < span.start + lengths.least)..] {
+      if clear.start >= span.end { break }
+      first = max(span.start, clear.start) + lengths.least
+      last = min(span.end - 1 + lengths.most, min(clear.end, @latest))
+      if first <= last { ends.push(Span { start: first, end: last + 1 }) }
+    }
   }
 
-  @route(slot, pace)
+  ends
 }
 
-// Works back from the end of the slot. Where there's a choice, it takes the piece with the most
-// names, which comes first in the list.
-fn Search.route(self, slot: Int, pace: Int) -> List<Step> {
+// A route that ends at the latest frame, if there is one. From each start to the next, it gives the
+// most hurried piece the most time.
+pub fn Search.best_route(self) -> List<Step>? {
+  if @first_slot_from(@latest) is none { return none }
+  @stretches().flat_map(stretch => stretch.route(stretch.best_pace()))
+}
+
+// Divides the search at each start, so that being hurried on one side doesn't hurry the other.
+fn Search.stretches(self) -> List<Search> {
+  var found = List<Search>(), from = 0
+  for i in 1..=@pieces.size {
+    (first, next) = (@pieces[from].sheet.first, @pieces.get(i))
+    latest = (if next is some(piece) { piece.starts_at } else { some(@latest) }) else continue
+    end = next?.sheet.first else @end
+    if end == first { continue }
+    start = @pieces[from].starts_at else @start
+    found.push(Search { pieces: @pieces[from..i], stages: @stages, first, end, start, latest })
+    from = i
+  }
+
+  found
+}
+
+fn Search.best_pace(self) -> Int {
+  least_need = @pieces.map(piece => piece.need).min() else panic("it has a route")
+  var pace = bare_pace, too_slow = (@latest - @start) * 100 / least_need + 1
+  while too_slow - pace > 1 {
+    middle = (pace + too_slow) / 2
+    if @finishes(middle).get(@end)?.has(@latest) == true { pace = middle } else { too_slow = middle }
+  }
+
+  pace
+}
+
+// Works back from the end. Where there's a choice, it takes the piece with the most names, which
+// comes first in the list.
+fn Search.route(self, pace: Int) -> List<Step> {
   finishes = @finishes(pace)
-  var steps = List<Step>(), left = @count, end = slot
-  while left > 0 {
+  var steps = List<Step>(), left = @end, end = @latest
+  while left > @first {
     step = @step_ending(left, end, finishes, pace)
     (left, end) = (step.piece.sheet.first, step.turn.span.start)
     steps.push(step)
@@ -68,13 +125,19 @@ fn Search.route(self, slot: Int, pace: Int) -> List<Step> {
 }
 
 // A step that finishes the first `credits` credits at the time `end`, and begins as late as it can.
-fn Search.step_ending(self, credits: Size, end: Int, finishes: [Moments], pace: Int) -> Step {
+fn Search.step_ending(self, credits: Size, end: Int, finishes: Finishes, pace: Int) -> Step {
   for piece in @pieces {
     if piece.sheet.end() != credits { continue }
-    start = finishes[piece.sheet.first].last_until(end - frames_at(piece, pace)) else continue
+    lengths = lengths_of(piece, pace)
+    start = finishes.get(piece.sheet.first)?.last_until(end - lengths.least) else continue
     span = Span { start, end }
-    clear = @stages[piece.stage].clear_around(span) else continue
-    return Step { piece, turn: Turn { need: piece.need, clear, span } }
+    if span.frames() > lengths.most { continue }
+    gap = @stages[piece.stage].clear_around(span) else continue
+
+    // Keeping each turn within its stretch is what keeps the starts as frames are shared out.
+    clear = Span { start: max(gap.start, @start), end: min(gap.end, @latest) }
+    turn = Turn { need: piece.need, is_exact: piece.length is :exact, clear, span }
+    return Step { piece, turn }
   }
 
   panic("a time that can be reached has a piece that reaches it")
