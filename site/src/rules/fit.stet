@@ -2,6 +2,7 @@
 import ./cue { Cue, Motion, Span }
 import ./depth { Depth }
 import ./job { Job }
+import ./obstacle { Obstacle }
 import ./pieces { Format, Piece }
 import ./plan { Plan }
 import ./route { Search }
@@ -14,8 +15,12 @@ import ./typeset { Columns }
 pub data Arrangement { format: Format, columns: Columns }
 
 // `spare` is how much longer the slot is than the shortest that could be filled. `extra` is the
-// least that has to be added to it.
-pub type Verdict = fits(spare: Int) | too_short(extra: Int)
+// least that has to be added to it. If no longer one would do, `excess` is the least to take off.
+pub type Verdict =
+  | fits(spare: Int)
+  | too_short(extra: Int)
+  | too_long(excess: Int)
+  | no_slot(Obstacle)
 
 pub data Trial { arrangement: Arrangement, verdict: Verdict }
 
@@ -40,14 +45,25 @@ pub fn trial(job: Job, arrangement: Arrangement, depths: [Depth]) -> Trial {
 }
 
 fn verdict_on(job: Job, arrangement: Arrangement, depths: [Depth]) -> Verdict {
-  for depth in depths.filter(it => it.longest >= job.slot) {
+  own = depths.partition_point(depth => depth.longest < job.slot)
+  var searches = List<Search>()
+  for depth in depths[own..] {
     search = search_for(job, arrangement, depth)
-    next = search.first_slot_from(max(job.slot, depth.shortest)) else continue
-    if next > job.slot { return :too_short(next - job.slot) }
-    return :fits(job.slot - (search.first_slot_from(0) else panic("this slot is one")))
+    if search.first_slot_from(max(job.slot, depth.shortest)) is some(next) {
+      if next > job.slot { return :too_short(next - job.slot) }
+      return :fits(job.slot - (search.first_slot_from(0) else panic("this slot is one")))
+    }
+
+    searches.push(search)
   }
 
-  panic("one stage is always clear")
+  for i, depth in reverse depths[..own + 1] {
+    if i < own { searches.insert(0, search_for(job, arrangement, depth)) }
+    last = searches[0].last_slot_until(job.slot) else continue
+    if last >= depth.shortest { return :too_long(job.slot - last) }
+  }
+
+  :no_slot(obstacle.find(job, searches))
 }
 
 pub fn trials(job: Job, depths: [Depth]) -> List<Trial> {
@@ -67,7 +83,21 @@ pub fn choose(tried: [Trial], format: Format, columns: Columns?) -> Trial? {
   tried
     .filter(it => it.arrangement.format == format)
     .filter(it => columns is none or columns == it.arrangement.columns)
-    .min_by(it => (it.extra(), it.arrangement.columns))
+    .min_by(it => (distance(it.verdict), it.arrangement.columns))
+}
+
+// Verdicts go by their kind, and then by the frames that they're off, or else by how far they get.
+fn distance(verdict: Verdict) -> (Int, Int) {
+  match verdict {
+    :fits(_) => (0, 0)
+    :too_short(extra) => (1, extra)
+    :too_long(excess) => (2, excess)
+    :no_slot(found) => if found.early_by is some(frames) {
+      (3, frames)
+    } else {
+      (4, -Int(found.block))
+    }
+  }
 }
 
 // Returns none if the arrangement can't fill the slot.

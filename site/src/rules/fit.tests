@@ -122,6 +122,58 @@ test "a card that's hurried by a start doesn't rush a tall card after it into a 
   expect frames_of(with_caption(job, 0, 850)) == [50, 250, 350, 350]
 }
 
+fn verdict_of(job: Job) -> Verdict { trial_of(job, one_column).verdict }
+
+test "a shorter slot is offered only if no longer one would do" {
+  terms = List.filled(4, exactly(100))
+  expect verdict_of(four_cards(399, terms)) == :too_short(1)
+  expect verdict_of(four_cards(400, terms)) == :fits(0)
+  expect verdict_of(four_cards(401, terms)) == :too_long(1)
+}
+
+test "a start is only called too early if that's all that's wrong with its block" {
+  expect verdict_of(four_cards(500, [free, free, starting(75), starting(1)]))
+    == :no_slot(Obstacle { block: 2, early_by: 25 })
+  expect verdict_of(four_cards(500, [starting(1)])) == :no_slot(Obstacle { block: 0 })
+  expect verdict_of(four_cards(500, [exactly(50), starting(51)])) == :no_slot(Obstacle { block: 1 })
+  too_tall = Job {
+    ..job_of([(:solo, 1), (:cast, 16)], 500),
+    terms: [free, Terms { ..at_least(1), starts_at: 10 }],
+  }
+
+  expect verdict_of(too_tall) == :no_slot(Obstacle { block: 1 })
+}
+
+test "a shorter slot is offered if it leaves out the caption that makes a held list too tall" {
+  job = Job { ..job_of([(:cast, 12)], 500), terms: [at_least(1)], caption_lines: 4 }
+  depths = [Depth { lines: 2, longest: 300 }, Depth { lines: 4, shortest: 301 }]
+  expect trial(with_caption(job, 0, 10), one_column, depths).verdict == :too_long(200)
+}
+
+test "if nothing fits, the earliest kind of answer is chosen, and then the fewest frames off" {
+  verdicts: List<Verdict> = [
+    :fits(900),
+    :too_short(80),
+    :too_short(90),
+    :too_long(8),
+    :too_long(9),
+    :no_slot(Obstacle { block: 1, early_by: 1 }),
+    :no_slot(Obstacle { block: 2, early_by: 2 }),
+    :no_slot(Obstacle { block: 4 }),
+    :no_slot(Obstacle { block: 3 }),
+  ]
+
+  for i in 1..verdicts.size {
+    better = Trial {
+      arrangement: Arrangement { format: :cards, columns: 2 },
+      verdict: verdicts[i - 1],
+    }
+
+    expect choose([Trial { arrangement: one_column, verdict: verdicts[i] }, better], :cards, none)
+      == better
+  }
+}
+
 type Count = Int where 1 <= it <= 40
 type Time = Int where 1 <= it <= 400
 

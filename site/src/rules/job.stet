@@ -123,6 +123,8 @@ pub data Job {
 
 pub fn Job.timecode(self, frame: Int) -> Text { @rate.timecode_text(@origin + frame) }
 
+pub fn Job.has_terms(self) -> Bool { @terms.any(terms => terms != Terms {}) }
+
 // Whether a block begins at this credit, or all of them have ended.
 pub fn Job.is_between_blocks(self, credit: Int) -> Bool {
   credit == 0 or credit == @credits.size or @credits[credit - 1].block != @credits[credit].block

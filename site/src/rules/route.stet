@@ -39,8 +39,20 @@ fn lengths_of(piece: Piece, pace: Int) -> Lengths {
   }
 }
 
-pub fn Search.first_slot_from(self, slot: Int) -> Int? {
-  @finishes(bare_pace).get(@end)?.first_from(slot)
+// The first time, from this one on, at which the credits before a break can have finished.
+pub fn Search.first_finish(self, credits: Int, from: Int) -> Int? {
+  @finishes(bare_pace).get(credits)?.first_from(from)
+}
+
+pub fn Search.first_slot_from(self, slot: Int) -> Int? { @first_finish(@end, slot) }
+
+pub fn Search.last_slot_until(self, slot: Int) -> Int? {
+  @finishes(bare_pace).get(@end)?.last_until(slot)
+}
+
+// The furthest break, up to this one, that any route gets to.
+pub fn Search.furthest_break(self, credits: Int) -> Int {
+  @finishes(bare_pace).keys().filter(it => it <= credits).max() else panic("it gets to the first")
 }
 
 fn Search.finishes(self, pace: Int) -> Finishes {

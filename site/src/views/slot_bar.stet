@@ -87,5 +87,7 @@ fn margin(trial: Trial, job: Job) -> Text {
   match trial.verdict {
     :fits(spare) => "{job.rate.length_text(spare)} spare"
     :too_short(extra) => "{job.rate.length_text(extra)} short"
+    :too_long(excess) => "{job.rate.length_text(excess)} too long"
+    :no_slot(_) => "No slot helps"
   }
 }

@@ -74,3 +74,9 @@ test "a slot of over a day is offered whole, and isn't wrapped as a time of day 
   tab.click("Make the slot 25:00:00:00")
   expect names_on_screen(tab).size == 20
 }
+
+test "a slot that's too long to be typed isn't offered" {
+  tab = open_with(Project { ..twenty_names("3"), minimum: "50:00:00", columns: 1 })
+  expect tab.is_visible("But no slot can reach 100 hours.")
+    and tab.count(css(".refusal button")) == 0
+}
