@@ -106,8 +106,10 @@ pub fn build(job: Job, arrangement: Arrangement) -> Plan? {
 
   search = search_for(job, arrangement, Depth { lines: job.caption_lines, longest: job.slot })
   steps = try search.best_route()
+  equal = List.filled_by(steps.size, i => Size(i)).filter(i => steps[i].piece.length is :equal)
+  turns = timing.equalize(steps.map(step => step.turn), equal, job.slot)
   var cues = List<Cue>()
-  for i, turn in timing.even_out(steps.map(step => step.turn), job.slot) {
+  for i, turn in timing.even_out(turns, job.slot) {
     piece = steps[i].piece
     motion = motion_for(piece, turn.span, search.stages)
     cues.push(Cue {

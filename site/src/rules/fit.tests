@@ -174,6 +174,41 @@ test "if nothing fits, the earliest kind of answer is chosen, and then the fewes
   }
 }
 
+const same = Terms { has_equal_time: true }
+
+test "equal cards get their share rounded down, by the most that any of them needs" {
+  expect frames_of(four_cards(503, [same, free, same, same])) == [125, 128, 125, 125]
+  longer = Terms { ..same, hold: :at_least(100) }
+  expect frames_of(four_cards(700, [same, free, same, longer])) == [200, 100, 200, 200]
+}
+
+test "an exact hold on one equal card sets them all" {
+  exact = Terms { ..same, hold: :exactly(80) }
+  expect frames_of(four_cards(500, [same, free, same, exact])) == [80, 260, 80, 80]
+}
+
+test "equal cards on each side of a start get the smaller share, unless they have to fill more" {
+  bo = Terms { ..same, starts_at: 150 }
+  expect frames_of(four_cards(500, [same, free, bo, free])) == [75, 75, 75, 275]
+  expect frames_of(four_cards(350, [same, free, bo, same])) == [100, 50, 100, 100]
+  expect verdict_of(four_cards(349, [same, free, bo, same])) == :too_short(1)
+  expect verdict_of(four_cards(500, [same, free, bo, same])) == :too_long(150)
+}
+
+test "a start is too early for an equal card before it, by what a later one needs" {
+  terms = [same, free, starting(150), Terms { ..same, hold: :at_least(150) }]
+  expect verdict_of(four_cards(500, terms)) == :no_slot(Obstacle { block: 2, early_by: 50 })
+}
+
+test "equal cards are found a length that's hours over their need" {
+  job = Job {
+    ..job_of([(:solo, 1), (:cast, 14), (:solo, 2)], 500),
+    terms: [same, exactly(140), same],
+  }
+
+  expect verdict_of(with_caption(job, 0, 1_000_001)) == :too_short(3_000_003 + 140 - 500)
+}
+
 type Count = Int where 1 <= it <= 40
 type Time = Int where 1 <= it <= 400
 

@@ -1,6 +1,7 @@
 // Lists the cards and rolls that a fit could be made from.
 import json { Json }
 import ./job { Job }
+import ./needs
 import ./roll
 import ./sheet { Sheet }
 import ./stage { Stage }
@@ -13,8 +14,9 @@ pub table Format | label: Str {
 
 pub Format is Json
 
-// Whether a piece takes a share of the spare frames, or lasts for just its need.
-pub type Length = flexible | exact
+// Whether a piece takes a share of the spare frames, lasts for just its need, or has the same share
+// as all the others that are `equal`. Those have the same need too.
+pub type Length = flexible | exact | equal
 
 // A cue that hasn't been given its time yet. It has to last at least `need` frames, all of them
 // while its stage is clear. `stage` is a position in the list of stages.
@@ -44,6 +46,13 @@ pub fn pieces(job: Job, stages: [Stage], grids: [Grid], format: Format) -> List<
       for piece in starting_here { breaks.add(piece.sheet.end()) }
       found.append(starting_here)
     }
+  }
+
+  hold = needs.equal_hold(job) else return found
+  for edit piece in found {
+    if not job.terms_of(piece.sheet.first).has_equal_time { continue }
+    piece.need = hold.frames()
+    piece.length = if hold is :exactly(_) { :exact } else { :equal }
   }
 
   found

@@ -5,6 +5,7 @@
 // break could have finished. The times for the last break are then all the slots that can be
 // filled, so a refusal can say exactly how far off the next one is.
 import ./cue { Span }
+import ./lengths { Lengths, nearest_passing }
 import ./moments { Moments }
 import ./pieces { Piece }
 import ./stage { Stage, forever }
@@ -29,40 +30,64 @@ type Finishes = Map<Int, Moments>
 // A pace is the percentage of its need that every piece is given, unless it's exact.
 const bare_pace = 100
 
-// The fewest and the most frames that something can last.
-data Lengths { least: Int, most: Int }
+fn at_pace(need: Int, pace: Int) -> Int { (need * pace).ceil_div(100) }
 
-fn lengths_of(piece: Piece, pace: Int) -> Lengths {
+fn lengths_of(piece: Piece, pace: Int, equal: Lengths) -> Lengths {
   match piece.length {
-    :flexible => Lengths { least: (piece.need * pace).ceil_div(100), most: forever }
-    :exact => Lengths { least: piece.need, most: piece.need }
+    :flexible => Lengths { least: at_pace(piece.need, pace), most: forever }
+    :exact => Lengths.only(piece.need)
+    :equal => equal
   }
+}
+
+fn Search.equal_need(self) -> Int? { @pieces.first_where(piece => piece.length is :equal)?.need }
+
+// The lengths that are worth trying for the equal cards. Once one of them outlasts the captions,
+// the starts and the time that's asked about, a longer one only finishes later.
+fn Search.equal_lengths(self, time: Int) -> Lengths {
+  least = @equal_need() else return Lengths.only(0)
+  var most = max(least, time)
+  for stage in @stages[..] { most = max(most, stage.clear[stage.clear.size - 1].start) }
+  for piece in @pieces {
+    if piece.starts_at is some(start) { most = max(most, start) }
+  }
+
+  Lengths { least, most }
 }
 
 // The first time, from this one on, at which the credits before a break can have finished.
 pub fn Search.first_finish(self, credits: Int, from: Int) -> Int? {
-  @finishes(bare_pace).get(credits)?.first_from(from)
+  @equal_lengths(from).cheapest(equal => @finishes(bare_pace, equal).get(credits)?.first_from(from))?.cost
 }
 
 pub fn Search.first_slot_from(self, slot: Int) -> Int? { @first_finish(@end, slot) }
 
 pub fn Search.last_slot_until(self, slot: Int) -> Int? {
-  @finishes(bare_pace).get(@end)?.last_until(slot)
+  best = try @equal_lengths(slot).cheapest(equal => {
+    slot - (try @finishes(bare_pace, equal).get(@end)?.last_until(slot))
+  })
+
+  slot - best.cost
 }
 
 // The furthest break, up to this one, that any route gets to.
 pub fn Search.furthest_break(self, credits: Int) -> Int {
-  @finishes(bare_pace).keys().filter(it => it <= credits).max() else panic("it gets to the first")
+  best = @equal_lengths(0).cheapest(equal => {
+    @finishes(bare_pace, equal).keys().map(it => credits - it).filter(left => left >= 0).min()
+  })
+
+  credits - (best?.cost else panic("it gets to the first"))
 }
 
-fn Search.finishes(self, pace: Int) -> Finishes {
+fn Search.finishes(self, pace: Int, equal: Lengths) -> Finishes {
   var finishes: Finishes = Map()
   finishes[@first] = Moments.only(@start)
   for piece in @pieces {
     starts = finishes.get(piece.sheet.first) else continue
+    lengths = lengths_of(piece, pace, equal)
     ends = match piece.starts_at {
-      none => @ends_of(piece, starts, lengths_of(piece, pace))
-      some(start) if starts.has(start) => @ends_of(piece, Moments.only(start), lengths_of(piece, pace))
+      none => @ends_of(piece, starts, lengths)
+      some(start) if starts.has(start) => @ends_of(piece, Moments.only(start), lengths)
       some(_) => continue
     }
 
@@ -92,7 +117,9 @@ fn Search.ends_of(self, piece: Piece, starts: Moments, lengths: Lengths) -> List
 // most hurried piece the most time.
 pub fn Search.best_route(self) -> List<Step>? {
   if @first_slot_from(@latest) is none { return none }
-  @stretches().flat_map(stretch => stretch.route(stretch.best_pace()))
+  stretches = @stretches()
+  equal = @best_equal_length(stretches)
+  stretches.flat_map(it => it.route(it.best_pace(pace => it.can_fill(pace, equal)), equal))
 }
 
 // Divides the search at each start, so that being hurried on one side doesn't hurry the other.
@@ -111,24 +138,39 @@ fn Search.stretches(self) -> List<Search> {
   found
 }
 
-fn Search.best_pace(self) -> Int {
-  least_need = @pieces.map(piece => piece.need).min() else panic("it has a route")
-  var pace = bare_pace, too_slow = (@latest - @start) * 100 / least_need + 1
-  while too_slow - pace > 1 {
-    middle = (pace + too_slow) / 2
-    if @finishes(middle).get(@end)?.has(@latest) == true { pace = middle } else { too_slow = middle }
-  }
+fn Search.can_fill(self, pace: Int, equal: Lengths) -> Bool {
+  @finishes(pace, equal).get(@end)?.has(@latest) == true
+}
 
-  pace
+fn Search.best_pace(self, is_possible: fn(Int) -> Bool) -> Int {
+  least_need = @pieces.map(piece => piece.need).min() else panic("it has a route")
+  nearest_passing(bare_pace, (@latest - @start) * 100 / least_need, is_possible)
+}
+
+// A length for the equal cards that gives the most hurried piece among them the most time.
+fn Search.best_equal_length(self, stretches: [Search]) -> Lengths {
+  need = @equal_need() else return Lengths.only(0)
+  pace = @best_pace(it => @equal_length_at(it, need, stretches) is not none)
+  Lengths.only(@equal_length_at(pace, need, stretches) else panic("it has a route"))
+}
+
+fn Search.equal_length_at(self, pace: Int, need: Int, stretches: [Search]) -> Int? {
+  least = at_pace(need, pace)
+  if least > @latest { return none }
+  best = Lengths { least, most: @latest }.cheapest(equal => {
+    if stretches.all(it => it.equal_need() is none or it.can_fill(pace, equal)) { some(0) } else { none }
+  })
+
+  best?.frames
 }
 
 // Works back from the end. Where there's a choice, it takes the piece with the most names, which
 // comes first in the list.
-fn Search.route(self, pace: Int) -> List<Step> {
-  finishes = @finishes(pace)
+fn Search.route(self, pace: Int, equal: Lengths) -> List<Step> {
+  finishes = @finishes(pace, equal)
   var steps = List<Step>(), left = @end, end = @latest
   while left > @first {
-    step = @step_ending(left, end, finishes, pace)
+    step = @step_ending(left, end, finishes, pace, equal)
     (left, end) = (step.piece.sheet.first, step.turn.span.start)
     steps.push(step)
   }
@@ -137,10 +179,10 @@ fn Search.route(self, pace: Int) -> List<Step> {
 }
 
 // A step that finishes the first `credits` credits at the time `end`, and begins as late as it can.
-fn Search.step_ending(self, credits: Size, end: Int, finishes: Finishes, pace: Int) -> Step {
+fn Search.step_ending(self, credits: Size, end: Int, finishes: Finishes, pace: Int, equal: Lengths) -> Step {
   for piece in @pieces {
     if piece.sheet.end() != credits { continue }
-    lengths = lengths_of(piece, pace)
+    lengths = lengths_of(piece, pace, equal)
     start = finishes.get(piece.sheet.first)?.last_until(end - lengths.least) else continue
     span = Span { start, end }
     if span.frames() > lengths.most { continue }

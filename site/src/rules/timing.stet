@@ -1,6 +1,7 @@
 // Divides the slot's frames among a sequence of cues, in proportion to the time that each needs, as
 // far as the captions allow.
 import ./cue { Span }
+import ./lengths { nearest_passing }
 
 // A cue's turn lasts at least `need` frames, all of them within `clear`. One that's exact takes no
 // spare frames.
@@ -62,6 +63,53 @@ pub fn even_out(turns: [Turn], slot: Int) -> List<Turn> {
   }
 
   evened
+}
+
+// Takes a schedule in which the turns at these positions are equally long, and makes them exact.
+// They get the smallest of their shares, rounded down, or as near to that as a schedule allows.
+pub fn equalize(turns: [Turn], equal: [Size], slot: Int) -> List<Turn> {
+  require is_schedule(turns, slot)
+
+  first = equal.first() else return turns
+  shares = fair_shares(turns, slot)
+  share = equal.map(at => shares[at]).min() else panic("there's a first")
+  frames = nearest_passing(turns[first].span.frames(), share, it => {
+    is_schedule(with_exact(turns, equal, it, slot), slot)
+  })
+
+  with_exact(turns, equal, frames, slot)
+}
+
+fn fair_shares(turns: [Turn], slot: Int) -> List<Int> {
+  (earliest, latest) = (earliest_ends(turns, slot), latest_ends(turns, slot))
+  var shares = List<Int>(), fair = 0.0
+  for i, turn in turns {
+    share = F64(turn.need) * fair_pace(turns, earliest, latest, i, fair)
+
+    // A share that's really whole may have come out a hair under.
+    shares.push((share + 1.0e-7).floor().to_int_clamped(turn.need, slot))
+    fair += share
+  }
+
+  shares
+}
+
+// Makes some turns last exactly this long, and ends each of the others as early as it can. If that
+// isn't a schedule, there's none.
+fn with_exact(turns: [Turn], exact: [Size], frames: Int, slot: Int) -> List<Turn> {
+  var changed: List<Turn> = turns, start = 0
+  for at in exact {
+    changed[at] = Turn { ..turns[at], need: frames, is_exact: true }
+  }
+
+  earliest = earliest_ends(changed, slot)
+  for i, edit turn in changed {
+    end = if turn.is_exact { start + turn.need } else { max(start + turn.need, earliest[i]) }
+    turn.span = Span { start, end }
+    start = end
+  }
+
+  changed
 }
 
 // A turn can't end before the next one's stage is clear, and the last has to reach the slot's end.
