@@ -21,3 +21,34 @@ pub fn equal_hold(job: Job) -> Hold? {
   if exact is some(hold) { return hold }
   :at_least(try cards.map(card => card_need(job, card)).max())
 }
+
+// Why no slot could keep an exact hold. `other` is the credit of a card that it has to equal.
+pub type Clash =
+  | under_own_need(need: Int)
+  | under_equal_need(other: Int, need: Int)
+  | unequal_holds(other: Int, frames: Int)
+
+// The first credit with such a hold, and how long that is.
+pub fn first_clash(job: Job) -> (Int, Int, Clash)? {
+  cards = equal_cards(job)
+  neediest = cards.max_by(card => card_need(job, card))
+  var first_equal: (Int, Int)? = none
+  for i, credit in job.credits {
+    if credit.kind != :solo and not job.is_between_blocks(i) { continue }
+    terms = job.terms_of(i)
+    some(:exactly(frames)) = terms.hold else continue
+    hardest = if terms.has_equal_time { neediest else panic("this is one") } else { Int(i) }
+    need = card_need(job, hardest)
+    if frames < need {
+      is_own = job.credits[hardest].block == credit.block or card_need(job, i) == need
+      return (i, frames, if is_own { :under_own_need(need) } else { :under_equal_need(hardest, need) })
+    }
+
+    if not terms.has_equal_time { continue }
+    (other, theirs) = first_equal else (Int(i), Int(frames))
+    if theirs != frames { return (i, frames, :unequal_holds(other, theirs)) }
+    first_equal = (other, theirs)
+  }
+
+  none
+}

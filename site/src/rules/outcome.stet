@@ -2,8 +2,9 @@
 import ./depth
 import ./fit { Trial }
 import ./job { Job, is_deep_enough }
+import ./needs
 import ./plan { Plan }
-import ./project { Project, typed_credits }
+import ./project { Block, Project, typed_credits }
 import ./reading { Mistake }
 import ./typeset { TooWide }
 
@@ -29,6 +30,7 @@ pub fn of(project: Project) -> Outcome {
 
   job = reading.job_of(project) catch mistake { return :mistaken(mistake) }
   if job.credits.is_empty() { return :no_names }
+  if mistaken_hold(project, job) is some(mistake) { return :mistaken(mistake) }
   attempt_fit(project, job) catch too_wide { :mistaken(explain(too_wide, project, job)) }
 }
 
@@ -44,9 +46,29 @@ fn attempt_fit(project: Project, job: Job) -> Outcome {
   :fitted(attempt, fit.build(job, chosen.arrangement) else return :rejected)
 }
 
+fn mistaken_hold(project: Project, job: Job) -> Mistake? {
+  (credit, frames, clash) = try needs.first_clash(job)
+  reason = match clash {
+    :under_own_need(need) => "its card needs {need} frames"
+    :under_equal_need(other, need) =>
+      "it has equal time with “{block_of(other, project, job).title()}”, which needs {need} frames"
+    :unequal_holds(other, theirs) => "it has equal time with “{block_of(other, project, job).title()}”, which is held for exactly {theirs}"
+  }
+
+  block = block_of(credit, project, job)
+  Mistake {
+    place: :block(block.id),
+    message: "“{block.title()}” is held for exactly {frames.with_noun("frame", "frames")}, but {reason}.",
+  }
+}
+
+fn block_of(credit: Int, project: Project, job: Job) -> Block {
+  project.blocks[job.credits[credit].block]
+}
+
 fn explain(too_wide: TooWide, project: Project, job: Job) -> Mistake {
   Mistake {
-    place: :block(project.blocks[job.credits[too_wide.credit].block].id),
+    place: :block(block_of(too_wide.credit, project, job).id),
     message: if too_wide.beside is some(name) {
       "“{too_wide.text}” and “{name}” are too wide to line up in one block. Shorten one, or split the block."
     } else {

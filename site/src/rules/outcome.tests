@@ -1,6 +1,6 @@
 import ./drafts { Draft, MeantCaption }
-import ./job { Caption, Kind }
-import ./project { Block, TypedCaption }
+import ./job { Caption, Kind, Terms }
+import ./project { TypedCaption, TypedTerms }
 import ./reading { Place }
 
 fn with_names(names: Str) -> Project {
@@ -303,4 +303,65 @@ test "a block stops the fit just when a line is in doubt, and quotes it" (kind: 
   } else {
     expect outcome is :fitted(_, _)
   }
+}
+
+// Each block is a single card, and needs 75 frames.
+fn with_terms(terms: [TypedTerms]) -> Project {
+  blocks = List.filled_by(terms.size, id => Block {
+    id,
+    kind: :solo,
+    heading: "Card {id}",
+    names: "Ann",
+    terms: terms[id],
+  })
+
+  Project { blocks, start: "10:00:00:00" }
+}
+
+fn exactly(hold: Str, has_equal_time: Bool = false) -> TypedTerms {
+  TypedTerms { hold_kind: :exactly, hold, has_equal_time }
+}
+
+test "a hold is rounded up, and a start is taken on the nearest day" {
+  typed = [exactly("3.01"), TypedTerms { hold: "9f", starts_at: "00:00:02:00" }, exactly(" ")]
+  expect job_from(Project { ..with_terms(typed), start: "23:59:56:00" }).terms
+    == [Terms { hold: :exactly(76) }, Terms { hold: :at_least(9), starts_at: 150 }, Terms {}]
+}
+
+test "a start is a timecode or frames, from the credits' own to twelve hours after" {
+  for starts_at in ["10:00:00:00", "22:00:00:00", "34:00:00:00", "900150f"] {
+    expect mistake_in(with_terms([TypedTerms { starts_at }])) is none
+  }
+
+  for starts_at in ["09:59:59:24", "22:00:00:01", "10:00:06:25", "10:00:06", "36006", "soon"] {
+    expect mistake_in(with_terms([TypedTerms { starts_at }])) == :block(0)
+  }
+}
+
+test "a block with no names is left out with its terms, and a list has no equal time" {
+  var project = with_terms([exactly("soon"), TypedTerms { has_equal_time: true }])
+  project.blocks[0].names = " "
+  project.blocks[1].kind = :cast
+  expect job_from(project).terms == [Terms {}, Terms {}]
+}
+
+test "an exact hold that can't be kept says what stands in its way" {
+  equal = exactly("4", has_equal_time: true)
+  expect message_for(with_terms([exactly("75f"), exactly("74f")]))
+    == "“Card 1” is held for exactly 74 frames, but its card needs 75 frames."
+  expect message_for(with_terms([equal, TypedTerms { hold: "101f", has_equal_time: true }]))
+    == "“Card 0” is held for exactly 100 frames, but it has equal time with “Card 1”, which needs 101 frames."
+  expect message_for(with_terms([equal, exactly("6"), equal, exactly("5", has_equal_time: true)]))
+    == "“Card 3” is held for exactly 125 frames, but it has equal time with “Card 0”, which is held for exactly 100."
+}
+
+test "an exact hold has to cover a list's whole reading load, or a single card's longest name" {
+  // With its heading, the list has 18 characters, and each takes a frame.
+  var project = Project { ..with_names("Nurse | Ann\nBo"), minimum: "1f", speed: "25", slot: "18f" }
+  project.blocks[0].terms = exactly("18f")
+  expect of(project) is :fitted(_, _)
+  project.blocks[0].terms = exactly("17f")
+  expect message_for(project)?.ends_with("needs 18 frames.") == true
+  project.blocks[0] = Block { ..project.blocks[0], kind: :solo, names: "Ann\nBartholomew" }
+  expect message_for(project)?.ends_with("needs 19 frames.") == true
 }

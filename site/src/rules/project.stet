@@ -10,8 +10,26 @@ import ./timecode { Rate }
 import ./typed_time
 import ./typeset { Columns }
 
+pub table HoldKind | label: Str {
+  at_least | "At least"
+  exactly | "Exactly"
+}
+
+pub HoldKind is Json
+
+// A time that's left blank is no term.
+pub data TypedTerms is Json {
+  hold_kind: HoldKind = :at_least,
+  hold: Text = "",
+  has_equal_time: Bool = false,
+  starts_at: Text = "",
+}
+
 // `names` has a line for each person, who may have a role before a bar or a tab.
-pub data Block is Json { key id: Int, kind: Kind, heading: Text = "", names: Text = "" }
+pub data Block is Json { key id: Int, kind: Kind, heading: Text = "", names: Text = "", terms: TypedTerms = TypedTerms {} }
+
+// Only a single card can have it, whatever a file says.
+pub fn Block.has_equal_time(self) -> Bool { @kind is :solo and @terms.has_equal_time }
 
 // A caption is `elsewhere` if its file didn't place it at an edge, until one is chosen.
 pub table Position | label: Str | edge: Edge? {

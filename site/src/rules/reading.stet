@@ -2,10 +2,10 @@
 import unicode/wrapping
 import ./caption_clock { CaptionClock, Timing }
 import ./job {
-  Caption, Credit, Frames, Job, Speed, arrival, depth_on_arrival, is_deep_enough, lines_met,
+  Caption, Credit, Frames, Hold, Job, Speed, Terms, arrival, depth_on_arrival, is_deep_enough, lines_met,
   shown_lines, stacked_lines,
 }
-import ./project { Project, TypedCaption, is_beyond_doubt, lines_in, typed_credits }
+import ./project { Block, Project, TypedCaption, is_beyond_doubt, lines_in, typed_credits }
 import ./screen { CaptionLines, Edge }
 import ./timecode { Rate }
 import ./typed_time
@@ -42,6 +42,7 @@ pub fn job_of(project: Project) -> Job {
   slot = slot_of(project)
   Job {
     credits: credits_of(project),
+    terms: project.blocks.map(block => terms_of(block, clock)),
     rate: project.rate,
     origin: clock.origin,
     slot,
@@ -53,15 +54,17 @@ pub fn job_of(project: Project) -> Job {
   }
 }
 
-// The job has every name that was typed, in order and with no guess, every caption that isn't over
-// before the credits start by the typed clock, and the typed settings, with each time rounded the
-// safe way.
+// The job has every name that was typed, in order and with no guess, each block's terms, every
+// caption that isn't over before the credits start by the typed clock, and the typed settings, with
+// each time rounded the safe way.
 pub spec fn is_as_typed(job: Job, project: Project) -> Bool {
   rate = project.rate
   clock = typed_clock(project) else return false
   to_come = project.captions.filter(typed => not is_over(typed, clock))
   job.credits == typed_credits(project.blocks)
     and (every block in project.blocks { is_beyond_doubt(block) })
+    and job.terms.size == project.blocks.size
+    and (every i, terms in job.terms { are_terms_as_typed(terms, project.blocks[i], clock) })
     and job.captions.size == to_come.size
     and (every i, caption in job.captions { is_caption_as_typed(caption, to_come[i], clock) })
     and job.rate == rate
@@ -110,6 +113,66 @@ fn credits_of(project: Project) -> List<Credit> {
   }
 
   project.credits()
+}
+
+// A block with no names is left out with its terms.
+spec fn are_terms_as_typed(terms: Terms, block: Block, clock: CaptionClock) -> Bool {
+  if block.people().is_empty() { return terms == Terms {} }
+  typed = block.terms
+  held = typed_time.read(typed.hold, clock.rate, :up)
+  has_its_hold = match terms.hold {
+    none => typed.hold.is_blank()
+    some(:at_least(frames)) => typed.hold_kind == :at_least and held == frames
+    some(:exactly(frames)) => typed.hold_kind == :exactly and held == frames
+  }
+
+  has_its_start = match terms.starts_at {
+    none => typed.starts_at.is_blank()
+    some(start) => typed_time.parse(typed.starts_at, clock.rate) is some(:frames(frame))
+      and (clock.origin + start - frame) % clock.rate.day() == 0
+      and 0 <= 2 * start <= clock.rate.day()
+  }
+
+  has_its_hold and has_its_start and terms.has_equal_time == (block.kind == :solo and typed.has_equal_time)
+}
+
+fn terms_of(block: Block, clock: CaptionClock) -> Terms {
+  claim if succeeds { are_terms_as_typed(result, block, clock) }
+
+  if block.people().is_empty() { return Terms {} }
+  Terms {
+    hold: hold_of(block, clock.rate),
+    has_equal_time: block.has_equal_time(),
+    starts_at: start_of(block, clock),
+  }
+}
+
+// A hold is rounded up, as the minimum is.
+fn hold_of(block: Block, rate: Rate) -> Hold? {
+  if block.terms.hold.is_blank() { return none }
+  (place, what) = (Place.block(block.id), "The hold on “{block.title()}”")
+  typed = typed_time.read(block.terms.hold, rate, :up)
+    else fail Mistake { place, message: not_a_time(what, rate) }
+  frames = Frames.of(typed) else fail Mistake { place, message: "{what} can't be zero." }
+  match block.terms.hold_kind {
+    :at_least => :at_least(frames)
+    :exactly => :exactly(frames)
+  }
+}
+
+// Seconds or a clock could as well mean a time into the credits, so neither is taken for a start.
+fn start_of(block: Block, clock: CaptionClock) -> Int? {
+  if block.terms.starts_at.is_blank() { return none }
+  (place, rate) = (Place.block(block.id), clock.rate)
+  origin = rate.timecode_text(clock.origin)
+  some(:frames(frame)) = typed_time.parse(block.terms.starts_at, rate) else fail Mistake {
+    place,
+    message: "The start of “{block.title()}” isn't a timecode at {rate.label} fps. Write it like {origin}.",
+  }
+
+  start = clock.on_nearest_day(frame - clock.origin)
+  if start >= 0 { return start }
+  fail Mistake { place, message: "“{block.title()}” can't start before the credits do, at {origin}." }
 }
 
 pub fn origin_of(project: Project) -> Int {
