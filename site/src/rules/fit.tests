@@ -1,5 +1,5 @@
 import ./helpers { job_of }
-import ./job { Caption, Kind, Terms }
+import ./job { Caption, Credit, Hold, Kind, Terms }
 import ./screen { CaptionLines, Edge }
 import ./slow_fit
 import ./timecode { Rate }
@@ -288,6 +288,37 @@ test "with no captions, each card has its share of the slot, to within a frame" 
     share = need_of(card, plan.job) * plan.job.slot
     expect (card.frames * total - share).abs() <= total
   }
+}
+
+test "with no captions, equal cards have their share rounded down, and the others share the rest" (
+  sketch: Sketch,
+  terms: List<(Time?, Bool)>,
+  spare: Spare,
+) {
+  // A list goes last, to take what the rounding leaves.
+  var job = Job { ..sketch.job(6), captions: [] }
+  for block in 0..6 {
+    (hold, is_equal) = terms.get(block) else (none, true)
+    is_solo = job.credits.any(credit => credit.block == block and credit.kind is :solo)
+    job.terms.push(Terms {
+      hold: hold.map(it => Hold.at_least(it)),
+      has_equal_time: is_equal and is_solo,
+    })
+  }
+
+  job.credits.push(Credit { block: 6, kind: :cast, heading: "", role: "", name: "Al" })
+  plan = with_spare(job, 3, spare)
+  cards = plan.cues.map(card => {
+    theirs = job.terms_of(card.sheet.first)
+    (card.frames, max(need_of(card, job), theirs.hold?.frames() else 1), theirs.has_equal_time)
+  })
+
+  (equal, others) = (cards.filter(it => it.2), cards.filter(it => not it.2))
+  (need, other_needs) = (equal.map(it => it.1).max() else 0, others.sum(it => it.1))
+  share = plan.job.slot * need / (need * equal.size + other_needs)
+  rest = plan.job.slot - share * equal.size
+  expect equal.all(it => it.0 == share)
+  expect others.all(it => (it.0 * other_needs - it.1 * rest).abs() <= other_needs)
 }
 
 test "no other cards would give the most hurried one more time, but for rounding" (

@@ -1,7 +1,7 @@
-// A slow model of the slots that a job can fill, written from README.md's account of the layouts.
-// It uses none of the builder's code or constants, so that a slip there can't also be here. It's
-// for names that are short enough for three columns.
-import ./job { Credit, Job }
+// A slow model of the slots that a job can fill, written from README.md's account of the layouts
+// and the terms. It uses none of the builder's code or constants, so that a slip there can't also
+// be here. It's for names that are short enough for three columns.
+import ./job { Credit, Job, Terms }
 import ./screen { Edge }
 
 // The rows of the picture from `top` up to `bottom`, which keep clear of captions at some edges.
@@ -78,11 +78,21 @@ fn frames_for_roll(setting: Setting, window: Window, minimum: Int) -> Int {
 }
 
 // A card or a roll that has the credits up to `end`, and needs this many frames.
-data Choice { end: Int, need: Int }
+data Choice { end: Int, need: Int, is_exact: Bool = false }
+
+fn promised(job: Job, credit: Credit) -> Terms { job.terms.get(credit.block) else Terms {} }
+
+fn is_still(job: Job, credit: Credit) -> Bool {
+  credit.kind is :solo or promised(job, credit).hold is not none
+}
 
 fn roll_from(job: Job, first: Int, window: Window, most: Int) -> Choice {
   rest = job.credits[first..]
-  credits = rest[..rest.find_where(credit => credit.kind is :solo) else rest.size]
+  end = rest.find_where(it => {
+    is_still(job, it) or (it.block != rest[0].block and promised(job, it).starts_at is not none)
+  })
+
+  credits = rest[..end else rest.size]
   setting = set_in_type(job, credits, most)
   need = max(frames_for_roll(setting, window, job.minimum), frames_for_load(job, setting))
   Choice { end: first + credits.size, need }
@@ -105,6 +115,7 @@ fn cards_from(job: Job, first: Int, window: Window, most: Int) -> List<Choice> {
   if job.departments_share and job.credits.get(first - 1)?.block != rest[0].block {
     for n in left + 1..=rest.size {
       if rest.get(n)?.block == rest[n - 1].block { continue }
+      if promised(job, rest[n - 1]) != Terms {} { break }
       if rest[..n].all(credit => credit.kind is :department) { counts.push(n) }
     }
   }
@@ -116,6 +127,20 @@ fn cards_from(job: Job, first: Int, window: Window, most: Int) -> List<Choice> {
   })
 }
 
+// A single card, or the one card of a held list. Each card with equal time lasts `equal` frames.
+fn still_card(job: Job, first: Int, window: Window, most: Int, equal: Int) -> List<Choice> {
+  (rest, terms) = (job.credits[first..], promised(job, job.credits[first]))
+  count = if rest[0].kind is :solo { 1 } else { rest.count(it => it.block == rest[0].block) }
+  setting = set_in_type(job, rest[..count], most)
+  var need: Int = max(job.minimum, frames_for_load(job, setting)), exact = List<Int>()
+  if terms.hold is some(:at_least(frames)) { need = max(need, frames) }
+  if terms.hold is some(:exactly(frames)) { exact.push(frames) }
+  if terms.has_equal_time { exact.push(equal) }
+  if setting.height > window.bottom - window.top { return [] }
+  if exact.any(frames => frames < need or frames != exact[0]) { return [] }
+  [Choice { end: first + count, need: exact.first() else need, is_exact: not exact.is_empty() }]
+}
+
 // Says whether each slot from 0 to `last` can be filled, by trying every choice at every frame.
 // Each cue has to have `percent` of what it needs.
 pub fn fillable_slots(
@@ -124,14 +149,22 @@ pub fn fillable_slots(
   most_columns: Int,
   last: Int,
   percent: Int = 100,
+  equal: Int = 0,
 ) -> List<Bool> {
   var can_finish = List.filled(job.credits.size + 1, List.filled(last + 1, false))
   can_finish[0][0] = true
   for first, credit in job.credits {
-    can_start = copy can_finish[first]
+    var can_start = copy can_finish[first]
+    begins_block = job.credits.get(first - 1)?.block != credit.block
+    if begins_block and promised(job, credit).starts_at is some(start) {
+      for frame in 0..=last { can_start[frame] = can_start[frame] and frame == start }
+    }
+
     if not can_start.has(true) { continue }
     for window in windows(job) {
-      choices: List<Choice> = if is_roll and credit.kind != :solo {
+      choices: List<Choice> = if is_still(job, credit) {
+        still_card(job, first, window, most_columns, equal)
+      } else if is_roll {
         [roll_from(job, first, window, most_columns)]
       } else {
         cards_from(job, first, window, most_columns)
@@ -144,9 +177,13 @@ pub fn fillable_slots(
         if in_the_way.any(it => it.start <= frame < it.end) { earliest_start = none }
         start = earliest_start else continue
         for choice in choices {
-          if (frame + 1 - start) * 100 >= choice.need * percent {
-            can_finish[choice.end][frame + 1] = true
+          can_end = if choice.is_exact {
+            frame + 1 - start >= choice.need and can_start[frame + 1 - choice.need]
+          } else {
+            (frame + 1 - start) * 100 >= choice.need * percent
           }
+
+          if can_end { can_finish[choice.end][frame + 1] = true }
         }
       }
     }
