@@ -2,7 +2,7 @@
 import csv
 import fields { Fields }
 import ./cue { Cue }
-import ./job { Credit }
+import ./job { Credit, Job }
 import ./plan { Plan }
 
 // As in an edit list, `out_time` is the first frame after the cue.
@@ -15,6 +15,7 @@ pub data CueRow {
   title: Text,
   names: Int,
   captions: Int,
+  terms: Text,
 }
 
 pub CueRow is Fields
@@ -57,7 +58,19 @@ fn cue_row(plan: Plan, i: Size) -> CueRow {
     title: plan.title_of(cue),
     names: cue.sheet.names.size,
     captions: plan.job.captions.count(caption => caption.overlaps(cue.start, cue.end())),
+    terms: terms_text(plan.job, cue.sheet.first),
   }
+}
+
+// A block with terms always begins its cue, so the cue has just those of its first credit.
+fn terms_text(job: Job, first: Size) -> Text {
+  terms = job.terms_of(first)
+  var parts = List<Text>()
+  if terms.hold is some(:at_least(frames)) { parts.push("At least {frames}f") }
+  if terms.hold is some(:exactly(frames)) { parts.push("Exactly {frames}f") }
+  if terms.has_equal_time { parts.push("Equal time") }
+  if terms.starts_at is some(start) { parts.push("Starts at {job.timecode(start)}") }
+  parts.join("; ")
 }
 
 fn type_of(plan: Plan, cue: Cue) -> Text {
@@ -100,7 +113,7 @@ pub fn name_rows(plan: Plan) -> List<NameRow> {
 
 const header: List<Text> = [
   "Cue", "In", "Out", "Frames", "Frame rate", "Type", "Columns", "Top (px)", "Bottom (px)",
-  "Speed (px/frame)", "Captions", "Text",
+  "Speed (px/frame)", "Captions", "Text", "Terms",
 ]
 
 // The cue sheet as a spreadsheet. Pixels are those of a picture that's 1,080 high.
@@ -123,6 +136,7 @@ pub fn to_csv(plan: Plan) -> Text {
       if cue.motion is :roll(_) { speed.to_fixed(3) } else { "" },
       "{row.captions}",
       text_of(plan.credits_in(cue)),
+      row.terms,
     ])
   }
 

@@ -41,6 +41,7 @@ view CueTable(plan: Plan) {
     column("layout", "Layout", sortable: false),
     column("names", "Names", sortable: false),
     column("captions", "Captions", sortable: false),
+    column("terms", "Terms", sortable: false, cell_class: "wrap"),
   ]
   live table = data_table.table(@rows, row => "{row.number}", @columns)
 

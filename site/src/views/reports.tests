@@ -1,7 +1,7 @@
 import csv
 import test_tabs { BrowserTab, css }
 import ../page_helpers { clock, open_with, small_project }
-import ../rules/project { Block, Project }
+import ../rules/project { Block, Project, TypedTerms }
 
 with test_tabs
 
@@ -48,9 +48,9 @@ test "each name in a roll has its own time, and can be found" {
 test "the export has the times, the places and the text of every cue" {
   tab = open_with(small_project())
   expect exported(tab)[1..] == [
-    "1,10:00:00:00,10:00:04:00,100,25,Single card,1,430,650,,1,WRITTEN BY\nWyn West",
-    "2,10:00:04:00,10:00:10:00,150,25,Card,1,374,706,,0,CREW\nAnnabel Anderson\nBartholomew Brown\nCordelia Chambers\nDemetrius Dunwoody-Oz",
-    "3,10:00:10:00,10:00:14:00,100,25,Card,1,438,642,,0,CAST\nNurse | Eve Eng\nCook | Fay Fox",
+    "1,10:00:00:00,10:00:04:00,100,25,Single card,1,430,650,,1,WRITTEN BY\nWyn West,",
+    "2,10:00:04:00,10:00:10:00,150,25,Card,1,374,706,,0,CREW\nAnnabel Anderson\nBartholomew Brown\nCordelia Chambers\nDemetrius Dunwoody-Oz,",
+    "3,10:00:10:00,10:00:14:00,100,25,Card,1,438,642,,0,CAST\nNurse | Eve Eng\nCook | Fay Fox,",
   ]
 
   expect tab.downloads()[0].name == "Pilot cue sheet.csv"
@@ -59,7 +59,7 @@ test "the export has the times, the places and the text of every cue" {
 test "a roll is exported with its window and its speed, and no text is run as a formula" {
   blocks = [Block { id: 1, kind: :cast, names: "=Ann\nBo" }]
   tab = open_with(Project { blocks, format: :roll, slot: "110f" })
-  expect exported(tab)[1] == "1,00:00:00:00,00:00:04:10,110,25,Roll,1,54,1026,10.000,0,'=Ann\nBo"
+  expect exported(tab)[1] == "1,00:00:00:00,00:00:04:10,110,25,Roll,1,54,1026,10.000,0,'=Ann\nBo,"
 }
 
 test "a refused fit has no cue sheet" {
@@ -84,4 +84,21 @@ test "names that are sorted by when they can be read stay in order across midnig
   expect tab.texts(css("td.timecode"))[..2] == ["23:59:56:00", "00:00:00:00"]
   tab.type(css(".reports input"), "00:00:06")
   expect tab.texts(css(".reports td .link")) == ["Eve Eng", "Fay Fox"]
+}
+
+test "the last column has each cue's terms, on the page and in the export" {
+  var project = small_project()
+  project.blocks[0].names = "Wyn West\nZed Zane"
+  project.blocks[0].terms = TypedTerms { hold: "4", has_equal_time: true, starts_at: "10:00:00:00" }
+  project.blocks[2].terms = TypedTerms { hold_kind: :exactly, hold: "2.01" }
+  terms: List<Text> = [
+    "At least 100f; Equal time; Starts at 10:00:00:00",
+    "At least 100f; Equal time",
+    "",
+    "Exactly 51f",
+  ]
+  tab = open_with(project)
+  expect tab.texts(css(".reports th")).last() == "Terms"
+  expect tab.texts(css(".reports tbody td:last-child")) == terms
+  expect exported(tab).map(row => Text(row.cut_last(',').1 else "?")) == ["Terms"] + terms
 }
