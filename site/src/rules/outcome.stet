@@ -57,7 +57,7 @@ fn mistaken_hold(project: Project, job: Job) -> Mistake? {
 
   block = block_of(credit, project, job)
   Mistake {
-    place: :block(block.id),
+    place: :hold(block.id),
     message: "“{block.title()}” is held for exactly {frames.with_noun("frame", "frames")}, but {reason}.",
   }
 }

@@ -334,7 +334,7 @@ test "a start is a timecode or frames, from the credits' own to twelve hours aft
   }
 
   for starts_at in ["09:59:59:24", "22:00:00:01", "10:00:06:25", "10:00:06", "36006", "soon"] {
-    expect mistake_in(with_terms([TypedTerms { starts_at }])) == :block(0)
+    expect mistake_in(with_terms([TypedTerms { starts_at }])) == :block_start(0)
   }
 }
 

@@ -21,6 +21,8 @@ pub type Place =
   | caption_time
   | caption_timecode
   | block(Int)
+  | hold(Int)
+  | block_start(Int)
   | caption(Int)
 
 pub data Mistake { place: Place, message: Text }
@@ -150,7 +152,7 @@ fn terms_of(block: Block, clock: CaptionClock) -> Terms {
 // A hold is rounded up, as the minimum is.
 fn hold_of(block: Block, rate: Rate) -> Hold? {
   if block.terms.hold.is_blank() { return none }
-  (place, what) = (Place.block(block.id), "The hold on “{block.title()}”")
+  (place, what) = (Place.hold(block.id), "The hold on “{block.title()}”")
   typed = typed_time.read(block.terms.hold, rate, :up)
     else fail Mistake { place, message: not_a_time(what, rate) }
   frames = Frames.of(typed) else fail Mistake { place, message: "{what} can't be zero." }
@@ -163,7 +165,7 @@ fn hold_of(block: Block, rate: Rate) -> Hold? {
 // Seconds or a clock could as well mean a time into the credits, so neither is taken for a start.
 fn start_of(block: Block, clock: CaptionClock) -> Int? {
   if block.terms.starts_at.is_blank() { return none }
-  (place, rate) = (Place.block(block.id), clock.rate)
+  (place, rate) = (Place.block_start(block.id), clock.rate)
   origin = rate.timecode_text(clock.origin)
   some(:frames(frame)) = typed_time.parse(block.terms.starts_at, rate) else fail Mistake {
     place,

@@ -16,6 +16,7 @@
 .summary > * { overflow: hidden; text-overflow: ellipsis; white-space: nowrap; }
 .summary b { font-weight: 600; }
 .summary small { color: var(--muted-foreground); }
+.summary .terms { color: var(--kind); white-space: normal; }
 .summary:hover b { color: var(--kind); }
 
 .fields { display: grid; grid-column: 1 / -1; gap: 0.6rem; padding: 0.75rem 0.3rem 0.4rem 0; }

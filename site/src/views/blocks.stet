@@ -5,6 +5,7 @@ import ../desk
 import ../player
 import ../rules/job { Kind }
 import ../rules/project { Block }
+import ./terms { TermFields }
 
 var open_id: Int? = none
 
@@ -60,7 +61,8 @@ pub view Blocks() {
 
 view BlockRow(block: Block) {
   live is_open = @open_id == block.id
-  live problem = desk.problem_at(:block(block.id))
+  live promised = terms.summary(block)
+  live problem = desk.problem_at(:block(block.id)) else desk.problem_at(:hold(block.id)) else desk.problem_at(:block_start(block.id))
 
   <div class="block kind-{block.kind.name}" class.on-air={player.blocks_on_air.has(block.id)}>
     <button
@@ -71,6 +73,7 @@ view BlockRow(block: Block) {
     >
       <b>{block.title()}</b>
       <small>{summary(block)}</small>
+      if @promised != "" { <small class="terms">{@promised}</small> }
     </button>
     <button
       class="icon ghost small"
@@ -144,5 +147,6 @@ view BlockFields(block: Block) {
         }
       </small>
     </label>
+    <TermFields block={block}/>
   </div>
 }

@@ -17,6 +17,8 @@ pub fn reveal_place(place: Place) {
       @section = :credits
       blocks.open(id)
     }
+    :hold(id) => reveal_term(id, "hold")
+    :block_start(id) => reveal_term(id, "starts-at")
     :caption(id) => {
       @section = :captions
       captions.reveal_caption(id)
@@ -28,6 +30,11 @@ pub fn reveal_place(place: Place) {
     :caption_time => reveal_field(:captions, "caption-time")
     :caption_timecode => reveal_field(:captions, "caption-timecode")
   }
+}
+
+fn reveal_term(id: Int, field: Str) {
+  blocks.open(id)
+  reveal_field(:credits, "{field}-{id}")
 }
 
 fn reveal_field(part: Section, id: Str) {

@@ -16,6 +16,10 @@ pub view Help() {
         "If that can't be done, you're told how much more time it takes."
       </p>
       <p>
+        "Open a block to give it a contract's terms: a hold, equal time with other single cards, or a timecode to start at. "
+        "Each is kept to the frame, or you're told what would help."
+      </p>
+      <p>
         "Type a time as " <code>"12.5"</code> ", " <code>"1:30"</code> ", "
         <code>"00:00:12:12"</code> " or " <code>"312f"</code> "."
       </p>

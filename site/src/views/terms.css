@@ -1,0 +1,2 @@
+.term-fields { display: grid; grid-template-columns: repeat(2, minmax(0, 1fr)); align-items: start; gap: 0.6rem; }
+.equal { align-self: center; }

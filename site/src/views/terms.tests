@@ -1,0 +1,148 @@
+import test_tabs { BrowserTab, css, open_tab }
+import ../page_helpers { choose, drop, open_with }
+import ../rules/project { Project }
+
+with test_tabs
+
+fn roles(count: Size) -> Text {
+  List.filled_by(count, i => "Role {i + 1} | Name {i + 1}").join("\n")
+}
+
+// Each card needs 50 frames, and with no terms gets 125.
+fn four_cards() -> Project {
+  Project {
+    blocks: [
+      Block { id: 1, kind: :solo, heading: "Written by", names: "Ann Lee" },
+      Block { id: 2, kind: :cast, heading: "Cast", names: roles(4) },
+      Block { id: 3, kind: :solo, heading: "Produced by", names: "Bo Wu" },
+      Block { id: 4, kind: :solo, heading: "Directed by", names: "Cy Wu" },
+    ],
+    start: "10:00:00:00",
+    slot: "20",
+    minimum: "2",
+    columns: 1,
+  }
+}
+
+fn open_block(tab: BrowserTab, title: Str) {
+  if tab.attribute("Edit {title}", "aria-expanded") != "true" { tab.click("Edit {title}") }
+}
+
+fn hold(tab: BrowserTab, title: Str, kind: Str, time: Str) {
+  open_block(tab, title)
+  tab.type("Hold", kind)
+  tab.type("Hold time", time)
+}
+
+fn start(tab: BrowserTab, title: Str, timecode: Str) {
+  open_block(tab, title)
+  tab.type("Starts at", timecode)
+}
+
+const single_cards: List<Text> = ["Written by", "Produced by", "Directed by"]
+
+fn toggle_equal_time(tab: BrowserTab) {
+  for title in single_cards {
+    open_block(tab, title)
+    tab.click("Equal time")
+  }
+}
+
+fn column(tab: BrowserTab, heading: Str) -> List<Text> {
+  at = tab.texts(css(".reports th")).find(heading) else panic("the cue sheet has that column")
+  tab.texts(css(".reports tbody td:nth-child({at + 1})"))
+}
+
+fn frames(tab: BrowserTab) -> Text { column(tab, "Frames").join(" ") }
+
+// All that's said and offered in place of the preview.
+fn refusal(tab: BrowserTab) -> List<Text> {
+  tab.texts(css(".refusal h2, .refusal p, .refusal button"))
+}
+
+test "a hold is kept, at any frame rate" {
+  tab = open_with(four_cards())
+  hold(tab, "Directed by", "At least", "4")
+  expect frames(tab) == "100 100 100 200"
+  hold(tab, "Directed by", "Exactly", "3.2")
+  expect frames(tab) == "140 140 140 80" and column(tab, "Terms") == ["", "", "", "Exactly 80f"]
+  tab.type("Hold time", "3")
+  tab.click("Settings")
+  tab.type("Frame rate", "23.976 fps")
+  expect column(tab, "Frames").last() == "72"
+}
+
+test "terms are undone, and survive a reload and a saved file" {
+  tab = open_with(four_cards())
+  hold(tab, "Directed by", "Exactly", "3.2")
+  tab.click("Undo")
+  expect frames(tab) == "125 125 125 125" and tab.value("Hold time") == ""
+  tab.click("Redo")
+  tab.reload()
+  expect frames(tab) == "140 140 140 80"
+  choose(tab, "Save the project to a file")
+  choose(tab, "Start a new project")
+  drop(tab, "credits.json", tab.downloads()[0].body)
+  expect frames(tab) == "140 140 140 80" and tab.texts(css(".terms")) == ["Exactly 3.2 s"]
+}
+
+test "terms show in a closed block's row, and move with it" {
+  tab = open_with(four_cards())
+  hold(tab, "Cast", "Exactly", "80f")
+  start(tab, "Cast", "10:00:06:00")
+  tab.click("Edit Cast")
+  tab.focus(css("li:has(.kind-cast) > button"))
+  for key in ["space", "down", "space"] { tab.press(key) }
+  expect frames(tab) == "75 75 80 270"
+  expect tab.texts(css(".kind-cast .terms")) == ["Exactly 80f; Starts at 10:00:06:00"]
+}
+
+test "a mistaken term stops the fit, says why, and can be found" {
+  (field, typed, why) = each(
+    ("Hold time", "1.5", "its card needs 50 frames"),
+    ("Hold time", "soon", "The hold on “Directed by” isn't a time"),
+    ("Hold time", "0", "can't be zero"),
+    ("Starts at", "09:59:59:00", "can't start before the credits do, at 10:00:00:00"),
+    ("Starts at", "6", "The start of “Directed by” isn't a timecode"),
+  )
+
+  tab = open_with(four_cards())
+  hold(tab, "Directed by", "Exactly", "")
+  tab.type(field, typed)
+  expect refusal(tab)[1].contains(why) and tab.is_disabled("Export cue sheet")
+  tab.click("Edit Cast")
+  tab.click("Settings")
+  tab.click("Show me")
+  expect tab.is_focused(field) and tab.value(field) == typed and tab.has_text(css(".note"), why)
+}
+
+test "equal cards get their share rounded down, by the longest hold among them" {
+  tab = open_with(Project { ..four_cards(), slot: "503f" })
+  toggle_equal_time(tab)
+  expect frames(tab) == "125 128 125 125"
+  hold(tab, "Directed by", "At least", "4")
+  tab.type("Slot", "700f")
+  expect frames(tab) == "200 100 200 200"
+  tab.type("Slot", "300f")
+  expect refusal(tab)[1]
+    == "As cards in 1 column, 7 names can't keep their terms in 300 frames. It takes 50 more frames."
+}
+
+test "an exact hold sets all the equal cards, unless another's hold rules it out" {
+  tab = open_with(four_cards())
+  toggle_equal_time(tab)
+  hold(tab, "Directed by", "Exactly", "3.2")
+  expect frames(tab) == "80 260 80 80"
+  hold(tab, "Written by", "Exactly", "3")
+  expect refusal(tab)[1].ends_with("“Written by”, which is held for exactly 75.")
+  hold(tab, "Written by", "At least", "4")
+  expect refusal(tab)[1].ends_with("“Written by”, which needs 100 frames.")
+}
+
+test "the sample has no terms, and its single cards can be given equal time" {
+  tab = open_tab("/")
+  expect frames(tab) == "65 138 105 121 65 66 65" and column(tab, "Terms").all(it => it == "")
+  toggle_equal_time(tab)
+  [first, .., producer, director] = column(tab, "Frames") else panic("it fits")
+  expect first == producer and first == director and tab.has_text(css(".total"), ", 625 frames")
+}
