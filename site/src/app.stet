@@ -46,7 +46,7 @@ view Preview() {
     </div>
     <Transport shows_guides={edit @shows_guides}/>
     if desk.attempt is some(attempt) {
-      <Timeline job={attempt.job} extra={attempt.chosen.extra()}/>
+      <Timeline job={attempt.job} trial={attempt.chosen}/>
     }
   </section>
 }

@@ -1,6 +1,6 @@
 import test_tabs { BrowserTab, css, open_tab }
-import ../page_helpers { choose, drop, open_with }
-import ../rules/project { Project }
+import ../page_helpers { choose, drop, names_on_screen, open_with }
+import ../rules/project { Project, TypedCaption }
 
 with test_tabs
 
@@ -145,4 +145,122 @@ test "the sample has no terms, and its single cards can be given equal time" {
   toggle_equal_time(tab)
   [first, .., producer, director] = column(tab, "Frames") else panic("it fits")
   expect first == producer and first == director and tab.has_text(css(".total"), ", 625 frames")
+}
+
+test "cards that can't take spare frames ask for a longer slot, or else offer a shorter one" {
+  tab = open_with(four_cards())
+  tab.click("Remove Cast")
+  toggle_equal_time(tab)
+  expect refusal(tab)[1].ends_with("It takes 1 more frame.")
+  tab.click("Make the slot 00:00:20:01")
+  expect frames(tab) == "167 167 167"
+  tab.type("Slot", "20")
+  for title in single_cards { hold(tab, title, "Exactly", "4") }
+  expect refusal(tab)[0] == "The slot is 200 frames too long"
+  expect tab.texts(css("#trial-1, .overrun")) == ["8.00 s too long", "−8.00 s"]
+  tab.click("Make the slot 00:00:12:00")
+  expect frames(tab) == "100 100 100"
+  tab.type("Slot", "10")
+  expect refusal(tab)[1].ends_with("It takes 50 more frames.")
+}
+
+test "a block starts at its timecode, on either side of midnight" {
+  (origin, timecode) = each(("10:00:00:00", "10:00:06:00"), ("23:59:56:00", "00:00:02:00"))
+  tab = open_with(Project { ..four_cards(), start: origin })
+  start(tab, "Produced by", timecode)
+  expect frames(tab) == "75 75 175 175" and column(tab, "In")[2] == timecode
+  expect column(tab, "Terms")[2] == "Starts at {timecode}"
+}
+
+test "a late start asks for more time, and an early one says that no slot would help" {
+  tab = open_with(four_cards())
+  start(tab, "Produced by", "10:00:18:00")
+  expect refusal(tab)[1].ends_with("It takes 50 more frames.")
+  start(tab, "Produced by", "10:00:03:00")
+  expect refusal(tab) == [
+    "No slot would help",
+    "As cards in 1 column, “Produced by” starts 25 frames too early for the blocks before it.",
+    "Show me",
+  ]
+
+  expect tab.texts(css("#trial-1, .overrun")) == ["No slot helps"]
+  tab.click("Edit Cast")
+  tab.click("Show me")
+  expect tab.value("Starts at") == "10:00:03:00"
+}
+
+test "the last block can be removed while it's the one to blame" {
+  tab = open_with(four_cards())
+  start(tab, "Directed by", "10:00:03:00")
+  tab.click("Remove Directed by")
+  expect frames(tab) == "167 166 167"
+}
+
+test "equal time and a start are kept together" {
+  tab = open_with(four_cards())
+  toggle_equal_time(tab)
+  start(tab, "Produced by", "10:00:12:00")
+  expect frames(tab) == "100 200 100 100"
+  expect column(tab, "Terms")[2] == "Equal time; Starts at 10:00:12:00"
+  tab.type("Slot", "501f")
+  tab.click("Make the slot 00:00:20:02")
+  expect frames(tab) == "101 199 101 101"
+  tab.type("Slot", "20")
+  start(tab, "Produced by", "10:00:06:00")
+  expect refusal(tab)[0] == "The slot is 150 frames too long"
+  tab.click("Make the slot 00:00:14:00")
+  expect frames(tab) == "100 50 100 100"
+}
+
+const cast_is_to_blame: List<Text> = [
+  "No slot would help",
+  "As cards in 1 column, “Cast” is the first block at which the terms can't all be kept. A list with a hold has to fit on one card, clear of the captions.",
+  "Show me",
+  "Use cards in 2 columns",
+]
+
+test "a held list that's as tall as the picture waits for a caption to go" {
+  var project = four_cards()
+  project.blocks[1].names = roles(14)
+  project.captions = [
+    TypedCaption { id: 5, start: "10:00:01:00", end: "10:00:10:00", text: "Bye." },
+  ]
+  tab = open_with(project)
+  hold(tab, "Cast", "Exactly", "4.4")
+  expect frames(tab) == "250 110 70 70"
+  toggle_equal_time(tab)
+  expect refusal(tab)[1].ends_with("It takes 360 more frames.")
+  tab.click("Use cards in 2 columns")
+  expect frames(tab) == "130 110 130 130"
+  tab.click("1 column")
+  toggle_equal_time(tab)
+  hold(tab, "Written by", "Exactly", "2")
+  expect refusal(tab) == cast_is_to_blame
+}
+
+test "a held list that's taller than the picture isn't cut" {
+  var project = four_cards()
+  project.blocks[1].names = roles(15)
+  tab = open_with(project)
+  hold(tab, "Cast", "Exactly", "4.4")
+  expect refusal(tab) == cast_is_to_blame
+  tab.click("Automatic columns")
+  expect frames(tab) == "130 110 130 130"
+}
+
+test "in a roll, a held list is a still card, and a start begins a new roll" {
+  var project = Project { ..four_cards(), format: :roll }
+  notice: List<Text> = ["A Northlight production", "© 2027 Northlight"]
+  project.blocks[2] = Block { id: 3, kind: :department, heading: "Sound", names: "Di Ng\nEd Poe" }
+  project.blocks[3] = Block { id: 4, kind: :department, names: notice.join("\n") }
+  tab = open_with(project)
+  hold(tab, "Department", "Exactly", "3")
+  expect column(tab, "Layout") == ["Single card", "Roll", "Card"] and frames(tab).ends_with(" 75")
+  tab.click("Show cue 3")
+  expect names_on_screen(tab) == notice
+  start(tab, "Sound", "10:00:10:00")
+  expect column(tab, "Layout") == ["Single card", "Roll", "Roll", "Card"]
+  expect column(tab, "In")[2] == "10:00:10:00" and frames(tab).ends_with(" 175 75")
+  tab.click("Cards")
+  expect column(tab, "Names") == ["1", "4", "2", "2"]
 }

@@ -1,13 +1,14 @@
 // The cues and the captions, laid along the slot.
 import ../desk
 import ../player
+import ../rules/fit { Trial }
 import ../rules/job { Job }
 import ../rules/plan { Plan }
 import ../rules/ruler
 
-// `extra` is the time that's lacking, which is drawn beyond the end of the slot.
-pub view Timeline(job: Job, extra: Int) {
-  live length = job.slot + extra
+// Time that's lacking is drawn beyond the end of the slot, and time that's left over inside it.
+pub view Timeline(job: Job, trial: Trial) {
+  live length = job.slot + trial.extra()
 
   <div class="timeline">
     <div class="scrub">
@@ -22,9 +23,15 @@ pub view Timeline(job: Job, extra: Int) {
       } else {
         <div class="lane cues">
           <Bar class="allowed" start={0} end={job.slot} length={@length}>"Slot"</Bar>
-          <Bar class="overrun" start={job.slot} end={@length} length={@length}>
-            "+{job.rate.length_text(extra)}"
-          </Bar>
+          if trial.verdict is :too_short(extra) {
+            <Bar class="overrun" start={job.slot} end={@length} length={@length}>
+              "+{job.rate.length_text(extra)}"
+            </Bar>
+          } else if trial.verdict is :too_long(excess) {
+            <Bar class="overrun" start={job.slot - excess} end={job.slot} length={@length}>
+              "−{job.rate.length_text(excess)}"
+            </Bar>
+          }
         </div>
       }
     </div>
