@@ -35,7 +35,7 @@ fn search_for(job: Job, arrangement: Arrangement, depth: Depth) -> Search {
   stages = stage.stages(job.captions, depth.lines)
   grids = typeset.grids(job.credits, arrangement.columns)
   found = pieces.pieces(job, stages, grids, arrangement.format)
-  Search { pieces: found, stages: Frozen.of(stages), end: job.credits.size, latest: depth.longest }
+  Search(found, stages, job.credits.size, depth.longest)
 }
 
 pub fn trial(job: Job, arrangement: Arrangement, depths: [Depth]) -> Trial {

@@ -9,6 +9,7 @@ pub fn Moments.new() -> Moments { Moments {} }
 pub fn Moments.only(time: Int) -> Moments { Moments { spans: [Span { start: time, end: time + 1 }] } }
 
 pub fn Moments.add(edit self, span: Span) {
+  if @spans.is_empty() or @spans[@spans.size - 1].end < span.start { return @spans.push(span) }
   from = @spans.partition_point(other => other.end < span.start)
   to = @spans.partition_point(other => other.start <= span.end)
   joined = if from < to {

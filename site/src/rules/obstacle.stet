@@ -22,11 +22,7 @@ fn frames_early(job: Job, search: Search, first: Int) -> Int? {
   soonest = try search.first_finish(first, 0)
   if soonest <= start { return none }
 
-  var moved = copy search
-  for edit piece in moved.pieces {
-    if piece.sheet.first == first { piece.starts_at = soonest }
-  }
-
+  moved = search.with_start(first, soonest)
   block_end = job.credits.partition_point(it => it.block <= job.credits[first].block)
-  if moved.furthest_break(moved.end) >= block_end { soonest - start } else { none }
+  if moved.furthest_break(job.credits.size) >= block_end { soonest - start } else { none }
 }

@@ -27,6 +27,9 @@ pub data Piece {
   need: Int,
   length: Length,
   starts_at: Int?,
+  // If a card has to step around captions and leaves some of its list over, this is what smaller
+  // cards that are always clear would need for its credits and the rest.
+  detour: Int? = none,
 }
 
 // The pieces are in order of their first credit. Only those that can follow another, or come first,
@@ -48,14 +51,38 @@ pub fn pieces(job: Job, stages: [Stage], grids: [Grid], format: Format) -> List<
     }
   }
 
-  hold = needs.equal_hold(job) else return found
+  add_detours(edit found, job)
+  give_equal_time(edit found, job)
+  found
+}
+
+fn add_detours(edit found: List<Piece>, job: Job) {
+  var to_block_end = Map<Int, Int>()
+  for piece in reverse found {
+    if piece.stage > 0 { continue }
+    rest = if job.is_between_blocks(piece.sheet.end()) {
+      0
+    } else {
+      to_block_end[piece.sheet.end()]
+    }
+
+    to_block_end[piece.sheet.first] = piece.need + rest
+  }
+
+  for edit piece in found {
+    if piece.stage > 0 and not job.is_between_blocks(piece.sheet.end()) {
+      piece.detour = to_block_end[piece.sheet.first]
+    }
+  }
+}
+
+fn give_equal_time(edit found: List<Piece>, job: Job) {
+  hold = needs.equal_hold(job) else return
   for edit piece in found {
     if not job.terms_of(piece.sheet.first).has_equal_time { continue }
     piece.need = hold.frames()
     piece.length = if hold is :exactly(_) { :exact } else { :equal }
   }
-
-  found
 }
 
 // Whether a credit is on a card even in a roll.

@@ -13,13 +13,29 @@ import ./timing { Turn }
 
 // The pieces are for the credits from `first` up to `end`. They begin at the frame `start`, and
 // have to be over by the frame `latest`.
-pub data Search {
+pub type Search {
   pieces: List<Piece>,
-  stages: Frozen<List<Stage>>,
+  pub readonly stages: Frozen<List<Stage>>,
   first: Size = 0,
   end: Size,
   start: Int = 0,
   latest: Int,
+}
+
+// The pieces go in order of their ends. Those that are always clear come first, since they usually
+// leave the others little to add.
+pub fn Search.new(take pieces: List<Piece>, take stages: List<Stage>, end: Size, latest: Int) -> Search {
+  pieces.sort_by(piece => (piece.sheet.end(), piece.stage))
+  Search { pieces, stages: Frozen.of(stages), end, latest }
+}
+
+// The same search, with another start for the block that begins at this credit.
+pub fn Search.with_start(take self, credit: Int, start: Int) -> Search {
+  for edit piece in @pieces {
+    if piece.sheet.first == credit { piece.starts_at = start }
+  }
+
+  self
 }
 
 pub data Step { piece: Piece, turn: Turn }
@@ -79,38 +95,48 @@ pub fn Search.furthest_break(self, credits: Int) -> Int {
   credits - (best?.cost else panic("it gets to the first"))
 }
 
-fn Search.finishes(self, pace: Int, equal: Lengths) -> Finishes {
-  var finishes: Finishes = Map()
+// Unless it's `thorough`, it leaves out those times within a block that would add none at its end.
+fn Search.finishes(self, pace: Int, equal: Lengths, thorough: Bool = false) -> Finishes {
+  var finishes: Finishes = Map(), ends = Moments()
   finishes[@first] = Moments.only(@start)
-  for piece in @pieces {
-    starts = finishes.get(piece.sheet.first) else continue
-    lengths = lengths_of(piece, pace, equal)
-    ends = match piece.starts_at {
-      none => @ends_of(piece, starts, lengths)
-      some(start) if starts.has(start) => @ends_of(piece, Moments.only(start), lengths)
-      some(_) => continue
+  for i, piece in @pieces {
+    if finishes.get(piece.sheet.first) is some(starts) {
+      lengths = lengths_of(piece, pace, equal)
+      patience = if not thorough and piece.detour is some(need) { need * pace.ceil_div(100) } else { forever }
+      match piece.starts_at {
+        none => @add_ends(edit ends, piece, starts, lengths, patience)
+        some(start) => if starts.has(start) { @add_ends(edit ends, piece, Moments.only(start), lengths, patience) }
+      }
     }
 
-    for span in ends { finishes.get_or_insert(piece.sheet.end(), Moments()).add(span) }
+    is_last_for_break = i + 1 == @pieces.size or @pieces[i + 1].sheet.end() != piece.sheet.end()
+    if is_last_for_break and not ends.spans.is_empty() {
+      finishes[piece.sheet.end()] = replace(edit ends, Moments())
+    }
   }
 
   finishes
 }
 
-// A piece can only be up while its stage stays clear.
-fn Search.ends_of(self, piece: Piece, starts: Moments, lengths: Lengths) -> List<Span> {
+// Adds the times at which a piece can end, up to `patience` frames after it could first start. It
+// can only be up while its stage stays clear.
+fn Search.add_ends(self, edit ends: Moments, piece: Piece, starts: Moments, lengths: Lengths, patience: Int) {
+  var limit = min(starts.spans[0].start + patience, @latest)
+  if ends.spans.last() is some(known) and known.end > @latest { limit = min(limit, known.start - 1) }
+
   gaps = @stages[piece.stage].clear
-  var ends = List<Span>()
+  var next = gaps.partition_point(gap => gap.end < starts.spans[0].start)
   for span in starts.spans {
-    for clear in gaps[gaps.partition_point(it => it.end < span.start + lengths.least)..] {
-      if clear.start >= span.end { break }
-      first = max(span.start, clear.start) + lengths.least
-      last = min(span.end - 1 + lengths.most, min(clear.end, @latest))
-      if first <= last { ends.push(Span { start: first, end: last + 1 }) }
+    if span.start + lengths.least > limit { return }
+    while gaps[next].end < span.start + lengths.least { next += 1 }
+    for at in next..gaps.size {
+      gap = gaps[at]
+      first = max(span.start, gap.start) + lengths.least
+      if gap.start >= span.end or first > limit { break }
+      last = min(span.end - 1 + lengths.most, min(gap.end, @latest))
+      if first <= last { ends.add(Span { start: first, end: last + 1 }) }
     }
   }
-
-  ends
 }
 
 // A route that ends at the latest frame, if there is one. From each start to the next, it gives the
@@ -164,10 +190,9 @@ fn Search.equal_length_at(self, pace: Int, need: Int, stretches: [Search]) -> In
   best?.frames
 }
 
-// Works back from the end. Where there's a choice, it takes the piece with the most names, which
-// comes first in the list.
+// Works back from the end. Where there's a choice, it takes the piece with the most names.
 fn Search.route(self, pace: Int, equal: Lengths) -> List<Step> {
-  finishes = @finishes(pace, equal)
+  finishes = @finishes(pace, equal, thorough: true)
   var steps = List<Step>(), left = @end, end = @latest
   while left > @first {
     step = @step_ending(left, end, finishes, pace, equal)
@@ -180,8 +205,9 @@ fn Search.route(self, pace: Int, equal: Lengths) -> List<Step> {
 
 // A step that finishes the first `credits` credits at the time `end`, and begins as late as it can.
 fn Search.step_ending(self, credits: Size, end: Int, finishes: Finishes, pace: Int, equal: Lengths) -> Step {
-  for piece in @pieces {
-    if piece.sheet.end() != credits { continue }
+  from = @pieces.partition_point(piece => piece.sheet.end() < credits)
+  to = @pieces.partition_point(piece => piece.sheet.end() <= credits)
+  for piece in @pieces[from..to].sorted_by(it => it.sheet.first) {
     lengths = lengths_of(piece, pace, equal)
     start = finishes.get(piece.sheet.first)?.last_until(end - lengths.least) else continue
     span = Span { start, end }
