@@ -1,7 +1,7 @@
 import test_tabs { css, open_tab, wait }
 import ./page_helpers { clock, names_on_screen, open_with, small_project }
 
-import ./rules/project { Block, Project, TypedCaption }
+import ./rules/project { Block, Project, TypedCaption, TypedTerms }
 
 with test_tabs
 
@@ -126,6 +126,24 @@ test "a feature film's credits fit, as cards and as a roll" {
   expect tab.texts(css(".total"))[0].ends_with("1,500 names, 22,500 frames in all")
   tab.click("Roll")
   expect tab.texts(css(".total")) == ["1 cue, 1,500 names, 22,500 frames in all"]
+}
+
+// A card fits in each of these gaps, so a search that tried them all would run out of time.
+test "a feature film's credits keep their terms among many long gaps between captions" {
+  var film = Project { ..feature_film(), slot: "200000f" }
+  for i, edit caption in film.captions {
+    (caption.start, caption.end) = ("{i * 12}", "{i * 12 + 1}")
+    if i % 3 == 0 { caption.position = :top }
+  }
+
+  for i, starts_at in ["", "7777f"] {
+    terms = TypedTerms { has_equal_time: true, starts_at }
+    film.blocks.insert(i, Block { id: 90 + i, kind: :solo, names: "Ann Lee", terms })
+  }
+
+  tab = open_with(film)
+  expect tab.texts(css(".cue.kind-solo span")) == ["311.08 s", "311.08 s"]
+  expect tab.texts(css(".total"))[0].ends_with("1,502 names, 200,000 frames in all")
 }
 
 test "a roll is drawn where it should be, and fades out above a caption's area" {

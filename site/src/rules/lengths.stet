@@ -32,7 +32,9 @@ pub fn Lengths.cheapest(self, cost_of: fn(Lengths) -> Int?) -> Best? {
     // The answer is usually the very shortest, or not many times that.
     middle = if least == @least { least } else { min((least + most) / 2, 2 * least) }
     leads.push(Lead { range: Lengths { least, most: middle }, bound }, is_better)
-    if middle < most { leads.push(Lead { range: Lengths { least: middle + 1, most }, bound }, is_better) }
+    if middle < most {
+      leads.push(Lead { range: Lengths { least: middle + 1, most }, bound }, is_better)
+    }
   }
 
   none
@@ -55,7 +57,11 @@ test "it finds what trying every length would" (first: u8?, rest: List<u8?>) {
   // Any range of several lengths looks hopeful, even if none of them works.
   found = Lengths { least: 1, most: costs.size }.cheapest(range => {
     least = costs[range.least - 1..range.most].filter_map(it => it).min()
-    if range.least == range.most { least } else { some((least else 255) - (range.most - range.least)) }
+    if range.least == range.most {
+      least
+    } else {
+      some((least else 255) - (range.most - range.least))
+    }
   })
 
   lowest = costs.filter_map(it => it).min()

@@ -6,10 +6,18 @@ pub type Moments { pub readonly spans: List<Span> = [] }
 
 pub fn Moments.new() -> Moments { Moments {} }
 
-pub fn Moments.only(time: Int) -> Moments { Moments { spans: [Span { start: time, end: time + 1 }] } }
+pub fn Moments.only(time: Int) -> Moments {
+  Moments { spans: [Span { start: time, end: time + 1 }] }
+}
 
 pub fn Moments.add(edit self, span: Span) {
+  // Spans mostly come in order, and then there's no need to search.
   if @spans.is_empty() or @spans[@spans.size - 1].end < span.start { return @spans.push(span) }
+  if edit @spans.last() is some(last) and last.start <= span.start {
+    last.end = max(last.end, span.end)
+    return
+  }
+
   from = @spans.partition_point(other => other.end < span.start)
   to = @spans.partition_point(other => other.start <= span.end)
   joined = if from < to {

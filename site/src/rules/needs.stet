@@ -4,14 +4,22 @@ import ./job { Frames, Hold, Job }
 // The need of the card that begins at this credit, if it's a single card or a whole list.
 fn card_need(job: Job, first: Int) -> Frames {
   (credit, rest) = (job.credits[first], job.credits[first..])
-  count = if credit.kind is :solo { 1 } else { rest.partition_point(it => it.block == credit.block) }
-  load = credit.heading.char_count() + rest[..count].sum(it => it.role.char_count() + it.name.char_count())
+  count = if credit.kind is :solo {
+    1
+  } else {
+    rest.partition_point(it => it.block == credit.block)
+  }
+
+  load = credit.heading.char_count()
+    + rest[..count].sum(it => it.role.char_count() + it.name.char_count())
   held = if job.terms_of(first).hold is some(:at_least(frames)) { frames } else { job.minimum }
   max(max(job.minimum, held), job.frames_to_read(load))
 }
 
 fn equal_cards(job: Job) -> List<Int> {
-  List.filled_by(job.credits.size, i => Int(i)).filter(credit => job.terms_of(credit).has_equal_time)
+  List
+    .filled_by(job.credits.size, i => Int(i))
+    .filter(credit => job.terms_of(credit).has_equal_time)
 }
 
 // The hold that all the equal cards come to, if there are any.
@@ -41,7 +49,11 @@ pub fn first_clash(job: Job) -> (Int, Int, Clash)? {
     need = card_need(job, hardest)
     if frames < need {
       is_own = job.credits[hardest].block == credit.block or card_need(job, i) == need
-      return (i, frames, if is_own { :under_own_need(need) } else { :under_equal_need(hardest, need) })
+      return (
+        i,
+        frames,
+        if is_own { :under_own_need(need) } else { :under_equal_need(hardest, need) },
+      )
     }
 
     if not terms.has_equal_time { continue }

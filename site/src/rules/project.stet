@@ -11,8 +11,8 @@ import ./typed_time
 import ./typeset { Columns }
 
 pub table HoldKind | label: Str {
-  at_least | "At least"
-  exactly | "Exactly"
+  at_least         | "At least"
+  exactly          | "Exactly"
 }
 
 pub HoldKind is Json
@@ -26,7 +26,13 @@ pub data TypedTerms is Json {
 }
 
 // `names` has a line for each person, who may have a role before a bar or a tab.
-pub data Block is Json { key id: Int, kind: Kind, heading: Text = "", names: Text = "", terms: TypedTerms = TypedTerms {} }
+pub data Block is Json {
+  key id: Int,
+  kind: Kind,
+  heading: Text = "",
+  names: Text = "",
+  terms: TypedTerms = TypedTerms {},
+}
 
 // Only a single card can have it, whatever a file says.
 pub fn Block.has_equal_time(self) -> Bool { @kind is :solo and @terms.has_equal_time }

@@ -2,8 +2,8 @@
 import unicode/wrapping
 import ./caption_clock { CaptionClock, Timing }
 import ./job {
-  Caption, Credit, Frames, Hold, Job, Speed, Terms, arrival, depth_on_arrival, is_deep_enough, lines_met,
-  shown_lines, stacked_lines,
+  Caption, Credit, Frames, Hold, Job, Speed, Terms, arrival, depth_on_arrival, is_deep_enough,
+  lines_met, shown_lines, stacked_lines,
 }
 import ./project { Block, Project, TypedCaption, is_beyond_doubt, lines_in, typed_credits }
 import ./screen { CaptionLines, Edge }
@@ -135,7 +135,9 @@ spec fn are_terms_as_typed(terms: Terms, block: Block, clock: CaptionClock) -> B
       and 0 <= 2 * start <= clock.rate.day()
   }
 
-  has_its_hold and has_its_start and terms.has_equal_time == (block.kind == :solo and typed.has_equal_time)
+  has_its_hold
+    and has_its_start
+    and terms.has_equal_time == (block.kind == :solo and typed.has_equal_time)
 }
 
 fn terms_of(block: Block, clock: CaptionClock) -> Terms {
@@ -174,7 +176,10 @@ fn start_of(block: Block, clock: CaptionClock) -> Int? {
 
   start = clock.on_nearest_day(frame - clock.origin)
   if start >= 0 { return start }
-  fail Mistake { place, message: "“{block.title()}” can't start before the credits do, at {origin}." }
+  fail Mistake {
+    place,
+    message: "“{block.title()}” can't start before the credits do, at {origin}.",
+  }
 }
 
 pub fn origin_of(project: Project) -> Int {

@@ -24,7 +24,12 @@ pub type Search {
 
 // The pieces go in order of their ends. Those that are always clear come first, since they usually
 // leave the others little to add.
-pub fn Search.new(take pieces: List<Piece>, take stages: List<Stage>, end: Size, latest: Int) -> Search {
+pub fn Search.new(
+  take pieces: List<Piece>,
+  take stages: List<Stage>,
+  end: Size,
+  latest: Int,
+) -> Search {
   pieces.sort_by(piece => (piece.sheet.end(), piece.stage))
   Search { pieces, stages: Frozen.of(stages), end, latest }
 }
@@ -73,7 +78,8 @@ fn Search.equal_lengths(self, time: Int) -> Lengths {
 
 // The first time, from this one on, at which the credits before a break can have finished.
 pub fn Search.first_finish(self, credits: Int, from: Int) -> Int? {
-  @equal_lengths(from).cheapest(equal => @finishes(bare_pace, equal).get(credits)?.first_from(from))?.cost
+  @equal_lengths(from)
+    .cheapest(equal => @finishes(bare_pace, equal).get(credits)?.first_from(from))?.cost
 }
 
 pub fn Search.first_slot_from(self, slot: Int) -> Int? { @first_finish(@end, slot) }
@@ -102,10 +108,17 @@ fn Search.finishes(self, pace: Int, equal: Lengths, thorough: Bool = false) -> F
   for i, piece in @pieces {
     if finishes.get(piece.sheet.first) is some(starts) {
       lengths = lengths_of(piece, pace, equal)
-      patience = if not thorough and piece.detour is some(need) { need * pace.ceil_div(100) } else { forever }
+      patience = if not thorough and piece.detour is some(need) {
+        need * pace.ceil_div(100)
+      } else {
+        forever
+      }
+
       match piece.starts_at {
         none => @add_ends(edit ends, piece, starts, lengths, patience)
-        some(start) => if starts.has(start) { @add_ends(edit ends, piece, Moments.only(start), lengths, patience) }
+        some(start) => if starts.has(start) {
+          @add_ends(edit ends, piece, Moments.only(start), lengths, patience)
+        }
       }
     }
 
@@ -120,12 +133,24 @@ fn Search.finishes(self, pace: Int, equal: Lengths, thorough: Bool = false) -> F
 
 // Adds the times at which a piece can end, up to `patience` frames after it could first start. It
 // can only be up while its stage stays clear.
-fn Search.add_ends(self, edit ends: Moments, piece: Piece, starts: Moments, lengths: Lengths, patience: Int) {
+fn Search.add_ends(
+  self,
+  edit ends: Moments,
+  piece: Piece,
+  starts: Moments,
+  lengths: Lengths,
+  patience: Int,
+) {
   var limit = min(starts.spans[0].start + patience, @latest)
-  if ends.spans.last() is some(known) and known.end > @latest { limit = min(limit, known.start - 1) }
+  if ends.spans.last() is some(known) and known.end > @latest {
+    limit = min(limit, known.start - 1)
+  }
+
+  soonest = starts.spans[0].start + lengths.least
+  if soonest > limit { return }
 
   gaps = @stages[piece.stage].clear
-  var next = gaps.partition_point(gap => gap.end < starts.spans[0].start)
+  var next = gaps.partition_point(gap => gap.end < soonest)
   for span in starts.spans {
     if span.start + lengths.least > limit { return }
     while gaps[next].end < span.start + lengths.least { next += 1 }
@@ -176,15 +201,21 @@ fn Search.best_pace(self, is_possible: fn(Int) -> Bool) -> Int {
 // A length for the equal cards that gives the most hurried piece among them the most time.
 fn Search.best_equal_length(self, stretches: [Search]) -> Lengths {
   need = @equal_need() else return Lengths.only(0)
-  pace = @best_pace(it => @equal_length_at(it, need, stretches) is not none)
-  Lengths.only(@equal_length_at(pace, need, stretches) else panic("it has a route"))
+  shared = stretches.filter(stretch => stretch.equal_need() is not none)
+  var frames = @equal_length_from(need, bare_pace, shared) else panic("it has a route")
+  _ = @best_pace(pace => {
+    // A length that was too short at a lower pace is too short at this one.
+    frames = @equal_length_from(max(frames, at_pace(need, pace)), pace, shared) else return false
+    true
+  })
+
+  Lengths.only(frames)
 }
 
-fn Search.equal_length_at(self, pace: Int, need: Int, stretches: [Search]) -> Int? {
-  least = at_pace(need, pace)
+fn Search.equal_length_from(self, least: Int, pace: Int, stretches: [Search]) -> Int? {
   if least > @latest { return none }
   best = Lengths { least, most: @latest }.cheapest(equal => {
-    if stretches.all(it => it.equal_need() is none or it.can_fill(pace, equal)) { some(0) } else { none }
+    if stretches.all(it => it.can_fill(pace, equal)) { some(0) } else { none }
   })
 
   best?.frames
@@ -204,7 +235,14 @@ fn Search.route(self, pace: Int, equal: Lengths) -> List<Step> {
 }
 
 // A step that finishes the first `credits` credits at the time `end`, and begins as late as it can.
-fn Search.step_ending(self, credits: Size, end: Int, finishes: Finishes, pace: Int, equal: Lengths) -> Step {
+fn Search.step_ending(
+  self,
+  credits: Size,
+  end: Int,
+  finishes: Finishes,
+  pace: Int,
+  equal: Lengths,
+) -> Step {
   from = @pieces.partition_point(piece => piece.sheet.end() < credits)
   to = @pieces.partition_point(piece => piece.sheet.end() <= credits)
   for piece in @pieces[from..to].sorted_by(it => it.sheet.first) {

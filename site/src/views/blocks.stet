@@ -62,7 +62,9 @@ pub view Blocks() {
 view BlockRow(block: Block) {
   live is_open = @open_id == block.id
   live promised = terms.summary(block)
-  live problem = desk.problem_at(:block(block.id)) else desk.problem_at(:hold(block.id)) else desk.problem_at(:block_start(block.id))
+  live problem = desk.problem_at(:block(block.id))
+    else desk.problem_at(:hold(block.id))
+    else desk.problem_at(:block_start(block.id))
 
   <div class="block kind-{block.kind.name}" class.on-air={player.blocks_on_air.has(block.id)}>
     <button

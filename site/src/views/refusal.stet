@@ -46,7 +46,9 @@ view Refused(attempt: Attempt) {
         "in {@job.slot.with_noun("frame", "frames")}. "
         "It takes {extra.with_noun("more frame", "more frames")}."
       </p>
-      <Remedies attempt={attempt}><SlotOffer frames={@job.slot + extra} rate={@job.rate}/></Remedies>
+      <Remedies attempt={attempt}>
+        <SlotOffer frames={@job.slot + extra} rate={@job.rate}/>
+      </Remedies>
     }
     :too_long(excess) => {
       <h2 class="shortfall">"The slot is {excess.with_noun("frame", "frames")} too long"</h2>
@@ -54,7 +56,9 @@ view Refused(attempt: Attempt) {
         "{@arranged}, the credits can't keep their terms and fill "
         "{@job.slot.with_noun("frame", "frames")}, or any longer slot."
       </p>
-      <Remedies attempt={attempt}><SlotOffer frames={@job.slot - excess} rate={@job.rate}/></Remedies>
+      <Remedies attempt={attempt}>
+        <SlotOffer frames={@job.slot - excess} rate={@job.rate}/>
+      </Remedies>
     }
     :no_slot(obstacle) => {
       block = desk.project.blocks[obstacle.block]
@@ -74,7 +78,12 @@ fn reason(block: Block, obstacle: Obstacle, job: Job) -> Text {
   }
 
   is_held_list = block.kind != :solo and job.terms.get(obstacle.block)?.hold is not none
-  hint = if is_held_list { " A list with a hold has to fit on one card, clear of the captions." } else { "" }
+  hint = if is_held_list {
+    " A list with a hold has to fit on one card, clear of the captions."
+  } else {
+    ""
+  }
+
   "“{block.title()}” is the first block at which the terms can't all be kept.{hint}"
 }
 
