@@ -195,6 +195,11 @@ test "equal cards on each side of a start get the smaller share, unless they hav
   expect verdict_of(four_cards(500, [same, free, bo, same])) == :too_long(150)
 }
 
+test "a list isn't cut for a caption that's gone once the equal cards have had their share" {
+  job = Job { ..job_of([(:solo, 2), (:cast, 14)], 960), terms: [same] }
+  expect frames_of(with_caption(job, 0, 400)) == [200, 200, 560]
+}
+
 test "a start is too early for an equal card before it, by what a later one needs" {
   terms = [same, free, starting(150), Terms { ..same, hold: :at_least(150) }]
   expect verdict_of(four_cards(500, terms)) == :no_slot(Obstacle { block: 2, early_by: 50 })

@@ -3,7 +3,8 @@
 //
 // For each break between two credits, it works out every time at which the credits before that
 // break could have finished. The times for the last break are then all the slots that can be
-// filled, so a refusal can say exactly how far off the next one is.
+// filled, so a refusal can say exactly how far off the next one is. If some cards have equal time,
+// that's done again for each range of lengths that's tried for them.
 import ./cue { Span }
 import ./lengths { Lengths, nearest_passing }
 import ./moments { Moments }
@@ -177,7 +178,8 @@ pub fn Search.best_route(self) -> List<Step>? {
 fn Search.stretches(self) -> List<Search> {
   var found = List<Search>(), from = 0
   for i in 1..=@pieces.size {
-    (first, next) = (@pieces[from].sheet.first, @pieces.get(i))
+    first = @pieces[from].sheet.first
+    next: read Piece? = @pieces.get(i)
     latest = (if next is some(piece) { piece.starts_at } else { some(@latest) }) else continue
     end = next?.sheet.first else @end
     if end == first { continue }
