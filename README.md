@@ -16,10 +16,10 @@ A web page that fits closing credits into a fixed running time, as cards or a st
 
 It opens with a sample, and refits at every key.
 
-1. Under **Credits**, stack cast lists, departments and single cards, and drag them into order. In a list, each line is `Name` or `Role | Name`, and two columns can be pasted from a spreadsheet. In a single card, each line is a name, and gets a card of its own.
+1. Under **Credits**, stack cast lists, departments and single cards, and drag them into order. In a list, each line is `Name` or `Role | Name`, and two columns can be pasted from a spreadsheet. In a single card, each line is a name, and gets a card of its own. Open a block to give it a contract's [terms](#terms).
 2. Type the **Slot**, and choose **Cards** or **Roll**. A time can be written as `12.5`, `1:30`, `00:00:12:12` or `312f`.
 3. Under **Captions**, enter their times, or import an SRT or WebVTT file of up to 2 MB. A timing that can't be read refuses the whole file. Set **Credits start at** under **Settings**, which also has the reading time and the frame rate. If the file has a clock of its own, line it up beside the captions, as in **Caption time** `0` **is timecode** `10:00:00:00`.
-4. Play or scrub the preview, and **export the cue sheet** as CSV. If the credits don't fit, the page says how many more frames they need, and offers that slot, or another arrangement that fits.
+4. Play or scrub the preview, and **export the cue sheet** as CSV. If the credits don't fit, the page says how many frames off the slot is and offers one that fits, or says that none would. It also offers another arrangement, if one fits.
 
 The project is saved in the browser, and can be saved to a file. The last 200 changes can be undone, until the page is reloaded. Press `?` for the keys.
 
@@ -35,10 +35,11 @@ The project is saved in the browser, and can be saved to a file. The last 200 ch
 
 ### What's proved
 
-**From what's typed to what's fitted.** Any plan that the page gets, and any refusal for want of time, is for the project as it was typed:
+**From what's typed to what's fitted.** Any plan that the page gets, and any refusal of a slot, is for the project as it was typed:
 
 - It has a credit for each line that has a name, in the typed order, with that line's role and its block's heading and kind. There's no plan while any line is in doubt.
 - It has every caption that isn't over before the credits start, at its typed times by the typed clock, at its edge, and no other. There's no plan while that clock or any caption's times can't be read, or while one of those captions has no edge.
+- Each block that has a name has its typed terms, and no others. There's no plan while one of those can't be read, is a hold of zero, or starts before the credits.
 - It has the typed slot, minimum, start, frame rate and reading speed.
 - At every frame of the slot, the caption area is deep enough for all the lines that are shown there. It's never shallower than was asked, and it's only deeper if that many lines are shown together, in the slot or the frame after it.
 
@@ -50,6 +51,9 @@ These stop at a single line or field. Splitting a block into lines and a line in
 - Every name is in the picture, whole, for a run of frames that's at least the minimum. If it has a role, that's on the same row all the while.
 - Nobody's reading time begins before that of the person who's listed just ahead of them.
 - A promised card is still and has one name. For as long as it's up, the picture has no text but that person's own, so nobody else's name, role or heading.
+- A name with a hold is on a still card, and can be read for at least, or for exactly, that time. A held list's card has nobody from another block, and the list doesn't run on before or after it.
+- All the names with equal time can be read for the same number of frames.
+- A block with a start begins a cue, and that cue comes in on just that frame.
 - At every frame, each line of text is outside the area of every caption that's up, and inside the safe area, going by the builder's table of letters' widths. It's also at least 40 pixels from every line of the captions, as the preview places them.
 
 The check also sees that each block has its heading, that each role comes just before its own name, and that each cue has time for its reading load. Nothing further is proved from those.
@@ -58,7 +62,7 @@ The check also sees that each block has its heading, that each role comes just b
 
 - A name's reading time in a cue counts every frame in which it's whole and unfaded, and no other.
 - The length that a roll is said to need for the minimum gives every name that minimum, as does any longer one, and a frame less doesn't. The time for a reading load is also the least that's enough.
-- Sharing out the spare frames loses none, cuts no cue short, and moves none out of the time that was found to be clear for it.
+- Sharing out the spare frames loses none, cuts no cue short, stretches no exact one, and moves none out of the time that was found to be clear for it.
 - A roll's move from one frame to the next is always within a pixel of its average speed.
 - A caption's time is rounded outward just once, by less than a frame from where its clock puts it.
 - Whatever day of timecode a caption's times are written for, it has each frame of the credits in which it's up. That's for the first twelve hours of the credits, and a caption that's shorter than twelve hours.
@@ -68,9 +72,11 @@ The proofs cover calls that return. A number too large for 64 bits would panic. 
 
 ### What's only tested
 
-- That a sound project is fitted, or is offered a slot that fits, in the format and columns that were asked for.
+- That a sound project with no terms is fitted, or is offered a slot that fits, in the format and columns that were asked for.
+- That a project with terms is refused only if no layout keeps them, that it gets the right answer of the three, with the right frames and block, and that what's offered fits. [Generated projects](site/src/rules/terms.tests) are compared with the slow model, which tries every length for the equal cards.
+- Finding an exact hold that's too short or that clashes, and the wording of the Terms column.
 - That the extra time it asks for is the least that would do. That's compared, on generated projects, with [a slow model](site/src/rules/slow_fit.tests) that works out its own layouts and counts a roll's frames one by one. Allowing for a taller caption that the extra time takes in is tested apart from that. That time is the least among the layouts that are described below, and not among all that a person might devise.
-- That frames are shared in proportion to reading load, that the most hurried card gets the most time it can, and the counting of that load.
+- That frames are shared in proportion to reading load or a hold, that equal cards get their share rounded down, that with no terms the most hurried card gets the most time it can, and the counting of that load.
 - Reading a typed line, time or caption, and importing a caption file, which is tried on generated files in several layouts, and with damaged timings. That includes finding which captions aren't at an edge, and counting those that play during the credits.
 - Writing the CSV. It's [read back](site/src/rules/cue_sheet.tests) on generated projects, and its times, names, roles, headings and room for captions are compared with what was typed.
 - That text doesn't touch other text, and the table of widths, which is compared with what Chromium draws for the European Latin letters.
@@ -91,6 +97,10 @@ A block can have any of these together. No term gives a card less than the minim
 1. A longer slot would keep them, and it asks for the least extra time.
 2. A shorter one would, and it offers the longest.
 3. No slot would help, and it names the first block whose terms can't be kept with those before it. It says how many frames too early that block starts if those before it can't be over by then, and it could start as soon as they are.
+
+Each of those slots has its own depth of caption area, so a shorter one may be offered because it leaves out a tall caption. Between two answers that no slot would help, Auto prefers a start that's only too early, and then the later block. The layout is chosen afresh from each start to the next, so a tight spot doesn't hurry the rest.
+
+Limit: a block with no terms can be the one that's named, if it takes the credits into a caption that's too tall for an earlier block's terms. A roll is judged whole, and named by its first block. With terms, 1,500 names and 720 captions refit in 0.1 to 0.9 seconds in Chromium. The slowest project that was tried took a second, with 100 held lists that fill the picture and an equal card before each. A release from before terms would drop them from a saved project.
 
 ## Clocks, cells and edges
 
@@ -127,13 +137,13 @@ Limit: the choice doesn't change the file, so the caption has to be moved there 
 - **A roll** begins and ends empty, and keeps one window and one speed throughout. A single card divides it into two rolls, whose speeds may differ by half, as 7.4 and 4.8 pixels a frame. Time spent fading at the window's ends doesn't count as reading time. A roll needs the least length from which every longer one also gives each name its minimum. A slightly shorter one may pass by the luck of how its frames fall, and isn't looked for.
 - **The caption area** is a strip along the bottom or the top. It's two lines deep unless that's changed, and grows to four if a caption in the slot needs it, at 42 characters to a line, with a longer word cut to that. It's 42 in Chinese or Japanese too, though such a line is wider than the picture. That one depth holds for both edges and the whole slot. Captions that are shown at one edge in the same frame are stacked, even for one frame. One that comes in partway through a frame has its area from that frame and its words from the next, unless it's gone by then. So two that only meet aren't stacked.
 - **Rounding** goes the safe way: the slot down, the minimum up, and a caption outward. A cue's Out is the first frame after it.
-- **A mistake stops the fit,** such as a time that can't be read, more than four lines of captions at once (even after the slot), or a name that's wider than the picture. So does a block whose longest role and longest name can't go side by side. No time can reach 100 hours, even a slot that's offered. A block or a role that has no name yet is left out, and says so.
+- **A mistake stops the fit,** such as a time that can't be read, more than four lines of captions at once (even after the slot), or a name that's wider than the picture. So does a block whose longest role and longest name can't go side by side. No time can reach 100 hours, so a slot that would isn't offered. A block or a role that has no name yet is left out, and says so.
 - **The browser keeps one project.** One that's been replaced is gone after a reload, or a change in another tab, unless it was saved to a file. One that can't be read gives way to the sample without a word, though its text is kept in the browser's storage as `project.unread`. A browser that's killed can lose its last minute.
 - **The picture** is 1920 by 1080, set in Arial or a font with the same widths. A character outside ASCII and its accented letters is taken to be square.
 
 ## The code
 
-site/src/rules has the rules, with no page in them. A typed `project` is read into a `job`, with `caption_clock` to place its captions. `typeset`, `roll` and `pieces` list the possible cards and rolls, `route` finds a way through them, `timing` divides the frames, and `plan` checks the result, with `notes` for its roles and headings. `desk`, `player`, `files` and `commands` hold the page's state, and site/src/views draws it.
+site/src/rules has the rules, with no page in them. A typed `project` is read into a `job`, with `caption_clock` to place its captions. `typeset`, `roll` and `pieces` list the possible cards and rolls, with `needs` for what holds and equal time come to. `route` finds a way through them, with `lengths` to search for the equal cards' one length. `timing` divides the frames, and `plan` checks the result, with `notes` for its roles and headings and `terms` for its terms. `fit` tries each arrangement at each `depth` of caption area, and `obstacle` finds the block to blame. `desk`, `player`, `files` and `commands` hold the page's state, and site/src/views draws it.
 
 It uses Stet's look, sortable list, data table, undo, tabs, menus, dialog, toasts, tooltips, shortcuts, file button and icons. It leaves these:
 
