@@ -9,8 +9,8 @@ A web page that fits closing credits into a fixed running time, as cards or a st
 
 ## Open questions for the owner
 
-1. **What's the share of equal cards that a start or a caption puts at different paces?** The smallest of their shares, so that no other card is hurried for them. If one would get 75 frames before a start and another 175 after it, both get 75.
-2. **Which block is named when a later equal card makes an earlier one too long for a start between them?** The one with the start, and by how many frames, since each equal card counts as needing the most that any of them needs.
+1. **Does a card's fade count as reading time?** No, as a roll's doesn't, so that every name keeps its minimum at full strength. A card needs both its fades on top of its reading time: 58 frames, for a minimum of 50 and a fade of 4. So a fade can move the cues, and a tight slot that fitted with cuts can be refused.
+2. **Does it count toward a hold?** No, since a hold is the time for which a name can be read. With a fade of 4, `Exactly 80f` is 80 frames at full strength, and 88 from In to Out. If contracts count from In to Out, that has to change.
 
 ## Using it
 
@@ -18,7 +18,7 @@ It opens with a sample, and refits at every key.
 
 1. Under **Credits**, stack cast lists, departments and single cards, and drag them into order. In a list, each line is `Name` or `Role | Name`, and two columns can be pasted from a spreadsheet. In a single card, each line is a name, and gets a card of its own. Open a block to give it a contract's [terms](#terms).
 2. Type the **Slot**, and choose **Cards** or **Roll**. A time can be written as `12.5`, `1:30`, `00:00:12:12` or `312f`.
-3. Under **Captions**, enter their times, or import an SRT or WebVTT file of up to 2 MB. A timing that can't be read refuses the whole file. Set **Credits start at** under **Settings**, which also has the reading time and the frame rate. If the file has a clock of its own, line it up beside the captions, as in **Caption time** `0` **is timecode** `10:00:00:00`.
+3. Under **Captions**, enter their times, or import an SRT or WebVTT file of up to 2 MB. A timing that can't be read refuses the whole file. Set **Credits start at** under **Settings**, which also has the reading time, the frame rate and the [card fade](#fades). If the file has a clock of its own, line it up beside the captions, as in **Caption time** `0` **is timecode** `10:00:00:00`.
 4. Play or scrub the preview, and **export the cue sheet** as CSV. If the credits don't fit, the page says how many frames off the slot is and offers one that fits, or says that none would. It also offers another arrangement, if one fits.
 
 The project is saved in the browser, and can be saved to a file. The last 200 changes can be undone, until the page is reloaded. Press `?` for the keys.
@@ -26,12 +26,13 @@ The project is saved in the browser, and can be saved to a file. The last 200 ch
 ## The rules that it keeps
 
 1. The durations add up to the slot exactly, in whole frames.
-2. Every name appears, in its given order, for at least the minimum reading time, or the fit is refused.
+2. Every name appears, in its given order, for at least the minimum reading time at full strength, or the fit is refused.
 3. A card that's promised to one person is never shared. It stays a still card even in a roll.
 4. No text is in a caption's area while that caption is up, by the clock that's set and on either side of midnight. The area is deep enough for all the lines that are shown in it.
 5. There's no preview or cue sheet while a line is in doubt, or a caption that isn't over has no edge.
 6. Every preview and cue sheet keeps every term, to the frame.
 7. A slot or an arrangement that's offered fits, and no slot is refused that the builder's layouts could fill.
+8. The preview fades each card by just the frames that the cue sheet gives, whether it's played or scrubbed.
 
 ### What's proved
 
@@ -87,7 +88,7 @@ The proofs cover calls that return. A number too large for 64 bits would panic. 
 A block can have any of these together. No term gives a card less than the minimum or its reading load, or lets it cover a caption. A block with no names is left out with its terms, even mistaken ones.
 
 - **A hold** is **At least** or **Exactly** a time, which is written like the minimum and rounded up. With no time, there's no hold. On a single card it applies to each name's card. A list with a hold is one still card of its own, even in a roll, and is never cut. "At least" raises the card's need, also for sharing spare frames, and "Exactly" takes none of them.
-- **Equal time** gives all the single cards that have it the same number of frames. Each counts as needing the most that any of them needs. They get their share rounded down, as far as captions and terms allow, and an exact hold on one sets them all.
+- **Equal time** gives all the single cards that have it the same number of frames. Each counts as needing the most that any of them needs. They get their share rounded down, as far as captions and terms allow, and an exact hold on one sets them all. If a start or a caption puts them at different paces, they all get the smallest of their shares, so that no other card is hurried for them.
 - **Starts at** is the In of the block's first cue, on the day nearest the credits' start. So the block begins a new card or roll, which later blocks may join. It's a timecode, or a count of the programme's frames such as `900150f`, and never seconds or a clock.
 
 **These mistakes stop the fit:** a term that can't be read, a hold of zero, a start before the credits', an exact hold that's less than its card or an equal one needs, and equal cards with different exact holds.
@@ -96,11 +97,24 @@ A block can have any of these together. No term gives a card less than the minim
 
 1. A longer slot would keep them, and it asks for the least extra time.
 2. A shorter one would, and it offers the longest.
-3. No slot would help, and it names the first block whose terms can't be kept with those before it. It says how many frames too early that block starts if those before it can't be over by then, and it could start as soon as they are.
+3. No slot would help, and it names the first block whose terms can't be kept with those before it. It says how many frames too early that block starts if those before it can't be over by then, and it could start as soon as they are. If a later equal card makes an earlier one too long for a start between them, the block with the start is the one that's named.
 
 Each of those slots has its own depth of caption area, so a shorter one may be offered because it leaves out a tall caption. Between two answers that no slot would help, Auto prefers a start that's only too early, and then the later block. The layout is chosen afresh from each start to the next, so a tight spot doesn't hurry the rest.
 
 Limit: a block with no terms can be the one that's named, if it takes the credits into a caption that's too tall for an earlier block's terms. A roll is judged whole, and named by its first block. With terms, 1,500 names and 720 captions refit in 0.1 to 0.9 seconds in Chromium. The slowest project that was tried took a second, with 100 held lists that fill the picture and an equal card before each. A release from before terms would drop them from a saved project.
+
+## Fades
+
+**Card fade** is one time for the whole project, which is written like the minimum and rounded up. Blank or zero is a cut, as in a new project or an older one. A fade that can't be read stops the fit.
+
+- With a fade of N frames, every still card fades up over its first N frames and down over its last N, between its own In and Out. Its first frame is at 1/(N+1) of full strength, its second at 2/(N+1), and its last frames mirror those. All its text fades together, and it's gone before the next cue begins.
+- A roll dims only at the ends of its window, and captions never fade.
+- Only the frames between the fades count for the minimum, the reading load, a hold and **Time per name**. So a card's need is 2N frames more, also for sharing spare frames.
+- A start is still the card's In, where its fade up begins. A fading card keeps clear of the captions, and a promised one isn't shared.
+- Opening a block, or choosing a cue or a name in a report, goes to its card's first frame at full strength. **Next cue** and **Previous cue** go to the In.
+- The cue sheet's last column, `Fade (frames)`, has N for a still card and is empty for a roll.
+
+Limit: a release from before fades would drop the setting from a saved project.
 
 ## Clocks, cells and edges
 
@@ -131,9 +145,9 @@ Limit: the choice doesn't change the file, so the caption has to be moved there 
 
 ## What the brief left open
 
-- **Reading load** is the number of characters, with headings and roles. A cue needs the minimum time, or its load at the fastest reading speed, whichever is longer. Spare frames are shared in proportion to that need, as far as the captions allow.
+- **Reading load** is the number of characters, with headings and roles. A cue needs the minimum time, or its load at the fastest reading speed, whichever is longer, and a card needs its fades too. Spare frames are shared in proportion to that need, as far as the captions allow.
 - **Columns.** It tries one, two and three, and Auto takes the fewest that fit. A block with long names gets fewer. Names run across and then down, so that they come into a roll in order.
-- **Cards** cut from one to the next, with no blank between. A block that's too tall is cut into even parts, each with the heading, to suit the whole safe area or what the captions leave of it. Whole departments may share a card, unless that's turned off, and a cast list never does. Of the ways to do this, it picks the one that gives the most hurried card the most time, to the nearest 1%. Uneven parts aren't tried, so eight long names and eight short ones, in one column, are asked for 154 frames where cards of four and twelve would take 120.
+- **Cards** cut or fade from one to the next, with no blank between. A block that's too tall is cut into even parts, each with the heading, to suit the whole safe area or what the captions leave of it. Whole departments may share a card, unless that's turned off, and a cast list never does. Of the ways to do this, it picks the one that gives the most hurried card the most time, to the nearest 1%. Uneven parts aren't tried, so eight long names and eight short ones, in one column, are asked for 154 frames where cards of four and twelve would take 120.
 - **A roll** begins and ends empty, and keeps one window and one speed throughout. A single card divides it into two rolls, whose speeds may differ by half, as 7.4 and 4.8 pixels a frame. Time spent fading at the window's ends doesn't count as reading time. A roll needs the least length from which every longer one also gives each name its minimum. A slightly shorter one may pass by the luck of how its frames fall, and isn't looked for.
 - **The caption area** is a strip along the bottom or the top. It's two lines deep unless that's changed, and grows to four if a caption in the slot needs it, at 42 characters to a line, with a longer word cut to that. It's 42 in Chinese or Japanese too, though such a line is wider than the picture. That one depth holds for both edges and the whole slot. Captions that are shown at one edge in the same frame are stacked, even for one frame. One that comes in partway through a frame has its area from that frame and its words from the next, unless it's gone by then. So two that only meet aren't stacked.
 - **Rounding** goes the safe way: the slot down, the minimum up, and a caption outward. A cue's Out is the first frame after it.
