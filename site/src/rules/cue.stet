@@ -2,12 +2,12 @@
 import ./screen { Band }
 import ./sheet { Label, Sheet }
 
-// Text fades in and out over this many pixels at each end of a roll's window.
+// Rolling text fades in and out over this many pixels at each end of its window.
 pub const fade = 40
 
-// A card holds its sheet still, with its top at this height. A roll moves its sheet up through a
-// window, from just below it to just above.
-pub type Motion = card(top: Int) | roll(window: Band)
+// A card holds its sheet still, with its top at this height, and fades for this many frames at each
+// end. A roll moves its sheet up through a window, from just below it to just above.
+pub type Motion = card(top: Int, fade_frames: Size) | roll(window: Band)
 
 pub data Cue { start: Int, frames: Int, sheet: Sheet, motion: Motion } where frames >= 1
 
@@ -16,15 +16,15 @@ pub fn Cue.end(self) -> Int { @start + @frames }
 // Nothing of this cue is ever drawn outside this band.
 pub fn Cue.window(self) -> Band {
   match @motion {
-    :card(top) => Band { top, bottom: top + @sheet.height }
+    :card(top, _) => Band { top, bottom: top + @sheet.height }
     :roll(window) => window
   }
 }
 
-// Text is at full strength in this part of the window, and only that counts as reading time.
-pub fn Cue.bright_band(self) -> Band {
+// Text is dimmed outside this part of the window, and that doesn't count as reading time.
+spec fn Cue.bright_band(self) -> Band {
   match @motion {
-    :card(_) => @window()
+    :card(_, _) => @window()
     :roll(window) => Band { top: window.top + fade, bottom: window.bottom - fade }
   }
 }
@@ -32,7 +32,7 @@ pub fn Cue.bright_band(self) -> Band {
 // How many pixels the sheet moves in all.
 pub fn Cue.travel(self) -> Int {
   match @motion {
-    :card(_) => 0
+    :card(_, _) => 0
     :roll(window) => @sheet.height + window.height()
   }
 }
@@ -40,7 +40,7 @@ pub fn Cue.travel(self) -> Int {
 // Where the top of the sheet is in the picture.
 pub fn Cue.top_at(self, frame: Int) -> Int {
   match @motion {
-    :card(top) => top
+    :card(top, _) => top
     :roll(window) => window.bottom - (@travel() * (frame - @start)).floor_div(@frames)
   }
 }
@@ -61,20 +61,43 @@ pub data Span { start: Int, end: Int }
 
 pub fn Span.frames(self) -> Int { @end - @start }
 
+// The cue's frames, less those in which a card fades up or down.
+pub fn Cue.between_fades(self) -> Span {
+  frames = if @motion is :card(_, fade_frames) { fade_frames } else { 0 }
+  Span { start: @start + frames, end: @end() - frames }
+}
+
+// How strongly text is drawn, as a fraction.
+pub data Strength { part: Int, whole: Int }
+
+pub fn Strength.is_full(self) -> Bool { @part == @whole }
+
+// The label is at its place in the picture. A card's text all fades together, and rolling text as
+// it nears either end of its window.
+pub fn Cue.strength(self, label: Label, frame: Int) -> Strength {
+  (steps, whole) = match @motion {
+    :card(_, fade_frames) => (min(frame - @start + 1, @end() - frame), fade_frames + 1)
+    :roll(window) => (min(label.top - window.top, window.bottom - label.band().bottom), fade)
+  }
+
+  Strength { part: min(steps, whole), whole }
+}
+
 // When a piece of this cue's text can be read.
 pub fn Cue.bright_span(self, label: Label) -> Span {
   require label.top >= 0 and label.band().bottom <= @sheet.height and @window().height() > 0
   claim @start <= result.start and result.end <= @end()
   claim every frame in result.start..result.end {
     @bright_band().holds(@placed(label, frame).band())
+      and @strength(@placed(label, frame), frame).is_full()
   }
 
   // No frame in which it can be read goes uncounted, so nobody is refused for want of one.
   claim every frame in @start..@end() {
-    if @bright_band().holds(@placed(label, frame).band()) { result.start <= frame < result.end }
+    if @strength(@placed(label, frame), frame).is_full() { result.start <= frame < result.end }
   }
 
-  :roll(window) = @motion else return Span { start: @start, end: @end() }
+  :roll(window) = @motion else return @between_fades()
 
   // The text is bright from when the sheet has moved `enters` pixels until it has moved `leaves`.
   enters = label.band().bottom + fade

@@ -111,7 +111,7 @@ pub fn build(job: Job, arrangement: Arrangement) -> Plan? {
   var cues = List<Cue>()
   for i, turn in timing.even_out(turns, job.slot) {
     piece = steps[i].piece
-    motion = motion_for(piece, turn.span, search.stages)
+    motion = motion_for(piece, turn.span, search.stages, job.card_fade)
     cues.push(Cue {
       start: turn.span.start,
       frames: turn.span.frames(),
@@ -125,12 +125,12 @@ pub fn build(job: Job, arrangement: Arrangement) -> Plan? {
 
 // Now that its time is known, a piece can have the largest stage that's clear for all of it. A card
 // goes in the middle of the picture, or as near to that as the stage allows.
-fn motion_for(piece: Piece, span: Span, stages: [Stage]) -> Motion {
+fn motion_for(piece: Piece, span: Span, stages: [Stage], card_fade: Size) -> Motion {
   roomiest = stages.last_where(it => it.clear_around(span) is not none) else stages[0]
   (band, height) = (roomiest.band, piece.sheet.height)
   match piece.format {
     :roll => :roll(band)
-    :cards => :card(((screen.height - height) / 2).clamp(band.top, band.bottom - height))
+    :cards => :card(((screen.height - height) / 2).clamp(band.top, band.bottom - height), card_fade)
   }
 }
 

@@ -116,6 +116,8 @@ pub data Job {
   minimum: Frames,
   // The fastest that anyone is asked to read.
   speed: Speed,
+  // Every still card fades up for this many frames, and down for as many.
+  card_fade: Size = 0,
   captions: List<Caption> = [],
   caption_lines: CaptionLines = 2,
   departments_share: Bool = true,

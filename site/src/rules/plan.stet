@@ -48,6 +48,7 @@ fn keeps_rules(job: Job, cue: Cue) -> Bool {
     and notes.are_right(job.credits[cue.sheet.first..cue.sheet.end()], cue.sheet)
     and is_laid_out(cue)
     and keeps_promises(job, cue)
+    and has_its_fade(job, cue)
     and gives_time_to_read(job, cue)
     and is_clear_of_captions(job, cue)
 }
@@ -71,12 +72,17 @@ fn is_laid_out(cue: Cue) -> Bool {
 // Someone who was promised a card has a still one, with no other name on it.
 fn keeps_promises(job: Job, cue: Cue) -> Bool {
   every i in cue.sheet.first..cue.sheet.end() {
-    job.credits[i].kind != :solo or (cue.motion is :card(_) and cue.sheet.names.size == 1)
+    job.credits[i].kind != :solo or (cue.motion is :card(_, _) and cue.sheet.names.size == 1)
   }
 }
 
+fn has_its_fade(job: Job, cue: Cue) -> Bool {
+  :card(_, fade_frames) = cue.motion else return true
+  fade_frames == job.card_fade
+}
+
 fn gives_time_to_read(job: Job, cue: Cue) -> Bool {
-  cue.frames >= job.frames_to_read(cue.sheet.load())
+  cue.between_fades().frames() >= job.frames_to_read(cue.sheet.load())
     and cue.sheet.names.all(name => cue.bright_span(name).frames() >= job.minimum)
 }
 
@@ -249,7 +255,7 @@ pub proof fn promised_cards_show_nobody_else(plan: Plan, promised: Size, frame: 
   require plan.showing(promised).span.start <= frame < plan.showing(promised).span.end
 
   spec (theirs, card) = (plan.job.credits[promised], plan.cues[plan.showing(promised).cue])
-  claim card.motion is :card(_)
+  claim card.motion is :card(_, _)
   claim plan.showing(promised).span == Span { start: card.start, end: card.end() }
   claim every label in plan.picture(frame) {
     label.text == theirs.name or label.text == theirs.heading or label.text == theirs.role
@@ -282,7 +288,7 @@ pub proof fn holds_are_kept(plan: Plan, credit: Size) {
   spec showing = plan.showing(credit)
   claim if hold is some(:at_least(frames)) { showing.span.frames() >= frames }
   claim if hold is some(:exactly(frames)) { showing.span.frames() == frames }
-  claim if hold is not none { plan.cues[showing.cue].motion is :card(_) }
+  claim if hold is not none { plan.cues[showing.cue].motion is :card(_, _) }
 }
 
 // Nobody who was promised equal time on a single card can be read for less than another who was.

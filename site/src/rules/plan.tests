@@ -10,7 +10,7 @@ fn cue_of(job: Job, first: Size, end: Size, start: Int, frames: Int, motion: Mot
 }
 
 fn card(job: Job, first: Size, end: Size, start: Int, frames: Int) -> Cue {
-  cue_of(job, first, end, start, frames, :card(400))
+  cue_of(job, first, end, start, frames, :card(400, job.card_fade))
 }
 
 fn with_notes(cue: Cue, notes: [Label]) -> Cue {
@@ -105,9 +105,9 @@ test "text may be in the caption area only while no caption is up" {
   just_after = Job { ..job, captions: [Caption { start: 100, end: 150, edge: :bottom }] }
 
   // The area starts at 858, and a row is 64 high.
-  expect is_approved(with_caption, [cue_of(job, 0, 1, 0, 100, :card(794))])
-  expect not is_approved(with_caption, [cue_of(job, 0, 1, 0, 100, :card(795))])
-  expect is_approved(just_after, [cue_of(job, 0, 1, 0, 100, :card(795))])
+  expect is_approved(with_caption, [cue_of(job, 0, 1, 0, 100, :card(794, job.card_fade))])
+  expect not is_approved(with_caption, [cue_of(job, 0, 1, 0, 100, :card(795, job.card_fade))])
+  expect is_approved(just_after, [cue_of(job, 0, 1, 0, 100, :card(795, job.card_fade))])
 }
 
 test "a rolling name counts as shown only while all of it is bright" {
@@ -166,4 +166,39 @@ test "a block with a start begins its cue, and later blocks may join it" {
   (both, start) = (card(job, 0, 2, 0, 100), Terms { starts_at: 0 })
   expect is_approved(Job { ..job, terms: [start] }, [both])
   expect not is_approved(Job { ..job, terms: [Terms {}, start] }, [both])
+}
+
+test "a card has the job's fade and no other" {
+  job = Job { ..job_of([(:department, 1)], 100), card_fade: 4 }
+  fade_frames: Size = each(0, 3, 4, 5)
+  expect is_approved(job, [cue_of(job, 0, 1, 0, 100, :card(400, fade_frames))])
+    == (fade_frames == 4)
+}
+
+test "a card's fades don't count toward the minimum, its reading load or a hold" {
+  frames = each(57, 58, 59, 77, 78, 79)
+  one = Job { ..job_of([(:department, 1)], frames), card_fade: 4 }
+  seven = Job { ..job_of([(:department, 7)], frames), card_fade: 4 }
+  cues = [card(one, 0, 1, 0, frames)]
+  expect is_approved(one, cues) == (frames >= 58)
+  expect is_approved(seven, [card(seven, 0, 7, 0, frames)]) == (frames >= 78)
+  expect is_approved(Job { ..one, terms: [Terms { hold: :at_least(70) }] }, cues) == (frames >= 78)
+  expect is_approved(Job { ..one, terms: [Terms { hold: :exactly(70) }] }, cues) == (frames == 78)
+}
+
+test "a card fades in even steps, and its name counts as shown only between its fades" {
+  job = Job { ..job_of([(:solo, 2)], 120), card_fade: 2 }
+  second = card(job, 1, 2, 60, 60)
+  plan = approve(job, [card(job, 0, 1, 0, 60), second]) else panic("it's sound")
+  strengths = [60, 61, 62, 63, 117, 118, 119].map(at => second.strength(plan.picture(at)[0], at))
+  expect strengths.map(it => "{it.part}/{it.whole}").join(" ") == "1/3 2/3 3/3 3/3 3/3 2/3 1/3"
+  expect plan.showing(1).span == Span { start: 62, end: 118 }
+}
+
+test "a card keeps clear of a caption even while it fades" {
+  job = Job { ..job_of([(:department, 1)], 100), card_fade: 4 }
+  cues = [cue_of(job, 0, 1, 0, 100, :card(795, 4))]
+  start = each(0, 99, 100)
+  captions = [Caption { start, end: start + 1, edge: :bottom }]
+  expect is_approved(Job { ..job, captions }, cues) == (start == 100)
 }

@@ -11,15 +11,16 @@ pub fn are_kept(job: Job, cue: Cue) -> Bool {
 
 fn keeps_hold(job: Job, cue: Cue, credit: Int) -> Bool {
   hold = job.terms_of(credit).hold else return true
-  cue.motion is :card(_)
+  cue.motion is :card(_, _)
     and lasts_for(cue, hold)
     and (job.credits[credit].kind is :solo or has_whole_block(job, cue, credit))
 }
 
+// A hold is time to read, so a card's fades are no part of it.
 fn lasts_for(cue: Cue, hold: Hold) -> Bool {
   match hold {
-    :at_least(frames) => cue.frames >= frames
-    :exactly(frames) => cue.frames == frames
+    :at_least(frames) => cue.between_fades().frames() >= frames
+    :exactly(frames) => cue.between_fades().frames() == frames
   }
 }
 

@@ -198,7 +198,7 @@ test "whatever is offered fits, and its cues keep the terms as they were typed" 
         if terms.has_equal_time { equal.add(cue.frames) }
         held = terms.hold.replace("f", "").to_int() else continue
         expect cue.frames == held or (cue.frames > held and terms.hold_kind is :at_least)
-        expect cue.motion is :card(_) and plan.credits_in(cue).all(credit => credit.block == at)
+        expect cue.motion is :card(_, _) and plan.credits_in(cue).all(credit => credit.block == at)
         expect block.kind is :solo or cues.size == 1
       }
     }

@@ -1,6 +1,6 @@
 // Draws one frame of the credits, as it would go out.
 import ../rules/caption_text { CaptionLine }
-import ../rules/cue { Cue }
+import ../rules/cue { Strength }
 import ../rules/job { Caption, Job }
 import ../rules/lettering { Style }
 import ../rules/plan { Plan }
@@ -15,7 +15,7 @@ pub view Monitor(plan: Plan, frame: Int, shows_guides: Bool) {
   <svg class="picture" viewBox="0 0 {screen.width} {screen.height}" role="img" aria-label="Preview">
     if shows_guides { <Guides job={plan.job} captions={@captions}/> }
     for i, label in plan.picture(@shown) key i {
-      <Lettering label={label} strength={strength(@on_air, label)}/>
+      <Lettering label={label} strength={@on_air.strength(label, @shown)}/>
     }
     for edge in Edge.all {
       for i, line in caption_text.lines_at(plan.job, edge, @shown) key i {
@@ -25,7 +25,7 @@ pub view Monitor(plan: Plan, frame: Int, shows_guides: Bool) {
   </svg>
 }
 
-view Lettering(label: Label, strength: F64) {
+view Lettering(label: Label, strength: Strength) {
   <text
     class="credit style-{label.style.name}"
     x={label.x}
@@ -33,17 +33,10 @@ view Lettering(label: Label, strength: F64) {
     font-size={label.style.size}
     style.letter-spacing="{label.style.tracking}px"
     text-anchor={label.anchor.name}
-    opacity={strength}
+    opacity={F64(strength.part) / F64(strength.whole)}
   >
     {label.text}
   </text>
-}
-
-// Rolling text fades as it nears either end of its window.
-fn strength(on_air: Cue, label: Label) -> F64 {
-  if on_air.bright_band().holds(label.band()) { return 1.0 }
-  window = on_air.window()
-  F64(min(label.top - window.top, window.bottom - label.band().bottom)) / F64(cue.fade)
 }
 
 view CaptionText(line: CaptionLine) {
