@@ -214,6 +214,24 @@ test "equal cards are found a length that's hours over their need" {
   expect verdict_of(with_caption(job, 0, 1_000_001)) == :too_short(3_000_003 + 140 - 500)
 }
 
+fn fading(job: Job) -> Job { Job { ..job, card_fade: 4 } }
+
+test "a card needs its fades on top of its reading time, and a roll needs no more" {
+  job = fading(job_of([(:solo, 1), (:cast, 10)], 166))
+  expect frames_of(job) == [58, 108] and verdict_of(Job { ..job, slot: 165 }) == :too_short(1)
+  (cast, roll) = (job_of([(:cast, 10)], 1), Arrangement { format: :roll, columns: 1 })
+  expect shortest_slot(fading(cast), roll) == shortest_slot(cast, roll)
+}
+
+test "a hold is time between the fades, and a start is the In" {
+  expect frames_of(fading(four_cards(282, [free, free, free, at_least(100)]))) == [58, 58, 58, 108]
+  exact = Terms { ..same, hold: :exactly(80) }
+  expect frames_of(fading(four_cards(500, [same, free, free, exact]))) == [88, 162, 162, 88]
+  expect frames_of(fading(four_cards(500, [free, free, starting(150)]))) == [75, 75, 175, 175]
+  expect verdict_of(fading(four_cards(500, [free, free, starting(100)])))
+    == :no_slot(Obstacle { block: 2, early_by: 16 })
+}
+
 type Count = Int where 1 <= it <= 40
 type Time = Int where 1 <= it <= 400
 
@@ -226,6 +244,7 @@ data Sketch {
   slot: Time,
   minimum: Count,
   speed: Count,
+  card_fade: Count?,
   departments_share: Bool,
 }
 
@@ -246,6 +265,7 @@ fn Sketch.job(self, most_blocks: Int) -> Job {
     rate: @rate,
     minimum: @minimum,
     speed: @speed * 10,
+    card_fade: @card_fade else 0,
     departments_share: @departments_share,
   }
 }
@@ -280,7 +300,10 @@ fn with_spare(job: Job, columns: Columns, spare: Int) -> Plan {
   build(longer, cards) else panic("the time that's asked for is enough")
 }
 
-fn need_of(card: Cue, job: Job) -> Int { max(job.minimum, job.frames_to_read(card.sheet.load())) }
+fn need_of(card: Cue, job: Job) -> Int {
+  held = job.terms_of(card.sheet.first).hold?.frames() else 1
+  slow_fit.frames_for_card(job, max(max(job.minimum, held), job.frames_to_read(card.sheet.load())))
+}
 
 test "with no captions, each card has its share of the slot, to within a frame" (
   sketch: Sketch,
@@ -314,8 +337,7 @@ test "with no captions, equal cards have their share rounded down, and the other
   job.credits.push(Credit { block: 6, kind: :cast, heading: "", role: "", name: "Al" })
   plan = with_spare(job, 3, spare)
   cards = plan.cues.map(card => {
-    theirs = job.terms_of(card.sheet.first)
-    (card.frames, max(need_of(card, job), theirs.hold?.frames() else 1), theirs.has_equal_time)
+    (card.frames, need_of(card, job), job.terms_of(card.sheet.first).has_equal_time)
   })
 
   (equal, others) = (cards.filter(it => it.2), cards.filter(it => not it.2))

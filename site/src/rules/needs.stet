@@ -1,4 +1,5 @@
-// What the cards with terms need, which is the same in any arrangement.
+// What the cards with terms need, which is the same in any arrangement. Like a hold, each need here
+// is time at full strength, and leaves out the card's fades.
 import ./job { Frames, Hold, Job }
 
 // The need of the card that begins at this credit, if it's a single card or a whole list.

@@ -80,7 +80,7 @@ fn give_equal_time(edit found: List<Piece>, job: Job) {
   hold = needs.equal_hold(job) else return
   for edit piece in found {
     if not job.terms_of(piece.sheet.first).has_equal_time { continue }
-    piece.need = hold.frames()
+    piece.need = with_fades(hold.frames(), job)
     piece.length = if hold is :exactly(_) { :exact } else { :equal }
   }
 }
@@ -117,13 +117,17 @@ fn cards_from(job: Job, stages: [Stage], grids: [Grid], first: Size) -> List<Pie
     for sheet in sheets_from(job, grids, first, stage.band.height()) {
       // The first stage is always clear, so a card that fits there needs no other.
       if cards.any(card => card.stage == 0 and card.sheet.end() == sheet.end()) { continue }
-      (need, length) = time_for_card(job, sheet)
+      (unfaded, length) = time_for_card(job, sheet)
+      need = with_fades(unfaded, job)
       cards.push(Piece { sheet, format: :cards, stage: at, need, length, starts_at })
     }
   }
 
   cards
 }
+
+// A card can't be read while it fades up or down.
+fn with_fades(unfaded: Int, job: Job) -> Int { unfaded + 2 * job.card_fade }
 
 fn time_for_card(job: Job, sheet: Sheet) -> (Int, Length) {
   to_read: Int = max(job.minimum, job.frames_to_read(sheet.load()))

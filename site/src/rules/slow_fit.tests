@@ -1,6 +1,6 @@
-// A slow model of the slots that a job can fill, written from README.md's account of the layouts
-// and the terms. It uses none of the builder's code or constants, so that a slip there can't also
-// be here. It's for names that are short enough for three columns.
+// A slow model of the slots that a job can fill, written from README.md's account of the layouts,
+// the terms and the fades. It uses none of the builder's code or constants, so that a slip there
+// can't also be here. It's for names that are short enough for three columns.
 import ./job { Credit, Job, Terms }
 import ./screen { Edge }
 
@@ -98,6 +98,17 @@ fn roll_from(job: Job, first: Int, window: Window, most: Int) -> Choice {
   Choice { end: first + credits.size, need }
 }
 
+// Lengthens a card until it has this many frames that are in neither of its fades.
+pub fn frames_for_card(job: Job, at_full_strength: Int) -> Int {
+  var frames = 0, counted = 0
+  while counted < at_full_strength {
+    if frames >= job.card_fade { counted += 1 }
+    frames += 1
+  }
+
+  frames + job.card_fade
+}
+
 fn cards_from(job: Job, first: Int, window: Window, most: Int) -> List<Choice> {
   (rest, columns) = (job.credits[first..], columns_of(job, job.credits[first], most))
   left = rest.count(credit => credit.block == rest[0].block)
@@ -122,12 +133,13 @@ fn cards_from(job: Job, first: Int, window: Window, most: Int) -> List<Choice> {
 
   counts.filter_map(n => {
     setting = set_in_type(job, rest[..n], most)
-    need = max(job.minimum, frames_for_load(job, setting))
+    need = frames_for_card(job, max(job.minimum, frames_for_load(job, setting)))
     if setting.height <= height { some(Choice { end: first + n, need }) } else { none }
   })
 }
 
-// A single card, or the one card of a held list. Each card with equal time lasts `equal` frames.
+// A single card, or the one card of a held list. Each card with equal time is at full strength for
+// `equal` frames.
 fn still_card(job: Job, first: Int, window: Window, most: Int, equal: Int) -> List<Choice> {
   (rest, terms) = (job.credits[first..], promised(job, job.credits[first]))
   count = if rest[0].kind is :solo { 1 } else { rest.count(it => it.block == rest[0].block) }
@@ -138,7 +150,8 @@ fn still_card(job: Job, first: Int, window: Window, most: Int, equal: Int) -> Li
   if terms.has_equal_time { exact.push(equal) }
   if setting.height > window.bottom - window.top { return [] }
   if exact.any(frames => frames < need or frames != exact[0]) { return [] }
-  [Choice { end: first + count, need: exact.first() else need, is_exact: not exact.is_empty() }]
+  frames = frames_for_card(job, exact.first() else need)
+  [Choice { end: first + count, need: frames, is_exact: not exact.is_empty() }]
 }
 
 // Says whether each slot from 0 to `last` can be filled, by trying every choice at every frame.
