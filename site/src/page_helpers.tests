@@ -53,3 +53,35 @@ pub fn choose(tab: BrowserTab, item: Str) {
   tab.click("More")
   tab.click(item)
 }
+
+pub fn roles(count: Size) -> Text {
+  List.filled_by(count, i => "Role {i + 1} | Name {i + 1}").join("\n")
+}
+
+// Each card needs 50 frames, and with no terms gets 125.
+pub fn four_cards() -> Project {
+  Project {
+    blocks: [
+      Block { id: 1, kind: :solo, heading: "Written by", names: "Ann Lee" },
+      Block { id: 2, kind: :cast, heading: "Cast", names: roles(4) },
+      Block { id: 3, kind: :solo, heading: "Produced by", names: "Bo Wu" },
+      Block { id: 4, kind: :solo, heading: "Directed by", names: "Cy Wu" },
+    ],
+    start: "10:00:00:00",
+    slot: "20",
+    minimum: "2",
+    columns: 1,
+  }
+}
+
+pub fn column(tab: BrowserTab, heading: Str) -> List<Text> {
+  at = tab.texts(css(".reports th")).find(heading) else panic("the cue sheet has that column")
+  tab.texts(css(".reports tbody td:nth-child({at + 1})"))
+}
+
+pub fn frames(tab: BrowserTab) -> Text { column(tab, "Frames").join(" ") }
+
+// All that's said and offered in place of the preview.
+pub fn refusal(tab: BrowserTab) -> List<Text> {
+  tab.texts(css(".refusal h2, .refusal p, .refusal button"))
+}

@@ -71,6 +71,8 @@ pub data Project is Json {
   slot: Text = "30",
   minimum: Text = "3",
   speed: Text = "50",
+  // Blank is a cut.
+  card_fade: Text = "",
   format: Format = :cards,
   // With none, the builder chooses.
   columns: Columns? = none,

@@ -18,6 +18,7 @@ pub type Place =
   | start
   | minimum
   | speed
+  | card_fade
   | caption_time
   | caption_timecode
   | block(Int)
@@ -50,6 +51,7 @@ pub fn job_of(project: Project) -> Job {
     slot,
     minimum: minimum_of(project),
     speed: speed_of(project),
+    card_fade: card_fade_of(project),
     captions,
     caption_lines: lines_to_reserve(project.caption_lines, to_come, captions, slot),
     departments_share: project.departments_share,
@@ -74,8 +76,14 @@ pub spec fn is_as_typed(job: Job, project: Project) -> Bool {
     and typed_time.read(project.slot, rate, :down) == job.slot
     and typed_time.read(project.minimum, rate, :up) == job.minimum
     and project.speed.trim().to_int() == job.speed
+    and typed_fade(project) == job.card_fade
     and job.caption_lines >= project.caption_lines
     and job.departments_share == project.departments_share
+}
+
+spec fn typed_fade(project: Project) -> Int? {
+  if project.card_fade.is_blank() { return 0 }
+  typed_time.read(project.card_fade, project.rate, :up)
 }
 
 spec fn typed_clock(project: Project) -> CaptionClock? {
@@ -224,6 +232,13 @@ pub fn speed_of(project: Project) -> Speed {
   speed = project.speed.trim().to_int() else 0
   if 1 <= speed <= 9999 { return speed }
   fail Mistake { place: :speed, message: "The reading speed is a whole number from 1 to 9999." }
+}
+
+// A fade is rounded up, as the minimum is.
+pub fn card_fade_of(project: Project) -> Size {
+  if project.card_fade.is_blank() { return 0 }
+  typed_time.read(project.card_fade, project.rate, :up)
+    else fail Mistake { place: :card_fade, message: not_a_time("The card fade", project.rate) }
 }
 
 pub fn caption_of(typed: TypedCaption, clock: CaptionClock) -> Caption {

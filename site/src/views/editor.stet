@@ -27,6 +27,7 @@ pub fn reveal_place(place: Place) {
     :start => reveal_field(:settings, "start")
     :minimum => reveal_field(:settings, "minimum")
     :speed => reveal_field(:settings, "speed")
+    :card_fade => reveal_field(:settings, "card-fade")
     :caption_time => reveal_field(:captions, "caption-time")
     :caption_timecode => reveal_field(:captions, "caption-timecode")
   }

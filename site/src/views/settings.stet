@@ -63,6 +63,7 @@ view Picture() {
   live in_use = desk.attempt?.job.caption_lines else desk.project.caption_lines
 
   <h2>"Picture"</h2>
+  <CardFade/>
   <label>
     "Caption area"
     <select
@@ -87,4 +88,22 @@ view Picture() {
     />
     "Small departments may share a card"
   </label>
+}
+
+view CardFade() {
+  live frames = reading.card_fade_of(desk.project) catch _ { 0 }
+
+  <TypedField
+    id="card-fade"
+    label="Card fade"
+    typed={desk.project.card_fade}
+    place={:card_fade}
+    on.type={desk.type_in("card-fade", it => it.card_fade = copy value)}
+  >
+    if @frames > 0 {
+      "Each still card fades for {@frames.with_noun("frame", "frames")} at each end, on top of its reading time or hold."
+    } else {
+      "Such as 0.3 or 8f, or blank for a cut."
+    }
+  </TypedField>
 }

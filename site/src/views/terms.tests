@@ -1,28 +1,10 @@
 import test_tabs { BrowserTab, css, open_tab }
-import ../page_helpers { choose, drop, names_on_screen, open_with }
+import ../page_helpers {
+  choose, column, drop, four_cards, frames, names_on_screen, open_with, refusal, roles,
+}
 import ../rules/project { Project, TypedCaption }
 
 with test_tabs
-
-fn roles(count: Size) -> Text {
-  List.filled_by(count, i => "Role {i + 1} | Name {i + 1}").join("\n")
-}
-
-// Each card needs 50 frames, and with no terms gets 125.
-fn four_cards() -> Project {
-  Project {
-    blocks: [
-      Block { id: 1, kind: :solo, heading: "Written by", names: "Ann Lee" },
-      Block { id: 2, kind: :cast, heading: "Cast", names: roles(4) },
-      Block { id: 3, kind: :solo, heading: "Produced by", names: "Bo Wu" },
-      Block { id: 4, kind: :solo, heading: "Directed by", names: "Cy Wu" },
-    ],
-    start: "10:00:00:00",
-    slot: "20",
-    minimum: "2",
-    columns: 1,
-  }
-}
 
 fn open_block(tab: BrowserTab, title: Str) {
   if tab.attribute("Edit {title}", "aria-expanded") != "true" { tab.click("Edit {title}") }
@@ -46,18 +28,6 @@ fn toggle_equal_time(tab: BrowserTab) {
     open_block(tab, title)
     tab.click("Equal time")
   }
-}
-
-fn column(tab: BrowserTab, heading: Str) -> List<Text> {
-  at = tab.texts(css(".reports th")).find(heading) else panic("the cue sheet has that column")
-  tab.texts(css(".reports tbody td:nth-child({at + 1})"))
-}
-
-fn frames(tab: BrowserTab) -> Text { column(tab, "Frames").join(" ") }
-
-// All that's said and offered in place of the preview.
-fn refusal(tab: BrowserTab) -> List<Text> {
-  tab.texts(css(".refusal h2, .refusal p, .refusal button"))
 }
 
 test "a hold is kept, at any frame rate" {
