@@ -5,7 +5,7 @@ import ./cue { Cue }
 import ./job { Credit, Job }
 import ./plan { Plan }
 
-// As in an edit list, `out_time` is the first frame after the cue.
+// As in an edit list, `out_time` is the first frame after the cue. A roll has no `fade`.
 pub data CueRow {
   number: Int,
   in_time: Text,
@@ -16,6 +16,7 @@ pub data CueRow {
   names: Int,
   captions: Int,
   terms: Text,
+  fade: Int?,
 }
 
 pub CueRow is Fields
@@ -59,6 +60,7 @@ fn cue_row(plan: Plan, i: Size) -> CueRow {
     names: cue.sheet.names.size,
     captions: plan.job.captions.count(caption => caption.overlaps(cue.start, cue.end())),
     terms: terms_text(plan.job, cue.sheet.first),
+    fade: if cue.motion is :card(_, frames) { frames } else { none },
   }
 }
 
@@ -113,7 +115,7 @@ pub fn name_rows(plan: Plan) -> List<NameRow> {
 
 const header: List<Text> = [
   "Cue", "In", "Out", "Frames", "Frame rate", "Type", "Columns", "Top (px)", "Bottom (px)",
-  "Speed (px/frame)", "Captions", "Text", "Terms",
+  "Speed (px/frame)", "Captions", "Text", "Terms", "Fade (frames)",
 ]
 
 // The cue sheet as a spreadsheet. Pixels are those of a picture that's 1,080 high.
@@ -137,6 +139,7 @@ pub fn to_csv(plan: Plan) -> Text {
       "{row.captions}",
       text_of(plan.credits_in(cue)),
       row.terms,
+      if row.fade is some(frames) { "{frames}" } else { "" },
     ])
   }
 

@@ -42,6 +42,7 @@ view CueTable(plan: Plan) {
     column("names", "Names", sortable: false),
     column("captions", "Captions", sortable: false),
     column("terms", "Terms", sortable: false, cell_class: "wrap"),
+    column("fade", "Fade (frames)", sortable: false),
   ]
   live table = data_table.table(@rows, row => "{row.number}", @columns)
 

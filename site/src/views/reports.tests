@@ -1,6 +1,6 @@
 import csv
 import test_tabs { BrowserTab, css }
-import ../page_helpers { clock, open_with, small_project }
+import ../page_helpers { clock, four_cards, open_with, small_project }
 import ../rules/project { Block, Project, TypedTerms }
 
 with test_tabs
@@ -17,17 +17,17 @@ fn exported(tab: BrowserTab) -> List<Text> {
 
 test "the cue sheet has each cue's times, and they add up to the slot" {
   tab = open_with(small_project())
-  expect rows(tab, 8) == [
-    "1|WRITTEN BY|10:00:00:00|10:00:04:00|100|Single card|1|1",
-    "2|CREW|10:00:04:00|10:00:10:00|150|Card|4|0",
-    "3|CAST|10:00:10:00|10:00:14:00|100|Card|2|0",
+  expect rows(tab, 9) == [
+    "1|WRITTEN BY|10:00:00:00|10:00:04:00|100|Single card|1|1|0",
+    "2|CREW|10:00:04:00|10:00:10:00|150|Card|4|0|0",
+    "3|CAST|10:00:10:00|10:00:14:00|100|Card|2|0|0",
   ]
 
   expect tab.is_visible("3 cues, 7 names, 350 frames in all")
   tab.click("Show cue 2")
   expect clock(tab) == "10:00:04:00"
   tab.click("2 columns")
-  expect rows(tab, 8)[1] == "2|CREW|10:00:04:00|10:00:10:00|150|Card, 2 columns|4|0"
+  expect rows(tab, 9)[1] == "2|CREW|10:00:04:00|10:00:10:00|150|Card, 2 columns|4|0|0"
   tab.click("Time per name")
   expect tab.is_visible("The shortest is 4.00 s, and the minimum is 2.00 s.")
 }
@@ -48,9 +48,9 @@ test "each name in a roll has its own time, and can be found" {
 test "the export has the times, the places and the text of every cue" {
   tab = open_with(small_project())
   expect exported(tab)[1..] == [
-    "1,10:00:00:00,10:00:04:00,100,25,Single card,1,430,650,,1,WRITTEN BY\nWyn West,",
-    "2,10:00:04:00,10:00:10:00,150,25,Card,1,374,706,,0,CREW\nAnnabel Anderson\nBartholomew Brown\nCordelia Chambers\nDemetrius Dunwoody-Oz,",
-    "3,10:00:10:00,10:00:14:00,100,25,Card,1,438,642,,0,CAST\nNurse | Eve Eng\nCook | Fay Fox,",
+    "1,10:00:00:00,10:00:04:00,100,25,Single card,1,430,650,,1,WRITTEN BY\nWyn West,,0",
+    "2,10:00:04:00,10:00:10:00,150,25,Card,1,374,706,,0,CREW\nAnnabel Anderson\nBartholomew Brown\nCordelia Chambers\nDemetrius Dunwoody-Oz,,0",
+    "3,10:00:10:00,10:00:14:00,100,25,Card,1,438,642,,0,CAST\nNurse | Eve Eng\nCook | Fay Fox,,0",
   ]
 
   expect tab.downloads()[0].name == "Pilot cue sheet.csv"
@@ -59,7 +59,7 @@ test "the export has the times, the places and the text of every cue" {
 test "a roll is exported with its window and its speed, and no text is run as a formula" {
   blocks = [Block { id: 1, kind: :cast, names: "=Ann\nBo" }]
   tab = open_with(Project { blocks, format: :roll, slot: "110f" })
-  expect exported(tab)[1] == "1,00:00:00:00,00:00:04:10,110,25,Roll,1,54,1026,10.000,0,'=Ann\nBo,"
+  expect exported(tab)[1] == "1,00:00:00:00,00:00:04:10,110,25,Roll,1,54,1026,10.000,0,'=Ann\nBo,,"
 }
 
 test "a refused fit has no cue sheet" {
@@ -86,7 +86,7 @@ test "names that are sorted by when they can be read stay in order across midnig
   expect tab.texts(css(".reports td .link")) == ["Eve Eng", "Fay Fox"]
 }
 
-test "the last column has each cue's terms, on the page and in the export" {
+test "the last column but one has each cue's terms, on the page and in the export" {
   var project = small_project()
   project.blocks[0].names = "Wyn West\nZed Zane"
   project.blocks[0].terms = TypedTerms { hold: "4", has_equal_time: true, starts_at: "10:00:00:00" }
@@ -98,7 +98,16 @@ test "the last column has each cue's terms, on the page and in the export" {
     "Exactly 51f",
   ]
   tab = open_with(project)
-  expect tab.texts(css(".reports th")).last() == "Terms"
-  expect tab.texts(css(".reports tbody td:last-child")) == terms
-  expect exported(tab).map(row => Text(row.cut_last(',').1 else "?")) == ["Terms"] + terms
+  expect tab.texts(css(".reports th:nth-last-child(2), .reports td:nth-last-child(2)"))
+    == ["Terms"] + terms
+  expect exported(tab).map(row => Text(row.cut_last(',').0.cut_last(',').1 else "?"))
+    == ["Terms"] + terms
+}
+
+test "the last column has each still card's fade, on the page and in the export" {
+  (card_fade, frames) = each(("4f", "4"), ("", "0"), ("0", "0"))
+  tab = open_with(Project { ..four_cards(), card_fade, format: :roll })
+  fades: List<Text> = ["Fade (frames)", frames, "", frames, frames]
+  expect tab.texts(css(".reports th:last-child, .reports td:last-child")) == fades
+  expect exported(tab).map(row => Text(row.cut_last(',').1 else "?")) == fades
 }

@@ -1,9 +1,9 @@
 import json
 import test_tabs { BrowserTab, css, open_tab, wait }
 import ../page_helpers {
-  choose, clock, column, drop, four_cards, frames, names_on_screen, open_with, refusal,
+  choose, clock, column, drop, four_cards, frames, names_on_screen, open_with, refusal, roles,
 }
-import ../rules/project { Project, TypedCaption, TypedTerms }
+import ../rules/project { Block, Project, TypedCaption, TypedTerms }
 
 with test_tabs
 
@@ -21,6 +21,8 @@ fn strength(tab: BrowserTab) -> Text {
   opacity
 }
 
+fn fades(tab: BrowserTab) -> List<Text> { column(tab, "Fade (frames)") }
+
 fn strengths(tab: BrowserTab, at: [Int]) -> Text {
   var found = List<Text>()
   for frame in at {
@@ -34,7 +36,7 @@ fn strengths(tab: BrowserTab, at: [Int]) -> Text {
 test "each card fades up and down in even steps, between its own In and Out" {
   tab = open_with(four_cards())
   type_fade(tab, "4f")
-  expect frames(tab) == "125 125 125 125"
+  expect frames(tab) == "125 125 125 125" and fades(tab) == ["4", "4", "4", "4"]
   expect strengths(tab, [0, 1, 2, 3, 4]) == "0.2 0.4 0.6 0.8 1"
   expect strengths(tab, [120, 121, 122, 123, 124]) == "1 0.8 0.6 0.4 0.2"
   expect tab.texts(css(".credit")) == ["Ann Lee", "WRITTEN BY"]
@@ -69,6 +71,60 @@ test "opening a block, or choosing its cue, shows its card at full strength" {
 test "a fade of one frame is at half strength" {
   tab = open_with(Project { ..four_cards(), card_fade: "1f" })
   expect strengths(tab, [0, 1, 123, 124]) == "0.5 1 1 0.5"
+}
+
+test "a fade is rounded up to whole frames, at any frame rate" {
+  tab = open_with(four_cards())
+  type_fade(tab, "00:00:00:12")
+  expect fades(tab)[0] == "12"
+  tab.type("Card fade", "0.3")
+  expect fades(tab)[0] == "8" and tab.has_text(css(".editor"), "fades for 8 frames at each end")
+  tab.type("Frame rate", "50 fps")
+  expect fades(tab)[0] == "15"
+}
+
+// Each cue's first and last frames.
+fn ends_of_cues(tab: BrowserTab) -> List<(Int, Int)> {
+  var ends = List<(Int, Int)>(), start = 0
+  for length in column(tab, "Frames") {
+    end = start + (length.to_int() else panic("it's a number"))
+    ends.push((start, end - 1))
+    start = end
+  }
+
+  ends
+}
+
+test "the cards around a roll fade, and the roll dims only at the ends of its window" {
+  tab = open_with(fading_cards())
+  tab.click("Roll")
+  expect fades(tab) == ["4", "", "4", "4"]
+  [ann, (start, end), bo, cy] = ends_of_cues(tab) else panic("there are four")
+  for (first, last) in [ann, bo, cy] {
+    expect strengths(tab, [first, first + 3, first + 4, last - 4, last - 3, last])
+      == "0.2 0.8 1 1 0.8 0.2"
+  }
+
+  expect strengths(tab, [(start + end) / 2]) == "1" and tab.count(css(".credit")) == 9
+}
+
+test "a roll's first frames aren't dimmed by a long fade" {
+  // It moves 4 pixels a frame, so Ann is 20 pixels inside the window at frame 21.
+  blocks = [Block { id: 1, kind: :department, names: "Ann\nBo" }]
+  tab = open_with(Project { blocks, format: :roll, slot: "275f", card_fade: "100f" })
+  expect strengths(tab, [21, 26]) == "0.5 1"
+}
+
+test "each part of a long list fades, with its heading" {
+  var project = fading_cards()
+  project.blocks[1].names = roles(16)
+  tab = open_with(project)
+  expect fades(tab) == ["4", "4", "4", "4", "4"]
+  for (first, last) in ends_of_cues(tab)[1..3] {
+    for frame in [first, last] {
+      expect strengths(tab, [frame]) == "0.2" and tab.texts(css(".style-heading")) == ["CAST"]
+    }
+  }
 }
 
 test "a caption doesn't fade with the cards" {
@@ -138,7 +194,7 @@ test "a fade survives a reload and a saved file, and a new project has a cut" {
 test "a blank fade or one of zero is a cut" {
   tab = open_with(fading_cards())
   type_fade(tab, each("", " ", "0"))
-  expect strengths(tab, [0, 124]) == "1 1"
+  expect strengths(tab, [0, 124]) == "1 1" and fades(tab) == ["0", "0", "0", "0"]
 }
 
 test "the sample has cuts, and so does a project from before fades" {
@@ -148,4 +204,5 @@ test "the sample has cuts, and so does a project from before fades" {
   tab.store(:local, "project", older)
   tab.reload()
   expect frames(tab) == "125 125 125 125" and strengths(tab, [0, 124]) == "1 1"
+  expect fades(tab) == ["0", "0", "0", "0"]
 }
