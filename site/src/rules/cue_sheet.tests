@@ -1,4 +1,5 @@
 // The export is what goes to air, so these tests read it back, and hold it against what was typed.
+import ./cue { Strength }
 import ./drafts { Draft, frames_in_day }
 import ./outcome
 import ./screen { Band }
@@ -18,6 +19,7 @@ data Row {
   speed: Text,
   captions: Int,
   text: List<List<Text>>,
+  fade: Text,
 }
 
 fn number_in(text: Str) -> Int { text.to_int() else panic("it's a number") }
@@ -53,6 +55,7 @@ fn read_back(file: Str, draft: Draft) -> List<Row> {
       speed: cells["Speed (px/frame)"],
       captions: number_in(cells["Captions"]),
       text: blocks_in(csv.unescape_formula(cells["Text"])),
+      fade: cells["Fade (frames)"],
     })
   }
 
@@ -171,12 +174,30 @@ test "the exported places, columns and speeds are those of the preview" (draft: 
   }
 }
 
+test "each card fades by its exported frames, and has the minimum besides" (draft: Draft) {
+  Export { plan, rows, .. } = export_of(draft) else return
+  for row in rows {
+    expect row.fade == if row.kind == "Roll" { "" } else { "{draft.fade_frames()}" }
+    fade = row.fade.to_int() else continue
+    held = row.frames - 2 * fade
+    expect held >= draft.minimum_frames()
+    up = List.filled_by(fade, i => i + 1)
+    for i, part in up + List.filled(held, fade + 1) + up.reversed() {
+      frame = row.start - draft.origin() + i
+      label = plan.picture(frame).last() else panic("a card is never blank")
+      expect plan.cues[plan.cue_at(frame)].strength(label, frame)
+        == Strength { part, whole: fade + 1 }
+    }
+  }
+}
+
 test "the page's tables agree with the export" (draft: Draft) {
   Export { plan, rows, .. } = export_of(draft) else return
   by_row = credits_by_row(rows, draft.credits())
   expect cue_rows(plan).map(it => (frame_of(it.in_time, draft), frame_of(it.out_time, draft)))
     == rows.map(row => (row.start, row.end))
   expect cue_rows(plan).map(it => it.names) == by_row.map(credits => Int(credits.size))
+  expect cue_rows(plan).map(it => it.fade) == rows.map(row => row.fade.to_int())
 
   names = name_rows(plan)
   expect names.map(it => it.name) == draft.credits().map(credit => credit.name)

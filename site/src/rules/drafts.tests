@@ -89,6 +89,7 @@ fn time_of(ms: Int, notation: Notation, rate: Rate) -> Time {
 // These are in twentieths of a second, which is over a frame at any rate.
 type Gap = Int where -4 <= it <= 60
 type Length = Int where 1 <= it <= 80
+type Fade = Int where 0 <= it <= 20
 type Slot = Int where 1 <= it <= 1200
 
 type LineCount = Int where 0 <= it <= 3
@@ -144,6 +145,7 @@ pub data Draft {
   slot: (Slot, Notation),
   minimum: (Length, Notation),
   speed: Speed,
+  card_fade: (Fade, Notation)?,
   format: Format,
   columns: Columns?,
   caption_lines: CaptionLines,
@@ -167,6 +169,11 @@ fn Draft.wrapped(self, time: Time) -> Text {
 fn Draft.slot_time(self) -> Time { time_of(@slot.0 * 50, @slot.1, @rate) }
 
 fn Draft.minimum_time(self) -> Time { time_of(@minimum.0 * 50, @minimum.1, @rate) }
+
+fn Draft.fade_time(self) -> Time {
+  (length, notation) = @card_fade else return Time { typed: "", down: 0, up: 0 }
+  time_of(length * 50, notation, @rate)
+}
 
 fn Draft.mark_ms(self) -> Int {
   match @clock.0 {
@@ -241,6 +248,7 @@ pub fn Draft.project(self) -> Project {
     slot: @slot_time().typed,
     minimum: @minimum_time().typed,
     speed: "{@speed}",
+    card_fade: @fade_time().typed,
     format: @format,
     columns: @columns,
     caption_lines: @caption_lines,
@@ -278,6 +286,8 @@ pub fn Draft.origin(self) -> Int {
 pub fn Draft.slot_frames(self) -> Int { @slot_time().down }
 
 pub fn Draft.minimum_frames(self) -> Int { @minimum_time().up }
+
+pub fn Draft.fade_frames(self) -> Int { @fade_time().up }
 
 // A caption touches the frames from `start` up to `end`, counted from the start of the credits.
 pub data MeantCaption { start: Int, first_shown: Int, end: Int, edge: Edge, lines: Int }

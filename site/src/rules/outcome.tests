@@ -95,6 +95,7 @@ test "a mistake is traced to its place" {
   expect mistake_in(Project { ..good, start: "noon" }) == :start
   expect mistake_in(Project { ..good, minimum: "0" }) == :minimum
   expect mistake_in(Project { ..good, speed: "0" }) == :speed
+  expect mistake_in(Project { ..good, card_fade: "-1" }) == :card_fade
   expect mistake_in(Project { ..good, caption_time: "" }) == :caption_time
   expect mistake_in(Project { ..good, caption_timecode: "ten" }) == :caption_timecode
   expect mistake_in(with_caption("3", "3")) == :caption(8)
@@ -106,6 +107,7 @@ test "a mistake is traced to its place" {
 test "whatever is typed, a fit is never rejected by its own check" (
   blocks: List<Block>,
   like: Project,
+  card_fade: u8?,
 ) {
   project = Project {
     ..like,
@@ -115,6 +117,7 @@ test "whatever is typed, a fit is never rejected by its own check" (
     slot: "20",
     minimum: "1",
     speed: "60",
+    card_fade: "{card_fade else 0}f",
   }
 
   expect of(project) != :rejected and of(like) != :rejected
@@ -130,6 +133,7 @@ test "the job has every name, caption and setting that was typed" (draft: Draft)
   expect (job.origin, job.slot) == (draft.origin(), draft.slot_frames())
   expect job.caption_lines == draft.lines_needed(slot: job.slot)
   expect (job.minimum, job.speed) == (draft.minimum_frames(), draft.speed)
+  expect job.card_fade == draft.fade_frames()
   expect (job.rate, job.departments_share) == (draft.rate, draft.departments_share)
   expect draft.meant_captions() == job.captions.map(it => MeantCaption {
     start: it.start,

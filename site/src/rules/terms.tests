@@ -62,6 +62,10 @@ fn draw_project(seed: u32) -> Project {
   }
 }
 
+fn with_fade(project: Project, frames: Int) -> Project {
+  Project { ..project, card_fade: "{frames}f" }
+}
+
 fn lines_for(job: Job, slot: Int) -> Int {
   max(job.captions.filter(it => it.start < slot).map(it => it.lines.size).max() else 0, 2)
 }
@@ -161,6 +165,11 @@ test "a project is refused just when the slow model refuses it, and with its ans
   expect agrees_with_model(draw_project(seed))
 }
 
+test "they agree when the cards fade too" (seed: u32, is_longer: Bool) {
+  set_time_limit(5m)
+  expect agrees_with_model(with_fade(draw_project(seed), if is_longer { 2 } else { 1 }))
+}
+
 // These are rare. In each, a later start or a roll runs on into a caption that deepens the area.
 test "they agree on what's to blame when the caption area deepens" {
   expect agrees_with_model(draw_project(each(4734, 7002, 14_642, 26_503, 29_996)))
@@ -184,7 +193,8 @@ fn with_offers(project: Project) -> List<Project> {
 }
 
 test "whatever is offered fits, and its cues keep the terms as they were typed" (seed: u32) {
-  for project in with_offers(draw_project(seed)) {
+  fade = each(0, 2)
+  for project in with_offers(with_fade(draw_project(seed), fade)) {
     plan = outcome.of(project).plan() else panic("what's offered fits")
     var equal = Set<Int>()
     for at, block in project.blocks {
@@ -197,7 +207,8 @@ test "whatever is offered fits, and its cues keep the terms as they were typed" 
       for cue in cues {
         if terms.has_equal_time { equal.add(cue.frames) }
         held = terms.hold.replace("f", "").to_int() else continue
-        expect cue.frames == held or (cue.frames > held and terms.hold_kind is :at_least)
+        unfaded = cue.frames - 2 * fade
+        expect unfaded == held or (unfaded > held and terms.hold_kind is :at_least)
         expect cue.motion is :card(_, _) and plan.credits_in(cue).all(credit => credit.block == at)
         expect block.kind is :solo or cues.size == 1
       }
