@@ -3,7 +3,8 @@ import csv
 import fields { Fields }
 import ./cue { Cue }
 import ./job { Credit, Job }
-import ./plan { Plan }
+import ./plan { Plan, is_on_air }
+import ./sheet { Label }
 
 // As in an edit list, `out_time` is the first frame after the cue. A roll has no `fade`.
 pub data CueRow {
@@ -28,6 +29,11 @@ pub fn cue_rows(plan: Plan) -> List<CueRow> {
   claim every i in 1..result.size { result[i].in_time == result[i - 1].out_time }
   claim result[result.size - 1].out_time == plan.job.timecode(plan.job.slot)
 
+  // Every still card has the project's fade, and a roll has none.
+  claim every i, row in result {
+    if plan.cues[i].motion is :roll(_) { row.fade is none } else { row.fade == plan.job.card_fade }
+  }
+
   rows = List.filled_by(plan.cues.size, i => cue_row(plan, i))
   prove every i in 1..rows.size { rows[i].in_time == rows[i - 1].out_time } by {
     spec cut = plan.cues[i].start
@@ -43,6 +49,11 @@ fn cue_row(plan: Plan, i: Size) -> CueRow {
   claim result.in_time == plan.job.timecode(plan.cues[i].start)
   claim result.out_time == plan.job.timecode(plan.cues[i].end())
   claim result.frames == plan.cues[i].frames
+  claim if plan.cues[i].motion is :roll(_) {
+    result.fade is none
+  } else {
+    result.fade == plan.job.card_fade
+  }
 
   cue = plan.cues[i]
   columns = cue.sheet.columns
@@ -62,6 +73,28 @@ fn cue_row(plan: Plan, i: Size) -> CueRow {
     terms: terms_text(plan.job, cue.sheet.first),
     fade: if cue.motion is :card(_, frames) { frames } else { none },
   }
+}
+
+// All of a card's text rises in even steps over just the frames that its row gives, stays at full
+// strength, and falls in the same steps to its Out.
+pub proof fn cards_fade_as_listed(plan: Plan, at: Size, fade: Int, frame: Int, label: Label) {
+  require at < plan.cues.size and cue_rows(plan)[at].fade == fade
+  require plan.cues[at].start <= frame < plan.cues[at].end()
+
+  spec (since, left) = (frame - plan.cues[at].start, plan.cues[at].end() - 1 - frame)
+  spec strength = plan.cues[plan.cue_at(frame)].strength(label, frame)
+  claim strength.whole == fade + 1
+  claim if since < fade { strength.part == since + 1 }
+  claim if left < fade { strength.part == left + 1 }
+  claim strength.is_full() == (since >= fade and left >= fade)
+
+  is_on_air(plan, at, frame)
+
+  // The two fades don't overlap, since the time to read the card lies between them.
+  spec card = plan.cues[at]
+  prove card.sheet.load() >= 0
+  prove plan.job.frames_to_read(card.sheet.load()) >= 0
+  prove card.frames >= 2 * fade
 }
 
 // A block with terms always begins its cue, so the cue has just those of its first credit.

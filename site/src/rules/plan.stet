@@ -128,15 +128,17 @@ pub fn Plan.picture(self, frame: Int) -> List<Label> {
   // Nor does any run off its sides.
   claim every label in result { label.fits_across() }
 
-  // No name is missing while it's meant to be read.
+  // No name is missing or dimmed while it's meant to be read.
   spec on_air = @cues[@cue_at(frame)]
   claim every name in on_air.sheet.names {
     if on_air.bright_span(name).start <= frame < on_air.bright_span(name).end {
-      any label in result { label.text == name.text }
+      any label in result {
+        label.text == name.text and on_air.strength(label, frame).is_full()
+      }
     }
   }
 
-  // Nor is anything that's on the same row as such a name.
+  // Nor is anything missing that's on the same row as such a name.
   claim every name in on_air.sheet.names {
     if on_air.bright_span(name).start <= frame < on_air.bright_span(name).end {
       every note in on_air.sheet.notes {
@@ -144,6 +146,13 @@ pub fn Plan.picture(self, frame: Int) -> List<Label> {
           are_on_one_row(name.text, note.text, result)
         }
       }
+    }
+  }
+
+  // A card has all of its text even while it fades.
+  claim if on_air.motion is :card(_, _) {
+    every set in on_air.sheet.names + on_air.sheet.notes {
+      any label in result { label.text == set.text }
     }
   }
 
@@ -201,27 +210,29 @@ proof fn cues_are_in_order(plan: Plan, earlier: Size, later: Size) {
   if earlier + 1 < later { cues_are_in_order(plan, earlier + 1, later) }
 }
 
-// Cues don't overlap, so the one that's on air during a name's showing is the one that has it.
-proof fn is_on_air(plan: Plan, credit: Size, frame: Int) {
-  require credit < plan.job.credits.size
-  require plan.showing(credit).span.start <= frame < plan.showing(credit).span.end
-  claim plan.cue_of(credit) == plan.cue_at(frame)
+// Cues don't overlap, so each is the one that's on air from its In to its Out.
+pub proof fn is_on_air(plan: Plan, at: Size, frame: Int) {
+  require at < plan.cues.size and plan.cues[at].start <= frame < plan.cues[at].end()
+  claim 0 <= frame < plan.job.slot and plan.cue_at(frame) == at
 
-  spec (at, on_air) = (plan.cue_of(credit), plan.cue_at(frame))
+  spec on_air = plan.cue_at(frame)
 
   // Whichever of two cues came first would have ended before the other began.
   if at < on_air { cues_are_in_order(plan, at, on_air) }
   if on_air < at { cues_are_in_order(plan, on_air, at) }
 }
 
-// Nobody is left out or cut short: each name is in the picture for all of its showing.
+// Nobody is left out or cut short: each name is at full strength for all of its showing.
 pub proof fn every_name_is_seen(plan: Plan, credit: Size, frame: Int) {
   require credit < plan.job.credits.size
   require plan.showing(credit).span.start <= frame < plan.showing(credit).span.end
 
-  claim any label in plan.picture(frame) { label.text == plan.job.credits[credit].name }
+  claim any label in plan.picture(frame) {
+    label.text == plan.job.credits[credit].name
+      and plan.cues[plan.cue_at(frame)].strength(label, frame).is_full()
+  }
 
-  is_on_air(plan, credit, frame)
+  is_on_air(plan, plan.cue_of(credit), frame)
 }
 
 // Nobody's name comes up before that of someone who's listed ahead of them.
@@ -239,29 +250,35 @@ pub proof fn names_come_in_order(plan: Plan, ahead: Size, behind: Size) {
   }
 }
 
-// No other name can be read while a promised card is up.
+// No other name can be read while a promised card is up, fades and all.
 pub proof fn promised_cards_are_not_shared(plan: Plan, promised: Size, other: Size) {
   require promised < plan.job.credits.size and other < plan.job.credits.size and other != promised
   require plan.job.credits[promised].kind == :solo
 
-  spec (theirs, others) = (plan.showing(promised).span, plan.showing(other).span)
-  claim others.end <= theirs.start or theirs.end <= others.start
+  spec (theirs, others) = (plan.cues[plan.showing(promised).cue], plan.showing(other).span)
+  claim others.end <= theirs.start or theirs.end() <= others.start
+
+  spec (card, cue) = (plan.cue_of(promised), plan.cue_of(other))
+  if card < cue { cues_are_in_order(plan, card, cue) }
+  if cue < card { cues_are_in_order(plan, cue, card) }
 }
 
-// A promised card is up for just its person's showing, and all that while the picture has nothing
-// of anybody else's: no name, no role and no heading.
+// A promised card is up for just its person's showing and its fades, and all that while the picture
+// has nothing of anybody else's: no name, no role and no heading.
 pub proof fn promised_cards_show_nobody_else(plan: Plan, promised: Size, frame: Int) {
   require promised < plan.job.credits.size and plan.job.credits[promised].kind == :solo
-  require plan.showing(promised).span.start <= frame < plan.showing(promised).span.end
+  require plan.cues[plan.showing(promised).cue].start <= frame
+  require frame < plan.cues[plan.showing(promised).cue].end()
 
   spec (theirs, card) = (plan.job.credits[promised], plan.cues[plan.showing(promised).cue])
   claim card.motion is :card(_, _)
-  claim plan.showing(promised).span == Span { start: card.start, end: card.end() }
+  claim plan.showing(promised).span.start == card.start + plan.job.card_fade
+  claim plan.showing(promised).span.end == card.end() - plan.job.card_fade
   claim every label in plan.picture(frame) {
     label.text == theirs.name or label.text == theirs.heading or label.text == theirs.role
   }
 
-  is_on_air(plan, promised, frame)
+  is_on_air(plan, plan.cue_of(promised), frame)
 }
 
 // Whenever a name can be read, its role is in the picture too, on the same row.
@@ -272,7 +289,7 @@ pub proof fn roles_are_beside_their_names(plan: Plan, credit: Size, frame: Int) 
   spec theirs = plan.job.credits[credit]
   claim are_on_one_row(theirs.name, theirs.role, plan.picture(frame))
 
-  is_on_air(plan, credit, frame)
+  is_on_air(plan, plan.cue_of(credit), frame)
   spec cue = plan.cues[plan.cue_of(credit)]
   spec name = cue.sheet.names[credit - cue.sheet.first]
   prove name.text == theirs.name
@@ -297,6 +314,7 @@ pub proof fn equal_time_is_kept(plan: Plan, one: Size, other: Size) {
   require has_equal_time(plan.job, one) and has_equal_time(plan.job, other)
 
   claim plan.showing(one).span.frames() == plan.showing(other).span.frames()
+  claim plan.cues[plan.showing(one).cue].frames == plan.cues[plan.showing(other).cue].frames
 }
 
 spec fn has_equal_time(job: Job, credit: Size) -> Bool {
