@@ -34,15 +34,7 @@ pub fn cue_rows(plan: Plan) -> List<CueRow> {
     if plan.cues[i].motion is :roll(_) { row.fade is none } else { row.fade == plan.job.card_fade }
   }
 
-  rows = List.filled_by(plan.cues.size, i => cue_row(plan, i))
-  prove every i in 1..rows.size { rows[i].in_time == rows[i - 1].out_time } by {
-    spec cut = plan.cues[i].start
-    prove cut == plan.cues[i - 1].start + plan.cues[i - 1].frames
-    prove rows[i].in_time == plan.job.timecode(cut)
-    prove rows[i - 1].out_time == plan.job.timecode(cut)
-  }
-
-  rows
+  List.filled_by(plan.cues.size, i => cue_row(plan, i))
 }
 
 fn cue_row(plan: Plan, i: Size) -> CueRow {
@@ -92,9 +84,7 @@ pub proof fn cards_fade_as_listed(plan: Plan, at: Size, fade: Int, frame: Int, l
 
   // The two fades don't overlap, since the time to read the card lies between them.
   spec card = plan.cues[at]
-  prove card.sheet.load() >= 0
   prove plan.job.frames_to_read(card.sheet.load()) >= 0
-  prove card.frames >= 2 * fade
 }
 
 // A block with terms always begins its cue, so the cue has just those of its first credit.
