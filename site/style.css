@@ -44,6 +44,10 @@
 
 .preview { display: grid; grid-template-columns: minmax(0, 1fr); gap: 0.5rem; }
 
+/* The table's own spacing would push the cue sheet's last columns off a laptop's screen. */
+.reports :is(th, td) { padding-inline: 0.5rem; }
+.reports .wrap { min-width: 6rem; }
+
 /* Each kind of block has its own color, in the list and on the timeline. */
 .kind-solo { --kind: #e9b44c; }
 .kind-cast { --kind: #6fb7f0; }

@@ -1,5 +1,5 @@
 import csv
-import test_tabs { BrowserTab, css }
+import test_tabs { BrowserTab, css, open_tab }
 import ../page_helpers { clock, four_cards, open_with, small_project }
 import ../rules/project { Block, Project, TypedTerms }
 
@@ -110,4 +110,11 @@ test "the last column has each still card's fade, on the page and in the export"
   fades: List<Text> = ["Fade (frames)", frames, "", frames, frames]
   expect tab.texts(css(".reports th:last-child, .reports td:last-child")) == fades
   expect exported(tab).map(row => Text(row.cut_last(',').1 else "?")) == fades
+}
+
+test "the sample's last column can be seen on a laptop's screen" {
+  tab = open_tab("/")
+  tab.resize(1280, 800)
+  last = tab.bounding_box(css(".reports th:last-child"))
+  expect last.x + last.width <= 1280.0
 }
