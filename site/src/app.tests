@@ -128,6 +128,16 @@ test "a feature film's credits fit, as cards and as a roll" {
   expect tab.texts(css(".total")) == ["1 cue, 1,500 names, 22,500 frames in all"]
 }
 
+test "a feature film's cards fade, and the longest fade of all is refused" {
+  set_time_limit(120s)
+  tab = open_with(Project { ..feature_film(), card_fade: "0.5" })
+  expect tab.texts(css(".total"))[0].ends_with("1,500 names, 22,500 frames in all")
+  expect tab.texts(css(".reports td:last-child")).all(fade => fade == "13")
+  tab.click("Settings")
+  tab.type("Card fade", "99:59:59:24")
+  expect tab.is_visible("But no slot can reach 100 hours.")
+}
+
 // A card fits in each of these gaps, so a search that tried them all would run out of time.
 test "a feature film's credits keep their terms among many long gaps between captions" {
   var film = Project { ..feature_film(), slot: "200000f" }
