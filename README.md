@@ -9,7 +9,7 @@ A web page that fits closing credits into a fixed running time, as cards or a st
 
 ## Open questions for the owner
 
-1. **Does a card's fade count as reading time?** No, as a roll's doesn't, so that every name keeps its minimum at full strength. A card needs both its fades on top of its reading time: 58 frames, for a minimum of 50 and a fade of 4. So a fade can move the cues, and a tight slot that fitted with cuts can be refused.
+1. **Does a card's fade count as reading time?** No, as a roll's doesn't, so that every name keeps its minimum at full strength. A card needs both its fades on top of its reading time: 58 frames, for a minimum of 50 and a fade of 4. So a fade can move the cues, and a tight slot that fitted with cuts can be refused. With a fade of `0.3`, the sample asks for 90 more frames.
 2. **Does it count toward a hold?** No, since a hold is the time for which a name can be read. With a fade of 4, `Exactly 80f` is 80 frames at full strength, and 88 from In to Out. If contracts count from In to Out, that has to change.
 
 ## Using it
@@ -41,7 +41,7 @@ The project is saved in the browser, and can be saved to a file. The last 200 ch
 - It has a credit for each line that has a name, in the typed order, with that line's role and its block's heading and kind. There's no plan while any line is in doubt.
 - It has every caption that isn't over before the credits start, at its typed times by the typed clock, at its edge, and no other. There's no plan while that clock or any caption's times can't be read, or while one of those captions has no edge.
 - Each block that has a name has its typed terms, and no others. There's no plan while one of those can't be read, is a hold of zero, or starts before the credits.
-- It has the typed slot, minimum, start, frame rate and reading speed.
+- It has the typed slot, minimum, start, frame rate, reading speed and card fade. There's no plan while one of those can't be read.
 - At every frame of the slot, the caption area is deep enough for all the lines that are shown there. It's never shallower than was asked, and it's only deeper if that many lines are shown together, in the slot or the frame after it.
 
 These stop at a single line or field. Splitting a block into lines and a line into cells or a role and a name, reading a time, and breaking a caption into lines are only tested.
@@ -49,15 +49,16 @@ These stop at a single line or field. Splitting a block into lines and a line in
 **Of every plan.** The search for a fit isn't proved. Its answer is **checked against the rules on every call**, by `approve` in [plan.stet](site/src/rules/plan.stet), and the preview and the cue sheet can only be made from a plan that passed. It's proved that in any such plan:
 
 - The cues follow one another with no gap, and their frames add up to the slot. The cue sheet's rows do the same.
-- Every name is in the picture, whole, for a run of frames that's at least the minimum. If it has a role, that's on the same row all the while.
+- Every name is in the picture, whole and at full strength, for a run of frames that's at least the minimum. If it has a role, that's on the same row all the while.
 - Nobody's reading time begins before that of the person who's listed just ahead of them.
-- A promised card is still and has one name. For as long as it's up, the picture has no text but that person's own, so nobody else's name, role or heading.
-- A name with a hold is on a still card, and can be read for at least, or for exactly, that time. A held list's card has nobody from another block, and the list doesn't run on before or after it.
-- All the names with equal time can be read for the same number of frames.
+- A promised card is still and has one name. From its In to its Out, the picture has no text but that person's own, so nobody else's name, role or heading.
+- A name with a hold is on a still card, and is at full strength for at least, or for exactly, that time. A held list's card has nobody from another block, and the list doesn't run on before or after it.
+- All the names with equal time can be read for the same number of frames, on cards of the same length.
 - A block with a start begins a cue, and that cue comes in on just that frame.
+- Every still card has all its text from its In to its Out. Its row of the cue sheet has the project's fade, and a roll's has none. Its strength rises and falls in even steps over just that many frames, and is full between them.
 - At every frame, each line of text is outside the area of every caption that's up, and inside the safe area, going by the builder's table of letters' widths. It's also at least 40 pixels from every line of the captions, as the preview places them.
 
-The check also sees that each block has its heading, that each role comes just before its own name, and that each cue has time for its reading load. Nothing further is proved from those.
+The check also sees that each block has its heading, that each role comes just before its own name, and that each cue has time for its reading load, besides any card's fades. Nothing further is proved from those.
 
 **Of the code itself,** with no check behind them:
 
@@ -74,14 +75,14 @@ The proofs cover calls that return. A number too large for 64 bits would panic. 
 ### What's only tested
 
 - That a sound project with no terms is fitted, or is offered a slot that fits, in the format and columns that were asked for.
-- That a project with terms is refused only if no layout keeps them, that it gets the right answer of the three, with the right frames and block, and that what's offered fits. [Generated projects](site/src/rules/terms.tests) are compared with the slow model, which tries every length for the equal cards.
+- That a project with terms is refused only if no layout keeps them, that it gets the right answer of the three, with the right frames and block, and that what's offered fits. [Generated projects](site/src/rules/terms.tests) are compared with the slow model, with and without a fade. It tries every length for the equal cards.
 - Finding an exact hold that's too short or that clashes, and the wording of the Terms column.
 - That the extra time it asks for is the least that would do. That's compared, on generated projects, with [a slow model](site/src/rules/slow_fit.tests) that works out its own layouts and counts a roll's frames one by one. Allowing for a taller caption that the extra time takes in is tested apart from that. That time is the least among the layouts that are described below, and not among all that a person might devise.
-- That frames are shared in proportion to reading load or a hold, that equal cards get their share rounded down, that with no terms the most hurried card gets the most time it can, and the counting of that load.
+- That frames are shared in proportion to reading load or a hold, with any fades, that equal cards get their share rounded down, that with no terms the most hurried card gets the most time it can, and the counting of that load.
 - Reading a typed line, time or caption, and importing a caption file, which is tried on generated files in several layouts, and with damaged timings. That includes finding which captions aren't at an edge, and counting those that play during the credits.
-- Writing the CSV. It's [read back](site/src/rules/cue_sheet.tests) on generated projects, and its times, names, roles, headings and room for captions are compared with what was typed.
+- Writing the CSV. It's [read back](site/src/rules/cue_sheet.tests) on generated projects, and its times, names, roles, headings, fades and room for captions are compared with what was typed.
 - That text doesn't touch other text, and the table of widths, which is compared with what Chromium draws for the European Latin letters.
-- That the page draws what the plan says, and saving and undo.
+- That the page draws what the plan says, at the plan's strength, whether it's played or scrubbed. So are leaving captions unfaded, showing an opened block at full strength, and saving and undo.
 
 ## Terms
 
