@@ -82,7 +82,7 @@ The proofs cover calls that return. A number too large for 64 bits would panic. 
 - Reading a typed line, time or caption, and importing a caption file, which is tried on generated files in several layouts, and with damaged timings. That includes finding which captions aren't at an edge, and counting those that play during the credits.
 - Writing the CSV. It's [read back](site/src/rules/cue_sheet.tests) on generated projects, and its times, names, roles, headings, fades and room for captions are compared with what was typed.
 - That text doesn't touch other text, and the table of widths, which is compared with what Chromium draws for the European Latin letters.
-- That the page draws what the plan says, at the plan's strength, whether it's played or scrubbed. So are leaving captions unfaded, showing an opened block at full strength, and saving and undo.
+- That the page draws what the plan says, at the plan's strength, whether it's played or scrubbed, that captions don't fade, that an opened block is at full strength, and saving and undo.
 
 ## Terms
 
