@@ -36,15 +36,17 @@ The project is saved in the browser, and can be saved to a file. The last 200 ch
 
 ### What's proved
 
-**From what's typed to what's fitted.** Any plan that the page gets, and any refusal of a slot, is for the project as it was typed:
+A *plan* is a finished fit: the cues, with their text and their frames. The preview and the cue sheet are made from it. The proofs stop at the plan and its rows, so drawing the preview, showing the tables and writing the CSV are only tested. So is whether a refusal is right: nothing here says that a project is ever fitted.
+
+**From what's typed to what's fitted.** Every plan, and every refusal of a slot, is made from the project as it was typed:
 
 - It has a credit for each line that has a name, in the typed order, with that line's role and its block's heading and kind. There's no plan while any line is in doubt.
-- It has every caption that isn't over before the credits start, at its typed times by the typed clock, at its edge, and no other. There's no plan while that clock or any caption's times can't be read, or while one of those captions has no edge.
+- It has every caption in the page's list that isn't over before the credits start, and no other. Each is at its edge, and at its typed times by the captions' clock. There's no plan while that clock or any caption's times can't be read, or while one of those captions has no edge.
 - Each block that has a name has its typed terms, and no others. There's no plan while one of those can't be read, is a hold of zero, or starts before the credits.
 - It has the typed slot, minimum, start, frame rate, reading speed and card fade. There's no plan while one of those can't be read.
 - At every frame of the slot, the caption area is deep enough for all the lines that are shown there. It's never shallower than was asked, and it's only deeper if that many lines are shown together, in the slot or the frame after it.
 
-These stop at a single line or field. Splitting a block into lines and a line into cells or a role and a name, reading a time, and breaking a caption into lines are only tested.
+Reading each line or field is only tested. That's splitting a block into lines, finding a line's cells, role and name, telling whether it has a name at all, reading a time, and breaking a caption into lines. Importing is only tested too, so it isn't proved that the list has every caption in a file.
 
 **Of every plan.** The search for a fit isn't proved. Its answer is **checked against the rules on every call**, by `approve` in [plan.stet](site/src/rules/plan.stet), and the preview and the cue sheet can only be made from a plan that passed. It's proved that in any such plan:
 
@@ -56,21 +58,21 @@ These stop at a single line or field. Splitting a block into lines and a line in
 - All the names with equal time can be read for the same number of frames, on cards of the same length.
 - A block with a start begins a cue, and that cue comes in on just that frame.
 - Every still card has all its text from its In to its Out. Its row of the cue sheet has the project's fade, and a roll's has none. Its strength rises and falls in even steps over just that many frames, and is full between them.
-- At every frame, each line of text is outside the area of every caption that's up, and inside the safe area, going by the builder's table of letters' widths. It's also at least 40 pixels from every line of the captions, as the preview places them.
+- At every frame, each line of text is outside the area of every caption that's up, and inside the safe area, going by the builder's table of letters' widths. It's also at least 40 pixels from every line of the captions, as the preview places them. A caption's own file may place it [further in](#clocks-cells-and-edges).
 
-The check also sees that each block has its heading, that each role comes just before its own name, and that each cue has time for its reading load, besides any card's fades. Nothing further is proved from those.
+The check also sees that a cue's names run in order, across and then down, that each block has its heading, that each role comes just before its own name, and that each cue has time for its reading load, besides any card's fades. Nothing further is proved from those.
 
 **Of the code itself,** with no check behind them:
 
 - A name's reading time in a cue counts every frame in which it's whole and unfaded, and no other.
-- The length that a roll is said to need for the minimum gives every name that minimum, as does any longer one, and a frame less doesn't. The time for a reading load is also the least that's enough.
-- Sharing out the spare frames loses none, cuts no cue short, stretches no exact one, and moves none out of the time that was found to be clear for it.
+- The length that's worked out for one roll gives each of its names the minimum, as does any longer one, and a frame less doesn't. The time for one cue's reading load is also the least that's enough.
+- Sharing out the spare frames loses none, cuts no cue short, stretches no exact one, and moves none out of the time that was found to be clear for it. Choosing the equal cards' length comes before that, and is only tested.
 - A roll's move from one frame to the next is always within a pixel of its average speed.
 - A caption's time is rounded outward just once, by less than a frame from where its clock puts it.
 - Whatever day of timecode a caption's times are written for, it has each frame of the credits in which it's up. That's for the first twelve hours of the credits, and a caption that's shorter than twelve hours.
 - Each frame's timecode, drop-frame included, is a real one under 24 hours that names that frame of the day. Writing it as text is only tested.
 
-The proofs cover calls that return. A number too large for 64 bits would panic. None of them says that a project is ever fitted.
+The proofs cover calls that return. A number too large for 64 bits would panic.
 
 ### What's only tested
 
