@@ -1,6 +1,8 @@
 import test_tabs { BrowserTab, css }
-import ./page_helpers { choose, drop, names_on_screen, open_with, small_project }
-import ./rules/project { Project, TypedCaption }
+import ./page_helpers {
+  choose, drop, fourteen_roles, frames, names_on_screen, open_with, small_project,
+}
+import ./rules/project { Block, Project, TypedCaption }
 
 with test_tabs
 
@@ -62,6 +64,34 @@ test "a file that can't be used changes nothing, and says why" {
     drop(tab, name, text)
     expect tab.is_visible(message) and tab.is_disabled("Undo")
   }
+}
+
+const first_vtt_caption = "WEBVTT\n\n00:01.000 --> 00:03.000\nHello\n\n"
+
+fn card_and_roles() -> Project {
+  card = Block { id: 2, kind: :solo, names: "Ann Lee" }
+  Project { ..fourteen_roles(), blocks: [card] + fourteen_roles().blocks }
+}
+
+test "a file with a damaged timing is refused at that line, and the captions stay" {
+  file = each(
+    "{first_vtt_caption}00:14.000 --",
+    "{first_vtt_caption}00:1",
+    "{first_vtt_caption}00:14.000 -> 00:16\nGoodbye",
+    "1\n00:00:01,000 --> 00:00:03,000\nHello\n\n2\n00:00:14,000\nGoodbye",
+  )
+
+  captions = [TypedCaption { id: 3, start: "1", end: "2", text: "Old" }]
+  tab = open_with(Project { ..card_and_roles(), captions })
+  drop(tab, "cut.txt", file)
+  expect tab.is_visible("Line 6 of cut.txt has a time that can't be read, so nothing was imported.")
+  expect captions_shown(tab) == ["Old"] and tab.is_disabled("Undo")
+}
+
+test "words that begin with a time of day aren't a damaged timing" {
+  tab = open_with(card_and_roles())
+  drop(tab, "whole.vtt", "{first_vtt_caption}00:14.000 --> 00:16.000\n10:30 sharp")
+  expect captions_shown(tab) == ["Hello", "10:30 sharp"] and frames(tab) == "167 166 167"
 }
 
 test "a project that's saved to a file opens as it was" {
