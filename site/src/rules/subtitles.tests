@@ -115,6 +115,7 @@ table Ending      | text: Str {
 type Layout =
   | vtt
   | vtt_with_notes
+  | vtt_with_timed_notes
   | srt
   | srt_titled
   | srt_unnumbered
@@ -126,7 +127,7 @@ type Captions = List<Lines> where 1 <= it.size <= 5
 
 data Script { layout: Layout, ending: Ending, captions: Captions }
 
-fn Script.is_vtt(self) -> Bool { @layout is :vtt | :vtt_with_notes }
+fn Script.is_vtt(self) -> Bool { @layout is :vtt | :vtt_with_notes | :vtt_with_timed_notes }
 
 fn Script.time(self, second: Int) -> Text {
   if @is_vtt() { "00:{second.zero_pad(2)}.500" } else { "00:00:{second.zero_pad(2)},500" }
@@ -136,9 +137,10 @@ fn Script.timing(self, i: Int) -> Text { "{@time(2 * i)} --> {@time(2 * i + 1)}"
 
 fn Script.file(self) -> Text {
   var lines: List<Text> = if @is_vtt() { ["WEBVTT", ""] } else { [] }
-  if @layout is :srt_titled { lines.extend(["Episode 4", ""]) }
+  if @layout is :srt_titled { lines.extend(["24: Episode 4", ""]) }
   for i, words in @captions {
     if @layout is :vtt_with_notes { lines.extend(["NOTE a remark", "", "cue-{i}"]) }
+    if @layout is :vtt_with_timed_notes { lines.extend(["NOTE", "0:15 is late", "", "cue-{i}"]) }
     if @layout is :srt | :srt_titled | :srt_packed | :srt_double_spaced { lines.push("{i + 1}") }
     lines.push(@timing(i))
     lines.append(words.map(it => Text(it.written)))
@@ -181,6 +183,51 @@ test "no slip in a timing loses a caption without refusing the file" (
   damaged = "{timing[..from]}{slip.typed}{timing[min(from + length, timing.size)..]}"
   captions = read(script.file().replace(timing, damaged), 0) catch _ { return }
   expect captions.size == script.captions.size
+}
+
+// The damage is a slip of any length, and the file may end with it.
+test "a timing that still begins like one is read, or refuses the file at its own line" (
+  script: Script,
+  which: u8,
+  slip: Slip,
+  is_cut_short: Bool,
+) {
+  at = Int(which) % script.captions.size
+  timing = script.timing(at)
+  (before, some(after)) = script.file().cut_text(timing) else panic("it's in the file")
+  line = before.replace(script.ending.text, "\n").bytes.count(c => c == '\n') + 1
+  for from in "00:".size..timing.size {
+    for to in from..=timing.size {
+      damaged = "{timing[..from]}{slip.typed}{timing[to..]}"
+      captions = read("{before}{damaged}{if is_cut_short { "" } else { after }}", 0) catch bad {
+        expect bad.line == line
+        continue
+      }
+
+      expect captions.size == if is_cut_short { at + 1 } else { script.captions.size }
+    }
+  }
+}
+
+test "a damaged timing is seen after a separator of spaces, and without its number" {
+  expect read("WEBVTT\n\n1 --> 2\nOne\n \n00:14.000 --", 1) fails BadTiming { line: 6 }
+  expect read("1\n1 --> 2\nOne\n\n00:00:14,000\nTwo", 1) fails BadTiming { line: 5 }
+}
+
+test "a damaged timing is seen however the captions are numbered" {
+  expect read("7\n1 --> 2\nOne\n\n3\n00:1", 1) fails BadTiming { line: 6 }
+  expect read("7\n1 --> 2\nOne\n3\n00:00:14,000", 1) fails BadTiming { line: 5 }
+}
+
+test "a line that begins like a timing is left alone where none belongs" {
+  expect words_in("WEBVTT\n\n10:30\n1 --> 2\nOne\n\n00:03.000\n3 --> 4\nTwo") == ["One", "Two"]
+  expect words_in("WEBVTT\n\n1 --> 2\n \n10:30 sharp") == ["10:30 sharp"]
+  expect words_in("1\n1 --> 2\nCome at\n\n10:30 sharp") == ["Come at\n10:30 sharp"]
+  expect words_in("1\n1 --> 2\n02:03.450 is a record") == ["02:03.450 is a record"]
+}
+
+test "a caption keeps a last line that's a number, if the next has lost its own" {
+  expect words_in("1\n1 --> 2\nIt was\n1984\n\n3 --> 4\nTwo") == ["It was\n1984", "Two"]
 }
 
 fn position_at(percent: F64) -> Position {
