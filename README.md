@@ -18,7 +18,7 @@ It opens with a sample, and refits at every key.
 
 1. Under **Credits**, stack cast lists, departments and single cards, and drag them into order. In a list, each line is `Name` or `Role | Name`, and two columns can be pasted from a spreadsheet. In a single card, each line is a name, and gets a card of its own. Open a block to give it a contract's [terms](#terms).
 2. Type the **Slot**, and choose **Cards** or **Roll**. A time can be written as `12.5`, `1:30`, `00:00:12:12` or `312f`.
-3. Under **Captions**, enter their times, or import an SRT or WebVTT file of up to 2 MB. A timing that can't be read refuses the whole file. Set **Credits start at** under **Settings**, which also has the reading time, the frame rate and the [card fade](#fades). If the file has a clock of its own, line it up beside the captions, as in **Caption time** `0` **is timecode** `10:00:00:00`.
+3. Under **Captions**, enter their times, or import an SRT or WebVTT file of up to 2 MB. A [damaged timing](#caption-files) refuses the whole file. Set **Credits start at** under **Settings**, which also has the reading time, the frame rate and the [card fade](#fades). If the file has a clock of its own, line it up beside the captions, as in **Caption time** `0` **is timecode** `10:00:00:00`.
 4. Play or scrub the preview, and **export the cue sheet** as CSV. If the credits don't fit, the page says how many frames off the slot is and offers one that fits, or says that none would. It also offers another arrangement, if one fits.
 
 The project is saved in the browser, and can be saved to a file. The last 200 changes can be undone, until the page is reloaded. Press `?` for the keys.
@@ -118,6 +118,25 @@ Limit: a block with no terms can be the one that's named, if it takes the credit
 - The cue sheet's last column, `Fade (frames)`, has N for a still card and is empty for a roll.
 
 Limit: a release from before fades would drop the setting from a saved project.
+
+## Caption files
+
+**A damaged timing refuses the file,** by its line number, and nothing changes. That's a line that can't be read as a timing, and that:
+
+- has `-->` in it, or opens with one of two exact times such as `00:14.000`, wherever it is;
+- begins with digits and a colon where a timing belongs. In WebVTT that's after an empty line, or after a label there that isn't `NOTE`. In SRT it's after a caption's number, or after a blank line if the file has no numbers. A number is a caption's if it's the next in order, or has a blank line above it and none below;
+- or opens with an exact time, after any other blank line or SRT number.
+
+A WebVTT label that has a timing under it may begin with a time.
+
+Limit: some damage can't be seen. Check the number of captions that the import reports.
+
+- A file that's cut between captions, in a caption's words, or before a timing's first colon, passes for a shorter file.
+- A timing that has gone, or has lost both its arrow and its opening digits or colon, loses its caption. So can a damaged one that has also lost the blank line or the number above it. What's left may become words of the caption before.
+- A slip that leaves another time, as `00:16` for `00:16.500`, is read as that time.
+- WebVTT words that come after an empty line belong to no caption, as in a player.
+
+Limit: words that look like a timing by those rules refuse a sound file, as `EXIT --> this way` does, with "a time that can't be read".
 
 ## Clocks, cells and edges
 

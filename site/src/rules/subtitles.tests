@@ -48,9 +48,16 @@ test "a timing that can't be read refuses the file" {
   expect read("00:00:01,000 -->", 1) fails BadTiming { line: 1 }
 }
 
-test "any text under a timing can be read" (text: Text) {
-  expect read("1 --> 2\n{text.replace("-", "")}", 1).size == 1
+test "any text under a timing can be read, unless a later line begins like a timing" (text: Text) {
+  words = text.replace("-", "")
+  for line in unicode.split_where(words, c => c is '\n' | '\r')[1..] {
+    if unicode.trim(line).cut(':') is (digits, some(_)) and is_number(digits) { return }
+  }
+
+  expect read("1 --> 2\n{words}", 1).size == 1
 }
+
+expect read("1 --> 2\n\n9:", 1) fails BadTiming { line: 3 }
 
 test "a timing whose arrow is damaged refuses the file" {
   file = "1\n00:00:01,000 --> 00:00:02,000\nOne\n\n2\n00:00:03,000 -> 00:00:04,000\nTwo"
