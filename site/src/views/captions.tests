@@ -1,6 +1,7 @@
+import csv
 import test_tabs { BrowserTab, css }
-import ../page_helpers { choose, drop, fourteen_roles, open_with }
-import ../rules/project { Project, TypedCaption }
+import ../page_helpers { choose, drop, fourteen_roles, open_with, roles }
+import ../rules/project { Block, Project, TypedCaption }
 
 with test_tabs
 
@@ -218,4 +219,40 @@ test "a caption that's within a quarter of an edge is at that edge" {
   import_placed(tab, setting)
   tab.type("Playhead", "25")
   expect tab.attribute(css(".reserved"), "y") == top
+}
+
+const long_lines: List<Text> = [
+  "I never thought that we would see it end.",
+  "But here we are, at the very end of it.",
+]
+
+fn eleven_roles(heading: Str) -> Project {
+  Project { ..fourteen_roles(), blocks: [Block { id: 1, kind: :cast, heading, names: roles(11) }] }
+}
+
+fn import_vtt(tab: BrowserTab, lines: [Text], timing: Str = "00:00.000 --> 00:20.000") {
+  drop(tab, "one.vtt", "WEBVTT\n\n{timing}\n{lines.join("\n")}\n")
+}
+
+fn caption_lines(tab: BrowserTab) -> List<Text> { tab.texts(css(".picture .caption")) }
+
+// Each exported cue's frames, top, bottom and number of roles.
+fn exported_cards(tab: BrowserTab) -> List<Text> {
+  tab.click("Export cue sheet")
+  sheet = tab.downloads().last()?.text() else panic("it was exported")
+  csv.rows(sheet, ',')[1..]
+    .map(row => "{row[3]}f {row[7]}-{row[8]} {row[11].bytes.count(c => c == '|')}")
+}
+
+test "a mark of direction doesn't break a caption's line, or cost the credits any time" {
+  tab = open_with(Project { ..eleven_roles(""), slot: "3" })
+  import_vtt(tab, long_lines.map(line => "&lrm;{line}"), timing: "00:00.000 --> 00:03.000")
+  expect caption_lines(tab) == long_lines.map(line => "\u{200e}{line}")
+  expect exported_cards(tab) == ["75f 154-858 11"]
+}
+
+test "a caption's escapes are shown as their characters" {
+  tab = open_with(eleven_roles(""))
+  import_vtt(tab, ["It&#39;s &quot;fine&quot;", "&amp;lt;", "R&D"])
+  expect caption_lines(tab) == [`It's "fine"`, "&lt;", "R&D"]
 }
