@@ -1,6 +1,7 @@
 // The styles of text in the credits, and how much room each takes. Widths come from a table and
 // not from the browser, so that a project fits in the same way on every machine.
 import unicode
+import ./characters { is_direction_mark }
 
 // `size` is the font's size, `height` the height of a line, and `tracking` the space that's added
 // after each letter.
@@ -27,7 +28,8 @@ const other_width = 100
 pub fn Style.width_of(self, text: Str) -> Int {
   var hundredths = 0
   for c in unicode.nfc(text).chars {
-    if unicode.mark_category(c) is none { hundredths += letter_width(c) * @size + @tracking * 100 }
+    if unicode.mark_category(c) is not none or is_direction_mark(c) { continue }
+    hundredths += letter_width(c) * @size + @tracking * 100
   }
 
   hundredths.ceil_div(100)

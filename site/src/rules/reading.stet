@@ -1,6 +1,8 @@
 // Reads a project's typed values, and makes a job of them or says what's wrong.
+import unicode
 import unicode/wrapping
 import ./caption_clock { CaptionClock, Timing }
+import ./characters { is_direction_mark }
 import ./job {
   Caption, Credit, Frames, Hold, Job, Speed, Terms, arrival, depth_on_arrival, is_deep_enough,
   lines_met, shown_lines, stacked_lines,
@@ -272,24 +274,51 @@ fn timing_of(typed: TypedCaption, clock: CaptionClock) -> Timing {
 // Breaks a caption's text into the lines that it has on screen.
 fn lines_of(text: Str) -> List<Text> {
   lines_in(text)
-    .filter(line => not line.is_blank())
+    .filter(line => not unicode.split_where(line, is_direction_mark).all(it => it.is_blank()))
     .flat_map(
       line => wrapping.at_spaces(
-        line.trim(),
+        with_marks_joined(line),
         F64(caption_line_length),
-        word => F64(word.char_count()),
+        word => F64(length_of(word)),
       )
     )
     .flat_map(cut_to_length)
 }
 
+fn length_of(text: Str) -> Int {
+  var length = 0
+  for c in text.chars {
+    if not is_direction_mark(c) { length += 1 }
+  }
+
+  length
+}
+
+// A mark that stood as a word of its own would bring a space with it.
+fn with_marks_joined(line: Str) -> Text {
+  var joined = "", has_words = false
+  for word in line.words() {
+    if length_of(word) > 0 {
+      if has_words { joined.add(" ") }
+      has_words = true
+    }
+
+    joined.add(word)
+  }
+
+  joined
+}
+
 // Some languages have no spaces to break at.
 fn cut_to_length(line: Str) -> List<Text> {
-  var parts = List<Text>(), count = 0
+  var parts: List<Text> = [""], count = 0
   for c in line.chars {
-    if count % caption_line_length == 0 { parts.push("") }
+    if not is_direction_mark(c) {
+      if count > 0 and count % caption_line_length == 0 { parts.push("") }
+      count += 1
+    }
+
     parts[parts.size - 1].push_char(c)
-    count += 1
   }
 
   parts

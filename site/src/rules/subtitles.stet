@@ -1,4 +1,5 @@
 // Reads the captions in a SubRip (.srt) or WebVTT (.vtt) file.
+import html
 import unicode
 import ./project { Position, TypedCaption }
 import ./typed_time
@@ -169,12 +170,34 @@ fn position_by_setting(setting: Str) -> Position? {
 
 // This takes one line, since a tag that ran on to the next would take a line out of the caption.
 fn without_markup(line: Str) -> Text {
-  without_styles(without_tags(line))
-    .replace(`\N`, "\n")
-    .replace("&lt;", "<")
-    .replace("&gt;", ">")
-    .replace("&nbsp;", " ")
-    .replace("&amp;", "&")
+  unescaped(without_styles(without_tags(line)).replace(`\N`, "\n"))
+}
+
+// What an escape stands for is never read again, even if that spells another.
+fn unescaped(text: Str) -> Text {
+  parts = text.split('&').list()
+  var plain = Text(parts[0])
+  for part in parts[1..] {
+    plain.add(match part.cut(';') {
+      (name, some(after)) if is_escape(name) => html.unescape("&{name};") + after
+      else => "&{part}"
+    })
+  }
+
+  plain
+}
+
+// Whether this, between "&" and ";", is one of WebVTT's names or a character's number.
+fn is_escape(name: Str) -> Bool {
+  number = name.strip_prefix("#")
+    else return name is "amp" | "lt" | "gt" | "quot" | "apos" | "nbsp" | "lrm" | "rlm"
+  code = if number.bytes.first() is some('x' | 'X') {
+    number[1..].parse_digits(16)
+  } else {
+    number.parse_digits(10)
+  }
+
+  code is some(1..=0xd7ff | 0xe000..=0x10ffff)
 }
 
 fn without_tags(line: Str) -> Text {
