@@ -256,3 +256,39 @@ test "a caption's escapes are shown as their characters" {
   import_vtt(tab, ["It&#39;s &quot;fine&quot;", "&amp;lt;", "R&D"])
   expect caption_lines(tab) == [`It's "fine"`, "&lt;", "R&D"]
 }
+
+const two_short_cards: List<Text> = ["250f 270-730 6", "250f 334-730 5"]
+
+// The height of each of a caption's first two lines.
+fn word_heights(tab: BrowserTab) -> List<Text?> {
+  ["Hello there,", "old friend."].map(it => tab.attribute(css(".picture .caption", text: it), "y"))
+}
+
+test "a caption that's lifted by lines of no-break spaces has room for them" {
+  lift = each("x", "&nbsp;", "&#160;", "\u{a0}")
+  tab = open_with(eleven_roles("Cast"))
+  import_vtt(tab, ["Hello there,", "old friend.", lift, lift])
+  for _ in 0..2 {
+    expect exported_cards(tab) == two_short_cards
+    expect word_heights(tab) == ["{770 + 47}", "{834 + 47}"]
+    tab.reload()
+  }
+}
+
+test "a narrow caption has room for the lines that it breaks into" {
+  tab = open_with(eleven_roles("Cast"))
+  import_vtt(tab, long_lines, timing: "00:00.000 --> 00:20.000 size:30%")
+  for _ in 0..2 {
+    expect caption_lines(tab) == [
+      "I never thought that",
+      "we would see it end.",
+      "But here we are, at",
+      "the very end of it.",
+    ]
+    expect exported_cards(tab) == two_short_cards
+    tab.reload()
+  }
+
+  import_vtt(tab, long_lines, timing: "00:00.000 --> 00:20.000 size:60%")
+  expect caption_lines(tab) == long_lines and exported_cards(tab) == ["500f 78-858 11"]
+}
