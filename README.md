@@ -140,6 +140,8 @@ Limit: words that look like a timing by those rules refuse a sound file, as `EXI
 
 **Escapes** are each read once, as their character, in SRT too. Those are the numbered ones, such as `&#39;` and `&#x27;`, and `&amp;`, `&lt;`, `&gt;`, `&quot;`, `&apos;`, `&nbsp;`, `&lrm;` and `&rlm;`. Anything else stays as it's written, as does a number that's no character's. Marks of direction take no room, so a line with nothing else is empty.
 
+**A line of only no-break spaces counts as one line,** however they're written, for the caption area and in the preview. An empty line doesn't count, and nor does one of other spaces.
+
 ## Clocks, cells and edges
 
 **The captions' clock** is real time. "Caption time ___ is timecode ___" says what it reads at one frame of the programme, and both begin at zero.

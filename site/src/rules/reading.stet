@@ -2,7 +2,7 @@
 import unicode
 import unicode/wrapping
 import ./caption_clock { CaptionClock, Timing }
-import ./characters { is_direction_mark }
+import ./characters { has_no_break_space, is_direction_mark }
 import ./job {
   Caption, Credit, Frames, Hold, Job, Speed, Terms, arrival, depth_on_arrival, is_deep_enough,
   lines_met, shown_lines, stacked_lines,
@@ -272,16 +272,15 @@ fn timing_of(typed: TypedCaption, clock: CaptionClock) -> Timing {
 }
 
 // Breaks a caption's text into the lines that it has on screen.
-fn lines_of(text: Str) -> List<Text> {
-  lines_in(text)
-    .filter(line => not unicode.split_where(line, is_direction_mark).all(it => it.is_blank()))
-    .flat_map(
-      line => wrapping.at_spaces(
-        with_marks_joined(line),
-        F64(caption_line_length),
-        word => F64(length_of(word)),
-      )
-    )
+fn lines_of(text: Str) -> List<Text> { lines_in(text).flat_map(broken) }
+
+fn broken(line: Str) -> List<Text> {
+  if unicode.split_where(line, is_direction_mark).all(it => it.is_blank()) {
+    return if has_no_break_space(line) { ["\u{a0}"] } else { [] }
+  }
+
+  wrapping
+    .at_spaces(with_marks_joined(line), F64(caption_line_length), word => F64(length_of(word)))
     .flat_map(cut_to_length)
 }
 

@@ -1,6 +1,7 @@
 // Reads the captions in a SubRip (.srt) or WebVTT (.vtt) file.
 import html
 import unicode
+import ./characters { has_no_break_space }
 import ./project { Position, TypedCaption }
 import ./typed_time
 
@@ -60,18 +61,21 @@ fn dialect_of(lines: [Str]) -> Dialect {
 // them. In SubRip it may not, so they run on to the next caption.
 fn words_under(lines: [Str], dialect: Dialect) -> List<Str> {
   end = lines.find_where(line => is_timing(line) or (dialect is :vtt and line.is_empty()))
-  var words = lines[..end else lines.size].filter(line => not line.is_blank())
-  if end is some(next) and dialect is :numbered_srt and has_own_number(lines, next) {
-    _ = words.pop()
+  number = if end is some(next) and dialect is :numbered_srt {
+    own_number(lines, next)
+  } else {
+    none
   }
 
-  words
+  lines[..number?.at else end else lines.size].filter(
+    line => not line.is_blank() or has_no_break_space(line)
+  )
 }
 
 // A number that's closer to the words above it than to the timing below is one of those words.
-fn has_own_number(lines: [Str], timing: Int) -> Bool {
-  number = number_before(lines, timing) else return false
-  number.at == timing - 1 or follows_blank(lines, number.at)
+fn own_number(lines: [Str], timing: Int) -> NumberLine? {
+  number = try number_before(lines, timing)
+  if number.at == timing - 1 or follows_blank(lines, number.at) { number } else { none }
 }
 
 data NumberLine { at: Int, value: Int }
