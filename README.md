@@ -142,6 +142,10 @@ Limit: words that look like a timing by those rules refuse a sound file, as `EXI
 
 **A line of only no-break spaces counts as one line,** however they're written, for the caption area and in the preview. An empty line doesn't count, and nor does one of other spaces.
 
+**A WebVTT caption with `size:N%`** breaks at 0.7 × N characters, rounded down, and from 1 to 42. Its row says so, and it keeps that length when its words are edited.
+
+Limit: players differ, so one may break a narrow caption into more lines than that rule does. A player may also give a line to spaces or marks that aren't counted here. Captions that were imported before sizes, escapes and no-break spaces were read stay as they were, until they're imported again. A release from before sizes would drop them from a saved project.
+
 ## Clocks, cells and edges
 
 **The captions' clock** is real time. "Caption time ___ is timecode ___" says what it reads at one frame of the programme, and both begin at zero.
@@ -175,7 +179,7 @@ Limit: the choice doesn't change the file, so the caption has to be moved there 
 - **Columns.** It tries one, two and three, and Auto takes the fewest that fit. A block with long names gets fewer. Names run across and then down, so that they come into a roll in order.
 - **Cards** cut or fade from one to the next, with no blank between. A block that's too tall is cut into even parts, each with the heading, to suit the whole safe area or what the captions leave of it. Whole departments may share a card, unless that's turned off, and a cast list never does. Of the ways to do this, it picks the one that gives the most hurried card the most time, to the nearest 1%. Uneven parts aren't tried, so eight long names and eight short ones, in one column, are asked for 154 frames where cards of four and twelve would take 120.
 - **A roll** begins and ends empty, and keeps one window and one speed throughout. A single card divides it into two rolls, whose speeds may differ by half, as 7.4 and 4.8 pixels a frame. Time spent fading at the window's ends doesn't count as reading time. A roll needs the least length from which every longer one also gives each name its minimum. A slightly shorter one may pass by the luck of how its frames fall, and isn't looked for.
-- **The caption area** is a strip along the bottom or the top. It's two lines deep unless that's changed, and grows to four if a caption in the slot needs it, at 42 characters to a line, with a longer word cut to that. It's 42 in Chinese or Japanese too, though such a line is wider than the picture. That one depth holds for both edges and the whole slot. Captions that are shown at one edge in the same frame are stacked, even for one frame. One that comes in partway through a frame has its area from that frame and its words from the next, unless it's gone by then. So two that only meet aren't stacked.
+- **The caption area** is a strip along the bottom or the top. It's two lines deep unless that's changed, and grows to four if a caption in the slot needs it, at 42 characters to a line or [fewer](#caption-files), with a longer word cut to that. It's 42 in Chinese or Japanese too, though such a line is wider than the picture. That one depth holds for both edges and the whole slot. Captions that are shown at one edge in the same frame are stacked, even for one frame. One that comes in partway through a frame has its area from that frame and its words from the next, unless it's gone by then. So two that only meet aren't stacked.
 - **Rounding** goes the safe way: the slot down, the minimum up, and a caption outward. A cue's Out is the first frame after it.
 - **A mistake stops the fit,** such as a time that can't be read, more than four lines of captions at once (even after the slot), or a name that's wider than the picture. So does a block whose longest role and longest name can't go side by side. No time can reach 100 hours, so a slot that would isn't offered. A block or a role that has no name yet is left out, and says so.
 - **The browser keeps one project.** One that's been replaced is gone after a reload, or a change in another tab, unless it was saved to a file. One that can't be read gives way to the sample without a word, though its text is kept in the browser's storage as `project.unread`. A browser that's killed can lose its last minute.

@@ -5,7 +5,7 @@ import unicode
 import ./caption_clock { CaptionClock }
 import ./job { Credit, Kind }
 import ./pieces { Format }
-import ./screen { CaptionLines, Edge }
+import ./screen { CaptionLines, Edge, LineLength }
 import ./timecode { Rate }
 import ./typed_time
 import ./typeset { Columns }
@@ -54,6 +54,8 @@ pub data TypedCaption {
   end: Text,
   text: Text = "",
   position: Position = :bottom,
+  // It's shorter if its file made it narrow.
+  line_length: LineLength = screen.longest_caption_line,
 }
 
 pub TypedCaption is Json { position as "edge" }

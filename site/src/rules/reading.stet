@@ -8,11 +8,9 @@ import ./job {
   lines_met, shown_lines, stacked_lines,
 }
 import ./project { Block, Project, TypedCaption, is_beyond_doubt, lines_in, typed_credits }
-import ./screen { CaptionLines, Edge }
+import ./screen { CaptionLines, Edge, LineLength }
 import ./timecode { Rate }
 import ./typed_time
-
-const caption_line_length = 42
 
 // A block or a caption is known by its id.
 pub type Place =
@@ -109,7 +107,7 @@ spec fn is_caption_as_typed(caption: Caption, typed: TypedCaption, clock: Captio
   Caption { start, end, waits_a_frame, .. } = caption
   typed_timing(typed, clock) == Timing { start, end, waits_a_frame }
     and typed.position.edge == caption.edge
-    and caption.lines == lines_of(typed.text)
+    and caption.lines == lines_of(typed.text, typed.line_length)
 }
 
 fn credits_of(project: Project) -> List<Credit> {
@@ -252,7 +250,7 @@ pub fn caption_of(typed: TypedCaption, clock: CaptionClock) -> Caption {
     message: "The caption at {typed.start} isn't placed at an edge. Move it to one in its file, and choose Top or Bottom for it here.",
   }
 
-  Caption { start, end, edge, lines: lines_of(typed.text), waits_a_frame }
+  Caption { start, end, edge, lines: lines_of(typed.text, typed.line_length), waits_a_frame }
 }
 
 fn timing_of(typed: TypedCaption, clock: CaptionClock) -> Timing {
@@ -272,16 +270,18 @@ fn timing_of(typed: TypedCaption, clock: CaptionClock) -> Timing {
 }
 
 // Breaks a caption's text into the lines that it has on screen.
-fn lines_of(text: Str) -> List<Text> { lines_in(text).flat_map(broken) }
+fn lines_of(text: Str, most: LineLength) -> List<Text> {
+  lines_in(text).flat_map(line => broken(line, most))
+}
 
-fn broken(line: Str) -> List<Text> {
+fn broken(line: Str, most: LineLength) -> List<Text> {
   if unicode.split_where(line, is_direction_mark).all(it => it.is_blank()) {
     return if has_no_break_space(line) { ["\u{a0}"] } else { [] }
   }
 
   wrapping
-    .at_spaces(with_marks_joined(line), F64(caption_line_length), word => F64(length_of(word)))
-    .flat_map(cut_to_length)
+    .at_spaces(with_marks_joined(line), F64(most), word => F64(length_of(word)))
+    .flat_map(row => cut_to_length(row, most))
 }
 
 fn length_of(text: Str) -> Int {
@@ -309,11 +309,11 @@ fn with_marks_joined(line: Str) -> Text {
 }
 
 // Some languages have no spaces to break at.
-fn cut_to_length(line: Str) -> List<Text> {
+fn cut_to_length(line: Str, most: LineLength) -> List<Text> {
   var parts: List<Text> = [""], count = 0
   for c in line.chars {
     if not is_direction_mark(c) {
-      if count > 0 and count % caption_line_length == 0 { parts.push("") }
+      if count > 0 and count % most == 0 { parts.push("") }
       count += 1
     }
 

@@ -7,13 +7,13 @@ test "a caption's lines have all of its letters, and at most 42 characters each"
   typed: List<List<WordLength>>,
 ) {
   text = typed.map(words => words.map(length => "é".repeat(length)).join(" ")).join("\n")
-  lines = lines_of(text)
+  lines = lines_of(text, 42)
   expect lines.all(line => 1 <= line.char_count() <= 42)
   expect lines.join("").replace(" ", "") == "é".repeat(typed.sum(words => words.sum()))
   expect lines.size >= typed.count(words => not words.is_empty())
 }
 
-expect lines_of("One\u{2028}Two\u{b}Three") == ["One", "Two", "Three"]
+expect lines_of("One\u{2028}Two\u{b}Three", 42) == ["One", "Two", "Three"]
 
 const marks: List<Text> = ["\u{200e}", "\u{200f}", "\u{61c}", "\u{202b}", "\u{202c}", "\u{2067}"]
 
@@ -25,7 +25,10 @@ fn without_marks(text: Str) -> Text {
 
 type Run = letters(WordLength) | space | line_break | mark(u8)
 
-test "marks of direction take no room, wherever they are in a caption" (runs: List<Run>) {
+test "marks of direction take no room, wherever they are in a caption" (
+  runs: List<Run>,
+  most: LineLength,
+) {
   text = runs
     .map(run => match run {
       :letters(length) => "a".repeat(length % 43)
@@ -35,7 +38,7 @@ test "marks of direction take no room, wherever they are in a caption" (runs: Li
     })
     .join("")
 
-  (marked, plain) = (lines_of(text), lines_of(without_marks(text)))
+  (marked, plain) = (lines_of(text, most), lines_of(without_marks(text), most))
   expect marked.map(without_marks) == plain
   expect marked.map(it => Style.name.width_of(it)) == plain.map(it => Style.name.width_of(it))
 }

@@ -11,11 +11,15 @@ pub const safe_bottom = height - safe_top
 
 pub const caption_line_height = 64
 pub const most_caption_lines = 4
+pub const longest_caption_line = 42
 
 // The space that's left between a caption and the credits.
 const caption_margin = 40
 
 pub type CaptionLines = Int where 1 <= it <= most_caption_lines
+
+// In characters.
+pub type LineLength = Int where 1 <= it <= longest_caption_line
 
 pub type Edge = bottom | top
 

@@ -3,6 +3,7 @@ import html
 import unicode
 import ./characters { has_no_break_space }
 import ./project { Position, TypedCaption }
+import ./screen { LineLength, longest_caption_line }
 import ./typed_time
 
 const rows_in_picture = 16.0
@@ -37,6 +38,7 @@ pub fn read(file: Str, first_id: Int) -> List<TypedCaption> {
       end,
       text: text.map(without_markup).join("\n"),
       position: position_of(words[1..], text.join("\n")),
+      line_length: line_length_of(words[1..], dialect),
     })
   }
 
@@ -170,6 +172,18 @@ fn position_by_setting(setting: Str) -> Position? {
   line = try number.to_float()
   down = if line < 0.0 { height + line } else { line }
   if down <= height * 0.25 { :top } else if down < height * 0.75 { :elsewhere } else { :bottom }
+}
+
+// Players differ in where they break a narrow caption, so this is one rule for them all.
+fn line_length_of(settings: [Str], dialect: Dialect) -> LineLength {
+  if dialect != :vtt { return longest_caption_line }
+  percent = settings.filter_map(size_by_setting).last() else return longest_caption_line
+  (percent * 7.0 / 10.0).floor().to_int_clamped(1, longest_caption_line)
+}
+
+fn size_by_setting(setting: Str) -> F64? {
+  percent = try (try (try setting.strip_prefix("size:")).strip_suffix("%")).to_float()
+  if 0.0 <= percent <= 100.0 { percent } else { none }
 }
 
 // This takes one line, since a tag that ran on to the next would take a line out of the caption.

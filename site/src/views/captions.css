@@ -15,6 +15,6 @@ ol { margin: 0; padding: 0; outline: 0; list-style: none; }
   color: var(--muted-foreground);
 }
 
-.words, .remark { grid-column: 1 / -1; }
+.words, .narrow, .remark { grid-column: 1 / -1; }
 .words { display: grid; grid-template-columns: minmax(0, 1fr) auto; align-items: start; gap: 0.4rem; }
 textarea { min-height: 0; color: var(--caption); resize: none; }

@@ -6,6 +6,7 @@ import ../files
 import ../player
 import ../rules/project { Position, TypedCaption }
 import ../rules/reading
+import ../rules/screen
 import ./fields { TypedField }
 
 const new_caption_ms = 2000
@@ -141,6 +142,11 @@ view CaptionRow(caption: TypedCaption, number: Int) {
         }
       </select>
     </div>
+    if caption.line_length < screen.longest_caption_line {
+      <small class="narrow">
+        "Its file makes it narrow, with {caption.line_length.with_noun("character", "characters")} to a line."
+      </small>
+    }
     if remark_on(caption) is some((text, is_mistake)) {
       <small class="remark" class.danger={is_mistake}>{text}</small>
     }

@@ -289,6 +289,21 @@ test "a narrow caption has room for the lines that it breaks into" {
     tab.reload()
   }
 
+  tab.click("Captions")
+  expect tab.texts(css(".narrow")) == ["Its file makes it narrow, with 21 characters to a line."]
   import_vtt(tab, long_lines, timing: "00:00.000 --> 00:20.000 size:60%")
+  expect tab.count(css(".narrow")) == 0
   expect caption_lines(tab) == long_lines and exported_cards(tab) == ["500f 78-858 11"]
+}
+
+test "a caption that was saved before sizes were read has 42 characters to a line" {
+  tab = open_with(fourteen_roles())
+  caption = `{"id": 2, "start": "0", "end": "2", "edge": "bottom", "text": "WORDS"}`.replace(
+    "WORDS",
+    "a".repeat(43),
+  )
+  block = `{"id": 1, "kind": "cast", "names": "Ann"}`
+  tab.store(:local, "project", "\{\"blocks\": [{block}], \"captions\": [{caption}]}")
+  tab.reload()
+  expect caption_lines(tab) == ["a".repeat(42), "a"]
 }
