@@ -1,6 +1,6 @@
 import json
 import test_tabs { BrowserTab, css, open_tab, wait }
-import ../page_helpers { clock, names_on_screen, open_with, small_project }
+import ../page_helpers { clock, four_cards, frames, names_on_screen, open_with, small_project }
 import ../rules/job { Kind }
 import ../rules/project { Block, Project }
 
@@ -228,4 +228,20 @@ test "two cells on one side of a list's bar stop the fit" {
   tab.type("Names", "Nurse | Ann Lee\nCook |")
   expect credited(tab) == ["Ann Lee"]
     and tab.is_visible("“Cook” has no name yet, so it's left out.")
+}
+
+test "a line with only a zero-width space gets no card, and takes no time" {
+  tab = open_with(Project { ..four_cards(), card_fade: "4f" })
+  tab.click("Edit Produced by")
+  tab.type("Name", "Bo Wu\n\u{200b}")
+  expect frames(tab) == "125 125 125 125"
+  tab.type("Slot", "10")
+  expect tab.texts(css(".total")) == ["4 cues, 7 names, 250 frames in all"]
+}
+
+test "a zero-width space is no name for a role, but a real name keeps its joiners" {
+  tab = open_block(:cast, "Cook | \u{200b}\nNurse | Mehr\u{200c}naz")
+  expect tab.is_visible("“Cook” has no name yet, so it's left out.")
+  tab.click("Export cue sheet")
+  expect tab.downloads()[0].text().contains("\"STARS\nNurse | Mehr\u{200c}naz\"")
 }
