@@ -1,4 +1,5 @@
 // The characters that don't show, and what they count for.
+import unicode
 
 // These only say which way text runs, and take no room.
 pub fn is_direction_mark(c: Char) -> Bool {
@@ -8,4 +9,22 @@ pub fn is_direction_mark(c: Char) -> Bool {
 // A line of these has no words, but it lifts a caption's other lines.
 pub fn has_no_break_space(text: Str) -> Bool {
   text.contains("\u{a0}") or text.contains("\u{2007}") or text.contains("\u{202f}")
+}
+
+// Whether anything in this shows. An accent needs a letter to go on.
+pub fn is_visible(text: Str) -> Bool {
+  for c in text.chars {
+    if shows(c) { return true }
+  }
+
+  false
+}
+
+fn shows(c: Char) -> Bool {
+  // Unicode calls these symbols: a blank Braille cell, a lost picture's place and a blank note.
+  if c is '\u{2800}' | '\u{fffc}' | '\u{1d159}' { return false }
+  not c.is_space()
+    and not unicode.is_default_ignorable(c)
+    and unicode.mark_category(c) is none
+    and unicode.category(c) is not :control | :format
 }

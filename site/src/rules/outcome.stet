@@ -1,4 +1,5 @@
 // What comes of trying to fit a project.
+import ./characters { is_visible }
 import ./depth
 import ./fit { Trial }
 import ./job { Job, is_deep_enough }
@@ -23,7 +24,12 @@ pub fn of(project: Project) -> Outcome {
   // The plan's rules are about its job, and that job is the one that was typed.
   claim if result.plan() is some(plan) { is_for(plan.job, project) }
 
-  // So is the job that a refusal is about, and that the timeline shows.
+  // Nobody is credited by a name that can't be seen.
+  claim if result.plan() is some(plan) {
+    every credit in plan.job.credits { is_visible(credit.name) }
+  }
+
+  // The job that a refusal is about, and that the timeline shows, is the typed one too.
   claim if result.attempt() is some(attempt) { is_for(attempt.job, project) }
   claim if result is :fitted(attempt, plan) { plan.job == attempt.job }
   claim if result is :no_names { typed_credits(project.blocks).is_empty() }

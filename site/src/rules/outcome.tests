@@ -1,6 +1,6 @@
 import ./drafts { Draft, MeantCaption }
-import ./job { Caption, Kind, Terms }
-import ./project { TypedCaption, TypedTerms }
+import ./job { Caption, Credit, Kind, Terms }
+import ./project { Doubt, TypedCaption, TypedTerms }
 import ./reading { Place }
 
 fn with_names(names: Str) -> Project {
@@ -307,6 +307,62 @@ test "a block stops the fit just when a line is in doubt, and quotes it" (kind: 
   } else {
     expect outcome is :fitted(_, _)
   }
+}
+
+table Unseen   | text: Str {
+  zero_width   | "\u{200b}"
+  joiner       | "\u{200d}"
+  word_joiner  | "\u{2060}"
+  byte_order   | "\u{feff}"
+  no_break     | "\u{a0}"
+  wide_space   | "\u{3000}"
+  direction    | "\u{200e}"
+  isolate      | "\u{2066}\u{2069}"
+  soft_hyphen  | "\u{ad}"
+  emoji_style  | "\u{fe0f}"
+  accent       | "\u{301}"
+  hangul       | "\u{3164}"
+  braille      | "\u{2800}"
+  lost_picture | "\u{fffc}"
+  tag          | "\u{e0041}"
+  control      | "\u{1}"
+  with_spaces  | " \u{200b} \u{200c}"
+}
+
+// What's credited, left out and in doubt.
+fn reading_of(block: Block) -> (List<Credit>, List<Text>, Doubt?, Text) {
+  (Project { blocks: [block] }.credits(), block.unfilled_roles(), block.doubt()?.1, block.title())
+}
+
+test "a line, a cell or a heading with nothing visible in it is read as an empty one" (
+  kind: Kind,
+  rows: Rows,
+  unseen: Unseen,
+) {
+  filled_in = rows.map(row => {
+    var line = row.first.or_else(unseen)
+    for (divider, cell) in row.more { line.add(divider.text + cell.or_else(unseen)) }
+    line
+  })
+
+  block = Block { id: 1, kind, names: rows.map(row => row.line()).join("\n") }
+  expect reading_of(Block { ..block, heading: unseen.text, names: filled_in.join("\n") })
+    == reading_of(block)
+}
+
+fn Cell.or_else(self, unseen: Unseen) -> Text {
+  if self is :empty { unseen.text } else { @text }
+}
+
+test "a real name keeps what can't be seen in it, apart from spaces" (kind: Kind, unseen: Unseen) {
+  if unseen is :byte_order | :no_break | :wide_space | :with_spaces { return }
+  letter = each("A", "王", "م", "?", "🎬", "\u{e000}")
+  name = "{unseen.text}{letter}{unseen.text}{letter}{unseen.text}"
+  expect job_from(Project { blocks: [Block { id: 1, kind, names: name }] }).credits[0].name == name
+}
+
+test "a role with nothing visible in it doesn't fail the fit's own check" (unseen: Unseen) {
+  expect of(with_names("{unseen.text} | Al")) is :fitted(_, _)
 }
 
 // Each block is a single card, and needs 75 frames.
