@@ -161,6 +161,8 @@ Limit: players differ, so one may break a narrow caption into more lines than th
 - A day is 24 hours of timecode. But a caption time that's over twelve hours before the one that's set is a real day later, since its own clock has passed midnight.
 - Limit: credits that run for over twelve hours leave no room for captions after that. At 23.976, 29.97 and 59.94 fps the two kinds of day differ, by up to 86 seconds. So if a file's own clock starts again at midnight, set a caption time from shortly before then.
 
+**A line, a cell or a heading with nothing visible in it is empty.** That's one with only spaces, control characters, the characters that Unicode says to ignore, such as a zero-width space, a blank Braille cell, or accents with no letter. A real name keeps all its characters, though its spaces are tidied. Limit: a character that's blank only in some font counts as visible.
+
 **Tabs and bars divide a line into cells.** A line is in doubt, and stops the fit, if:
 
 - it's in a single card, and has more than one filled cell;

@@ -3,6 +3,7 @@
 import json { Json }
 import unicode
 import ./caption_clock { CaptionClock }
+import ./characters { is_visible }
 import ./job { Credit, Kind }
 import ./pieces { Format }
 import ./screen { CaptionLines, Edge, LineLength }
@@ -126,6 +127,7 @@ pub fn Project.change_caption(edit self, id: Int, make_change: fn(edit TypedCapt
 
 pub fn Project.credits(self) -> List<Credit> {
   claim result == typed_credits(@blocks)
+  claim every credit in result { is_visible(credit.name) }
 
   var credits = List<Credit>()
   for at, block in @blocks { credits.append(block.credits(at)) }
@@ -135,6 +137,7 @@ pub fn Project.credits(self) -> List<Credit> {
 
 fn Block.credits(self, at: Size) -> List<Credit> {
   claim result == typed_in(self, at)
+  claim every credit in result { is_visible(credit.name) }
 
   heading = shown_heading(@heading)
   @people()
@@ -210,7 +213,7 @@ pub spec fn is_beyond_doubt(block: Block) -> Bool {
 }
 
 fn filled_cells(line: Str) -> Int {
-  unicode.split_where(line, c => c is '\t' | '|').count(cell => not cell.is_blank())
+  unicode.split_where(line, c => c is '\t' | '|').count(is_visible)
 }
 
 fn has_two_on_one_side(line: Str) -> Bool {
@@ -221,7 +224,7 @@ fn has_two_on_one_side(line: Str) -> Bool {
 // Whether only the first cell is filled, and a tab follows it.
 fn ends_at_first_tab(line: Str) -> Bool {
   (first, some(rest)) = line.cut('\t') else return false
-  not first.is_blank() and not first.has('|') and filled_cells(rest) == 0
+  is_visible(first) and not first.has('|') and filled_cells(rest) == 0
 }
 
 fn has_role_and_name(line: Str) -> Bool {
@@ -237,20 +240,33 @@ pub fn lines_in(text: Str) -> List<Str> {
 fn is_line_break(c: Char) -> Bool { c is '\n'..='\r' | '\u{85}' | '\u{2028}' | '\u{2029}' }
 
 fn entry_on(line: Str, kind: Kind) -> (Text, Text) {
-  if kind is :solo { ("", tidy(line)) } else { role_and_name(line) }
+  if kind is :solo { ("", tidy(emptied(line))) } else { role_and_name(line) }
 }
 
 // A row from a spreadsheet may have empty cells after its name, and a name alone in its first.
-fn role_and_name(line: Str) -> (Text, Text) {
+fn role_and_name(typed: Str) -> (Text, Text) {
+  line = emptied(typed)
   (before, after) = if line.has('|') { line.cut('|') } else { line.trim().cut('\t') }
   if after is some(name) { (tidy(before), tidy(name)) } else { ("", tidy(before)) }
 }
 
+// The line with nothing left in the cells that have nothing visible.
+fn emptied(line: Str) -> Text {
+  sides = line.split('|').list().map(side => {
+    side.split('\t').list().map(cell => if is_visible(cell) { cell } else { "" }).join("\t")
+  })
+
+  sides.join("|")
+}
+
 fn shown_heading(typed: Str) -> Text { unicode.upper(tidy(typed)) }
 
-fn tidy(text: Str) -> Text { unicode.words(unicode.trim(text)).list().join(" ") }
+fn tidy(text: Str) -> Text {
+  words = unicode.words(unicode.trim(text)).list().join(" ")
+  if is_visible(words) { words } else { "" }
+}
 
 // What to call a block in a list.
 pub fn Block.title(self) -> Text {
-  if @heading.is_blank() { @kind.label } else { tidy(@heading) }
+  if is_visible(@heading) { tidy(@heading) } else { @kind.label }
 }

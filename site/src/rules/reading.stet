@@ -2,7 +2,7 @@
 import unicode
 import unicode/wrapping
 import ./caption_clock { CaptionClock, Timing }
-import ./characters { has_no_break_space, is_direction_mark }
+import ./characters { has_no_break_space, is_direction_mark, is_visible }
 import ./job {
   Caption, Credit, Frames, Hold, Job, Speed, Terms, arrival, depth_on_arrival, is_deep_enough,
   lines_met, shown_lines, stacked_lines,
@@ -30,6 +30,10 @@ pub data Mistake { place: Place, message: Text }
 
 pub fn job_of(project: Project) -> Job {
   claim if succeeds { is_as_typed(result, project) }
+  claim if succeeds {
+    every credit in result.credits { is_visible(credit.name) }
+  }
+
   claim if succeeds {
     is_deep_enough(result.caption_lines, result.captions, result.slot)
   }
