@@ -37,3 +37,56 @@ test "Ctrl+Z in the search box takes back all of the slot that was typed" {
   tab.press_in(css(".search input"), "ctrl+z")
   expect tab.value("Slot") == "20"
 }
+
+fn saved(tab: BrowserTab) -> Text? { tab.stored(:local, "project") }
+
+// Makes two changes, and returns the projects that the Undo and Redo buttons then go between.
+fn by_buttons(tab: BrowserTab) -> (Text?, Text?) {
+  tab.type("Programme", "Pilot")
+  tab.type("Slot", "120")
+  tab.click("Undo")
+  undone = saved(tab)
+  tab.click("Redo")
+  (undone, saved(tab))
+}
+
+test "the keys do what the buttons do, at every place that Tab reaches" {
+  set_time_limit(5m)
+  clicks: List<Text> =
+    each(["Edit Written by", "Time per name"], ["Captions", "Add at playhead"], ["Settings"])
+
+  tab = open_in_chromium()
+  for target in clicks { tab.click(target) }
+  (undone, redone) = by_buttons(tab)
+  tab.focus("Programme")
+  loop {
+    tab.press("ctrl+z")
+    expect saved(tab) == undone
+    tab.press("ctrl+shift+z")
+    expect saved(tab) == redone
+    if tab.is_focused(css(".reports tbody tr:last-child .link")) { break }
+    tab.press("tab")
+  }
+}
+
+test "the keys do what the buttons do in the help, a menu, and a block that's being moved" {
+  (target, key) =
+    each(("Play", "?"), ("More", "enter"), (css("li:has(.kind-cast) > button"), "space"))
+  tab = open_in_chromium()
+  (undone, redone) = by_buttons(tab)
+  tab.press_in(target, key)
+  tab.press("ctrl+z")
+  expect saved(tab) == undone
+  tab.press("ctrl+shift+z")
+  expect saved(tab) == redone
+}
+
+test "in the field that was typed in, each key acts once, and does nothing if its button is off" {
+  (undo, redo) = each(("ctrl+z", "ctrl+shift+z"), ("meta+z", "meta+shift+z"), ("ctrl+z", "ctrl+y"))
+  tab = open_in_chromium()
+  tab.type("Slot", "120")
+  for (key, slot) in [(redo, "120"), (undo, "20"), (undo, "20"), (redo, "120"), (redo, "120")] {
+    tab.press(key)
+    expect tab.value("Slot") == slot and tab.is_enabled("Undo") == (slot == "120")
+  }
+}
