@@ -21,7 +21,7 @@ It opens with a sample, and refits at every key.
 3. Under **Captions**, enter their times, or import an SRT or WebVTT file of up to 2 MB. A [damaged timing](#caption-files) refuses the whole file. Set **Credits start at** under **Settings**, which also has the reading time, the frame rate and the [card fade](#fades). If the file has a clock of its own, line it up beside the captions, as in **Caption time** `0` **is timecode** `10:00:00:00`.
 4. Play or scrub the preview, and **export the cue sheet** as CSV. If the credits don't fit, the page says how many frames off the slot is and offers one that fits, or says that none would. It also offers another arrangement, if one fits.
 
-The project is saved in the browser, and can be saved to a file. The last 200 changes can be undone, until the page is reloaded. Press `?` for the keys.
+The project is saved in the browser, and can be saved to a file. The last 200 changes can be undone, until the page is reloaded. Press `?` for the keys. Those for Undo and Redo do just what the buttons do, wherever the focus is, so they never undo what's typed in the search box. Limit: Undo in the browser's own menus is still the browser's, and takes back a key from the last field that was typed in.
 
 ## The rules that it keeps
 

@@ -23,6 +23,7 @@ pub const all: List<Command<Action>> = [
   Command { id: :step_forward, label: "Forward one frame", keys: "." },
   Command { id: :undo, label: "Undo", keys: "mod+z" },
   Command { id: :redo, label: "Redo", keys: "mod+shift+z" },
+  Command { id: :redo, label: "Redo", keys: "mod+y" },
   Command { id: :export, label: "Export the cue sheet", keys: "mod+e" },
   Command { id: :help, label: "Help", keys: "?" },
 ]
@@ -38,7 +39,18 @@ pub fn press(event: KeyEvent) {
     return player.toggle()
   }
 
+  if undo_or_redo(event) { return }
   if @listener.press(event, all) is some(action) { run(action) }
+}
+
+// The listener leaves these keys to a text field. But the browser's own undo would take back one
+// key from whichever field was last typed in. Returns false for any other key.
+pub fn undo_or_redo(event: KeyEvent) -> Bool {
+  keys = shortcuts.keys_of(event)
+  command = all.first_where(it => it.id is :undo | :redo and it.keys == keys) else return false
+  event.prevent_default()
+  run(command.id)
+  true
 }
 
 pub fn run(chosen: Action) {

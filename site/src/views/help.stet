@@ -3,7 +3,8 @@ import widgets/shortcuts
 import ../commands
 
 pub view Help() {
-  <dialog.Dialog aria-label="Help" on.close={commands.close_help()}>
+  // The page doesn't hear a key that's pressed in a dialog.
+  <dialog.Dialog aria-label="Help" on.close={commands.close_help()} on.keydown={_ = commands.undo_or_redo(event)}>
     <div class="stack">
       <h2>"How it works"</h2>
       <p>
