@@ -50,6 +50,33 @@ test "a caption file that isn't UTF-8 still gives its times" {
   expect captions_shown(tab) == ["Caf\u{fffd}"]
 }
 
+type ByteOrder = little | big
+
+fn in_utf16(text: Str, order: ByteOrder) -> List<u8> {
+  var bytes = List<u8>()
+  for unit in "\u{feff}{text}".to_utf16() {
+    if order is :little { bytes.put_le16(unit) } else { bytes.put_be16(unit) }
+  }
+
+  bytes
+}
+
+test "a caption file in UTF-16 is imported, in either byte order" {
+  order = each(ByteOrder.little, ByteOrder.big)
+  tab = open_with(small_project())
+  drop(tab, "wide.srt", in_utf16("{two_captions} Zoë 王 🎬".replace("\n", "\r\n"), order))
+  expect captions_shown(tab) == ["Later Zoë 王 🎬"]
+  tab.click("Captions")
+  expect tab.value("Caption 1 text") == "Earlier"
+}
+
+test "a caption file in UTF-16 that's cut partway through a character keeps that line" {
+  tab = open_with(small_project())
+  bytes = in_utf16("{two_captions}\nA", :little)
+  drop(tab, "cut.srt", bytes[..bytes.size - 1])
+  expect captions_shown(tab) == ["Later \u{fffd}"]
+}
+
 test "a file that can't be used changes nothing, and says why" {
   tab = open_with(small_project())
   for (name, text, message) in [
