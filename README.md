@@ -121,6 +121,8 @@ Limit: a release from before fades would drop the setting from a saved project.
 
 ## Caption files
 
+A file is read as UTF-8, or as UTF-16 if it begins with a byte order mark, in either order. Limit: one in UTF-16 with no mark "has no SRT or WebVTT captions in it". One in an older encoding gives its times, and loses its accents.
+
 **A damaged timing refuses the file,** by its line number, and nothing changes. That's a line that can't be read as a timing, and that:
 
 - has `-->` in it, or opens with one of two exact times such as `00:14.000`, wherever it is;

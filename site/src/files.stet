@@ -12,6 +12,9 @@ import ./rules/subtitles
 // has no limit, since whatever the page has saved it has to open.
 const largest_file = 2_000_000
 
+// This stands for an odd byte at the end of a file in UTF-16.
+const half_a_character: u16 = 0xfffd
+
 // A file's contents say whether it's a project or captions.
 pub action open(file: File) {
   queue if running
@@ -22,9 +25,7 @@ pub action open(file: File) {
   }
 
   bytes = await Files.read_bytes(file) else return refuse("{name} couldn't be read.")
-
-  // An old caption file may not be UTF-8, but its times can still be read.
-  text = bytes.utf8_lossy().replace("\u{feff}", "")
+  text = text_in(bytes).replace("\u{feff}", "")
   if json.try_decode<Project>(text) is some(project) {
     replace_project(project.renumbered(), "Opened {name}.")
   } else if text.trim().starts_with("\{") {
@@ -32,6 +33,17 @@ pub action open(file: File) {
   } else {
     import_captions(text, name)
   }
+}
+
+// UTF-16 is known by its byte order mark. An old caption file may not be UTF-8 either, but its
+// times can still be read.
+fn text_in(bytes: [u8]) -> Text {
+  is_big_endian = bytes.be16(0) == 0xfeff
+  if not is_big_endian and bytes.le16(0) != 0xfeff { return bytes.utf8_lossy() }
+  Text.from_utf16(List.filled_by(bytes.size.ceil_div(2), i => {
+    unit = if is_big_endian { bytes.be16(2 * i) } else { bytes.le16(2 * i) }
+    unit else half_a_character
+  }))
 }
 
 fn import_captions(text: Str, name: Str) {
