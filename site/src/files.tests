@@ -1,6 +1,6 @@
 import test_tabs { BrowserTab, css }
 import ./page_helpers {
-  choose, drop, fourteen_roles, frames, names_on_screen, open_with, small_project,
+  choose, drop, four_cards, fourteen_roles, frames, names_on_screen, open_with, small_project,
 }
 import ./rules/project { Block, Project, TypedCaption }
 
@@ -75,6 +75,24 @@ test "a caption file in UTF-16 that's cut partway through a character keeps that
   bytes = in_utf16("{two_captions}\nA", :little)
   drop(tab, "cut.srt", bytes[..bytes.size - 1])
   expect captions_shown(tab) == ["Later \u{fffd}"]
+}
+
+fn with_instant(time: Str) -> Text {
+  "1\n{time} --> {time}\nOh\n\n2\n00:28:31,000 --> 00:28:33,000\nGoodnight.\n"
+}
+
+test "a caption of no length stops the fit only if it comes after the credits start" {
+  tab = open_with(Project { ..four_cards(), start: "00:28:30:00" })
+  early = with_instant("00:01:01,000")
+  drop(
+    tab,
+    "film.srt",
+    each(Text(early).into_bytes(), in_utf16(early, :little), in_utf16(early, :big)),
+  )
+  expect tab.is_visible("Imported 2 captions. 1 plays during the credits.")
+  expect tab.count(css(".refusal")) == 0 and frames(tab) == "125 125 125 125"
+  drop(tab, "film.srt", with_instant("00:28:35,000"))
+  expect tab.is_visible("A caption has to go out after it comes in.")
 }
 
 test "a file that can't be used changes nothing, and says why" {
