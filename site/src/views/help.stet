@@ -4,7 +4,11 @@ import ../commands
 
 pub view Help() {
   // The page doesn't hear a key that's pressed in a dialog.
-  <dialog.Dialog aria-label="Help" on.close={commands.close_help()} on.keydown={_ = commands.undo_or_redo(event)}>
+  <dialog.Dialog
+    aria-label="Help"
+    on.close={commands.close_help()}
+    on.keydown={_ = commands.undo_or_redo(event)}
+  >
     <div class="stack">
       <h2>"How it works"</h2>
       <p>
