@@ -106,3 +106,19 @@ pub proof fn has_its_frames_on_any_day(
 
   claim clock.timing(start, end) is some(timing) and timing.start <= frame < timing.end
 }
+
+// The rule for a caption that's never up, by its times before they're rounded. One of no length is
+// over if it's at or before the start of the credits. A later one is a mistake, and so is one that
+// goes out before it comes in.
+pub proof fn is_over_or_mistaken_if_never_up(clock: CaptionClock, start: Written, end: Written) {
+  spec (comes, goes) = (exactly(clock, start), exactly(clock, end))
+  spec frame = clock.rate.second_ms()
+  spec half_a_day = clock.rate.day() / 2 * frame
+
+  claim if comes == goes and frame - half_a_day <= comes <= 0 {
+    clock.timing(start, end) is some(timing) and timing.end <= 0
+  }
+
+  claim if comes == goes and 0 < comes <= half_a_day { clock.timing(start, end) is none }
+  claim if 0 < comes - goes <= half_a_day { clock.timing(start, end) is none }
+}
