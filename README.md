@@ -70,6 +70,7 @@ The check also sees that a cue's names run in order, across and then down, that 
 - A roll's move from one frame to the next is always within a pixel of its average speed.
 - A caption's time is rounded outward just once, by less than a frame from where its clock puts it.
 - Whatever day of timecode a caption's times are written for, it has each frame of the credits in which it's up. That's for the first twelve hours of the credits, and a caption that's shorter than twelve hours.
+- A caption of no length is over if it's in the twelve hours up to the credits' start, and is a mistake in the twelve hours after. So is any that goes out up to twelve hours before it comes in.
 - Each frame's timecode, drop-frame included, is a real one under 24 hours that names that frame of the day. Writing it as text is only tested.
 
 The proofs cover calls that return. A number too large for 64 bits would panic.
@@ -156,6 +157,8 @@ Limit: players differ, so one may break a narrow caption into more lines than th
 - The caption time has to be a clock or seconds, and the timecode has to come to a whole frame. Anything else stops the fit.
 - An import leaves it alone, and says how many of its captions play during the credits. If none does, it points to this setting.
 - Limit: the page can't tell that the setting is wrong. At 23.976 fps, real time and timecode drift apart by 3.6 seconds an hour from the moment that's set. There's no 29.97 non-drop.
+
+**A caption of no length** is over if it's at or before the start of the credits' first frame. A later one stops the fit, as does any caption that goes out before it comes in. That goes by its times before they're rounded to frames.
 
 **Timecode wraps at 24 hours,** wherever it's shown or exported. Hours of 24 and more can still be typed, and an offered slot is a length, so it doesn't wrap.
 

@@ -12,7 +12,7 @@ pub data CaptionClock { rate: Rate, origin: Int, mark_ms: Int, mark_frame: Int }
 pub data Timing { start: Int, end: Int, waits_a_frame: Bool }
 
 // A caption is rounded outward, and moved by whole days to be near the credits. This is none if it
-// doesn't go out after it comes in.
+// doesn't go out after it comes in, unless it has no length and is over as the credits start.
 pub fn CaptionClock.timing(self, start: Written, end: Written) -> Timing? {
   spec comes = @frame_of(start, :down)
   spec goes = @frame_of(end, :up)
@@ -22,7 +22,8 @@ pub fn CaptionClock.timing(self, start: Written, end: Written) -> Timing? {
     goes - comes
   }
 
-  claim (result is none) == (length <= 0)
+  spec lasts = unrounded_length(self, start, end)
+  claim (result is none) == (lasts < 0 or (lasts == 0 and @on_nearest_day(comes) + length > 0))
   claim if result is some(timing) {
     timing.end - timing.start == length
       and timing.waits_a_frame == (length > 1 and @frame_of(start, :up) != comes)
@@ -33,9 +34,14 @@ pub fn CaptionClock.timing(self, start: Written, end: Written) -> Timing? {
   }
 
   first = @frame_of(start, :down)
-  var frames = @frame_of(end, :up) - first
-  if frames < -@rate.day() / 2 { frames += @rate.day() }
-  if frames <= 0 { return none }
+  var frames = @frame_of(end, :up) - first, time_up = @moment_of(end) - @moment_of(start)
+  if frames < -@rate.day() / 2 {
+    frames += @rate.day()
+    time_up += @rate.day() * @rate.second_ms()
+  }
+
+  // Rounding outward can give a frame to a caption that's never up.
+  if time_up < 0 or (time_up == 0 and @on_nearest_day(first) + frames > 0) { return none }
 
   // One that's been up for twelve hours when the credits start is nearer to them the next day, but
   // it's still in their way on this one.
@@ -68,6 +74,16 @@ pub fn CaptionClock.frame_of(self, time: Written, rounding: Rounding) -> Int {
   }
 }
 
+// How long after the start of the credits a time is, in a unit so small that nothing is rounded.
+fn CaptionClock.moment_of(self, time: Written) -> Int {
+  claim result == exactly(self, time)
+
+  match time {
+    :frames(frame) => (frame - @origin) * @rate.second_ms()
+    :ms(ms) => (@mark_frame - @origin) * @rate.second_ms() + @since_mark(ms) * @rate.nominal
+  }
+}
+
 // The captions' clock may pass a midnight of its own. Its day is real time too, and so at 23.976
 // fps it's 86 seconds shorter than a day of timecode.
 fn CaptionClock.since_mark(self, ms: Int) -> Int {
@@ -87,6 +103,15 @@ spec fn exactly(clock: CaptionClock, time: Written) -> Int {
   }
 }
 
+// An out time that's over twelve hours before its in time is the next day's.
+spec fn unrounded_length(clock: CaptionClock, start: Written, end: Written) -> Int {
+  day = clock.rate.day()
+  is_overnight = clock.frame_of(start, :down) - clock.frame_of(end, :up) > day / 2
+  exactly(clock, end)
+    - exactly(clock, start)
+    + if is_overnight { day * clock.rate.second_ms() } else { 0 }
+}
+
 // The rule from a viewer's side, with no mention of which day is chosen: whatever day a caption's
 // times were written for, it has each frame of the credits in which it's up. That's so long as
 // neither it nor the credits go on for over twelve hours.
@@ -102,23 +127,24 @@ pub proof fn has_its_frames_on_any_day(
   spec length = (clock.frame_of(end, :up) - comes).floor_mod(day)
 
   require -day < clock.frame_of(end, :up) - comes < day and length < day / 2
+  require unrounded_length(clock, start, end) > 0
   require 0 <= frame < day / 2 and comes + days * day <= frame < comes + days * day + length
 
   claim clock.timing(start, end) is some(timing) and timing.start <= frame < timing.end
 }
 
-// The rule for a caption that's never up, by its times before they're rounded. One of no length is
-// over if it's at or before the start of the credits. A later one is a mistake, and so is one that
-// goes out before it comes in.
-pub proof fn is_over_or_mistaken_if_never_up(clock: CaptionClock, start: Written, end: Written) {
-  spec (comes, goes) = (exactly(clock, start), exactly(clock, end))
-  spec frame = clock.rate.second_ms()
+// By its times before they're rounded, a caption of no length is over if it's at or before the
+// start of the credits, and is a mistake if it's later.
+pub proof fn is_over_or_mistaken_if_of_no_length(
+  clock: CaptionClock,
+  start: Written,
+  end: Written,
+) {
+  spec (comes, frame) = (exactly(clock, start), clock.rate.second_ms())
   spec half_a_day = clock.rate.day() / 2 * frame
 
-  claim if comes == goes and frame - half_a_day <= comes <= 0 {
-    clock.timing(start, end) is some(timing) and timing.end <= 0
-  }
+  require exactly(clock, end) == comes and frame - half_a_day <= comes <= half_a_day
 
-  claim if comes == goes and 0 < comes <= half_a_day { clock.timing(start, end) is none }
-  claim if 0 < comes - goes <= half_a_day { clock.timing(start, end) is none }
+  claim if comes <= 0 { clock.timing(start, end) is some(timing) and timing.end <= 0 }
+  claim if comes > 0 { clock.timing(start, end) is none }
 }

@@ -50,3 +50,15 @@ test "at 23.976 fps, the captions' clock passes its own midnight in real time" {
   expect frames_in(film, "00:00:05,000", "00:00:08,000") == (359, 431)
   expect frames_in(film, "23:59:58,000", "00:00:02,000") == (191, 287)
 }
+
+test "a caption that's never up is judged by its times, and not by its frames" {
+  for time in ["0", "9.99", "10", "250f", "23:59:00"] {
+    expect frames_in(from("10"), time, time) is some((_, last)) and last < 0
+  }
+
+  for (start, end) in [("10.001", "10.001"), ("251f", "10.04"), ("1.03", "1"), ("1.03", "1.01")] {
+    expect frames_in(from("10"), start, end) is none
+  }
+
+  expect frames_in(from("10"), "10.001", "10.002") == (0, 0)
+}
