@@ -93,3 +93,8 @@ test "a name that its accents make too wide is refused" {
   // In Arial, this is 1,761 pixels wide, and the safe area is 1,728.
   expect grids([cast("", "Víť".repeat(29))], 1) fails TooWide { .. }
 }
+
+test "a name of letters that are wider than a square is refused" {
+  // In Chromium, this is 2,420 pixels wide.
+  expect grids([cast("", "Ǆ".repeat(37))], 1) fails TooWide { .. }
+}
