@@ -7,16 +7,25 @@ import ../rules/project { Block, Project }
 // The browser's boxes are rounded out to pixels of the screen, which are larger than the picture's.
 const rounding = 5.0
 
-test "no European letter is drawn wider than the room that it's given" with test_tabs {
-  set_time_limit(120s)
+// Past U+017F, a font may lack an ASCII letter with an accent, and its width is another font's.
+fn is_measured(letter: Char) -> Bool {
+  unicode.is_letter(letter)
+    and (Int(letter) < 0x180
+      or (unicode.script(letter) is :latin | :greek | :cyrillic
+        and unicode.nfd("{letter}")[0] >= 0x80))
+}
+
+test "no Latin, Greek or Cyrillic letter is drawn wider than the room that it's given"
+    with test_tabs {
+  set_time_limit(5m)
   var names = List<Text>()
-  for code in 0..0x180 {
+  for code in 0..0x10000 {
     letter = Char.of(code) else continue
-    if unicode.is_letter(letter) { names.push("H{"{letter}".repeat(16)}H") }
+    if is_measured(letter) { names.push("H{"{letter}".repeat(16)}H") }
   }
 
   blocks = [Block { id: 1, kind: :cast, names: names.join("\n") }]
-  tab = open_with(Project { blocks, slot: "10:00", columns: 2 })
+  tab = open_with(Project { blocks, slot: "30:00", columns: 2 })
   var seen = 0
   while seen < names.size {
     scale = 1920.0 / tab.bounding_box(css(".picture")).width
