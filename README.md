@@ -84,7 +84,7 @@ The proofs cover calls that return. A number too large for 64 bits would panic.
 - That frames are shared in proportion to reading load or a hold, with any fades, that equal cards get their share rounded down, that with no terms the most hurried card gets the most time it can, and the counting of that load.
 - Reading a typed line, time or caption, and importing a caption file, which is tried on generated files in several layouts, and with damaged timings. That includes finding which captions aren't at an edge, and counting those that play during the credits.
 - Writing the CSV. It's [read back](site/src/rules/cue_sheet.tests) on generated projects, and its times, names, roles, headings, fades and room for captions are compared with what was typed.
-- That text doesn't touch other text, and the table of widths, which is compared with what Chromium draws for the European Latin letters.
+- That text doesn't touch other text, and the table of widths, which is compared with what Chromium draws for the Latin, Greek and Cyrillic letters up to U+FFFF, apart from accented ASCII letters past U+017F.
 - That the page draws what the plan says, at the plan's strength, whether it's played or scrubbed, that captions don't fade, that an opened block is at full strength, and saving and undo.
 
 ## Terms
@@ -190,7 +190,11 @@ Limit: the choice doesn't change the file, so the caption has to be moved there 
 - **Rounding** goes the safe way: the slot down, the minimum up, and a caption outward. A cue's Out is the first frame after it.
 - **A mistake stops the fit,** such as a time that can't be read, more than four lines of captions at once (even after the slot), or a name that's wider than the picture. So does a block whose longest role and longest name can't go side by side. No time can reach 100 hours, so a slot that would isn't offered. A block or a role that has no name yet is left out, and says so.
 - **The browser keeps one project.** One that's been replaced is gone after a reload, or a change in another tab, unless it was saved to a file. One that can't be read gives way to the sample without a word, though its text is kept in the browser's storage as `project.unread`. A browser that's killed can lose its last minute.
-- **The picture** is 1920 by 1080, set in Arial or a font with the same widths. A character outside ASCII and its accented letters is taken to be square.
+- **The picture** is 1920 by 1080, set in Arial or a font with the same widths.
+- **Widths** come from a table, so that a project fits in the same way on every machine. ASCII has Arial's, an accented letter has about its plain letter's, and the Latin, Greek and Cyrillic letters that are wider than a square, such as `Ǆ`, have been measured. Limit: these widths are still a guess.
+  - Every other character is taken to be square. Most letters are narrower, so `Заместитель директора | Александра Константинова` is refused as too wide, though it would fit. Some characters are wider, and can run out of the safe area: emoji, signs such as `№` and `‱`, and letters of other scripts, such as Arabic, Indian scripts and Canadian syllabics.
+  - A combining mark is taken to have no width, though some have, as do many Indian vowel signs.
+  - A letter that the font lacks is drawn in another, which may be wider. That can add a fifth to an accented letter past U+017F, as in Vietnamese. The wide letters that Arial lacks were measured in DejaVu Sans.
 
 ## The code
 

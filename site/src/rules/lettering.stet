@@ -22,7 +22,17 @@ const ascii_widths: List<Int> = [
   56, 23, 23, 50, 23, 84, 56, 56, 56, 56, 34, 50, 28, 56, 50, 73, 50, 50, 50, 34, 26, 34, 59,
 ]
 
-// A letter that isn't in the table is taken to be square, which errs on the wide side.
+// The Latin, Greek and Cyrillic letters that are wider than a square, each with a width that's
+// enough for it. Those that Arial lacks were measured in DejaVu Sans.
+const wide_letters: List<(Text, Int)> = [
+  ("ʣʥᴔꝏἬᾜὝЊЮҤѩѬѽԂꙍꙐꙧꙭꚙ", 103),
+  ("ʤἪἫἭᾚᾛᾝὊὋὪὫᾪᾫЉҖҦӁӜԈԘԠԢꙔꙢꙤ", 110),
+  ("ǆǳǶⱲꜴꜶꟿѨѼԊԔꙌꙦ", 121),
+  ("ǅǲꜲ", 130),
+  ("ǄǱꝎꙬꚘ", 143),
+]
+
+// Any other character is taken to be square, which is a guess that mostly errs on the wide side.
 const other_width = 100
 
 pub fn Style.width_of(self, text: Str) -> Int {
@@ -39,7 +49,7 @@ fn letter_width(letter: Char) -> Int {
   if ascii_widths.get(Int(letter) - 32) is some(width) { return width }
   parts = unicode.nfd("{letter}")
   base = parts[0]
-  plain = ascii_widths.get(Int(base) - 32) else return other_width
+  plain = ascii_widths.get(Int(base) - 32) else return wide_width(letter) else other_width
 
   // Most accents sit over or under their letter. But a horn is beside it, as is the caron of a tall
   // one, and an i is too narrow for any.
@@ -48,12 +58,18 @@ fn letter_width(letter: Char) -> Int {
   plain + if has_horn { 13 } else if has_side_caron { 10 } else if base == 'i' { 5 } else { 0 }
 }
 
+fn wide_width(letter: Char) -> Int? {
+  text = "{letter}"
+  wide_letters.first_where(it => it.0.contains(text))?.1
+}
+
 expect Style.name.width_of("Ann") == 83  // That's 0.67 + 0.56 + 0.56, times 46.
 expect Style.name.width_of("Zoë") == Style.name.width_of("Zoe")
 expect Style.heading.width_of("AA") == 61
 expect Style.name.width_of("王") == 46
 
-test "no letter, in any script, is given more than a square" (code: u16) {
+test "no other letter, in any script, is given more than a square" (code: u16) {
   letter = Char.of(Int(code)) else return
+  if wide_width(unicode.nfc("{letter}").chars.list()[0]) is not none { return }
   expect not unicode.is_letter(letter) or Style.name.width_of("{letter}") <= Style.name.size
 }
