@@ -1,5 +1,5 @@
 import test_tabs { BrowserTab, css }
-import ../page_helpers { clock, names_on_screen, open_with, small_project }
+import ../page_helpers { clock, fourteen_roles, names_on_screen, open_with, small_project }
 import ../rules/project { Project }
 
 with test_tabs
@@ -41,4 +41,21 @@ test "a roll leaves a promised card as a card" {
   tab = open_with(small_project())
   tab.click("Roll")
   expect tab.texts(css(".cue b")) == ["WRITTEN BY", "CREW · CAST"]
+}
+
+// Whether each label that shows is inside the ruler, and clear of the next.
+fn has_whole_labels(tab: BrowserTab) -> Bool {
+  (ruler, labels) = (tab.bounding_box(css(".ruler")), tab.bounding_boxes(css(".ruler span")))
+  every i, label in labels {
+    label.x + label.width <= (labels.get(i + 1)?.x else ruler.x + ruler.width)
+      and ruler.y <= label.y
+      and label.y + label.height <= ruler.y + ruler.height
+  }
+}
+
+test "the ruler leaves out a last label that would be cut off" {
+  tab = open_with(Project { ..fourteen_roles(), slot: "1", minimum: "7.16" })
+  expect tab.has_text(css(".refusal"), "It takes 154 more frames.")
+  expect has_whole_labels(tab)
+  expect tab.texts(css(".ruler span")) == List.filled_by(7, second => "0:0{second}")
 }
