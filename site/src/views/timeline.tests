@@ -59,3 +59,20 @@ test "the ruler leaves out a last label that would be cut off" {
   expect has_whole_labels(tab)
   expect tab.texts(css(".ruler span")) == List.filled_by(7, second => "0:0{second}")
 }
+
+// The slot ends at some distance after a round time, which is likely to have a mark.
+test "every label on the ruler is whole or not there, in any slot and window" {
+  set_time_limit(5m)
+  width = each(360, 1000, 1900)
+  tab = open_with(fourteen_roles())
+  tab.resize(width, 900)
+  for seconds in [9, 90, 540, 5400, 54_000, 324_000] {
+    for thousandths in [1, 15, 40, 90] {
+      tab.type("Slot", "{seconds * 25 + (seconds * 25 * thousandths).ceil_div(1000)}f")
+      expect has_whole_labels(tab) and tab.texts(css(".ruler span")).first() == "0:00"
+
+      // With room to spare, none is left out.
+      if width == 1900 and thousandths == 90 { expect tab.texts(css(".ruler span")).size == 10 }
+    }
+  }
+}
