@@ -2,7 +2,9 @@
 .scrub, .ruler, .lane { position: relative; }
 
 .ruler { height: 1.4rem; overflow: hidden; color: var(--muted-foreground); }
-.ruler span { position: absolute; bottom: 0; padding: 0 0.3rem 2px; border-left: 1px solid var(--border); }
+.ruler > div { position: absolute; inset-block: 0; container-type: inline-size; font-variant-numeric: tabular-nums; }
+.ruler span { position: absolute; bottom: 0; padding: 0 0 2px 0.3rem; border-left: 1px solid var(--border); }
+@container (width < 0.4rem) { .ruler span { display: none; } }
 
 .lane { border-radius: 4px; background: var(--card); }
 .cues { height: 2.9rem; }

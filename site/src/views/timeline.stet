@@ -5,6 +5,10 @@ import ../rules/fit { Trial }
 import ../rules/job { Job }
 import ../rules/plan { Plan }
 import ../rules/ruler
+import ../rules/timecode { Rate }
+
+// How wide a colon is, at most.
+const colon_in_digits = 0.6
 
 // Time that's lacking is drawn beyond the end of the slot, and time that's left over inside it.
 pub view Timeline(job: Job, trial: Trial) {
@@ -12,11 +16,7 @@ pub view Timeline(job: Job, trial: Trial) {
 
   <div class="timeline">
     <div class="scrub">
-      <div class="ruler" aria-hidden="true">
-        for tick in ruler.ticks(@length, job.rate) {
-          <span style.left="{percent(tick.frame, @length)}%">{tick.text}</span>
-        }
-      </div>
+      <Ruler length={@length} rate={job.rate}/>
       if desk.plan is some(plan) {
         <Cues plan={plan}/>
         <Playhead job={job}/>
@@ -36,6 +36,25 @@ pub view Timeline(job: Job, trial: Trial) {
       }
     </div>
     <Captions job={job} length={@length}/>
+  </div>
+}
+
+// Each label has the room up to the next mark. Its own width is taken from that as padding, so the
+// style sheet can hide it if too little is left.
+view Ruler(length: Int, rate: Rate) {
+  live ticks = ruler.ticks(length, rate)
+
+  <div class="ruler" aria-hidden="true">
+    for i, tick in @ticks {
+      <Bar
+        start={tick.frame}
+        end={@ticks.get(i + 1)?.frame else length}
+        length={length}
+        style.padding-right="{F64(tick.text.size - 1) + colon_in_digits}ch"
+      >
+        <span>{tick.text}</span>
+      </Bar>
+    }
   </div>
 }
 
