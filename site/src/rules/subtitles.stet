@@ -63,21 +63,15 @@ fn dialect_of(lines: [Str]) -> Dialect {
 // them. In SubRip it may not, so they run on to the next caption.
 fn words_under(lines: [Str], dialect: Dialect) -> List<Str> {
   end = lines.find_where(line => is_timing(line) or (dialect is :vtt and line.is_empty()))
-  number = if end is some(next) and dialect is :numbered_srt {
-    own_number(lines, next)
-  } else {
-    none
-  }
-
-  lines[..number?.at else end else lines.size].filter(
-    line => not line.is_blank() or has_no_break_space(line)
-  )
+  var words = lines[..end else lines.size]
+  if end is not none and dialect is :numbered_srt { words = without_next_number(words) }
+  words.filter(line => not line.is_blank() or has_no_break_space(line))
 }
 
-// A number that's closer to the words above it than to the timing below is one of those words.
-fn own_number(lines: [Str], timing: Int) -> NumberLine? {
-  number = try number_before(lines, timing)
-  if number.at == timing - 1 or follows_blank(lines, number.at) { number } else { none }
+// A number that's closer to what's above it than to the next timing is one of the words.
+fn without_next_number(words: [Str]) -> [Str] {
+  at = number_before(words, words.size)?.at else return words
+  if at == words.size - 1 or (at > 0 and follows_blank(words, at)) { words[..at] } else { words }
 }
 
 data NumberLine { at: Int, value: Int }

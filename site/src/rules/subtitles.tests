@@ -284,6 +284,7 @@ test "a line that begins like a timing is left alone where none belongs" {
 
 test "a caption keeps a last line that's a number, if the next has lost its own" {
   expect words_in("1\n1 --> 2\nIt was\n1984\n\n3 --> 4\nTwo") == ["It was\n1984", "Two"]
+  expect words_in("1\n1 --> 2\n1984\n\n3 --> 4\nTwo") == ["1984", "Two"]
 }
 
 fn position_at(percent: F64) -> Position {
