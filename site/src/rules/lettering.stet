@@ -32,6 +32,11 @@ const wide_letters: List<(Text, Int)> = [
   ("ǄǱꝎꙬꚘ", 143),
 ]
 
+const wide_widths: Map<Char, Int> = Map.of(
+  wide_letters.flat_map(((letters, width)) => letters.chars.list().map(letter => (letter, width))),
+  it => it,
+)
+
 // Any other character is taken to be square, which is a guess that mostly errs on the wide side.
 const other_width = 100
 
@@ -49,18 +54,13 @@ fn letter_width(letter: Char) -> Int {
   if ascii_widths.get(Int(letter) - 32) is some(width) { return width }
   parts = unicode.nfd("{letter}")
   base = parts[0]
-  plain = ascii_widths.get(Int(base) - 32) else return wide_width(letter) else other_width
+  plain = ascii_widths.get(Int(base) - 32) else return wide_widths.get(letter) else other_width
 
   // Most accents sit over or under their letter. But a horn is beside it, as is the caron of a tall
   // one, and an i is too narrow for any.
   has_horn = parts.contains("\u{31b}")
   has_side_caron = parts.contains("\u{30c}") and base is 'd' | 'l' | 't'
   plain + if has_horn { 13 } else if has_side_caron { 10 } else if base == 'i' { 5 } else { 0 }
-}
-
-fn wide_width(letter: Char) -> Int? {
-  text = "{letter}"
-  wide_letters.first_where(it => it.0.contains(text))?.1
 }
 
 expect Style.name.width_of("Ann") == 83  // That's 0.67 + 0.56 + 0.56, times 46.
@@ -70,6 +70,6 @@ expect Style.name.width_of("王") == 46
 
 test "no other letter, in any script, is given more than a square" (code: u16) {
   letter = Char.of(Int(code)) else return
-  if wide_width(unicode.nfc("{letter}").chars.list()[0]) is not none { return }
+  if wide_widths.has(letter) { return }
   expect not unicode.is_letter(letter) or Style.name.width_of("{letter}") <= Style.name.size
 }
