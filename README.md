@@ -7,11 +7,6 @@ A web page that fits closing credits into a fixed running time, as cards or a st
     stet prove
     stet release        # writes the site to site/dist
 
-## Open questions for the owner
-
-1. **Does a card's fade count as reading time?** No, as a roll's doesn't, so that every name keeps its minimum at full strength. A card needs both its fades on top of its reading time: 58 frames, for a minimum of 50 and a fade of 4. So a fade can move the cues, and a tight slot that fitted with cuts can be refused. With a fade of `0.3`, the sample asks for 90 more frames.
-2. **Does it count toward a hold?** No, since a hold is the time for which a name can be read. With a fade of 4, `Exactly 80f` is 80 frames at full strength, and 88 from In to Out. If contracts count from In to Out, that has to change.
-
 ## Using it
 
 It opens with a sample, and refits at every key.
@@ -113,7 +108,8 @@ Limit: a block with no terms can be the one that's named, if it takes the credit
 
 - With a fade of N frames, every still card fades up over its first N frames and down over its last N, between its own In and Out. Its first frame is at 1/(N+1) of full strength, its second at 2/(N+1), and its last frames mirror those. All its text fades together, and it's gone before the next cue begins.
 - A roll dims only at the ends of its window, and captions never fade.
-- Only the frames between the fades count for the minimum, the reading load, a hold and **Time per name**. So a card's need is 2N frames more, also for sharing spare frames.
+- **A fade is no part of the reading time.** Only the frames between the fades count for the minimum, the reading load and **Time per name**. So a card's need is 2N frames more, also for sharing spare frames: 58 frames, for a minimum of 50 and a fade of 4. A tight slot that fits with cuts can be refused with a fade.
+- **A fade is no part of a hold.** With a fade of 4, `Exactly 80f` is 80 frames at full strength, and 88 from In to Out.
 - A start is still the card's In, where its fade up begins. A fading card keeps clear of the captions, and a promised one isn't shared.
 - Opening a block, or choosing a cue or a name in a report, goes to its card's first frame at full strength. **Next cue** and **Previous cue** go to the In.
 - The cue sheet's last column, `Fade (frames)`, has N for a still card and is empty for a roll.
