@@ -28,6 +28,9 @@ The project is saved in the browser, and can be saved to a file. The last 200 ch
 6. Every preview and cue sheet keeps every term, to the frame.
 7. A slot or an arrangement that's offered fits, and no slot is refused that the builder's layouts could fill.
 8. The preview fades each card by just the frames that the cue sheet gives, whether it's played or scrubbed.
+9. An import takes in every caption of its file, with all its lines, or refuses the file and changes nothing. [Some damage can't be seen.](#caption-files)
+10. Undo and Redo do the same by key as by button.
+11. Every credited name has something visible in it.
 
 ### What's proved
 
@@ -36,12 +39,13 @@ A *plan* is a finished fit: the cues, with their text and their frames. The prev
 **From what's typed to what's fitted.** Every plan, and every refusal of a slot, is made from the project as it was typed:
 
 - It has a credit for each line that has a name, in the typed order, with that line's role and its block's heading and kind. There's no plan while any line is in doubt.
+- Every name in it has a character that the builder counts as visible. Which characters those are is only tested.
 - It has every caption in the page's list that isn't over before the credits start, and no other. Each is at its edge, and at its typed times by the captions' clock. There's no plan while that clock or any caption's times can't be read, or while one of those captions has no edge.
 - Each block that has a name has its typed terms, and no others. There's no plan while one of those can't be read, is a hold of zero, or starts before the credits.
 - It has the typed slot, minimum, start, frame rate, reading speed and card fade. There's no plan while one of those can't be read.
 - At every frame of the slot, the caption area is deep enough for all the lines that are shown there. It's never shallower than was asked, and it's only deeper if that many lines are shown together, in the slot or the frame after it.
 
-Reading each line or field is only tested. That's splitting a block into lines, finding a line's cells, role and name, telling whether it has a name at all, reading a time, and breaking a caption into lines. Importing is only tested too, so it isn't proved that the list has every caption in a file.
+Reading each line or field is only tested. That's splitting a block into lines, finding a line's cells, role and name, reading a time, and breaking a caption into lines. Importing is only tested too, so it isn't proved that the list has every caption in a file.
 
 **Of every plan.** The search for a fit isn't proved. Its answer is **checked against the rules on every call**, by `approve` in [plan.stet](site/src/rules/plan.stet), and the preview and the cue sheet can only be made from a plan that passed. It's proved that in any such plan:
 
@@ -64,8 +68,8 @@ The check also sees that a cue's names run in order, across and then down, that 
 - Sharing out the spare frames loses none, cuts no cue short, stretches no exact one, and moves none out of the time that was found to be clear for it. Choosing the equal cards' length comes before that, and is only tested.
 - A roll's move from one frame to the next is always within a pixel of its average speed.
 - A caption's time is rounded outward just once, by less than a frame from where its clock puts it.
-- Whatever day of timecode a caption's times are written for, it has each frame of the credits in which it's up. That's for the first twelve hours of the credits, and a caption that's shorter than twelve hours.
-- A caption of no length is over if it's in the twelve hours up to the credits' start, and is a mistake in the twelve hours after. So is any that goes out up to twelve hours before it comes in.
+- Whatever day of timecode a caption's times are written for, it has each frame of the credits in which it's up. That's for the first twelve hours of the credits, and a caption that has some length and is shorter than twelve hours.
+- A caption of no length is over if it's at the credits' start or less than twelve hours before it, to the frame, and is a mistake in the twelve hours after. So is any that goes out up to twelve hours before it comes in.
 - Each frame's timecode, drop-frame included, is a real one under 24 hours that names that frame of the day. Writing it as text is only tested.
 
 The proofs cover calls that return. A number too large for 64 bits would panic.
@@ -77,10 +81,10 @@ The proofs cover calls that return. A number too large for 64 bits would panic.
 - Finding an exact hold that's too short or that clashes, and the wording of the Terms column.
 - That the extra time it asks for is the least that would do. That's compared, on generated projects, with [a slow model](site/src/rules/slow_fit.tests) that works out its own layouts and counts a roll's frames one by one. Allowing for a taller caption that the extra time takes in is tested apart from that. That time is the least among the layouts that are described below, and not among all that a person might devise.
 - That frames are shared in proportion to reading load or a hold, with any fades, that equal cards get their share rounded down, that with no terms the most hurried card gets the most time it can, and the counting of that load.
-- Reading a typed line, time or caption, and importing a caption file, which is tried on generated files in several layouts, and with damaged timings. That includes finding which captions aren't at an edge, and counting those that play during the credits.
+- Reading a typed line, time or caption, and importing a caption file, which is tried on generated files in several layouts, with escapes, sizes and no-break spaces, and with their timings cut or damaged at every place. That includes reading UTF-16, finding which captions aren't at an edge, and counting those that play during the credits.
 - Writing the CSV. It's [read back](site/src/rules/cue_sheet.tests) on generated projects, and its times, names, roles, headings, fades and room for captions are compared with what was typed.
 - That text doesn't touch other text, and the table of widths, which is compared with what Chromium draws for the Latin, Greek and Cyrillic letters up to U+FFFF, apart from accented ASCII letters past U+017F.
-- That the page draws what the plan says, at the plan's strength, whether it's played or scrubbed, that captions don't fade, that an opened block is at full strength, and saving and undo.
+- That the page draws what the plan says, at the plan's strength, whether it's played or scrubbed, that captions don't fade, that an opened block is at full strength, that the ruler's labels are whole or left out, and saving and undo. The keys for Undo and Redo are compared with the buttons in Chromium, at each Tab stop from the title to the reports' last row.
 
 ## Terms
 
@@ -152,7 +156,7 @@ Limit: players differ, so one may break a narrow caption into more lines than th
 - It moves every caption time that's written as a clock or in seconds, and never one in timecode or frames. The times stay as they were written.
 - The caption time has to be a clock or seconds, and the timecode has to come to a whole frame. Anything else stops the fit.
 - An import leaves it alone, and says how many of its captions play during the credits. If none does, it points to this setting.
-- Limit: the page can't tell that the setting is wrong. At 23.976 fps, real time and timecode drift apart by 3.6 seconds an hour from the moment that's set. There's no 29.97 non-drop.
+- Limit: the page can't tell that the setting is wrong, and gives no warning if any caption plays. One that should play may then be left out as over. At 23.976 fps, real time and timecode drift apart by 3.6 seconds an hour from the moment that's set. There's no 29.97 non-drop.
 
 **A caption of no length** is over if it's at or before the start of the credits' first frame. A later one stops the fit, as does any caption that goes out before it comes in. That goes by its times before they're rounded to frames.
 
@@ -170,11 +174,16 @@ Limit: players differ, so one may break a narrow caption into more lines than th
 - it's in a list, and has more than two, or two on one side of its first bar;
 - it's in a list, with only its first cell filled and a tab after that, and another line of that list has both a role and a name.
 
-Limit: two names in one cell are one name, and two cells in a list are never two people. A list of only roles, each with a tab after it, credits them as people.
+Limits:
+
+- Two names in one cell are one name, so `Ann Lee & Bo Wu` share a promised card. Two cells in a list are never two people.
+- A list of only roles, each with a tab after it, credits them as people. So does a paste with an empty first column, for a role that has no name.
+- A spare bar is credited. `Cook | Al Ng |` names `Al Ng |`, `Maid | |` names `|`, and a single card keeps its bars.
+- A spreadsheet's cell with a line break in it is pasted in quotes, and becomes two credits.
 
 **A caption is imported with no edge** if its file places it by a region, by coordinates (`X1:`, `\pos`, `\move`), by a code for mid-screen, or on a line that's more than 25% and less than 75% of the way down. Unless it's over before the credits start, it stops the fit until Top or Bottom is chosen, even if it comes after the slot.
 
-Limit: the choice doesn't change the file, so the caption has to be moved there too. One that's within a quarter of an edge gets that edge's area, though it may play further in. A WebVTT line number is taken as one of 16 rows, and vertical text is treated like any other. A project that was saved with a guessed edge keeps it, until its captions are imported again.
+Limit: the choice doesn't change the file, so the caption has to be moved there too. One that's within a quarter of an edge gets that edge's area, though it may play further in and be covered, as at `line:75%`. A WebVTT line number is taken as one of 16 rows, and vertical text is treated like any other. A project that was saved with a guessed edge keeps it, until its captions are imported again.
 
 ## What the brief left open
 
@@ -185,16 +194,25 @@ Limit: the choice doesn't change the file, so the caption has to be moved there 
 - **The caption area** is a strip along the bottom or the top. It's two lines deep unless that's changed, and grows to four if a caption in the slot needs it, at 42 characters to a line or [fewer](#caption-files), with a longer word cut to that. It's 42 in Chinese or Japanese too, though such a line is wider than the picture. That one depth holds for both edges and the whole slot. Captions that are shown at one edge in the same frame are stacked, even for one frame. One that comes in partway through a frame has its area from that frame and its words from the next, unless it's gone by then. So two that only meet aren't stacked.
 - **Rounding** goes the safe way: the slot down, the minimum up, and a caption outward. A cue's Out is the first frame after it.
 - **A mistake stops the fit,** such as a time that can't be read, more than four lines of captions at once (even after the slot), or a name that's wider than the picture. So does a block whose longest role and longest name can't go side by side. No time can reach 100 hours, so a slot that would isn't offered. A block or a role that has no name yet is left out, and says so.
-- **The browser keeps one project.** One that's been replaced is gone after a reload, or a change in another tab, unless it was saved to a file. One that can't be read gives way to the sample without a word, though its text is kept in the browser's storage as `project.unread`. A browser that's killed can lose its last minute.
+- **The browser keeps one project.** Nothing asks before it's replaced. One that's been replaced is gone after a reload, or a change in another tab, unless it was saved to a file. One that can't be read gives way to the sample without a word, though its text is kept in the browser's storage as `project.unread`. A browser that's killed can lose its last minute.
 - **The picture** is 1920 by 1080, set in Arial or a font with the same widths.
 - **Widths** come from a table, so that a project fits in the same way on every machine. ASCII has Arial's, an accented letter has about its plain letter's, and the Latin, Greek and Cyrillic letters that are wider than a square, such as `Ǆ`, have been measured. Limit: these widths are still a guess.
   - Every other character is taken to be square. Most letters are narrower, so `Заместитель директора | Александра Константинова` is refused as too wide, though it would fit. Some characters are wider, and can run out of the safe area: emoji, signs such as `№` and `‱`, and letters of other scripts, such as Arabic, Indian scripts and Canadian syllabics.
   - A combining mark is taken to have no width, though some have, as do many Indian vowel signs.
   - A letter that the font lacks is drawn in another, which may be wider. That can add a fifth to an accented letter past U+017F, as in Vietnamese. The wide letters that Arial lacks were measured in DejaVu Sans.
 
+## Other limits
+
+- **The reports can hide rows.** If **Rows per page** is lowered and the list then becomes short, the pager goes while some rows are still on a later page. Going to the other report and back shows them. The export has them all.
+- **Credits start at** takes a clock as real time. At 23.976 fps, `01:00:00` starts the cue sheet at 00:59:56:09, so type a timecode.
+- **The export can change a name.** A line of a cue's text that begins with `@`, `-` or `=` gets an apostrophe, as a guard against formulas.
+- **A roll is one cell of the export,** and one of 1,000 names with roles can pass the 32,767 characters that Excel's cells hold.
+- **Headings are always put in capitals,** in the export too, and by no language's own rules. `McFly` becomes `MCFLY`, and the Turkish `Çeviri` becomes `ÇEVIRI`.
+- **A name that's too wide for a single card's large letters** is set at 46 pixels in place of 96, with no warning.
+
 ## The code
 
-site/src/rules has the rules, with no page in them. A typed `project` is read into a `job`, with `caption_clock` to place its captions. `typeset`, `roll` and `pieces` list the possible cards and rolls, with `needs` for what holds and equal time come to. `route` finds a way through them, with `lengths` to search for the equal cards' one length. `timing` divides the frames, and `plan` checks the result, with `notes` for its roles and headings and `terms` for its terms. `fit` tries each arrangement at each `depth` of caption area, and `obstacle` finds the block to blame. `desk`, `player`, `files` and `commands` hold the page's state, and site/src/views draws it.
+site/src/rules has the rules, with no page in them. A typed `project` is read into a `job`, with `caption_clock` to place its captions, and `characters` for those that don't show. `subtitles` reads a caption file. `typeset`, `roll` and `pieces` list the possible cards and rolls, with `needs` for what holds and equal time come to. `route` finds a way through them, with `lengths` to search for the equal cards' one length. `timing` divides the frames, and `plan` checks the result, with `notes` for its roles and headings and `terms` for its terms. `fit` tries each arrangement at each `depth` of caption area, and `obstacle` finds the block to blame. `desk`, `player`, `files` and `commands` hold the page's state, and site/src/views draws it.
 
 It uses Stet's look, sortable list, data table, undo, tabs, menus, dialog, toasts, tooltips, shortcuts, file button and icons. It leaves these:
 
