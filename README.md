@@ -45,7 +45,7 @@ A *plan* is a finished fit: the cues, with their text and their frames. The prev
 - It has the typed slot, minimum, start, frame rate, reading speed and card fade. There's no plan while one of those can't be read.
 - At every frame of the slot, the caption area is deep enough for all the lines that are shown there. It's never shallower than was asked, and it's only deeper if that many lines are shown together, in the slot or the frame after it.
 
-Reading each line or field is only tested. That's splitting a block into lines, finding a line's cells, role and name, reading a time, and breaking a caption into lines. Importing is only tested too, so it isn't proved that the list has every caption in a file.
+Reading each line or field is only tested. That's splitting a block into lines, finding a line's cells, role and name, telling whether it has a name at all, reading a time, and breaking a caption into lines. Importing is only tested too, so it isn't proved that the list has every caption in a file.
 
 **Of every plan.** The search for a fit isn't proved. Its answer is **checked against the rules on every call**, by `approve` in [plan.stet](site/src/rules/plan.stet), and the preview and the cue sheet can only be made from a plan that passed. It's proved that in any such plan:
 
