@@ -1,5 +1,6 @@
 import test_tabs { BrowserTab, css }
-import ./page_helpers { four_cards, open_with }
+import ./page_helpers { four_cards, open_with, saved_project }
+import ./rules/project { Project }
 
 with test_tabs
 
@@ -38,16 +39,14 @@ test "Ctrl+Z in the search box takes back all of the slot that was typed" {
   expect tab.value("Slot") == "20"
 }
 
-fn saved(tab: BrowserTab) -> Text? { tab.stored(:local, "project") }
-
 // Makes two changes, and returns the projects that the Undo and Redo buttons then go between.
-fn by_buttons(tab: BrowserTab) -> (Text?, Text?) {
+fn by_buttons(tab: BrowserTab) -> (Project, Project) {
   tab.type("Programme", "Pilot")
   tab.type("Slot", "120")
   tab.click("Undo")
-  undone = saved(tab)
+  undone = saved_project(tab)
   tab.click("Redo")
-  (undone, saved(tab))
+  (undone, saved_project(tab))
 }
 
 test "the keys do what the buttons do, at every place that Tab reaches" {
@@ -61,9 +60,9 @@ test "the keys do what the buttons do, at every place that Tab reaches" {
   tab.focus("Programme")
   loop {
     tab.press("ctrl+z")
-    expect saved(tab) == undone
+    expect saved_project(tab) == undone
     tab.press("ctrl+shift+z")
-    expect saved(tab) == redone
+    expect saved_project(tab) == redone
     if tab.is_focused(css(".reports tbody tr:last-child .link")) { break }
     tab.press("tab")
   }
@@ -76,9 +75,9 @@ test "the keys do what the buttons do in the help, a menu, and a block that's be
   (undone, redone) = by_buttons(tab)
   tab.press_in(target, key)
   tab.press("ctrl+z")
-  expect saved(tab) == undone
+  expect saved_project(tab) == undone
   tab.press("ctrl+shift+z")
-  expect saved(tab) == redone
+  expect saved_project(tab) == redone
 }
 
 test "in the field that was typed in, each key acts once, and does nothing if its button is off" {

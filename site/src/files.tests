@@ -1,6 +1,7 @@
 import test_tabs { BrowserTab, css }
 import ./page_helpers {
-  choose, drop, four_cards, fourteen_roles, frames, names_on_screen, open_with, small_project,
+  choose, drop, four_cards, fourteen_roles, frames, names_on_screen, open_with, save_and_reopen,
+  small_project,
 }
 import ./rules/project { Block, Project, TypedCaption }
 
@@ -142,10 +143,7 @@ test "words that begin with a time of day aren't a damaged timing" {
 test "a project that's saved to a file opens as it was" {
   tab = open_with(small_project())
   before = tab.texts(css(".reports td"))
-  choose(tab, "Save the project to a file")
-  choose(tab, "Start a new project")
-  expect tab.is_visible("Nobody to credit yet") and tab.value("Programme") == ""
-  drop(tab, "pilot.json", tab.downloads()[0].body)
+  save_and_reopen(tab)
   expect tab.value("Programme") == "Pilot" and tab.texts(css(".reports td")) == before
 }
 
@@ -175,9 +173,7 @@ test "a project that's saved to a file opens again, however many captions it has
   })
 
   tab = open_with(Project { ..small_project(), captions })
-  choose(tab, "Save the project to a file")
-  choose(tab, "Start a new project")
-  drop(tab, "live.json", tab.downloads()[0].body)
+  save_and_reopen(tab)
   expect tab.value("Programme") == "Pilot"
 }
 
@@ -190,8 +186,6 @@ test "the largest caption file is imported, and its project is saved and opened"
   expect tab.is_visible("over.srt is too large to be captions.")
   drop(tab, "largest.srt", file)
   expect captions_shown(tab).is_empty()
-  choose(tab, "Save the project to a file")
-  choose(tab, "Start a new project")
-  drop(tab, tab.downloads()[0].name, tab.downloads()[0].body)
+  save_and_reopen(tab)
   expect tab.value("Programme") == "Pilot"
 }

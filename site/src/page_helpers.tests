@@ -1,4 +1,5 @@
 // Shared by the page tests.
+import csv
 import json
 import test_tabs { BrowserTab, css, open_blank_tab }
 import ./rules/project { Block, Project, TypedCaption }
@@ -24,12 +25,20 @@ pub fn small_project() -> Project {
   }
 }
 
-pub fn open_with(project: Project) -> BrowserTab {
+pub fn open_with(project: Project) -> BrowserTab { open_with_json(json.encode(project)) }
+
+// This can open a project as an earlier release would have saved it.
+pub fn open_with_json(saved: Str) -> BrowserTab {
   tab = open_blank_tab()
   tab.visit("/")
-  tab.store(:local, "project", json.encode(project))
+  tab.store(:local, "project", saved)
   tab.reload()
   tab
+}
+
+// The project that's in the browser's storage.
+pub fn saved_project(tab: BrowserTab) -> Project {
+  json.decode<Project>(tab.stored(:local, "project") else "")
 }
 
 pub fn names_on_screen(tab: BrowserTab) -> List<Text> {
@@ -38,11 +47,21 @@ pub fn names_on_screen(tab: BrowserTab) -> List<Text> {
 
 pub fn clock(tab: BrowserTab) -> Text { tab.texts(css(".clock")).join("") }
 
-// Its one card fills the picture, unless a caption makes it give way.
-pub fn fourteen_roles() -> Project {
-  names = List.filled_by(14, i => "Role {i + 1} | Name {i + 1}").join("\n")
-  Project { blocks: [Block { id: 1, kind: :cast, names }], slot: "20", minimum: "2", columns: 1 }
+pub fn roles(count: Size) -> Text {
+  List.filled_by(count, i => "Role {i + 1} | Name {i + 1}").join("\n")
 }
+
+// One cast list in one column, with a slot of 500 frames and a minimum of 50.
+pub fn cast_list(names: Str, heading: Str = "") -> Project {
+  blocks = [Block { id: 1, kind: :cast, heading, names }]
+  Project { blocks, slot: "20", minimum: "2", columns: 1 }
+}
+
+// Its one card fills the picture, unless a caption makes it give way.
+pub fn fourteen_roles() -> Project { cast_list(roles(14)) }
+
+// With a heading, its one card just fits over two lines of captions.
+pub fn eleven_roles(heading: Str = "Cast") -> Project { cast_list(roles(11), heading: heading) }
 
 pub fn drop(tab: BrowserTab, name: Str, bytes: [u8]) {
   tab.add_file(name, "text/plain", bytes)
@@ -54,8 +73,13 @@ pub fn choose(tab: BrowserTab, item: Str) {
   tab.click(item)
 }
 
-pub fn roles(count: Size) -> Text {
-  List.filled_by(count, i => "Role {i + 1} | Name {i + 1}").join("\n")
+// Saves the project to a file, sees that a new one has taken its place, and opens the file.
+pub fn save_and_reopen(tab: BrowserTab) {
+  choose(tab, "Save the project to a file")
+  choose(tab, "Start a new project")
+  expect tab.is_visible("Nobody to credit yet") and tab.value("Programme") == ""
+  file = tab.downloads().last() else panic("it was saved")
+  drop(tab, file.name, file.body)
 }
 
 // Each card needs 50 frames, and with no terms gets 125.
@@ -84,4 +108,16 @@ pub fn frames(tab: BrowserTab) -> Text { column(tab, "Frames").join(" ") }
 // All that's said and offered in place of the preview.
 pub fn refusal(tab: BrowserTab) -> List<Text> {
   tab.texts(css(".refusal h2, .refusal p, .refusal button"))
+}
+
+// Exports the cue sheet, and returns the cells of each row. The first row is the header.
+pub fn exported(tab: BrowserTab) -> List<List<Text>> {
+  tab.click("Export cue sheet")
+  file = tab.downloads().last() else panic("it was exported")
+  csv.rows(file.body.utf8_lossy(), ',')
+}
+
+// Each exported cue's frames, top, bottom and number of roles.
+pub fn cue_outlines(tab: BrowserTab) -> List<Text> {
+  exported(tab)[1..].map(row => "{row[3]}f {row[7]}-{row[8]} {row[11].bytes.count(c => c == '|')}")
 }

@@ -1,6 +1,8 @@
 import json
 import test_tabs { BrowserTab, css, open_tab, wait }
-import ../page_helpers { clock, four_cards, frames, names_on_screen, open_with, small_project }
+import ../page_helpers {
+  clock, four_cards, frames, names_on_screen, open_with, saved_project, small_project,
+}
 import ../rules/job { Kind }
 import ../rules/project { Block, Project }
 
@@ -108,10 +110,6 @@ type Digits = Int where 1 <= it <= 2
 type Step = slot(Digits) | title(Digits) | add | undo | redo | pause | other_tab(is_heard: Bool)
 type Steps = List<Step> where it.size <= 8
 
-fn saved_project(tab: BrowserTab) -> Project {
-  json.decode<Project>(tab.stored(:local, "project") else "")
-}
-
 test "Undo goes all the way back to another tab's last change, and no further" (steps: Steps) {
   set_time_limit(5m)
   var earliest = Project { blocks: [], title: "1", slot: "1" }
@@ -160,14 +158,13 @@ test "two people who are pasted into a single card don't share it" {
 test "each pasted line is one person's, in any kind of block" {
   kind = each(Kind.cast, Kind.department, Kind.solo)
   line_break = each("\n", "\r\n", "\r", "\u{b}", "\u{2028}", "\u{2029}")
-  tab = open_with(Project { blocks: [Block { id: 1, kind, heading: "Stars" }] })
+  tab = open_with_block(kind, "")
   tab.click("Edit Stars")
   tab.paste(css("#names-1"), ["Ann Lee", "Bo Day", "Cy Roe"].join(line_break))
-  tab.click("Time per name")
-  expect tab.texts(css(".reports td .link")) == ["Ann Lee", "Bo Day", "Cy Roe"]
+  expect credited(tab) == ["Ann Lee", "Bo Day", "Cy Roe"]
 }
 
-fn open_block(kind: Kind, names: Str) -> BrowserTab {
+fn open_with_block(kind: Kind, names: Str) -> BrowserTab {
   open_with(Project { blocks: [Block { id: 1, kind, heading: "Stars", names }] })
 }
 
@@ -186,7 +183,7 @@ fn is_stopped_by(tab: BrowserTab, words: [Str]) -> Bool {
 
 test "two cells on a single card's line stop the fit, until each has a line" {
   line = each("Ann Lee\tBo Wu", "Ann Lee | Bo Wu")
-  tab = open_block(:solo, line)
+  tab = open_with_block(:solo, line)
   expect is_stopped_by(tab, [
     "“{line.replace("\t", "<tab>")}”",
     "Put each name on a line of its own",
@@ -196,18 +193,18 @@ test "two cells on a single card's line stop the fit, until each has a line" {
 }
 
 test "an empty cell after a single card's name is no doubt" {
-  expect credited(open_block(:solo, "Ann Lee\t")) == ["Ann Lee"]
+  expect credited(open_with_block(:solo, "Ann Lee\t")) == ["Ann Lee"]
 }
 
 const pasted_rows = "Nurse\tAnn Lee\n\tDi Ng\nCook\tEd Poe\t"
 
 test "a list's rows may have empty cells" {
-  expect credited(open_block(:cast, pasted_rows)) == ["Ann Lee", "Di Ng", "Ed Poe"]
-  expect credited(open_block(:cast, "Ann Lee\t\nBo Wu\t")) == ["Ann Lee", "Bo Wu"]
+  expect credited(open_with_block(:cast, pasted_rows)) == ["Ann Lee", "Di Ng", "Ed Poe"]
+  expect credited(open_with_block(:cast, "Ann Lee\t\nBo Wu\t")) == ["Ann Lee", "Bo Wu"]
 }
 
 test "a third cell in a list stops the fit" {
-  tab = open_block(:cast, "{pasted_rows}\nTwins\tBo Wu\tCy Wu")
+  tab = open_with_block(:cast, "{pasted_rows}\nTwins\tBo Wu\tCy Wu")
   expect is_stopped_by(tab, [
     "“Twins<tab>Bo Wu<tab>Cy Wu”",
     "Put each person on a line of their own",
@@ -215,7 +212,7 @@ test "a third cell in a list stops the fit" {
 }
 
 test "a role with an empty cell after it stops the fit, and isn't credited as a person" {
-  tab = open_block(:cast, "{pasted_rows}\nGuard\t")
+  tab = open_with_block(:cast, "{pasted_rows}\nGuard\t")
   expect is_stopped_by(tab, ["“Guard<tab>”", "take the tab out"])
   tab.type("Names", "{pasted_rows}\nGuard |")
   expect credited(tab).size == 3 and tab.is_visible("“Guard” has no name yet, so it's left out.")
@@ -223,7 +220,7 @@ test "a role with an empty cell after it stops the fit, and isn't credited as a 
 
 test "two cells on one side of a list's bar stop the fit" {
   line = each("| Ann Lee\tBo Wu", "Nurse\tAnn Lee |")
-  tab = open_block(:cast, line)
+  tab = open_with_block(:cast, line)
   expect is_stopped_by(tab, ["“{line.replace("\t", "<tab>")}”", "two cells on one side of its bar"])
   tab.type("Names", "Nurse | Ann Lee\nCook |")
   expect credited(tab) == ["Ann Lee"]
@@ -240,7 +237,7 @@ test "a line with only a zero-width space gets no card, and takes no time" {
 }
 
 test "a zero-width space is no name for a role, but a real name keeps its joiners" {
-  tab = open_block(:cast, "Cook | \u{200b}\nNurse | Mehr\u{200c}naz")
+  tab = open_with_block(:cast, "Cook | \u{200b}\nNurse | Mehr\u{200c}naz")
   expect tab.is_visible("“Cook” has no name yet, so it's left out.")
   tab.click("Export cue sheet")
   expect tab.downloads()[0].text().contains("\"STARS\nNurse | Mehr\u{200c}naz\"")

@@ -1,6 +1,8 @@
-import csv
 import test_tabs { BrowserTab, css }
-import ../page_helpers { choose, drop, fourteen_roles, open_with, roles }
+import ../page_helpers {
+  choose, cue_outlines, drop, eleven_roles, fourteen_roles, open_with, open_with_json, roles,
+  save_and_reopen,
+}
 import ../rules/project { Block, Project, TypedCaption }
 
 with test_tabs
@@ -73,9 +75,7 @@ test "the captions' clock is undone and saved like any setting, and outlasts an 
   import_one(tab, "00:28:31,000 --> 00:28:34,000")
   tab.reload()
   expect has_frames(tab, 25, 99)
-  choose(tab, "Save the project to a file")
-  choose(tab, "Start a new project")
-  drop(tab, "saved.json", tab.downloads()[0].body)
+  save_and_reopen(tab)
   tab.click("Captions")
   expect (tab.value("Caption time"), tab.value("is timecode")) == ("1:00", "10:01:00:00")
   expect has_frames(tab, 25, 99)
@@ -106,12 +106,15 @@ test "a new caption takes its place by the clock that's set" {
   expect [1, 2].map(n => tab.value("Caption {n} in")) == ["10:28:30:00", "00:28:31,000"]
 }
 
-test "a project that was saved with no clock for its captions has one at zero" {
-  tab = open_with(late_credits())
-  caption = `{"id": 2, "start": "1", "end": "2", "edge": "bottom"}`
+// Opens a project that has only this caption, in JSON, and one name.
+fn open_with_saved_caption(caption: Str) -> BrowserTab {
   block = `{"id": 1, "kind": "cast", "names": "Ann"}`
-  tab.store(:local, "project", "\{\"blocks\": [{block}], \"captions\": [{caption}]}")
-  tab.reload()
+  open_with_json("\{\"blocks\": [{block}], \"captions\": [{caption}]}")
+}
+
+test "a project that was saved with no clock for its captions has one at zero" {
+  caption = `{"id": 2, "start": "1", "end": "2", "edge": "bottom"}`
+  tab = open_with_saved_caption(caption)
   expect has_frames(tab, 25, 49)
 }
 
@@ -167,9 +170,7 @@ test "a caption from mid-screen stops the fit until it's given an edge" {
   expect asks_for_edge(tab) and tab.is_visible("Imported 1 caption. 1 plays during the credits.")
   tab.reload()
   expect asks_for_edge(tab)
-  choose(tab, "Save the project to a file")
-  choose(tab, "Start a new project")
-  drop(tab, "saved.json", tab.downloads()[0].body)
+  save_and_reopen(tab)
   expect asks_for_edge(tab)
   tab.click("Show me")
   expect tab.is_focused("Caption 1 in") and tab.value("Caption 1 position") == "elsewhere"
@@ -226,33 +227,21 @@ const long_lines: List<Text> = [
   "But here we are, at the very end of it.",
 ]
 
-fn eleven_roles(heading: Str) -> Project {
-  Project { ..fourteen_roles(), blocks: [Block { id: 1, kind: :cast, heading, names: roles(11) }] }
-}
-
 fn import_vtt(tab: BrowserTab, lines: [Text], timing: Str = "00:00.000 --> 00:20.000") {
   drop(tab, "one.vtt", "WEBVTT\n\n{timing}\n{lines.join("\n")}\n")
 }
 
 fn caption_lines(tab: BrowserTab) -> List<Text> { tab.texts(css(".picture .caption")) }
 
-// Each exported cue's frames, top, bottom and number of roles.
-fn exported_cards(tab: BrowserTab) -> List<Text> {
-  tab.click("Export cue sheet")
-  sheet = tab.downloads().last()?.text() else panic("it was exported")
-  csv.rows(sheet, ',')[1..]
-    .map(row => "{row[3]}f {row[7]}-{row[8]} {row[11].bytes.count(c => c == '|')}")
-}
-
 test "a mark of direction doesn't break a caption's line, or cost the credits any time" {
-  tab = open_with(Project { ..eleven_roles(""), slot: "3" })
+  tab = open_with(Project { ..eleven_roles(heading: ""), slot: "3" })
   import_vtt(tab, long_lines.map(line => "&lrm;{line}"), timing: "00:00.000 --> 00:03.000")
   expect caption_lines(tab) == long_lines.map(line => "\u{200e}{line}")
-  expect exported_cards(tab) == ["75f 154-858 11"]
+  expect cue_outlines(tab) == ["75f 154-858 11"]
 }
 
 test "a caption's escapes are shown as their characters" {
-  tab = open_with(eleven_roles(""))
+  tab = open_with(eleven_roles(heading: ""))
   import_vtt(tab, ["It&#39;s &quot;fine&quot;", "&amp;lt;", "R&D"])
   expect caption_lines(tab) == [`It's "fine"`, "&lt;", "R&D"]
 }
@@ -266,17 +255,17 @@ fn word_heights(tab: BrowserTab) -> List<Text?> {
 
 test "a caption that's lifted by lines of no-break spaces has room for them" {
   lift = each("x", "&nbsp;", "&#160;", "\u{a0}")
-  tab = open_with(eleven_roles("Cast"))
+  tab = open_with(eleven_roles())
   import_vtt(tab, ["Hello there,", "old friend.", lift, lift])
   for _ in 0..2 {
-    expect exported_cards(tab) == two_short_cards
+    expect cue_outlines(tab) == two_short_cards
     expect word_heights(tab) == ["{770 + 47}", "{834 + 47}"]
     tab.reload()
   }
 }
 
 test "a narrow caption has room for the lines that it breaks into" {
-  tab = open_with(eleven_roles("Cast"))
+  tab = open_with(eleven_roles())
   import_vtt(tab, long_lines, timing: "00:00.000 --> 00:20.000 size:30%")
   for _ in 0..2 {
     expect caption_lines(tab) == [
@@ -285,7 +274,7 @@ test "a narrow caption has room for the lines that it breaks into" {
       "But here we are, at",
       "the very end of it.",
     ]
-    expect exported_cards(tab) == two_short_cards
+    expect cue_outlines(tab) == two_short_cards
     tab.reload()
   }
 
@@ -293,17 +282,14 @@ test "a narrow caption has room for the lines that it breaks into" {
   expect tab.texts(css(".narrow")) == ["Its file makes it narrow, with 21 characters to a line."]
   import_vtt(tab, long_lines, timing: "00:00.000 --> 00:20.000 size:60%")
   expect tab.count(css(".narrow")) == 0
-  expect caption_lines(tab) == long_lines and exported_cards(tab) == ["500f 78-858 11"]
+  expect caption_lines(tab) == long_lines and cue_outlines(tab) == ["500f 78-858 11"]
 }
 
 test "a caption that was saved before sizes were read has 42 characters to a line" {
-  tab = open_with(fourteen_roles())
   caption = `{"id": 2, "start": "0", "end": "2", "edge": "bottom", "text": "WORDS"}`.replace(
     "WORDS",
     "a".repeat(43),
   )
-  block = `{"id": 1, "kind": "cast", "names": "Ann"}`
-  tab.store(:local, "project", "\{\"blocks\": [{block}], \"captions\": [{caption}]}")
-  tab.reload()
+  tab = open_with_saved_caption(caption)
   expect caption_lines(tab) == ["a".repeat(42), "a"]
 }

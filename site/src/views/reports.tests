@@ -1,18 +1,11 @@
-import csv
 import test_tabs { BrowserTab, css, open_tab }
-import ../page_helpers { clock, four_cards, open_with, small_project }
+import ../page_helpers { clock, exported, four_cards, open_with, small_project }
 import ../rules/project { Block, Project, TypedTerms }
 
 with test_tabs
 
 fn rows(tab: BrowserTab, columns: Size) -> List<Text> {
   tab.texts(css(".reports tbody td:not(:empty)")).chunks(columns).map(cells => cells.join("|"))
-}
-
-fn exported(tab: BrowserTab) -> List<Text> {
-  tab.click("Export cue sheet")
-  file = tab.downloads().last() else panic("it was downloaded")
-  csv.rows(file.body.utf8_lossy(), ',').map(cells => cells.join(","))
 }
 
 test "the cue sheet has each cue's times, and they add up to the slot" {
@@ -47,7 +40,7 @@ test "each name in a roll has its own time, and can be found" {
 
 test "the export has the times, the places and the text of every cue" {
   tab = open_with(small_project())
-  expect exported(tab)[1..] == [
+  expect exported(tab)[1..].map(row => row.join(",")) == [
     "1,10:00:00:00,10:00:04:00,100,25,Single card,1,430,650,,1,WRITTEN BY\nWyn West,,0",
     "2,10:00:04:00,10:00:10:00,150,25,Card,1,374,706,,0,CREW\nAnnabel Anderson\nBartholomew Brown\nCordelia Chambers\nDemetrius Dunwoody-Oz,,0",
     "3,10:00:10:00,10:00:14:00,100,25,Card,1,438,642,,0,CAST\nNurse | Eve Eng\nCook | Fay Fox,,0",
@@ -59,7 +52,8 @@ test "the export has the times, the places and the text of every cue" {
 test "a roll is exported with its window and its speed, and no text is run as a formula" {
   blocks = [Block { id: 1, kind: :cast, names: "=Ann\nBo" }]
   tab = open_with(Project { blocks, format: :roll, slot: "110f" })
-  expect exported(tab)[1] == "1,00:00:00:00,00:00:04:10,110,25,Roll,1,54,1026,10.000,0,'=Ann\nBo,,"
+  expect exported(tab)[1].join(",")
+    == "1,00:00:00:00,00:00:04:10,110,25,Roll,1,54,1026,10.000,0,'=Ann\nBo,,"
 }
 
 test "a refused fit has no cue sheet" {
@@ -69,8 +63,10 @@ test "a refused fit has no cue sheet" {
 
 test "timecode wraps at midnight, on the page and in the export" {
   tab = open_with(Project { ..small_project(), start: "23:59:56:00", captions: [] })
-  times = ["23:59:56:00,00:00:00:00", "00:00:00:00,00:00:06:00", "00:00:06:00,00:00:10:00"]
-  expect exported(tab)[1..].map(row => Text(row[2..25])).join(" ") == times.join(" ")
+  times: List<Text> = [
+    "23:59:56:00,00:00:00:00", "00:00:00:00,00:00:06:00", "00:00:06:00,00:00:10:00",
+  ]
+  expect exported(tab)[1..].map(row => row[1..3].join(",")) == times
   expect tab.texts(css("td.timecode")).join(",") == times.join(",")
   tab.click("Show cue 3")
   expect clock(tab) == "00:00:06:00"
@@ -100,8 +96,7 @@ test "the last column but one has each cue's terms, on the page and in the expor
   tab = open_with(project)
   expect tab.texts(css(".reports th:nth-last-child(2), .reports td:nth-last-child(2)"))
     == ["Terms"] + terms
-  expect exported(tab).map(row => Text(row.cut_last(',').0.cut_last(',').1 else "?"))
-    == ["Terms"] + terms
+  expect exported(tab).map(row => row[row.size - 2]) == ["Terms"] + terms
 }
 
 test "the last column has each still card's fade, on the page and in the export" {
@@ -109,7 +104,7 @@ test "the last column has each still card's fade, on the page and in the export"
   tab = open_with(Project { ..four_cards(), card_fade, format: :roll })
   fades: List<Text> = ["Fade (frames)", frames, "", frames, frames]
   expect tab.texts(css(".reports th:last-child, .reports td:last-child")) == fades
-  expect exported(tab).map(row => Text(row.cut_last(',').1 else "?")) == fades
+  expect exported(tab).map(row => row[row.size - 1]) == fades
 }
 
 test "the sample's last column can be seen on a laptop's screen" {

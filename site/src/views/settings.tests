@@ -2,6 +2,7 @@ import json
 import test_tabs { BrowserTab, css, open_tab, wait }
 import ../page_helpers {
   choose, clock, column, drop, four_cards, frames, names_on_screen, open_with, refusal, roles,
+  save_and_reopen,
 }
 import ../rules/project { Block, Project, TypedCaption, TypedTerms }
 
@@ -184,11 +185,10 @@ test "a fade survives a reload and a saved file, and a new project has a cut" {
   tab.reload()
   tab.click("Settings")
   expect tab.value("Card fade") == "4f" and strengths(tab, [0]) == "0.2"
-  choose(tab, "Save the project to a file")
+  save_and_reopen(tab)
+  expect tab.value("Card fade") == "4f" and strengths(tab, [0]) == "0.2"
   choose(tab, "Start a new project")
   expect tab.value("Card fade") == ""
-  drop(tab, "credits.json", tab.downloads()[0].body)
-  expect tab.value("Card fade") == "4f" and strengths(tab, [0]) == "0.2"
 }
 
 test "a blank fade or one of zero is a cut" {

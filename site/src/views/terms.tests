@@ -1,23 +1,24 @@
 import test_tabs { BrowserTab, css, open_tab }
 import ../page_helpers {
   choose, column, drop, four_cards, frames, names_on_screen, open_with, refusal, roles,
+  save_and_reopen,
 }
 import ../rules/project { Project, TypedCaption }
 
 with test_tabs
 
-fn open_block(tab: BrowserTab, title: Str) {
+fn expand_block(tab: BrowserTab, title: Str) {
   if tab.attribute("Edit {title}", "aria-expanded") != "true" { tab.click("Edit {title}") }
 }
 
 fn hold(tab: BrowserTab, title: Str, kind: Str, time: Str) {
-  open_block(tab, title)
+  expand_block(tab, title)
   tab.type("Hold", kind)
   tab.type("Hold time", time)
 }
 
 fn start(tab: BrowserTab, title: Str, timecode: Str) {
-  open_block(tab, title)
+  expand_block(tab, title)
   tab.type("Starts at", timecode)
 }
 
@@ -25,7 +26,7 @@ const single_cards: List<Text> = ["Written by", "Produced by", "Directed by"]
 
 fn toggle_equal_time(tab: BrowserTab) {
   for title in single_cards {
-    open_block(tab, title)
+    expand_block(tab, title)
     tab.click("Equal time")
   }
 }
@@ -50,9 +51,7 @@ test "terms are undone, and survive a reload and a saved file" {
   tab.click("Redo")
   tab.reload()
   expect frames(tab) == "140 140 140 80"
-  choose(tab, "Save the project to a file")
-  choose(tab, "Start a new project")
-  drop(tab, "credits.json", tab.downloads()[0].body)
+  save_and_reopen(tab)
   expect frames(tab) == "140 140 140 80" and tab.texts(css(".terms")) == ["Exactly 3.2 s"]
 }
 
