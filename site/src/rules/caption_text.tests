@@ -1,8 +1,8 @@
-import ./helpers { job_of }
+import ./helpers { plain_job }
 import ./job { Caption }
 
 fn placed(captions: [Caption], edge: Edge, frame: Int) -> List<Text> {
-  lines_at(Job { ..job_of([], 100), captions }, edge, frame).map(it => "{it.top} {it.text}")
+  lines_at(Job { ..plain_job([], 100), captions }, edge, frame).map(it => "{it.top} {it.text}")
 }
 
 test "captions are stacked against their edges, and one with no words has a line" {

@@ -1,4 +1,4 @@
-import ./helpers { job_of }
+import ./helpers { plain_job, with_caption }
 import ./job { Caption, Credit, Hold, Kind, Terms }
 import ./screen { CaptionLines, Edge }
 import ./slow_fit
@@ -20,48 +20,44 @@ fn shortest_slot(job: Job, arrangement: Arrangement) -> Int {
   1 + trial_of(Job { ..job, slot: 1 }, arrangement).extra()
 }
 
-fn with_caption(job: Job, start: Int, end: Int) -> Job {
-  Job { ..job, captions: [Caption { start, end, edge: :bottom }] }
-}
-
 test "cards share the slot by their reading loads" {
-  job = job_of([(:solo, 1), (:cast, 10), (:department, 15)], 600)
+  job = plain_job([(:solo, 1), (:cast, 10), (:department, 15)], 600)
   expect fitted(job, one_column) == [(1, 100), (10, 200), (15, 300)]
 }
 
 test "a slot that's one frame short is refused, and says so" {
-  job = job_of([(:solo, 1), (:cast, 10)], 149)
+  job = plain_job([(:solo, 1), (:cast, 10)], 149)
   expect fitted(job, one_column) is none
   expect trial_of(job, one_column).verdict == :too_short(1)
     and shortest_slot(job, one_column) == 150
 }
 
 test "a tall card is split while a caption is up, and not otherwise" {
-  job = job_of([(:cast, 14)], 140)
+  job = plain_job([(:cast, 14)], 140)
   expect fitted(with_caption(job, 139, 200), one_column) == [(7, 70), (7, 70)]
   expect fitted(with_caption(job, 140, 200), one_column) == [(14, 140)]
 }
 
 test "a card is held until a caption goes, if that lets the next one fit" {
   // Whole, the cast takes 100 frames, and in halves it would take 200.
-  job = Job { ..job_of([(:solo, 1), (:cast, 14)], 230), minimum: 100, speed: 50 }
+  job = Job { ..plain_job([(:solo, 1), (:cast, 14)], 230), minimum: 100, speed: 50 }
   expect fitted(with_caption(job, 0, 130), one_column) == [(1, 130), (14, 100)]
   expect trial_of(with_caption(job, 0, 145), one_column).extra() == 15
 }
 
 test "a tall card isn't rushed into a gap, if splitting it gives everyone more time" {
-  job = job_of([(:solo, 1), (:cast, 14)], 950)
+  job = plain_job([(:solo, 1), (:cast, 14)], 950)
   expect fitted(with_caption(job, 0, 800), one_column) == [(1, 250), (7, 350), (7, 350)]
 }
 
 test "the extra time allows for a caption that the longer slot would take in" {
-  job = Job { ..job_of([(:cast, 14)], 90), minimum: 100, speed: 50 }
+  job = Job { ..plain_job([(:cast, 14)], 90), minimum: 100, speed: 50 }
   expect trial_of(job, one_column).extra() == 10
   expect trial_of(with_caption(job, 95, 400), one_column).extra() == 110
 }
 
 test "a roll's window gives way only to captions that are up during the roll" {
-  job = job_of([(:solo, 1), (:cast, 20)], 500)
+  job = plain_job([(:solo, 1), (:cast, 20)], 500)
   roll = Arrangement { format: :roll, columns: 1 }
   expect build(with_caption(job, 0, 40), roll)?.cues.last()?.motion == :roll(screen.safe_band)
   expect build(with_caption(job, 300, 310), roll).map(it => it.cues[1].window().bottom) == 858
@@ -71,7 +67,7 @@ test "the fewest columns that fit are chosen, or else the closest" {
   // The names need two cards in one column, and one card in two or three.
   columns_for = [(200, 1), (199, 2), (99, 2)]
   for (slot, columns) in columns_for {
-    job = Job { ..job_of([(:cast, 20)], slot), minimum: 100, speed: 99 }
+    job = Job { ..plain_job([(:cast, 20)], slot), minimum: 100, speed: 99 }
     tried = trials(job, [Depth { lines: 2 }])
     expect choose(tried, :cards, none)?.arrangement.columns == columns
     expect choose(tried, :cards, 3)?.arrangement.columns == 3
@@ -79,8 +75,8 @@ test "the fewest columns that fit are chosen, or else the closest" {
 }
 
 // Each card needs 50 frames.
-fn four_cards(slot: Int, terms: [Terms]) -> Job {
-  Job { ..job_of([(:solo, 1), (:cast, 4), (:solo, 1), (:solo, 1)], slot), terms }
+fn four_card_job(slot: Int, terms: [Terms]) -> Job {
+  Job { ..plain_job([(:solo, 1), (:cast, 4), (:solo, 1), (:solo, 1)], slot), terms }
 }
 
 fn frames_of(job: Job) -> List<Int>? { (try build(job, one_column)).cues.map(cue => cue.frames) }
@@ -94,31 +90,35 @@ fn exactly(frames: Int) -> Terms { Terms { hold: :exactly(frames) } }
 fn starting(frame: Int) -> Terms { Terms { starts_at: frame } }
 
 test "a hold raises a card's share, or takes it out of the sharing" {
-  expect frames_of(four_cards(500, [free, free, free, at_least(100)])) == [100, 100, 100, 200]
-  expect frames_of(four_cards(500, [free, free, free, at_least(10)])) == [125, 125, 125, 125]
-  expect frames_of(four_cards(500, [free, free, free, exactly(80)])) == [140, 140, 140, 80]
+  expect frames_of(four_card_job(500, [free, free, free, at_least(100)])) == [100, 100, 100, 200]
+  expect frames_of(four_card_job(500, [free, free, free, at_least(10)])) == [125, 125, 125, 125]
+  expect frames_of(four_card_job(500, [free, free, free, exactly(80)])) == [140, 140, 140, 80]
 }
 
 test "the cards on each side of a start share what's there" {
-  expect frames_of(four_cards(500, [starting(0), free, starting(150)])) == [75, 75, 175, 175]
+  expect frames_of(four_card_job(500, [starting(0), free, starting(150)])) == [75, 75, 175, 175]
 }
 
 test "each name in a single card has its hold, and only the first has its start" {
   terms = [free, Terms { hold: :exactly(80), starts_at: 100 }]
-  expect frames_of(Job { ..job_of([(:cast, 1), (:solo, 2), (:cast, 1)], 500), terms })
+  expect frames_of(Job { ..plain_job([(:cast, 1), (:solo, 2), (:cast, 1)], 500), terms })
     == [100, 80, 80, 240]
 }
 
 test "a held list has a card of its own, and a start begins a cue that others may join" {
   blocks = List.filled(5, (Kind.department, 1))
-  job = Job { ..job_of(blocks, 500), terms: [free, starting(100), free, exactly(60)] }
+  job = Job { ..plain_job(blocks, 500), terms: [free, starting(100), free, exactly(60)] }
   for format in Format.all {
     expect fitted(job, Arrangement { format, columns: 1 })?.map(it => it.0) == [1, 2, 1, 1]
   }
 }
 
 test "a card that's hurried by a start doesn't rush a tall card after it into a gap" {
-  job = Job { ..job_of([(:solo, 1), (:solo, 1), (:cast, 14)], 1000), terms: [free, starting(50)] }
+  job = Job {
+    ..plain_job([(:solo, 1), (:solo, 1), (:cast, 14)], 1000),
+    terms: [free, starting(50)],
+  }
+
   expect frames_of(with_caption(job, 0, 850)) == [50, 250, 350, 350]
 }
 
@@ -126,18 +126,19 @@ fn verdict_of(job: Job) -> Verdict { trial_of(job, one_column).verdict }
 
 test "a shorter slot is offered only if no longer one would do" {
   terms = List.filled(4, exactly(100))
-  expect verdict_of(four_cards(399, terms)) == :too_short(1)
-  expect verdict_of(four_cards(400, terms)) == :fits(0)
-  expect verdict_of(four_cards(401, terms)) == :too_long(1)
+  expect verdict_of(four_card_job(399, terms)) == :too_short(1)
+  expect verdict_of(four_card_job(400, terms)) == :fits(0)
+  expect verdict_of(four_card_job(401, terms)) == :too_long(1)
 }
 
 test "a start is only called too early if that's all that's wrong with its block" {
-  expect verdict_of(four_cards(500, [free, free, starting(75), starting(1)]))
+  expect verdict_of(four_card_job(500, [free, free, starting(75), starting(1)]))
     == :no_slot(Obstacle { block: 2, early_by: 25 })
-  expect verdict_of(four_cards(500, [starting(1)])) == :no_slot(Obstacle { block: 0 })
-  expect verdict_of(four_cards(500, [exactly(50), starting(51)])) == :no_slot(Obstacle { block: 1 })
+  expect verdict_of(four_card_job(500, [starting(1)])) == :no_slot(Obstacle { block: 0 })
+  expect verdict_of(four_card_job(500, [exactly(50), starting(51)]))
+    == :no_slot(Obstacle { block: 1 })
   too_tall = Job {
-    ..job_of([(:solo, 1), (:cast, 16)], 500),
+    ..plain_job([(:solo, 1), (:cast, 16)], 500),
     terms: [free, Terms { ..at_least(1), starts_at: 10 }],
   }
 
@@ -145,7 +146,7 @@ test "a start is only called too early if that's all that's wrong with its block
 }
 
 test "a shorter slot is offered if it leaves out the caption that makes a held list too tall" {
-  job = Job { ..job_of([(:cast, 12)], 500), terms: [at_least(1)], caption_lines: 4 }
+  job = Job { ..plain_job([(:cast, 12)], 500), terms: [at_least(1)], caption_lines: 4 }
   depths = [Depth { lines: 2, longest: 300 }, Depth { lines: 4, shortest: 301 }]
   expect trial(with_caption(job, 0, 10), one_column, depths).verdict == :too_long(200)
 }
@@ -177,37 +178,37 @@ test "if nothing fits, the earliest kind of answer is chosen, and then the fewes
 const same = Terms { has_equal_time: true }
 
 test "equal cards get their share rounded down, by the most that any of them needs" {
-  expect frames_of(four_cards(503, [same, free, same, same])) == [125, 128, 125, 125]
+  expect frames_of(four_card_job(503, [same, free, same, same])) == [125, 128, 125, 125]
   longer = Terms { ..same, hold: :at_least(100) }
-  expect frames_of(four_cards(700, [same, free, same, longer])) == [200, 100, 200, 200]
+  expect frames_of(four_card_job(700, [same, free, same, longer])) == [200, 100, 200, 200]
 }
 
 test "an exact hold on one equal card sets them all" {
   exact = Terms { ..same, hold: :exactly(80) }
-  expect frames_of(four_cards(500, [same, free, same, exact])) == [80, 260, 80, 80]
+  expect frames_of(four_card_job(500, [same, free, same, exact])) == [80, 260, 80, 80]
 }
 
 test "equal cards on each side of a start get the smaller share, unless they have to fill more" {
   bo = Terms { ..same, starts_at: 150 }
-  expect frames_of(four_cards(500, [same, free, bo, free])) == [75, 75, 75, 275]
-  expect frames_of(four_cards(350, [same, free, bo, same])) == [100, 50, 100, 100]
-  expect verdict_of(four_cards(349, [same, free, bo, same])) == :too_short(1)
-  expect verdict_of(four_cards(500, [same, free, bo, same])) == :too_long(150)
+  expect frames_of(four_card_job(500, [same, free, bo, free])) == [75, 75, 75, 275]
+  expect frames_of(four_card_job(350, [same, free, bo, same])) == [100, 50, 100, 100]
+  expect verdict_of(four_card_job(349, [same, free, bo, same])) == :too_short(1)
+  expect verdict_of(four_card_job(500, [same, free, bo, same])) == :too_long(150)
 }
 
 test "a list isn't cut for a caption that's gone once the equal cards have had their share" {
-  job = Job { ..job_of([(:solo, 2), (:cast, 14)], 960), terms: [same] }
+  job = Job { ..plain_job([(:solo, 2), (:cast, 14)], 960), terms: [same] }
   expect frames_of(with_caption(job, 0, 400)) == [200, 200, 560]
 }
 
 test "a start is too early for an equal card before it, by what a later one needs" {
   terms = [same, free, starting(150), Terms { ..same, hold: :at_least(150) }]
-  expect verdict_of(four_cards(500, terms)) == :no_slot(Obstacle { block: 2, early_by: 50 })
+  expect verdict_of(four_card_job(500, terms)) == :no_slot(Obstacle { block: 2, early_by: 50 })
 }
 
 test "equal cards are found a length that's hours over their need" {
   job = Job {
-    ..job_of([(:solo, 1), (:cast, 14), (:solo, 2)], 500),
+    ..plain_job([(:solo, 1), (:cast, 14), (:solo, 2)], 500),
     terms: [same, exactly(140), same],
   }
 
@@ -217,18 +218,19 @@ test "equal cards are found a length that's hours over their need" {
 fn fading(job: Job) -> Job { Job { ..job, card_fade: 4 } }
 
 test "a card needs its fades on top of its reading time, and a roll needs no more" {
-  job = fading(job_of([(:solo, 1), (:cast, 10)], 166))
+  job = fading(plain_job([(:solo, 1), (:cast, 10)], 166))
   expect frames_of(job) == [58, 108] and verdict_of(Job { ..job, slot: 165 }) == :too_short(1)
-  (cast, roll) = (job_of([(:cast, 10)], 1), Arrangement { format: :roll, columns: 1 })
+  (cast, roll) = (plain_job([(:cast, 10)], 1), Arrangement { format: :roll, columns: 1 })
   expect shortest_slot(fading(cast), roll) == shortest_slot(cast, roll)
 }
 
 test "a hold is time between the fades, and a start is the In" {
-  expect frames_of(fading(four_cards(282, [free, free, free, at_least(100)]))) == [58, 58, 58, 108]
+  expect frames_of(fading(four_card_job(282, [free, free, free, at_least(100)])))
+    == [58, 58, 58, 108]
   exact = Terms { ..same, hold: :exactly(80) }
-  expect frames_of(fading(four_cards(500, [same, free, free, exact]))) == [88, 162, 162, 88]
-  expect frames_of(fading(four_cards(500, [free, free, starting(150)]))) == [75, 75, 175, 175]
-  expect verdict_of(fading(four_cards(500, [free, free, starting(100)])))
+  expect frames_of(fading(four_card_job(500, [same, free, free, exact]))) == [88, 162, 162, 88]
+  expect frames_of(fading(four_card_job(500, [free, free, starting(150)]))) == [75, 75, 175, 175]
+  expect verdict_of(fading(four_card_job(500, [free, free, starting(100)])))
     == :no_slot(Obstacle { block: 2, early_by: 16 })
 }
 
@@ -251,7 +253,7 @@ data Sketch {
 // Every other block has a heading, and some names have a role.
 fn Sketch.job(self, most_blocks: Int) -> Job {
   blocks = [@first] + @blocks[..min(@blocks.size, most_blocks - 1)]
-  var job = job_of(blocks.map(((kind, n)) => (kind, if kind is :solo { 1 } else { n })), @slot)
+  var job = plain_job(blocks.map(((kind, n)) => (kind, if kind is :solo { 1 } else { n })), @slot)
   for i, edit credit in job.credits {
     if credit.block % 2 == 0 { credit.heading = "HEADING" }
     if credit.kind is :cast and i % 3 == 0 { credit.role = "Rôle" }

@@ -1,24 +1,14 @@
 import ./drafts { Draft, MeantCaption }
+import ./helpers {
+  cast_of, held_exactly, job_from, message_for, mistake_in, one_name, single_cards,
+  with_typed_caption,
+}
 import ./job { Caption, Credit, Kind, Terms }
 import ./project { Doubt, TypedCaption, TypedTerms }
 import ./reading { Place }
 
-fn with_names(names: Str) -> Project {
-  Project { blocks: [Block { id: 7, kind: :cast, heading: " The  cast", names }] }
-}
-
-fn with_caption(start: Str, end: Str, text: Str = "") -> Project {
-  Project { ..with_names("Ann"), captions: [TypedCaption { id: 8, start, end, text }] }
-}
-
-fn job_from(project: Project) -> Job { of(project).attempt()?.job else panic("it can be read") }
-
-fn mistake_in(project: Project) -> Place? {
-  if of(project) is :mistaken(mistake) { mistake.place } else { none }
-}
-
 test "a line has a name, or a role and a name" {
-  project = with_names("Nurse |  Ann   Lee\r\n\n Bo \nCook\tCy\t\n\tDi\t\nGuard |\n | Ed")
+  project = cast_of("Nurse |  Ann   Lee\r\n\n Bo \nCook\tCy\t\n\tDi\t\nGuard |\n | Ed")
   credits = job_from(project).credits
   expect credits.map(credit => "{credit.role}/{credit.name}")
     == ["Nurse/Ann Lee", "/Bo", "Cook/Cy", "/Di", "/Ed"]
@@ -26,11 +16,11 @@ test "a line has a name, or a role and a name" {
   expect project.blocks[0].unfilled_roles() == ["Guard"]
 }
 
-test "there's nothing to fit without a name" { expect of(with_names(" \nGuard |")) == :no_names }
+test "there's nothing to fit without a name" { expect of(cast_of(" \nGuard |")) == :no_names }
 
 test "times between frames are rounded to the safe side" {
   job = job_from(Project {
-    ..with_caption("10.05", "11.05"),
+    ..with_typed_caption(one_name(), "10.05", "11.05"),
     start: "10",
     slot: "9.99",
     minimum: "2.01",
@@ -41,22 +31,23 @@ test "times between frames are rounded to the safe side" {
 }
 
 test "a caption is rounded once, after its clock is allowed for" {
-  project = Project { ..with_caption("1.03", "2.03"), caption_time: "0.03" }
+  project = Project { ..with_typed_caption(one_name(), "1.03", "2.03"), caption_time: "0.03" }
   expect job_from(project).captions == [Caption { start: 25, end: 50, edge: :bottom }]
 }
 
 test "real time and timecode aren't taken for each other in setting the captions' clock" {
-  film = Project { ..with_names("Ann"), rate: :fps_23_976 }
+  film = Project { ..one_name(), rate: :fps_23_976 }
   expect mistake_in(Project { ..film, caption_time: "01:00:00:00" }) == :caption_time
   expect mistake_in(Project { ..film, caption_timecode: "01:00:00" }) == :caption_timecode
   expect mistake_in(Project { ..film, caption_time: "0", caption_timecode: "0" }) is none
 }
 
 test "the caption area grows for a tall caption, unless that's over before the credits" {
-  tall = with_caption("1", "2", text: "One\nTwo\nThree")
+  tall = with_typed_caption(one_name(), "1", "2", text: "One\nTwo\nThree")
   expect job_from(tall).caption_lines == 3
   expect job_from(Project { ..tall, start: "2" }).caption_lines == 2
-  expect job_from(with_caption("1", "2", text: "word ".repeat(20))).caption_lines == 3
+  expect job_from(with_typed_caption(one_name(), "1", "2", text: "word ".repeat(20))).caption_lines
+    == 3
 }
 
 test "captions that are up together are stacked, but not those that only meet" {
@@ -64,31 +55,31 @@ test "captions that are up together are stacked, but not those that only meet" {
   second = TypedCaption { id: 2, start: "2.5", end: "4", text: "Three\nFour" }
   early = TypedCaption { ..second, start: "2" }
   for (next, lines) in [(second, 2), (early, 4), (TypedCaption { ..early, position: :top }, 2)] {
-    expect job_from(Project { ..with_names("Ann"), captions: [next, first] }).caption_lines == lines
+    expect job_from(Project { ..one_name(), captions: [next, first] }).caption_lines == lines
   }
 
-  expect mistake_in(Project { ..with_names("Ann"), captions: [first, early, early] }) == :caption(2)
+  expect mistake_in(Project { ..one_name(), captions: [first, early, early] }) == :caption(2)
 }
 
 test "captions that really share one frame are stacked" {
   first = TypedCaption { id: 1, start: "25f", end: "51f", text: "One\nTwo" }
   for (start, end) in [("50f", "100f"), ("2", "4"), ("30f", "31f"), ("1.21", "1.22")] {
     second = TypedCaption { id: 2, start, end, text: "Three\nFour" }
-    expect job_from(Project { ..with_names("Ann"), captions: [first, second] }).caption_lines == 4
+    expect job_from(Project { ..one_name(), captions: [first, second] }).caption_lines == 4
   }
 
   flash = TypedCaption { ..first, end: "26f" }
-  expect job_from(Project { ..with_names("Ann"), captions: [flash, flash] }).caption_lines == 4
+  expect job_from(Project { ..one_name(), captions: [flash, flash] }).caption_lines == 4
 }
 
 test "a caption with no spaces in it still has 42 characters to a line" {
-  job = job_from(with_caption("1", "2", text: "語".repeat(85)))
+  job = job_from(with_typed_caption(one_name(), "1", "2", text: "語".repeat(85)))
   expect job.captions[0].lines.map(line => line.char_count()) == [42, 42, 1]
   expect job.caption_lines == 3
 }
 
 test "a mistake is traced to its place" {
-  good = with_names("Ann")
+  good = one_name()
   expect mistake_in(good) is none
   expect mistake_in(Project { ..good, slot: "" }) == :slot
   expect mistake_in(Project { ..good, slot: "0.01" }) == :slot
@@ -98,10 +89,10 @@ test "a mistake is traced to its place" {
   expect mistake_in(Project { ..good, card_fade: "-1" }) == :card_fade
   expect mistake_in(Project { ..good, caption_time: "" }) == :caption_time
   expect mistake_in(Project { ..good, caption_timecode: "ten" }) == :caption_timecode
-  expect mistake_in(with_caption("3", "3")) == :caption(8)
-  expect mistake_in(with_caption("3", "")) == :caption(8)
-  expect mistake_in(with_caption("3", "4", text: "1\n2\n3\n4\n5")) == :caption(8)
-  expect mistake_in(with_names("W".repeat(50))) == :block(7)
+  expect mistake_in(with_typed_caption(one_name(), "3", "3")) == :caption(8)
+  expect mistake_in(with_typed_caption(one_name(), "3", "")) == :caption(8)
+  expect mistake_in(with_typed_caption(one_name(), "3", "4", text: "1\n2\n3\n4\n5")) == :caption(8)
+  expect mistake_in(cast_of("W".repeat(50))) == :block(7)
 }
 
 test "whatever is typed, a fit is never rejected by its own check" (
@@ -159,8 +150,7 @@ test "a caption with no edge stops the fit, unless it's over" (draft: Draft, whi
 test "too many lines are blamed on their own caption, whatever is over before it" {
   over = TypedCaption { id: 1, start: "0", end: "1" }
   tall = TypedCaption { id: 2, start: "3", end: "4", text: "1\n2\n3\n4\n5" }
-  expect mistake_in(Project { ..with_names("Ann"), start: "2", captions: [over, tall] })
-    == :caption(2)
+  expect mistake_in(Project { ..one_name(), start: "2", captions: [over, tall] }) == :caption(2)
 }
 
 test "a project is fitted, or is told of a slot that fits where a frame less doesn't" (
@@ -202,7 +192,7 @@ test "the extra time allows for a tall caption, if it would take that in" {
 test "a caption that starts as the slot ends isn't stacked on one from its last frame" {
   late = TypedCaption { id: 1, start: "9.98", end: "12", text: "One\nTwo" }
   after = TypedCaption { id: 2, start: "10", end: "12", text: "Three\nFour" }
-  project = Project { ..with_names("Ann"), captions: [late, after], caption_lines: 1 }
+  project = Project { ..one_name(), captions: [late, after], caption_lines: 1 }
   expect job_from(Project { ..project, slot: "250f" }).caption_lines == 2
   expect job_from(Project { ..project, slot: "251f" }).caption_lines == 4
 }
@@ -222,14 +212,10 @@ test "captions that come after the slot don't deepen the area, or spoil a fit" (
   for i, trial in without.trials { expect not trial.fits() or attempt.trials[i].fits() }
 }
 
-fn message_for(project: Project) -> Text? {
-  if of(project) is :mistaken(mistake) { mistake.message } else { none }
-}
-
 test "a line that fits isn't called too wide because of another" {
   role = "The second assistant to the lighthouse keeper's elder daughter"
   name = "Anastasia Featherstonehaugh-Cholmondeley"
-  expect message_for(with_names("{role} | Al\nCook | {name}"))
+  expect message_for(cast_of("{role} | Al\nCook | {name}"))
     == "“{role}” and “{name}” are too wide to line up in one block. Shorten one, or split the block."
 }
 
@@ -237,12 +223,12 @@ type Letters = Int where 0 <= it <= 42
 
 test "what's quoted as too wide is too wide with no other line" (sizes: List<(Letters, Letters)>) {
   lines = sizes.map(((role, name)) => ("M".repeat(role), "W".repeat(name + 1)))
-  message = message_for(with_names(lines.map(it => "{it.0} | {it.1}").join("\n"))) else return
+  message = message_for(cast_of(lines.map(it => "{it.0} | {it.1}").join("\n"))) else return
 
   // Roles are all M and names all W, so the message shows which of each it blames.
   role = "M".repeat(message.bytes.count(c => c == 'M'))
   name = "W".repeat(message.bytes.count(c => c == 'W'))
-  expect message_for(with_names("{role} | {name}")) is not none
+  expect message_for(cast_of("{role} | {name}")) is not none
   expect message.contains("too wide for the picture")
     == lines.any(it => it.0 == role and it.1 == name)
 }
@@ -362,65 +348,57 @@ test "a real name keeps what can't be seen in it, apart from spaces" (kind: Kind
 }
 
 test "a role with nothing visible in it doesn't fail the fit's own check" (unseen: Unseen) {
-  expect of(with_names("{unseen.text} | Al")) is :fitted(_, _)
-}
-
-// Each block is a single card, and needs 75 frames.
-fn with_terms(terms: [TypedTerms]) -> Project {
-  blocks = List.filled_by(terms.size, id => Block {
-    id,
-    kind: :solo,
-    heading: "Card {id}",
-    names: "Ann",
-    terms: terms[id],
-  })
-
-  Project { blocks, start: "10:00:00:00" }
-}
-
-fn exactly(hold: Str, has_equal_time: Bool = false) -> TypedTerms {
-  TypedTerms { hold_kind: :exactly, hold, has_equal_time }
+  expect of(cast_of("{unseen.text} | Al")) is :fitted(_, _)
 }
 
 test "a hold is rounded up, and a start is taken on the nearest day" {
-  typed = [exactly("3.01"), TypedTerms { hold: "9f", starts_at: "00:00:02:00" }, exactly(" ")]
-  expect job_from(Project { ..with_terms(typed), start: "23:59:56:00" }).terms
+  typed = [
+    held_exactly("3.01"),
+    TypedTerms { hold: "9f", starts_at: "00:00:02:00" },
+    held_exactly(" "),
+  ]
+  expect job_from(Project { ..single_cards(typed), start: "23:59:56:00" }).terms
     == [Terms { hold: :exactly(76) }, Terms { hold: :at_least(9), starts_at: 150 }, Terms {}]
 }
 
 test "a start is a timecode or frames, from the credits' own to twelve hours after" {
   for starts_at in ["10:00:00:00", "22:00:00:00", "34:00:00:00", "900150f"] {
-    expect mistake_in(with_terms([TypedTerms { starts_at }])) is none
+    expect mistake_in(single_cards([TypedTerms { starts_at }])) is none
   }
 
   for starts_at in ["09:59:59:24", "22:00:00:01", "10:00:06:25", "10:00:06", "36006", "soon"] {
-    expect mistake_in(with_terms([TypedTerms { starts_at }])) == :block_start(0)
+    expect mistake_in(single_cards([TypedTerms { starts_at }])) == :block_start(0)
   }
 }
 
 test "a block with no names is left out with its terms, and a list has no equal time" {
-  var project = with_terms([exactly("soon"), TypedTerms { has_equal_time: true }])
+  var project = single_cards([held_exactly("soon"), TypedTerms { has_equal_time: true }])
   project.blocks[0].names = " "
   project.blocks[1].kind = :cast
   expect job_from(project).terms == [Terms {}, Terms {}]
 }
 
 test "an exact hold that can't be kept says what stands in its way" {
-  equal = exactly("4", has_equal_time: true)
-  expect message_for(with_terms([exactly("75f"), exactly("74f")]))
+  equal = held_exactly("4", has_equal_time: true)
+  expect message_for(single_cards([held_exactly("75f"), held_exactly("74f")]))
     == "“Card 1” is held for exactly 74 frames, but its card needs 75 frames."
-  expect message_for(with_terms([equal, TypedTerms { hold: "101f", has_equal_time: true }]))
+  expect message_for(single_cards([equal, TypedTerms { hold: "101f", has_equal_time: true }]))
     == "“Card 0” is held for exactly 100 frames, but it has equal time with “Card 1”, which needs 101 frames."
-  expect message_for(with_terms([equal, exactly("6"), equal, exactly("5", has_equal_time: true)]))
+  expect message_for(single_cards([
+    equal,
+    held_exactly("6"),
+    equal,
+    held_exactly("5", has_equal_time: true),
+  ]))
     == "“Card 3” is held for exactly 125 frames, but it has equal time with “Card 0”, which is held for exactly 100."
 }
 
 test "an exact hold has to cover a list's whole reading load, or a single card's longest name" {
   // With its heading, the list has 18 characters, and each takes a frame.
-  var project = Project { ..with_names("Nurse | Ann\nBo"), minimum: "1f", speed: "25", slot: "18f" }
-  project.blocks[0].terms = exactly("18f")
+  var project = Project { ..cast_of("Nurse | Ann\nBo"), minimum: "1f", speed: "25", slot: "18f" }
+  project.blocks[0].terms = held_exactly("18f")
   expect of(project) is :fitted(_, _)
-  project.blocks[0].terms = exactly("17f")
+  project.blocks[0].terms = held_exactly("17f")
   expect message_for(project)?.ends_with("needs 18 frames.") == true
   project.blocks[0] = Block { ..project.blocks[0], kind: :solo, names: "Ann\nBartholomew" }
   expect message_for(project)?.ends_with("needs 19 frames.") == true

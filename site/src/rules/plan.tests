@@ -1,5 +1,5 @@
 import ./cue { Motion }
-import ./helpers { job_of }
+import ./helpers { plain_job, with_caption }
 import ./job { Caption, Terms }
 import ./sheet { Sheet }
 import ./typeset
@@ -20,7 +20,7 @@ fn with_notes(cue: Cue, notes: [Label]) -> Cue {
 fn is_approved(job: Job, cues: [Cue]) -> Bool { approve(job, cues) is not none }
 
 test "the cues have to fill the slot, with no gap or overlap" {
-  job = job_of([(:department, 2)], 120)
+  job = plain_job([(:department, 2)], 120)
   first = card(job, 0, 1, 0, 60)
   expect is_approved(job, [first, card(job, 1, 2, 60, 60)])
   expect not is_approved(job, [first, card(job, 1, 2, 60, 59)])
@@ -30,7 +30,7 @@ test "the cues have to fill the slot, with no gap or overlap" {
 }
 
 test "a name can't be dropped, repeated, moved or respelled" {
-  job = job_of([(:department, 2)], 120)
+  job = plain_job([(:department, 2)], 120)
   expect not is_approved(job, [card(job, 0, 1, 0, 120)])
   expect not is_approved(job, [card(job, 0, 2, 0, 60), card(job, 1, 2, 60, 60)])
   expect not is_approved(job, [card(job, 1, 2, 0, 60), card(job, 0, 1, 60, 60)])
@@ -42,15 +42,15 @@ test "a name can't be dropped, repeated, moved or respelled" {
 
 test "a card needs the minimum time, and time for its reading load" {
   for (names, needed) in [(1, 50), (7, 70)] {
-    job = job_of([(:department, names)], needed)
+    job = plain_job([(:department, names)], needed)
     expect is_approved(job, [card(job, 0, job.credits.size, 0, needed)])
-    rushed = job_of([(:department, names)], needed - 1)
+    rushed = plain_job([(:department, names)], needed - 1)
     expect not is_approved(rushed, [card(rushed, 0, job.credits.size, 0, needed - 1)])
   }
 }
 
 test "a promised card isn't shared or rolled" {
-  job = job_of([(:solo, 1), (:department, 1)], 400)
+  job = plain_job([(:solo, 1), (:department, 1)], 400)
   rest = card(job, 1, 2, 200, 200)
   expect is_approved(job, [card(job, 0, 1, 0, 200), rest])
   expect not is_approved(job, [card(job, 0, 2, 0, 400)])
@@ -66,7 +66,7 @@ fn job_with_notes(first: Size, end: Size) -> Job {
     Credit { block: 2, kind: :department, heading: "CREW", role: "", name: "Di" },
   ]
 
-  Job { ..job_of([], 200), credits: credits[first..end] }
+  Job { ..plain_job([], 200), credits: credits[first..end] }
 }
 
 test "a promised card can't have anybody else's role or heading, or lose its own" {
@@ -100,19 +100,18 @@ test "a role or a heading can't be dropped, reworded or put by another name" {
 }
 
 test "text may be in the caption area only while no caption is up" {
-  job = job_of([(:department, 1)], 100)
-  with_caption = Job { ..job, captions: [Caption { start: 99, end: 150, edge: :bottom }] }
-  just_after = Job { ..job, captions: [Caption { start: 100, end: 150, edge: :bottom }] }
+  job = plain_job([(:department, 1)], 100)
+  (at_the_end, just_after) = (with_caption(job, 99, 150), with_caption(job, 100, 150))
 
   // The area starts at 858, and a row is 64 high.
-  expect is_approved(with_caption, [cue_of(job, 0, 1, 0, 100, :card(794, job.card_fade))])
-  expect not is_approved(with_caption, [cue_of(job, 0, 1, 0, 100, :card(795, job.card_fade))])
+  expect is_approved(at_the_end, [cue_of(job, 0, 1, 0, 100, :card(794, job.card_fade))])
+  expect not is_approved(at_the_end, [cue_of(job, 0, 1, 0, 100, :card(795, job.card_fade))])
   expect is_approved(just_after, [cue_of(job, 0, 1, 0, 100, :card(795, job.card_fade))])
 }
 
 test "a rolling name counts as shown only while all of it is bright" {
   // The sheet moves 128 + 972 = 1,100 pixels, at 10 a frame.
-  job = job_of([(:department, 2)], 110)
+  job = plain_job([(:department, 2)], 110)
   plan = approve(job, [cue_of(job, 0, 2, 0, 110, :roll(screen.safe_band))]) else panic("it's sound")
   expect plan.showing(0).span == Span { start: 11, end: 94 }
   expect plan.showing(1).span == Span { start: 17, end: 100 }
@@ -135,7 +134,7 @@ test "a name or a heading can't be off the side of the safe area" {
 }
 
 test "a hold, a start or equal time can't be off by a frame" {
-  job = job_of([(:solo, 1), (:solo, 1)], 200)
+  job = plain_job([(:solo, 1), (:solo, 1)], 200)
   equal = Terms { has_equal_time: true }
   cut = each(99, 100, 101)
   cues = [card(job, 0, 1, 0, cut), card(job, 1, 2, cut, 200 - cut)]
@@ -146,7 +145,7 @@ test "a hold, a start or equal time can't be off by a frame" {
 }
 
 test "a held list isn't cut, shared or rolled" {
-  plain = job_of([(:department, 2), (:department, 1)], 400)
+  plain = plain_job([(:department, 2), (:department, 1)], 400)
   held = Job { ..plain, terms: [Terms { hold: :at_least(50) }] }
   rest = card(plain, 2, 3, 200, 200)
   expect is_approved(held, [card(plain, 0, 2, 0, 200), rest])
@@ -162,14 +161,14 @@ test "a held list isn't cut, shared or rolled" {
 }
 
 test "a block with a start begins its cue, and later blocks may join it" {
-  job = job_of([(:department, 1), (:department, 1)], 100)
+  job = plain_job([(:department, 1), (:department, 1)], 100)
   (both, start) = (card(job, 0, 2, 0, 100), Terms { starts_at: 0 })
   expect is_approved(Job { ..job, terms: [start] }, [both])
   expect not is_approved(Job { ..job, terms: [Terms {}, start] }, [both])
 }
 
 test "a card has the job's fade and no other" {
-  job = Job { ..job_of([(:department, 1)], 100), card_fade: 4 }
+  job = Job { ..plain_job([(:department, 1)], 100), card_fade: 4 }
   fade_frames: Size = each(0, 3, 4, 5)
   expect is_approved(job, [cue_of(job, 0, 1, 0, 100, :card(400, fade_frames))])
     == (fade_frames == 4)
@@ -177,8 +176,8 @@ test "a card has the job's fade and no other" {
 
 test "a card's fades don't count toward the minimum, its reading load or a hold" {
   frames = each(57, 58, 59, 77, 78, 79)
-  one = Job { ..job_of([(:department, 1)], frames), card_fade: 4 }
-  seven = Job { ..job_of([(:department, 7)], frames), card_fade: 4 }
+  one = Job { ..plain_job([(:department, 1)], frames), card_fade: 4 }
+  seven = Job { ..plain_job([(:department, 7)], frames), card_fade: 4 }
   cues = [card(one, 0, 1, 0, frames)]
   expect is_approved(one, cues) == (frames >= 58)
   expect is_approved(seven, [card(seven, 0, 7, 0, frames)]) == (frames >= 78)
@@ -187,7 +186,7 @@ test "a card's fades don't count toward the minimum, its reading load or a hold"
 }
 
 test "a card fades in even steps, and its name counts as shown only between its fades" {
-  job = Job { ..job_of([(:solo, 2)], 120), card_fade: 2 }
+  job = Job { ..plain_job([(:solo, 2)], 120), card_fade: 2 }
   second = card(job, 1, 2, 60, 60)
   plan = approve(job, [card(job, 0, 1, 0, 60), second]) else panic("it's sound")
   strengths = [60, 61, 62, 63, 117, 118, 119].map(at => second.strength(plan.picture(at)[0], at))
@@ -196,9 +195,8 @@ test "a card fades in even steps, and its name counts as shown only between its 
 }
 
 test "a card keeps clear of a caption even while it fades" {
-  job = Job { ..job_of([(:department, 1)], 100), card_fade: 4 }
+  job = Job { ..plain_job([(:department, 1)], 100), card_fade: 4 }
   cues = [cue_of(job, 0, 1, 0, 100, :card(795, 4))]
   start = each(0, 99, 100)
-  captions = [Caption { start, end: start + 1, edge: :bottom }]
-  expect is_approved(Job { ..job, captions }, cues) == (start == 100)
+  expect is_approved(with_caption(job, start, start + 1), cues) == (start == 100)
 }

@@ -1,9 +1,9 @@
-import ./helpers { credits_of }
+import ./helpers { numbered_credits }
 import ./screen { CaptionLines }
 import ./typeset
 
 fn rows_of(count: Int) -> Sheet {
-  credits = credits_of([(:department, count)])
+  credits = numbered_credits([(:department, count)])
   typeset.sheet_of(credits, typeset.grids(credits, 1), 0, credits.size)
 }
 

@@ -1,4 +1,4 @@
-import ./helpers { credits_of }
+import ./helpers { numbered_credits }
 import ./job { Kind }
 
 fn set_all(credits: [Credit], most: Columns) -> Sheet {
@@ -10,14 +10,14 @@ fn cast(role: Str, name: Str) -> Credit {
 }
 
 test "names run across and then down, and a short last row is centered" {
-  sheet = set_all(credits_of([(:department, 5)]), 3)
+  sheet = set_all(numbered_credits([(:department, 5)]), 3)
   expect sheet.names.map(name => name.top) == [0, 0, 0, 64, 64]
   expect sheet.names[1].x == 960 and sheet.names[3].x + sheet.names[4].x == 2 * 960
   expect (sheet.height, sheet.columns, sheet.load()) == (128, 3, 50)
 }
 
 test "a column that would save no rows isn't used" {
-  expect set_all(credits_of([(:department, 4)]), 3).columns == 2
+  expect set_all(numbered_credits([(:department, 4)]), 3).columns == 2
 }
 
 test "long names get fewer columns" {

@@ -3,6 +3,7 @@ import ../page_helpers {
   choose, cue_outlines, drop, eleven_roles, fourteen_roles, open_with, open_with_json, roles,
   save_and_reopen,
 }
+import ../rules/helpers { with_typed_caption }
 import ../rules/project { Block, Project, TypedCaption }
 
 with test_tabs
@@ -31,7 +32,9 @@ fn set_clock(tab: BrowserTab, time: Str, timecode: Str) {
   tab.type("is timecode", timecode)
 }
 
-fn late_credits() -> Project { Project { ..fourteen_roles(), start: "10:28:30:00" } }
+fn starting_at(start: Str) -> Project { Project { ..fourteen_roles(), start } }
+
+fn late_credits() -> Project { starting_at("10:28:30:00") }
 
 test "a file that counts from the programme's first frame can be put on its clock" {
   tab = open_with(late_credits())
@@ -43,8 +46,7 @@ test "a file that counts from the programme's first frame can be put on its cloc
 }
 
 test "a caption that's typed as timecode isn't moved with the clock" {
-  captions = [TypedCaption { id: 2, start: "10:28:40:00", end: "10:28:41:00" }]
-  tab = open_with(Project { ..late_credits(), captions })
+  tab = open_with(with_typed_caption(late_credits(), "10:28:40:00", "10:28:41:00"))
   expect has_frames(tab, 250, 274)
   set_clock(tab, "0", "10:00:00:00")
   expect has_frames(tab, 250, 274)
@@ -118,10 +120,6 @@ test "a project that was saved with no clock for its captions has one at zero" {
   expect has_frames(tab, 25, 49)
 }
 
-fn with_caption(credits: Str, start: Str, end: Str) -> Project {
-  Project { ..fourteen_roles(), start: credits, captions: [TypedCaption { id: 2, start, end }] }
-}
-
 test "a caption has its room on either side of midnight" {
   (credits, start, end, first, last) = each(
     ("23:59:50:00", "00:00:05:00", "00:00:08:00", 375, 449),
@@ -130,16 +128,17 @@ test "a caption has its room on either side of midnight" {
     ("00:00:01:00", "23:59:58:00", "00:00:02:00", 0, 24),
   )
 
-  expect has_frames(open_with(with_caption(credits, start, end)), first, last)
+  tab = open_with(with_typed_caption(starting_at(credits), start, end))
+  expect has_frames(tab, first, last)
 }
 
 test "a caption that goes out just before it comes in is still a mistake" {
-  tab = open_with(with_caption("23:59:50:00", "00:00:08:00", "00:00:05:00"))
+  tab = open_with(with_typed_caption(starting_at("23:59:50:00"), "00:00:08:00", "00:00:05:00"))
   expect tab.is_visible("A caption has to go out after it comes in.")
 }
 
 test "a caption that's added after midnight has that day's timecode, and comes last" {
-  tab = open_with(with_caption("23:59:50:00", "23:59:52:00", "23:59:53:00"))
+  tab = open_with(with_typed_caption(starting_at("23:59:50:00"), "23:59:52:00", "23:59:53:00"))
   tab.click("Captions")
   for frame in ["375", "225"] {
     tab.type("Playhead", frame)
@@ -192,7 +191,7 @@ test "a caption from mid-screen stops the fit until it's given an edge" {
 }
 
 test "a caption from mid-screen needs no edge if it's over before the credits" {
-  tab = open_with(Project { ..fourteen_roles(), start: "00:01:00:00" })
+  tab = open_with(starting_at("00:01:00:00"))
   import_placed(tab, "line:45%")
   expect tab.is_enabled("Export cue sheet")
   tab.click("Captions")
