@@ -1,7 +1,7 @@
 import test_tabs { BrowserTab, css }
 import ./page_helpers {
-  choose, drop, four_cards, fourteen_roles, frames, names_on_screen, open_with, save_and_reopen,
-  small_project,
+  choose, drop, eleven_roles, four_cards, fourteen_roles, frames, names_on_screen, open_with,
+  save_and_reopen, small_project,
 }
 import ./rules/project { Block, Project, TypedCaption }
 
@@ -138,6 +138,58 @@ test "words that begin with a time of day aren't a damaged timing" {
   tab = open_with(card_and_roles())
   drop(tab, "whole.vtt", "{first_vtt_caption}00:14.000 --> 00:16.000\n10:30 sharp")
   expect captions_shown(tab) == ["Hello", "10:30 sharp"] and frames(tab) == "167 166 167"
+}
+
+const vtt_with_notes = """
+  WEBVTT
+  X-TIMESTAMP-MAP=LOCAL:00:00:00.000,MPEGTS:0
+
+  STYLE
+  ::cue \{ color: lime }
+
+  NOTE
+  Check this
+  10:30 is late
+
+  intro
+  00:01.000 --> 00:03.000
+  3:1 to them
+  """
+
+test "a header, a style, a note and words aren't taken for a timing, but a cut one is" {
+  tab = open_with(eleven_roles())
+  drop(tab, "whole.vtt", vtt_with_notes)
+  expect captions_shown(tab) == ["3:1 to them"]
+  drop(tab, "cut.vtt", vtt_with_notes.replace("00:01.000 --> 00:03.000", "00:01.000 -"))
+  expect tab.is_visible(
+    "Line 12 of cut.vtt has a time that can't be read, so nothing was imported."
+  )
+}
+
+const srt_with_a_number_for_words = """
+  1
+  00:00:01,000 --> 00:00:03,000
+
+  2
+  00:00:04,000 --> 00:00:05,000
+  3
+
+  3
+  00:00:06,000 --> 00:00:07,000
+  Go
+  """
+
+test "a caption's number is told from its words, and calls for a timing" {
+  tab = open_with(eleven_roles())
+  drop(tab, "three.srt", srt_with_a_number_for_words)
+  expect tab.is_visible("Imported 3 captions. 3 play during the credits.")
+  for (frame, words) in [(25, "[caption]"), (100, "3"), (150, "Go")] {
+    tab.type("Playhead", "{frame}")
+    expect tab.texts(css(".picture .caption")) == [words]
+  }
+
+  drop(tab, "cut.srt", "1\n00:00:01,000\nHello")
+  expect tab.is_visible("Line 2 of cut.srt has a time that can't be read, so nothing was imported.")
 }
 
 test "a project that's saved to a file opens as it was" {

@@ -5,7 +5,6 @@ import ./helpers {
 }
 import ./job { Caption, Credit, Kind, Terms }
 import ./project { Doubt, TypedCaption, TypedTerms }
-import ./reading { Place }
 
 test "a line has a name, or a role and a name" {
   project = cast_of("Nurse |  Ann   Lee\r\n\n Bo \nCook\tCy\t\n\tDi\t\nGuard |\n | Ed")

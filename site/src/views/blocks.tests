@@ -1,7 +1,8 @@
 import json
 import test_tabs { BrowserTab, css, open_tab, wait }
 import ../page_helpers {
-  clock, four_cards, frames, names_on_screen, open_with, saved_project, small_project,
+  cast_list, clock, cue_outlines, eleven_roles, four_cards, frames, names_on_screen, open_with,
+  saved_project, small_project,
 }
 import ../rules/job { Kind }
 import ../rules/project { Block, Project }
@@ -241,4 +242,19 @@ test "a zero-width space is no name for a role, but a real name keeps its joiner
   expect tab.is_visible("“Cook” has no name yet, so it's left out.")
   tab.click("Export cue sheet")
   expect tab.downloads()[0].text().contains("\"STARS\nNurse | Mehr\u{200c}naz\"")
+}
+
+test "a spare bar is part of a name, and an empty first cell is no role" {
+  tab = open_with(cast_list("Cook | Al Ng |\nNurse || Eve\n\tMaid\t\n\tGuard\tBo Wu"))
+  expect credited(tab) == ["Al Ng |", "| Eve", "Maid", "Bo Wu"]
+  expect tab.texts(css(".reports td:nth-child(2)")) == ["Cook", "Nurse", "", "Guard"]
+}
+
+test "a single card's name is set in small letters if it's too wide for the large ones" {
+  names = "Maria del Carmen Fernandez de la Vega\nAnn Lee"
+  tab = open_with(Project { ..eleven_roles(), blocks: [Block { id: 1, kind: :solo, names }] })
+  expect cue_outlines(tab) == ["250f 508-572 0", "250f 475-605 0"]
+  expect tab.attribute(css(".credit"), "font-size") == "46"
+  tab.click("Next cue")
+  expect tab.attribute(css(".credit"), "font-size") == "96"
 }

@@ -292,3 +292,28 @@ test "a caption that was saved before sizes were read has 42 characters to a lin
   tab = open_with_saved_caption(caption)
   expect caption_lines(tab) == ["a".repeat(42), "a"]
 }
+
+test "a narrow caption stays narrow when its words are changed, and one Undo takes them back" {
+  tab = open_with(eleven_roles())
+  import_vtt(tab, ["Hello"], timing: "00:00.000 --> 00:20.000 size:30%")
+  expect cue_outlines(tab) == ["500f 78-858 11"]
+  tab.click("Captions")
+  tab.type("Caption 1 text", "I never thought that we would see it end.\nGoodnight.")
+  expect caption_lines(tab) == ["I never thought that", "we would see it end.", "Goodnight."]
+  expect cue_outlines(tab) == ["250f 310-770 6", "250f 342-738 5"]
+  tab.click("Undo")
+  expect cue_outlines(tab) == ["500f 78-858 11"]
+}
+
+test "both edges get the tallest caption's depth, and what's left of a list is cut afresh" {
+  captions = [
+    TypedCaption { id: 2, start: "0", end: "5", text: "1\n2\n3\n4", position: :top },
+    TypedCaption { id: 3, start: "10", end: "20", text: "1" },
+  ]
+
+  tab = open_with(Project { ..eleven_roles(), captions })
+  expect tab.attribute(css(".reserved"), "height") == "{4 * 64 + 40}"
+  tab.type("Playhead", "250")
+  expect tab.attribute(css(".reserved"), "height") == "{4 * 64 + 40}"
+  expect cue_outlines(tab) == ["250f 374-706 4", "250f 206-730 7"]
+}

@@ -1,5 +1,5 @@
 import test_tabs { BrowserTab, css, open_tab }
-import ../page_helpers { names_on_screen, open_with, small_project }
+import ../page_helpers { eleven_roles, names_on_screen, open_with, small_project }
 import ../rules/project { Block, Project }
 
 with test_tabs
@@ -83,9 +83,16 @@ test "the minimum, the speed and the frame rate each change the fit" {
 }
 
 test "a mistake in a setting can be found from another tab" {
-  tab = open_with(Project { ..small_project(), speed: "fast" })
+  (field, project) = each(
+    ("Fastest reading speed", Project { ..eleven_roles(), speed: "fast" }),
+    ("Credits start at", Project { ..eleven_roles(), start: "noon" }),
+    ("Minimum for each name", Project { ..eleven_roles(), minimum: "0" }),
+  )
+
+  tab = open_with(project)
+  expect tab.is_visible("Edit Cast")
   tab.click("Show me")
-  expect tab.is_focused("Fastest reading speed")
+  expect tab.is_focused(field) and tab.attribute(field, "aria-invalid") == "true"
 }
 
 test "departments share a card only while they're allowed to" {

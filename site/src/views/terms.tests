@@ -1,7 +1,7 @@
 import test_tabs { BrowserTab, css, open_tab }
 import ../page_helpers {
-  choose, column, drop, four_cards, frames, names_on_screen, open_with, refusal, roles,
-  save_and_reopen,
+  choose, column, cue_outlines, drop, eleven_roles, four_cards, frames, names_on_screen, open_with,
+  refusal, roles, save_and_reopen,
 }
 import ../rules/project { Project, TypedCaption }
 
@@ -232,4 +232,15 @@ test "in a roll, a held list is a still card, and a start begins a new roll" {
   expect column(tab, "In")[2] == "10:00:10:00" and frames(tab).ends_with(" 175 75")
   tab.click("Cards")
   expect column(tab, "Names") == ["1", "4", "2", "2"]
+}
+
+test "a list needs the same time to be read with an exact hold as without, and its fades besides" {
+  // It has 140 characters, which take 70 frames.
+  tab = open_with(Project { ..eleven_roles(), card_fade: "4f", slot: "77f" })
+  expect refusal(tab)[1].ends_with("It takes 1 more frame.")
+  tab.type("Slot", "78f")
+  hold(tab, "Cast", "Exactly", "70f")
+  expect cue_outlines(tab) == ["78f 150-930 11"]
+  tab.type("Hold time", "69f")
+  expect refusal(tab)[1] == "“Cast” is held for exactly 69 frames, but its card needs 70 frames."
 }
