@@ -1,7 +1,64 @@
-// Where the captions' words go in the picture.
+// How a caption's words are broken into lines, and where those go in the picture.
+import unicode
+import unicode/wrapping
+import ./characters { has_no_break_space, is_direction_mark, split_at_line_breaks }
 import ./job { Job, is_deep_enough, stacked_lines }
 import ./plan { Plan }
-import ./screen { Edge, caption_line_height }
+import ./screen { Edge, LineLength, caption_line_height }
+
+// Breaks a caption's words into the lines that it has on screen, of at most this many characters.
+pub fn wrap(text: Str, most: LineLength) -> List<Text> {
+  split_at_line_breaks(text).flat_map(line => wrap_line(line, most))
+}
+
+fn wrap_line(line: Str, most: LineLength) -> List<Text> {
+  if unicode.split_where(line, is_direction_mark).all(it => it.is_blank()) {
+    return if has_no_break_space(line) { ["\u{a0}"] } else { [] }
+  }
+
+  wrapping
+    .at_spaces(with_marks_joined(line), F64(most), word => F64(length_of(word)))
+    .flat_map(row => cut_to_length(row, most))
+}
+
+fn length_of(text: Str) -> Int {
+  var length = 0
+  for c in text.chars {
+    if not is_direction_mark(c) { length += 1 }
+  }
+
+  length
+}
+
+// A mark that stood as a word of its own would bring a space with it.
+fn with_marks_joined(line: Str) -> Text {
+  var joined = "", has_words = false
+  for word in line.words() {
+    if length_of(word) > 0 {
+      if has_words { joined.add(" ") }
+      has_words = true
+    }
+
+    joined.add(word)
+  }
+
+  joined
+}
+
+// Some languages have no spaces to break at.
+fn cut_to_length(line: Str, most: LineLength) -> List<Text> {
+  var parts: List<Text> = [""], count = 0
+  for c in line.chars {
+    if not is_direction_mark(c) {
+      if count > 0 and count % most == 0 { parts.push("") }
+      count += 1
+    }
+
+    parts[parts.size - 1].push_char(c)
+  }
+
+  parts
+}
 
 pub data CaptionLine { text: Text, top: Int }
 

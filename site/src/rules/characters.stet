@@ -28,3 +28,10 @@ fn shows(c: Char) -> Bool {
     and unicode.mark_category(c) is none
     and unicode.category(c) is not :control | :format
 }
+
+// Text that's pasted from a slide or a word processor has line breaks of its own.
+pub fn split_at_line_breaks(text: Str) -> List<Str> {
+  text.lines().flat_map(line => unicode.split_where(line, is_line_break))
+}
+
+fn is_line_break(c: Char) -> Bool { c is '\n'..='\r' | '\u{85}' | '\u{2028}' | '\u{2029}' }

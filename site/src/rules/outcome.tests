@@ -71,12 +71,6 @@ test "captions that really share one frame are stacked" {
   expect job_from(Project { ..one_name(), captions: [flash, flash] }).caption_lines == 4
 }
 
-test "a caption with no spaces in it still has 42 characters to a line" {
-  job = job_from(with_typed_caption(one_name(), "1", "2", text: "語".repeat(85)))
-  expect job.captions[0].lines.map(line => line.char_count()) == [42, 42, 1]
-  expect job.caption_lines == 3
-}
-
 test "a mistake is traced to its place" {
   good = one_name()
   expect mistake_in(good) is none

@@ -3,7 +3,7 @@
 import json { Json }
 import unicode
 import ./caption_clock { CaptionClock }
-import ./characters { is_visible }
+import ./characters { is_visible, split_at_line_breaks }
 import ./job { Credit, Kind }
 import ./pieces { Format }
 import ./screen { CaptionLines, Edge, LineLength }
@@ -152,7 +152,7 @@ pub spec fn typed_credits(blocks: [Block]) -> [Credit] {
 
 spec fn typed_in(block: Block, at: Size) -> [Credit] {
   heading = shown_heading(block.heading)
-  lines_in(block.names)
+  split_at_line_breaks(block.names)
     .map(line => entry_on(line, block.kind))
     .filter(entry => not entry.1.is_empty())
     .map(entry => Credit { block: at, kind: block.kind, heading, role: entry.0, name: entry.1 })
@@ -166,7 +166,9 @@ pub fn Block.unfilled_roles(self) -> List<Text> {
   @entries().filter(it => it.1.is_empty() and not it.0.is_empty()).map(it => it.0)
 }
 
-fn Block.entries(self) -> List<(Text, Text)> { lines_in(@names).map(line => entry_on(line, @kind)) }
+fn Block.entries(self) -> List<(Text, Text)> {
+  split_at_line_breaks(@names).map(line => entry_on(line, @kind))
+}
 
 // Why it would take a guess to read a line, and how to mend it.
 pub table Doubt | advice: Str {
@@ -180,7 +182,7 @@ pub table Doubt | advice: Str {
 pub fn Block.doubt(self) -> (Text, Doubt)? {
   claim (result is none) == is_beyond_doubt(self)
 
-  lines = lines_in(@names)
+  lines = split_at_line_breaks(@names)
   has_roles = lines.any(has_role_and_name)
   for line in lines {
     cells = filled_cells(line)
@@ -200,7 +202,7 @@ pub fn Block.doubt(self) -> (Text, Doubt)? {
 
 // Whether each line can be read without a guess at who it stands for.
 pub spec fn is_beyond_doubt(block: Block) -> Bool {
-  lines = lines_in(block.names)
+  lines = split_at_line_breaks(block.names)
   every line in lines {
     if block.kind is :solo {
       filled_cells(line) <= 1
@@ -231,13 +233,6 @@ fn has_role_and_name(line: Str) -> Bool {
   (role, name) = role_and_name(line)
   filled_cells(role) > 0 and filled_cells(name) > 0
 }
-
-// Text that's pasted from a slide or a word processor has line breaks of its own.
-pub fn lines_in(text: Str) -> List<Str> {
-  text.lines().flat_map(line => unicode.split_where(line, is_line_break))
-}
-
-fn is_line_break(c: Char) -> Bool { c is '\n'..='\r' | '\u{85}' | '\u{2028}' | '\u{2029}' }
 
 fn entry_on(line: Str, kind: Kind) -> (Text, Text) {
   if kind is :solo { ("", tidy(emptied(line))) } else { role_and_name(line) }

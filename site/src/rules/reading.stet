@@ -1,13 +1,12 @@
 // Reads a project's typed values, and makes a job of them or says what's wrong.
-import unicode
-import unicode/wrapping
 import ./caption_clock { CaptionClock, Timing }
+import ./caption_text
 import ./characters { has_no_break_space, is_direction_mark, is_visible }
 import ./job {
   Caption, Credit, Frames, Hold, Job, Speed, Terms, arrival, depth_on_arrival, is_deep_enough,
   lines_met, shown_lines, stacked_lines,
 }
-import ./project { Block, Project, TypedCaption, is_beyond_doubt, lines_in, typed_credits }
+import ./project { Block, Project, TypedCaption, is_beyond_doubt, typed_credits }
 import ./screen { CaptionLines, Edge, LineLength }
 import ./timecode { Rate }
 import ./typed_time
@@ -111,7 +110,7 @@ spec fn is_caption_as_typed(caption: Caption, typed: TypedCaption, clock: Captio
   Caption { start, end, waits_a_frame, .. } = caption
   typed_timing(typed, clock) == Timing { start, end, waits_a_frame }
     and typed.position.edge == caption.edge
-    and caption.lines == lines_of(typed.text, typed.line_length)
+    and caption.lines == caption_text.wrap(typed.text, typed.line_length)
 }
 
 fn credits_of(project: Project) -> List<Credit> {
@@ -254,7 +253,13 @@ pub fn caption_of(typed: TypedCaption, clock: CaptionClock) -> Caption {
     message: "The caption at {typed.start} isn't placed at an edge. Move it to one in its file, and choose Top or Bottom for it here.",
   }
 
-  Caption { start, end, edge, lines: lines_of(typed.text, typed.line_length), waits_a_frame }
+  Caption {
+    start,
+    end,
+    edge,
+    lines: caption_text.wrap(typed.text, typed.line_length),
+    waits_a_frame,
+  }
 }
 
 fn timing_of(typed: TypedCaption, clock: CaptionClock) -> Timing {
@@ -271,60 +276,6 @@ fn timing_of(typed: TypedCaption, clock: CaptionClock) -> Timing {
     else fail Mistake { place, message: not_a_time("A caption's out time", rate) }
   clock.timing(start, end)
     else fail Mistake { place, message: "A caption has to go out after it comes in." }
-}
-
-// Breaks a caption's text into the lines that it has on screen.
-fn lines_of(text: Str, most: LineLength) -> List<Text> {
-  lines_in(text).flat_map(line => broken(line, most))
-}
-
-fn broken(line: Str, most: LineLength) -> List<Text> {
-  if unicode.split_where(line, is_direction_mark).all(it => it.is_blank()) {
-    return if has_no_break_space(line) { ["\u{a0}"] } else { [] }
-  }
-
-  wrapping
-    .at_spaces(with_marks_joined(line), F64(most), word => F64(length_of(word)))
-    .flat_map(row => cut_to_length(row, most))
-}
-
-fn length_of(text: Str) -> Int {
-  var length = 0
-  for c in text.chars {
-    if not is_direction_mark(c) { length += 1 }
-  }
-
-  length
-}
-
-// A mark that stood as a word of its own would bring a space with it.
-fn with_marks_joined(line: Str) -> Text {
-  var joined = "", has_words = false
-  for word in line.words() {
-    if length_of(word) > 0 {
-      if has_words { joined.add(" ") }
-      has_words = true
-    }
-
-    joined.add(word)
-  }
-
-  joined
-}
-
-// Some languages have no spaces to break at.
-fn cut_to_length(line: Str, most: LineLength) -> List<Text> {
-  var parts: List<Text> = [""], count = 0
-  for c in line.chars {
-    if not is_direction_mark(c) {
-      if count > 0 and count % most == 0 { parts.push("") }
-      count += 1
-    }
-
-    parts[parts.size - 1].push_char(c)
-  }
-
-  parts
 }
 
 // The caption area is as deep as the operator asked, or as the captions in the slot need. A later
