@@ -2,7 +2,8 @@
 import unicode
 import unicode/wrapping
 import ./characters { has_no_break_space, is_direction_mark, split_at_line_breaks }
-import ./job { Job, is_deep_enough, stacked_lines }
+import ./depth { depth_of, is_deep_enough, stacked_lines }
+import ./job { Job }
 import ./plan { Plan }
 import ./screen { Edge, LineLength, caption_line_height }
 
@@ -74,7 +75,7 @@ pub fn lines_at(job: Job, edge: Edge, frame: Int) -> List<CaptionLine> {
   for i, caption in job.captions {
     invariant texts.size == stacked_lines(job.captions[..i], edge, frame)
 
-    if caption.depth_at(edge, frame) == 0 { continue }
+    if depth_of(caption, edge, frame) == 0 { continue }
     if caption.lines.is_empty() { texts.push("[caption]") } else { texts.extend(caption.lines) }
   }
 

@@ -34,60 +34,6 @@ pub fn Caption.first_shown(self) -> Int {
   if @waits_a_frame { @start + 1 } else { @start }
 }
 
-// How many lines it shows at this edge and frame. One with no words yet has a line all the same.
-pub fn Caption.depth_at(self, edge: Edge, frame: Int) -> Size {
-  claim result == shown_lines(self, edge, frame)
-
-  if @edge == edge and @first_shown() <= frame < @end { max(@lines.size, 1) } else { 0 }
-}
-
-pub spec fn shown_lines(caption: Caption, edge: Edge, frame: Int) -> Int {
-  claim result >= 0
-
-  has_come = caption.start < frame or (caption.start == frame and not caption.waits_a_frame)
-  if caption.edge != edge or not has_come or caption.end <= frame { return 0 }
-  if caption.lines.is_empty() { 1 } else { caption.lines.size }
-}
-
-// Captions that are shown together at one edge are stacked.
-pub spec fn stacked_lines(captions: [Caption], edge: Edge, frame: Int) -> Int {
-  captions.sum(caption => shown_lines(caption, edge, frame))
-}
-
-// The first frame of the credits that could show a caption's words.
-pub spec fn arrival(caption: Caption) -> Int {
-  max(caption.start + if caption.waits_a_frame { 1 } else { 0 }, 0)
-}
-
-// How many lines are stacked at a caption's edge as it comes in. A stack only grows then, so those
-// are the frames to look at. Captions that start later are left to answer for themselves.
-pub fn depth_on_arrival(captions: [Caption], caption: Caption) -> Int {
-  claim result == captions.sum(other => lines_met(caption, other))
-  claim result <= stacked_lines(captions, caption.edge, arrival(caption))
-
-  frame = max(caption.first_shown(), 0)
-  var lines = 0
-  for i, other in captions {
-    invariant lines == captions[..i].sum(it => lines_met(caption, it))
-
-    if other.start <= max(caption.start, 0) { lines += other.depth_at(caption.edge, frame) }
-  }
-
-  lines
-}
-
-pub spec fn lines_met(caption: Caption, other: Caption) -> Int {
-  if other.start > max(caption.start, 0) { return 0 }
-  shown_lines(other, caption.edge, arrival(caption))
-}
-
-// Whether this many lines are enough for the captions at every frame of the slot.
-pub spec fn is_deep_enough(lines: Int, captions: [Caption], slot: Int) -> Bool {
-  every frame in 0..slot {
-    every edge: Edge { stacked_lines(captions, edge, frame) <= lines }
-  }
-}
-
 pub type Frames = Int where it >= 1
 
 // In characters a second.

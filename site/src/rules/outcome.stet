@@ -1,8 +1,8 @@
 // What comes of trying to fit a project.
 import ./characters { is_visible }
-import ./depth
+import ./depth { is_deep_enough }
 import ./fit { Trial }
-import ./job { Job, is_deep_enough }
+import ./job { Job }
 import ./needs
 import ./plan { Plan }
 import ./project { Block, Project, typed_credits }

@@ -2,10 +2,8 @@
 import ./caption_clock { CaptionClock, Timing }
 import ./caption_text
 import ./characters { has_no_break_space, is_direction_mark, is_visible }
-import ./job {
-  Caption, Credit, Frames, Hold, Job, Speed, Terms, arrival, depth_on_arrival, is_deep_enough,
-  lines_met, shown_lines, stacked_lines,
-}
+import ./depth { is_deep_enough, is_ever_full }
+import ./job { Caption, Credit, Frames, Hold, Job, Speed, Terms }
 import ./project { Block, Project, TypedCaption, is_beyond_doubt, typed_credits }
 import ./screen { CaptionLines, Edge, LineLength }
 import ./timecode { Rate }
@@ -56,7 +54,7 @@ pub fn job_of(project: Project) -> Job {
     speed: speed_of(project),
     card_fade: card_fade_of(project),
     captions,
-    caption_lines: lines_to_reserve(project.caption_lines, to_come, captions, slot),
+    caption_lines: caption_lines_of(project, to_come, captions, slot),
     departments_share: project.departments_share,
   }
 }
@@ -278,76 +276,19 @@ fn timing_of(typed: TypedCaption, clock: CaptionClock) -> Timing {
     else fail Mistake { place, message: "A caption has to go out after it comes in." }
 }
 
-// The caption area is as deep as the operator asked, or as the captions in the slot need. A later
-// stack that no area could hold is a mistake all the same, so that a longer slot can be offered.
-fn lines_to_reserve(
-  asked: CaptionLines,
+// `captions` were read from `typed`, in the same order.
+fn caption_lines_of(
+  project: Project,
   typed: [TypedCaption],
   captions: [Caption],
   slot: Frames,
 ) -> CaptionLines {
-  claim if succeeds { result >= asked and is_deep_enough(result, captions, slot) }
-
-  claim if succeeds and result > asked { is_ever_full(result, captions, slot) }
-
-  var most = asked
-  for i, caption in captions {
-    // The area is deep enough as each of the captions so far comes in.
-    invariant most >= asked and fits_on_arrival(most, captions, slot, i)
-
-    lines = CaptionLines.of(max(most, depth_on_arrival(captions, caption))) else fail Mistake {
-      place: :caption(typed[i].id),
+  depth.lines_to_reserve(project.caption_lines, captions, slot) catch too_many {
+    fail Mistake {
+      place: :caption(typed[too_many.caption].id),
       message: "At most {screen.most_caption_lines} lines of captions can be up at once.",
     }
-
-    if caption.start < slot { most = lines }
   }
-
-  prove every frame in 0..slot {
-    every edge: Edge { stacked_lines(captions, edge, frame) <= most }
-  } by {
-    // Each edge has a stack of its own.
-    arrivals_suffice(most, captions, slot, :top, frame)
-    arrivals_suffice(most, captions, slot, :bottom, frame)
-  }
-
-  most
-}
-
-// A caption that touches the slot's last frame may not show its words until the next.
-spec fn is_ever_full(lines: Int, captions: [Caption], slot: Int) -> Bool {
-  any frame in 0..=slot {
-    any edge: Edge { stacked_lines(captions, edge, frame) >= lines }
-  }
-}
-
-// Whether the stack fits in `lines` as each of the first `count` captions comes in, if it touches
-// the slot.
-spec fn fits_on_arrival(lines: Int, captions: [Caption], slot: Int, count: Int) -> Bool {
-  every i, caption in captions {
-    i >= count or caption.start >= slot or captions.sum(other => lines_met(caption, other)) <= lines
-  }
-}
-
-proof fn arrivals_suffice(
-  lines: CaptionLines,
-  captions: [Caption],
-  slot: Int,
-  edge: Edge,
-  frame: Int,
-) {
-  require 0 <= frame < slot and fits_on_arrival(lines, captions, slot, captions.size)
-  claim stacked_lines(captions, edge, frame) <= lines
-
-  // The last caption to start, of those that come in at this frame, has met the whole stack.
-  spec arriving = captions.filter(it => it.edge == edge and arrival(it) == frame)
-  if arriving.max_by(caption => caption.start) is some(last) {
-    prove every other in captions { shown_lines(other, edge, frame) == lines_met(last, other) }
-    return
-  }
-
-  // No caption comes in at this frame, so the stack is no deeper than it was at the one before.
-  if frame > 0 { arrivals_suffice(lines, captions, slot, edge, frame - 1) }
 }
 
 // A caption that's over before the credits start has no bearing on them, and needs no edge.
