@@ -29,6 +29,16 @@ fn shows(c: Char) -> Bool {
     and unicode.category(c) is not :control | :format
 }
 
+// Wherever it's typed, text with nothing visible in it counts as empty.
+pub fn visible_or_empty(text: Str) -> Str {
+  if is_visible(text) { text } else { "" }
+}
+
+// A role, a name or a heading, with one space between its words and none around them.
+pub fn tidy(text: Str) -> Text {
+  visible_or_empty(unicode.words(unicode.trim(text)).list().join(" "))
+}
+
 // Text that's pasted from a slide or a word processor has line breaks of its own.
 pub fn split_at_line_breaks(text: Str) -> List<Str> {
   text.lines().flat_map(line => unicode.split_where(line, is_line_break))

@@ -1,11 +1,12 @@
 // What comes of trying to fit a project.
 import ./characters { is_visible }
 import ./depth { is_deep_enough }
+import ./entries { typed_credits }
 import ./fit { Trial }
 import ./job { Job }
 import ./needs
 import ./plan { Plan }
-import ./project { Block, Project, typed_credits }
+import ./project { Block, Project }
 import ./reading { Mistake }
 import ./typeset { TooWide }
 

@@ -1,10 +1,11 @@
 import ./drafts { Draft, MeantCaption }
+import ./entries { Doubt }
 import ./helpers {
   cast_of, held_exactly, job_from, message_for, mistake_in, one_name, single_cards,
   with_typed_caption,
 }
 import ./job { Caption, Credit, Kind, Terms }
-import ./project { Doubt, TypedCaption, TypedTerms }
+import ./project { TypedCaption, TypedTerms }
 
 test "a line has a name, or a role and a name" {
   project = cast_of("Nurse |  Ann   Lee\r\n\n Bo \nCook\tCy\t\n\tDi\t\nGuard |\n | Ed")
@@ -12,7 +13,7 @@ test "a line has a name, or a role and a name" {
   expect credits.map(credit => "{credit.role}/{credit.name}")
     == ["Nurse/Ann Lee", "/Bo", "Cook/Cy", "/Di", "/Ed"]
   expect credits[0].heading == "THE CAST"
-  expect project.blocks[0].unfilled_roles() == ["Guard"]
+  expect entries.unfilled_roles(project.blocks[0]) == ["Guard"]
 }
 
 test "there's nothing to fit without a name" { expect of(cast_of(" \nGuard |")) == :no_names }
@@ -228,7 +229,12 @@ table Unseen   | text: Str {
 
 // What's credited, left out and in doubt.
 fn reading_of(block: Block) -> (List<Credit>, List<Text>, Doubt?, Text) {
-  (Project { blocks: [block] }.credits(), block.unfilled_roles(), block.doubt()?.1, block.title())
+  (
+    entries.credits_in([block]),
+    entries.unfilled_roles(block),
+    entries.first_doubt(block)?.doubt,
+    block.title(),
+  )
 }
 
 test "a line, a cell or a heading with nothing visible in it is read as an empty one" (

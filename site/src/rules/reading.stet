@@ -3,8 +3,9 @@ import ./caption_clock { CaptionClock, Timing }
 import ./caption_text
 import ./characters { has_no_break_space, is_direction_mark, is_visible }
 import ./depth { is_deep_enough, is_ever_full }
+import ./entries { DoubtfulLine, is_beyond_doubt, people_in, typed_credits }
 import ./job { Caption, Credit, Frames, Hold, Job, Speed, Terms }
-import ./project { Block, Project, TypedCaption, is_beyond_doubt, typed_credits }
+import ./project { Block, Project, TypedCaption }
 import ./screen { CaptionLines, Edge, LineLength }
 import ./timecode { Rate }
 import ./typed_time
@@ -116,19 +117,19 @@ fn credits_of(project: Project) -> List<Credit> {
   claim succeeds == every block in project.blocks { is_beyond_doubt(block) }
 
   for block in project.blocks {
-    (line, doubt) = block.doubt() else continue
+    DoubtfulLine { line, doubt } = entries.first_doubt(block) else continue
 
     // On the page, a tab would pass for a space.
     quoted = line.replace("\t", "<tab>")
     fail Mistake { place: :block(block.id), message: "“{quoted}” {doubt.advice}" }
   }
 
-  project.credits()
+  entries.credits_in(project.blocks)
 }
 
 // A block with no names is left out with its terms.
 spec fn are_terms_as_typed(terms: Terms, block: Block, clock: CaptionClock) -> Bool {
-  if block.people().is_empty() { return terms == Terms {} }
+  if people_in(block).is_empty() { return terms == Terms {} }
   typed = block.terms
   held = typed_time.read(typed.hold, clock.rate, :up)
   has_its_hold = match terms.hold {
@@ -152,7 +153,7 @@ spec fn are_terms_as_typed(terms: Terms, block: Block, clock: CaptionClock) -> B
 fn terms_of(block: Block, clock: CaptionClock) -> Terms {
   claim if succeeds { are_terms_as_typed(result, block, clock) }
 
-  if block.people().is_empty() { return Terms {} }
+  if people_in(block).is_empty() { return Terms {} }
   Terms {
     hold: hold_of(block, clock.rate),
     has_equal_time: block.has_equal_time(),

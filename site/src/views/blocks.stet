@@ -3,6 +3,7 @@ import icons { Icon }
 import extra/sortable { Sortable }
 import ../desk
 import ../player
+import ../rules/entries
 import ../rules/job { Kind }
 import ../rules/project { Block }
 import ./terms { TermFields }
@@ -87,7 +88,7 @@ view BlockRow(block: Block) {
     </button>
     if @is_open { <BlockFields block={block}/> }
     if @problem is some(message) { <p class="note danger">{message}</p> }
-    for i, role in block.unfilled_roles() key i {
+    for i, role in entries.unfilled_roles(block) key i {
       <p class="note warning">"“{role}” has no name yet, so it's left out."</p>
     }
   </div>
@@ -96,10 +97,10 @@ view BlockRow(block: Block) {
 fn remove(id: Int) { desk.change(it => it.blocks.retain(block => block.id != id)) }
 
 fn summary(block: Block) -> Text {
-  people = block.people()
+  people = entries.people_in(block)
   if people.is_empty() { return "No names yet, so it's left out" }
   if block.kind is :solo {
-    return "{block.kind.label} · {people.map(it => it.1).join(", ")}"
+    return "{block.kind.label} · {people.map(person => person.name).join(", ")}"
   }
 
   "{block.kind.label} · {people.size.with_noun("name", "names")}"
