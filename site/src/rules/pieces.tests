@@ -1,5 +1,5 @@
 import ./helpers { plain_job, with_caption }
-import ./job { Caption }
+import ./job
 
 // Gives each piece's first credit, end, stage and need.
 fn listed(job: Job, format: Format) -> List<(Int, Int, Int, Int)> {

@@ -1,6 +1,6 @@
 import ./cue { Motion }
 import ./helpers { plain_job, with_caption }
-import ./job { Caption, Terms }
+import ./job { Terms }
 import ./sheet { Sheet }
 import ./typeset
 

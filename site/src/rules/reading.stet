@@ -1,12 +1,12 @@
 // Reads a project's typed values, and makes a job of them or says what's wrong.
 import ./caption_clock { CaptionClock, Timing }
 import ./caption_text
-import ./characters { has_no_break_space, is_direction_mark, is_visible }
+import ./characters { is_visible }
 import ./depth { is_deep_enough, is_ever_full }
 import ./entries { DoubtfulLine, is_beyond_doubt, people_in, typed_credits }
 import ./job { Caption, Credit, Frames, Hold, Job, Speed, Terms }
 import ./project { Block, Project, TypedCaption }
-import ./screen { CaptionLines, Edge, LineLength }
+import ./screen { CaptionLines }
 import ./timecode { Rate }
 import ./typed_time
 

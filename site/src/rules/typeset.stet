@@ -3,7 +3,7 @@
 import ./job { Credit }
 import ./lettering { Style }
 import ./screen
-import ./sheet { Anchor, Label, Sheet }
+import ./sheet { Label, Sheet }
 
 const gutter = 36
 const column_gap = 110

@@ -1,10 +1,10 @@
 import test_tabs { BrowserTab, css }
 import ../page_helpers {
-  choose, cue_outlines, drop, eleven_roles, fourteen_roles, open_with, open_with_json, roles,
+  choose, cue_outlines, drop, eleven_roles, fourteen_roles, open_with, open_with_json,
   save_and_reopen,
 }
 import ../rules/helpers { with_typed_caption }
-import ../rules/project { Block, Project, TypedCaption }
+import ../rules/project { Project, TypedCaption }
 
 with test_tabs
 

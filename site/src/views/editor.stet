@@ -1,6 +1,5 @@
 // The side of the page where the project is typed in.
 import widgets/tabs
-import ../desk
 import ../rules/reading { Place }
 import ./blocks { Blocks }
 import ./captions { Captions }

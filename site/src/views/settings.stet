@@ -1,6 +1,6 @@
 import ../desk
 import ../rules/reading
-import ../rules/screen { CaptionLines }
+import ../rules/screen
 import ../rules/timecode { Rate }
 import ./fields { TypedField }
 

@@ -1,7 +1,7 @@
 import json
 import test_tabs { BrowserTab, css, open_tab, wait }
 import ../page_helpers {
-  choose, clock, column, drop, four_cards, frames, names_on_screen, open_with, refusal, roles,
+  choose, clock, column, four_cards, frames, names_on_screen, open_with, refusal, roles,
   save_and_reopen,
 }
 import ../rules/project { Block, Project, TypedCaption, TypedTerms }

@@ -1,7 +1,7 @@
 import test_tabs { BrowserTab, css, open_tab }
 import ../page_helpers {
-  choose, column, cue_outlines, drop, eleven_roles, four_cards, frames, names_on_screen, open_with,
-  refusal, roles, save_and_reopen,
+  column, cue_outlines, eleven_roles, four_cards, frames, names_on_screen, open_with, refusal,
+  roles, save_and_reopen,
 }
 import ../rules/project { Project, TypedCaption }
 
