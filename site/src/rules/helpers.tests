@@ -3,6 +3,7 @@ import ./job { Caption, Credit, Job, Kind }
 import ./outcome
 import ./project { Block, Project, TypedCaption, TypedTerms }
 import ./reading { Place }
+import ./subtitles
 
 // Each block is a kind and a number of names. Every name has ten characters, as in "Person 007",
 // and there are no headings or roles, so a reading load is easy to work out by hand.
@@ -67,3 +68,6 @@ pub fn single_cards(terms: [TypedTerms]) -> Project {
 pub fn held_exactly(hold: Str, has_equal_time: Bool = false) -> TypedTerms {
   TypedTerms { hold_kind: :exactly, hold, has_equal_time }
 }
+
+// The words of each caption in a file.
+pub fn words_in(file: Str) -> List<Text> { subtitles.read(file, 1).map(it => it.text) }

@@ -1,12 +1,11 @@
 // Reads the captions in a SubRip (.srt) or WebVTT (.vtt) file.
-import html
 import unicode
 import ./characters { has_no_break_space }
-import ./project { Position, TypedCaption }
-import ./screen { LineLength, longest_caption_line }
-import ./typed_time
-
-const rows_in_picture = 16.0
+import ./markup { without_markup }
+import ./placement { line_length_of, position_of }
+import ./project { TypedCaption }
+import ./screen { longest_caption_line }
+import ./typed_time { is_exact_time, is_number }
 
 // One bad timing refuses the whole file, since credits might cover a caption that was skipped.
 pub data BadTiming { line: Int }
@@ -38,7 +37,7 @@ pub fn read(file: Str, first_id: Int) -> List<TypedCaption> {
       end,
       text: text.map(without_markup).join("\n"),
       position: position_of(words[1..], text.join("\n")),
-      line_length: line_length_of(words[1..], dialect),
+      line_length: if dialect is :vtt { line_length_of(words[1..]) } else { longest_caption_line },
     })
   }
 
@@ -124,122 +123,4 @@ fn opens_with_exact_time(line: Str) -> Bool {
 
 fn exact_times(line: Str) -> List<Str> {
   unicode.split_where(line, c => c is not '0'..='9' | ':' | ',' | '.').filter(is_exact_time)
-}
-
-// Such as "00:01.500" or "00:00:01,500".
-fn is_exact_time(text: Str) -> Bool {
-  (clock, fraction) = if text.has(',') { text.cut(',') } else { text.cut('.') }
-  clock.has(':') and clock.split(':').list().all(is_number) and is_number(fraction else "")
-}
-
-fn is_number(text: Str) -> Bool { text.trim().parse_digits(10) is not none }
-
-// SubRip places a caption with codes, which may share their braces with others, and WebVTT with its
-// settings. It's only at an edge if nothing puts it elsewhere.
-fn position_of(settings: [Str], text: Str) -> Position {
-  codes = text.split('{').list()[1..].flat_map(style => style.cut('}').0.split('\\').list())
-  found = codes.filter_map(position_by_code) + settings.filter_map(position_by_setting)
-  if found.has(:elsewhere) { :elsewhere } else if found.has(:top) { :top } else { :bottom }
-}
-
-fn position_by_code(code: Str) -> Position? {
-  if code is "an7" | "an8" | "an9" | "a5" | "a6" | "a7" { return :top }
-  (name, numbers) = code.cut('(')
-  match name.trim() {
-    "an4" | "an5" | "an6" | "a9" | "a10" | "a11" => :elsewhere
-    "pos" | "move" if numbers is not none => :elsewhere
-    else => none
-  }
-}
-
-// A line counts rows down from the top or, if it's negative, up from the bottom, or is a
-// percentage.
-fn position_by_setting(setting: Str) -> Position? {
-  if setting.cut(':').0.lower_ascii() is "region" | "x1" | "x2" | "y1" | "y2" { return :elsewhere }
-  place = (try setting.strip_prefix("line:")).cut(',').0
-  (number, height) = if place.strip_suffix("%") is some(percent) {
-    (percent, 100.0)
-  } else {
-    (place, rows_in_picture)
-  }
-
-  line = try number.to_float()
-  down = if line < 0.0 { height + line } else { line }
-  if down <= height * 0.25 { :top } else if down < height * 0.75 { :elsewhere } else { :bottom }
-}
-
-// Players differ in where they break a narrow caption, so this is one rule for them all.
-fn line_length_of(settings: [Str], dialect: Dialect) -> LineLength {
-  if dialect != :vtt { return longest_caption_line }
-  percent = settings.filter_map(size_by_setting).last() else return longest_caption_line
-  (percent * 7.0 / 10.0).floor().to_int_clamped(1, longest_caption_line)
-}
-
-fn size_by_setting(setting: Str) -> F64? {
-  percent = try (try (try setting.strip_prefix("size:")).strip_suffix("%")).to_float()
-  if 0.0 <= percent <= 100.0 { percent } else { none }
-}
-
-// This takes one line, since a tag that ran on to the next would take a line out of the caption.
-fn without_markup(line: Str) -> Text {
-  unescaped(without_styles(without_tags(line)).replace(`\N`, "\n"))
-}
-
-// What an escape stands for is never read again, even if that spells another.
-fn unescaped(text: Str) -> Text {
-  parts = text.split('&').list()
-  var plain = Text(parts[0])
-  for part in parts[1..] {
-    plain.add(match part.cut(';') {
-      (name, some(after)) if is_escape(name) => html.unescape("&{name};") + after
-      else => "&{part}"
-    })
-  }
-
-  plain
-}
-
-// Whether this, between "&" and ";", is one of WebVTT's names or a character's number.
-fn is_escape(name: Str) -> Bool {
-  number = name.strip_prefix("#")
-    else return name is "amp" | "lt" | "gt" | "quot" | "apos" | "nbsp" | "lrm" | "rlm"
-  code = if number.bytes.first() is some('x' | 'X') {
-    number[1..].parse_digits(16)
-  } else {
-    number.parse_digits(10)
-  }
-
-  code is some(1..=0xd7ff | 0xe000..=0x10ffff)
-}
-
-fn without_tags(line: Str) -> Text {
-  parts = line.split('<').list()
-  var plain = Text(parts[0])
-  for part in parts[1..] {
-    plain.add(match part.cut('>') {
-      (tag, some(after)) if tag.lower_ascii() is "br" | "br/" | "br /" => "\n{after}"
-      (tag, some(after)) if is_tag(tag) => after
-      else => "<{part}"
-    })
-  }
-
-  plain
-}
-
-// Whether this, between "<" and ">", is a tag's name or a time, and not some of the words.
-fn is_tag(inside: Str) -> Bool {
-  inside.bytes.first() is some('/' | 'a'..='z' | 'A'..='Z') or is_exact_time(inside)
-}
-
-// SubRip borrows styles such as {\i1} from SubStation.
-fn without_styles(line: Str) -> Text {
-  var plain = "", rest = line
-  loop {
-    (before, some(style)) = rest.cut_text(`{\`) else break
-    (_, some(after)) = style.cut('}') else break
-    plain.add(before)
-    rest = after
-  }
-
-  plain + rest
 }

@@ -1,3 +1,5 @@
+import ./helpers { words_in }
+
 fn summary(file: Str) -> List<Text> {
   read(file, 5).map(it => "{it.id} {it.start} {it.end} {it.position.name} {it.text}")
 }
@@ -14,26 +16,6 @@ test "a WebVTT file is read, with its notes skipped" {
   file =
     "WEBVTT\n\nNOTE a remark\n\nintro\n00:01.000 --> 00:02.000 align:start\n<v Ann>Salt &amp; sea\n"
   expect summary(file) == ["5 00:01.000 00:02.000 bottom Salt & sea"]
-}
-
-test "signs on two lines aren't taken for a tag, which would lose a line" {
-  expect summary("1 --> 2\nI <3 you.\n>> I know.") == ["5 1 2 bottom I <3 you.\n>> I know."]
-}
-
-test "a WebVTT caption goes to the edge that it's near" {
-  for setting in ["line:0", "line:10%", "line:2,start"] {
-    expect position_of([setting], "") == :top
-  }
-
-  for setting in ["line:-1", "line:85%", "line:14", "size:10%"] {
-    expect position_of([setting], "") == :bottom
-  }
-}
-
-test "a SubRip caption is at the top if it's placed anywhere along it" {
-  for place in 1..=9 {
-    expect (position_of([], "\{\\an{place}}Hello") == :top) == (place >= 7)
-  }
 }
 
 test "no caption or line is lost, however the file's lines end" {
@@ -64,8 +46,6 @@ test "a timing whose arrow is damaged refuses the file" {
   expect read(file, 1) fails BadTiming { line: 6 }
 }
 
-fn words_in(file: Str) -> List<Text> { read(file, 1).map(it => it.text) }
-
 test "words that only have a timing's punctuation aren't taken for one" {
   expect words_in("1 --> 2\n..:,0a:,.") == ["..:,0a:,."]
 }
@@ -78,22 +58,8 @@ test "a line of spaces doesn't end a WebVTT caption" {
   expect words_in("WEBVTT\n\n1 --> 2\n \nOne\nTwo\n\nNOTE the end") == ["One\nTwo"]
 }
 
-test "a line break that's written as markup is kept" {
-  expect words_in(`1 --> 2` + "\n" + `One<br>Two\NThree`) == ["One\nTwo\nThree"]
-}
-
 test "the next caption's number isn't taken for a line" {
   expect words_in("1\n1 --> 2\nOne\n2\n3 --> 4\nTwo") == ["One", "Two"]
-}
-
-test "signs on one line aren't taken for a tag either" {
-  expect words_in("1 --> 2\nI <3 you. >> I know.") == ["I <3 you. >> I know."]
-}
-
-test "a caption at the top isn't put at the bottom" {
-  for file in ["WEBVTT\n\n1 --> 2 line:-15\nHello", "1 --> 2\n\{\\an8\\i1}Hello"] {
-    expect read(file, 1)[0].position == :top
-  }
 }
 
 // The rest of these tests write a file from drawn captions, and see what's read from it.
@@ -163,55 +129,6 @@ test "a file that's sound has all of its captions read, line for line" (script: 
   for i, caption in captions {
     expect "{caption.start} --> {caption.end}" == script.timing(i)
     expect caption.text == script.captions[i].map(it => it.shown).join("\n")
-  }
-}
-
-// With an ampersand, these can spell what would be an escape if it were read again.
-table Piece | text: Str  | escape: Str {
-  ampersand | "&"        | "&amp;"
-  less      | "<"        | "&lt;"
-  greater   | ">"        | "&gt;"
-  quote     | `"`        | "&quot;"
-  single    | "'"        | "&apos;"
-  no_break  | "\u{a0}"   | "&nbsp;"
-  left      | "\u{200e}" | "&lrm;"
-  right     | "\u{200f}" | "&rlm;"
-  named     | "lt;"      | "lt;"
-  numbered  | "#39;"     | "#39;"
-  tag       | "i>"       | "i&gt;"
-  accented  | "é"        | "é"
-  emoji     | "🎬"       | "🎬"
-}
-
-type Spelling = named | decimal | padded | hex | capital_hex
-
-fn spelled(piece: Piece, spelling: Spelling) -> Text {
-  if spelling is :named { return piece.escape }
-  var written = ""
-  for c in piece.text.chars {
-    written.add(match spelling {
-      :hex => "&#x{Int(c).hex(1)};"
-      :capital_hex => "&#X{Int(c).hex(4).upper_ascii()};"
-      :padded => "&#{Int(c).zero_pad(12)};"
-      else => "&#{Int(c)};"
-    })
-  }
-
-  written
-}
-
-test "words come back as they were, however they're escaped" (pieces: List<(Piece, Spelling)>) {
-  opening = each("WEBVTT\n\n", "1\n")
-  written = pieces.map(it => spelled(it.0, it.1)).join("")
-  expect words_in("{opening}1 --> 2\nSo {written}") == ["So {pieces.map(it => it.0.text).join("")}"]
-}
-
-test "what isn't one of WebVTT's escapes stays as it's written" {
-  for words in [
-    "R&D", "a & b;", "&", "&;", "&amp", "&#39", "&AMP;", "&copy;", "&#;", "&#x;", "&#-39;", "&#3a;",
-    "&#0;", "&#xd800;", "&#x110000;", "&#99999999999999999999;",
-  ] {
-    expect words_in("WEBVTT\n\n1 --> 2\n{words} &&lt;") == ["{words} &<"]
   }
 }
 
@@ -285,81 +202,4 @@ test "a line that begins like a timing is left alone where none belongs" {
 test "a caption keeps a last line that's a number, if the next has lost its own" {
   expect words_in("1\n1 --> 2\nIt was\n1984\n\n3 --> 4\nTwo") == ["It was\n1984", "Two"]
   expect words_in("1\n1 --> 2\n1984\n\n3 --> 4\nTwo") == ["1984", "Two"]
-}
-
-fn position_at(percent: F64) -> Position {
-  if percent <= 25.0 { :top } else if percent >= 75.0 { :bottom } else { :elsewhere }
-}
-
-test "a WebVTT caption only has an edge within a quarter of one, however its row is written" (
-  row: u8,
-) {
-  // The picture has sixteen rows.
-  from_top = Int(row) % 16
-  for place in ["{from_top}", "{from_top - 16}", "{F64(from_top) * 6.25}%"] {
-    for settings in ["line:{place}", "align:start line:{place},center size:50%"] {
-      caption = read("WEBVTT\n\n1 --> 2 {settings}\nHello", 1)[0]
-      expect caption.position == position_at(F64(from_top) * 6.25)
-    }
-  }
-}
-
-test "a percentage is exact at the quarters" {
-  for tenths in 0..=1000 {
-    caption = read("WEBVTT\n\n1 --> 2 line:{tenths / 10}.{tenths % 10}%\nHello", 1)[0]
-    expect caption.position == position_at(F64(tenths) / 10.0)
-  }
-}
-
-test "a region, coordinates or a middle line leaves no edge, whatever else places the caption" {
-  place = each("region:up", "X1:100 X2:600 Y1:50 Y2:100", "x1:1 x2:2 y1:3 y2:4", "line:50%")
-  (other, code) = each(("", ""), ("line:0", ""), ("line:-1", ""), ("align:end", `{\an8}`))
-  for settings in ["{place} {other}", "{other} {place}"] {
-    expect read("1 --> 2 {settings}\n{code}Hello", 1)[0].position is :elsewhere
-  }
-}
-
-test "words and settings that don't say how far down a caption is leave it at the bottom" {
-  file = "WEBVTT\n\n1 --> 2 position:40% size:50% line:auto\nregion:up \{move} pos(1,2)"
-  expect read(file, 1)[0].position == :bottom
-}
-
-table Style | code: Str {
-  italic    | `\i1`
-  font      | `\fnArial`
-  alpha     | `\alpha&H80&`
-  size      | `\fs8`
-}
-
-// The places are numbered as on a keypad, and in an older way too. Coordinates overrule them.
-table Place     | code: Str             | position: Position {
-  bottom        | `\an2`                | :bottom
-  middle_left   | `\an4`                | :elsewhere
-  middle        | `\an5`                | :elsewhere
-  middle_right  | `\an6`                | :elsewhere
-  top_left      | `\an7`                | :top
-  top           | `\an8`                | :top
-  top_right     | `\an9`                | :top
-  old_bottom    | `\a2`                 | :bottom
-  old_left      | `\a9`                 | :elsewhere
-  old_middle    | `\a10`                | :elsewhere
-  old_right     | `\a11`                | :elsewhere
-  old_top_left  | `\a5`                 | :top
-  old_top       | `\a6`                 | :top
-  old_top_right | `\a7`                 | :top
-  fixed         | `\pos(960,540)`       | :elsewhere
-  fixed_by_top  | `\an8\pos (960, 540)` | :elsewhere
-  moving        | `\move(0,0,960,540)`  | :elsewhere
-}
-
-test "a SubRip caption goes where it's placed, whatever styles it has" (
-  before: List<Style>,
-  place: Place,
-  after: List<Style>,
-) {
-  codes = before.map(it => it.code) + [place.code] + after.map(it => it.code)
-  for between in ["", "}\{"] {
-    caption = read("1 --> 2\n\{{codes.join(between)}}Hello", 1)[0]
-    expect caption.position == place.position and caption.text == "Hello"
-  }
 }

@@ -65,6 +65,14 @@ pub fn read_ms(text: Str) -> Int? {
   seconds * 1000 + (try whole_number(digits.pad_end(3, fill: '0')))
 }
 
+// Whether this is written as a caption file writes a time, such as "00:01.500" or "00:00:01,500".
+pub fn is_exact_time(text: Str) -> Bool {
+  (clock, fraction) = if text.has(',') { text.cut(',') } else { text.cut('.') }
+  clock.has(':') and clock.split(':').list().all(is_number) and is_number(fraction else "")
+}
+
+pub fn is_number(text: Str) -> Bool { text.trim().parse_digits(10) is not none }
+
 fn whole_number(text: Str) -> Int? {
   if text.size > 9 { return none }
   Int(try text.parse_digits(10))
