@@ -1,3 +1,4 @@
+import unicode
 import ./helpers { words_in }
 
 fn summary(file: Str) -> List<Text> {
@@ -33,7 +34,10 @@ test "a timing that can't be read refuses the file" {
 test "any text under a timing can be read, unless a later line begins like a timing" (text: Text) {
   words = text.replace("-", "")
   for line in unicode.split_where(words, c => c is '\n' | '\r')[1..] {
-    if unicode.trim(line).cut(':') is (digits, some(_)) and is_number(digits) { return }
+    if unicode.trim(line).cut(':') is (digits, some(_))
+        and digits.trim().parse_digits(10) is not none {
+      return
+    }
   }
 
   expect read("1 --> 2\n{words}", 1).size == 1
@@ -197,6 +201,16 @@ test "a line that begins like a timing is left alone where none belongs" {
   expect words_in("WEBVTT\n\n1 --> 2\n \n10:30 sharp") == ["10:30 sharp"]
   expect words_in("1\n1 --> 2\nCome at\n\n10:30 sharp") == ["Come at\n10:30 sharp"]
   expect words_in("1\n1 --> 2\n02:03.450 is a record") == ["02:03.450 is a record"]
+}
+
+test "it takes more for a number to call for a timing than to be left out of the words" {
+  // It's out of order, and has a blank line on each side.
+  expect words_in("1\n1 --> 2\nOne\n\n7\n\n3 --> 4\nTwo") == ["One", "Two"]
+  expect words_in("1\n1 --> 2\nOne\n\n7\n\n3:1 to them") == ["One\n7\n3:1 to them"]
+
+  // It's the next in order, and close to the words above it.
+  expect words_in("1\n1 --> 2\nOne\n2\n\n3 --> 4\nTwo") == ["One\n2", "Two"]
+  expect read("1\n1 --> 2\nOne\n2\n\n3:1 to them", 1) fails BadTiming { line: 6 }
 }
 
 test "a caption keeps a last line that's a number, if the next has lost its own" {

@@ -71,7 +71,7 @@ pub fn is_exact_time(text: Str) -> Bool {
   clock.has(':') and clock.split(':').list().all(is_number) and is_number(fraction else "")
 }
 
-pub fn is_number(text: Str) -> Bool { text.trim().parse_digits(10) is not none }
+fn is_number(text: Str) -> Bool { text.trim().parse_digits(10) is not none }
 
 fn whole_number(text: Str) -> Int? {
   if text.size > 9 { return none }
