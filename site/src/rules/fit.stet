@@ -106,7 +106,8 @@ pub fn build(job: Job, arrangement: Arrangement) -> Plan? {
 
   search = search_for(job, arrangement, Depth { lines: job.caption_lines, longest: job.slot })
   steps = try search.best_route()
-  equal = List.filled_by(steps.size, i => Size(i)).filter(i => steps[i].piece.length is :equal)
+  equal =
+    List.filled_by(steps.size, i => Size(i)).filter(i => steps[i].piece.need.sharing is :equal)
   turns = timing.equalize(steps.map(step => step.turn), equal, job.slot)
   var cues = List<Cue>()
   for i, turn in timing.even_out(turns, job.slot) {

@@ -1,8 +1,7 @@
 // Lists the cards and rolls that a fit could be made from.
 import json { Json }
-import ./job { Job }
-import ./needs
-import ./roll
+import ./job { Hold, Job }
+import ./needs { Need }
 import ./sheet { Sheet }
 import ./stage { Stage }
 import ./typeset { Grid }
@@ -14,18 +13,13 @@ pub table Format | label: Str {
 
 pub Format is Json
 
-// Whether a piece takes a share of the spare frames, lasts for just its need, or has the same share
-// as all the others that are `equal`. Those have the same need too.
-pub type Length = flexible | exact | equal
-
-// A cue that hasn't been given its time yet. It has to last at least `need` frames, all of them
+// A cue that hasn't been given its time yet. It has to last for at least its need, all of it
 // while its stage is clear. `stage` is a position in the list of stages.
 pub data Piece {
   sheet: Sheet,
   format: Format,
   stage: Size,
-  need: Int,
-  length: Length,
+  need: Need,
   starts_at: Int?,
   // If a card has to step around captions and leaves some of its list over, this is what smaller
   // cards that are always clear would need for its credits and the rest.
@@ -35,6 +29,7 @@ pub data Piece {
 // The pieces are in order of their first credit. Only those that can follow another, or come first,
 // are listed.
 pub fn pieces(job: Job, stages: [Stage], grids: [Grid], format: Format) -> List<Piece> {
+  equal = needs.equal_hold(job)
   var found = List<Piece>(), breaks = Set.of([0])
   for at, grid in grids {
     for first in grid.first..grid.end {
@@ -43,7 +38,7 @@ pub fn pieces(job: Job, stages: [Stage], grids: [Grid], format: Format) -> List<
       starting_here = if is_roll {
         rolls_from(job, stages, grids[at..])
       } else {
-        cards_from(job, stages, grids[at..], first)
+        cards_from(job, stages, grids[at..], first, equal)
       }
 
       for piece in starting_here { breaks.add(piece.sheet.end()) }
@@ -52,7 +47,6 @@ pub fn pieces(job: Job, stages: [Stage], grids: [Grid], format: Format) -> List<
   }
 
   add_detours(edit found, job)
-  give_equal_time(edit found, job)
   found
 }
 
@@ -66,22 +60,13 @@ fn add_detours(edit found: List<Piece>, job: Job) {
       to_block_end[piece.sheet.end()]
     }
 
-    to_block_end[piece.sheet.first] = piece.need + rest
+    to_block_end[piece.sheet.first] = piece.need.frames + rest
   }
 
   for edit piece in found {
     if piece.stage > 0 and not job.is_between_blocks(piece.sheet.end()) {
       piece.detour = to_block_end[piece.sheet.first]
     }
-  }
-}
-
-fn give_equal_time(edit found: List<Piece>, job: Job) {
-  hold = needs.equal_hold(job) else return
-  for edit piece in found {
-    if not job.terms_of(piece.sheet.first).has_equal_time { continue }
-    piece.need = with_fades(hold.frames(), job)
-    piece.length = if hold is :exactly(_) { :exact } else { :equal }
   }
 }
 
@@ -102,40 +87,26 @@ fn rolls_from(job: Job, stages: [Stage], grids: [Grid]) -> List<Piece> {
   starts_at = job.terms_of(sheet.first).starts_at
   var rolls = List<Piece>()
   for at, stage in stages {
-    to_pass = roll.frames_needed(sheet, stage.band, job.minimum)
-    need = max(to_pass, job.frames_to_read(sheet.load()))
-    rolls.push(Piece { sheet, format: :roll, stage: at, need, length: :flexible, starts_at })
+    need = needs.of_roll(job, sheet, stage.band)
+    rolls.push(Piece { sheet, format: :roll, stage: at, need, starts_at })
   }
 
   rolls
 }
 
-fn cards_from(job: Job, stages: [Stage], grids: [Grid], first: Size) -> List<Piece> {
+fn cards_from(job: Job, stages: [Stage], grids: [Grid], first: Size, equal: Hold?) -> List<Piece> {
   starts_at = job.terms_of(first).starts_at
   var cards = List<Piece>()
   for at, stage in stages {
     for sheet in sheets_from(job, grids, first, stage.band.height()) {
       // The first stage is always clear, so a card that fits there needs no other.
       if cards.any(card => card.stage == 0 and card.sheet.end() == sheet.end()) { continue }
-      (unfaded, length) = time_for_card(job, sheet)
-      need = with_fades(unfaded, job)
-      cards.push(Piece { sheet, format: :cards, stage: at, need, length, starts_at })
+      need = needs.of_card(job, sheet, equal)
+      cards.push(Piece { sheet, format: :cards, stage: at, need, starts_at })
     }
   }
 
   cards
-}
-
-// A card can't be read while it fades up or down.
-fn with_fades(unfaded: Int, job: Job) -> Int { unfaded + 2 * job.card_fade }
-
-fn time_for_card(job: Job, sheet: Sheet) -> (Int, Length) {
-  to_read: Int = max(job.minimum, job.frames_to_read(sheet.load()))
-  match job.terms_of(sheet.first).hold {
-    none => (to_read, :flexible)
-    some(:at_least(frames)) => (max(to_read, frames), :flexible)
-    some(:exactly(frames)) => (frames, :exact)
-  }
 }
 
 // A card has the next part of one block, or else several whole departments. A block that's too

@@ -4,7 +4,7 @@ import ./job
 // Gives each piece's first credit, end, stage and need.
 fn listed(job: Job, format: Format) -> List<(Int, Int, Int, Int)> {
   pieces(job, stage.stages(job.captions, job.caption_lines), typeset.grids(job.credits, 1), format)
-    .map(piece => (Int(piece.sheet.first), piece.sheet.end(), Int(piece.stage), piece.need))
+    .map(piece => (Int(piece.sheet.first), piece.sheet.end(), Int(piece.stage), piece.need.frames))
 }
 
 test "a block that's one row too tall is cut in half" {

@@ -55,14 +55,16 @@ const bare_pace = 100
 fn at_pace(need: Int, pace: Int) -> Int { (need * pace).ceil_div(100) }
 
 fn lengths_of(piece: Piece, pace: Int, equal: Lengths) -> Lengths {
-  match piece.length {
-    :flexible => Lengths { least: at_pace(piece.need, pace), most: forever }
-    :exact => Lengths.only(piece.need)
+  match piece.need.sharing {
+    :flexible => Lengths { least: at_pace(piece.need.frames, pace), most: forever }
+    :exact => Lengths.only(piece.need.frames)
     :equal => equal
   }
 }
 
-fn Search.equal_need(self) -> Int? { @pieces.first_where(piece => piece.length is :equal)?.need }
+fn Search.equal_need(self) -> Int? {
+  @pieces.first_where(piece => piece.need.sharing is :equal)?.need.frames
+}
 
 // The lengths that are worth trying for the equal cards. Once one of them outlasts the captions,
 // the starts and the time that's asked about, a longer one only finishes later.
@@ -196,7 +198,7 @@ fn Search.can_fill(self, pace: Int, equal: Lengths) -> Bool {
 }
 
 fn Search.best_pace(self, is_possible: fn(Int) -> Bool) -> Int {
-  least_need = @pieces.map(piece => piece.need).min() else panic("it has a route")
+  least_need = @pieces.map(piece => piece.need.frames).min() else panic("it has a route")
   nearest_passing(bare_pace, (@latest - @start) * 100 / least_need, is_possible)
 }
 
@@ -256,7 +258,7 @@ fn Search.step_ending(
 
     // Keeping each turn within its stretch is what keeps the starts as frames are shared out.
     clear = Span { start: max(gap.start, @start), end: min(gap.end, @latest) }
-    turn = Turn { need: piece.need, is_exact: piece.length is :exact, clear, span }
+    turn = Turn { need: piece.need.frames, is_exact: piece.need.sharing is :exact, clear, span }
     return Step { piece, turn }
   }
 

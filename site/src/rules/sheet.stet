@@ -39,7 +39,8 @@ pub data Sheet {
 // The position of the first credit after this sheet.
 pub fn Sheet.end(self) -> Int { @first + @names.size }
 
-// The reading load is the number of characters.
+// The reading load is the number of characters. A plan's check counts it here, from what was set in
+// type, and so shares no slip with `needs`, which counts it from the credits.
 pub fn Sheet.load(self) -> Int {
   @names.sum(label => label.text.char_count()) + @notes.sum(label => label.text.char_count())
 }
