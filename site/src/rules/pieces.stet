@@ -21,9 +21,10 @@ pub data Piece {
   stage: Size,
   need: Need,
   starts_at: Int?,
-  // If a card has to step around captions and leaves some of its list over, this is what smaller
-  // cards that are always clear would need for its credits and the rest.
-  detour: Int? = none,
+  // A card that has to step around captions, and leaves some of its list over, has a fallback: the
+  // smaller cards that are always clear. This is what they need, from its first credit to the
+  // list's end.
+  fallback_need: Int? = none,
 }
 
 // The pieces are in order of their first credit. Only those that can follow another, or come first,
@@ -46,11 +47,11 @@ pub fn pieces(job: Job, stages: [Stage], grids: [Grid], format: Format) -> List<
     }
   }
 
-  add_detours(edit found, job)
+  add_fallbacks(edit found, job)
   found
 }
 
-fn add_detours(edit found: List<Piece>, job: Job) {
+fn add_fallbacks(edit found: List<Piece>, job: Job) {
   var to_block_end = Map<Int, Int>()
   for piece in reverse found {
     if piece.stage > 0 { continue }
@@ -65,7 +66,7 @@ fn add_detours(edit found: List<Piece>, job: Job) {
 
   for edit piece in found {
     if piece.stage > 0 and not job.is_between_blocks(piece.sheet.end()) {
-      piece.detour = to_block_end[piece.sheet.first]
+      piece.fallback_need = to_block_end[piece.sheet.first]
     }
   }
 }

@@ -54,11 +54,13 @@ const bare_pace = 100
 
 fn at_pace(need: Int, pace: Int) -> Int { (need * pace).ceil_div(100) }
 
-fn lengths_of(piece: Piece, pace: Int, equal: Lengths) -> Lengths {
+// Here and below, `equal` has the lengths that the equal cards may take, or is none if there are no
+// such cards.
+fn lengths_of(piece: Piece, pace: Int, equal: Lengths?) -> Lengths {
   match piece.need.sharing {
     :flexible => Lengths { least: at_pace(piece.need.frames, pace), most: forever }
     :exact => Lengths.only(piece.need.frames)
-    :equal => equal
+    :equal => equal else panic("a search with an equal card has lengths for it")
   }
 }
 
@@ -68,8 +70,8 @@ fn Search.equal_need(self) -> Int? {
 
 // The lengths that are worth trying for the equal cards. Once one of them outlasts the captions,
 // the starts and the time that's asked about, a longer one only finishes later.
-fn Search.equal_lengths(self, time: Int) -> Lengths {
-  least = @equal_need() else return Lengths.only(0)
+fn Search.equal_lengths(self, time: Int) -> Lengths? {
+  least = try @equal_need()
   var most = max(least, time)
   for stage in @stages[..] { most = max(most, stage.clear[stage.clear.size - 1].start) }
   for piece in @pieces {
@@ -79,48 +81,60 @@ fn Search.equal_lengths(self, time: Int) -> Lengths {
   Lengths { least, most }
 }
 
+// The least that the finishes can cost, with whichever length is best for any equal cards.
+fn Search.least_cost(self, time: Int, cost_of: fn(Finishes) -> Int?) -> Int? {
+  range = @equal_lengths(time) else return cost_of(@finishes(bare_pace, none))
+  range.cheapest(equal => cost_of(@finishes(bare_pace, equal)))?.cost
+}
+
 // The first time, from this one on, at which the credits before a break can have finished.
 pub fn Search.first_finish(self, credits: Int, from: Int) -> Int? {
-  @equal_lengths(from)
-    .cheapest(equal => @finishes(bare_pace, equal).get(credits)?.first_from(from))?.cost
+  @least_cost(from, finishes => finishes.get(credits)?.first_from(from))
 }
 
 pub fn Search.first_slot_from(self, slot: Int) -> Int? { @first_finish(@end, slot) }
 
 pub fn Search.last_slot_until(self, slot: Int) -> Int? {
-  best = try @equal_lengths(slot).cheapest(equal => {
-    slot - (try @finishes(bare_pace, equal).get(@end)?.last_until(slot))
-  })
-
-  slot - best.cost
+  shorter_by = @least_cost(slot, finishes => slot - (try finishes.get(@end)?.last_until(slot)))
+  slot - (try shorter_by)
 }
 
 // The furthest break, up to this one, that any route gets to.
 pub fn Search.furthest_break(self, credits: Int) -> Int {
-  best = @equal_lengths(0).cheapest(equal => {
-    @finishes(bare_pace, equal).keys().map(it => credits - it).filter(left => left >= 0).min()
+  left_over = @least_cost(0, finishes => {
+    finishes.keys().map(it => credits - it).filter(left => left >= 0).min()
   })
 
-  credits - (best?.cost else panic("it gets to the first"))
+  credits - (left_over else panic("it gets to the first"))
 }
 
-// Unless it's `thorough`, it leaves out those times within a block that would add none at its end.
-fn Search.finishes(self, pace: Int, equal: Lengths, thorough: Bool = false) -> Finishes {
+// How long after its earliest start it's still worth ending a piece.
+//
+// A card's fallback can start whenever the card could. Its cards are always clear and can stretch,
+// so they can finish the list at every time once they've had their needs. A card that ends later
+// than that, with some of the list still to come, can only finish it at one of those times. So
+// skipping such ends loses no time at the end of a block, and therefore no slot.
+fn worthwhile_frames(piece: Piece, pace: Int) -> Int {
+  need = piece.fallback_need else return forever
+
+  // This mustn't be less than the fallback takes. `at_pace` rounds up each of its cards, and those
+  // can come to more than their total would. Rounding up the pace instead covers them all.
+  need * pace.ceil_div(100)
+}
+
+// Each break between blocks gets all of its times. One within a block only gets those that are
+// worthwhile, unless it's asked for every time.
+fn Search.finishes(self, pace: Int, equal: Lengths?, every_time: Bool = false) -> Finishes {
   var finishes: Finishes = Map(), ends = Moments()
   finishes[@first] = Moments.only(@start)
   for i, piece in @pieces {
     if finishes.get(piece.sheet.first) is some(starts) {
       lengths = lengths_of(piece, pace, equal)
-      patience = if not thorough and piece.detour is some(need) {
-        need * pace.ceil_div(100)
-      } else {
-        forever
-      }
-
+      within = if every_time { forever } else { worthwhile_frames(piece, pace) }
       match piece.starts_at {
-        none => @add_ends(edit ends, piece, starts, lengths, patience)
+        none => @add_ends(edit ends, piece, starts, lengths, within)
         some(start) => if starts.has(start) {
-          @add_ends(edit ends, piece, Moments.only(start), lengths, patience)
+          @add_ends(edit ends, piece, Moments.only(start), lengths, within)
         }
       }
     }
@@ -134,17 +148,17 @@ fn Search.finishes(self, pace: Int, equal: Lengths, thorough: Bool = false) -> F
   finishes
 }
 
-// Adds the times at which a piece can end, up to `patience` frames after it could first start. It
-// can only be up while its stage stays clear.
+// Adds the times at which a piece can end, at least those `within` so many frames of its earliest
+// start. It can only be up while its stage stays clear.
 fn Search.add_ends(
   self,
   edit ends: Moments,
   piece: Piece,
   starts: Moments,
   lengths: Lengths,
-  patience: Int,
+  within: Int,
 ) {
-  var limit = min(starts.spans[0].start + patience, @latest)
+  var limit = min(starts.spans[0].start + within, @latest)
   if ends.spans.last() is some(known) and known.end > @latest {
     limit = min(limit, known.start - 1)
   }
@@ -193,7 +207,7 @@ fn Search.stretches(self) -> List<Search> {
   found
 }
 
-fn Search.can_fill(self, pace: Int, equal: Lengths) -> Bool {
+fn Search.can_fill(self, pace: Int, equal: Lengths?) -> Bool {
   @finishes(pace, equal).get(@end)?.has(@latest) == true
 }
 
@@ -203,8 +217,8 @@ fn Search.best_pace(self, is_possible: fn(Int) -> Bool) -> Int {
 }
 
 // A length for the equal cards that gives the most hurried piece among them the most time.
-fn Search.best_equal_length(self, stretches: [Search]) -> Lengths {
-  need = @equal_need() else return Lengths.only(0)
+fn Search.best_equal_length(self, stretches: [Search]) -> Lengths? {
+  need = try @equal_need()
   shared = stretches.filter(stretch => stretch.equal_need() is not none)
   var frames = @equal_length_from(need, bare_pace, shared) else panic("it has a route")
   _ = @best_pace(pace => {
@@ -225,9 +239,10 @@ fn Search.equal_length_from(self, least: Int, pace: Int, stretches: [Search]) ->
   best?.frames
 }
 
-// Works back from the end. Where there's a choice, it takes the piece with the most names.
-fn Search.route(self, pace: Int, equal: Lengths) -> List<Step> {
-  finishes = @finishes(pace, equal, thorough: true)
+// Works back from the end. Where there's a choice, it takes the piece with the most names. It asks
+// for every time, since skipping a card's later ends would take away some of those choices.
+fn Search.route(self, pace: Int, equal: Lengths?) -> List<Step> {
+  finishes = @finishes(pace, equal, every_time: true)
   var steps = List<Step>(), left = @end, end = @latest
   while left > @first {
     step = @step_ending(left, end, finishes, pace, equal)
@@ -245,7 +260,7 @@ fn Search.step_ending(
   end: Int,
   finishes: Finishes,
   pace: Int,
-  equal: Lengths,
+  equal: Lengths?,
 ) -> Step {
   from = @pieces.partition_point(piece => piece.sheet.end() < credits)
   to = @pieces.partition_point(piece => piece.sheet.end() <= credits)
