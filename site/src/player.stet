@@ -42,7 +42,8 @@ pub fn next_cue() {
   seek(plan.cues.first_where(cue => cue.start > @frame)?.start else @last_frame)
 }
 
-// Goes to where a name is easiest to see: the start of its card, or halfway up its roll.
+// Goes to where a name is easiest to see: its card's first frame at full strength, or halfway up
+// its roll.
 pub fn show_credit(credit: Size) {
   plan = desk.plan else return
   if credit >= plan.job.credits.size { return }

@@ -3,7 +3,7 @@ import ./screen { Band }
 import ./sheet { Label, Sheet }
 
 // Rolling text fades in and out over this many pixels at each end of its window.
-pub const fade = 40
+pub const roll_fade_pixels = 40
 
 // A card holds its sheet still, with its top at this height, and fades for this many frames at each
 // end. A roll moves its sheet up through a window, from just below it to just above.
@@ -25,7 +25,10 @@ pub fn Cue.window(self) -> Band {
 spec fn Cue.bright_band(self) -> Band {
   match @motion {
     :card(_, _) => @window()
-    :roll(window) => Band { top: window.top + fade, bottom: window.bottom - fade }
+    :roll(window) => Band {
+      top: window.top + roll_fade_pixels,
+      bottom: window.bottom - roll_fade_pixels,
+    }
   }
 }
 
@@ -77,7 +80,8 @@ pub fn Strength.is_full(self) -> Bool { @part == @whole }
 pub fn Cue.strength(self, label: Label, frame: Int) -> Strength {
   (steps, whole) = match @motion {
     :card(_, fade_frames) => (min(frame - @start + 1, @end() - frame), fade_frames + 1)
-    :roll(window) => (min(label.top - window.top, window.bottom - label.band().bottom), fade)
+    :roll(window) =>
+      (min(label.top - window.top, window.bottom - label.band().bottom), roll_fade_pixels)
   }
 
   Strength { part: min(steps, whole), whole }
@@ -100,8 +104,8 @@ pub fn Cue.bright_span(self, label: Label) -> Span {
   :roll(window) = @motion else return @between_fades()
 
   // The text is bright from when the sheet has moved `enters` pixels until it has moved `leaves`.
-  enters = label.band().bottom + fade
-  leaves = label.top + window.height() - fade + 1
+  enters = label.band().bottom + roll_fade_pixels
+  leaves = label.top + window.height() - roll_fade_pixels + 1
   Span {
     start: @start + (enters * @frames).ceil_div(@travel()),
     end: @start + (leaves * @frames).ceil_div(@travel()),

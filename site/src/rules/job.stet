@@ -58,7 +58,7 @@ pub data Job {
   // The frame of the programme at which the credits start.
   origin: Int = 0,
   slot: Frames,
-  // The least time for which any name is on screen.
+  // The least time for which any name is at full strength, which leaves out its fades.
   minimum: Frames,
   // The fastest that anyone is asked to read.
   speed: Speed,

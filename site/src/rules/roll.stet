@@ -1,5 +1,5 @@
 // How long a roll has to take, for each of its names to be read.
-import ./cue { Cue }
+import ./cue { Cue, roll_fade_pixels }
 import ./job { Frames }
 import ./lettering { Style }
 import ./screen { Band }
@@ -35,7 +35,9 @@ pub fn frames_needed(sheet: Sheet, window: Band, minimum: Frames) -> Frames {
 }
 
 // The number of heights at which a name is clear of both fades.
-fn bright_places(window: Band) -> Int { window.height() - 2 * cue.fade - Style.name.height + 1 }
+fn bright_places(window: Band) -> Int {
+  window.height() - 2 * roll_fade_pixels - Style.name.height + 1
+}
 
 // This counts frames by `bright_span`, just as a plan's check does.
 fn passes(sheet: Sheet, window: Band, frames: Frames, minimum: Frames) -> Bool {
@@ -61,8 +63,8 @@ spec fn bright_frames(name: Label, sheet: Sheet, window: Band, frames: Int) -> I
   height = window.bottom - window.top
   travel = sheet.height + height
   if travel <= 0 { return 0 }
-  enters = name.top + name.style.height + cue.fade
-  leaves = name.top + height - cue.fade + 1
+  enters = name.top + name.style.height + roll_fade_pixels
+  leaves = name.top + height - roll_fade_pixels + 1
   (leaves * frames).ceil_div(travel) - (enters * frames).ceil_div(travel)
 }
 

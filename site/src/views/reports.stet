@@ -1,4 +1,4 @@
-// The cue sheet, and a list of how long each name is on screen.
+// The cue sheet, and a list of how long each name can be read.
 import extra/data_table { column }
 import widgets/tabs
 import ../player
