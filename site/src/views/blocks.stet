@@ -6,6 +6,7 @@ import ../player
 import ../rules/entries
 import ../rules/job { Kind }
 import ../rules/project { Block }
+import ./fields
 import ./terms { TermFields }
 
 var open_id: Int? = none
@@ -16,6 +17,8 @@ table heading_hint(kind: Kind) -> Str {
   :solo       => "Directed by"
 }
 
+fn heading_id(block: Int) -> HtmlName { "heading-{block}" }
+
 fn add_block(kind: Kind) {
   desk.change(it => it.add_block(kind))
   open(desk.project.blocks.last()?.id else return)
@@ -25,7 +28,7 @@ fn add_block(kind: Kind) {
 pub fn open(id: Int) {
   @open_id = id
   is_new = desk.project.blocks.any(it => it.id == id and it.heading == "" and it.names == "")
-  Window.focus(if is_new { "heading-{id}" } else { "names-{id}" })
+  if is_new { Window.focus(heading_id(id)) } else { fields.focus(:block(id)) }
 }
 
 fn toggle(id: Int) {
@@ -112,21 +115,24 @@ view BlockFields(block: Block) {
   fn set_heading(text: Text) {
     id = block.id
     desk.type_in(
-      "heading-{id}",
+      heading_id(id),
       it => it.change_block(id, (edit found) => found.heading = copy text),
     )
   }
 
   fn set_names(text: Text) {
     id = block.id
-    desk.type_in("names-{id}", it => it.change_block(id, (edit found) => found.names = copy text))
+    desk.type_in(
+      fields.id_of(:block(id)),
+      it => it.change_block(id, (edit found) => found.names = copy text),
+    )
   }
 
   <div class="fields">
     <label>
       "Heading"
       <input
-        id="heading-{block.id}"
+        id={heading_id(block.id)}
         placeholder={heading_hint(block.kind)}
         value={block.heading}
         on.input={set_heading(value)}
@@ -136,7 +142,7 @@ view BlockFields(block: Block) {
     <label>
       {@names_label}
       <textarea
-        id="names-{block.id}"
+        id={fields.id_of(:block(block.id))}
         aria-label={@names_label}
         spellcheck="false"
         value={block.names}

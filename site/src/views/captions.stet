@@ -13,7 +13,7 @@ const new_caption_ms = 2000
 
 pub fn reveal_caption(id: Int) {
   Window.reveal_row("captions", "{id}")
-  Window.focus("caption-{id}")
+  fields.focus(:caption(id))
 }
 
 fn add_caption() {
@@ -66,20 +66,18 @@ pub view Captions() {
 view ClockSetting() {
   <div class="clock-setting" role="group" aria-label="The captions' clock">
     <TypedField
-      id="caption-time"
+      place={:caption_time}
       label="Caption time"
       typed={desk.project.caption_time}
-      place={:caption_time}
-      on.type={desk.type_in("caption-time", it => it.caption_time = copy value)}
+      on.type={desk.type_in(value.field, it => it.caption_time = copy value.text)}
     >
       "In real time, as in their file."
     </TypedField>
     <TypedField
-      id="caption-timecode"
+      place={:caption_timecode}
       label="is timecode"
       typed={desk.project.caption_timecode}
-      place={:caption_timecode}
-      on.type={desk.type_in("caption-timecode", it => it.caption_timecode = copy value)}
+      on.type={desk.type_in(value.field, it => it.caption_timecode = copy value.text)}
     >
       "It moves no caption that's typed as timecode or frames."
     </TypedField>
@@ -99,7 +97,7 @@ view CaptionRow(caption: TypedCaption, number: Int) {
 
   <li class="caption-row">
     <input
-      id="caption-{caption.id}"
+      id={fields.id_of(:caption(caption.id))}
       class="timecode"
       aria-label="Caption {number} in"
       placeholder="In"

@@ -3,43 +3,35 @@ import widgets/tabs
 import ../rules/reading { Place }
 import ./blocks { Blocks }
 import ./captions { Captions }
+import ./fields
 import ./settings { Settings }
 
 type Section = credits | captions | settings
 
 var section = Section.credits
 
-// Brings a mistake into view, and puts the focus there.
-pub fn reveal_place(place: Place) {
+// The slot isn't in any section.
+fn section_of(place: Place) -> Section? {
   match place {
-    :block(id) => {
-      @section = :credits
-      blocks.open(id)
-    }
-    :hold(id) => reveal_term(id, "hold")
-    :block_start(id) => reveal_term(id, "starts-at")
-    :caption(id) => {
-      @section = :captions
-      captions.reveal_caption(id)
-    }
-    :slot => Window.focus("slot")
-    :start => reveal_field(:settings, "start")
-    :minimum => reveal_field(:settings, "minimum")
-    :speed => reveal_field(:settings, "speed")
-    :card_fade => reveal_field(:settings, "card-fade")
-    :caption_time => reveal_field(:captions, "caption-time")
-    :caption_timecode => reveal_field(:captions, "caption-timecode")
+    :block(_) | :hold(_) | :block_start(_) => :credits
+    :caption(_) | :caption_time | :caption_timecode => :captions
+    :start | :minimum | :speed | :card_fade => :settings
+    :slot => none
   }
 }
 
-fn reveal_term(id: Int, field: Str) {
-  blocks.open(id)
-  reveal_field(:credits, "{field}-{id}")
-}
-
-fn reveal_field(part: Section, id: Str) {
-  @section = part
-  Window.focus(id)
+// Brings a mistake into view, and puts the focus there.
+pub fn reveal_place(place: Place) {
+  if section_of(place) is some(part) { @section = part }
+  match place {
+    :block(id) => blocks.open(id)
+    :caption(id) => captions.reveal_caption(id)
+    :hold(id) | :block_start(id) => {
+      blocks.open(id)
+      fields.focus(place)
+    }
+    else => fields.focus(place)
+  }
 }
 
 pub view Editor() {

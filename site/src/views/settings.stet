@@ -17,11 +17,10 @@ view ReadingTime() {
 
   <h2>"Reading time"</h2>
   <TypedField
-    id="minimum"
+    place={:minimum}
     label="Minimum for each name"
     typed={desk.project.minimum}
-    place={:minimum}
-    on.type={desk.type_in("minimum", it => it.minimum = copy value)}
+    on.type={desk.type_in(value.field, it => it.minimum = copy value.text)}
   >
     if @frames > 0 {
       "Every name can be read for at least {desk.project.rate.length_text(@frames)}, or {@frames.with_noun("frame", "frames")}."
@@ -30,11 +29,10 @@ view ReadingTime() {
     }
   </TypedField>
   <TypedField
-    id="speed"
+    place={:speed}
     label="Fastest reading speed"
     typed={desk.project.speed}
-    place={:speed}
-    on.type={desk.type_in("speed", it => it.speed = copy value)}
+    on.type={desk.type_in(value.field, it => it.speed = copy value.text)}
   >
     "In characters a second, counting headings and roles. Crowded cards stay up for longer."
   </TypedField>
@@ -49,11 +47,10 @@ view Programme() {
     </select>
   </label>
   <TypedField
-    id="start"
+    place={:start}
     label="Credits start at"
     typed={desk.project.start}
-    place={:start}
-    on.type={desk.type_in("start", it => it.start = copy value)}
+    on.type={desk.type_in(value.field, it => it.start = copy value.text)}
   >
     "The cue sheet goes by this timecode. Line up a caption file's clock with it under Captions."
   </TypedField>
@@ -94,11 +91,10 @@ view CardFade() {
   live frames = reading.card_fade_of(desk.project) catch _ { 0 }
 
   <TypedField
-    id="card-fade"
+    place={:card_fade}
     label="Card fade"
     typed={desk.project.card_fade}
-    place={:card_fade}
-    on.type={desk.type_in("card-fade", it => it.card_fade = copy value)}
+    on.type={desk.type_in(value.field, it => it.card_fade = copy value.text)}
   >
     if @frames > 0 {
       "Each still card fades for {@frames.with_noun("frame", "frames")} at each end, on top of its reading time or hold."

@@ -14,11 +14,10 @@ pub view SlotBar() {
   <section class="slot-bar" aria-label="Slot and arrangement">
     <div class="slot">
       <TypedField
-        id="slot"
+        place={:slot}
         label="Slot"
         typed={desk.project.slot}
-        place={:slot}
-        on.type={desk.type_in("slot", it => it.slot = copy value)}
+        on.type={desk.type_in(value.field, it => it.slot = copy value.text)}
       >
         if @frames > 0 {
           "{@frames.with_noun("frame", "frames")} at {desk.project.rate.label} fps"

@@ -25,7 +25,7 @@ pub view TermFields(block: Block) {
 
   fn type_in(field: Str, make_change: pure fn(edit Block)) {
     id = block.id
-    desk.type_in("{field}-{id}", it => it.change_block(id, make_change))
+    desk.type_in(field, it => it.change_block(id, make_change))
   }
 
   <div class="term-fields" role="group" aria-label="Terms">
@@ -47,20 +47,18 @@ pub view TermFields(block: Block) {
       </small>
     </label>
     <TypedField
-      id="hold-{block.id}"
+      place={:hold(block.id)}
       label="Hold time"
       typed={block.terms.hold}
-      place={:hold(block.id)}
-      on.type={type_in("hold", it => it.terms.hold = copy value)}
+      on.type={type_in(value.field, it => it.terms.hold = copy value.text)}
     >
       "Such as 4 or 100f, or blank for no hold."
     </TypedField>
     <TypedField
-      id="starts-at-{block.id}"
+      place={:block_start(block.id)}
       label="Starts at"
       typed={block.terms.starts_at}
-      place={:block_start(block.id)}
-      on.type={type_in("starts-at", it => it.terms.starts_at = copy value)}
+      on.type={type_in(value.field, it => it.terms.starts_at = copy value.text)}
     >
       "A timecode, or blank."
     </TypedField>
