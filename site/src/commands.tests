@@ -1,8 +1,35 @@
 import test_tabs { BrowserTab, css }
-import ./page_helpers { four_cards, open_with, saved_project }
+import ./page_helpers { clock, four_cards, open_with, saved_project, small_project }
 import ./rules/project { Project }
 
 with test_tabs
+
+test "the keys step, jump, play and undo" {
+  tab = open_with(small_project())
+  for key in ["l", "l", "j", ",", ",", "."] { tab.press(key) }
+  expect clock(tab) == "10:00:03:24"
+  tab.press("space")
+  expect tab.is_visible("Pause")
+  tab.press("k")
+  expect tab.is_visible("Play")
+  tab.click("Remove Crew")
+  tab.press("ctrl+z")
+  expect tab.is_visible("Edit Crew")
+}
+
+test "a key that's typed in a field isn't a shortcut" {
+  tab = open_with(small_project())
+  tab.press_in("Programme", "l")
+  expect clock(tab) == "10:00:00:00"
+}
+
+test "the help opens and closes" {
+  tab = open_with(small_project())
+  tab.press("?")
+  expect tab.is_visible("How it works")
+  tab.click("Close")
+  expect not tab.is_visible("How it works")
+}
 
 // The slot, the numbers of blocks and of captions, and what the cue sheet adds up to.
 fn state(tab: BrowserTab) -> Text {

@@ -121,3 +121,5 @@ pub fn exported(tab: BrowserTab) -> List<List<Text>> {
 pub fn cue_outlines(tab: BrowserTab) -> List<Text> {
   exported(tab)[1..].map(row => "{row[3]}f {row[7]}-{row[8]} {row[11].bytes.count(c => c == '|')}")
 }
+
+pub fn block_titles(tab: BrowserTab) -> List<Text> { tab.texts(css(".summary b")) }

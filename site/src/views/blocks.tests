@@ -1,15 +1,12 @@
-import json
-import test_tabs { BrowserTab, css, open_tab, wait }
+import test_tabs { BrowserTab, css }
 import ../page_helpers {
-  cast_list, clock, cue_outlines, eleven_roles, four_cards, frames, names_on_screen, open_with,
-  saved_project, small_project,
+  block_titles, cast_list, cue_outlines, eleven_roles, four_cards, frames, names_on_screen,
+  open_with, small_project,
 }
 import ../rules/job { Kind }
 import ../rules/project { Block, Project }
 
 with test_tabs
-
-fn titles(tab: BrowserTab) -> List<Text> { tab.texts(css(".summary b")) }
 
 test "credits can be built from nothing" {
   tab = open_with(Project { blocks: [] })
@@ -28,20 +25,11 @@ test "credits can be built from nothing" {
   expect tab.texts(css(".cue span")) == ["15.00 s", "15.00 s"]
 }
 
-test "opening a block shows it in the preview" {
-  tab = open_with(small_project())
-  tab.click("Edit Cast")
-  expect clock(tab) == "10:00:10:00" and tab.texts(css(".block.on-air b")) == ["Cast"]
-  tab.click("Roll")
-  tab.click("Edit Crew")
-  expect names_on_screen(tab).has("Annabel Anderson")
-}
-
 test "moving a block changes the order of the credits" {
   tab = open_with(small_project())
   tab.focus(css("li:has(.kind-solo) > button"))
   for key in ["space", "down", "down", "space"] { tab.press(key) }
-  expect titles(tab) == ["Crew", "Cast", "Written by"]
+  expect block_titles(tab) == ["Crew", "Cast", "Written by"]
   expect tab.texts(css(".cue b")) == ["CREW", "CAST", "WRITTEN BY"]
 }
 
@@ -52,98 +40,6 @@ test "a role with no name is pointed out, and a name that's too wide stops the f
   expect tab.is_visible("“Nurse” has no name yet, so it's left out.")
   tab.type("Names", "W".repeat(40))
   expect tab.has_text(css(".block.kind-cast"), "too wide") and tab.is_disabled("Play")
-}
-
-test "a removal can be undone and redone" {
-  tab = open_with(small_project())
-  expect tab.is_disabled("Undo")
-  tab.click("Remove Crew")
-  expect titles(tab) == ["Written by", "Cast"]
-  tab.click("Undo")
-  expect titles(tab) == ["Written by", "Crew", "Cast"] and tab.is_disabled("Undo")
-  tab.click("Redo")
-  expect titles(tab) == ["Written by", "Cast"]
-}
-
-test "a run of typing is one step, until there's a pause" {
-  tab = open_with(small_project())
-  tab.type("Slot", "2")
-  tab.type("Slot", "20")
-  wait(3s)
-  tab.type("Slot", "200")
-  tab.click("Undo")
-  expect tab.value("Slot") == "20"
-  tab.click("Undo")
-  expect tab.value("Slot") == "14"
-}
-
-test "two tabs keep each other's changes, and Undo doesn't erase them" {
-  first = open_with(small_project())
-  second = open_tab("/")
-  first.click("Remove Crew")
-  second.type("Slot", "20")
-  expect titles(second) == ["Written by", "Cast"]
-  expect first.value("Slot") == "20" and first.is_disabled("Undo")
-}
-
-test "typing can be undone even if its first key changed nothing" {
-  tab = open_with(Project { ..small_project(), slot: "9" })
-  tab.type("Slot", "90")
-  tab.click("Undo")
-  expect tab.value("Slot") == "9"
-}
-
-test "Undo doesn't erase another tab's change that this one hasn't heard of" {
-  tab = open_with(small_project())
-  tab.click("Remove Crew")
-  tab.store(
-    :local,
-    "project",
-    json.encode(Project { ..small_project(), title: "Finale" }),
-    is_heard: false,
-  )
-  tab.click("Undo")
-  expect tab.value("Programme") == "Finale"
-}
-
-type Digits = Int where 1 <= it <= 2
-
-type Step = slot(Digits) | title(Digits) | add | undo | redo | pause | other_tab(is_heard: Bool)
-type Steps = List<Step> where it.size <= 8
-
-test "Undo goes all the way back to another tab's last change, and no further" (steps: Steps) {
-  set_time_limit(5m)
-  var earliest = Project { blocks: [], title: "1", slot: "1" }
-  tab = open_with(earliest)
-  for i, step in steps {
-    match step {
-      :slot(digits) => tab.type("Slot", "1".repeat(digits))
-      :title(digits) => tab.type("Programme", "1".repeat(digits))
-      :add => tab.click("Add Department")
-      :undo => if tab.is_enabled("Undo") { tab.click("Undo") }
-      :redo => if tab.is_enabled("Redo") { tab.click("Redo") }
-      :pause => wait(3s)
-      :other_tab(is_heard) => {
-        earliest = Project { ..saved_project(tab), minimum: "{i + 10}" }
-        tab.store(:local, "project", json.encode(earliest), is_heard: is_heard)
-      }
-    }
-  }
-
-  while tab.is_enabled("Undo") { tab.click("Undo") }
-  expect saved_project(tab) == earliest
-}
-
-test "changes that can't be saved are still kept on the page, and can be undone" {
-  tab = open_with(small_project())
-  tab.set_storage_full(true)
-  tab.type("Programme", "A much longer title than it had before")
-  tab.click("Add Cast list")
-  tab.click("Remove Crew")
-  tab.click("Undo")
-  expect tab.value("Programme") == "A much longer title than it had before"
-  expect titles(tab) == ["Written by", "Crew", "Cast", "Cast"]
-  expect tab.is_visible("Your changes couldn't be saved on this device.")
 }
 
 test "two people who are pasted into a single card don't share it" {

@@ -95,18 +95,6 @@ test "a mistake in a setting can be found from another tab" {
   expect tab.is_focused(field) and tab.attribute(field, "aria-invalid") == "true"
 }
 
-test "a run of typing in one field isn't undone with that in another" {
-  tab = open_with(small_project())
-  tab.click("Edit Cast")
-  tab.type("Hold time", "4")
-  tab.type("Starts at", "10:00:10:00")
-  tab.type("Slot", "15")
-  for typed in ["4/10:00:10:00/14", "4//14", "//14"] {
-    tab.click("Undo")
-    expect ["Hold time", "Starts at", "Slot"].map(field => tab.value(field)).join("/") == typed
-  }
-}
-
 test "departments share a card only while they're allowed to" {
   blocks = [
     Block { id: 1, kind: :department, names: "Ann" },

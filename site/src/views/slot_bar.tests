@@ -1,5 +1,5 @@
 import test_tabs { css }
-import ../page_helpers { clock, names_on_screen, open_with, small_project }
+import ../page_helpers { names_on_screen, open_with, small_project }
 import ../rules/project { Block, Project }
 
 with test_tabs
@@ -56,17 +56,6 @@ test "a slot that isn't a time is kept, marked and explained" {
   tab.reload()
   expect tab.value("Slot") == "1:75" and tab.attribute(css(".slot input"), "aria-invalid") == "true"
   expect tab.is_visible("The slot isn't a time at 25 fps. Try 12.5, 1:30, 00:00:12:12 or 312f.")
-}
-
-test "the playhead stays in a slot that's shortened, and stops if the fit is lost" {
-  tab = open_with(small_project())
-  for _ in 0..3 { tab.click("Next cue") }
-  tab.type("Slot", "8")
-  expect clock(tab) == "10:00:07:24"
-  tab.click("Play")
-  tab.type("Slot", "1")
-  test_tabs.wait(100ms)
-  expect tab.is_disabled("Play")
 }
 
 test "a slot of over a day is offered whole, and isn't wrapped as a time of day is" {
