@@ -1,5 +1,5 @@
 import test_tabs { css, wait }
-import ./page_helpers { clock, names_on_screen, open_with, small_project }
+import ./page_helpers { clock, fading_cards, names_on_screen, open_with, small_project, strength }
 import ./rules/project { Project }
 
 with test_tabs
@@ -58,4 +58,14 @@ test "opening a block shows it in the preview" {
   tab.click("Roll")
   tab.click("Edit Crew")
   expect names_on_screen(tab).has("Annabel Anderson")
+}
+
+test "opening a block, or choosing its cue, shows its card at full strength" {
+  tab = open_with(fading_cards())
+  tab.click("Edit Produced by")
+  expect names_on_screen(tab) == ["Bo Wu"] and strength(tab) == "1"
+  tab.click("Show cue 2")
+  expect clock(tab) == "10:00:05:04" and strength(tab) == "1"
+  tab.click("Next cue")
+  expect clock(tab) == "10:00:10:00" and strength(tab) == "0.2"
 }

@@ -1,7 +1,7 @@
 import test_tabs { BrowserTab, css }
 import ../page_helpers {
-  block_titles, cast_list, cue_outlines, eleven_roles, four_cards, frames, names_on_screen,
-  open_with, small_project,
+  block_titles, cast_list, cue_lengths, cue_outlines, eleven_roles, four_cards, frames,
+  names_on_screen, open_with, small_project,
 }
 import ../rules/job { Kind }
 import ../rules/project { Block, Project }
@@ -22,7 +22,7 @@ test "credits can be built from nothing" {
   expect tab.texts(css(".picture .credit")) == ["Ann Lee", "Bo Day", "CAST", "Nurse", "Cook"]
   expect tab.attribute(css(".credit", text: "Nurse"), "x") == "942"
   expect tab.attribute(css(".credit", text: "Ann Lee"), "x") == "978"
-  expect tab.texts(css(".cue span")) == ["15.00 s", "15.00 s"]
+  expect cue_lengths(tab) == ["15.00 s", "15.00 s"]
 }
 
 test "moving a block changes the order of the credits" {

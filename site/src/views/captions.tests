@@ -1,12 +1,77 @@
 import test_tabs { BrowserTab, css }
 import ../page_helpers {
-  choose, cue_outlines, drop, eleven_roles, fourteen_roles, open_with, open_with_json,
-  save_and_reopen,
+  choose, cue_lengths, cue_outlines, drop, eleven_roles, fourteen_roles, names_on_screen, open_with,
+  open_with_json, save_and_reopen, small_project,
 }
 import ../rules/helpers { with_typed_caption }
-import ../rules/project { Project, TypedCaption }
+import ../rules/project { Block, Project, TypedCaption }
 
 with test_tabs
+
+// Fourteen rows fill the picture, so they fit on one card only if there's no caption.
+fn tall_card() -> Project {
+  names = List.filled_by(14, i => "N{i}").join("\n")
+  Project { blocks: [Block { id: 1, kind: :department, names }], slot: "10" }
+}
+
+test "a caption that's added splits a card that would cover it" {
+  tab = open_with(tall_card())
+  expect cue_lengths(tab) == ["10.00 s"]
+  tab.type("Playhead", "30")
+  tab.click("Captions")
+  tab.click("Add at playhead")
+  expect tab.is_focused("Caption 1 in")
+  expect (tab.value("Caption 1 in"), tab.value("Caption 1 out")) == ("00:00:01:05", "00:00:03:05")
+  expect cue_lengths(tab) == ["5.00 s", "5.00 s"] and names_on_screen(tab).size == 7
+  tab.click("Remove caption 1")
+  expect cue_lengths(tab) == ["10.00 s"]
+}
+
+test "a new caption takes its place in time among the others" {
+  tab = open_with(small_project())
+  tab.click("Captions")
+  for frame in ["200", "0"] {
+    tab.type("Playhead", frame)
+    tab.click("Add at playhead")
+  }
+
+  expect [1, 2, 3].map(n => tab.value("Caption {n} in"))
+    == ["10:00:00:00", "10:00:01:00", "10:00:08:00"]
+}
+
+test "a caption can be reworded and moved to the top" {
+  tab = open_with(small_project())
+  tab.type("Playhead", "30")
+  tab.click("Captions")
+  tab.type("Caption 1 text", "Good\nmorning.")
+  tab.type("Caption 1 position", "Top")
+  expect tab.texts(css(".picture .caption")) == ["Good", "morning."]
+  expect tab.attribute(css(".reserved"), "y") == "54"
+  expect tab.attribute(css(".picture .caption", text: "Good"), "y") == "{54 + 47}"
+}
+
+test "a caption whose times can't be read stops the fit, and can be found" {
+  tab = open_with(small_project())
+  tab.click("Captions")
+  tab.type("Caption 1 out", "10:00:00:10")
+  expect tab.texts(css(".remark")) == ["A caption has to go out after it comes in."]
+  tab.click("Credits")
+  expect tab.is_disabled("Play")
+  tab.click("Show me")
+  expect tab.is_focused("Caption 1 in")
+}
+
+test "a caption that's outside the credits says so" {
+  tab = open_with(Project { ..small_project(), start: "0" })
+  tab.click("Captions")
+  expect tab.texts(css(".remark")) == ["This comes after the slot ends."]
+  tab.click("Settings")
+  tab.type("Credits start at", "10:00:03:00")
+  tab.click("Captions")
+  expect tab.texts(css(".remark")) == ["This is over before the credits start."]
+  tab.click("Remove 1 caption from before the credits")
+  expect tab.count(css(".caption-row")) == 0
+}
 
 // Whether the preview keeps the bottom clear at this frame. A name's last row of pixels is 17 below
 // its baseline.

@@ -1,9 +1,9 @@
 import test_tabs { BrowserTab, css, open_tab }
 import ../page_helpers {
-  column, cue_outlines, eleven_roles, four_cards, frames, names_on_screen, open_with, refusal,
-  roles, save_and_reopen,
+  column, cue_outlines, eleven_roles, fading_cards, four_cards, frames, names_on_screen, open_with,
+  refusal, roles, save_and_reopen, strengths,
 }
-import ../rules/project { Project, TypedCaption }
+import ../rules/project { Project, TypedCaption, TypedTerms }
 
 with test_tabs
 
@@ -243,4 +243,22 @@ test "a list needs the same time to be read with an exact hold as without, and i
   expect cue_outlines(tab) == ["78f 150-930 11"]
   tab.type("Hold time", "69f")
   expect refusal(tab)[1] == "“Cast” is held for exactly 69 frames, but its card needs 70 frames."
+}
+
+test "a block's start is where its fade up begins" {
+  var project = fading_cards()
+  project.blocks[2].terms = TypedTerms { starts_at: "10:00:06:00" }
+  tab = open_with(project)
+  expect frames(tab) == "75 75 175 175"
+  expect strengths(tab, [149]) == "0.2" and names_on_screen(tab)[0] == "Name 1"
+  expect strengths(tab, [150]) == "0.2" and names_on_screen(tab) == ["Bo Wu"]
+}
+
+test "a hold is kept at full strength" {
+  var project = fading_cards()
+  project.blocks[3].terms = TypedTerms { hold_kind: :exactly, hold: "3.2" }
+  tab = open_with(project)
+  expect column(tab, "Frames").last() == "88" and column(tab, "Terms").last() == "Exactly 80f"
+  tab.click("Time per name")
+  expect column(tab, "For").last() == "3.20 s"
 }

@@ -1,5 +1,7 @@
 import test_tabs { BrowserTab, css }
-import ../page_helpers { clock, fourteen_roles, names_on_screen, open_with, small_project }
+import ../page_helpers {
+  clock, cue_lengths, fourteen_roles, names_on_screen, open_with, small_project,
+}
 import ../rules/project { Project }
 
 with test_tabs
@@ -11,7 +13,7 @@ fn style_of(tab: BrowserTab, selector: Str) -> Text {
 test "each cue and caption is drawn at its time" {
   tab = open_with(small_project())
   expect tab.texts(css(".cue b")) == ["WRITTEN BY", "CREW", "CAST"]
-  expect tab.texts(css(".cue span")) == ["4.00 s", "6.00 s", "4.00 s"]
+  expect cue_lengths(tab) == ["4.00 s", "6.00 s", "4.00 s"]
   expect style_of(tab, ".cue.kind-department") == "left:28.571%;width:42.857%;"
   expect style_of(tab, ".lane .caption") == "left:7.143%;width:14.286%;"
 }
