@@ -11,7 +11,8 @@ table Divider | text: Str {
 
 data Cell { divider: Divider, text: Str }
 
-pub type Row { pub readonly line: Str, cells: List<Cell> }
+// In a list, the cells before `name_start` are the role's, and the rest are the name's.
+pub type Row { pub readonly line: Str, cells: List<Cell>, name_start: Size }
 
 pub fn Row.new(line: Str) -> Row {
   var cells = List<Cell>(), divider = Divider.line_start
@@ -24,7 +25,8 @@ pub fn Row.new(line: Str) -> Row {
     divider = :bar
   }
 
-  Row { line, cells }
+  name_start = name_start_in(cells)
+  Row { line, cells, name_start }
 }
 
 fn Cell.is_filled(self) -> Bool { not @text.is_empty() }
@@ -42,18 +44,17 @@ fn text_of(cells: [Cell]) -> Text {
   tidy(text)
 }
 
-// In a list, the name begins at the first bar. A row from a spreadsheet has none, and may have
-// empty cells anywhere, so there the name follows the first of two filled cells. Otherwise there's
-// no role.
-fn Row.name_start(self) -> Size {
-  if @cells.find_where(cell => cell.divider is :bar) is some(bar) { return bar }
-  first = @cells.find_where(cell => cell.is_filled()) else return 0
-  if count_filled(@cells) > 1 { first + 1 } else { 0 }
+// The name begins at the first bar. A row from a spreadsheet has none, and may have empty cells
+// anywhere, so there the name follows the first of two filled cells. Otherwise there's no role.
+fn name_start_in(cells: [Cell]) -> Size {
+  if cells.find_where(cell => cell.divider is :bar) is some(bar) { return bar }
+  first = cells.find_where(cell => cell.is_filled()) else return 0
+  if count_filled(cells) > 1 { first + 1 } else { 0 }
 }
 
-fn Row.role_cells(self) -> [Cell] { @cells[..@name_start()] }
+fn Row.role_cells(self) -> [Cell] { @cells[..@name_start] }
 
-fn Row.name_cells(self) -> [Cell] { @cells[@name_start()..] }
+fn Row.name_cells(self) -> [Cell] { @cells[@name_start..] }
 
 pub fn Row.role(self) -> Text { text_of(@role_cells()) }
 
