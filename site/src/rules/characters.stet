@@ -36,6 +36,8 @@ pub fn visible_or_empty(text: Str) -> Str {
 
 // A role, a name or a heading, with one space between its words and none around them.
 pub fn tidy(text: Str) -> Text {
+  claim result.is_empty() or is_visible(result)
+
   visible_or_empty(unicode.words(unicode.trim(text)).list().join(" "))
 }
 

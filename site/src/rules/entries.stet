@@ -11,6 +11,8 @@ pub data Entry { role: Text, name: Text }
 fn rows_of(block: Block) -> List<Row> { split_at_line_breaks(block.names).map(line => Row(line)) }
 
 fn entry_on(row: Row, kind: Kind) -> Entry {
+  claim result.name.is_empty() or is_visible(result.name)
+
   if kind is :solo { return Entry { role: "", name: row.whole() } }
   Entry { role: row.role(), name: row.name() }
 }

@@ -114,6 +114,10 @@ spec fn is_caption_as_typed(caption: Caption, typed: TypedCaption, clock: Captio
 
 fn credits_of(project: Project) -> List<Credit> {
   claim if succeeds { result == typed_credits(project.blocks) }
+  claim if succeeds {
+    every credit in result { is_visible(credit.name) }
+  }
+
   claim succeeds == every block in project.blocks { is_beyond_doubt(block) }
 
   for block in project.blocks {
