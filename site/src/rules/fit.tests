@@ -303,7 +303,11 @@ fn with_spare(job: Job, columns: Columns, spare: Int) -> Plan {
 }
 
 fn need_of(card: Cue, job: Job) -> Int {
-  held = job.terms_of(card.sheet.first).hold?.frames() else 1
+  held = match job.terms_of(card.sheet.first).hold {
+    some(:at_least(frames) | :exactly(frames)) => frames
+    none => 1
+  }
+
   slow_fit.frames_for_card(job, max(max(job.minimum, held), job.frames_to_read(card.sheet.load())))
 }
 

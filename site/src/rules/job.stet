@@ -41,12 +41,6 @@ pub type Speed = Int where it >= 1
 
 pub type Hold = at_least(Frames) | exactly(Frames)
 
-pub fn Hold.frames(self) -> Frames {
-  match self {
-    :at_least(frames) | :exactly(frames) => frames
-  }
-}
-
 // What a contract promises a block.
 pub data Terms { hold: Hold? = none, has_equal_time: Bool = false, starts_at: Int? = none }
 

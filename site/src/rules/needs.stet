@@ -38,11 +38,11 @@ fn least_time(job: Job, first: Int, end: Int) -> Frames {
 
 // A cue's reading load is the characters in its names, its roles, and each of its blocks' headings.
 fn time_to_read(job: Job, first: Int, end: Int) -> Int {
-  var load = 0
-  for at in first..end {
-    credit = job.credits[at]
-    if at == first or job.is_between_blocks(at) { load += credit.heading.char_count() }
+  var load = 0, block: Size? = none
+  for credit in job.credits[first..end] {
+    if block != credit.block { load += credit.heading.char_count() }
     load += credit.role.char_count() + credit.name.char_count()
+    block = credit.block
   }
 
   job.frames_to_read(load)
