@@ -1,5 +1,5 @@
 import test_tabs { css, open_tab }
-import ./page_helpers { names_on_screen, open_with, small_project }
+import ./page_helpers { choose, names_on_screen, open_with, small_project }
 import ./rules/project { Block, Project, TypedCaption, TypedTerms }
 
 with test_tabs
@@ -7,6 +7,35 @@ with test_tabs
 test "a first visit shows the sample, already fitted" {
   tab = open_tab("/")
   expect names_on_screen(tab) == ["Ines Calloway"]
+}
+
+const example_cue_sheet = """
+  Cue,In,Out,Frames,Frame rate,Type,Columns,Top (px),Bottom (px),Speed (px/frame),Captions,Text,Terms,Fade (frames)
+  "1","00:00:00:00","00:00:05:00","125","25","Card","1","438","642","","1","CAST
+  Nurse | Ann Lee
+  Cook | Bo Wu","","0"
+  "2","00:00:05:00","00:00:10:00","125","25","Single card","1","430","650","","0","DIRECTED BY
+  Cy Roe","","0"
+  """
+
+test "README.md's example runs as it's shown" {
+  tab = open_tab("/")
+  choose(tab, "Start a new project")
+  tab.click("Add Cast list")
+  tab.type("Names", "Nurse | Ann Lee\nCook | Bo Wu")
+  tab.click("Add Single card")
+  tab.type("Heading", "Directed by")
+  tab.type("Name", "Cy Roe")
+  tab.type("Slot", "10")
+  tab.click("Captions")
+  tab.click("Add at playhead")
+  tab.type("Caption 1 in", "1")
+  tab.type("Caption 1 out", "3")
+  tab.type("Caption 1 text", "Goodnight.")
+  tab.click("Export cue sheet")
+  expect tab.downloads()[0].text().lines().join("\n") == example_cue_sheet
+  tab.type("Slot", "5")
+  expect tab.is_visible("Needs 1.00 s more") and tab.is_visible("Make the slot 00:00:06:00")
 }
 
 test "nothing spills over the side of a phone's screen" {
